@@ -1,0 +1,94 @@
+// A Bloom filter that's built in slices.
+//
+// A slice is a bit array in which each of a file's keys sets one bit. Every slice has all of the
+// keys, so each is a whole filter by itself, and any number of them can be loaded. About half of a
+// slice's bits are set, so each one halves the share of absent keys that get through.
+import splitmix
+import xxh
+
+// With all of its slices loaded, a filter passes about one absent key in 65,000.
+pub const slices_per_filter = 16
+
+pub type SliceNumber = Int where 0 <= it < slices_per_filter
+pub type SliceCount = Int where 0 <= it <= slices_per_filter
+pub type Slice = List<u8> where it.size > 0
+
+// Files on disk depend on this and on `position`, so neither may change.
+pub fn hash(key: [u8]) -> u64 { xxh.xxh64(key) }
+
+// A slice does the most for its size when it's half full, which takes 1 / ln 2 bits for each key.
+pub fn slice_size(key_count: Size) -> Size {
+  claim result > 0
+
+  key_count * 100 / 554 + 1
+}
+
+fn position(key_hash: u64, number: SliceNumber, size: Size) -> Int {
+  require size > 0
+  claim 0 <= result < size * 8
+
+  mixed = splitmix.mix(key_hash +% u64(number) *% splitmix.increment)
+  Int(mixed.mul_high(u64(size * 8)))
+}
+
+fn is_set(bits: [u8], at: Int) -> Bool {
+  require 0 <= at < bits.size * 8
+
+  (bits[at / 8] >> (at % 8)) & 1 == 1
+}
+
+fn set(edit bits: [u8], at: Int) {
+  require 0 <= at < bits.size * 8
+  claim every other in 0..bits.size * 8 {
+    is_set(bits, other) == (other == at or is_set(old bits, other))
+  }
+
+  bits[at / 8] |= u8(1) << (at % 8)
+}
+
+fn passes(slice: Slice, number: SliceNumber, key_hash: u64) -> Bool {
+  is_set(slice, position(key_hash, number, slice.size))
+}
+
+// Builds one slice of the filter for the keys that have these hashes.
+pub fn build_slice(hashes: [u64], number: SliceNumber) -> Slice {
+  claim result.size == slice_size(hashes.size)
+  claim every key_hash in hashes { passes(result, number, key_hash) }
+
+  size = slice_size(hashes.size)
+  var bits = List.filled(size, u8(0))
+  for done, key_hash in hashes {
+    invariant bits.size == size
+    invariant every earlier in hashes[..done] { is_set(bits, position(earlier, number, size)) }
+
+    set(edit bits, position(key_hash, number, size))
+  }
+
+  bits
+}
+
+// Returns the share of absent keys that a slice lets through, which is the share of set bits.
+pub fn pass_rate(slice: Slice) -> F64 {
+  F64(slice.sum(byte => Int(byte.count_ones()))) / F64(slice.size * 8)
+}
+
+// Given a filter's first few slices, returns the first of them that rules the key out. Returns none
+// if the file has to be read.
+pub fn ruled_out_by(loaded: [Slice], key_hash: u64) -> SliceNumber? {
+  require loaded.size <= slices_per_filter
+  claim (result is none) == every n in 0..loaded.size { passes(loaded[n], n, key_hash) }
+  claim if result is some(n) { n < loaded.size and not passes(loaded[n], n, key_hash) }
+
+  for number, slice in loaded {
+    if not passes(slice, number, key_hash) { return number }
+  }
+
+  none
+}
+
+// A filter never rules out a key that it was built from, however few of its slices are loaded.
+pub proof fn held_keys_pass(hashes: [u64], loaded: [Slice], key_hash: u64) {
+  require loaded.size <= slices_per_filter, hashes.has(key_hash)
+  require every n in 0..loaded.size { loaded[n] == build_slice(hashes, n) }
+  claim ruled_out_by(loaded, key_hash) is none
+}

@@ -1,0 +1,34 @@
+fn first_slices(hashes: [u64], count: SliceCount) -> List<Slice> {
+  var slices = List<Slice>()
+  for number in 0..count { slices.push(build_slice(hashes, number)) }
+  slices
+}
+
+test "a key that's held passes any number of slices" (keys: List<List<u8>>, count: SliceCount) {
+  hashes = keys.map(key => hash(key))
+  slices = first_slices(hashes, count)
+  expect hashes.all(key_hash => ruled_out_by(slices, key_hash) is none)
+}
+
+test "each slice halves the absent keys that pass, as its pass rate says" {
+  count = each(1, 2, 4, 6)
+  slices = first_slices(List.filled_by(2000, n => hash("held {n}")), count)
+  var passed = 0, expected = 20_000.0
+  for n in 0..20_000 {
+    passed += Int(ruled_out_by(slices, hash("absent {n}")) is none)
+  }
+
+  for slice in slices {
+    expect 0.47 < pass_rate(slice) < 0.53
+    expected *= pass_rate(slice)
+  }
+
+  // Chance alone moves the count by about its square root.
+  expect (F64(passed) - expected).abs() < 4.0 * expected.sqrt()
+}
+
+test "slices are built as they were for the files that are already on disk" {
+  hashes = ["a", "b", "c", "d", "e", "f"].map(key => hash(key))
+  expect build_slice(hashes, 0) == [0x25, 0x26]
+  expect build_slice(hashes, 15) == [0x0b, 0x06]
+}
