@@ -1,0 +1,69 @@
+import system { FakeDisk }
+
+with Fs, Disk, FileInfo, FileControl = FakeDisk.new()
+
+const path = "db/000007.run"
+
+fn key_of(n: Int) -> Text { "key{n.zero_pad(5)}" }
+
+// Writes the even keys below `end`. Every tenth key is a deletion.
+fn write_even_keys(end: Int) -> io.Folder {
+  folder = io.Folder.open_or_create("db")
+  var writer = Writer.create(folder, 7)
+  for n in 0..end by 2 {
+    value = "value {n}"
+    writer.add(Entry { key: key_of(n), value: if n % 10 == 0 { none } else { value.bytes } })
+  }
+
+  _ = writer.finish()
+  folder
+}
+
+fn version_of(n: Int) -> Version? {
+  if n % 2 == 1 { none } else if n % 10 == 0 { :deleted } else { :value(copy "value {n}".bytes) }
+}
+
+test "a run of several blocks finds its own keys and no others" {
+  run = open(write_even_keys(1500), 7)
+  expect run.key_count() == 750 and run.footer.blocks.size > 2
+  for n in 0..=1498 { expect run.find(key_of(n)) == version_of(n) }
+  expect not run.spans("kex") and not run.spans(key_of(1499))
+}
+
+test "the slices that are read back pass every key, deletions too" {
+  run = open(write_even_keys(300), 7)
+  var loaded = List<Slice>()
+  for number in 0..slices_per_filter {
+    slice = run.read_slice(number)
+    expect slice.size == run.slice_size() and filter.pass_rate(slice) == run.pass_rate(number)
+    loaded.push(slice)
+    for n in 0..300 by 2 {
+      expect filter.ruled_out_by(loaded, filter.hash(key_of(n))) is none
+    }
+  }
+}
+
+fn read_everything(folder: io.Folder) {
+  run = open(folder, 7)
+  for number in 0..slices_per_filter { _ = run.read_slice(number) }
+  _ = run.find(key_of(2))
+}
+
+test "a change to any byte is noticed, and so is a cut at any byte" {
+  folder = write_even_keys(6)
+  whole = io.read(path)
+  for at in 0..whole.size {
+    var changed = copy whole
+    changed[at] ^= 0x10
+    for contents in [changed, copy whole[..at]] {
+      Fs.files[path] = contents
+      expect read_everything(folder) fails Damaged { file: path }
+    }
+  }
+}
+
+test "a run under another's name is refused" {
+  folder = write_even_keys(6)
+  folder.rename(file_name(7), file_name(8))
+  expect open(folder, 8) fails Damaged { .. }
+}
