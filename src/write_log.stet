@@ -1,0 +1,86 @@
+// The log has the writes that aren't in a run yet, so that they survive a crash.
+//
+// It's a series of batches, each with a header and then its entries. A batch is synced before the
+// next is begun, so a crash can only tear the last one. A bad batch with another after it is
+// damage.
+import io
+import ./checked { Damaged }
+import ./entry { Entry }
+
+// A header has the log's id, the header's own offset, the entries' size and their checksum, and is
+// sealed. The first two keep stale bytes, or a value that holds a log, from passing for a header.
+const header_size = 8 + 8 + 8 + 2 * checked.checksum_size
+
+data Header { size: Size, checksum: u32 }
+
+pub type WriteLog { id: Size, appender: io.Appender, unsynced: List<u8> = [], entry_bytes: Size }
+
+pub fn file_name(id: Size) -> Text { "{id.zero_pad(6)}.log" }
+
+fn batch_of(id: Size, start: Size, entries: [u8]) -> List<u8> {
+  var header = List<u8>()
+  for field in [id, start, entries.size] { header.put_le64(u64(field)) }
+  header.put_le32(checked.checksum(entries))
+  concat([checked.seal(header), entries])
+}
+
+fn header_at(contents: [u8], id: Size, start: Size) -> Header? {
+  sealed = try contents.slice(start, start + header_size)
+  if sealed.le64(0) != u64(id) or sealed.le64(8) != u64(start) { return none }
+  fields = try checked.unseal(sealed)
+  Header { size: try Size.of(try fields.le64(16)), checksum: try fields.le32(24) }
+}
+
+fn entries_at(contents: [u8], id: Size, start: Size) -> [u8]? {
+  header = try header_at(contents, id, start)
+  entries = try contents.slice(start + header_size, start + header_size + header.size)
+  if checked.checksum(entries) == header.checksum { entries } else { none }
+}
+
+pub fn create(folder: io.Folder, id: Size) -> WriteLog {
+  folder.save(file_name(id), [])
+  open(folder, id, _ => {})
+}
+
+// Passes each logged write to `replay`, oldest first, and cuts off a batch that a crash tore.
+pub fn open(folder: io.Folder, id: Size, replay: fn(Entry)) -> WriteLog {
+  contents = folder.read(file_name(id))
+  damaged = Damaged { file: folder.name_of(file_name(id)) }
+  var end: Size = 0, entry_bytes: Size = 0
+  while entries_at(contents, id, end) is some(entries) {
+    var at: Size = 0
+    while at < entries.size {
+      (logged, next) = entry.read_at(entries, at) else fail damaged
+      replay(logged)
+      at = next
+    }
+
+    end += header_size + entries.size
+    entry_bytes += entries.size
+  }
+
+  for later in end + 1..contents.size {
+    if header_at(contents, id, later) is not none { fail damaged }
+  }
+
+  var appender = folder.open_appender(file_name(id))
+  appender.cut_to(end)
+
+  // The last writer may have been killed between its write and its sync.
+  if not contents.is_empty() { appender.file.sync() }
+  WriteLog { id, appender, entry_bytes }
+}
+
+// Returns the size of all the entries that have been added, synced or not.
+pub fn WriteLog.size(self) -> Size { @entry_bytes + @unsynced.size }
+
+// The write is only in memory until `sync`.
+pub fn WriteLog.add(edit self, added: Entry) { added.append_to(edit @unsynced) }
+
+pub fn WriteLog.sync(edit self) {
+  if @unsynced.is_empty() { return }
+  @appender.add(batch_of(@id, @appender.size, @unsynced))
+  @appender.sync()
+  @entry_bytes += @unsynced.size
+  @unsynced.clear()
+}

@@ -1,0 +1,63 @@
+import system { FakeDisk }
+
+with Fs, Disk, FileInfo, FileControl = FakeDisk.new()
+
+const path = "db/000003.log"
+
+fn append(folder: io.Folder, keys: [Str]) {
+  var log = open(folder, 3, _ => {})
+  for key in keys { log.add(Entry { key, value: "v".bytes }) }
+  log.sync()
+}
+
+fn logged_keys(folder: io.Folder) -> Text {
+  var keys = ""
+  _ = open(folder, 3, logged => keys.add(logged.key.utf8_lossy()))
+  keys
+}
+
+// Returns the folder, and where the second batch starts.
+fn two_batches() -> (io.Folder, Size) {
+  folder = io.Folder.open_or_create("db")
+  _ = create(folder, 3)
+  append(folder, ["a", "b"])
+  start = io.read(path).size
+  append(folder, ["c", "d"])
+  (folder, start)
+}
+
+test "writes are replayed in order" {
+  (folder, _) = two_batches()
+  expect logged_keys(folder) == "abcd"
+  expect open(folder, 3, _ => {}).size() == 16
+}
+
+test "a torn last batch is dropped whole, and the log goes on after it" {
+  (folder, start) = two_batches()
+  whole = io.read(path)
+  for at in start..whole.size {
+    var changed = copy whole
+    changed[at] ^= 1
+    for contents in [changed, copy whole[..at]] {
+      io.save(path, contents)
+      append(folder, ["e"])
+      expect logged_keys(folder) == "abe"
+    }
+  }
+}
+
+test "a change to an earlier batch is damage, and nothing is cut off" {
+  (folder, start) = two_batches()
+  whole = io.read(path)
+  for at in 0..start {
+    var changed = copy whole
+    changed[at] ^= 1
+    io.save(path, changed)
+    expect logged_keys(folder) fails Damaged { file: path }
+    expect io.read(path) == changed
+  }
+}
+
+test "a missing log isn't taken for an empty one" {
+  expect logged_keys(io.Folder.open_or_create("db")) fails io.Error { reason: :missing, .. }
+}
