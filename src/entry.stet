@@ -14,6 +14,10 @@ pub fn Entry.version(self) -> Version {
   if @value is some(value) { :value(copy value) } else { :deleted }
 }
 
+pub fn Version.entry(self, key: [u8]) -> Entry {
+  Entry { key, value: if self is :value(value) { value[..] } else { none } }
+}
+
 pub fn Entry.append_to(self, edit out: List<u8>) {
   leb128.put(edit out, u64(@key.size))
   leb128.put(edit out, if @value is some(value) { u64(value.size + 1) } else { 0 })

@@ -13,7 +13,12 @@ const header_size = 8 + 8 + 8 + 2 * checked.checksum_size
 
 data Header { size: Size, checksum: u32 }
 
-pub type WriteLog { id: Size, appender: io.Appender, unsynced: List<u8> = [], entry_bytes: Size }
+pub type WriteLog {
+  pub readonly id: Size,
+  appender: io.Appender,
+  unsynced: List<u8> = [],
+  entry_bytes: Size,
+}
 
 pub fn file_name(id: Size) -> Text { "{id.zero_pad(6)}.log" }
 

@@ -1,0 +1,140 @@
+// The storage engine. It keeps keys and values, which may be any bytes, in a folder.
+//
+// A write goes to the log and the write buffer, and a full buffer becomes a run. A lookup tries the
+// buffer and then the runs, newest first.
+import file_trees
+import io
+import ./entry { Entry, Version }
+import ./manifest { Manifest, Settings }
+import ./run { Run }
+import ./write_log { WriteLog }
+
+pub table Refusal | message: LogLine {
+  no_store        | "there's no store in that folder, so run `init` first"
+  not_empty       | "a new store needs an empty folder"
+  in_use          | "the store is in use"
+}
+
+pub type Store {
+  folder: io.Folder,
+  settings: Settings,
+  next_id: Size,
+  log: WriteLog,
+  buffer: Map<List<u8>, Version>,
+  runs: List<Run>,  // oldest first
+}
+
+const first_log = 1
+
+// The wait lets short commands take turns, without hanging behind a session that stays open.
+fn lock(folder: io.Folder) -> io.Lock {
+  folder.lock(wait: 5s) catch io.Error { reason: :busy, .. } { fail Refusal.in_use }
+}
+
+pub fn create(path: Path, settings: Settings) {
+  folder = io.Folder.open_or_create(path)
+  _lock = lock(folder)
+
+  // An earlier try may have been cut short.
+  for found in folder.list() {
+    is_empty_log = found.name == write_log.file_name(first_log) and found.stat.size == 0
+    if not is_empty_log and not file_trees.is_unfinished(found.name) { fail Refusal.not_empty }
+  }
+
+  _ = write_log.create(folder, first_log)
+  Manifest { settings, runs: [], log: first_log, next_id: first_log + 1 }.save(folder)
+}
+
+// Opens a store for `work`, and then makes its writes durable. Nobody else can open it meanwhile.
+//
+// If one of the store's methods fails, let that end `work`. What's in memory may no longer match
+// the files, and opening the store again recovers from that.
+pub fn with_store<E>(path: Path, work: fn(edit Store) fails E) {
+  folder = io.Folder.open_to_edit(path) catch io.Error { reason: :missing, .. } {
+    fail Refusal.no_store
+  }
+
+  _lock = lock(folder)
+  var store = open(folder)
+  work(edit store)
+  store.sync()
+}
+
+fn open(take folder: io.Folder) -> Store {
+  if not folder.exists(manifest.file_name) { fail Refusal.no_store }
+  saved = manifest.load(folder)
+  runs = saved.runs.map(id => run.open(folder, id))
+  var buffer = Map<List<u8>, Version>()
+  log = write_log.open(folder, saved.log, logged => { buffer[copy logged.key] = logged.version() })
+  remove_leftovers(folder, saved)
+  Store { folder, settings: saved.settings, next_id: saved.next_id, log, buffer, runs }
+}
+
+fn remove_leftovers(folder: io.Folder, current: Manifest) {
+  leftovers = folder.list_names().filter(name => current.is_leftover(name))
+  if leftovers.is_empty() { return }
+
+  // Until the manifest's name is durable, a power cut could bring back one that needs these files.
+  folder.sync()
+  for name in leftovers { folder.remove(name, durable: false) }
+}
+
+pub fn Store.get(edit self, key: [u8]) -> List<u8>? {
+  match try take @newest_version(key) {
+    :value(value) => value
+    :deleted => none
+  }
+}
+
+fn Store.newest_version(edit self, key: [u8]) -> Version? {
+  if @buffer.get(key) is some(version) { return version }
+  for file in reverse @runs {
+    if file.spans(key) and file.find(key) is some(version) { return version }
+  }
+
+  none
+}
+
+pub fn Store.put(edit self, key: [u8], value: [u8]) { @write(Entry { key, value }) }
+
+pub fn Store.delete(edit self, key: [u8]) { @write(Entry { key, value: none }) }
+
+fn Store.write(edit self, written: Entry) {
+  @log.add(written)
+  @buffer[copy written.key] = written.version()
+
+  // This goes by the log, which grows even when the same key is written again.
+  if @log.size() >= @settings.buffer_size { @flush() }
+}
+
+// Makes every write so far durable.
+pub fn Store.sync(edit self) { @log.sync() }
+
+// Writes the buffer to a new run, and starts a new log.
+pub fn Store.flush(edit self) {
+  if @buffer.is_empty() { return }
+
+  run_id = @new_id()
+  var writer = run.Writer.create(@folder, run_id)
+  var entries = @buffer.map((key, version) => version.entry(key))
+  entries.sort_by(buffered => buffered.key)
+  for buffered in entries { writer.add(buffered) }
+  @runs.push(writer.finish())
+
+  log_id = @new_id()
+  @log = write_log.create(@folder, log_id)
+  @buffer.clear()
+  @commit()
+}
+
+fn Store.new_id(edit self) -> Size {
+  @next_id += 1
+  @next_id - 1
+}
+
+fn Store.commit(self) {
+  runs = @runs.map(file => file.id())
+  current = Manifest { settings: @settings, runs, log: @log.id, next_id: @next_id }
+  current.save(@folder)
+  remove_leftovers(@folder, current)
+}
