@@ -76,3 +76,10 @@ test "whatever fails, a write is made whole or not at all" with scenarios {
 test "whatever fails, a flush loses nothing" with scenarios {
   with_small_store(() => check_all_or_nothing("db flush", reads: reads))
 }
+
+test "whatever fails, a merge loses nothing and brings no deleted key back" with scenarios {
+  with_small_store(() => {
+    succeed(["flush", "delete a", "flush", "put c 3"])
+    check_all_or_nothing("db flush", reads: reads)
+  })
+}

@@ -90,6 +90,31 @@ pub fn Run.find(self, key: [u8]) -> Version? {
   none
 }
 
+// Reads a run's entries in order. The current one is `block[start..end]`.
+pub type Scanner { run: read Run, next_block: Size, block: List<u8>, start: Size, end: Size }
+
+pub fn Scanner.new(run: Run) -> Scanner {
+  var scanner = Scanner { run, next_block: 0, block: [], start: 0, end: 0 }
+  scanner.advance()
+  scanner
+}
+
+// Returns none after the last entry.
+pub fn Scanner.current(self) -> Entry? { (try entry.read_at(@block, @start)).0 }
+
+pub fn Scanner.advance(edit self) {
+  @start = @end
+  if @start == @block.size {
+    next = @run.footer.blocks.get(@next_block) else return
+    @block = @run.read(next.extent)
+    @next_block += 1
+    @start = 0
+  }
+
+  (_, end) = entry.read_at(@block, @start) else fail @run.damaged()
+  @end = end
+}
+
 // Writes a new run. The file is complete and durable only once `finish` returns.
 pub type Writer {
   out: Output,

@@ -6,7 +6,9 @@ import file_trees
 import io
 import ./entry { Entry, Version }
 import ./manifest { Manifest, Settings }
+import ./merge { merge }
 import ./run { Run }
+import ./tiers { runs_per_merge }
 import ./write_log { WriteLog }
 
 pub table Refusal | message: LogLine {
@@ -110,7 +112,7 @@ fn Store.write(edit self, written: Entry) {
 // Makes every write so far durable.
 pub fn Store.sync(edit self) { @log.sync() }
 
-// Writes the buffer to a new run, and starts a new log.
+// Writes the buffer to a new run, starts a new log, and makes any merges that are due.
 pub fn Store.flush(edit self) {
   if @buffer.is_empty() { return }
 
@@ -124,6 +126,21 @@ pub fn Store.flush(edit self) {
   log_id = @new_id()
   @log = write_log.create(@folder, log_id)
   @buffer.clear()
+  @commit()
+
+  while tiers.next_merge(@runs.map(file => @tier_of(file))) is some(first) { @merge_from(first) }
+}
+
+fn Store.tier_of(self, file: Run) -> Int { tiers.tier(file.data_size(), @settings.buffer_size) }
+
+fn Store.merge_from(edit self, first: Size) {
+  id = @new_id()
+  var writer = run.Writer.create(@folder, id)
+  merge(@runs[first..first + runs_per_merge], keeps_deletions: first > 0, edit writer)
+  merged = writer.finish()
+
+  @runs.remove_range(first, first + runs_per_merge)
+  if merged.key_count() > 0 { @runs.insert(first, merged) }
   @commit()
 }
 
