@@ -1,0 +1,90 @@
+// Counts the reads that lookups waste in one file, and forecasts them for any number of slices.
+//
+// A miss is a lookup that reaches the file for a key that it doesn't hold. If slice n rules the key
+// out, the miss would have wasted a read with n slices or fewer. So the meter knows the real waste
+// for every number of slices up to those loaded, even when a few absent keys are asked for again
+// and again. Beyond those, it goes by the pass rates of the slices.
+import bytes { Bytes }
+import ./budget { Saving }
+import ./filter { SliceCount, SliceNumber, slices_per_filter }
+
+// A number for each count of loaded slices, from none to all.
+type ByCount = [F64; slices_per_filter + 1]
+
+pub type Meter {
+  pass_rates: [F64; slices_per_filter],
+
+  // These fade as periods end. `lookups` has all of the store's, whether or not they came here.
+  lookups: F64 = 0.0,
+  would_waste: ByCount = [0.0; slices_per_filter + 1],
+
+  // Wasted reads for each lookup, as of the last call of `revise_forecast`.
+  forecast: ByCount = [0.0; slices_per_filter + 1],
+
+  // These cover the file's whole life.
+  pub readonly misses: Size = 0,
+  pub readonly predicted: F64 = 0.0,
+  pub readonly observed: Size = 0,
+}
+
+pub Meter is Bytes
+
+pub fn Meter.new(pass_rates: [F64; slices_per_filter]) -> Meter {
+  var meter = Meter { pass_rates }
+  meter.revise_forecast()
+  meter
+}
+
+// Counts a lookup anywhere in the store, and returns the reads that it's predicted to waste here.
+pub fn Meter.count_lookup(edit self, loaded: SliceCount) -> F64 {
+  @lookups += 1.0
+  @predicted += @forecast[loaded]
+  @forecast[loaded]
+}
+
+pub fn Meter.count_ruled_out(edit self, slice: SliceNumber) {
+  @misses += 1
+  for count in 0..=slice { @would_waste[count] += 1.0 }
+}
+
+pub fn Meter.count_wasted_read(edit self, loaded: SliceCount) {
+  @misses += 1
+  @observed += 1
+  for count in 0..=loaded { @would_waste[count] += 1.0 }
+
+  var chance = 1.0
+  for number in loaded..slices_per_filter {
+    chance *= @pass_rates[number]
+    @would_waste[number + 1] += chance
+  }
+}
+
+// One imagined miss is added to the real counts. It gives a new file the benefit of the doubt, and
+// ranks the slices for which the counts are all 0.
+pub fn Meter.revise_forecast(edit self) {
+  var imagined = 1.0
+  for count in 0..=slices_per_filter {
+    @forecast[count] = (@would_waste[count] + imagined) / (@lookups + 1.0)
+    if count < slices_per_filter { imagined *= @pass_rates[count] }
+  }
+}
+
+// Halves the weight of what has been counted, so that the forecast follows a change in the load.
+pub fn Meter.fade(edit self) {
+  @lookups /= 2.0
+  for edit reads in @would_waste { reads /= 2.0 }
+}
+
+const savings_per_read = F64(1 << 56)
+
+// Returns what each slice is expected to save in a lookup: the reads that would be wasted without
+// it, times the share of absent keys that it rules out.
+//
+// This isn't the drop from one forecast to the next. By that measure, a slice that happens to pass
+// a popular absent key would look useless, and would hide the later slice that stops the key.
+pub fn Meter.savings(self) -> List<Saving> {
+  List<Saving>.filled_by(slices_per_filter, number => {
+    reads = @forecast[number] * (1.0 - @pass_rates[number])
+    (reads * savings_per_read).to_int(0, 1 << 60) else panic("a slice saves at most one read")
+  })
+}

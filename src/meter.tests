@@ -1,0 +1,52 @@
+fn half_full() -> Meter { Meter.new([0.5; slices_per_filter]) }
+
+test "a new file is expected to miss in every lookup" {
+  var meter = half_full()
+  expect meter.count_lookup(0) == 1.0 and meter.count_lookup(3) == 0.125
+  expect meter.predicted == 1.125
+  expect meter.savings()[..3] == [1 << 55, 1 << 54, 1 << 53]
+}
+
+test "the forecast is measured for the loaded slices, and worked out for the rest" {
+  var meter = half_full()
+  for _ in 0..15 { _ = meter.count_lookup(2) }
+  for _ in 0..3 { meter.count_ruled_out(0) }
+  meter.count_ruled_out(1)
+  for _ in 0..4 { meter.count_wasted_read(2) }
+  expect meter.misses == 8 and meter.observed == 4
+
+  expect meter.forecast[0] == 1.0
+  meter.revise_forecast()
+  expect meter.forecast[..5].map(rate => rate * 16.0) == [9.0, 5.5, 4.25, 2.125, 1.0625]
+}
+
+test "old counts weigh half as much after each period" {
+  var meter = half_full()
+  for _ in 0..6 {
+    _ = meter.count_lookup(0)
+    meter.count_wasted_read(0)
+  }
+
+  meter.fade()
+  for _ in 0..4 { _ = meter.count_lookup(0) }
+  meter.revise_forecast()
+  expect meter.forecast[0] == (3.0 + 1.0) / (3.0 + 4.0 + 1.0)
+}
+
+type Event = elsewhere | ruled_out(SliceNumber) | wasted(SliceCount) | period_end
+
+test "whatever is counted, a later slice is never expected to save more" (events: List<Event>) {
+  var meter = half_full()
+  for event in events {
+    _ = meter.count_lookup(0)
+    match event {
+      :elsewhere => {}
+      :ruled_out(slice) => meter.count_ruled_out(slice)
+      :wasted(loaded) => meter.count_wasted_read(loaded)
+      :period_end => meter.fade()
+    }
+  }
+
+  meter.revise_forecast()
+  expect meter.savings().reversed().is_sorted() and meter.savings()[0] <= 1 << 55
+}
