@@ -19,6 +19,8 @@ type Command =
   | flush                        // write the buffered writes to a sorted file
 
 data Init {
+  memory: Amount = Amount { bytes: 1 << 20 },  // the allowance for loaded filter slices
+  period: Positive = 10_000,                   // reassign memory after every N lookups
   buffer: Amount = Amount { bytes: 4 << 20 },  // how much to write before starting a sorted file
 } where buffer.bytes > 0, "--buffer has to be at least 1"
 
@@ -35,13 +37,20 @@ Amount is Shown, FromText {
 }
 
 Options is cli.Cli { folder as "DIR", command as "COMMAND" }
-Init is cli.Cli { buffer as "--buffer SIZE" }
+
+Init is cli.Cli {
+  memory as "--memory SIZE", period as "--period N", buffer as "--buffer SIZE"
+}
+
+fn Init.settings(self) -> Settings {
+  Settings { buffer_size: @buffer.bytes, allowance: @memory.bytes, period: @period }
+}
 
 fn typed_bytes(argument: Str) -> List<u8> { system.raw_name_bytes(argument) }
 
 fn run(path: Path, command: Command) -> u8 {
   match command {
-    :init(init) => store.create(path, Settings { buffer_size: init.buffer.bytes })
+    :init(init) => store.create(path, init.settings())
     :put(key, value) => {
       store.with_store(path, (edit db) => db.put(typed_bytes(key), typed_bytes(value)))
     }

@@ -12,6 +12,12 @@ pub type Positive = Size where it > 0, "has to be at least 1"
 pub data Settings {
   // The write buffer is flushed to a run once this many bytes of entries have been written.
   buffer_size: Positive,
+
+  // Loaded slices may take this many bytes.
+  allowance: Size,
+
+  // Memory is reassigned after this many lookups.
+  period: Positive,
 }
 
 // Runs and logs get their ids from one series. `runs` has the oldest first.
@@ -41,7 +47,8 @@ pub fn Manifest.is_leftover(self, name: Str) -> Bool {
 }
 
 test "only the store's own unnamed files are leftovers" {
-  manifest = Manifest { settings: Settings { buffer_size: 1 }, runs: [2], log: 3, next_id: 4 }
+  settings = Settings { buffer_size: 1, allowance: 0, period: 1 }
+  manifest = Manifest { settings, runs: [2], log: 3, next_id: 4 }
   expect manifest.is_leftover(each("000001.log", "000003.run", "000004.run", "000004.log"))
   expect not manifest.is_leftover(each("000002.run", "000003.log", "manifest", "4.run", "2027.txt"))
 }

@@ -1,10 +1,9 @@
 // Merges runs, holding one block of each in memory.
-import ./run { Run, Scanner, Writer }
+import ./run { Scanner, Writer }
 
-// Writes each key's newest entry. `inputs` has the oldest run first. Deletions have to be kept for
-// as long as an older run may have their keys.
-pub fn merge(inputs: [Run], keeps_deletions: Bool, edit writer: Writer) {
-  var scanners = inputs.map(input => Scanner.new(input))
+// Writes each key's newest entry. `scanners` has the oldest run first. Deletions have to be kept
+// for as long as an older run may have their keys.
+pub fn merge(take scanners: List<Scanner>, keeps_deletions: Bool, edit writer: Writer) {
   var key = List<u8>()
   while newest_with_least_key(scanners) is some(winner) {
     newest = scanners[winner].current() else panic("the winner has an entry")

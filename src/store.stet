@@ -1,13 +1,15 @@
 // The storage engine. It keeps keys and values, which may be any bytes, in a folder.
 //
 // A write goes to the log and the write buffer, and a full buffer becomes a run. A lookup tries the
-// buffer and then the runs, newest first.
+// buffer and then the runs, newest first, and reads only those that their filters don't rule out.
 import file_trees
 import io
 import ./entry { Entry, Version }
 import ./manifest { Manifest, Settings }
 import ./merge { merge }
+import ./periods { Periods }
 import ./run { Run }
+import ./run_set { RunSet, Search }
 import ./tiers { runs_per_merge }
 import ./write_log { WriteLog }
 
@@ -23,7 +25,8 @@ pub type Store {
   next_id: Size,
   log: WriteLog,
   buffer: Map<List<u8>, Version>,
-  runs: List<Run>,  // oldest first
+  runs: RunSet,
+  periods: Periods,
 }
 
 const first_log = 1
@@ -65,11 +68,21 @@ pub fn with_store<E>(path: Path, work: fn(edit Store) fails E) {
 fn open(take folder: io.Folder) -> Store {
   if not folder.exists(manifest.file_name) { fail Refusal.no_store }
   saved = manifest.load(folder)
-  runs = saved.runs.map(id => run.open(folder, id))
+  var runs = RunSet.new(saved.settings.allowance)
+  for age, id in saved.runs { runs.insert(age, run.open(folder, id)) }
+
   var buffer = Map<List<u8>, Version>()
   log = write_log.open(folder, saved.log, logged => { buffer[copy logged.key] = logged.version() })
   remove_leftovers(folder, saved)
-  Store { folder, settings: saved.settings, next_id: saved.next_id, log, buffer, runs }
+  Store {
+    folder,
+    settings: saved.settings,
+    next_id: saved.next_id,
+    log,
+    buffer,
+    runs,
+    periods: Periods.new(),
+  }
 }
 
 fn remove_leftovers(folder: io.Folder, current: Manifest) {
@@ -82,19 +95,23 @@ fn remove_leftovers(folder: io.Folder, current: Manifest) {
 }
 
 pub fn Store.get(edit self, key: [u8]) -> List<u8>? {
-  match try take @newest_version(key) {
+  predicted = @runs.count_lookup()
+  search = if @buffer.get(key) is some(version) {
+    Search { version, wasted_reads: 0 }
+  } else {
+    @runs.search(key)
+  }
+
+  @periods.count_lookup(predicted, search.wasted_reads)
+  if @periods.current.lookups >= @settings.period {
+    @periods.end_period()
+    @runs.end_period()
+  }
+
+  match try take search.version {
     :value(value) => value
     :deleted => none
   }
-}
-
-fn Store.newest_version(edit self, key: [u8]) -> Version? {
-  if @buffer.get(key) is some(version) { return version }
-  for file in reverse @runs {
-    if file.spans(key) and file.find(key) is some(version) { return version }
-  }
-
-  none
 }
 
 pub fn Store.put(edit self, key: [u8], value: [u8]) { @write(Entry { key, value }) }
@@ -121,22 +138,28 @@ pub fn Store.flush(edit self) {
   var entries = @buffer.map((key, version) => version.entry(key))
   entries.sort_by(buffered => buffered.key)
   for buffered in entries { writer.add(buffered) }
-  @runs.push(writer.finish())
+  @runs.insert(@runs.members.size, writer.finish())
 
   log_id = @new_id()
   @log = write_log.create(@folder, log_id)
   @buffer.clear()
   @commit()
 
-  while tiers.next_merge(@runs.map(file => @tier_of(file))) is some(first) { @merge_from(first) }
+  while @next_merge() is some(first) { @merge_from(first) }
+  @runs.revise_forecasts()
 }
 
 fn Store.tier_of(self, file: Run) -> Int { tiers.tier(file.data_size(), @settings.buffer_size) }
 
+fn Store.next_merge(self) -> Size? {
+  tiers.next_merge(@runs.members.map(member => @tier_of(member.run)))
+}
+
 fn Store.merge_from(edit self, first: Size) {
   id = @new_id()
   var writer = run.Writer.create(@folder, id)
-  merge(@runs[first..first + runs_per_merge], keeps_deletions: first > 0, edit writer)
+  inputs = @runs.members[first..first + runs_per_merge]
+  merge(inputs.map(input => run.Scanner.new(input.run)), keeps_deletions: first > 0, edit writer)
   merged = writer.finish()
 
   @runs.remove_range(first, first + runs_per_merge)
@@ -150,7 +173,7 @@ fn Store.new_id(edit self) -> Size {
 }
 
 fn Store.commit(self) {
-  runs = @runs.map(file => file.id())
+  runs = @runs.members.map(member => member.run.id())
   current = Manifest { settings: @settings, runs, log: @log.id, next_id: @next_id }
   current.save(@folder)
   remove_leftovers(@folder, current)

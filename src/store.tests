@@ -1,9 +1,12 @@
 import random
 import system { FakeDisk }
+import ./filter
 
 with Fs, Disk, FileInfo, FileControl = FakeDisk.new()
 
-fn create_with_buffer(buffer_size: manifest.Positive) { create("db", Settings { buffer_size }) }
+fn create_with_buffer(buffer_size: manifest.Positive, allowance: Size = 300) {
+  create("db", Settings { buffer_size, allowance, period: 5 })
+}
 
 type Key = Int where 0 <= it < 6
 type Step = put(Key, List<u8>) | delete(Key) | flush
@@ -14,8 +17,9 @@ fn key_bytes(key: Int) -> List<u8> { List.filled(key, u8(0)) }
 test "lookups match a map, across flushes, merges and restarts" (
   sessions: List<List<Step>>,
   buffer_size: u8,
+  allowance: u8,
 ) {
-  create_with_buffer(Int(buffer_size) % 32 + 1)
+  create_with_buffer(Int(buffer_size) % 32 + 1, Int(allowance) % 40)
   var model = Map<Int, List<u8>>()
   for steps in sessions {
     with_store(
@@ -60,14 +64,14 @@ test "a long run through several tiers matches a map" {
     })
   }
 
-  with_store("db", (edit db) => { expect db.tier_of(db.runs[0]) >= 2 })
+  with_store("db", (edit db) => { expect db.tier_of(db.runs.members[0].run) >= 2 })
 }
 
 test "equal runs merge in fours, and the merged files are removed" {
   create_with_buffer(7)
   with_store("db", (edit db) => {
     for n in 0..16 + 2 * 4 + 3 { db.put("k{n.zero_pad(3)}", "v") }
-    expect db.runs.map(file => file.key_count()) == [16, 4, 4, 1, 1, 1]
+    expect db.runs.members.map(member => member.run.key_count()) == [16, 4, 4, 1, 1, 1]
   })
 
   expect io.list_names("db").size == 6 + 2
@@ -78,6 +82,104 @@ test "a merge of the oldest runs drops deleted keys for good" {
   with_store("db", (edit db) => {
     for key in ["a", "b"] { db.put(key, "") }
     for key in ["a", "b"] { db.delete(key) }
-    expect db.runs.is_empty()
+    expect db.runs.members.is_empty()
+  })
+}
+
+// Makes a run of 400 keys for each prefix. A slice of such a run takes 73 bytes.
+fn create_with_runs(prefixes: [Str], allowance: Size, period: manifest.Positive) {
+  create("db", Settings { buffer_size: 1 << 20, allowance, period })
+  with_store("db", (edit db) => {
+    for prefix in prefixes {
+      for n in 0..400 { db.put("{prefix}{n.zero_pad(3)}", "v") }
+      db.flush()
+    }
+  })
+}
+
+// Asks for absent keys that only the run with this prefix spans.
+fn Store.miss(edit self, prefix: Str, from: Int, to: Int) {
+  for n in from..to { expect @get("{prefix}100-{n}") is none }
+}
+
+fn Store.slice_counts(edit self) -> List<Int> {
+  @runs.assign_memory()
+  @runs.members.map(member => @runs.pool.slices(member.run.id()).size)
+}
+
+test "memory moves to the file where reads are wasted, and moves again when that changes" {
+  create_with_runs(["a", "b", "c"], allowance: 6 * 73, period: 200)
+  with_store("db", (edit db) => {
+    db.miss("a", 0, 199)
+    expect db.slice_counts() == [2, 2, 2]
+    db.miss("a", 199, 200)
+    expect db.slice_counts() == [6, 0, 0]
+    db.miss("c", 0, 2000)
+    expect db.slice_counts() == [0, 0, 6]
+  })
+}
+
+test "lookups that find their keys draw no memory" {
+  create_with_runs(["a", "b"], allowance: 4 * 73, period: 500)
+  with_store("db", (edit db) => {
+    for n in 0..400 { expect db.get("a{n.zero_pad(3)}") is not none }
+    db.miss("b", 0, 100)
+    expect db.slice_counts() == [0, 4]
+  })
+}
+
+test "a popular absent key that gets past a filter soon stops wasting reads, for good" {
+  create_with_runs(["a", "b"], allowance: 8 * 73, period: 400)
+  with_store("db", (edit db) => {
+    // Equal numbers of misses would give each run four slices, and this key passes five.
+    slices = List<filter.Slice>.filled_by(5, n => db.runs.members[0].run.read_slice(n) catch _ {
+      panic("the disk works")
+    })
+
+    var popular = 0
+    while filter.ruled_out_by(slices, filter.hash("a100-{popular}")) is not none { popular += 1 }
+    for n in 0..2000 {
+      db.miss("a", popular, popular + 1)
+      db.miss("b", n, n + 1)
+    }
+
+    expect db.runs.members[0].meter.observed == 200
+  })
+}
+
+test "the counts match the reads that the disk saw" {
+  create_with_runs(["a", "b"], allowance: 3 * 73, period: 1000)
+  with_store("db", (edit db) => {
+    db.delete("b005")
+    db.flush()
+    db.put("buffered", "v")
+    _ = db.slice_counts()
+
+    reads_before = Disk.read_at.calls.size
+    db.miss("a", 0, 100)
+    wasted_in_a = Disk.read_at.calls.size - reads_before
+    db.miss("b", 0, 50)
+    wasted_in_b = Disk.read_at.calls.size - reads_before - wasted_in_a
+    for key in ["a007", "b005", "buffered", "past the end"] { _ = db.get(key) }
+
+    expect wasted_in_a > 0 and wasted_in_b > 0
+    expect db.runs.members.map(member => member.meter.observed) == [wasted_in_a, wasted_in_b, 0]
+    expect db.runs.members.map(member => member.meter.misses) == [100, 50, 0]
+    expect db.periods.total.observed == wasted_in_a + wasted_in_b
+    expect db.periods.total.lookups == 154
+  })
+}
+
+test "under a steady load, the prediction is close to what's observed" {
+  create_with_runs(["a", "b"], allowance: 5 * 73, period: 2000)
+  with_store("db", (edit db) => {
+    for n in 0..2000 {
+      db.miss("a", 3 * n, 3 * n + 3)
+      db.miss("b", n, n + 1)
+    }
+
+    last = db.periods.recent[3]
+    expect last.observed > 200
+    expect (F64(last.observed) - last.predicted).abs() < 4.0 * last.predicted.sqrt()
   })
 }

@@ -1,0 +1,103 @@
+// A store's runs, and the filter memory that they share.
+import arrays
+import ./budget { Offer }
+import ./entry { Version }
+import ./filter { SliceCount, slices_per_filter }
+import ./meter { Meter }
+import ./pool { Pool }
+import ./run { Run }
+
+pub data Member { run: Run, meter: Meter }
+
+pub type RunSet {
+  pub readonly members: List<Member> = [],  // oldest first
+  pub readonly pool: Pool,
+
+  // Slices aren't loaded until a lookup needs them, so a load of writes doesn't read any.
+  is_assigned: Bool = false,
+}
+
+pub fn RunSet.new(allowance: Size) -> RunSet { RunSet { pool: Pool.new(allowance) } }
+
+pub fn RunSet.insert(edit self, at: Size, take run: Run) {
+  meter = Meter.new(arrays.filled_by(number => run.pass_rate(number)))
+  @members.insert(at, Member { run, meter })
+  @is_assigned = false
+}
+
+pub fn RunSet.remove_range(edit self, from: Size, to: Size) {
+  for member in @members[from..to] { @pool.keep_first(member.run.id(), 0) }
+  @members.remove_range(from, to)
+  @is_assigned = false
+}
+
+// Has the next assignment go by all that has been counted so far.
+pub fn RunSet.revise_forecasts(edit self) {
+  for edit member in @members { member.meter.revise_forecast() }
+  @is_assigned = false
+}
+
+pub fn RunSet.end_period(edit self) {
+  @revise_forecasts()
+  for edit member in @members { member.meter.fade() }
+}
+
+// Brings the loaded slices into line with the forecasts.
+pub fn RunSet.assign_memory(edit self) {
+  if @is_assigned { return }
+
+  offers = @members.map(member => {
+    Offer { slice_size: member.run.slice_size(), savings: member.meter.savings() }
+  })
+
+  picks = budget.assign(offers, @pool.allowance)
+
+  // All the freeing comes first, so that the allowance holds in between too.
+  for index, member in @members {
+    @pool.keep_first(member.run.id(), picks.count(pick => pick == index))
+  }
+
+  for index, member in @members {
+    id = member.run.id()
+    for number in @pool.slices(id).size..picks.count(pick => pick == index) {
+      @pool.load(id, member.run.read_slice(number))
+    }
+  }
+
+  @is_assigned = true
+}
+
+// Counts a lookup, which the write buffer may yet answer, and returns its predicted waste.
+pub fn RunSet.count_lookup(edit self) -> F64 {
+  @assign_memory()
+
+  var predicted = 0.0
+  for edit member in @members {
+    predicted += member.meter.count_lookup(@pool.slices(member.run.id()).size)
+  }
+
+  predicted
+}
+
+pub data Search { version: Version?, wasted_reads: Size }
+
+// Looks for a key's newest version. Finding a deletion isn't a waste, since it ends the search.
+pub fn RunSet.search(edit self, key: [u8]) -> Search {
+  key_hash = filter.hash(key)
+  var wasted_reads = 0
+  for edit member in reverse @members {
+    if not member.run.spans(key) { continue }
+    loaded = @pool.slices(member.run.id())
+    if filter.ruled_out_by(loaded, key_hash) is some(slice) {
+      member.meter.count_ruled_out(slice)
+      continue
+    }
+
+    version = member.run.find(key)
+    if version is not none { return Search { version, wasted_reads } }
+    member.meter.count_wasted_read(loaded.size)
+    wasted_reads += 1
+  }
+
+  Search { version: none, wasted_reads }
+}
