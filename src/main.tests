@@ -83,3 +83,12 @@ test "whatever fails, a merge loses nothing and brings no deleted key back" with
     check_all_or_nothing("db flush", reads: reads)
   })
 }
+
+test "damaged counts start again, and the answers stay right" with scenarios {
+  with_small_store(() => {
+    write_file("db/counts", "junk")
+    warning = "the counts of wasted reads start again, since their file is damaged\n"
+    expect run_command("db get a") == CommandResult { stdout: "1\n", stderr: warning }
+    expect run_command("db get a") == CommandResult { stdout: "1\n" }
+  })
+}

@@ -1,4 +1,5 @@
 // Predicted and observed wasted reads for the whole store. A period is a set number of lookups.
+import bytes { Bytes }
 
 pub data Tally { lookups: Size = 0, predicted: F64 = 0.0, observed: Size = 0 }
 
@@ -10,6 +11,8 @@ pub type Periods {
   pub readonly current: Tally = Tally {},
   pub readonly total: Tally = Tally {},
 }
+
+pub Periods is Bytes
 
 fn Tally.count_lookup(edit self, predicted: F64, observed: Size) {
   @lookups += 1

@@ -31,6 +31,18 @@ pub fn RunSet.remove_range(edit self, from: Size, to: Size) {
   @is_assigned = false
 }
 
+pub fn RunSet.meters(self) -> Map<Size, Meter> {
+  Map.of(@members, member => (member.run.id(), member.meter))
+}
+
+pub fn RunSet.restore_meters(edit self, saved: Map<Size, Meter>) {
+  for edit member in @members {
+    if saved.get(member.run.id()) is some(meter) { member.meter = meter }
+  }
+
+  @is_assigned = false
+}
+
 // Has the next assignment go by all that has been counted so far.
 pub fn RunSet.revise_forecasts(edit self) {
   for edit member in @members { member.meter.revise_forecast() }

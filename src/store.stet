@@ -4,6 +4,7 @@
 // buffer and then the runs, newest first, and reads only those that their filters don't rule out.
 import file_trees
 import io
+import ./counts { Counts }
 import ./entry { Entry, Version }
 import ./manifest { Manifest, Settings }
 import ./merge { merge }
@@ -27,6 +28,7 @@ pub type Store {
   buffer: Map<List<u8>, Version>,
   runs: RunSet,
   periods: Periods,
+  has_unsaved_counts: Bool = false,
 }
 
 const first_log = 1
@@ -63,6 +65,7 @@ pub fn with_store<E>(path: Path, work: fn(edit Store) fails E) {
   var store = open(folder)
   work(edit store)
   store.sync()
+  if store.has_unsaved_counts { store.save_counts() }
 }
 
 fn open(take folder: io.Folder) -> Store {
@@ -74,15 +77,14 @@ fn open(take folder: io.Folder) -> Store {
   var buffer = Map<List<u8>, Version>()
   log = write_log.open(folder, saved.log, logged => { buffer[copy logged.key] = logged.version() })
   remove_leftovers(folder, saved)
-  Store {
-    folder,
-    settings: saved.settings,
-    next_id: saved.next_id,
-    log,
-    buffer,
-    runs,
-    periods: Periods.new(),
+
+  var periods = Periods.new()
+  if counts.load(folder) is some(counted) {
+    runs.restore_meters(counted.meters)
+    periods = counted.periods
   }
+
+  Store { folder, settings: saved.settings, next_id: saved.next_id, log, buffer, runs, periods }
 }
 
 fn remove_leftovers(folder: io.Folder, current: Manifest) {
@@ -102,6 +104,7 @@ pub fn Store.get(edit self, key: [u8]) -> List<u8>? {
     @runs.search(key)
   }
 
+  @has_unsaved_counts = true
   @periods.count_lookup(predicted, search.wasted_reads)
   if @periods.current.lookups >= @settings.period {
     @periods.end_period()
@@ -129,6 +132,11 @@ fn Store.write(edit self, written: Entry) {
 // Makes every write so far durable.
 pub fn Store.sync(edit self) { @log.sync() }
 
+fn Store.save_counts(edit self) {
+  Counts { meters: @runs.meters(), periods: @periods }.save(@folder)
+  @has_unsaved_counts = false
+}
+
 // Writes the buffer to a new run, starts a new log, and makes any merges that are due.
 pub fn Store.flush(edit self) {
   if @buffer.is_empty() { return }
@@ -147,6 +155,7 @@ pub fn Store.flush(edit self) {
 
   while @next_merge() is some(first) { @merge_from(first) }
   @runs.revise_forecasts()
+  @save_counts()
 }
 
 fn Store.tier_of(self, file: Run) -> Int { tiers.tier(file.data_size(), @settings.buffer_size) }

@@ -1,3 +1,4 @@
+import bytes
 import random
 import system { FakeDisk }
 import ./filter
@@ -74,7 +75,7 @@ test "equal runs merge in fours, and the merged files are removed" {
     expect db.runs.members.map(member => member.run.key_count()) == [16, 4, 4, 1, 1, 1]
   })
 
-  expect io.list_names("db").size == 6 + 2
+  expect io.list_names("db").size == 6 + 3  // The others are the log, the manifest and the counts.
 }
 
 test "a merge of the oldest runs drops deleted keys for good" {
@@ -182,4 +183,21 @@ test "under a steady load, the prediction is close to what's observed" {
     expect last.observed > 200
     expect (F64(last.observed) - last.predicted).abs() < 4.0 * last.predicted.sqrt()
   })
+}
+
+fn counts_after_sessions_of(lookups: Int) -> Counts {
+  io.remove_tree("db")
+  create_with_runs(["a", "b", "c"], allowance: 6 * 73, period: 40)
+  for from in 0..100 by lookups {
+    with_store("db", (edit db) => db.miss("b", from, from + lookups))
+  }
+
+  with_store("db", (edit db) => { expect db.slice_counts() == [0, 6, 0] })
+  counts.load(io.Folder.open_to_read("db")) else panic("the counts were saved")
+}
+
+test "restarts make no difference to the counts or to where the memory goes" {
+  unbroken = counts_after_sessions_of(100)
+  expect unbroken.periods.ended == 2 and unbroken.periods.current.lookups == 20
+  expect bytes.encode(counts_after_sessions_of(each(1, 25))) == bytes.encode(unbroken)
 }
