@@ -17,6 +17,7 @@ type Command =
   | get(key: Text)               // print a value, or exit with 1 if there's none
   | delete(key: Text)            // remove a key
   | flush                        // write the buffered writes to a sorted file
+  | stats                        // show filter memory, and predicted and observed wasted reads
 
 data Init {
   memory: Amount = Amount { bytes: 1 << 20 },  // the allowance for loaded filter slices
@@ -62,6 +63,11 @@ fn run(path: Path, command: Command) -> u8 {
     }
     :delete(key) => store.with_store(path, (edit db) => db.delete(typed_bytes(key)))
     :flush => store.with_store(path, (edit db) => db.flush())
+    :stats => {
+      var stats = ""
+      store.with_store(path, (edit db) => { stats = db.stats() })
+      io.write_stdout(stats)
+    }
   }
 
   0

@@ -92,3 +92,34 @@ test "damaged counts start again, and the answers stay right" with scenarios {
     expect run_command("db get a") == CommandResult { stdout: "1\n" }
   })
 }
+
+test "stats shows a prediction that was wrong, and the better one that followed" with scenarios {
+  on_empty_machine(() => {
+    succeed(["init --memory 0 --period 3", "put a 1", "put c 1", "flush"])
+
+    // A new file is expected to miss every time, but two of the first three lookups find their key.
+    // With the imagined miss, that makes the next forecast 2 in 4.
+    for key in ["a", "b", "c", "b", "b"] { _ = run_command("db get {key}") }
+    expect run_command("db stats").stdout == """
+      filter memory: 0 of 0 bytes
+
+      file        keys  bytes  slices  memory  misses  predicted waste  observed waste
+      000002.run     2      8    0/16       0       3                4               3
+
+      period   lookups  predicted waste  observed waste
+      1              3                3               1
+      current        2                1               2
+      total          5                4               3
+
+      """
+  })
+}
+
+test "stats shows the loaded slices" with scenarios {
+  on_empty_machine(() => {
+    succeed(["init --memory 5", "put a 1", "flush"])
+    lines = run_command("db stats").stdout.lines().map(line => line.words().list().join(" "))
+    expect lines[0] == "filter memory: 5 of 5 bytes"
+    expect lines[3] == "000002.run 1 4 5/16 5 0 0 0"
+  })
+}

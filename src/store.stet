@@ -9,6 +9,7 @@ import ./entry { Entry, Version }
 import ./manifest { Manifest, Settings }
 import ./merge { merge }
 import ./periods { Periods }
+import ./report { report }
 import ./run { Run }
 import ./run_set { RunSet, Search }
 import ./tiers { runs_per_merge }
@@ -115,6 +116,12 @@ pub fn Store.get(edit self, key: [u8]) -> List<u8>? {
     :value(value) => value
     :deleted => none
   }
+}
+
+// Returns tables of where the memory is, and of predicted and observed wasted reads.
+pub fn Store.stats(edit self) -> Text {
+  @runs.assign_memory()
+  report(@runs, @periods)
 }
 
 pub fn Store.put(edit self, key: [u8], value: [u8]) { @write(Entry { key, value }) }

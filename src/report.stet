@@ -1,0 +1,57 @@
+// Shows where the filter memory is, and the wasted reads that were predicted and observed.
+import unicode
+import ./filter { slices_per_filter }
+import ./periods { Periods, Tally }
+import ./run
+import ./run_set { RunSet }
+
+pub fn report(runs: RunSet, periods: Periods) -> Text {
+  memory =
+    "filter memory: {runs.pool.used.with_commas()} of {runs.pool.allowance.with_commas()} bytes"
+  "{memory}\n\n{file_table(runs)}\n{period_table(periods)}"
+}
+
+fn file_table(runs: RunSet) -> Text {
+  var rows: List<List<Text>> = [
+    ["file", "keys", "bytes", "slices", "memory", "misses", "predicted waste", "observed waste"],
+  ]
+  for member in runs.members {
+    slices = runs.pool.slices(member.run.id())
+    rows.push([
+      run.file_name(member.run.id()),
+      member.run.key_count().with_commas(),
+      member.run.data_size().with_commas(),
+      "{slices.size}/{slices_per_filter}",
+      slices.sum(slice => slice.size).with_commas(),
+      member.meter.misses.with_commas(),
+      whole_reads(member.meter.predicted),
+      member.meter.observed.with_commas(),
+    ])
+  }
+
+  format_rows(rows)
+}
+
+fn period_table(periods: Periods) -> Text {
+  var rows: List<List<Text>> = [["period", "lookups", "predicted waste", "observed waste"]]
+  first_number = periods.ended - periods.recent.size + 1
+  for index, period in periods.recent { rows.push(period_row("{first_number + index}", period)) }
+  rows.push(period_row("current", periods.current))
+  rows.push(period_row("total", periods.total))
+  format_rows(rows)
+}
+
+fn period_row(name: Str, tally: Tally) -> List<Text> {
+  [name, tally.lookups.with_commas(), whole_reads(tally.predicted), tally.observed.with_commas()]
+}
+
+fn whole_reads(reads: F64) -> Text {
+  (reads.round().to_int() else panic("a prediction is a count of reads")).with_commas()
+}
+
+// The first column has names, and the others have numbers.
+fn format_rows(rows: [List<Text>]) -> Text {
+  var alignments = List.filled(rows[0].size, unicode.Align.right)
+  alignments[0] = :left
+  unicode.format_table(rows, alignments)
+}
