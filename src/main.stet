@@ -6,6 +6,7 @@ import settings
 import system
 import ./checked { Damaged }
 import ./manifest { Positive, Settings }
+import ./script
 import ./store { Refusal, Store }
 
 // Keeps keys and values in the folder DIR.
@@ -18,6 +19,7 @@ type Command =
   | delete(key: Text)            // remove a key
   | flush                        // write the buffered writes to a sorted file
   | stats                        // show filter memory, and predicted and observed wasted reads
+  | run                          // do the commands on standard input, one on each line
 
 data Init {
   memory: Amount = Amount { bytes: 1 << 20 },  // the allowance for loaded filter slices
@@ -49,6 +51,36 @@ fn Init.settings(self) -> Settings {
 
 fn typed_bytes(argument: Str) -> List<u8> { system.raw_name_bytes(argument) }
 
+data BadLine { number: Int, mistake: script.Mistake }
+
+fn serve(edit db: Store, request: script.Request, print: fn([u8]) fails io.Error) {
+  match request {
+    :put(key, value) => db.put(key, value)
+    :get(key) => print(script.answer(db.get(key)))
+    :delete(key) => db.delete(key)
+    :sync => {
+      db.sync()
+      print("synced\n")
+    }
+    :flush => db.flush()
+    :stats => print(db.stats())
+  }
+}
+
+// Returns the line that stopped the script, if one did. It's not a failure yet, since the writes
+// above it still have to be made durable.
+fn run_script(edit db: Store, print: fn([u8]) fails io.Error) -> BadLine? {
+  var input = io.stdin(), number = 0
+  while input.read_line() is some(line) {
+    number += 1
+    if line.is_empty() { continue }
+    request = script.parse(line) catch mistake { return BadLine { number, mistake } }
+    serve(edit db, request, print)
+  }
+
+  none
+}
+
 fn run(path: Path, command: Command) -> u8 {
   match command {
     :init(init) => store.create(path, init.settings())
@@ -68,6 +100,14 @@ fn run(path: Path, command: Command) -> u8 {
       store.with_store(path, (edit db) => { stats = db.stats() })
       io.write_stdout(stats)
     }
+    :run => {
+      var bad_line: BadLine? = none
+      io.with_stdout(print => {
+        store.with_store(path, (edit db) => { bad_line = run_script(edit db, print) })
+      })
+
+      if bad_line is some(bad) { fail bad }
+    }
   }
 
   0
@@ -78,6 +118,7 @@ fn main() -> u8 {
   run(options.folder.path(), options.command) catch failure {
     match failure {
       Refusal(refusal) => io.report(2, "tiered: {refusal.message}")
+      BadLine(bad) => io.report(2, "tiered: line {bad.number}: {bad.mistake.message}")
       Damaged(damaged) => io.report(3, "tiered: {damaged}")
       io.Error(e) => io.report(3, "tiered: {e}")
     }

@@ -1,6 +1,7 @@
 // These tests run the real main on a simulated machine.
 import server/scenarios {
-  CommandResult, check_all_or_nothing, check_concurrent, read_file_bytes, run_command, write_file,
+  CommandResult, becomes_true, power_loss, start_command, check_all_or_nothing, check_concurrent,
+  read_file_bytes, run_command, write_file,
 }
 
 fn on_empty_machine(scene: fn()) { scenarios.run(main, autostart: false, scene) }
@@ -121,5 +122,54 @@ test "stats shows the loaded slices" with scenarios {
     lines = run_command("db stats").stdout.lines().map(line => line.words().list().join(" "))
     expect lines[0] == "filter memory: 5 of 5 bytes"
     expect lines[3] == "000002.run 1 4 5/16 5 0 0 0"
+  })
+}
+
+test "a script's commands are answered in order" with scenarios {
+  with_small_store(() => {
+    input = "put c two words\n\nget c\ndelete a\nflush\nget a\nsync\nput d 4"
+    expect run_command("db run", input)
+      == CommandResult { stdout: "found two words\nmissing\nsynced\n" }
+    expect run_command("db get d").stdout == "4\n"
+  })
+}
+
+test "a bad line stops a script, and the writes above it are kept" with scenarios {
+  with_small_store(() => {
+    stderr = "tiered: line 2: a space in a key has to be written as \\s\n"
+    expect run_command("db run", "put c 3\nget a b\nput c 4\n")
+      == CommandResult { exit_code: 2, stderr }
+    power_loss()
+    expect run_command("db get c").stdout == "3\n"
+  })
+}
+
+test "a session answers as it goes, keeps others out, and loses nothing it synced" with scenarios {
+  with_small_store(() => {
+    session = start_command("db run")
+    session.type_text("put c 3\nsync\n")
+    expect becomes_true(1s, () => session.stdout() == "synced\n")
+    expect run_command("db get a")
+      == CommandResult { exit_code: 2, stderr: "tiered: the store is in use\n" }
+    power_loss()
+    expect run_command("db get c").stdout == "3\n"
+  })
+}
+
+test "whatever fails, a script keeps a prefix of its writes, with all it synced" with scenarios {
+  on_empty_machine(() => {
+    // Every second write flushes, and the eighth also merges.
+    succeed(["init --buffer 8 --memory 6 --period 2"])
+    keys = ["a", "b", "c", "d", "e", "f", "g", "h", "i"]
+    writes = keys.map(key => "put {key} 1\nsync\n").join("")
+    outcome = simulate(() => run_command("db run", writes))
+    power_loss()
+
+    after = run_command("db run", keys.map(key => "get {key}\n").join(""))
+    kept = after.stdout.count("found")
+    expect after
+      == CommandResult { stdout: "found 1\n".repeat(kept) + "missing\n".repeat(keys.size - kept) }
+    expect kept >= outcome.stdout.count("synced")
+    expect kept == keys.size or outcome.exit_code != 0
   })
 }

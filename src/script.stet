@@ -1,0 +1,80 @@
+// The lines that `run` reads, one command in each.
+//
+// A key ends at a space, and a value at the end of the line. So that either can hold any bytes,
+// \s stands for a space, \n for a line feed, \r for a carriage return and \\ for a backslash.
+must not panic
+
+pub type Request =
+  | put(key: List<u8>, value: List<u8>)
+  | get(key: List<u8>)
+  | delete(key: List<u8>)
+  | sync
+  | flush
+  | stats
+
+pub table Mistake | message: LogLine {
+  unknown_command | "expected put KEY VALUE, get KEY, delete KEY, sync, flush or stats"
+  space_in_key    | "a space in a key has to be written as \\s"
+  unknown_escape  | "a backslash has to be followed by s, n, r or another backslash"
+}
+
+pub fn parse(line: [u8]) -> Request {
+  (word, rest) = line.cut(' ')
+  match (word.utf8() else "", rest) {
+    ("get", some(key)) => :get(parse_key(key))
+    ("delete", some(key)) => :delete(parse_key(key))
+    ("put", some(operands)) => {
+      (key, some(value)) = operands.cut(' ') else fail Mistake.unknown_command
+      :put(parse_key(key), unescape(value))
+    }
+    ("sync", none) => :sync
+    ("flush", none) => :flush
+    ("stats", none) => :stats
+    else => fail Mistake.unknown_command
+  }
+}
+
+fn parse_key(written: [u8]) -> List<u8> {
+  if written.has(' ') { fail Mistake.space_in_key }
+  unescape(written)
+}
+
+fn unescape(written: [u8]) -> List<u8> {
+  var plain = List<u8>(), rest = written
+  loop {
+    (before, after) = rest.cut('\\')
+    plain.extend(before)
+    escaped = after else return plain
+    code = escaped.first() else fail Mistake.unknown_escape
+    plain.push(match code {
+      's' => ' '
+      'n' => '\n'
+      'r' => '\r'
+      '\\' => '\\'
+      else => fail Mistake.unknown_escape
+    })
+
+    rest = escaped[1..]
+  }
+}
+
+// Returns the line that answers a `get`. Spaces in a value need no escape.
+pub fn answer(found: List<u8>?) -> List<u8> {
+  value = found else return copy "missing\n".bytes
+  concat(["found ", value.replace("\\", "\\\\").replace("\n", "\\n").replace("\r", "\\r"), "\n"])
+}
+
+expect parse(`put a\sb two words\n`) == :put(copy "a b".bytes, copy "two words\n".bytes)
+expect parse("put a ") == :put(['a'], [])
+expect parse("put a") fails :unknown_command
+expect parse("sync now") fails :unknown_command
+expect parse("get a b") fails :space_in_key
+expect parse(`get a\`) fails :unknown_escape
+expect parse(`get a\t`) fails :unknown_escape
+
+test "an answer is one line, from which the value can be read back" (picks: List<u8>) {
+  value = picks.map(pick => "\\\n\r snra".bytes[Int(pick) % 8])
+  line = answer(value).strip_suffix("\n")?.strip_prefix("found ") else panic("it was found")
+  expect not line.has('\n') and not line.has('\r')
+  expect unescape(line) == value
+}
