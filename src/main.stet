@@ -20,6 +20,7 @@ type Command =
   | flush                        // write the buffered writes to a sorted file
   | stats                        // show filter memory, and predicted and observed wasted reads
   | run                          // do the commands on standard input, one on each line
+  | set_memory(size: Amount)     // change the allowance for loaded filter slices
 
 data Init {
   memory: Amount = Amount { bytes: 1 << 20 },  // the allowance for loaded filter slices
@@ -95,6 +96,7 @@ fn run(path: Path, command: Command) -> u8 {
     }
     :delete(key) => store.with_store(path, (edit db) => db.delete(typed_bytes(key)))
     :flush => store.with_store(path, (edit db) => db.flush())
+    :set_memory(size) => store.with_store(path, (edit db) => db.set_allowance(size.bytes))
     :stats => {
       var stats = ""
       store.with_store(path, (edit db) => { stats = db.stats() })

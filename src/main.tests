@@ -173,3 +173,23 @@ test "whatever fails, a script keeps a prefix of its writes, with all it synced"
     expect kept == keys.size or outcome.exit_code != 0
   })
 }
+
+test "whatever fails, the allowance is the old one or the new one" with scenarios {
+  with_small_store(() => {
+    check_all_or_nothing("db set-memory 3", reads: ["db stats"])
+    expect run_command("db stats").stdout.starts_with("filter memory: 3 of 3 bytes\n")
+  })
+}
+
+test "a damaged slice rules nothing out, and the store can be read without it" with scenarios {
+  with_small_store(() => {
+    // The run's one entry takes four bytes, and its first slice comes next.
+    var contents = read_file_bytes("db/000002.run") else panic("the store has this file")
+    contents[4] = 0
+    write_file("db/000002.run", contents)
+    expect run_command("db get a").exit_code == 3
+
+    succeed(["set-memory 0"])
+    expect run_command("db get a") == CommandResult { stdout: "1\n" }
+  })
+}

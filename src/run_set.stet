@@ -31,6 +31,11 @@ pub fn RunSet.remove_range(edit self, from: Size, to: Size) {
   @is_assigned = false
 }
 
+pub fn RunSet.set_allowance(edit self, allowance: Size) {
+  @pool = Pool.new(allowance)
+  @is_assigned = false
+}
+
 pub fn RunSet.meters(self) -> Map<Size, Meter> {
   Map.of(@members, member => (member.run.id(), member.meter))
 }

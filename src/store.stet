@@ -124,6 +124,12 @@ pub fn Store.stats(edit self) -> Text {
   report(@runs, @periods)
 }
 
+pub fn Store.set_allowance(edit self, allowance: Size) {
+  @settings.allowance = allowance
+  @runs.set_allowance(allowance)
+  @commit()
+}
+
 pub fn Store.put(edit self, key: [u8], value: [u8]) { @write(Entry { key, value }) }
 
 pub fn Store.delete(edit self, key: [u8]) { @write(Entry { key, value: none }) }
