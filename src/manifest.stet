@@ -7,7 +7,7 @@ import ./checked { Damaged }
 import ./run
 import ./write_log
 
-pub type Positive = Size where it > 0, "has to be at least 1"
+pub type Positive = Int where 1 <= it <= 1 << 56
 
 pub data Settings {
   // The write buffer is flushed to a run once this many bytes of entries have been written.

@@ -7,6 +7,8 @@ pub fn merge(take scanners: List<Scanner>, keeps_deletions: Bool, edit writer: W
   var key = List<u8>()
   while newest_with_least_key(scanners) is some(winner) {
     newest = scanners[winner].current() else panic("the winner has an entry")
+
+    // allow(slow-guard): the check of the order compares just two keys.
     if keeps_deletions or newest.value is not none { writer.add(newest) }
     key.clear()
     key.extend(newest.key)

@@ -1,5 +1,4 @@
 // A store's runs, and the filter memory that they share.
-import arrays
 import ./budget { Offer }
 import ./entry { Version }
 import ./filter { SliceCount, slices_per_filter }
@@ -20,8 +19,9 @@ pub type RunSet {
 pub fn RunSet.new(allowance: Size) -> RunSet { RunSet { pool: Pool.new(allowance) } }
 
 pub fn RunSet.insert(edit self, at: Size, take run: Run) {
-  meter = Meter.new(arrays.filled_by(number => run.pass_rate(number)))
-  @members.insert(at, Member { run, meter })
+  var pass_rates = [0.0; slices_per_filter]
+  for number in 0..slices_per_filter { pass_rates[number] = run.pass_rate(number) }
+  @members.insert(at, Member { run, meter: Meter.new(pass_rates) })
   @is_assigned = false
 }
 

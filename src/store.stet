@@ -158,6 +158,8 @@ pub fn Store.flush(edit self) {
   var writer = run.Writer.create(@folder, run_id)
   var entries = @buffer.map((key, version) => version.entry(key))
   entries.sort_by(buffered => buffered.key)
+
+  // allow(slow-guard): the check of the order compares just two keys.
   for buffered in entries { writer.add(buffered) }
   @runs.insert(@runs.members.size, writer.finish())
 
