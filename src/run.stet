@@ -133,6 +133,10 @@ pub fn Writer.create(folder: io.Folder, id: Size) -> Writer {
 pub fn Writer.add(edit self, added: Entry) {
   require @hashes.is_empty() or @last_key[..] < added.key
 
+  // A large value gets a block to itself, so that lookups of the keys before it needn't read it.
+  is_large = added.value is some(value) and value.size >= block_size
+  if is_large and not @block.is_empty() { @end_block() }
+
   if @hashes.is_empty() { @first_key = copy added.key }
   @last_key.clear()
   @last_key.extend(added.key)

@@ -67,3 +67,14 @@ test "a run under another's name is refused" {
   folder.rename(file_name(7), file_name(8))
   expect open(folder, 8) fails Damaged { .. }
 }
+
+test "a large value shares its block with no other" {
+  large = List.filled(3 * block_size, u8(9))
+  var writer = Writer.create(io.Folder.open_or_create("db"), 7)
+  writer.add(Entry { key: "a", value: "1".bytes })
+  writer.add(Entry { key: "b", value: large[..] })
+  writer.add(Entry { key: "c", value: "3".bytes })
+  run = writer.finish()
+  expect run.footer.blocks.map(block => block.last_key[0]) == ['a', 'b', 'c']
+  expect run.find("b") == :value(large)
+}
