@@ -193,3 +193,22 @@ test "a damaged slice rules nothing out, and the store can be read without it" w
     expect run_command("db get a") == CommandResult { stdout: "1\n" }
   })
 }
+
+test "whatever fails in init, trying again gives a store that keeps its writes" with scenarios {
+  on_empty_machine(() => {
+    _ = simulate(() => run_command("db init"))
+    _ = run_command("db init")  // This is refused if the first got far enough.
+    succeed(["put a 1"])
+    power_loss()
+    expect run_command("db get a") == CommandResult { stdout: "1\n" }
+  })
+}
+
+test "whatever fails in a flush, a later write survives a power cut" with scenarios {
+  with_small_store(() => {
+    _ = simulate(() => run_command("db flush"))
+    succeed(["put c 3"])
+    power_loss()
+    expect run_command("db run", "get a\nget b\nget c\n").stdout == "found 1\nfound 2\nfound 3\n"
+  })
+}

@@ -34,14 +34,18 @@ pub type Store {
 
 const first_log = 1
 
-// The wait lets short commands take turns, without hanging behind a session that stays open.
-fn lock(folder: io.Folder) -> io.Lock {
-  folder.lock(wait: 5s) catch io.Error { reason: :busy, .. } { fail Refusal.in_use }
+fn take_turn(folder: io.Folder) -> io.Lock {
+  // The wait lets short commands queue, without hanging behind a session that stays open.
+  lock = folder.lock(wait: 5s) catch io.Error { reason: :busy, .. } { fail Refusal.in_use }
+
+  // The last turn may have ended between naming a manifest and making that name durable.
+  folder.sync()
+  lock
 }
 
 pub fn create(path: Path, settings: Settings) {
   folder = io.Folder.open_or_create(path)
-  _lock = lock(folder)
+  _lock = take_turn(folder)
 
   // An earlier try may have been cut short.
   for found in folder.list() {
@@ -62,7 +66,7 @@ pub fn with_store<E>(path: Path, work: fn(edit Store) fails E) {
     fail Refusal.no_store
   }
 
-  _lock = lock(folder)
+  _lock = take_turn(folder)
   var store = open(folder)
   work(edit store)
   store.sync()
@@ -88,13 +92,11 @@ fn open(take folder: io.Folder) -> Store {
   Store { folder, settings: saved.settings, next_id: saved.next_id, log, buffer, runs, periods }
 }
 
+// The manifest has to be durable first, or a power cut could bring back one that needs these files.
 fn remove_leftovers(folder: io.Folder, current: Manifest) {
-  leftovers = folder.list_names().filter(name => current.is_leftover(name))
-  if leftovers.is_empty() { return }
-
-  // Until the manifest's name is durable, a power cut could bring back one that needs these files.
-  folder.sync()
-  for name in leftovers { folder.remove(name, durable: false) }
+  for name in folder.list_names() {
+    if current.is_leftover(name) { folder.remove(name, durable: false) }
+  }
 }
 
 pub fn Store.get(edit self, key: [u8]) -> List<u8>? {

@@ -9,6 +9,21 @@ fn create_with_buffer(buffer_size: manifest.Positive, allowance: Size = 300) {
   create("db", Settings { buffer_size, allowance, period: 5 })
 }
 
+// The pool has the first slices of live runs and nothing else, and has no room for another.
+fn Store.check_memory(edit self) {
+  @runs.assign_memory()
+  var used = 0
+  for member in @runs.members {
+    slices = @runs.pool.slices(member.run.id())
+    for number, slice in slices { expect slice == member.run.read_slice(number) }
+    used += slices.size * member.run.slice_size()
+    expect slices.size == filter.slices_per_filter
+      or @runs.pool.used + member.run.slice_size() > @settings.allowance
+  }
+
+  expect used == @runs.pool.used and used <= @settings.allowance
+}
+
 type Key = Int where 0 <= it < 6
 type Step = put(Key, List<u8>) | delete(Key) | flush
 
@@ -39,6 +54,7 @@ test "lookups match a map, across flushes, merges and restarts" (
         }
 
         for key in 0..7 { expect db.get(key_bytes(key)) == model.get(key) }
+        db.check_memory()
       },
     )
   }
@@ -62,6 +78,7 @@ test "a long run through several tiers matches a map" {
       }
 
       for key in 0..800 { expect db.get("k{key}") == model.get(key) }
+      db.check_memory()
     })
   }
 
