@@ -16,3 +16,22 @@
 5. A write that I was told is stored survives a crash or a power cut.
 6. A damaged file gives me an error, and never a wrong answer.
 7. Every fruitless read is counted against the file that it was made in, and no other read is.
+
+## Other rules that a user would notice
+- A lookup skips a file whose range of keys doesn't cover it. That's neither a miss nor a waste.
+- A read that finds a deletion isn't wasted, since it ends the lookup.
+- Counts weigh half as much after each period, so the memory takes a few periods to follow a change.
+- A new file, flushed or merged, is expected to miss in every lookup until the next reassignment.
+- A file's slices are loaded in order. Of two files whose next slices are equally good, the older
+  gets the memory.
+- Files merge four at a time, and only with their neighbors in age. The size tiers end at 2, 8, 32
+  and so on times the write buffer. A file that's older than a larger one counts as in that one's tier.
+- Merges run inside the write or flush that makes them due, and take about 8 bytes of memory a key.
+- One command has a store at a time. Another waits for up to 5 seconds, and then exits with 2.
+- A bad line stops `run` with exit code 2, and the writes above it are kept. Empty lines are skipped.
+- A crash keeps a session's writes up to some point, which is no earlier than its last `sync`.
+- Damage to the log's last batch can't be told from a crash as it was written, so that batch is
+  dropped without an error. This is the one exception to rule 6.
+- A damaged slice stops lookups with exit code 3. After `set-memory 0`, the data can still be read.
+- The counts are saved after each flush and when a command ends, so a crash loses the latest ones.
+  If they can't be saved or read, the command says so on standard error and carries on.
