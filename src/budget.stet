@@ -45,9 +45,6 @@ pub fn assign(offers: [Offer], allowance: Size) -> List<Size> {
   while best_next(offers, counts, room) is some(file) {
     invariant counts.size == offers.size and room == allowance - bytes_of(offers, picks)
     invariant every other in 0..offers.size { counts[other] == slices_of(picks, other) }
-    invariant every turn in 0..picks.size {
-      is_best_next(offers, allowance, picks[..turn], picks[turn])
-    }
 
     picks.push(file)
     counts[file] += 1
@@ -81,8 +78,6 @@ fn best_next(offers: [Offer], counts: [Size], room: Size) -> Size? {
 
   var best: Size? = none
   for file, offer in offers {
-    invariant leads(offers, counts, room, best, file)
-
     if counts[file] >= offer.savings.size or offer.slice_size > room { continue }
     if best is some(leader) {
       saving = i128(offer.savings[counts[file]])

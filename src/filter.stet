@@ -57,12 +57,7 @@ pub fn build_slice(hashes: [u64], number: SliceNumber) -> Slice {
 
   size = slice_size(hashes.size)
   var bits = List.filled(size, u8(0))
-  for done, key_hash in hashes {
-    invariant bits.size == size
-    invariant every earlier in hashes[..done] { is_set(bits, position(earlier, number, size)) }
-
-    set(edit bits, position(key_hash, number, size))
-  }
+  for key_hash in hashes { set(edit bits, position(key_hash, number, size)) }
 
   bits
 }

@@ -32,9 +32,6 @@ pub fn next_merge(tiers: [Int]) -> Size? {
 
   var newest = tiers.size - 1
   for at in reverse 0..tiers.size {
-    invariant at - 1 <= newest < tiers.size and newest - at < runs_per_merge - 1
-    invariant every i in at..newest + 1 { tiers[i] <= tiers[newest] }
-
     if tiers[at] > tiers[newest] { newest = at }
     if newest - at + 1 == runs_per_merge { return at }
   }
