@@ -3,6 +3,8 @@ import server/scenarios {
   CommandResult, becomes_true, power_loss, start_command, check_all_or_nothing, check_concurrent,
   read_file_bytes, run_command, write_file,
 }
+import random
+import ./plain { PlainStore, without_padding }
 
 fn on_empty_machine(scene: fn()) { scenarios.run(main, autostart: false, scene) }
 
@@ -210,5 +212,95 @@ test "whatever fails in a flush, a later write survives a power cut" with scenar
     succeed(["put c 3"])
     power_loss()
     expect run_command("db run", "get a\nget b\nget c\n").stdout == "found 1\nfound 2\nfound 3\n"
+  })
+}
+
+// Keys share long and short prefixes, some are prefixes of others, and some need escapes.
+fn any_key(edit rng: random.Rng, spread: Int) -> Text {
+  prefixes: List<Text> = ["", "u:", "user:eu:", "user:eu:a-long-name-that-many-keys-share:", `a\s`]
+  number = rng.below(spread)
+  "{prefixes[number % prefixes.size]}{number / 10}{"\u{0}".repeat(number % 10 / 5)}"
+}
+
+fn any_value(edit rng: random.Rng) -> Text {
+  match rng.below(40) {
+    0 => "v".repeat(rng.below(5000))
+    1 => `two words\n\\\r`
+    else => "{rng.below(1000)}".repeat(rng.below(20))
+  }
+}
+
+fn any_script(edit rng: random.Rng, lines: Int, spread: Int) -> Text {
+  write_share = rng.below(100)
+  var input = ""
+  for _ in 0..lines {
+    key = any_key(edit rng, spread)
+    input.add(
+      if rng.below(50) == 0 {
+        ["sync", "flush", "stats", ""][rng.below(4)]
+      } else if rng.below(100) >= write_share {
+        "get {key}"
+      } else if rng.below(4) == 0 {
+        "delete {key}"
+      } else {
+        "put {key} {any_value(edit rng)}"
+      }
+    )
+
+    input.add(if rng.below(20) == 0 { "\r\n" } else { "\n" })
+  }
+
+  input + "stats"
+}
+
+fn check_against_plain(settings: Settings, scripts: [Text]) {
+  var model = PlainStore.new(settings)
+  on_empty_machine(() => {
+    Settings { buffer_size, allowance, period } = settings
+    succeed(["init --buffer {buffer_size} --memory {allowance} --period {period}"])
+    for input in scripts {
+      real = run_command("db run", input)
+      expect real.exit_code == 0 and real.stderr == ""
+      expect without_padding(real.stdout) == model.run(input)
+    }
+  })
+}
+
+test "generated sessions print what the plain model does, stats too" (seed: u32) with scenarios {
+  var rng = random.new(seed)
+  settings = Settings {
+    buffer_size: 1 + rng.below(600),
+    allowance: rng.below(60),
+    period: 1 + rng.below(60),
+  }
+
+  spread = 1 + rng.below(300)
+  check_against_plain(settings, List.filled_by(3, _ => any_script(edit rng, 80, spread)))
+}
+
+// The first release wrote this store. It has the even keys below 1,200 and a large value in one
+// run, deletions of every tenth key in another, one write in its log, and 70 counted lookups.
+const first_format = embed "samples/first_format/"
+
+fn with_first_format(scene: fn()) {
+  on_empty_machine(() => {
+    for (name, contents) in first_format { write_file("db/{name}", contents) }
+    scene()
+  })
+}
+
+test "a store from the first release has the same answers and stats, merged or not" with scenarios {
+  var model = PlainStore.new(Settings { buffer_size: 64 << 10, allowance: 400, period: 50 })
+  for n in 0..1200 by 2 { _ = model.run("put key{n.zero_pad(4)} old {n}") }
+  _ = model.run("put key0601 {"x".repeat(9000)}\nflush")
+  for n in 0..1200 by 10 { _ = model.run("delete key{n.zero_pad(4)}") }
+  _ = model.run("flush\nput key0002 logged")
+  for n in 0..70 { _ = model.run("get key{(n * 7).zero_pad(4)}") }
+
+  lookups = List.filled_by(1210, n => "get key{n.zero_pad(4)}\n").join("") + "stats\n"
+  input = "stats\n{lookups}flush\nput key0003 new\nflush\n{lookups}"
+  with_first_format(() => {
+    expect without_padding(run_command("db run", input).stdout) == model.run(input)
+    expect read_file_bytes("db/000002.run") is none
   })
 }

@@ -1,0 +1,216 @@
+// A plain model of the store, for tests to compare the real one with. It keeps its files as maps,
+// and takes one request at a time.
+import ./budget { Offer, Saving }
+import ./entry { Version }
+import ./filter { Slice, SliceCount, slices_per_filter }
+import ./manifest { Settings }
+import ./periods { Tally }
+import ./script { Request }
+import ./tiers
+
+type Entries = Map<List<u8>, Version>
+
+fn size_of(key: [u8], version: Version) -> Size {
+  var encoded = List<u8>()
+  version.entry(key).append_to(edit encoded)
+  encoded.size
+}
+
+type File {
+  id: Size,
+  entries: Entries,
+  keys: List<List<u8>>,  // in order
+  data_size: Size,
+  slices: List<Slice>,
+  loaded: SliceCount = 0,
+  lookups: F64 = 0.0,
+  would_waste: [F64; slices_per_filter + 1] = [0.0; slices_per_filter + 1],
+  forecast: [F64; slices_per_filter + 1] = [0.0; slices_per_filter + 1],
+  life: Tally = Tally {},  // Its lookups are the misses.
+}
+
+fn File.new(id: Size, take entries: Entries) -> File {
+  keys = entries.keys().sorted()
+  hashes = keys.map(key => filter.hash(key))
+  slices = List<Slice>.filled_by(slices_per_filter, number => filter.build_slice(hashes, number))
+  data_size = entries.map((key, version) => size_of(key, version)).sum()
+  File { id, entries, keys, data_size, slices }
+}
+
+fn File.revise_forecast(edit self) {
+  var imagined = 1.0
+  for count in 0..=slices_per_filter {
+    @forecast[count] = (@would_waste[count] + imagined) / (@lookups + 1.0)
+    if count < slices_per_filter { imagined *= filter.pass_rate(@slices[count]) }
+  }
+}
+
+fn File.offer(self) -> Offer {
+  savings = List<Saving>.filled_by(slices_per_filter, number => {
+    reads = @forecast[number] * (1.0 - filter.pass_rate(@slices[number]))
+    (reads * F64(1 << 56)).to_int(0, 1 << 60) else panic("a slice saves at most one read")
+  })
+
+  Offer { slice_size: @slices[0].size, savings }
+}
+
+// Counts a lookup of a key that the file doesn't hold, and returns the reads that it wastes.
+fn File.miss(edit self, key: [u8]) -> Size {
+  if not (@keys[0][..] <= key <= @keys[@keys.size - 1][..]) { return 0 }
+  @life.lookups += 1
+  ruled_out = filter.ruled_out_by(@slices[..@loaded], filter.hash(key))
+  for count in 0..=(ruled_out else @loaded) { @would_waste[count] += 1.0 }
+  if ruled_out is not none { return 0 }
+
+  @life.observed += 1
+  var chance = 1.0
+  for number in @loaded..slices_per_filter {
+    chance *= filter.pass_rate(@slices[number])
+    @would_waste[number + 1] += chance
+  }
+
+  1
+}
+
+pub type PlainStore {
+  settings: Settings,
+  next_id: Size = 2,
+  buffer: Entries = Map(),
+  logged: Size = 0,
+  files: List<File> = [],  // oldest first
+  periods: List<Tally> = [],
+  current: Tally = Tally {},
+  total: Tally = Tally {},
+}
+
+pub fn PlainStore.new(settings: Settings) -> PlainStore { PlainStore { settings } }
+
+// Returns what `run` prints for these lines, with one space between the columns of a table.
+pub fn PlainStore.run(edit self, input: Str) -> Text {
+  var output = ""
+  for line in input.lines() {
+    if not line.is_empty() { output.add(@serve(script.parse(line))) }
+  }
+
+  output
+}
+
+fn PlainStore.serve(edit self, request: Request) -> Text {
+  match request {
+    :put(key, value) => @write(key, :value(value))
+    :delete(key) => @write(key, :deleted)
+    :flush => @flush()
+    :sync => return "synced\n"
+    :stats => return @stats()
+    :get(key) => {
+      some(:value(value)) = @get(key) else return "missing\n"
+      text = value.utf8_lossy()
+      return "found " + text.replace("\\", `\\`).replace("\n", `\n`).replace("\r", `\r`) + "\n"
+    }
+  }
+
+  ""
+}
+
+fn PlainStore.write(edit self, key: [u8], take version: Version) {
+  @logged += size_of(key, version)
+  @buffer[copy key] = version
+  if @logged >= @settings.buffer_size { @flush() }
+}
+
+fn PlainStore.flush(edit self) {
+  if @buffer.is_empty() { return }
+  @files.push(File.new(@next_id, replace(edit @buffer, Map())))
+  @next_id += 2  // The new log takes an id too.
+  @logged = 0
+  while @next_merge() is some(first) {
+    var merged: Entries = Map()
+    for _ in 0..tiers.runs_per_merge {
+      for key, version in @files.remove(first).entries { merged[key] = version }
+    }
+
+    if first == 0 { merged.retain((_, version) => version is not :deleted) }
+    if not merged.is_empty() { @files.insert(first, File.new(@next_id, merged)) }
+    @next_id += 1
+  }
+
+  @reassign()
+}
+
+fn PlainStore.next_merge(self) -> Size? {
+  tiers.next_merge(@files.map(file => tiers.tier(file.data_size, @settings.buffer_size)))
+}
+
+fn PlainStore.reassign(edit self) {
+  for edit file in @files { file.revise_forecast() }
+  picks = budget.assign(@files.map(file => file.offer()), @settings.allowance)
+  for index, edit file in @files { file.loaded = picks.count(pick => pick == index) }
+}
+
+fn PlainStore.get(edit self, key: [u8]) -> Version? {
+  var predicted = 0.0, wasted = 0
+  for edit file in @files {
+    file.lookups += 1.0
+    file.life.predicted += file.forecast[file.loaded]
+    predicted += file.forecast[file.loaded]
+  }
+
+  var found: Version? = copy @buffer.get(key)
+  for edit file in reverse @files {
+    if found is not none { break }
+    found = copy file.entries.get(key)
+    if found is none { wasted += file.miss(key) }
+  }
+
+  @current = counted(@current, predicted, wasted)
+  @total = counted(@total, predicted, wasted)
+  if @current.lookups >= @settings.period {
+    @periods.push(replace(edit @current, Tally {}))
+    @reassign()
+    for edit file in @files {
+      file.lookups /= 2.0
+      for edit reads in file.would_waste { reads /= 2.0 }
+    }
+  }
+
+  found
+}
+
+fn counted(tally: Tally, predicted: F64, wasted: Size) -> Tally {
+  Tally {
+    lookups: tally.lookups + 1,
+    predicted: tally.predicted + predicted,
+    observed: tally.observed + wasted,
+  }
+}
+
+fn PlainStore.stats(self) -> Text {
+  used = @files.sum(file => file.loaded * file.slices[0].size)
+  var text = "filter memory: {used} of {@settings.allowance} bytes\n\n"
+  text.add("file keys bytes slices memory misses predicted waste observed waste\n")
+  for file in @files {
+    text.add("{file.id.zero_pad(6)}.run {file.keys.size} {file.data_size} {file.loaded}/16 ")
+    text.add(row("{file.loaded * file.slices[0].size}", file.life))
+  }
+
+  text.add("\nperiod lookups predicted waste observed waste\n")
+  for index in max(@periods.size - 8, 0)..@periods.size {
+    text.add(row("{index + 1}", @periods[index]))
+  }
+
+  text + row("current", @current) + row("total", @total)
+}
+
+fn row(name: Str, tally: Tally) -> Text {
+  "{name} {tally.lookups} {tally.predicted.round()} {tally.observed}\n"
+}
+
+// Takes the padding and the commas out of the real store's tables, to match the model's.
+pub fn without_padding(output: Str) -> Text {
+  output.lines()
+    .map(line => {
+      if line.starts_with("found") { return "{line}\n" }
+      "{line.replace(",", "").words().list().join(" ")}\n"
+    })
+    .join("")
+}
