@@ -25,7 +25,7 @@ fn version_of(n: Int) -> Version? {
 
 test "a run of several blocks finds its own keys and no others" {
   run = open(write_even_keys(1500), 7)
-  expect run.key_count() == 750 and run.footer.blocks.size > 2
+  expect run.key_count() == 750 and run.footer.index.blocks_between([], none).size > 2
   for n in 0..=1498 { expect run.find(key_of(n)) == version_of(n) }
   expect not run.spans("kex") and not run.spans(key_of(1499))
 }
@@ -75,6 +75,9 @@ test "a large value shares its block with no other" {
   writer.add(Entry { key: "b", value: large[..] })
   writer.add(Entry { key: "c", value: "3".bytes })
   run = writer.finish()
-  expect run.footer.blocks.map(block => block.last_key[0]) == ['a', 'b', 'c']
+  blocks = run.footer.index.blocks_between([], none)
+  expect blocks.map(block => block.size) == [4, 4 + large.size, 4]
+  expect run.footer.index.blocks_between("a", "az".bytes) == blocks[..1]
+  expect run.footer.index.blocks_between("b\u{0}", none) == blocks[2..]
   expect run.find("b") == :value(large)
 }
