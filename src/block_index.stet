@@ -128,6 +128,41 @@ pub fn BlockIndex.blocks_between(self, low: [u8], high: [u8]?) -> List<Extent> {
   blocks
 }
 
+// Passes `visit` each block and its fence, in order.
+pub fn BlockIndex.each_block(self, visit: fn([u8], Extent)) {
+  var fence = copy @first_fence
+  if not @levels.is_empty() {
+    @each_block_under(@levels.size - 1, @root(), edit fence, visit)
+  }
+}
+
+// What a fence shares with the one before it in its group, it shares with all of those between.
+fn BlockIndex.each_block_under(
+  self,
+  height: Size,
+  extent: Extent,
+  edit fence: List<u8>,
+  visit: fn([u8], Extent),
+) {
+  group = @levels[height][extent.offset..extent.end()]
+  var at = 0
+  var offset = read_size(group, edit at)
+  loop {
+    child = read_child(group, edit at, offset, is_block: height == 0)
+    if height == 0 {
+      visit(fence, child)
+    } else {
+      @each_block_under(height - 1, child, edit fence, visit)
+    }
+
+    if at == group.size { return }
+    (shared, rest) = read_fence(group, edit at)
+    fence.truncate(shared)
+    fence.extend(rest)
+    offset = child.end()
+  }
+}
+
 // Builds an index from its blocks, which are added in order.
 pub type IndexBuilder { levels: List<Level> = [] }
 

@@ -21,6 +21,9 @@ fn index_of(fences: [List<u8>], edit rng: random.Rng) -> (BlockIndex, List<Exten
 fn check_against_list(fences: [List<u8>], edit rng: random.Rng) {
   (index, blocks) = index_of(fences, edit rng)
   expect index.blocks_between([], none) == blocks
+  var visited = List<(List<u8>, Extent)>()
+  index.each_block((fence, block) => visited.push((copy fence, block)))
+  expect visited == List.filled_by(fences.size, n => (copy fences[n], blocks[n]))
   for number, fence in fences {
     expect index.block_for(fence, index.approach(fence)) == blocks[number]
   }

@@ -41,10 +41,49 @@ pub fn read_at(encoded: [u8], start: Size) -> (Entry, Size)? {
   (Entry { key, value }, end)
 }
 
+// A stretch of a list of bytes.
+pub data Span { start: Size, end: Size }
+
+pub inline fn Span.size(self) -> Int { @end - @start }
+
+pub inline fn Span.of(self, whole: [u8]) -> [u8] { whole[@start..@end] }
+
+// Where an entry is in a list of bytes. Its value runs from the key's end to its own.
+pub data Place { start: Size, key: Span, end: Size, is_deletion: Bool }
+
+pub fn Place.empty_at(at: Size) -> Place {
+  Place { start: at, key: Span { start: at, end: at }, end: at, is_deletion: false }
+}
+
+// Finds the entry that `read_at` would, and is quicker if its sizes take one byte each.
+pub inline fn place_at(encoded: [u8], start: Size) -> Place? {
+  sizes = try encoded.le16(start)
+  if sizes & 0x8080 != 0 { return long_place_at(encoded, start) }
+  key = Span { start: start + 2, end: start + 2 + Int(sizes & 0xff) }
+  value_mark = Int(sizes >> 8)
+  end = key.end + max(value_mark - 1, 0)
+  if end > encoded.size { return none }
+  Place { start, key, end, is_deletion: value_mark == 0 }
+}
+
+fn long_place_at(encoded: [u8], start: Size) -> Place? {
+  (found, end) = try read_at(encoded, start)
+  key_end = end - (found.value?.size else 0)
+  key = Span { start: key_end - found.key.size, end: key_end }
+  Place { start, key, end, is_deletion: found.value is none }
+}
+
+test "an entry's place is found in any bytes that it can be read from" (encoded: List<u8>, at: u8) {
+  start = Int(at) % (encoded.size + 1)
+  padded = concat([encoded, List.filled(each(0, 200), u8(1))])
+  expect place_at(padded, start) == long_place_at(padded, start)
+}
+
 test "an entry reads back, and no part of one does" (key: List<u8>, value: List<u8>?) {
   written = Entry { key, value: if value is some(bytes) { bytes[..] } else { none } }
   var encoded: List<u8> = [7]
   written.append_to(edit encoded)
   expect read_at(encoded, 1) == (written, encoded.size)
   expect read_at(encoded[..encoded.size - 1], 1) is none
+  expect place_at(encoded, 1) is some(place) and place.key.of(encoded) == key[..]
 }

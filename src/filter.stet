@@ -5,6 +5,7 @@
 // slice's bits are set, so each one halves the share of absent keys that get through.
 import splitmix
 import xxh
+import ./entry { Span }
 
 // With all of its slices loaded, a filter passes about one absent key in 65,000.
 pub const slices_per_filter = 16
@@ -15,6 +16,27 @@ pub type Slice = List<u8> where it.size > 0
 
 // Files on disk depend on this and on `position`, so neither may change.
 pub fn hash(key: [u8]) -> u64 { xxh.xxh64(key) }
+
+const size_classes = 64
+
+// Returns each key's hash. The hash branches on a key's size, so this takes keys of the same size
+// together, which lets the processor predict those branches.
+pub fn hash_all(text: [u8], keys: [Span]) -> List<u64> {
+  var hashes = List.filled(keys.size, u64(0))
+  var next = [0; size_classes + 1]
+  for key in keys { next[(key.size() & (size_classes - 1)) + 1] += 1 }
+  for class in 0..size_classes { next[class + 1] += next[class] }
+
+  var by_size = List.filled(keys.size, 0)
+  for index, key in keys {
+    edit at = next[key.size() & (size_classes - 1)]
+    by_size[at] = index
+    at += 1
+  }
+
+  for index in by_size { hashes[index] = hash(keys[index].of(text)) }
+  hashes
+}
 
 // A slice does the most for its size when it's half full, which takes 1 / ln 2 bits for each key.
 pub fn slice_size(key_count: Size) -> Size {

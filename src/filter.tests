@@ -32,3 +32,9 @@ test "slices are built as they were for the files that are already on disk" {
   expect build_slice(hashes, 0) == [0x25, 0x26]
   expect build_slice(hashes, 15) == [0x0b, 0x06]
 }
+
+test "keys that are hashed together get their own hashes" (sizes: List<u8>) {
+  text = List.filled_by(sizes.size + 255, n => u8.wrap(n * 7))
+  keys = List.filled_by(sizes.size, n => Span { start: n, end: n + Int(sizes[n]) })
+  expect hash_all(text, keys) == keys.map(key => hash(key.of(text)))
+}

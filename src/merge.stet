@@ -1,31 +1,90 @@
-// Merges runs, holding one block of each in memory.
-import ./run { Scanner, Writer }
+// Merges runs. Their keys are cut into ranges, and each core merges one range at a time.
+import ./entry { Place }
+import ./part { Part, PartBuilder }
+import ./run { Run, Writer }
+import ./tiers { runs_per_merge }
 
-// Writes each key's newest entry. `scanners` has the oldest run first. Deletions have to be kept
+// The keys from `low` up to `high`, but not `high` itself. None is no upper limit.
+data Range { low: List<u8>, high: List<u8>? }
+
+// Adds each key's newest entry to `writer`. `runs` has the oldest first. Deletions have to be kept
 // for as long as an older run may have their keys.
-pub fn merge(take scanners: List<Scanner>, keeps_deletions: Bool, edit writer: Writer) {
-  var key = List<u8>()
-  while newest_with_least_key(scanners) is some(winner) {
-    newest = scanners[winner].current() else panic("the winner has an entry")
+pub fn merge(
+  runs: [read Run],
+  keeps_deletions: Bool,
+  take writer: Writer,
+  part_size: Size = part.part_size,
+) -> Writer {
+  require runs.size == runs_per_merge
 
-    // allow(slow-guard): the check of the order compares just two keys.
-    if keeps_deletions or newest.value is not none { writer.add(newest) }
-    key.clear()
-    key.extend(newest.key)
+  writer.add_parts(ranges_of(runs, part_size), range => merge_range(runs, range, keeps_deletions))
+}
 
-    for edit scanner in scanners {
-      if scanner.current() is some(head) and head.key == key[..] { scanner.advance() }
-    }
+// Every run has a say in the cuts, so no range is large, however the runs' keys are spread.
+fn ranges_of(runs: [read Run], part_size: Size) -> List<Range> {
+  fences = runs.flat_map(input => input.fences_every(part_size / runs.size)).sorted()
+  var ranges = List<Range>(), low = List<u8>()
+  for at in runs.size..fences.size by runs.size {
+    ranges.push(Range { low, high: fences[at] })
+    low = fences[at]
+  }
+
+  ranges.push(Range { low, high: none })
+  ranges
+}
+
+// One run's entries in a range. `head` is the first that's left, unless it starts at `end`.
+data Cursor { head: Place, end: Size }
+
+inline fn Cursor.is_done(self) -> Bool { @head.start == @end }
+
+inline fn Cursor.advance(edit self, entries: [u8]) {
+  if @head.end == @end {
+    @head.start = @end
+  } else {
+    @head = entry.place_at(entries, @head.end) else panic("the run's blocks hold whole entries")
   }
 }
 
-fn newest_with_least_key(scanners: [Scanner]) -> Size? {
-  var least: (Size, [u8])? = none
-  for index, scanner in scanners {
-    head = scanner.current() else continue
-    if least is some((_, key)) and key < head.key { continue }
-    least = (index, head.key)
+fn merge_range(runs: [read Run], range: Range, keeps_deletions: Bool) -> Part {
+  var entries = List<u8>()
+  high = if range.high is some(key) { key[..] } else { none }
+  spans = runs.map(input => input.read_range(range.low, high, edit entries))
+  var cursors = [Cursor { head: Place.empty_at(0), end: 0 }; runs_per_merge]
+  for index, span in spans {
+    cursors[index] = Cursor { head: Place.empty_at(span.start), end: span.end }
+    cursors[index].advance(entries)
   }
 
-  (try least).0
+  merge_entries(entries, cursors, keeps_deletions)
+}
+
+// Returns whichever cursor has the lesser key. A tie goes to `newer`.
+inline fn winner(entries: [u8], cursors: [Cursor], older: Size, newer: Size) -> Size {
+  if cursors[older].is_done() { return newer }
+  if cursors[newer].is_done() { return older }
+  is_older_first = cursors[older].head.key.of(entries) < cursors[newer].head.key.of(entries)
+  if is_older_first { older } else { newer }
+}
+
+// The cursors play a tournament, in which only the winner's pair has to play again.
+fn merge_entries(
+  entries: [u8],
+  take cursors: [Cursor; runs_per_merge],
+  keeps_deletions: Bool,
+) -> Part {
+  var merged = PartBuilder.new(entries.size), last_key: [u8]? = none
+  var finalists = [winner(entries, cursors, 0, 1), winner(entries, cursors, 2, 3)]
+  loop {
+    least = winner(entries, cursors, finalists[0], finalists[1])
+    if cursors[least].is_done() { return merged.finish() }
+    head = cursors[least].head
+    key = head.key.of(entries)
+    if last_key != key and (keeps_deletions or not head.is_deletion) { merged.add(entries, head) }
+    last_key = key
+
+    cursors[least].advance(entries)
+    pair = least / 2
+    finalists[pair] = winner(entries, cursors, 2 * pair, 2 * pair + 1)
+  }
 }

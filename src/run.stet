@@ -4,15 +4,14 @@
 // The footer has the place and the checksum of every block and slice, so each can be read by
 // itself. The trailer has the footer's size in seven bytes, and its format in one.
 import bytes { Bytes }
+import cores
 import io
 import ./block_index { BlockIndex, Extent, IndexBuilder }
 import ./checked { Damaged }
-import ./entry { Entry, Version }
+import ./entry { Span, Version }
 import ./filter { Slice, SliceNumber, slices_per_filter }
+import ./part { Part }
 
-// A block ends with the entry that brings it to this size. Smaller blocks are quicker to read, and
-// need a larger index.
-const block_size = 1024
 const trailer_size = 8
 const footer_format = 1
 
@@ -94,8 +93,20 @@ fn Run.damaged(self) -> Damaged { Damaged { file: @file.name } }
 
 fn Run.read(self, extent: Extent) -> List<u8> {
   contents = @file.read_exact(extent.offset, extent.size) else fail @damaged()
-  if checked.checksum(contents) != extent.checksum { fail @damaged() }
+  @check(extent, contents)
   contents
+}
+
+// This blocks, which is quicker than `File.read_at`'s wait when the bytes are in the page cache.
+fn Run.read_into(self, offset: Size, edit into: [u8]) {
+  match Disk.read_at(@file.handle, offset, edit into) {
+    :ok(size) => if size < into.size { fail @damaged() }
+    :failed(reason) => fail @file.error(reason)
+  }
+}
+
+fn Run.check(self, extent: Extent, contents: [u8]) {
+  if checked.checksum(contents) != extent.checksum { fail @damaged() }
 }
 
 pub fn Run.read_slice(self, number: SliceNumber) -> Slice {
@@ -122,124 +133,141 @@ pub fn Run.find(self, key: [u8]) -> Version? {
   none
 }
 
-// Reads a run's entries in order. The current one is `block[start..end]`.
-pub type Scanner {
-  run: read Run,
-  blocks: List<Extent>,
-  next_block: Size,
-  block: List<u8>,
-  start: Size,
-  end: Size,
+// Returns fences that cut the run into stretches of at least `size` bytes.
+pub fn Run.fences_every(self, size: Size) -> List<List<u8>> {
+  var fences = List<List<u8>>(), due: Int = 0
+  @footer.index.each_block((fence, block) => {
+    if block.offset >= due {
+      fences.push(copy fence)
+      due = block.offset + size
+    }
+  })
+
+  fences
 }
 
-pub fn Scanner.new(run: Run) -> Scanner {
-  blocks = run.footer.index.blocks_between([], none)
-  var scanner = Scanner { run, blocks, next_block: 0, block: [], start: 0, end: 0 }
-  scanner.advance()
-  scanner
-}
-
-// Returns none after the last entry.
-pub fn Scanner.current(self) -> Entry? { (try entry.read_at(@block, @start)).0 }
-
-pub fn Scanner.advance(edit self) {
-  @start = @end
-  if @start == @block.size {
-    next = @blocks.get(@next_block) else return
-    @block = @run.read(next)
-    @next_block += 1
-    @start = 0
+// Reads the entries whose keys are at least `low` and below `high`, and returns where they are. It
+// adds their blocks to `entries`.
+pub fn Run.read_range(self, low: [u8], high: [u8]?, edit entries: List<u8>) -> Span {
+  start = entries.size
+  if low > @footer.last_key[..] { return Span { start, end: start } }
+  blocks = @footer.index.blocks_between(low, high)
+  first = blocks.first() else return Span { start, end: start }
+  last = blocks[blocks.size - 1]
+  entries.grow_by(last.end() - first.offset, 0)
+  @read_into(first.offset, edit entries[start..])
+  for block in blocks {
+    @check(block, entries[start + block.offset - first.offset..][..block.size])
   }
 
-  (_, end) = entry.read_at(@block, @start) else fail @run.damaged()
-  @end = end
+  from = @first_at_least(low, entries, start)
+  limit = high else return Span { start: from, end: entries.size }
+  Span { start: from, end: @first_at_least(limit, entries, max(from, entries.size - last.size)) }
+}
+
+// Returns where the first entry from `start` on with at least this key is, or else where they end.
+fn Run.first_at_least(self, key: [u8], entries: [u8], start: Size) -> Size {
+  var at = start
+  while at < entries.size {
+    place = entry.place_at(entries, at) else fail @damaged()
+    if place.key.of(entries) >= key { break }
+    at = place.end
+  }
+
+  at
 }
 
 // Writes a new run. The file is complete and durable only once `finish` returns.
 pub type Writer {
-  out: Output,
+  file: io.File,
   id: Size,
-  block: List<u8> = [],
+  size: Size = 0,
   index: IndexBuilder = IndexBuilder.new(),
-  fence: List<u8> = [],
-  was_large: Bool = false,
   last_key: List<u8> = [],
+  is_last_large: Bool = false,
   hashes: List<u64> = [],
+  slices: List<StoredSlice> = [],
 }
 
 pub fn Writer.create(folder: io.Folder, id: Size) -> Writer {
-  Writer { out: Output { file: folder.create_new(file_name(id), replacing: none) }, id }
+  Writer { file: folder.create_new(file_name(id), replacing: none), id }
 }
 
-pub fn Writer.add(edit self, added: Entry) {
-  require @hashes.is_empty() or @last_key[..] < added.key
+// Makes a part of each item, on all cores, and adds the parts in order.
+pub fn Writer.add_parts<T: Any, E: Copy>(
+  take self,
+  items: [T],
+  make_part: concurrent fn(T) -> Part fails E,
+) -> Writer {
+  cores.fold(items, :in_order, self, make_part, (edit writer, take made) => writer.add(made))
+}
 
-  // A large value gets a block to itself, so that lookups of other keys needn't read it.
-  is_large = added.value is some(value) and value.size >= block_size
-  if is_large and not @block.is_empty() { @end_block() }
+// The part's keys have to be above those that were added before.
+pub fn Writer.add(edit self, added: Part) {
+  start = @write(added.entries)
+  for block in added.blocks {
+    first_key = block.first_key.of(added.entries)
+    offset = start + block.entries.start
+    extent = Extent { offset, size: block.entries.size(), checksum: block.checksum }
+    if offset > 0 and first_key <= @last_key[..] { panic("keys are added in order") }
 
-  // A large value's block covers only its key. Other fences are as short as they can be.
-  if @block.is_empty() {
-    @fence = if @hashes.is_empty() or is_large {
-      copy added.key
-    } else if @was_large {
-      key_after(@last_key)
+    // A large entry's block covers only its key. Other fences are as short as they can be.
+    if offset == 0 or block.is_large() {
+      @index.add(first_key, extent)
+    } else if @is_last_large {
+      @index.add(key_after(@last_key), extent)
     } else {
-      copy added.key[..added.key.common_prefix(@last_key).size + 1]
+      @index.add(first_key[..first_key.common_prefix(@last_key).size + 1], extent)
     }
+
+    @last_key.clear()
+    @last_key.extend(block.last_key.of(added.entries))
+    @is_last_large = block.is_large()
   }
 
-  @was_large = is_large
-  @last_key.clear()
-  @last_key.extend(added.key)
-  @hashes.push(filter.hash(added.key))
-  added.append_to(edit @block)
-  if @block.size >= block_size { @end_block() }
+  @hashes.extend(added.hashes)
 }
 
-fn Writer.end_block(edit self) {
-  @index.add(@fence, @out.add(@block))
-  @block.clear()
+// Returns where the bytes start in the file.
+fn Writer.write(edit self, piece: [u8]) -> Size {
+  @file.write_at(@size, piece)
+  @size += piece.size
+  @size - piece.size
+}
+
+data BuiltSlice { bits: Slice, pass_rate: F64, checksum: u32 }
+
+fn build_slice(hashes: [u64], number: SliceNumber) -> BuiltSlice {
+  bits = filter.build_slice(hashes, number)
+  BuiltSlice { pass_rate: filter.pass_rate(bits), checksum: checked.checksum(bits), bits }
+}
+
+fn Writer.add_slice(edit self, slice: BuiltSlice) {
+  extent = Extent { offset: @write(slice.bits), size: slice.bits.size, checksum: slice.checksum }
+  @slices.push(StoredSlice { pass_rate: slice.pass_rate, extent })
 }
 
 pub fn Writer.finish(take self) -> Run {
-  if not @block.is_empty() { @end_block() }
-
-  var slices = List<StoredSlice>()
-  for number in 0..slices_per_filter {
-    slice = filter.build_slice(@hashes, number)
-    slices.push(StoredSlice { pass_rate: filter.pass_rate(slice), extent: @out.add(slice) })
-  }
+  hashes = @hashes.take()
+  var done = cores.fold(
+    List<SliceNumber>.filled_by(slices_per_filter, number => number),
+    :in_order,
+    self,
+    number => build_slice(hashes, number),
+    (edit writer, take slice) => writer.add_slice(slice),
+  )
 
   footer = IndexedFooter {
-    id: @id,
-    key_count: @hashes.size,
-    last_key: @last_key,
-    index: (take @index).finish(),
-    slices,
+    id: done.id,
+    key_count: hashes.size,
+    last_key: done.last_key,
+    index: replace(edit done.index, IndexBuilder.new()).finish(),
+    slices: done.slices,
   }
 
-  sealed = @out.add(checked.seal(bytes.encode(footer)))
-  _ = @out.add((u64(sealed.size) | (u64(footer_format) << 56)).le_bytes())
-  @out.write_pending()
-  @out.file.sync()
-  Run { file: take @out.file, footer }
-}
-
-// Gathers small pieces into large writes.
-type Output { file: io.File, pending: List<u8> = [], size: Size = 0 }
-
-const write_size = 256 * 1024
-
-fn Output.add(edit self, piece: [u8]) -> Extent {
-  extent = Extent { offset: @size, size: piece.size, checksum: checked.checksum(piece) }
-  @pending.extend(piece)
-  @size += piece.size
-  if @pending.size >= write_size { @write_pending() }
-  extent
-}
-
-fn Output.write_pending(edit self) {
-  @file.write_at(@size - @pending.size, @pending)
-  @pending.clear()
+  var ending = checked.seal(bytes.encode(footer))
+  ending.put_le64(u64(ending.size) | (u64(footer_format) << 56))
+  _ = done.write(ending)
+  done.file.sync()
+  Run { file: take done.file, footer }
 }

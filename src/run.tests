@@ -1,4 +1,5 @@
 import system { FakeDisk }
+import ./entry { Entry }
 
 with Fs, Disk, FileInfo, FileControl = FakeDisk.new()
 
@@ -9,12 +10,15 @@ fn key_of(n: Int) -> Text { "key{n.zero_pad(5)}" }
 // Writes the even keys below `end`. Every tenth key is a deletion.
 fn write_even_keys(end: Int) -> io.Folder {
   folder = io.Folder.open_or_create("db")
-  var writer = Writer.create(folder, 7)
+  var writer = Writer.create(folder, 7), encoded = List<u8>()
   for n in 0..end by 2 {
     value = "value {n}"
-    writer.add(Entry { key: key_of(n), value: if n % 10 == 0 { none } else { value.bytes } })
+    Entry { key: key_of(n), value: if n % 10 == 0 { none } else { value.bytes } }.append_to(
+      edit encoded
+    )
   }
 
+  writer.add(part.of(encoded))
   _ = writer.finish()
   folder
 }
@@ -69,11 +73,12 @@ test "a run under another's name is refused" {
 }
 
 test "a large value shares its block with no other" {
-  large = List.filled(3 * block_size, u8(9))
-  var writer = Writer.create(io.Folder.open_or_create("db"), 7)
-  writer.add(Entry { key: "a", value: "1".bytes })
-  writer.add(Entry { key: "b", value: large[..] })
-  writer.add(Entry { key: "c", value: "3".bytes })
+  large = List.filled(3 * part.large_entry_size, u8(9))
+  var writer = Writer.create(io.Folder.open_or_create("db"), 7), encoded = List<u8>()
+  Entry { key: "a", value: "1".bytes }.append_to(edit encoded)
+  Entry { key: "b", value: large[..] }.append_to(edit encoded)
+  Entry { key: "c", value: "3".bytes }.append_to(edit encoded)
+  writer.add(part.of(encoded))
   run = writer.finish()
   blocks = run.footer.index.blocks_between([], none)
   expect blocks.map(block => block.size) == [4, 4 + large.size, 4]

@@ -8,6 +8,7 @@ import ./counts { Counts }
 import ./entry { Entry, Version }
 import ./manifest { Manifest, Settings }
 import ./merge { merge }
+import ./part
 import ./periods { Periods }
 import ./report { report }
 import ./run { Run }
@@ -157,12 +158,11 @@ pub fn Store.flush(edit self) {
   if @buffer.is_empty() { return }
 
   run_id = @new_id()
-  var writer = run.Writer.create(@folder, run_id)
+  var writer = run.Writer.create(@folder, run_id), encoded = List<u8>()
   var entries = @buffer.map((key, version) => version.entry(key))
   entries.sort_by(buffered => buffered.key)
-
-  // allow(slow-guard): the check of the order compares just two keys.
-  for buffered in entries { writer.add(buffered) }
+  for buffered in entries { buffered.append_to(edit encoded) }
+  writer.add(part.of(encoded))
   @runs.insert(@runs.members.size, writer.finish())
 
   log_id = @new_id()
@@ -183,10 +183,9 @@ fn Store.next_merge(self) -> Size? {
 
 fn Store.merge_from(edit self, first: Size) {
   id = @new_id()
-  var writer = run.Writer.create(@folder, id)
-  inputs = @runs.members[first..first + runs_per_merge]
-  merge(inputs.map(input => run.Scanner.new(input.run)), keeps_deletions: first > 0, edit writer)
-  merged = writer.finish()
+  var inputs = List<read Run>()
+  for member in @runs.members[first..first + runs_per_merge] { inputs.push(member.run) }
+  merged = merge(inputs, keeps_deletions: first > 0, run.Writer.create(@folder, id)).finish()
 
   @runs.remove_range(first, first + runs_per_merge)
   if merged.key_count() > 0 { @runs.insert(first, merged) }

@@ -1,0 +1,73 @@
+import io
+import random
+import system { FakeDisk }
+import ./checked { Damaged }
+import ./entry { Version }
+
+with Fs, Disk, FileInfo, FileControl = FakeDisk.new()
+
+type Entries = Map<List<u8>, Version>
+
+fn encode(entries: Entries) -> List<u8> {
+  var encoded = List<u8>()
+  for key in entries.keys().sorted() { entries[key].entry(key).append_to(edit encoded) }
+  encoded
+}
+
+fn write_run(folder: io.Folder, id: Size, entries: Entries) -> Run {
+  var writer = Writer.create(folder, id)
+  writer.add(part.of(encode(entries)))
+  writer.finish()
+}
+
+// A run's keys may overlap the others', or lie to one side of them.
+fn any_entries(edit rng: random.Rng) -> Entries {
+  var entries: Entries = Map()
+  from = rng.below(200)
+  for _ in 0..=rng.below(60) {
+    number = from + rng.below(100)
+    key = concat([
+      List.filled(number / 40 * 14, u8(255)),
+      List.filled(number % 4, u8(number % 40 / 4)),
+    ])
+    size = if rng.below(30) == 0 { 5000 } else { rng.below(200) }
+    entries[key] = if rng.below(4) == 0 {
+      :deleted
+    } else {
+      :value(List.filled(size, u8(rng.below(256))))
+    }
+  }
+
+  entries
+}
+
+fn merge_all(folder: io.Folder, runs: [Run], keeps_deletions: Bool, part_size: Size) -> Run {
+  var inputs = List<read Run>()
+  for input in runs { inputs.push(input) }
+  merge(inputs, keeps_deletions, Writer.create(folder, 9), part_size).finish()
+}
+
+test "a merge in parts has each key's newest entry" (seed: u32, keeps_deletions: Bool) {
+  var rng = random.new(seed), runs = List<Run>(), newest: Entries = Map()
+  folder = io.Folder.open_or_create("db")
+  for id in 0..runs_per_merge {
+    entries = any_entries(edit rng)
+    runs.push(write_run(folder, id, entries))
+    for key, version in entries { newest[key] = version }
+  }
+
+  if not keeps_deletions { newest.retain((_, version) => version is not :deleted) }
+  merged = merge_all(folder, runs, keeps_deletions, part_size: rng.below(10_000))
+  expect io.read("db/000009.run")[..merged.data_size()] == encode(newest)[..]
+  expect merged.key_count() == newest.size
+  for key, version in newest { expect merged.find(key) == version }
+}
+
+test "a merge refuses a damaged block" {
+  var rng = random.new(1)
+  folder = io.Folder.open_or_create("db")
+  runs = List.filled_by(runs_per_merge, id => write_run(folder, id, any_entries(edit rng)))
+  at = each(0, runs[2].data_size() - 1)
+  Fs.files["db/000002.run"][at] ^= 1
+  expect merge_all(folder, runs, true, 2000) fails Damaged { file: "db/000002.run" }
+}

@@ -1,0 +1,77 @@
+// A stretch of a new run, in memory. A run's parts are made on several cores at once.
+import ./checked
+import ./entry { Span }
+import ./filter
+
+// A block ends with the entry that brings it to this size. Smaller blocks are quicker to read, and
+// need a larger index.
+pub const block_size = 1024
+
+// An entry of this size gets a block to itself, so that lookups of other keys needn't read it.
+pub const large_entry_size = 4096
+
+// A part is about this large, so that it stays in a core's cache.
+pub const part_size = 256 << 10
+
+pub data Block { entries: Span, first_key: Span, last_key: Span, checksum: u32 }
+
+pub fn Block.is_large(self) -> Bool {
+  @first_key.start == @last_key.start and @entries.size() >= large_entry_size
+}
+
+// The blocks' spans are in `entries`.
+pub data Part { entries: List<u8>, blocks: List<Block>, hashes: List<u64> }
+
+// The open block starts at `block_start`, with the key `keys[first_key]`.
+pub type PartBuilder {
+  entries: List<u8> = [],
+  keys: List<Span> = [],
+  blocks: List<Block> = [],
+  block_start: Size = 0,
+  first_key: Size = 0,
+}
+
+pub fn PartBuilder.new(expected_size: Size) -> PartBuilder {
+  var builder = PartBuilder {}
+  builder.entries.reserve_exact(expected_size)
+  builder
+}
+
+// Copies an entry from `source`. Its key has to be above the last one's.
+pub inline fn PartBuilder.add(edit self, source: [u8], place: entry.Place) {
+  if place.end - place.start >= large_entry_size { @end_block() }
+  key_start = @entries.size + (place.key.start - place.start)
+  @keys.push(Span { start: key_start, end: key_start + place.key.size() })
+  @entries.extend(source[place.start..place.end])
+  if @entries.size - @block_start >= block_size { @end_block() }
+}
+
+fn PartBuilder.end_block(edit self) {
+  if @block_start == @entries.size { return }
+  @blocks.push(Block {
+    entries: Span { start: @block_start, end: @entries.size },
+    first_key: @keys[@first_key],
+    last_key: @keys[@keys.size - 1],
+    checksum: checked.checksum(@entries[@block_start..]),
+  })
+
+  @block_start = @entries.size
+  @first_key = @keys.size
+}
+
+pub fn PartBuilder.finish(take self) -> Part {
+  @end_block()
+  hashes = filter.hash_all(@entries, @keys)
+  Part { entries: take @entries, blocks: take @blocks, hashes }
+}
+
+// Makes a part of encoded entries that are in order of key.
+pub fn of(encoded: [u8]) -> Part {
+  var builder = PartBuilder.new(encoded.size), at: Size = 0
+  while entry.place_at(encoded, at) is some(place) {
+    builder.add(encoded, place)
+    at = place.end
+  }
+
+  builder.finish()
+}
