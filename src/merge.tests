@@ -3,6 +3,7 @@ import random
 import system { FakeDisk }
 import ./checked { Damaged }
 import ./entry { Version }
+import ./parts { part_of }
 
 with Fs, Disk, FileInfo, FileControl = FakeDisk.new()
 
@@ -16,7 +17,7 @@ fn encode(entries: Entries) -> List<u8> {
 
 fn write_run(folder: io.Folder, id: Size, entries: Entries) -> Run {
   var writer = Writer.create(folder, id)
-  writer.add(part.of(encode(entries)))
+  writer.add(part_of(encode(entries)))
   writer.finish()
 }
 

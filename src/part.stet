@@ -64,14 +64,3 @@ pub fn PartBuilder.finish(take self) -> Part {
   hashes = filter.hash_all(@entries, @keys)
   Part { entries: take @entries, blocks: take @blocks, hashes }
 }
-
-// Makes a part of encoded entries that are in order of key.
-pub fn of(encoded: [u8]) -> Part {
-  var builder = PartBuilder.new(encoded.size), at: Size = 0
-  while entry.place_at(encoded, at) is some(place) {
-    builder.add(encoded, place)
-    at = place.end
-  }
-
-  builder.finish()
-}

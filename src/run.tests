@@ -1,5 +1,6 @@
 import system { FakeDisk }
 import ./entry { Entry }
+import ./parts { part_of }
 
 with Fs, Disk, FileInfo, FileControl = FakeDisk.new()
 
@@ -18,7 +19,7 @@ fn write_even_keys(end: Int) -> io.Folder {
     )
   }
 
-  writer.add(part.of(encoded))
+  writer.add(part_of(encoded))
   _ = writer.finish()
   folder
 }
@@ -78,7 +79,7 @@ test "a large value shares its block with no other" {
   Entry { key: "a", value: "1".bytes }.append_to(edit encoded)
   Entry { key: "b", value: large[..] }.append_to(edit encoded)
   Entry { key: "c", value: "3".bytes }.append_to(edit encoded)
-  writer.add(part.of(encoded))
+  writer.add(part_of(encoded))
   run = writer.finish()
   blocks = run.footer.index.blocks_between([], none)
   expect blocks.map(block => block.size) == [4, 4 + large.size, 4]

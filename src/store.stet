@@ -5,15 +5,17 @@
 import file_trees
 import io
 import ./counts { Counts }
-import ./entry { Entry, Version }
+import ./entry { Entry }
+import ./filter
+import ./flush { flush }
 import ./manifest { Manifest, Settings }
 import ./merge { merge }
-import ./part
 import ./periods { Periods }
 import ./report { report }
 import ./run { Run }
 import ./run_set { RunSet, Search }
 import ./tiers { runs_per_merge }
+import ./write_buffer { WriteBuffer }
 import ./write_log { WriteLog }
 
 pub table Refusal | message: LogLine {
@@ -27,7 +29,8 @@ pub type Store {
   settings: Settings,
   next_id: Size,
   log: WriteLog,
-  buffer: Map<List<u8>, Version>,
+  buffer: WriteBuffer,
+  logged: Size,  // how many of the buffer's bytes the log has
   runs: RunSet,
   periods: Periods,
   has_unsaved_counts: Bool = false,
@@ -80,8 +83,8 @@ fn open(take folder: io.Folder) -> Store {
   var runs = RunSet.new(saved.settings.allowance)
   for age, id in saved.runs { runs.insert(age, run.open(folder, id)) }
 
-  var buffer = Map<List<u8>, Version>()
-  log = write_log.open(folder, saved.log, logged => { buffer[copy logged.key] = logged.version() })
+  var buffer = WriteBuffer.new()
+  log = write_log.open(folder, saved.log, logged => buffer.add(logged))
   remove_leftovers(folder, saved)
 
   var periods = Periods.new()
@@ -90,7 +93,16 @@ fn open(take folder: io.Folder) -> Store {
     periods = counted.periods
   }
 
-  Store { folder, settings: saved.settings, next_id: saved.next_id, log, buffer, runs, periods }
+  Store {
+    folder,
+    settings: saved.settings,
+    next_id: saved.next_id,
+    log,
+    logged: buffer.entries.size,
+    buffer,
+    runs,
+    periods,
+  }
 }
 
 // The manifest has to be durable first, or a power cut could bring back one that needs these files.
@@ -102,8 +114,12 @@ fn remove_leftovers(folder: io.Folder, current: Manifest) {
 
 pub fn Store.get(edit self, key: [u8]) -> List<u8>? {
   predicted = @runs.count_lookup()
-  search = if @buffer.get(key) is some(version) {
-    Search { version, wasted_reads: 0 }
+  @buffer.index()
+  search = if @buffer.find(key, filter.hash(key), @buffer.starts.size) is some(number) {
+    Search {
+      version: entry.read_at(@buffer.entries, @buffer.starts[number])?.0.version(),
+      wasted_reads: 0,
+    }
   } else {
     @runs.search(key)
   }
@@ -138,15 +154,18 @@ pub fn Store.put(edit self, key: [u8], value: [u8]) { @write(Entry { key, value 
 pub fn Store.delete(edit self, key: [u8]) { @write(Entry { key, value: none }) }
 
 fn Store.write(edit self, written: Entry) {
-  @log.add(written)
-  @buffer[copy written.key] = written.version()
+  @buffer.add(written)
 
-  // This goes by the log, which grows even when the same key is written again.
-  if @log.size() >= @settings.buffer_size { @flush() }
+  // The buffer grows even when the same key is written again, as the log does.
+  if @buffer.entries.size >= @settings.buffer_size { @flush() }
 }
 
 // Makes every write so far durable.
-pub fn Store.sync(edit self) { @log.sync() }
+pub fn Store.sync(edit self) {
+  if @logged == @buffer.entries.size { return }
+  @log.add(@buffer.entries[@logged..])
+  @logged = @buffer.entries.size
+}
 
 fn Store.save_counts(edit self) {
   Counts { meters: @runs.meters(), periods: @periods }.save(@folder)
@@ -155,19 +174,16 @@ fn Store.save_counts(edit self) {
 
 // Writes the buffer to a new run, starts a new log, and makes any merges that are due.
 pub fn Store.flush(edit self) {
-  if @buffer.is_empty() { return }
+  if @buffer.entries.is_empty() { return }
 
   run_id = @new_id()
-  var writer = run.Writer.create(@folder, run_id), encoded = List<u8>()
-  var entries = @buffer.map((key, version) => version.entry(key))
-  entries.sort_by(buffered => buffered.key)
-  for buffered in entries { buffered.append_to(edit encoded) }
-  writer.add(part.of(encoded))
+  writer = flush(@buffer, run.Writer.create(@folder, run_id))
   @runs.insert(@runs.members.size, writer.finish())
 
   log_id = @new_id()
   @log = write_log.create(@folder, log_id)
   @buffer.clear()
+  @logged = 0
   @commit()
 
   while @next_merge() is some(first) { @merge_from(first) }

@@ -1,7 +1,6 @@
 import bytes
 import random
 import system { FakeDisk }
-import ./filter
 
 with Fs, Disk, FileInfo, FileControl = FakeDisk.new()
 
@@ -93,6 +92,16 @@ test "equal runs merge in fours, and the merged files are removed" {
   })
 
   expect io.list_names("db").size == 6 + 3  // The others are the log, the manifest and the counts.
+}
+
+test "writes that were logged count toward the next flush" {
+  create_with_buffer(8)
+  with_store("db", (edit db) => db.put("a", "1"))
+  with_store("db", (edit db) => {
+    expect db.buffer.entries.size == 4
+    db.put("a", "2")
+    expect db.runs.members.size == 1
+  })
 }
 
 test "a merge of the oldest runs drops deleted keys for good" {

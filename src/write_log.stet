@@ -13,12 +13,7 @@ const header_size = 8 + 8 + 8 + 2 * checked.checksum_size
 
 data Header { size: Size, checksum: u32 }
 
-pub type WriteLog {
-  pub readonly id: Size,
-  appender: io.Appender,
-  unsynced: List<u8> = [],
-  entry_bytes: Size,
-}
+pub type WriteLog { pub readonly id: Size, appender: io.Appender }
 
 pub fn file_name(id: Size) -> Text { "{id.zero_pad(6)}.log" }
 
@@ -51,7 +46,7 @@ pub fn create(folder: io.Folder, id: Size) -> WriteLog {
 pub fn open(folder: io.Folder, id: Size, replay: fn(Entry)) -> WriteLog {
   contents = folder.read(file_name(id))
   damaged = Damaged { file: folder.name_of(file_name(id)) }
-  var end: Size = 0, entry_bytes: Size = 0
+  var end: Size = 0
   while entries_at(contents, id, end) is some(entries) {
     var at: Size = 0
     while at < entries.size {
@@ -61,7 +56,6 @@ pub fn open(folder: io.Folder, id: Size, replay: fn(Entry)) -> WriteLog {
     }
 
     end += header_size + entries.size
-    entry_bytes += entries.size
   }
 
   for later in end + 1..contents.size {
@@ -73,19 +67,11 @@ pub fn open(folder: io.Folder, id: Size, replay: fn(Entry)) -> WriteLog {
 
   // The last writer may have been killed between its write and its sync.
   if not contents.is_empty() { appender.file.sync() }
-  WriteLog { id, appender, entry_bytes }
+  WriteLog { id, appender }
 }
 
-// Returns the size of all the entries that have been added, synced or not.
-pub fn WriteLog.size(self) -> Size { @entry_bytes + @unsynced.size }
-
-// The write is only in memory until `sync`.
-pub fn WriteLog.add(edit self, added: Entry) { added.append_to(edit @unsynced) }
-
-pub fn WriteLog.sync(edit self) {
-  if @unsynced.is_empty() { return }
-  @appender.add(batch_of(@id, @appender.size, @unsynced))
+// Adds encoded entries as one batch, and makes them durable.
+pub fn WriteLog.add(edit self, entries: [u8]) {
+  @appender.add(batch_of(@id, @appender.size, entries))
   @appender.sync()
-  @entry_bytes += @unsynced.size
-  @unsynced.clear()
 }

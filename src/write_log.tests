@@ -5,9 +5,9 @@ with Fs, Disk, FileInfo, FileControl = FakeDisk.new()
 const path = "db/000003.log"
 
 fn append(folder: io.Folder, keys: [Str]) {
-  var log = open(folder, 3, _ => {})
-  for key in keys { log.add(Entry { key, value: "v".bytes }) }
-  log.sync()
+  var log = open(folder, 3, _ => {}), entries = List<u8>()
+  for key in keys { Entry { key, value: "v".bytes }.append_to(edit entries) }
+  log.add(entries)
 }
 
 fn logged_keys(folder: io.Folder) -> Text {
@@ -29,7 +29,6 @@ fn two_batches() -> (io.Folder, Size) {
 test "writes are replayed in order" {
   (folder, _) = two_batches()
   expect logged_keys(folder) == "abcd"
-  expect open(folder, 3, _ => {}).size() == 16
 }
 
 test "a torn last batch is dropped whole, and the log goes on after it" {

@@ -1,0 +1,118 @@
+// The writes that aren't in a run yet, as the log has them: in the order that they were made.
+import ./entry { Entry, Place }
+import ./filter
+
+// A slot has the top of a key's hash, a flag, and one more than the number of its first write.
+const number_bits = 47
+const number_mask: u64 = (1 << number_bits) - 1
+const is_rewritten: u64 = 1 << number_bits
+const hash_mask: u64 = ~(number_mask | is_rewritten)
+
+// A write's number is its place in `starts`. The first `indexed` of them can be looked up.
+pub type WriteBuffer {
+  pub readonly entries: List<u8> = [],
+  pub readonly starts: List<Size> = [],
+  indexed: Size = 0,
+  key_count: Size = 0,
+  slots: List<u64> = [0],
+  rewrites: Map<Size, List<Size>> = Map(),  // a key's later writes, by its first
+}
+
+pub fn WriteBuffer.new() -> WriteBuffer { WriteBuffer {} }
+
+pub inline fn WriteBuffer.add(edit self, added: Entry) {
+  @starts.push(@entries.size)
+  added.append_to(edit @entries)
+}
+
+pub fn WriteBuffer.clear(edit self) {
+  @entries.clear()
+  @starts.clear()
+  @slots.fill(0)
+  @rewrites.clear()
+  @indexed = 0
+  @key_count = 0
+}
+
+pub inline fn WriteBuffer.place(self, number: Size) -> Place {
+  entry.place_at(@entries, @starts[number]) else panic("the buffer holds whole entries")
+}
+
+inline fn WriteBuffer.key(self, number: Size) -> [u8] { @place(number).key.of(@entries) }
+
+inline fn first_write(slot: u64) -> Size { Size(slot & number_mask) - 1 }
+
+inline fn WriteBuffer.home(self, key_hash: u64) -> Size { Size(key_hash & u64(@slots.size - 1)) }
+
+// Returns the key's slot, or else the empty one where it would go.
+inline fn WriteBuffer.slot_for(self, key: [u8], key_hash: u64) -> Size {
+  var at = @home(key_hash)
+  loop {
+    slot = @slots[at]
+    if slot == 0 or ((slot ^ key_hash) & hash_mask == 0 and @key(first_write(slot)) == key) {
+      return at
+    }
+
+    at = (at + 1) & (@slots.size - 1)
+  }
+}
+
+// Lets every write so far be looked up. A load with no lookups never pays for this.
+pub fn WriteBuffer.index(edit self) {
+  while @indexed < @starts.size {
+    if 2 * (@key_count + 1) > @slots.size { @grow() }
+    key_hash = filter.hash(@key(@indexed))
+    at = @slot_for(@key(@indexed), key_hash)
+    if @slots[at] == 0 {
+      @slots[at] = (key_hash & hash_mask) | u64(@indexed + 1)
+      @key_count += 1
+    } else {
+      @slots[at] |= is_rewritten
+      @rewrites.get_or_insert(first_write(@slots[at]), []).push(@indexed)
+    }
+
+    @indexed += 1
+  }
+}
+
+fn WriteBuffer.grow(edit self) {
+  size = 2 * @slots.size
+  for slot in replace(edit @slots, List.filled(size, u64(0))) {
+    if slot == 0 { continue }
+    key = @key(first_write(slot))
+    at = @slot_for(key, filter.hash(key))
+    @slots[at] = slot
+  }
+}
+
+// Returns the number of the key's last write, among the first `write_count`.
+pub inline fn WriteBuffer.find(self, key: [u8], key_hash: u64, write_count: Size) -> Size? {
+  require write_count <= @indexed
+
+  slot = @slots[@slot_for(key, key_hash)]
+  if slot == 0 or first_write(slot) >= write_count { return none }
+  if slot & is_rewritten == 0 { return first_write(slot) }
+  later = @rewrites[first_write(slot)]
+  count = later.partition_point(number => number < write_count)
+  if count == 0 { first_write(slot) } else { later[count - 1] }
+}
+
+test "a key is found as it was after any number of writes" (keys: List<u8>) {
+  var buffer = WriteBuffer.new()
+  for _ in 0..2 {
+    for key in keys {
+      buffer.add(Entry { key: [key % 40], value: none })
+      if key % 3 == 0 { buffer.index() }
+    }
+
+    buffer.index()
+    for count in 0..=keys.size {
+      for key in 0..40 by 3 {
+        expected = keys[..count].find_last_where(written => written % 40 == key)
+        expect buffer.find([u8(key)], filter.hash([u8(key)]), count) == expected
+      }
+    }
+
+    buffer.clear()
+  }
+}
