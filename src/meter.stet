@@ -6,7 +6,8 @@
 // and again. Beyond those, it goes by the pass rates of the slices.
 import bytes { Bytes }
 import ./budget { Saving }
-import ./filter { SliceCount, SliceNumber, slices_per_filter }
+import ./filter { SliceCount, slices_per_filter }
+import ./repeated
 
 // A number for each count of loaded slices, from none to all.
 type ByCount = [F64; slices_per_filter + 1]
@@ -35,27 +36,28 @@ pub fn Meter.new(pass_rates: [F64; slices_per_filter]) -> Meter {
   meter
 }
 
-// Counts a lookup anywhere in the store, and returns the reads that it's predicted to waste here.
-pub fn Meter.count_lookup(edit self, loaded: SliceCount) -> F64 {
-  @lookups += 1.0
-  @predicted += @forecast[loaded]
+// Counts lookups anywhere in the store, and returns the reads that each is predicted to waste here.
+pub fn Meter.count_lookups(edit self, count: Size, loaded: SliceCount) -> F64 {
+  @lookups = repeated.add(@lookups, 1.0, count)
+  @predicted = repeated.add(@predicted, @forecast[loaded], count)
   @forecast[loaded]
 }
 
-pub fn Meter.count_ruled_out(edit self, slice: SliceNumber) {
-  @misses += 1
-  for count in 0..=slice { @would_waste[count] += 1.0 }
-}
+// For each count of slices up to those that are loaded, the misses that got past that many. So the
+// first is all the misses, and the last is those that wasted a read.
+pub type Passed = [Size; slices_per_filter + 1]
 
-pub fn Meter.count_wasted_read(edit self, loaded: SliceCount) {
-  @misses += 1
-  @observed += 1
-  for count in 0..=loaded { @would_waste[count] += 1.0 }
+pub fn Meter.count_misses(edit self, passed: Passed, loaded: SliceCount) {
+  @misses += passed[0]
+  @observed += passed[loaded]
+  for count in 0..=loaded {
+    @would_waste[count] = repeated.add(@would_waste[count], 1.0, passed[count])
+  }
 
   var chance = 1.0
   for number in loaded..slices_per_filter {
     chance *= @pass_rates[number]
-    @would_waste[number + 1] += chance
+    @would_waste[number + 1] = repeated.add(@would_waste[number + 1], chance, passed[loaded])
   }
 }
 

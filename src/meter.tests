@@ -1,4 +1,22 @@
+import ./filter { SliceNumber }
+
 fn half_full() -> Meter { Meter.new([0.5; slices_per_filter]) }
+
+fn Meter.count_lookup(edit self, loaded: SliceCount) -> F64 { @count_lookups(1, loaded) }
+
+fn one_miss(slices_passed: SliceCount) -> Passed {
+  var passed: Passed = [0; slices_per_filter + 1]
+  passed[..slices_passed + 1].fill(1)
+  passed
+}
+
+fn Meter.count_ruled_out(edit self, slice: SliceNumber) {
+  @count_misses(one_miss(slice), slice + 1)
+}
+
+fn Meter.count_wasted_read(edit self, loaded: SliceCount) {
+  @count_misses(one_miss(loaded), loaded)
+}
 
 test "a new file is expected to miss in every lookup" {
   var meter = half_full()
@@ -49,4 +67,23 @@ test "whatever is counted, a later slice is never expected to save more" (events
 
   meter.revise_forecast()
   expect meter.savings().reversed().is_sorted() and meter.savings()[0] <= 1 << 55
+}
+
+test "a batch is counted exactly as its lookups would be" (misses: List<u8>, loaded: SliceCount) {
+  var single = Meter.new([0.47; slices_per_filter]), batched = Meter.new([0.47; slices_per_filter])
+  for _ in 0..3 {
+    var passed: Passed = [0; slices_per_filter + 1]
+    for miss in misses {
+      slices_passed = Int(miss) % (loaded + 1)
+      _ = single.count_lookup(loaded)
+      single.count_misses(one_miss(slices_passed), loaded)
+      for count in 0..=slices_passed { passed[count] += 1 }
+    }
+
+    _ = batched.count_lookups(misses.size, loaded)
+    batched.count_misses(passed, loaded)
+    expect bytes.encode(batched) == bytes.encode(single)
+    single.fade()
+    batched.fade()
+  }
 }

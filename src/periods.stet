@@ -1,5 +1,6 @@
 // Predicted and observed wasted reads for the whole store. A period is a set number of lookups.
 import bytes { Bytes }
+import ./repeated
 
 pub data Tally { lookups: Size = 0, predicted: F64 = 0.0, observed: Size = 0 }
 
@@ -14,17 +15,18 @@ pub type Periods {
 
 pub Periods is Bytes
 
-fn Tally.count_lookup(edit self, predicted: F64, observed: Size) {
-  @lookups += 1
-  @predicted += predicted
+fn Tally.count_lookups(edit self, count: Size, predicted: F64, observed: Size) {
+  @lookups += count
+  @predicted = repeated.add(@predicted, predicted, count)
   @observed += observed
 }
 
 pub fn Periods.new() -> Periods { Periods {} }
 
-pub fn Periods.count_lookup(edit self, predicted: F64, observed: Size) {
-  @current.count_lookup(predicted, observed)
-  @total.count_lookup(predicted, observed)
+// `predicted` is for each of the lookups, and `observed` for them all.
+pub fn Periods.count_lookups(edit self, count: Size, predicted: F64, observed: Size) {
+  @current.count_lookups(count, predicted, observed)
+  @total.count_lookups(count, predicted, observed)
 }
 
 pub fn Periods.end_period(edit self) {
@@ -36,7 +38,7 @@ pub fn Periods.end_period(edit self) {
 test "only the last periods are kept, but the total covers them all" {
   var periods = Periods.new()
   for wasted in 1..=10 {
-    periods.count_lookup(0.5, wasted)
+    periods.count_lookups(1, 0.5, wasted)
     periods.end_period()
   }
 

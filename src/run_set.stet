@@ -90,7 +90,7 @@ pub fn RunSet.count_lookup(edit self) -> F64 {
 
   var predicted = 0.0
   for edit member in @members {
-    predicted += member.meter.count_lookup(@pool.slices(member.run.id()).size)
+    predicted += member.meter.count_lookups(1, @pool.slices(member.run.id()).size)
   }
 
   predicted
@@ -105,14 +105,17 @@ pub fn RunSet.search(edit self, key: [u8]) -> Search {
   for edit member in reverse @members {
     if not member.run.spans(key) { continue }
     loaded = @pool.slices(member.run.id())
-    if filter.ruled_out_by(loaded, key_hash) is some(slice) {
-      member.meter.count_ruled_out(slice)
+    ruled_out = filter.ruled_out_by(loaded, key_hash)
+    var passed: meter.Passed = [0; slices_per_filter + 1]
+    passed[..(ruled_out else loaded.size) + 1].fill(1)
+    if ruled_out is not none {
+      member.meter.count_misses(passed, loaded.size)
       continue
     }
 
     version = member.run.find(key)
     if version is not none { return Search { version, wasted_reads } }
-    member.meter.count_wasted_read(loaded.size)
+    member.meter.count_misses(passed, loaded.size)
     wasted_reads += 1
   }
 

@@ -125,7 +125,7 @@ pub fn Store.get(edit self, key: [u8]) -> List<u8>? {
   }
 
   @has_unsaved_counts = true
-  @periods.count_lookup(predicted, search.wasted_reads)
+  @periods.count_lookups(1, predicted, search.wasted_reads)
   if @periods.current.lookups >= @settings.period {
     @periods.end_period()
     @runs.end_period()
