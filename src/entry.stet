@@ -51,6 +51,10 @@ pub inline fn Span.of(self, whole: [u8]) -> [u8] { whole[@start..@end] }
 // Where an entry is in a list of bytes. Its value runs from the key's end to its own.
 pub data Place { start: Size, key: Span, end: Size, is_deletion: Bool }
 
+pub inline fn Place.value(self, encoded: [u8]) -> [u8]? {
+  if @is_deletion { none } else { encoded[@key.end..@end] }
+}
+
 pub fn Place.empty_at(at: Size) -> Place {
   Place { start: at, key: Span { start: at, end: at }, end: at, is_deletion: false }
 }

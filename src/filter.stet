@@ -103,6 +103,30 @@ pub fn ruled_out_by(loaded: [Slice], key_hash: u64) -> SliceNumber? {
   none
 }
 
+// Does `ruled_out_by` for many keys, a slice at a time and with no branch on a slice's answer.
+//
+// `candidates` has indexes of `hashes`. Those that pass every slice move to its front, and their
+// count is returned. Each candidate's depth is set to one more than the slices that it passes.
+pub fn sift(loaded: [Slice], hashes: [u64], edit candidates: [Size], edit depths: [u8]) -> Size {
+  require loaded.size <= slices_per_filter, depths.size == hashes.size
+
+  var count: Size = candidates.size
+  for number, slice in loaded {
+    var kept: Size = 0
+    for at in 0..count {
+      index = candidates[at]
+      depths[index] = u8(number + 1)
+      candidates[kept] = index
+      kept += Int(passes(slice, number, hashes[index]))
+    }
+
+    count = kept
+  }
+
+  for index in candidates[..count] { depths[index] = u8(loaded.size + 1) }
+  count
+}
+
 // A filter never rules out a key that it was built from, however few of its slices are loaded.
 pub proof fn held_keys_pass(hashes: [u64], loaded: [Slice], key_hash: u64) {
   require loaded.size <= slices_per_filter, hashes.has(key_hash)

@@ -38,3 +38,15 @@ test "keys that are hashed together get their own hashes" (sizes: List<u8>) {
   keys = List.filled_by(sizes.size, n => Span { start: n, end: n + Int(sizes[n]) })
   expect hash_all(text, keys) == keys.map(key => hash(key.of(text)))
 }
+
+test "sifting many keys agrees with trying each" (hashes: List<u64>, count: SliceCount) {
+  slices = first_slices(hashes[..hashes.size / 3], count)
+  even = List<Size>.filled_by((hashes.size + 1) / 2, n => 2 * n)
+  var candidates = copy even, depths = List.filled(hashes.size, u8(0))
+  kept = sift(slices, hashes, edit candidates, edit depths)
+  expect candidates[..kept] == even.filter(index => ruled_out_by(slices, hashes[index]) is none)[..]
+  for index, key_hash in hashes {
+    expect depths[index]
+      == if index % 2 == 1 { 0 } else { (ruled_out_by(slices, key_hash) else count) + 1 }
+  }
+}

@@ -3,7 +3,7 @@ import random
 import system { FakeDisk }
 import ./checked { Damaged }
 import ./entry { Version }
-import ./parts { part_of }
+import ./parts { look_up, part_of }
 
 with Fs, Disk, FileInfo, FileControl = FakeDisk.new()
 
@@ -61,7 +61,7 @@ test "a merge in parts has each key's newest entry" (seed: u32, keeps_deletions:
   merged = merge_all(folder, runs, keeps_deletions, part_size: rng.below(10_000))
   expect io.read("db/000009.run")[..merged.data_size()] == encode(newest)[..]
   expect merged.key_count() == newest.size
-  for key, version in newest { expect merged.find(key) == version }
+  for key, version in newest { expect look_up(merged, key) == version }
 }
 
 test "a merge refuses a damaged block" {

@@ -1,6 +1,7 @@
-// A helper for tests that write runs.
-import ./entry
+// Helpers for tests that write and read runs.
+import ./entry { Version }
 import ./part { Part, PartBuilder }
+import ./run { Run }
 
 // Makes a part of encoded entries that are in order of key.
 pub fn part_of(encoded: [u8]) -> Part {
@@ -11,4 +12,10 @@ pub fn part_of(encoded: [u8]) -> Part {
   }
 
   builder.finish()
+}
+
+pub fn look_up(run: Run, key: [u8]) -> Version? {
+  var block = List<u8>()
+  place = try run.find(key, run.approach(key), edit block)
+  if place.value(block) is some(value) { :value(copy value) } else { :deleted }
 }

@@ -6,9 +6,9 @@
 import bytes { Bytes }
 import cores
 import io
-import ./block_index { BlockIndex, Extent, IndexBuilder }
+import ./block_index { Approach, BlockIndex, Extent, IndexBuilder }
 import ./checked { Damaged }
-import ./entry { Span, Version }
+import ./entry { Place, Span }
 import ./filter { Slice, SliceNumber, slices_per_filter }
 import ./part { Part }
 
@@ -113,21 +113,31 @@ pub fn Run.read_slice(self, number: SliceNumber) -> Slice {
   Slice.of(@read(@footer.slices[number].extent)) else fail @damaged()
 }
 
+pub fn Run.first_key(self) -> [u8] { @footer.index.first_fence }
+
+pub fn Run.last_key(self) -> [u8] { @footer.last_key }
+
 // Returns true if the key is between the run's first and last, which takes no read to tell.
 pub fn Run.spans(self, key: [u8]) -> Bool {
-  @footer.key_count > 0 and @footer.index.first_fence[..] <= key <= @footer.last_key[..]
+  @footer.key_count > 0 and @first_key() <= key <= @last_key()
 }
 
-// Looks a key up, with one read.
-pub fn Run.find(self, key: [u8]) -> Version? {
-  require @spans(key)
+// Begins a lookup of a key that the run spans.
+pub fn Run.approach(self, key: [u8]) -> Approach { @footer.index.approach(key) }
 
-  contents = @read(@footer.index.block_for(key, @footer.index.approach(key)))
+// Finishes a lookup, with one read into `scratch`, and returns where the key's entry is in that.
+pub fn Run.find(self, key: [u8], approach: Approach, edit scratch: List<u8>) -> Place? {
+  extent = @footer.index.block_for(key, approach)
+  scratch.grow_to(extent.size, 0)
+  edit block = scratch[..extent.size]
+  @read_into(extent.offset, edit block)
+  @check(extent, block)
+
   var at: Size = 0
-  while at < contents.size {
-    (found, end) = entry.read_at(contents, at) else fail @damaged()
-    if found.key == key { return found.version() }
-    at = end
+  while at < block.size {
+    place = entry.place_at(block, at) else fail @damaged()
+    if place.key.of(block) == key { return place }
+    at = place.end
   }
 
   none

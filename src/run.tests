@@ -1,6 +1,6 @@
 import system { FakeDisk }
-import ./entry { Entry }
-import ./parts { part_of }
+import ./entry { Entry, Version }
+import ./parts { look_up, part_of }
 
 with Fs, Disk, FileInfo, FileControl = FakeDisk.new()
 
@@ -31,7 +31,7 @@ fn version_of(n: Int) -> Version? {
 test "a run of several blocks finds its own keys and no others" {
   run = open(write_even_keys(1500), 7)
   expect run.key_count() == 750 and run.footer.index.blocks_between([], none).size > 2
-  for n in 0..=1498 { expect run.find(key_of(n)) == version_of(n) }
+  for n in 0..=1498 { expect look_up(run, key_of(n)) == version_of(n) }
   expect not run.spans("kex") and not run.spans(key_of(1499))
 }
 
@@ -51,7 +51,7 @@ test "the slices that are read back pass every key, deletions too" {
 fn read_everything(folder: io.Folder) {
   run = open(folder, 7)
   for number in 0..slices_per_filter { _ = run.read_slice(number) }
-  _ = run.find(key_of(2))
+  _ = look_up(run, key_of(2))
 }
 
 test "a change to any byte is noticed, and so is a cut at any byte" {
@@ -85,5 +85,5 @@ test "a large value shares its block with no other" {
   expect blocks.map(block => block.size) == [4, 4 + large.size, 4]
   expect run.footer.index.blocks_between("a", "az".bytes) == blocks[..1]
   expect run.footer.index.blocks_between("b\u{0}", none) == blocks[2..]
-  expect run.find("b") == :value(large)
+  expect look_up(run, "b") == :value(large)
 }

@@ -1,8 +1,7 @@
 // A store's runs, and the filter memory that they share.
 import ./budget { Offer }
-import ./entry { Version }
-import ./filter { SliceCount, slices_per_filter }
-import ./meter { Meter }
+import ./filter { Slice, slices_per_filter }
+import ./meter { Meter, Passed }
 import ./pool { Pool }
 import ./run { Run }
 
@@ -84,40 +83,21 @@ pub fn RunSet.assign_memory(edit self) {
   @is_assigned = true
 }
 
-// Counts a lookup, which the write buffer may yet answer, and returns its predicted waste.
-pub fn RunSet.count_lookup(edit self) -> F64 {
-  @assign_memory()
+// Returns the loaded slices of `members[age]`.
+pub fn RunSet.slices(self, age: Size) -> [Slice] { @pool.slices(@members[age].run.id()) }
 
-  var predicted = 0.0
-  for edit member in @members {
-    predicted += member.meter.count_lookups(1, @pool.slices(member.run.id()).size)
+// The reads that each of some lookups was predicted to waste, and those that they wasted in all.
+pub data Waste { predicted: F64, observed: Size }
+
+// Counts lookups that were made with the slices that are loaded, given their misses in each run.
+pub fn RunSet.count_lookups(edit self, count: Size, passed: [Passed]) -> Waste {
+  var waste = Waste { predicted: 0.0, observed: 0 }
+  for age, edit member in @members {
+    loaded = @pool.slices(member.run.id()).size
+    waste.predicted += member.meter.count_lookups(count, loaded)
+    member.meter.count_misses(passed[age], loaded)
+    waste.observed += passed[age][loaded]
   }
 
-  predicted
-}
-
-pub data Search { version: Version?, wasted_reads: Size }
-
-// Looks for a key's newest version. Finding a deletion isn't a waste, since it ends the search.
-pub fn RunSet.search(edit self, key: [u8]) -> Search {
-  key_hash = filter.hash(key)
-  var wasted_reads = 0
-  for edit member in reverse @members {
-    if not member.run.spans(key) { continue }
-    loaded = @pool.slices(member.run.id())
-    ruled_out = filter.ruled_out_by(loaded, key_hash)
-    var passed: meter.Passed = [0; slices_per_filter + 1]
-    passed[..(ruled_out else loaded.size) + 1].fill(1)
-    if ruled_out is not none {
-      member.meter.count_misses(passed, loaded.size)
-      continue
-    }
-
-    version = member.run.find(key)
-    if version is not none { return Search { version, wasted_reads } }
-    member.meter.count_misses(passed, loaded.size)
-    wasted_reads += 1
-  }
-
-  Search { version: none, wasted_reads }
+  waste
 }

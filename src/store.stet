@@ -2,18 +2,20 @@
 //
 // A write goes to the log and the write buffer, and a full buffer becomes a run. A lookup tries the
 // buffer and then the runs, newest first, and reads only those that their filters don't rule out.
+import cores
 import file_trees
 import io
+import ./batch { Batch }
 import ./counts { Counts }
-import ./entry { Entry }
-import ./filter
+import ./entry { Entry, Span }
 import ./flush { flush }
 import ./manifest { Manifest, Settings }
 import ./merge { merge }
 import ./periods { Periods }
 import ./report { report }
 import ./run { Run }
-import ./run_set { RunSet, Search }
+import ./run_set { RunSet }
+import ./search { Outcome, search }
 import ./tiers { runs_per_merge }
 import ./write_buffer { WriteBuffer }
 import ./write_log { WriteLog }
@@ -113,28 +115,96 @@ fn remove_leftovers(folder: io.Folder, current: Manifest) {
 }
 
 pub fn Store.get(edit self, key: [u8]) -> List<u8>? {
-  predicted = @runs.count_lookup()
-  @buffer.index()
-  search = if @buffer.find(key, filter.hash(key), @buffer.starts.size) is some(number) {
-    Search {
-      version: entry.read_at(@buffer.entries, @buffer.starts[number])?.0.version(),
-      wasted_reads: 0,
+  var found: List<u8>? = none
+  batch = Batch { text: key, first_lookup: 0, keys: [Span { start: 0, end: key.size }], writes: [] }
+  @serve(batch, mark_if_found, (take output) => {
+    if output.pop() is not none { found = output }
+  })
+
+  found
+}
+
+// The mark tells an empty value from none.
+fn mark_if_found(edit output: List<u8>, found: [u8]?) {
+  value = found else return
+  output.extend(value)
+  output.push('.')
+}
+
+// Does a batch's lookups and writes. `present` adds one answer to a list, on any core, and `emit`
+// gets those lists in order. If a lookup fails, the answers before it are emitted first.
+pub fn Store.serve<E>(
+  edit self,
+  batch: Batch,
+  present: concurrent fn(edit List<u8>, [u8]?),
+  emit: fn(take List<u8>) fails E,
+) {
+  var answered: Size = 0, written: Size = 0
+  while answered < batch.keys.size or written < batch.writes.size {
+    // A round ends with the period or at a flush, so its lookups all use the same runs and slices.
+    left_in_period = max(@settings.period - @periods.current.lookups, 1)
+    var end = min(batch.keys.size, answered + min(left_in_period, max_round))
+    first_write = written
+    while written < batch.writes.size and not @is_full() {
+      write = batch.writes[written]
+      if write.lookups_before > batch.first_lookup + end { break }
+      @buffer.add(write.entry(batch.text))
+      written += 1
+      if @is_full() { end = write.lookups_before - batch.first_lookup }
     }
-  } else {
-    @runs.search(key)
+
+    round = Batch { ..batch.narrowed(answered, end), writes: batch.writes[first_write..written] }
+    if end > answered { @look_up(round, present, emit) }
+    answered = end
+    if @is_full() { @flush() }
+  }
+}
+
+// These keep a round's answers small, and a core's share of it worth the cost of handing it over.
+const max_round = 1 << 14
+const lookups_per_search = 640
+
+fn Store.look_up<E>(
+  edit self,
+  round: Batch,
+  present: concurrent fn(edit List<u8>, [u8]?),
+  emit: fn(take List<u8>) fails E,
+) {
+  @runs.assign_memory()
+  @buffer.index()
+  count = round.keys.size
+  shares = List.filled_by(count.ceil_div(lookups_per_search), number => {
+    round.narrowed(number * lookups_per_search, min((number + 1) * lookups_per_search, count))
+  })
+
+  var outcomes = cores.map(shares, share => search(share, @buffer, @runs, present))
+  for number, edit outcome in outcomes {
+    var rest = shares[number]
+    loop {
+      emit(outcome.output.take())
+      @count_lookups(outcome)
+      if outcome.answered == rest.keys.size { break }
+      rest = rest.narrowed(outcome.answered, rest.keys.size)
+      outcome = search(rest, @buffer, @runs, present)
+    }
   }
 
-  @has_unsaved_counts = true
-  @periods.count_lookups(1, predicted, search.wasted_reads)
   if @periods.current.lookups >= @settings.period {
     @periods.end_period()
     @runs.end_period()
   }
+}
 
-  match try take search.version {
-    :value(value) => value
-    :deleted => none
+fn Store.count_lookups(edit self, outcome: Outcome) {
+  match outcome.failure {
+    some(:damaged(damaged)) => fail damaged
+    some(:unreadable(e)) => fail e
+    none => {}
   }
+
+  waste = @runs.count_lookups(outcome.answered, outcome.passed)
+  @periods.count_lookups(outcome.answered, waste.predicted, waste.observed)
+  @has_unsaved_counts = true
 }
 
 // Returns tables of where the memory is, and of predicted and observed wasted reads.
@@ -155,10 +225,11 @@ pub fn Store.delete(edit self, key: [u8]) { @write(Entry { key, value: none }) }
 
 fn Store.write(edit self, written: Entry) {
   @buffer.add(written)
-
-  // The buffer grows even when the same key is written again, as the log does.
-  if @buffer.entries.size >= @settings.buffer_size { @flush() }
+  if @is_full() { @flush() }
 }
+
+// The buffer grows even when the same key is written again, as the log does.
+fn Store.is_full(self) -> Bool { @buffer.entries.size >= @settings.buffer_size }
 
 // Makes every write so far durable.
 pub fn Store.sync(edit self) {

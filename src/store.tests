@@ -1,6 +1,7 @@
 import bytes
 import random
 import system { FakeDisk }
+import ./filter
 
 with Fs, Disk, FileInfo, FileControl = FakeDisk.new()
 

@@ -15,6 +15,7 @@ pub type WriteBuffer {
   indexed: Size = 0,
   key_count: Size = 0,
   slots: List<u64> = [0],
+  sieve: List<u8> = [0],  // a byte for each slot, with a bit set for each key whose home that is
   rewrites: Map<Size, List<Size>> = Map(),  // a key's later writes, by its first
 }
 
@@ -29,6 +30,7 @@ pub fn WriteBuffer.clear(edit self) {
   @entries.clear()
   @starts.clear()
   @slots.fill(0)
+  @sieve.fill(0)
   @rewrites.clear()
   @indexed = 0
   @key_count = 0
@@ -64,7 +66,7 @@ pub fn WriteBuffer.index(edit self) {
     key_hash = filter.hash(@key(@indexed))
     at = @slot_for(@key(@indexed), key_hash)
     if @slots[at] == 0 {
-      @slots[at] = (key_hash & hash_mask) | u64(@indexed + 1)
+      @occupy(at, key_hash, (key_hash & hash_mask) | u64(@indexed + 1))
       @key_count += 1
     } else {
       @slots[at] |= is_rewritten
@@ -77,12 +79,33 @@ pub fn WriteBuffer.index(edit self) {
 
 fn WriteBuffer.grow(edit self) {
   size = 2 * @slots.size
+  @sieve = List.filled(size, u8(0))
   for slot in replace(edit @slots, List.filled(size, u64(0))) {
     if slot == 0 { continue }
     key = @key(first_write(slot))
-    at = @slot_for(key, filter.hash(key))
-    @slots[at] = slot
+    key_hash = filter.hash(key)
+    @occupy(@slot_for(key, key_hash), key_hash, slot)
   }
+}
+
+inline fn sieve_bit(key_hash: u64) -> u8 { u8(1) << Int(key_hash >> 61) }
+
+fn WriteBuffer.occupy(edit self, at: Size, key_hash: u64, slot: u64) {
+  @slots[at] = slot
+  @sieve[@home(key_hash)] |= sieve_bit(key_hash)
+}
+
+// Lists the indexes of the hashes that are worth passing to `find`, and returns their count.
+pub fn WriteBuffer.sift(self, hashes: [u64], edit candidates: [Size]) -> Size {
+  require candidates.size == hashes.size
+
+  var count: Size = 0
+  for index, key_hash in hashes {
+    candidates[count] = index
+    count += Int(@sieve[@home(key_hash)] & sieve_bit(key_hash) != 0)
+  }
+
+  count
 }
 
 // Returns the number of the key's last write, among the first `write_count`.
@@ -106,6 +129,8 @@ test "a key is found as it was after any number of writes" (keys: List<u8>) {
     }
 
     buffer.index()
+    var candidates = List<Size>.filled(keys.size, 0)
+    expect buffer.sift(keys.map(key => filter.hash([key % 40])), edit candidates) == keys.size
     for count in 0..=keys.size {
       for key in 0..40 by 3 {
         expected = keys[..count].find_last_where(written => written % 40 == key)
