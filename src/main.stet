@@ -5,6 +5,8 @@ import io
 import settings
 import system
 import ./checked { Damaged }
+import ./chunk { Chunk }
+import ./input { Input }
 import ./manifest { Positive, Settings }
 import ./script
 import ./store { Refusal, Store }
@@ -54,29 +56,29 @@ fn typed_bytes(argument: Str) -> List<u8> { system.raw_name_bytes(argument) }
 
 data BadLine { number: Int, mistake: script.Mistake }
 
-fn serve(edit db: Store, request: script.Request, print: fn([u8]) fails io.Error) {
-  match request {
-    :put(key, value) => db.put(key, value)
-    :get(key) => print(script.answer(db.get(key)))
-    :delete(key) => db.delete(key)
-    :sync => {
-      db.sync()
-      print("synced\n")
+fn serve(edit db: Store, chunk: Chunk, print: fn([u8]) fails io.Error) {
+  for number in 0..=chunk.pauses.size {
+    db.serve(chunk.batch_before(number), script.add_answer, (take answers) => print(answers))
+    pause = chunk.pauses.get(number) else return
+    match pause.command {
+      :sync => {
+        db.sync()
+        print("synced\n")
+      }
+      :flush => db.flush()
+      :stats => print(db.stats())
     }
-    :flush => db.flush()
-    :stats => print(db.stats())
   }
 }
 
 // Returns the line that stopped the script, if one did. It's not a failure yet, since the writes
 // above it still have to be made durable.
 fn run_script(edit db: Store, print: fn([u8]) fails io.Error) -> BadLine? {
-  var input = io.stdin(), number = 0
-  while input.read_line() is some(line) {
-    number += 1
-    if line.is_empty() { continue }
-    request = script.parse(line) catch mistake { return BadLine { number, mistake } }
-    serve(edit db, request, print)
+  var input = Input.new(), number = 0
+  while input.next() is some(chunk) {
+    serve(edit db, chunk, print)
+    number += chunk.line_count
+    if chunk.mistake is some(mistake) { return BadLine { number, mistake } }
   }
 
   none

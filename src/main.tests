@@ -278,6 +278,66 @@ test "generated sessions print what the plain model does, stats too" (seed: u32)
   check_against_plain(settings, List.filled_by(3, _ => any_script(edit rng, 80, spread)))
 }
 
+test "a long session, in several chunks, parts and shares, matches the plain model" with scenarios {
+  set_time_limit(120s)
+  var rng = random.new(1), input = ""
+  for line in 0..6000 {
+    key = any_key(edit rng, 3000)
+    input.add(
+      if rng.below(if line < 2000 { 2 } else { 12 }) == 0 {
+        "put {key} {"v".repeat(rng.below(600))}\n"
+      } else {
+        "get {key}\n"
+      }
+    )
+  }
+
+  check_against_plain(Settings { buffer_size: 100_000, allowance: 600, period: 1500 }, [
+    input + "stats",
+  ])
+}
+
+test "large answers come in order, and are counted once" with scenarios {
+  writes = "put a {"a".repeat(100_000)}\nput c {"c".repeat(100_000)}\nflush\n"
+  lookups = "get a\nget b\nget c\n".repeat(4) + "stats"
+  check_against_plain(Settings { buffer_size: 1 << 20, allowance: 0, period: 100 }, [
+    writes,
+    lookups,
+  ])
+}
+
+test "a damaged block stops a script, after the answers above it" with scenarios {
+  with_small_store(() => {
+    var contents = read_file_bytes("db/000002.run") else panic("the store has this file")
+    contents[3] ^= 1
+    write_file("db/000002.run", contents)
+    expect run_command("db run", "get b\n".repeat(700) + "get c\nget a\nget b\n".repeat(300))
+      == CommandResult {
+        exit_code: 3,
+        stdout: "found 2\n".repeat(700) + "missing\n",
+        stderr: "tiered: \"db/000002.run\" is damaged\n",
+      }
+  })
+}
+
+test "a byte-order mark is dropped, and lines are counted across chunks" with scenarios {
+  with_small_store(() => {
+    outcome = run_command("db run", "\u{feff}" + "get a\n\n".repeat(1000) + "\u{feff}get a\n")
+    expect outcome.stdout == "found 1\n".repeat(1000)
+    expect outcome.exit_code == 2 and outcome.stderr.starts_with("tiered: line 2001: ")
+  })
+}
+
+test "a line that arrives in pieces is answered once it's whole" with scenarios {
+  with_small_store(() => {
+    session = start_command("db run")
+    session.type_text("get a\n".repeat(10_000) + "get ")
+    expect becomes_true(1s, () => session.stdout() == "found 1\n".repeat(10_000))
+    session.type_text("b\n")
+    expect becomes_true(1s, () => session.stdout().ends_with("found 1\nfound 2\n"))
+  })
+}
+
 // The first release wrote this store. It has the even keys below 1,200 and a large value in one
 // run, deletions of every tenth key in another, one write in its log, and 70 counted lookups.
 const first_format = embed "samples/first_format/"

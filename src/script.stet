@@ -58,10 +58,30 @@ fn unescape(written: [u8]) -> List<u8> {
   }
 }
 
-// Returns the line that answers a `get`. Spaces in a value need no escape.
-pub fn answer(found: List<u8>?) -> List<u8> {
-  value = found else return copy "missing\n".bytes
-  concat(["found ", value.replace("\\", "\\\\").replace("\n", "\\n").replace("\r", "\\r"), "\n"])
+const escaped_in_answers = ascii_set("\\\n\r")
+
+// Adds the line that answers a `get`. Spaces in a value need no escape.
+pub inline fn add_answer(edit output: List<u8>, found: [u8]?) {
+  if found is some(value) { add_found(edit output, value) } else { output.extend("missing\n") }
+}
+
+fn add_found(edit output: List<u8>, value: [u8]) {
+  output.extend("found ")
+  var rest = value
+  while rest.find_in(escaped_in_answers) is some(at) {
+    output.extend(rest[..at])
+    output.push('\\')
+    output.push(match rest[at] {
+      '\n' => 'n'
+      '\r' => 'r'
+      else => '\\'
+    })
+
+    rest = rest[at + 1..]
+  }
+
+  output.extend(rest)
+  output.push('\n')
 }
 
 expect parse(`put a\sb two words\n`) == :put(copy "a b".bytes, copy "two words\n".bytes)
@@ -74,7 +94,9 @@ expect parse(`get a\t`) fails :unknown_escape
 
 test "an answer is one line, from which the value can be read back" (picks: List<u8>) {
   value = picks.map(pick => "\\\n\r snra".bytes[Int(pick) % 8])
-  line = answer(value).strip_suffix("\n")?.strip_prefix("found ") else panic("it was found")
+  var answer = List<u8>()
+  add_answer(edit answer, value[..])
+  line = answer.strip_suffix("\n")?.strip_prefix("found ") else panic("it was found")
   expect not line.has('\n') and not line.has('\r')
   expect unescape(line) == value
 }

@@ -1,0 +1,81 @@
+// Reads a script from standard input, in chunks of whole lines.
+import io
+import system
+import tasks
+import ./chunk { Chunk, padding }
+import ./entry { Span }
+
+// Chunks start small, for a short script or one that's typed, and grow while reads fill them.
+const first_chunk_size = 4 << 10
+const max_chunk_size = 1 << 20
+
+// A read of this size comes from a writer that isn't waiting for answers, so it's worth a short
+// wait for more. A pipe holds too few lookups to keep the cores busy.
+const streaming_read = 16 << 10
+const streaming_wait = 1ms
+
+const byte_order_mark: [u8; 3] = [0xef, 0xbb, 0xbf]
+
+pub type Input {
+  unread: Size?,  // A file is read up to the size that it had at first.
+  unfinished_line: List<u8> = [],
+  chunk_size: Size = first_chunk_size,
+  is_at_start: Bool = true,
+  has_ended: Bool = false,
+}
+
+pub fn Input.new() -> Input {
+  Input {
+    unread: if Stdin.stat_file() is :ok(stat) and stat.size > 0 { Size(stat.size) } else { none },
+  }
+}
+
+// Waits for at least one line, and returns none after the last, or after one that has a mistake.
+pub fn Input.next(edit self) -> Chunk? {
+  if @has_ended { return none }
+  var text = @unfinished_line.take()
+  var size = text.size, lines_end: Size = 0, is_streaming = false
+  text.grow_by(@chunk_size + padding, 0)
+  while not @has_ended and (lines_end == 0 or (is_streaming and size + padding < text.size)) {
+    if size + padding == text.size { text.grow_by(max_chunk_size, 0) }
+    edit room = text[size..text.size - padding]
+    count = @read(edit room, if lines_end == 0 { forever } else { streaming_wait })
+    if room[..count].find_last('\n') is some(at) { lines_end = size + at + 1 }
+    is_streaming = count >= streaming_read
+    size += count
+  }
+
+  if size + padding == text.size { @chunk_size = min(4 * @chunk_size, max_chunk_size) }
+  if @has_ended { lines_end = size }
+  @unfinished_line = copy text[lines_end..size]
+  has_mark = @is_at_start and text[..size].starts_with(byte_order_mark)
+  @is_at_start = false
+
+  var parsed = Chunk { text }
+  parsed.parse(Span { start: if has_mark { byte_order_mark.size } else { 0 }, end: lines_end })
+  if parsed.mistake is not none { @has_ended = true }
+  parsed
+}
+
+// Returns how many bytes were read, which is 0 at the end of the input or of the wait.
+fn Input.read(edit self, edit into: [u8], wait: Duration) -> Size {
+  edit room = into.first_items(@unread else into.size)
+  match tasks.limit_waits(wait, () => Stdin.read_into(edit room)) {
+    :ok(count) => {
+      if @unread is some(left) { @unread = left - count }
+      @has_ended = @unread == 0
+      count
+    }
+    :closed => {
+      if @unread is not none { fail unreadable(:busy) }  // The file has shrunk.
+      @has_ended = true
+      0
+    }
+    :timed_out => 0
+    :canceled => fail unreadable(:canceled)
+    :malformed => fail unreadable(:other)
+    :failed(reason) => fail unreadable(reason)
+  }
+}
+
+fn unreadable(reason: system.FsError) -> io.Error { io.Error { path: "standard input", reason } }
