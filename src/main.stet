@@ -5,10 +5,8 @@ import io
 import settings
 import system
 import ./checked { Damaged }
-import ./chunk { Chunk }
-import ./input { Input }
 import ./manifest { Positive, Settings }
-import ./script
+import ./session { BadLine }
 import ./store { Refusal, Store }
 
 // Keeps keys and values in the folder DIR.
@@ -54,36 +52,6 @@ fn Init.settings(self) -> Settings {
 
 fn typed_bytes(argument: Str) -> List<u8> { system.raw_name_bytes(argument) }
 
-data BadLine { number: Int, mistake: script.Mistake }
-
-fn serve(edit db: Store, chunk: Chunk, print: fn([u8]) fails io.Error) {
-  for number in 0..=chunk.pauses.size {
-    db.serve(chunk.batch_before(number), script.add_answer, (take answers) => print(answers))
-    pause = chunk.pauses.get(number) else return
-    match pause.command {
-      :sync => {
-        db.sync()
-        print("synced\n")
-      }
-      :flush => db.flush()
-      :stats => print(db.stats())
-    }
-  }
-}
-
-// Returns the line that stopped the script, if one did. It's not a failure yet, since the writes
-// above it still have to be made durable.
-fn run_script(edit db: Store, print: fn([u8]) fails io.Error) -> BadLine? {
-  var input = Input.new(), number = 0
-  while input.next() is some(chunk) {
-    serve(edit db, chunk, print)
-    number += chunk.line_count
-    if chunk.mistake is some(mistake) { return BadLine { number, mistake } }
-  }
-
-  none
-}
-
 fn run(path: Path, command: Command) -> u8 {
   match command {
     :init(init) => store.create(path, init.settings())
@@ -106,10 +74,7 @@ fn run(path: Path, command: Command) -> u8 {
     }
     :run => {
       var bad_line: BadLine? = none
-      io.with_stdout(print => {
-        store.with_store(path, (edit db) => { bad_line = run_script(edit db, print) })
-      })
-
+      store.with_store(path, (edit db) => { bad_line = session.run(edit db, path) })
       if bad_line is some(bad) { fail bad }
     }
   }

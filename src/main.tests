@@ -338,6 +338,28 @@ test "a line that arrives in pieces is answered once it's whole" with scenarios 
   })
 }
 
+test "a merge that meets damage still keeps the flush before it" with scenarios {
+  with_small_store(() => {
+    succeed(["flush", "put c 3", "flush"])
+    var contents = read_file_bytes("db/000002.run") else panic("the store has this file")
+    contents[3] ^= 1
+    write_file("db/000002.run", contents)
+    expect run_command("db run", "put d 4\nflush\nput e 5\n").exit_code == 3
+    power_loss()
+    expect run_command("db run", "get d\nget e\n") == CommandResult { stdout: "found 4\nmissing\n" }
+  })
+}
+
+test "a session's flush becomes durable while it waits for input" with scenarios {
+  with_small_store(() => {
+    session = start_command("db run")
+    session.type_text("put c 3\nflush\n")
+    expect becomes_true(1s, () => read_file_bytes("db/000003.log") is none)
+    power_loss()
+    expect run_command("db get c").stdout == "3\n"
+  })
+}
+
 // The first release wrote this store. It has the even keys below 1,200 and a large value in one
 // run, deletions of every tenth key in another, one write in its log, and 70 counted lookups.
 const first_format = embed "samples/first_format/"

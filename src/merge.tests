@@ -18,7 +18,7 @@ fn encode(entries: Entries) -> List<u8> {
 fn write_run(folder: io.Folder, id: Size, entries: Entries) -> Run {
   var writer = Writer.create(folder, id)
   writer.add(part_of(encode(entries)))
-  writer.finish()
+  writer.finish(folder).run
 }
 
 // A run's keys may overlap the others', or lie to one side of them.
@@ -45,7 +45,7 @@ fn any_entries(edit rng: random.Rng) -> Entries {
 fn merge_all(folder: io.Folder, runs: [Run], keeps_deletions: Bool, part_size: Size) -> Run {
   var inputs = List<read Run>()
   for input in runs { inputs.push(input) }
-  merge(inputs, keeps_deletions, Writer.create(folder, 9), part_size).finish()
+  merge(inputs, keeps_deletions, Writer.create(folder, 9), part_size).finish(folder).run
 }
 
 test "a merge in parts has each key's newest entry" (seed: u32, keeps_deletions: Bool) {

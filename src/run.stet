@@ -187,7 +187,7 @@ fn Run.first_at_least(self, key: [u8], entries: [u8], start: Size) -> Size {
   at
 }
 
-// Writes a new run. The file is complete and durable only once `finish` returns.
+// Writes a new run. The file is complete once `finish` returns.
 pub type Writer {
   file: io.File,
   id: Size,
@@ -257,7 +257,10 @@ fn Writer.add_slice(edit self, slice: BuiltSlice) {
   @slices.push(StoredSlice { pass_rate: slice.pass_rate, extent })
 }
 
-pub fn Writer.finish(take self) -> Run {
+// The run can be read at once, and is durable once its writer's file has been synced.
+pub data Written { run: Run, unsynced: io.File }
+
+pub fn Writer.finish(take self, folder: io.Folder) -> Written {
   hashes = @hashes.take()
   var done = cores.fold(
     List<SliceNumber>.filled_by(slices_per_filter, number => number),
@@ -278,6 +281,5 @@ pub fn Writer.finish(take self) -> Run {
   var ending = checked.seal(bytes.encode(footer))
   ending.put_le64(u64(ending.size) | (u64(footer_format) << 56))
   _ = done.write(ending)
-  done.file.sync()
-  Run { file: take done.file, footer }
+  Written { run: Run { file: folder.open(file_name(done.id)), footer }, unsynced: take done.file }
 }

@@ -20,7 +20,7 @@ fn write_even_keys(end: Int) -> io.Folder {
   }
 
   writer.add(part_of(encoded))
-  _ = writer.finish()
+  _ = writer.finish(folder)
   folder
 }
 
@@ -75,12 +75,14 @@ test "a run under another's name is refused" {
 
 test "a large value shares its block with no other" {
   large = List.filled(3 * part.large_entry_size, u8(9))
-  var writer = Writer.create(io.Folder.open_or_create("db"), 7), encoded = List<u8>()
+  folder = io.Folder.open_or_create("db")
+  var writer = Writer.create(folder, 7), encoded = List<u8>()
   Entry { key: "a", value: "1".bytes }.append_to(edit encoded)
   Entry { key: "b", value: large[..] }.append_to(edit encoded)
   Entry { key: "c", value: "3".bytes }.append_to(edit encoded)
   writer.add(part_of(encoded))
-  run = writer.finish()
+  written = writer.finish(folder)
+  run = written.run
   blocks = run.footer.index.blocks_between([], none)
   expect blocks.map(block => block.size) == [4, 4 + large.size, 4]
   expect run.footer.index.blocks_between("a", "az".bytes) == blocks[..1]

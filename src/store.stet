@@ -6,6 +6,7 @@ import cores
 import file_trees
 import io
 import ./batch { Batch }
+import ./chores { Chore, Commit, Keeper }
 import ./counts { Counts }
 import ./entry { Entry, Span }
 import ./flush { flush }
@@ -18,7 +19,7 @@ import ./run_set { RunSet }
 import ./search { Outcome, search }
 import ./tiers { runs_per_merge }
 import ./write_buffer { WriteBuffer }
-import ./write_log { WriteLog }
+import ./write_log
 
 pub table Refusal | message: LogLine {
   no_store        | "there's no store in that folder, so run `init` first"
@@ -30,12 +31,13 @@ pub type Store {
   folder: io.Folder,
   settings: Settings,
   next_id: Size,
-  log: WriteLog,
+  log_id: Size,
   buffer: WriteBuffer,
   logged: Size,  // how many of the buffer's bytes the log has
   runs: RunSet,
   periods: Periods,
   has_unsaved_counts: Bool = false,
+  chores: List<Chore> = [],  // those that haven't been done or handed over
 }
 
 const first_log = 1
@@ -59,7 +61,7 @@ pub fn create(path: Path, settings: Settings) {
     if not is_empty_log and not file_trees.is_unfinished(found.name) { fail Refusal.not_empty }
   }
 
-  _ = write_log.create(folder, first_log)
+  write_log.create(folder, first_log)
   Manifest { settings, runs: [], log: first_log, next_id: first_log + 1 }.save(folder)
 }
 
@@ -75,8 +77,9 @@ pub fn with_store<E>(path: Path, work: fn(edit Store) fails E) {
   _lock = take_turn(folder)
   var store = open(folder)
   work(edit store)
-  store.sync()
-  if store.has_unsaved_counts { store.save_counts() }
+  store.begin_sync()
+  if store.has_unsaved_counts { store.begin_saving_counts() }
+  store.do_chores()
 }
 
 fn open(take folder: io.Folder) -> Store {
@@ -86,7 +89,7 @@ fn open(take folder: io.Folder) -> Store {
   for age, id in saved.runs { runs.insert(age, run.open(folder, id)) }
 
   var buffer = WriteBuffer.new()
-  log = write_log.open(folder, saved.log, logged => buffer.add(logged))
+  write_log.recover(folder, saved.log, logged => buffer.add(logged))
   remove_leftovers(folder, saved)
 
   var periods = Periods.new()
@@ -99,7 +102,7 @@ fn open(take folder: io.Folder) -> Store {
     folder,
     settings: saved.settings,
     next_id: saved.next_id,
-    log,
+    log_id: saved.log,
     logged: buffer.entries.size,
     buffer,
     runs,
@@ -117,7 +120,7 @@ fn remove_leftovers(folder: io.Folder, current: Manifest) {
 pub fn Store.get(edit self, key: [u8]) -> List<u8>? {
   var found: List<u8>? = none
   batch = Batch { text: key, first_lookup: 0, keys: [Span { start: 0, end: key.size }], writes: [] }
-  @serve(batch, mark_if_found, (take output) => {
+  @look_up(batch, mark_if_found, (take output) => {
     if output.pop() is not none { found = output }
   })
 
@@ -132,12 +135,14 @@ fn mark_if_found(edit output: List<u8>, found: [u8]?) {
 }
 
 // Does a batch's lookups and writes. `present` adds one answer to a list, on any core, and `emit`
-// gets those lists in order. If a lookup fails, the answers before it are emitted first.
+// gets those lists in order. If a lookup fails, the answers before it are emitted first. The chores
+// of a flush go to `take_over`.
 pub fn Store.serve<E>(
   edit self,
   batch: Batch,
   present: concurrent fn(edit List<u8>, [u8]?),
   emit: fn(take List<u8>) fails E,
+  take_over: fn(take Chore) fails E,
 ) {
   var answered: Size = 0, written: Size = 0
   while answered < batch.keys.size or written < batch.writes.size {
@@ -156,7 +161,8 @@ pub fn Store.serve<E>(
     round = Batch { ..batch.narrowed(answered, end), writes: batch.writes[first_write..written] }
     if end > answered { @look_up(round, present, emit) }
     answered = end
-    if @is_full() { @flush() }
+    if @is_full() { @begin_flush() }
+    @hand_over(take_over)
   }
 }
 
@@ -216,7 +222,14 @@ pub fn Store.stats(edit self) -> Text {
 pub fn Store.set_allowance(edit self, allowance: Size) {
   @settings.allowance = allowance
   @runs.set_allowance(allowance)
-  @commit()
+  @chores.push(:commit(Commit {
+    unsynced: [],
+    is_log_new: false,
+    manifest: @manifest(),
+    obsolete: [],
+  }))
+
+  @do_chores()
 }
 
 pub fn Store.put(edit self, key: [u8], value: [u8]) { @write(Entry { key, value }) }
@@ -231,35 +244,74 @@ fn Store.write(edit self, written: Entry) {
 // The buffer grows even when the same key is written again, as the log does.
 fn Store.is_full(self) -> Bool { @buffer.entries.size >= @settings.buffer_size }
 
-// Makes every write so far durable.
-pub fn Store.sync(edit self) {
+// Passes on the chores of the methods named `begin_`, for someone else to do in order. They have to
+// be done before any of the store's other methods writes.
+pub fn Store.hand_over<E>(edit self, take_over: fn(take Chore) fails E) {
+  for chore in take @chores.take() { take_over(chore) }
+}
+
+fn Store.do_chores(edit self) {
+  var keeper = Keeper.new()
+  for chore in take @chores.take() { keeper.carry_out(@folder, chore) }
+}
+
+// Once its chores are done, every write so far is durable.
+pub fn Store.begin_sync(edit self) {
   if @logged == @buffer.entries.size { return }
-  @log.add(@buffer.entries[@logged..])
+  @chores.push(:log(@log_id, copy @buffer.entries[@logged..]))
   @logged = @buffer.entries.size
 }
 
-fn Store.save_counts(edit self) {
-  Counts { meters: @runs.meters(), periods: @periods }.save(@folder)
+fn Store.begin_saving_counts(edit self) {
+  @chores.push(:save_counts(Counts { meters: @runs.meters(), periods: @periods }))
   @has_unsaved_counts = false
 }
 
 // Writes the buffer to a new run, starts a new log, and makes any merges that are due.
 pub fn Store.flush(edit self) {
+  @begin_flush() catch failure {
+    @do_chores()
+    fail failure
+  }
+
+  @do_chores()
+}
+
+// The files that a flush and its merges have made and still need, by id, and those they've
+// replaced.
+type Changes { unsynced: Map<Size, io.File>, obsolete: List<Text> }
+
+// One commit covers the flush and its merges, so a run that's merged at once never has to reach the
+// disk. If a merge fails, what came before it is still committed.
+pub fn Store.begin_flush(edit self) {
   if @buffer.entries.is_empty() { return }
 
-  run_id = @new_id()
-  writer = flush(@buffer, run.Writer.create(@folder, run_id))
-  @runs.insert(@runs.members.size, writer.finish())
-
-  log_id = @new_id()
-  @log = write_log.create(@folder, log_id)
+  var changes = Changes { unsynced: Map(), obsolete: [write_log.file_name(@log_id)] }
+  id = @new_id()
+  writer = flush(@buffer, run.Writer.create(@folder, id))
+  @add_run(@runs.members.size, writer, edit changes)
+  @log_id = @new_id()
   @buffer.clear()
   @logged = 0
-  @commit()
 
-  while @next_merge() is some(first) { @merge_from(first) }
+  @merge_all_due(edit changes) catch failure {
+    @begin_commit(changes)
+    fail failure
+  }
+
+  @begin_commit(changes)
   @runs.revise_forecasts()
-  @save_counts()
+  @begin_saving_counts()
+}
+
+fn Store.add_run(edit self, age: Size, take writer: run.Writer, edit changes: Changes) {
+  run.Written { run: added, unsynced } = writer.finish(@folder)
+  if added.key_count() == 0 {
+    changes.obsolete.push(run.file_name(added.id()))
+  } else {
+    changes.unsynced[added.id()] = unsynced
+    @runs.insert(age, added)
+  }
 }
 
 fn Store.tier_of(self, file: Run) -> Int { tiers.tier(file.data_size(), @settings.buffer_size) }
@@ -268,15 +320,22 @@ fn Store.next_merge(self) -> Size? {
   tiers.next_merge(@runs.members.map(member => @tier_of(member.run)))
 }
 
-fn Store.merge_from(edit self, first: Size) {
-  id = @new_id()
-  var inputs = List<read Run>()
-  for member in @runs.members[first..first + runs_per_merge] { inputs.push(member.run) }
-  merged = merge(inputs, keeps_deletions: first > 0, run.Writer.create(@folder, id)).finish()
+fn Store.merge_all_due(edit self, edit changes: Changes) {
+  while @next_merge() is some(first) {
+    id = @new_id()
+    writer = run.Writer.create(@folder, id)
+    end = first + runs_per_merge
+    var inputs = List<read Run>()
+    for member in @runs.members[first..end] { inputs.push(member.run) }
+    @add_run(end, merge(inputs, keeps_deletions: first > 0, writer), edit changes)
 
-  @runs.remove_range(first, first + runs_per_merge)
-  if merged.key_count() > 0 { @runs.insert(first, merged) }
-  @commit()
+    for member in @runs.members[first..end] {
+      _ = changes.unsynced.swap_remove(member.run.id())
+      changes.obsolete.push(run.file_name(member.run.id()))
+    }
+
+    @runs.remove_range(first, end)
+  }
 }
 
 fn Store.new_id(edit self) -> Size {
@@ -284,9 +343,14 @@ fn Store.new_id(edit self) -> Size {
   @next_id - 1
 }
 
-fn Store.commit(self) {
+fn Store.manifest(self) -> Manifest {
   runs = @runs.members.map(member => member.run.id())
-  current = Manifest { settings: @settings, runs, log: @log.id, next_id: @next_id }
-  current.save(@folder)
-  remove_leftovers(@folder, current)
+  Manifest { settings: @settings, runs, log: @log_id, next_id: @next_id }
+}
+
+fn Store.begin_commit(edit self, take changes: Changes) {
+  var unsynced = List<io.File>()
+  for _, file in take changes.unsynced { unsynced.push(file) }
+  obsolete = take changes.obsolete
+  @chores.push(:commit(Commit { unsynced, is_log_new: true, manifest: @manifest(), obsolete }))
 }

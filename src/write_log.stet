@@ -37,13 +37,10 @@ fn entries_at(contents: [u8], id: Size, start: Size) -> [u8]? {
   if checked.checksum(entries) == header.checksum { entries } else { none }
 }
 
-pub fn create(folder: io.Folder, id: Size) -> WriteLog {
-  folder.save(file_name(id), [])
-  open(folder, id, _ => {})
-}
+pub fn create(folder: io.Folder, id: Size) { folder.save(file_name(id), []) }
 
 // Passes each logged write to `replay`, oldest first, and cuts off a batch that a crash tore.
-pub fn open(folder: io.Folder, id: Size, replay: fn(Entry)) -> WriteLog {
+pub fn recover(folder: io.Folder, id: Size, replay: fn(Entry)) {
   contents = folder.read(file_name(id))
   damaged = Damaged { file: folder.name_of(file_name(id)) }
   var end: Size = 0
@@ -67,7 +64,11 @@ pub fn open(folder: io.Folder, id: Size, replay: fn(Entry)) -> WriteLog {
 
   // The last writer may have been killed between its write and its sync.
   if not contents.is_empty() { appender.file.sync() }
-  WriteLog { id, appender }
+}
+
+// Opens a log that has been created or recovered, to add to it.
+pub fn open(folder: io.Folder, id: Size) -> WriteLog {
+  WriteLog { id, appender: folder.open_appender(file_name(id)) }
 }
 
 // Adds encoded entries as one batch, and makes them durable.

@@ -5,21 +5,22 @@ with Fs, Disk, FileInfo, FileControl = FakeDisk.new()
 const path = "db/000003.log"
 
 fn append(folder: io.Folder, keys: [Str]) {
-  var log = open(folder, 3, _ => {}), entries = List<u8>()
+  recover(folder, 3, _ => {})
+  var log = open(folder, 3), entries = List<u8>()
   for key in keys { Entry { key, value: "v".bytes }.append_to(edit entries) }
   log.add(entries)
 }
 
 fn logged_keys(folder: io.Folder) -> Text {
   var keys = ""
-  _ = open(folder, 3, logged => keys.add(logged.key.utf8_lossy()))
+  recover(folder, 3, logged => keys.add(logged.key.utf8_lossy()))
   keys
 }
 
 // Returns the folder, and where the second batch starts.
 fn two_batches() -> (io.Folder, Size) {
   folder = io.Folder.open_or_create("db")
-  _ = create(folder, 3)
+  create(folder, 3)
   append(folder, ["a", "b"])
   start = io.read(path).size
   append(folder, ["c", "d"])

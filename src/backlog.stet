@@ -1,0 +1,78 @@
+// What a session still has to do on the disk or print, in order. So `synced` is only printed once
+// all the chores before it are done.
+import io
+import tasks
+import ./chores { Chore }
+
+pub type Item = chore(Chore) | print(List<u8>) | end
+
+// The store waits while the backlog weighs this much. An item weighs the bytes that it holds, and
+// a commit enough that only a few dozen can wait, with their open files.
+const max_weight = 2 << 20
+const commit_weight = 64 << 10
+const least_weight = 256
+
+fn weight_of(item: Item) -> Int {
+  least_weight + match item {
+    :print(bytes) | :chore(:log(_, bytes)) => bytes.size
+    :chore(:commit(_)) => commit_weight
+    :chore(:save_counts(_)) | :end => 0
+  }
+}
+
+const changed = tasks.Notify.new()
+
+pub shared port Backlog = Items
+
+// `weight` includes the item that's being worked on.
+pub port type Items { waiting: Deque<Item> = Deque(), weight: Int = 0 }
+
+pub fn Items.new() -> Items { Items {} }
+
+internal fn Items.push(edit self, take item: Item) {
+  @weight += weight_of(item)
+  @waiting.push_back(item)
+  changed.wake_all()
+}
+
+internal fn Items.pop(edit self) -> Item? { @waiting.pop_front() }
+
+internal fn Items.lighten(edit self, weight: Int) {
+  @weight -= weight
+  changed.wake_all()
+}
+
+internal fn Items.is_lighter_than(self, limit: Int) -> Bool { @weight < limit }
+
+// A wait is only canceled if the work has failed, and that failure is the one that's reported.
+fn wait_until_lighter_than(limit: Int) {
+  has_room = changed.wait_until(forever, () => Backlog.is_lighter_than(limit))
+  if not has_room or tasks.is_canceled() { fail io.Error { path: "the store", reason: :canceled } }
+}
+
+pub fn add(take item: Item) {
+  Backlog.push(item)
+  wait_until_lighter_than(max_weight)
+}
+
+// Waits until everything has been done, and ends `work_through`.
+pub fn finish() {
+  add(:end)
+  wait_until_lighter_than(1)
+}
+
+pub fn work_through<E>(carry_out: fn(take Chore) fails E, print: fn([u8]) fails E) {
+  var has_ended = false
+  while not has_ended {
+    item = changed.wait_for_item(() => Backlog.pop())
+    :ok(next) = take item else return
+    weight = weight_of(next)
+    match take next {
+      :chore(chore) => carry_out(chore)
+      :print(bytes) => print(bytes)
+      :end => has_ended = true
+    }
+
+    Backlog.lighten(weight)
+  }
+}

@@ -1,0 +1,43 @@
+// The work that makes a store's changes durable. The store decides on it, and it has to be done in
+// that order, but the store needn't wait for it until someone is told that a write is stored.
+import io
+import ./counts { Counts }
+import ./manifest { Manifest }
+import ./write_log { WriteLog }
+
+// Makes a flush, its merges or a new allowance count. `unsynced` has the new runs' files, and
+// `obsolete` the names of the files that the manifest no longer needs.
+pub data Commit {
+  unsynced: List<io.File>,
+  is_log_new: Bool,
+  manifest: Manifest,
+  obsolete: List<Text>,
+}
+
+pub type Chore = log(id: Size, entries: List<u8>) | commit(Commit) | save_counts(Counts)
+
+// The log is opened by the first batch that goes in it.
+pub type Keeper { log: WriteLog? = none }
+
+pub fn Keeper.new() -> Keeper { Keeper {} }
+
+pub fn Keeper.carry_out(edit self, folder: io.Folder, take chore: Chore) {
+  match take chore {
+    :log(id, entries) => {
+      if @log?.id != id { @log = write_log.open(folder, id) }
+      if edit @log is some(log) { log.add(entries) }
+    }
+    :commit(commit) => {
+      for file in commit.unsynced { file.sync() }
+      if commit.is_log_new {
+        @log = none
+        write_log.create(folder, commit.manifest.log)
+      }
+
+      // The manifest has to be durable first, or a power cut could bring back one that needs these.
+      commit.manifest.save(folder)
+      for name in commit.obsolete { folder.remove(name, durable: false) }
+    }
+    :save_counts(counts) => counts.save(folder)
+  }
+}

@@ -1,0 +1,104 @@
+// Runs a script. Three tasks overlap: one reads and parses the input, one drives the store on all
+// cores, and one waits for the disk and prints.
+import io
+import queue
+import tasks
+import ./backlog { Backlog }
+import ./chores { Keeper }
+import ./chunk { Chunk }
+import ./input { Input }
+import ./script { Mistake }
+import ./store { Store }
+
+pub data BadLine { number: Int, mistake: Mistake }
+
+// A failed read waits its turn, so that the lines before it are still answered.
+type Reading = chunk(Chunk) | failed(io.Error)
+
+shared port Readings = queue.Queue<Reading> { handle }
+
+fn readings(take request: queue.Request<Reading>) -> queue.Response<Reading> {
+  Readings.handle(request)
+}
+
+// Returns the line that stopped the script, if one did. It's not a failure yet, since the writes
+// above it still have to be made durable.
+pub fn run(edit db: Store, path: Path) -> BadLine? {
+  with Backlog = backlog.Items.new(), Readings = queue.Queue<Reading>.new(1) {
+    tasks.all(() => drive(edit db), read_input, () => keep(path)).0
+  }
+}
+
+fn read_input() {
+  var input = Input.new()
+  {
+    while input.next() is some(chunk) and queue.put(readings, :chunk(chunk)) {}
+  } catch e {
+    _ = queue.put(readings, :failed(e))
+  }
+
+  queue.close(readings)
+}
+
+fn keep(path: Path) {
+  folder = io.Folder.open_to_edit(path)
+  var keeper = Keeper.new()
+  io.with_stdout(
+    print => backlog.work_through((take chore) => keeper.carry_out(folder, chore), print)
+  )
+}
+
+// Whatever stops the script, what was decided before that is still done and printed.
+fn drive(edit db: Store) -> BadLine? {
+  bad_line = serve_chunks(edit db) catch failure {
+    hand_over(edit db)
+    backlog.finish()
+    fail failure
+  }
+
+  backlog.finish()
+  bad_line
+}
+
+fn serve_chunks(edit db: Store) -> BadLine? {
+  var number = 0
+  while queue.pop(readings) is :ok(reading) {
+    match reading {
+      :failed(e) => fail e
+      :chunk(chunk) => {
+        serve(edit db, chunk)
+        number += chunk.line_count
+        if chunk.mistake is some(mistake) { return BadLine { number, mistake } }
+      }
+    }
+  }
+
+  none
+}
+
+fn serve(edit db: Store, chunk: Chunk) {
+  for number in 0..=chunk.pauses.size {
+    db.serve(
+      chunk.batch_before(number),
+      script.add_answer,
+      (take answers) => backlog.add(:print(answers)),
+      (take chore) => backlog.add(:chore(chore)),
+    )
+
+    pause = chunk.pauses.get(number) else return
+    match pause.command {
+      :sync => {
+        db.begin_sync()
+        hand_over(edit db)
+        backlog.add(:print(copy "synced\n".bytes))
+      }
+      :flush => {
+        db.begin_flush()
+        hand_over(edit db)
+      }
+      :stats => backlog.add(:print(db.stats().into_bytes()))
+    }
+  }
+}
+
+fn hand_over(edit db: Store) { db.hand_over((take chore) => backlog.add(:chore(chore))) }
