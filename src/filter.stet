@@ -45,12 +45,40 @@ pub fn slice_size(key_count: Size) -> Size {
   key_count * 100 / 554 + 1
 }
 
+inline fn mixed(key_hash: u64, number: SliceNumber) -> u64 {
+  splitmix.mix(key_hash +% u64(number) *% splitmix.increment)
+}
+
 fn position(key_hash: u64, number: SliceNumber, size: Size) -> Int {
   require size > 0
   claim 0 <= result < size * 8
 
-  mixed = splitmix.mix(key_hash +% u64(number) *% splitmix.increment)
-  Int(mixed.mul_high(u64(size * 8)))
+  Int(mixed(key_hash, number).mul_high(u64(size * 8)))
+}
+
+// This is `mul_high`, which has no vector instruction, from products of 32 bits, which do.
+inline fn scaled(fraction: u64, limit: u32) -> u64 {
+  ((fraction >> 32) * u64(limit) + (((fraction & 0xffff_ffff) * u64(limit)) >> 32)) >> 32
+}
+
+const lanes = 8
+
+simd fn find_positions(hashes: [u64], number: SliceNumber, size: Size, edit positions: [u64]) {
+  require size > 0, positions.size == hashes.size
+  tested claim every i in 0..hashes.size { positions[i] == position(hashes[i], number, size) }
+
+  var at: Size = 0
+  if u32.of(size * 8) is some(limit) {
+    while at + lanes <= hashes.size {
+      var row = [u64(0); lanes]
+      for k in 0..lanes { row[k] = hashes[at + k] }
+      for k in 0..lanes { row[k] = scaled(mixed(row[k], number), limit) }
+      for k in 0..lanes { positions[at + k] = row[k] }
+      at += lanes
+    }
+  }
+
+  for i in at..hashes.size { positions[i] = u64(position(hashes[i], number, size)) }
 }
 
 fn is_set(bits: [u8], at: Int) -> Bool {
@@ -72,20 +100,31 @@ fn passes(slice: Slice, number: SliceNumber, key_hash: u64) -> Bool {
   is_set(slice, position(key_hash, number, slice.size))
 }
 
+// Sets these keys' bits in a slice.
+pub simd fn add_keys(edit bits: [u8], number: SliceNumber, hashes: [u64]) {
+  require bits.size > 0
+
+  var positions = [u64(0); 256]
+  for some_hashes in hashes.chunks(positions.size) {
+    edit found = positions[..some_hashes.size]
+    find_positions(some_hashes, number, bits.size, edit found)
+    for at in found { set(edit bits, Int(at)) }
+  }
+}
+
 // Builds one slice of the filter for the keys that have these hashes.
 pub fn build_slice(hashes: [u64], number: SliceNumber) -> Slice {
   claim result.size == slice_size(hashes.size)
-  claim every key_hash in hashes { passes(result, number, key_hash) }
+  tested claim every key_hash in hashes { passes(result, number, key_hash) }
 
   size = slice_size(hashes.size)
   var bits = List.filled(size, u8(0))
-  for key_hash in hashes { set(edit bits, position(key_hash, number, size)) }
-
+  add_keys(edit bits, number, hashes)
   bits
 }
 
 // Returns the share of absent keys that a slice lets through, which is the share of set bits.
-pub fn pass_rate(slice: Slice) -> F64 {
+pub simd fn pass_rate(slice: Slice) -> F64 {
   F64(slice.sum(byte => Int(byte.count_ones()))) / F64(slice.size * 8)
 }
 
@@ -107,17 +146,27 @@ pub fn ruled_out_by(loaded: [Slice], key_hash: u64) -> SliceNumber? {
 //
 // `candidates` has indexes of `hashes`. Those that pass every slice move to its front, and their
 // count is returned. Each candidate's depth is set to one more than the slices that it passes.
-pub fn sift(loaded: [Slice], hashes: [u64], edit candidates: [Size], edit depths: [u8]) -> Size {
+pub simd fn sift(
+  loaded: [Slice],
+  hashes: [u64],
+  edit candidates: [Size],
+  edit depths: [u8],
+) -> Size {
   require loaded.size <= slices_per_filter, depths.size == hashes.size
 
   var count: Size = candidates.size
+  var left = candidates.map(index => hashes[index]), positions = List.filled(count, u64(0))
   for number, slice in loaded {
+    find_positions(left[..count], number, slice.size, edit positions[..count])
+    for at in positions[..count] { slice.prefetch(Int(at / 8)) }
+
     var kept: Size = 0
     for at in 0..count {
       index = candidates[at]
       depths[index] = u8(number + 1)
       candidates[kept] = index
-      kept += Int(passes(slice, number, hashes[index]))
+      left[kept] = left[at]
+      kept += Int(is_set(slice, Int(positions[at])))
     }
 
     count = kept

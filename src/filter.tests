@@ -50,3 +50,12 @@ test "sifting many keys agrees with trying each" (hashes: List<u64>, count: Slic
       == if index % 2 == 1 { 0 } else { (ruled_out_by(slices, key_hash) else count) + 1 }
   }
 }
+
+test "positions are the same in vectors, for a slice of any size" (hashes: [u64; 11], size: u32) {
+  for slice_size in [1, Int(size) + 1, (1 << 29) - 1, 1 << 29, 1 << 56] {
+    var positions = [u64(0); 11]
+    find_positions(hashes, 15, slice_size, edit positions)
+    expect positions.map(at => Int(at))
+      == hashes.map(key_hash => position(key_hash, 15, slice_size))
+  }
+}
