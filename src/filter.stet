@@ -101,7 +101,7 @@ fn passes(slice: Slice, number: SliceNumber, key_hash: u64) -> Bool {
 }
 
 // Sets these keys' bits in a slice.
-pub simd fn add_keys(edit bits: [u8], number: SliceNumber, hashes: [u64]) {
+simd fn set_all(edit bits: [u8], number: SliceNumber, hashes: [u64]) {
   require bits.size > 0
 
   var positions = [u64(0); 256]
@@ -112,15 +112,23 @@ pub simd fn add_keys(edit bits: [u8], number: SliceNumber, hashes: [u64]) {
   }
 }
 
-// Builds one slice of the filter for the keys that have these hashes.
-pub fn build_slice(hashes: [u64], number: SliceNumber) -> Slice {
-  claim result.size == slice_size(hashes.size)
-  tested claim every key_hash in hashes { passes(result, number, key_hash) }
+// Returns the slices of a filter that has room for this many keys.
+pub fn empty_for(key_count: Size) -> List<Slice> {
+  List<Slice>.filled_by(slices_per_filter, _ => List.filled(slice_size(key_count), u8(0)))
+}
 
-  size = slice_size(hashes.size)
-  var bits = List.filled(size, u8(0))
-  add_keys(edit bits, number, hashes)
-  bits
+// Adds the keys that have these hashes to a filter, on all cores.
+pub fn add_keys(edit slices: [Slice], groups: [List<u64>]) {
+  require slices.size == slices_per_filter
+  tested claim every n in 0..slices.size {
+    every hashes in groups {
+      every key_hash in hashes { passes(slices[n], n, key_hash) }
+    }
+  }
+
+  slices.parallel_each((number, edit slice) => {
+    for hashes in groups { set_all(edit slice, number, hashes) }
+  })
 }
 
 // Returns the share of absent keys that a slice lets through, which is the share of set bits.
@@ -174,6 +182,18 @@ pub simd fn sift(
 
   for index in candidates[..count] { depths[index] = u8(loaded.size + 1) }
   count
+}
+
+// Builds one slice plainly, as the first release did.
+pub fn build_slice(hashes: [u64], number: SliceNumber) -> Slice {
+  claim result.size == slice_size(hashes.size)
+  claim every key_hash in hashes { passes(result, number, key_hash) }
+
+  size = slice_size(hashes.size)
+  var bits = List.filled(size, u8(0))
+  for key_hash in hashes { set(edit bits, position(key_hash, number, size)) }
+
+  bits
 }
 
 // A filter never rules out a key that it was built from, however few of its slices are loaded.

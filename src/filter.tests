@@ -59,3 +59,12 @@ test "positions are the same in vectors, for a slice of any size" (hashes: [u64;
       == hashes.map(key_hash => position(key_hash, 15, slice_size))
   }
 }
+
+test "keys that are added in batches give the plain slices" (count: u16, cut: u16) {
+  hashes = List.filled_by(Int(count) % 600, n => hash("{n}"))
+  at = Int(cut) % (hashes.size + 1)
+  var slices = empty_for(hashes.size)
+  add_keys(edit slices, [copy hashes[..at / 2], copy hashes[at / 2..at]])
+  add_keys(edit slices, [copy hashes[at..]])
+  expect slices == first_slices(hashes, slices_per_filter)
+}

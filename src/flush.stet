@@ -6,7 +6,7 @@
 import sorted/numbers
 import ./entry { Span }
 import ./part { Part, PartBuilder }
-import ./run { Writer }
+import ./sorted_file { Writer }
 import ./write_buffer { WriteBuffer }
 
 // Ties that are this few, or have lasted this many rounds, are settled by comparing whole keys.

@@ -19,8 +19,8 @@ fn check_against_map(keys: [List<u8>], part_size: Size) {
   }
 
   folder = io.Folder.open_or_create("db")
-  flushed = flush(buffer, Writer.create(folder, 1), part_size).finish(folder)
-  expect io.read("db/000001.run")[..flushed.run.data_size()] == expected[..]
+  flushed = flush(buffer, Writer.create(folder, 1), part_size).finish()
+  expect io.read("db/000001.run")[..flushed.data_size] == expected[..]
 }
 
 test "a flush has each key's last write, in order" (seed: u32, count: u8, part_size: u8) {

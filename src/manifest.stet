@@ -4,7 +4,7 @@ import bytes { Bytes }
 import file_trees
 import io
 import ./checked { Damaged }
-import ./run
+import ./sorted_file
 import ./write_log
 
 pub type Positive = Int where 1 <= it <= 1 << 56
@@ -42,7 +42,7 @@ pub fn Manifest.is_leftover(self, name: Str) -> Bool {
   (digits, _) = name.cut('.')
   number = digits.parse_digits(10) else return false
   id = Size.of(number) else return false
-  if name == run.file_name(id) { return not @runs.has(id) }
+  if name == sorted_file.file_name(id) { return not @runs.has(id) }
   name == write_log.file_name(id) and id != @log
 }
 

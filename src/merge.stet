@@ -1,16 +1,13 @@
 // Merges runs. Their keys are cut into ranges, and each core merges one range at a time.
 import ./entry { Place }
 import ./part { Part, PartBuilder }
-import ./run { Run, Writer }
+import ./sorted_file { Range, SortedFile, Writer }
 import ./tiers { runs_per_merge }
-
-// The keys from `low` up to `high`, but not `high` itself. None is no upper limit.
-data Range { low: List<u8>, high: List<u8>? }
 
 // Adds each key's newest entry to `writer`. `runs` has the oldest first. Deletions have to be kept
 // for as long as an older run may have their keys.
 pub fn merge(
-  runs: [read Run],
+  runs: [read SortedFile],
   keeps_deletions: Bool,
   take writer: Writer,
   part_size: Size = part.part_size,
@@ -21,16 +18,9 @@ pub fn merge(
 }
 
 // Every run has a say in the cuts, so no range is large, however the runs' keys are spread.
-fn ranges_of(runs: [read Run], part_size: Size) -> List<Range> {
+fn ranges_of(runs: [read SortedFile], part_size: Size) -> List<Range> {
   fences = runs.flat_map(input => input.fences_every(part_size / runs.size)).sorted()
-  var ranges = List<Range>(), low = List<u8>()
-  for at in runs.size..fences.size by runs.size {
-    ranges.push(Range { low, high: fences[at] })
-    low = fences[at]
-  }
-
-  ranges.push(Range { low, high: none })
-  ranges
+  sorted_file.ranges_around(List.filled_by(fences.size / runs.size, n => fences[n * runs.size]))
 }
 
 // One run's entries in a range. `head` is the first that's left, unless it starts at `end`.
@@ -46,10 +36,9 @@ inline fn Cursor.advance(edit self, entries: [u8]) {
   }
 }
 
-fn merge_range(runs: [read Run], range: Range, keeps_deletions: Bool) -> Part {
+fn merge_range(runs: [read SortedFile], range: Range, keeps_deletions: Bool) -> Part {
   var entries = List<u8>()
-  high = if range.high is some(key) { key[..] } else { none }
-  spans = runs.map(input => input.read_range(range.low, high, edit entries))
+  spans = runs.map(input => input.read_range(range, edit entries))
   var cursors = [Cursor { head: Place.empty_at(0), end: 0 }; runs_per_merge]
   for index, span in spans {
     cursors[index] = Cursor { head: Place.empty_at(span.start), end: span.end }

@@ -15,10 +15,10 @@ fn encode(entries: Entries) -> List<u8> {
   encoded
 }
 
-fn write_run(folder: io.Folder, id: Size, entries: Entries) -> Run {
+fn write_run(folder: io.Folder, id: Size, entries: Entries) -> SortedFile {
   var writer = Writer.create(folder, id)
   writer.add(part_of(encode(entries)))
-  writer.finish(folder).run
+  writer.finish()
 }
 
 // A run's keys may overlap the others', or lie to one side of them.
@@ -42,14 +42,19 @@ fn any_entries(edit rng: random.Rng) -> Entries {
   entries
 }
 
-fn merge_all(folder: io.Folder, runs: [Run], keeps_deletions: Bool, part_size: Size) -> Run {
-  var inputs = List<read Run>()
+fn merge_all(
+  folder: io.Folder,
+  runs: [SortedFile],
+  keeps_deletions: Bool,
+  part_size: Size,
+) -> SortedFile {
+  var inputs = List<read SortedFile>()
   for input in runs { inputs.push(input) }
-  merge(inputs, keeps_deletions, Writer.create(folder, 9), part_size).finish(folder).run
+  merge(inputs, keeps_deletions, Writer.create(folder, 9), part_size).finish()
 }
 
 test "a merge in parts has each key's newest entry" (seed: u32, keeps_deletions: Bool) {
-  var rng = random.new(seed), runs = List<Run>(), newest: Entries = Map()
+  var rng = random.new(seed), runs = List<SortedFile>(), newest: Entries = Map()
   folder = io.Folder.open_or_create("db")
   for id in 0..runs_per_merge {
     entries = any_entries(edit rng)
@@ -59,8 +64,8 @@ test "a merge in parts has each key's newest entry" (seed: u32, keeps_deletions:
 
   if not keeps_deletions { newest.retain((_, version) => version is not :deleted) }
   merged = merge_all(folder, runs, keeps_deletions, part_size: rng.below(10_000))
-  expect io.read("db/000009.run")[..merged.data_size()] == encode(newest)[..]
-  expect merged.key_count() == newest.size
+  expect io.read("db/000009.run")[..merged.data_size] == encode(newest)[..]
+  expect merged.key_count == newest.size
   for key, version in newest { expect look_up(merged, key) == version }
 }
 
@@ -68,7 +73,7 @@ test "a merge refuses a damaged block" {
   var rng = random.new(1)
   folder = io.Folder.open_or_create("db")
   runs = List.filled_by(runs_per_merge, id => write_run(folder, id, any_entries(edit rng)))
-  at = each(0, runs[2].data_size() - 1)
+  at = each(0, runs[2].data_size - 1)
   Fs.files["db/000002.run"][at] ^= 1
   expect merge_all(folder, runs, true, 2000) fails Damaged { file: "db/000002.run" }
 }

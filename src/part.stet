@@ -1,7 +1,6 @@
 // A stretch of a new run, in memory. A run's parts are made on several cores at once.
 import ./checked
 import ./entry { Span }
-import ./filter
 
 // A block ends with the entry that brings it to this size. Smaller blocks are quicker to read, and
 // need a larger index.
@@ -20,15 +19,15 @@ pub fn Block.is_large(self) -> Bool {
 }
 
 // The blocks' spans are in `entries`.
-pub data Part { entries: List<u8>, blocks: List<Block>, hashes: List<u64> }
+pub data Part { entries: List<u8>, blocks: List<Block>, key_count: Size }
 
-// The open block starts at `block_start`, with the key `keys[first_key]`.
+// The open block starts at `block_start`, and its last entry at `last_start`.
 pub type PartBuilder {
   entries: List<u8> = [],
-  keys: List<Span> = [],
   blocks: List<Block> = [],
+  key_count: Size = 0,
   block_start: Size = 0,
-  first_key: Size = 0,
+  last_start: Size = 0,
 }
 
 pub fn PartBuilder.new(expected_size: Size) -> PartBuilder {
@@ -40,27 +39,29 @@ pub fn PartBuilder.new(expected_size: Size) -> PartBuilder {
 // Copies an entry from `source`. Its key has to be above the last one's.
 pub inline fn PartBuilder.add(edit self, source: [u8], place: entry.Place) {
   if place.end - place.start >= large_entry_size { @end_block() }
-  key_start = @entries.size + (place.key.start - place.start)
-  @keys.push(Span { start: key_start, end: key_start + place.key.size() })
+  @last_start = @entries.size
+  @key_count += 1
   @entries.extend(source[place.start..place.end])
   if @entries.size - @block_start >= block_size { @end_block() }
+}
+
+fn PartBuilder.key_at(self, start: Size) -> Span {
+  entry.place_at(@entries, start)?.key else panic("a part holds whole entries")
 }
 
 fn PartBuilder.end_block(edit self) {
   if @block_start == @entries.size { return }
   @blocks.push(Block {
     entries: Span { start: @block_start, end: @entries.size },
-    first_key: @keys[@first_key],
-    last_key: @keys[@keys.size - 1],
+    first_key: @key_at(@block_start),
+    last_key: @key_at(@last_start),
     checksum: checked.checksum(@entries[@block_start..]),
   })
 
   @block_start = @entries.size
-  @first_key = @keys.size
 }
 
 pub fn PartBuilder.finish(take self) -> Part {
   @end_block()
-  hashes = filter.hash_all(@entries, @keys)
-  Part { entries: take @entries, blocks: take @blocks, hashes }
+  Part { entries: take @entries, blocks: take @blocks, key_count: @key_count }
 }

@@ -1,7 +1,7 @@
 // Helpers for tests that write and read runs.
 import ./entry { Version }
 import ./part { Part, PartBuilder }
-import ./run { Run }
+import ./sorted_file { SortedFile }
 
 // Makes a part of encoded entries that are in order of key.
 pub fn part_of(encoded: [u8]) -> Part {
@@ -14,8 +14,8 @@ pub fn part_of(encoded: [u8]) -> Part {
   builder.finish()
 }
 
-pub fn look_up(run: Run, key: [u8]) -> Version? {
+pub fn look_up(file: SortedFile, key: [u8]) -> Version? {
   var block = List<u8>()
-  place = try run.find(key, run.approach(key), edit block)
+  place = try file.find(key, file.approach(key), edit block)
   if place.value(block) is some(value) { :value(copy value) } else { :deleted }
 }

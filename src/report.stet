@@ -2,7 +2,7 @@
 import unicode
 import ./filter { slices_per_filter }
 import ./periods { Periods, Tally }
-import ./run
+import ./sorted_file
 import ./run_set { RunSet }
 
 pub fn report(runs: RunSet, periods: Periods) -> Text {
@@ -18,9 +18,9 @@ fn file_table(runs: RunSet) -> Text {
   for member in runs.members {
     slices = runs.pool.slices(member.run.id())
     rows.push([
-      run.file_name(member.run.id()),
-      member.run.key_count().with_commas(),
-      member.run.data_size().with_commas(),
+      sorted_file.file_name(member.run.id()),
+      member.run.entries.key_count.with_commas(),
+      member.run.entries.data_size.with_commas(),
       "{slices.size}/{slices_per_filter}",
       slices.sum(slice => slice.size).with_commas(),
       member.meter.misses.with_commas(),

@@ -6,11 +6,12 @@
 import bytes { Bytes }
 import cores
 import io
-import ./block_index { Approach, BlockIndex, Extent, IndexBuilder }
+import ./block_index { BlockIndex, Extent, IndexBuilder }
 import ./checked { Damaged }
-import ./entry { Place, Span }
+import ./entry { Span }
 import ./filter { Slice, SliceNumber, slices_per_filter }
-import ./part { Part }
+import ./part
+import ./sorted_file { Range, SortedFile, file_name, key_after }
 
 const trailer_size = 8
 const footer_format = 1
@@ -50,17 +51,19 @@ fn Footer.indexed(self) -> IndexedFooter {
   IndexedFooter { id: @id, key_count: @key_count, last_key, index: index.finish(), slices: @slices }
 }
 
-fn key_after(key: [u8]) -> List<u8> { concat([key, [0]]) }
-
-pub type Run { file: io.File, footer: IndexedFooter }
-
-pub fn file_name(id: Size) -> Text { "{id.zero_pad(6)}.run" }
+pub type Run { pub readonly entries: SortedFile, slices: List<StoredSlice> }
 
 pub fn open(folder: io.Folder, id: Size) -> Run {
   file = folder.open(file_name(id))
   footer = read_footer(file) else fail Damaged { file: file.name }
   if footer.id != id { fail Damaged { file: file.name } }
-  Run { file, footer }
+  Run.of(file, footer)
+}
+
+fn Run.of(take file: io.File, take footer: IndexedFooter) -> Run {
+  IndexedFooter { id, key_count, last_key, index, slices } = take footer
+  data_size = slices[0].extent.offset
+  Run { entries: SortedFile { id, file, key_count, data_size, last_key, index }, slices }
 }
 
 fn read_footer(file: io.File) -> IndexedFooter? {
@@ -77,209 +80,61 @@ fn read_footer(file: io.File) -> IndexedFooter? {
   }
 }
 
-pub fn Run.id(self) -> Size { @footer.id }
+pub fn Run.id(self) -> Size { @entries.id }
 
-// Deletions count as keys.
-pub fn Run.key_count(self) -> Size { @footer.key_count }
+pub fn Run.slice_size(self) -> Size { @slices[0].extent.size }
 
-// Returns the size of the entries, without the filter or the footer.
-pub fn Run.data_size(self) -> Size { @footer.slices[0].extent.offset }
-
-pub fn Run.slice_size(self) -> Size { @footer.slices[0].extent.size }
-
-pub fn Run.pass_rate(self, number: SliceNumber) -> F64 { @footer.slices[number].pass_rate }
-
-fn Run.damaged(self) -> Damaged { Damaged { file: @file.name } }
-
-fn Run.read(self, extent: Extent) -> List<u8> {
-  contents = @file.read_exact(extent.offset, extent.size) else fail @damaged()
-  @check(extent, contents)
-  contents
-}
-
-// This blocks, which is quicker than `File.read_at`'s wait when the bytes are in the page cache.
-fn Run.read_into(self, offset: Size, edit into: [u8]) {
-  match Disk.read_at(@file.handle, offset, edit into) {
-    :ok(size) => if size < into.size { fail @damaged() }
-    :failed(reason) => fail @file.error(reason)
-  }
-}
-
-fn Run.check(self, extent: Extent, contents: [u8]) {
-  if checked.checksum(contents) != extent.checksum { fail @damaged() }
-}
+pub fn Run.pass_rate(self, number: SliceNumber) -> F64 { @slices[number].pass_rate }
 
 pub fn Run.read_slice(self, number: SliceNumber) -> Slice {
-  Slice.of(@read(@footer.slices[number].extent)) else fail @damaged()
+  Slice.of(@entries.read(@slices[number].extent)) else fail @entries.damaged()
 }
 
-pub fn Run.first_key(self) -> [u8] { @footer.index.first_fence }
-
-pub fn Run.last_key(self) -> [u8] { @footer.last_key }
-
-// Returns true if the key is between the run's first and last, which takes no read to tell.
-pub fn Run.spans(self, key: [u8]) -> Bool {
-  @footer.key_count > 0 and @first_key() <= key <= @last_key()
-}
-
-// Begins a lookup of a key that the run spans.
-pub fn Run.approach(self, key: [u8]) -> Approach { @footer.index.approach(key) }
-
-// Finishes a lookup, with one read into `scratch`, and returns where the key's entry is in that.
-pub fn Run.find(self, key: [u8], approach: Approach, edit scratch: List<u8>) -> Place? {
-  extent = @footer.index.block_for(key, approach)
-  scratch.grow_to(extent.size, 0)
-  edit block = scratch[..extent.size]
-  @read_into(extent.offset, edit block)
-  @check(extent, block)
-
-  var at: Size = 0
-  while at < block.size {
-    place = entry.place_at(block, at) else fail @damaged()
-    if place.key.of(block) == key { return place }
+fn hashes_in(entries: SortedFile, range: Range) -> List<u64> {
+  var encoded = List<u8>(), keys = List<Span>()
+  span = entries.read_range(range, edit encoded)
+  var at = span.start
+  while at < span.end {
+    place = entry.place_at(encoded, at) else fail entries.damaged()
+    keys.push(place.key)
     at = place.end
   }
 
-  none
+  filter.hash_all(encoded, keys)
 }
 
-// Returns fences that cut the run into stretches of at least `size` bytes.
-pub fn Run.fences_every(self, size: Size) -> List<List<u8>> {
-  var fences = List<List<u8>>(), due: Int = 0
-  @footer.index.each_block((fence, block) => {
-    if block.offset >= due {
-      fences.push(copy fence)
-      due = block.offset + size
-    }
-  })
+const ranges_per_batch = 48
 
-  fences
-}
-
-// Reads the entries whose keys are at least `low` and below `high`, and returns where they are. It
-// adds their blocks to `entries`.
-pub fn Run.read_range(self, low: [u8], high: [u8]?, edit entries: List<u8>) -> Span {
-  start = entries.size
-  if low > @footer.last_key[..] { return Span { start, end: start } }
-  blocks = @footer.index.blocks_between(low, high)
-  first = blocks.first() else return Span { start, end: start }
-  last = blocks[blocks.size - 1]
-  entries.grow_by(last.end() - first.offset, 0)
-  @read_into(first.offset, edit entries[start..])
-  for block in blocks {
-    @check(block, entries[start + block.offset - first.offset..][..block.size])
+// A slice's size depends on the number of keys, which isn't known until they're all written. So
+// they're read back a batch at a time, which takes far less memory than keeping their hashes would.
+fn build_filter(entries: SortedFile, keys_per_range: Size = 2048) -> List<Slice> {
+  entry_size = entries.data_size / max(entries.key_count, 1)
+  cuts = entries.fences_every(min(keys_per_range * entry_size, part.part_size))
+  var slices = filter.empty_for(entries.key_count)
+  for batch in sorted_file.ranges_around(cuts).chunks(ranges_per_batch) {
+    filter.add_keys(edit slices, cores.map(batch, range => hashes_in(entries, range)))
   }
 
-  from = @first_at_least(low, entries, start)
-  limit = high else return Span { start: from, end: entries.size }
-  Span { start: from, end: @first_at_least(limit, entries, max(from, entries.size - last.size)) }
+  slices
 }
 
-// Returns where the first entry from `start` on with at least this key is, or else where they end.
-fn Run.first_at_least(self, key: [u8], entries: [u8], start: Size) -> Size {
-  var at = start
-  while at < entries.size {
-    place = entry.place_at(entries, at) else fail @damaged()
-    if place.key.of(entries) >= key { break }
-    at = place.end
-  }
-
-  at
-}
-
-// Writes a new run. The file is complete once `finish` returns.
-pub type Writer {
-  file: io.File,
-  id: Size,
-  size: Size = 0,
-  index: IndexBuilder = IndexBuilder.new(),
-  last_key: List<u8> = [],
-  is_last_large: Bool = false,
-  hashes: List<u64> = [],
-  slices: List<StoredSlice> = [],
-}
-
-pub fn Writer.create(folder: io.Folder, id: Size) -> Writer {
-  Writer { file: folder.create_new(file_name(id), replacing: none), id }
-}
-
-// Makes a part of each item, on all cores, and adds the parts in order.
-pub fn Writer.add_parts<T: Any, E: Copy>(
-  take self,
-  items: [T],
-  make_part: concurrent fn(T) -> Part fails E,
-) -> Writer {
-  cores.fold(items, :in_order, self, make_part, (edit writer, take made) => writer.add(made))
-}
-
-// The part's keys have to be above those that were added before.
-pub fn Writer.add(edit self, added: Part) {
-  start = @write(added.entries)
-  for block in added.blocks {
-    first_key = block.first_key.of(added.entries)
-    offset = start + block.entries.start
-    extent = Extent { offset, size: block.entries.size(), checksum: block.checksum }
-    if offset > 0 and first_key <= @last_key[..] { panic("keys are added in order") }
-
-    // A large entry's block covers only its key. Other fences are as short as they can be.
-    if offset == 0 or block.is_large() {
-      @index.add(first_key, extent)
-    } else if @is_last_large {
-      @index.add(key_after(@last_key), extent)
-    } else {
-      @index.add(first_key[..first_key.common_prefix(@last_key).size + 1], extent)
-    }
-
-    @last_key.clear()
-    @last_key.extend(block.last_key.of(added.entries))
-    @is_last_large = block.is_large()
-  }
-
-  @hashes.extend(added.hashes)
-}
-
-// Returns where the bytes start in the file.
-fn Writer.write(edit self, piece: [u8]) -> Size {
-  @file.write_at(@size, piece)
-  @size += piece.size
-  @size - piece.size
-}
-
-data BuiltSlice { bits: Slice, pass_rate: F64, checksum: u32 }
-
-fn build_slice(hashes: [u64], number: SliceNumber) -> BuiltSlice {
-  bits = filter.build_slice(hashes, number)
-  BuiltSlice { pass_rate: filter.pass_rate(bits), checksum: checked.checksum(bits), bits }
-}
-
-fn Writer.add_slice(edit self, slice: BuiltSlice) {
-  extent = Extent { offset: @write(slice.bits), size: slice.bits.size, checksum: slice.checksum }
-  @slices.push(StoredSlice { pass_rate: slice.pass_rate, extent })
-}
-
-// The run can be read at once, and is durable once its writer's file has been synced.
+// The run can be read at once, and is durable once `unsynced` has been synced.
 pub data Written { run: Run, unsynced: io.File }
 
-pub fn Writer.finish(take self, folder: io.Folder) -> Written {
-  hashes = @hashes.take()
-  var done = cores.fold(
-    List<SliceNumber>.filled_by(slices_per_filter, number => number),
-    :in_order,
-    self,
-    number => build_slice(hashes, number),
-    (edit writer, take slice) => writer.add_slice(slice),
-  )
-
-  footer = IndexedFooter {
-    id: done.id,
-    key_count: hashes.size,
-    last_key: done.last_key,
-    index: replace(edit done.index, IndexBuilder.new()).finish(),
-    slices: done.slices,
+// Makes a run of a file that has just been written, by adding its filter and its footer.
+pub fn finish(folder: io.Folder, take entries: SortedFile) -> Written {
+  var slices = List<StoredSlice>(), offset = entries.data_size
+  for bits in take build_filter(entries) {
+    entries.file.write_at(offset, bits)
+    extent = Extent { offset, size: bits.size, checksum: checked.checksum(bits) }
+    slices.push(StoredSlice { pass_rate: filter.pass_rate(bits), extent })
+    offset = extent.end()
   }
 
+  SortedFile { id, file, key_count, last_key, index, .. } = take entries
+  footer = IndexedFooter { id, key_count, last_key, index, slices }
   var ending = checked.seal(bytes.encode(footer))
   ending.put_le64(u64(ending.size) | (u64(footer_format) << 56))
-  _ = done.write(ending)
-  Written { run: Run { file: folder.open(file_name(done.id)), footer }, unsynced: take done.file }
+  file.write_at(offset, ending)
+  Written { run: Run.of(folder.open(file_name(id)), footer), unsynced: file }
 }

@@ -1,6 +1,7 @@
 import system { FakeDisk }
 import ./entry { Entry, Version }
 import ./parts { look_up, part_of }
+import ./sorted_file { Writer }
 
 with Fs, Disk, FileInfo, FileControl = FakeDisk.new()
 
@@ -20,7 +21,7 @@ fn write_even_keys(end: Int) -> io.Folder {
   }
 
   writer.add(part_of(encoded))
-  _ = writer.finish(folder)
+  _ = finish(folder, writer.finish())
   folder
 }
 
@@ -30,9 +31,9 @@ fn version_of(n: Int) -> Version? {
 
 test "a run of several blocks finds its own keys and no others" {
   run = open(write_even_keys(1500), 7)
-  expect run.key_count() == 750 and run.footer.index.blocks_between([], none).size > 2
-  for n in 0..=1498 { expect look_up(run, key_of(n)) == version_of(n) }
-  expect not run.spans("kex") and not run.spans(key_of(1499))
+  expect run.entries.key_count == 750 and run.entries.index.blocks_between([], none).size > 2
+  for n in 0..=1498 { expect look_up(run.entries, key_of(n)) == version_of(n) }
+  expect not run.entries.spans("kex") and not run.entries.spans(key_of(1499))
 }
 
 test "the slices that are read back pass every key, deletions too" {
@@ -48,10 +49,25 @@ test "the slices that are read back pass every key, deletions too" {
   }
 }
 
+test "a filter that's built in several batches has every key" {
+  run = open(write_even_keys(6000), 7)
+  expect run.entries.fences_every(1).size > ranges_per_batch
+  hashes = List.filled_by(3000, n => filter.hash(key_of(2 * n)))
+  for number, slice in build_filter(run.entries, keys_per_range: 1) {
+    expect slice == filter.build_slice(hashes, number)
+  }
+}
+
+test "no filter is built from a block that has changed since it was written" {
+  run = open(write_even_keys(6), 7)
+  Fs.files[path][3] ^= 1
+  expect build_filter(run.entries) fails Damaged { file: path }
+}
+
 fn read_everything(folder: io.Folder) {
   run = open(folder, 7)
   for number in 0..slices_per_filter { _ = run.read_slice(number) }
-  _ = look_up(run, key_of(2))
+  _ = look_up(run.entries, key_of(2))
 }
 
 test "a change to any byte is noticed, and so is a cut at any byte" {
@@ -81,11 +97,11 @@ test "a large value shares its block with no other" {
   Entry { key: "b", value: large[..] }.append_to(edit encoded)
   Entry { key: "c", value: "3".bytes }.append_to(edit encoded)
   writer.add(part_of(encoded))
-  written = writer.finish(folder)
+  written = finish(folder, writer.finish())
   run = written.run
-  blocks = run.footer.index.blocks_between([], none)
+  blocks = run.entries.index.blocks_between([], none)
   expect blocks.map(block => block.size) == [4, 4 + large.size, 4]
-  expect run.footer.index.blocks_between("a", "az".bytes) == blocks[..1]
-  expect run.footer.index.blocks_between("b\u{0}", none) == blocks[2..]
-  expect look_up(run, "b") == :value(large)
+  expect run.entries.index.blocks_between("a", "az".bytes) == blocks[..1]
+  expect run.entries.index.blocks_between("b\u{0}", none) == blocks[2..]
+  expect look_up(run.entries, "b") == :value(large)
 }

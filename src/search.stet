@@ -93,12 +93,12 @@ fn plan_visits(
     candidates.clear()
     candidates.extend(in_every_run)
     for index in others {
-      if member.run.spans(batch.keys[index].of(batch.text)) { candidates.push(index) }
+      if member.run.entries.spans(batch.keys[index].of(batch.text)) { candidates.push(index) }
     }
 
     count = filter.sift(runs.slices(age), hashes, edit candidates, edit depths.of_run(age))
     for index in candidates[..count] {
-      approach = member.run.approach(batch.keys[index].of(batch.text))
+      approach = member.run.entries.approach(batch.keys[index].of(batch.text))
       visits.push(Visit { index, source: :block(age, approach) })
     }
   }
@@ -110,8 +110,10 @@ fn plan_visits(
 // Where keys are scattered, nearly all are in every run's range, and one test can tell that.
 fn split_by_range(batch: Batch, runs: RunSet) -> (List<Size>, List<Size>) {
   var inside = List<Size>(), others = List<Size>()
-  low = runs.members.max_by(member => member.run.first_key())?.run.first_key() else return ([], [])
-  high = runs.members.min_by(member => member.run.last_key())?.run.last_key() else return ([], [])
+  low = runs.members.max_by(member => member.run.entries.first_key())?.run.entries.first_key()
+    else return ([], [])
+  high = runs.members.min_by(member => member.run.entries.last_key[..])?.run.entries.last_key[..]
+    else return ([], [])
   inside.reserve(batch.keys.size)
   for index, span in batch.keys {
     if low <= span.of(batch.text) <= high { inside.push(index) } else { others.push(index) }
@@ -143,7 +145,7 @@ fn answer(
       }
       :block(age, approach) => {
         key = batch.keys[visit.index].of(batch.text)
-        place = runs.members[age].run.find(key, approach, edit block) else continue
+        place = runs.members[age].run.entries.find(key, approach, edit block) else continue
         present(edit outcome.output, place.value(block))
         depths.clear(visit.index, age + 1)
       }

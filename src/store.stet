@@ -17,6 +17,7 @@ import ./report { report }
 import ./run { Run }
 import ./run_set { RunSet }
 import ./search { Outcome, search }
+import ./sorted_file { SortedFile, Writer }
 import ./tiers { runs_per_merge }
 import ./write_buffer { WriteBuffer }
 import ./write_log
@@ -288,7 +289,7 @@ pub fn Store.begin_flush(edit self) {
 
   var changes = Changes { unsynced: Map(), obsolete: [write_log.file_name(@log_id)] }
   id = @new_id()
-  writer = flush(@buffer, run.Writer.create(@folder, id))
+  writer = flush(@buffer, Writer.create(@folder, id))
   @add_run(@runs.members.size, writer, edit changes)
   @log_id = @new_id()
   @buffer.clear()
@@ -304,17 +305,19 @@ pub fn Store.begin_flush(edit self) {
   @begin_saving_counts()
 }
 
-fn Store.add_run(edit self, age: Size, take writer: run.Writer, edit changes: Changes) {
-  run.Written { run: added, unsynced } = writer.finish(@folder)
-  if added.key_count() == 0 {
-    changes.obsolete.push(run.file_name(added.id()))
+fn Store.add_run(edit self, age: Size, take writer: Writer, edit changes: Changes) {
+  run.Written { run: added, unsynced } = run.finish(@folder, writer.finish())
+  if added.entries.key_count == 0 {
+    changes.obsolete.push(sorted_file.file_name(added.id()))
   } else {
     changes.unsynced[added.id()] = unsynced
     @runs.insert(age, added)
   }
 }
 
-fn Store.tier_of(self, file: Run) -> Int { tiers.tier(file.data_size(), @settings.buffer_size) }
+fn Store.tier_of(self, file: Run) -> Int {
+  tiers.tier(file.entries.data_size, @settings.buffer_size)
+}
 
 fn Store.next_merge(self) -> Size? {
   tiers.next_merge(@runs.members.map(member => @tier_of(member.run)))
@@ -323,15 +326,15 @@ fn Store.next_merge(self) -> Size? {
 fn Store.merge_all_due(edit self, edit changes: Changes) {
   while @next_merge() is some(first) {
     id = @new_id()
-    writer = run.Writer.create(@folder, id)
+    writer = Writer.create(@folder, id)
     end = first + runs_per_merge
-    var inputs = List<read Run>()
-    for member in @runs.members[first..end] { inputs.push(member.run) }
+    var inputs = List<read SortedFile>()
+    for member in @runs.members[first..end] { inputs.push(member.run.entries) }
     @add_run(end, merge(inputs, keeps_deletions: first > 0, writer), edit changes)
 
     for member in @runs.members[first..end] {
       _ = changes.unsynced.swap_remove(member.run.id())
-      changes.obsolete.push(run.file_name(member.run.id()))
+      changes.obsolete.push(sorted_file.file_name(member.run.id()))
     }
 
     @runs.remove_range(first, end)

@@ -89,7 +89,7 @@ test "equal runs merge in fours, and the merged files are removed" {
   create_with_buffer(7)
   with_store("db", (edit db) => {
     for n in 0..16 + 2 * 4 + 3 { db.put("k{n.zero_pad(3)}", "v") }
-    expect db.runs.members.map(member => member.run.key_count()) == [16, 4, 4, 1, 1, 1]
+    expect db.runs.members.map(member => member.run.entries.key_count) == [16, 4, 4, 1, 1, 1]
   })
 
   expect io.list_names("db").size == 6 + 3  // The others are the log, the manifest and the counts.

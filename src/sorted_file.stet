@@ -1,0 +1,179 @@
+// Blocks of entries in order of key, with their index. That's all that a merge needs. With a filter
+// and a footer after the blocks, it becomes a run.
+import cores
+import io
+import ./block_index { Approach, BlockIndex, Extent, IndexBuilder }
+import ./checked { Damaged }
+import ./entry { Place, Span }
+import ./part { Part }
+
+// The index's first fence is the first key.
+pub data SortedFile {
+  id: Size,
+  file: io.File,
+  key_count: Size,  // Deletions count as keys.
+  data_size: Size,  // where the blocks end
+  last_key: List<u8>,
+  index: BlockIndex,
+}
+
+pub fn file_name(id: Size) -> Text { "{id.zero_pad(6)}.run" }
+
+pub fn key_after(key: [u8]) -> List<u8> { concat([key, [0]]) }
+
+// The keys from `low` up to `high`, but not `high` itself. None is no upper limit.
+pub data Range { low: List<u8>, high: List<u8>? }
+
+// Returns the ranges that these sorted keys cut all keys into.
+pub fn ranges_around(cuts: [List<u8>]) -> List<Range> {
+  List.filled_by(cuts.size + 1, n => Range { low: cuts.get(n - 1) else [], high: cuts.get(n) })
+}
+
+pub fn SortedFile.damaged(self) -> Damaged { Damaged { file: @file.name } }
+
+pub fn SortedFile.read(self, extent: Extent) -> List<u8> {
+  contents = @file.read_exact(extent.offset, extent.size) else fail @damaged()
+  @check(extent, contents)
+  contents
+}
+
+// This blocks, which is quicker than `File.read_at`'s wait when the bytes are in the page cache.
+fn SortedFile.read_into(self, offset: Size, edit into: [u8]) {
+  match Disk.read_at(@file.handle, offset, edit into) {
+    :ok(size) => if size < into.size { fail @damaged() }
+    :failed(reason) => fail @file.error(reason)
+  }
+}
+
+fn SortedFile.check(self, extent: Extent, contents: [u8]) {
+  if checked.checksum(contents) != extent.checksum { fail @damaged() }
+}
+
+pub fn SortedFile.first_key(self) -> [u8] { @index.first_fence }
+
+// Returns true if the key is between the file's first and last, which takes no read to tell.
+pub fn SortedFile.spans(self, key: [u8]) -> Bool {
+  @key_count > 0 and @first_key() <= key <= @last_key[..]
+}
+
+// Begins a lookup of a key that the file spans.
+pub fn SortedFile.approach(self, key: [u8]) -> Approach { @index.approach(key) }
+
+// Finishes a lookup, with one read into `scratch`, and returns where the key's entry is in that.
+pub fn SortedFile.find(self, key: [u8], approach: Approach, edit scratch: List<u8>) -> Place? {
+  extent = @index.block_for(key, approach)
+  scratch.grow_to(extent.size, 0)
+  edit block = scratch[..extent.size]
+  @read_into(extent.offset, edit block)
+  @check(extent, block)
+
+  var at: Size = 0
+  while at < block.size {
+    place = entry.place_at(block, at) else fail @damaged()
+    if place.key.of(block) == key { return place }
+    at = place.end
+  }
+
+  none
+}
+
+// Returns fences that cut the file into stretches of at least `size` bytes.
+pub fn SortedFile.fences_every(self, size: Size) -> List<List<u8>> {
+  var fences = List<List<u8>>(), due: Int = size
+  @index.each_block((fence, block) => {
+    if block.offset >= due {
+      fences.push(copy fence)
+      due = block.offset + size
+    }
+  })
+
+  fences
+}
+
+// Reads the entries in a range, and returns where they are. It adds their blocks to `entries`.
+pub fn SortedFile.read_range(self, range: Range, edit entries: List<u8>) -> Span {
+  low = range.low[..]
+  high = if range.high is some(key) { key[..] } else { none }
+  start = entries.size
+  if low > @last_key[..] { return Span { start, end: start } }
+  blocks = @index.blocks_between(low, high)
+  first = blocks.first() else return Span { start, end: start }
+  last = blocks[blocks.size - 1]
+  entries.grow_by(last.end() - first.offset, 0)
+  @read_into(first.offset, edit entries[start..])
+  for block in blocks {
+    @check(block, entries[start + block.offset - first.offset..][..block.size])
+  }
+
+  from = @first_at_least(low, entries, start)
+  limit = high else return Span { start: from, end: entries.size }
+  Span { start: from, end: @first_at_least(limit, entries, max(from, entries.size - last.size)) }
+}
+
+// Returns where the first entry from `start` on with at least this key is, or else where they end.
+fn SortedFile.first_at_least(self, key: [u8], entries: [u8], start: Size) -> Size {
+  var at = start
+  while at < entries.size {
+    place = entry.place_at(entries, at) else fail @damaged()
+    if place.key.of(entries) >= key { break }
+    at = place.end
+  }
+
+  at
+}
+
+// Writes a new sorted file.
+pub type Writer {
+  file: io.File,
+  id: Size,
+  size: Size = 0,
+  key_count: Size = 0,
+  index: IndexBuilder = IndexBuilder.new(),
+  last_key: List<u8> = [],
+  is_last_large: Bool = false,
+}
+
+pub fn Writer.create(folder: io.Folder, id: Size) -> Writer {
+  Writer { file: folder.create_new(file_name(id), replacing: none), id }
+}
+
+// Makes a part of each item, on all cores, and adds the parts in order.
+pub fn Writer.add_parts<T: Any, E: Copy>(
+  take self,
+  items: [T],
+  make_part: concurrent fn(T) -> Part fails E,
+) -> Writer {
+  cores.fold(items, :in_order, self, make_part, (edit writer, take made) => writer.add(made))
+}
+
+// The part's keys have to be above those that were added before.
+pub fn Writer.add(edit self, added: Part) {
+  @file.write_at(@size, added.entries)
+  for block in added.blocks {
+    first_key = block.first_key.of(added.entries)
+    offset = @size + block.entries.start
+    extent = Extent { offset, size: block.entries.size(), checksum: block.checksum }
+    if offset > 0 and first_key <= @last_key[..] { panic("keys are added in order") }
+
+    // A large entry's block covers only its key. Other fences are as short as they can be.
+    if offset == 0 or block.is_large() {
+      @index.add(first_key, extent)
+    } else if @is_last_large {
+      @index.add(key_after(@last_key), extent)
+    } else {
+      @index.add(first_key[..first_key.common_prefix(@last_key).size + 1], extent)
+    }
+
+    @last_key.clear()
+    @last_key.extend(block.last_key.of(added.entries))
+    @is_last_large = block.is_large()
+  }
+
+  @size += added.entries.size
+  @key_count += added.key_count
+}
+
+pub fn Writer.finish(take self) -> SortedFile {
+  Writer { file, id, size, key_count, index, last_key, .. } = take self
+  SortedFile { id, file, key_count, data_size: size, last_key, index: index.finish() }
+}
