@@ -7,7 +7,7 @@ import ./chores { Chore }
 pub type Item = chore(Chore) | print(List<u8>) | end
 
 // The store waits while the backlog weighs this much. An item weighs the bytes that it holds, and
-// a commit enough that only a few dozen can wait, with their open files.
+// a commit or a discard enough that only a few dozen can wait, with their files.
 const max_weight = 2 << 20
 const commit_weight = 64 << 10
 const least_weight = 256
@@ -15,7 +15,7 @@ const least_weight = 256
 fn weight_of(item: Item) -> Int {
   least_weight + match item {
     :print(bytes) | :chore(:log(_, bytes)) => bytes.size
-    :chore(:commit(_)) => commit_weight
+    :chore(:commit(_) | :discard(_)) => commit_weight
     :chore(:save_counts(_)) | :end => 0
   }
 }

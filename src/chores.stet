@@ -14,7 +14,11 @@ pub data Commit {
   obsolete: List<Text>,
 }
 
-pub type Chore = log(id: Size, entries: List<u8>) | commit(Commit) | save_counts(Counts)
+pub type Chore =
+  | log(id: Size, entries: List<u8>)
+  | commit(Commit)
+  | discard(name: Text)  // a file that no manifest has named
+  | save_counts(Counts)
 
 // The log is opened by the first batch that goes in it.
 pub type Keeper { log: WriteLog? = none }
@@ -38,6 +42,7 @@ pub fn Keeper.carry_out(edit self, folder: io.Folder, take chore: Chore) {
       commit.manifest.save(folder)
       for name in commit.obsolete { folder.remove(name, durable: false) }
     }
+    :discard(name) => folder.remove(name, durable: false)
     :save_counts(counts) => counts.save(folder)
   }
 }

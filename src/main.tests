@@ -360,6 +360,58 @@ test "a session's flush becomes durable while it waits for input" with scenarios
   })
 }
 
+test "full buffers become durable once the input pauses" with scenarios {
+  on_empty_machine(() => {
+    succeed(["init --buffer 4"])
+    session = start_command("db run")
+    session.type_text("put a 1\nput b 2\n")
+    expect becomes_true(1s, () => read_file_bytes("db/000001.log") is none)
+    power_loss()
+    expect run_command("db run", "get a\nget b\n").stdout == "found 1\nfound 2\n"
+  })
+}
+
+test "whatever fails, a stream of writes keeps a prefix, and the runs before it" with scenarios {
+  on_empty_machine(() => {
+    // Each write flushes, so the run of a is merged with three drafts, and one more follows.
+    succeed(["init --buffer 4", "put a 1"])
+    outcome = simulate(() => run_command("db run", "put b 1\nput c 1\nput d 1\nput e 1\n"))
+    power_loss()
+
+    after = run_command("db run", "get a\nget b\nget c\nget d\nget e\n")
+    kept = after.stdout.count("found")
+    expect after
+      == CommandResult { stdout: "found 1\n".repeat(kept) + "missing\n".repeat(5 - kept) }
+    expect kept >= if outcome.exit_code == 0 { 5 } else { 1 }
+  })
+}
+
+test "a long stream of writes, to few keys or many, matches the plain model" with scenarios {
+  spread = each(1, 100)
+  writes = List.filled_by(43, n => "put k{(n % spread).zero_pad(2)} {n % 10}\n").join("")
+  check_against_plain(Settings { buffer_size: 6, allowance: 9, period: 2 }, [
+    writes,
+    "get k00\nget k01-\nget k42\nstats",
+  ])
+}
+
+test "a merge that failed is made later, behind a newer run" with scenarios {
+  on_empty_machine(() => {
+    // A long value makes a run of the second tier.
+    succeed(["init --buffer 4", "put a longer", "put b longer", "put c longer"])
+    whole = read_file_bytes("db/000002.run") else panic("the store has this file")
+    write_file("db/000002.run", concat(["?", whole[1..]]))
+    expect run_command("db put d longer").exit_code == 3
+    expect run_command("db put b 2").exit_code == 3
+
+    write_file("db/000002.run", whole)
+    succeed(["put e 1"])
+    expect read_file_bytes("db/000002.run") is none
+    expect run_command("db run", "get a\nget b\nget d\nget e\n").stdout
+      == "found longer\nfound 2\nfound longer\nfound 1\n"
+  })
+}
+
 // The first release wrote this store. It has the even keys below 1,200 and a large value in one
 // run, deletions of every tenth key in another, one write in its log, and 70 counted lookups.
 const first_format = embed "samples/first_format/"

@@ -24,9 +24,9 @@ pub fn RunSet.insert(edit self, at: Size, take run: Run) {
   @is_assigned = false
 }
 
-pub fn RunSet.remove_range(edit self, from: Size, to: Size) {
-  for member in @members[from..to] { @pool.keep_first(member.run.id(), 0) }
-  @members.remove_range(from, to)
+pub fn RunSet.remove(edit self, age: Size) {
+  @pool.keep_first(@members[age].run.id(), 0)
+  _ = @members.remove(age)
   @is_assigned = false
 }
 

@@ -60,11 +60,25 @@ fn drive(edit db: Store) -> BadLine? {
   bad_line
 }
 
+// If the input pauses for this long, the store stops putting off its commit.
+const idle_time = 100ms
+
+fn next_reading(edit db: Store) -> tasks.Next<Reading> {
+  soon = tasks.limit_waits(idle_time, () => queue.pop(readings))
+  if soon is not :not_yet or tasks.is_canceled() { return soon }
+  db.begin_commit()
+  hand_over(edit db)
+  queue.pop(readings)
+}
+
 fn serve_chunks(edit db: Store) -> BadLine? {
   var number = 0
-  while queue.pop(readings) is :ok(reading) {
+  while next_reading(edit db) is :ok(reading) {
     match reading {
-      :failed(e) => fail e
+      :failed(e) => {
+        db.begin_commit()
+        fail e
+      }
       :chunk(chunk) => {
         serve(edit db, chunk)
         number += chunk.line_count

@@ -36,9 +36,20 @@ pub type Store {
   buffer: WriteBuffer,
   logged: Size,  // how many of the buffer's bytes the log has
   runs: RunSet,
+
+  // Files that are newer than every run, oldest first. They get their filters at the next commit.
+  drafts: List<SortedFile> = [],
+  changes: Changes = Changes {},
   periods: Periods,
   has_unsaved_counts: Bool = false,
   chores: List<Chore> = [],  // those that haven't been done or handed over
+}
+
+// What has happened since the last commit.
+type Changes {
+  flushes: Size = 0,
+  unsynced: Map<Size, io.File> = Map(),  // the new runs' files, by id
+  obsolete: List<Text> = [],             // the files that were replaced
 }
 
 const first_log = 1
@@ -162,7 +173,7 @@ pub fn Store.serve<E>(
     round = Batch { ..batch.narrowed(answered, end), writes: batch.writes[first_write..written] }
     if end > answered { @look_up(round, present, emit) }
     answered = end
-    if @is_full() { @begin_flush() }
+    if @is_full() { @make_draft() }
     @hand_over(take_over)
   }
 }
@@ -177,6 +188,7 @@ fn Store.look_up<E>(
   present: concurrent fn(edit List<u8>, [u8]?),
   emit: fn(take List<u8>) fails E,
 ) {
+  @begin_commit()
   @runs.assign_memory()
   @buffer.index()
   count = round.keys.size
@@ -216,11 +228,13 @@ fn Store.count_lookups(edit self, outcome: Outcome) {
 
 // Returns tables of where the memory is, and of predicted and observed wasted reads.
 pub fn Store.stats(edit self) -> Text {
+  @begin_commit()
   @runs.assign_memory()
   report(@runs, @periods)
 }
 
 pub fn Store.set_allowance(edit self, allowance: Size) {
+  @begin_commit()
   @settings.allowance = allowance
   @runs.set_allowance(allowance)
   @chores.push(:commit(Commit {
@@ -258,6 +272,7 @@ fn Store.do_chores(edit self) {
 
 // Once its chores are done, every write so far is durable.
 pub fn Store.begin_sync(edit self) {
+  @begin_commit()
   if @logged == @buffer.entries.size { return }
   @chores.push(:log(@log_id, copy @buffer.entries[@logged..]))
   @logged = @buffer.entries.size
@@ -278,67 +293,92 @@ pub fn Store.flush(edit self) {
   @do_chores()
 }
 
-// The files that a flush and its merges have made and still need, by id, and those they've
-// replaced.
-type Changes { unsynced: Map<Size, io.File>, obsolete: List<Text> }
-
-// One commit covers the flush and its merges, so a run that's merged at once never has to reach the
-// disk. If a merge fails, what came before it is still committed.
 pub fn Store.begin_flush(edit self) {
+  @make_draft()
+  @begin_commit()
+}
+
+// While only writes arrive, most files are merged again before anyone could read them or has been
+// told that they're stored. So a commit waits for a file of this tier, or for this many flushes.
+const lasting_tier = 2
+const max_flushes_per_commit = 32
+
+// Writes the buffer to a draft, and makes any merges that are due. If that fails, what came before
+// is still committed.
+fn Store.make_draft(edit self) {
   if @buffer.entries.is_empty() { return }
 
-  var changes = Changes { unsynced: Map(), obsolete: [write_log.file_name(@log_id)] }
-  id = @new_id()
-  writer = flush(@buffer, Writer.create(@folder, id))
-  @add_run(@runs.members.size, writer, edit changes)
-  @log_id = @new_id()
-  @buffer.clear()
-  @logged = 0
-
-  @merge_all_due(edit changes) catch failure {
-    @begin_commit(changes)
+  {
+    @empty_buffer()
+    while @next_merge() is some(first) { @merge_from(first) }
+  } catch failure {
+    @begin_commit()
     fail failure
   }
 
-  @begin_commit(changes)
-  @runs.revise_forecasts()
-  @begin_saving_counts()
+  will_last = @drafts.any(draft => @tier_of(draft) >= lasting_tier)
+  if will_last or @changes.flushes >= max_flushes_per_commit { @begin_commit() }
 }
 
-fn Store.add_run(edit self, age: Size, take writer: Writer, edit changes: Changes) {
-  run.Written { run: added, unsynced } = run.finish(@folder, writer.finish())
-  if added.entries.key_count == 0 {
-    changes.obsolete.push(sorted_file.file_name(added.id()))
+fn Store.empty_buffer(edit self) {
+  id = @new_id()
+  @drafts.push(flush(@buffer, Writer.create(@folder, id)).finish())
+
+  // A log's file is only made by a commit.
+  if @changes.flushes == 0 { @changes.obsolete.push(write_log.file_name(@log_id)) }
+  @changes.flushes += 1
+  @log_id = @new_id()
+  @buffer.clear()
+  @logged = 0
+}
+
+// Returns the runs' entries and then the drafts, oldest first.
+fn Store.files(self) -> List<read SortedFile> {
+  var files = List<read SortedFile>()
+  for member in @runs.members { files.push(member.run.entries) }
+  for draft in @drafts { files.push(draft) }
+  files
+}
+
+fn Store.tier_of(self, file: SortedFile) -> Int {
+  tiers.tier(file.data_size, @settings.buffer_size)
+}
+
+fn Store.next_merge(self) -> Size? { tiers.next_merge(@files().map(file => @tier_of(file))) }
+
+fn Store.merge_from(edit self, first: Size) {
+  id = @new_id()
+  end = first + runs_per_merge
+  merged =
+    merge(@files()[first..end], keeps_deletions: first > 0, Writer.create(@folder, id)).finish()
+  if merged.key_count == 0 {
+    @discard(merged)
+  } else if end >= @runs.members.size {
+    @drafts.insert(end - @runs.members.size, merged)
   } else {
-    changes.unsynced[added.id()] = unsynced
-    @runs.insert(age, added)
+    // Only a merge that failed before can have newer runs, and a draft can't be older than those.
+    @add_run(end, merged)
   }
+
+  for age in reverse first..end { @remove_file(age) }
 }
 
-fn Store.tier_of(self, file: Run) -> Int {
-  tiers.tier(file.entries.data_size, @settings.buffer_size)
+fn Store.remove_file(edit self, age: Size) {
+  if age >= @runs.members.size { return @discard(@drafts.remove(age - @runs.members.size)) }
+  id = @runs.members[age].run.id()
+  _ = @changes.unsynced.swap_remove(id)
+  @changes.obsolete.push(sorted_file.file_name(id))
+  @runs.remove(age)
 }
 
-fn Store.next_merge(self) -> Size? {
-  tiers.next_merge(@runs.members.map(member => @tier_of(member.run)))
+fn Store.discard(edit self, take draft: SortedFile) {
+  @chores.push(:discard(sorted_file.file_name(draft.id)))
 }
 
-fn Store.merge_all_due(edit self, edit changes: Changes) {
-  while @next_merge() is some(first) {
-    id = @new_id()
-    writer = Writer.create(@folder, id)
-    end = first + runs_per_merge
-    var inputs = List<read SortedFile>()
-    for member in @runs.members[first..end] { inputs.push(member.run.entries) }
-    @add_run(end, merge(inputs, keeps_deletions: first > 0, writer), edit changes)
-
-    for member in @runs.members[first..end] {
-      _ = changes.unsynced.swap_remove(member.run.id())
-      changes.obsolete.push(sorted_file.file_name(member.run.id()))
-    }
-
-    @runs.remove_range(first, end)
-  }
+fn Store.add_run(edit self, age: Size, take draft: SortedFile) {
+  run.Written { run: added, unsynced } = run.finish(@folder, draft)
+  @changes.unsynced[added.id()] = unsynced
+  @runs.insert(age, added)
 }
 
 fn Store.new_id(edit self) -> Size {
@@ -351,9 +391,16 @@ fn Store.manifest(self) -> Manifest {
   Manifest { settings: @settings, runs, log: @log_id, next_id: @next_id }
 }
 
-fn Store.begin_commit(edit self, take changes: Changes) {
+// Makes runs of the drafts. Once its chores are done, every flush so far is durable.
+pub fn Store.begin_commit(edit self) {
+  if @changes.flushes == 0 { return }
+
+  for draft in take @drafts.take() { @add_run(@runs.members.size, draft) }
+  changes = replace(edit @changes, Changes {})
   var unsynced = List<io.File>()
   for _, file in take changes.unsynced { unsynced.push(file) }
   obsolete = take changes.obsolete
   @chores.push(:commit(Commit { unsynced, is_log_new: true, manifest: @manifest(), obsolete }))
+  @runs.revise_forecasts()
+  @begin_saving_counts()
 }

@@ -82,7 +82,7 @@ test "a long run through several tiers matches a map" {
     })
   }
 
-  with_store("db", (edit db) => { expect db.tier_of(db.runs.members[0].run) >= 2 })
+  with_store("db", (edit db) => { expect db.tier_of(db.runs.members[0].run.entries) >= 2 })
 }
 
 test "equal runs merge in fours, and the merged files are removed" {

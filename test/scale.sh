@@ -21,6 +21,7 @@ awk 'BEGIN {
   for (i = 0; i < 1000000; i++) printf "put key%d value%d\n", i * 7919 % 1000000, i * 7919 % 1000000
   for (i = 0; i < 1000000; i += 3) printf "delete key%d\n", i
 }' | "$PROGRAM" db run
+[ "$(ls db | wc -l)" -le 15 ] || { echo "merged files were left behind"; exit 1; }
 awk 'BEGIN { for (i = 0; i < 1500000; i++) printf "get key%d\n", i }' | "$PROGRAM" db run > answers
 awk 'BEGIN {
   for (i = 0; i < 1500000; i++) print (i < 1000000 && i % 3 ? "found value" i : "missing")
