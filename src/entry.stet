@@ -48,6 +48,25 @@ pub inline fn Span.size(self) -> Int { @end - @start }
 
 pub inline fn Span.of(self, whole: [u8]) -> [u8] { whole[@start..@end] }
 
+// Returns the eight bytes after the first `skipped`, padded with zeros, as a number that sorts as
+// they do.
+pub inline fn Span.head(self, whole: [u8], skipped: Size) -> u64 {
+  word =
+    whole.be64(@start + skipped) else return @of(whole)[skipped..].load_le64_padded().swap_bytes()
+  half = 4 * min(@size() - skipped, 8)
+  word & ~((u64.max_value() >> half) >> half)
+}
+
+// Adds this stretch of `whole` to `out`. If it's no longer than `usual`, which should be a
+// constant, that many bytes are copied and then cut back, which avoids branches on a size that
+// keeps changing.
+pub inline fn Span.append_to(self, edit out: List<u8>, whole: [u8], usual: Size) {
+  if @size() > usual or @start + usual > whole.size { return out.extend(@of(whole)) }
+  end = out.size + @size()
+  out.extend(whole[@start..][..usual])
+  out.truncate(end)
+}
+
 // Where an entry is in a list of bytes. Its value runs from the key's end to its own.
 pub data Place { start: Size, key: Span, end: Size, is_deletion: Bool }
 
@@ -90,4 +109,15 @@ test "an entry reads back, and no part of one does" (key: List<u8>, value: List<
   expect read_at(encoded, 1) == (written, encoded.size)
   expect read_at(encoded[..encoded.size - 1], 1) is none
   expect place_at(encoded, 1) is some(place) and place.key.of(encoded) == key[..]
+}
+
+test "a span's head and its copy take nothing from beyond it" (whole: List<u8>, a: u8, b: u8) {
+  start = Int(a) % (whole.size + 1)
+  span = Span { start, end: min(start + Int(b) % 12, whole.size) }
+  skipped = min(each(0, 2), span.size())
+  expect span.head(whole, skipped) == concat([span.of(whole), [0; 8]]).load_be64(skipped)
+
+  var out: List<u8> = [7]
+  span.append_to(edit out, whole, usual: 5)
+  expect out == concat([[7], span.of(whole)])
 }

@@ -12,6 +12,8 @@ pub const large_entry_size = 4096
 // A part is about this large, so that it stays in a core's cache.
 pub const part_size = 256 << 10
 
+const usual_entry_size = 160
+
 pub data Block { entries: Span, first_key: Span, last_key: Span, checksum: u32 }
 
 pub fn Block.is_large(self) -> Bool {
@@ -32,7 +34,7 @@ pub type PartBuilder {
 
 pub fn PartBuilder.new(expected_size: Size) -> PartBuilder {
   var builder = PartBuilder {}
-  builder.entries.reserve_exact(expected_size)
+  builder.entries.reserve_exact(expected_size + usual_entry_size)
   builder
 }
 
@@ -41,7 +43,7 @@ pub inline fn PartBuilder.add(edit self, source: [u8], place: entry.Place) {
   if place.end - place.start >= large_entry_size { @end_block() }
   @last_start = @entries.size
   @key_count += 1
-  @entries.extend(source[place.start..place.end])
+  Span { start: place.start, end: place.end }.append_to(edit @entries, source, usual_entry_size)
   if @entries.size - @block_start >= block_size { @end_block() }
 }
 
