@@ -7,7 +7,7 @@ import ./entry { Span }
 import ./script { Mistake }
 
 // The parser looks at this many bytes at a time, so the text has to go on for as many more.
-pub const padding = 64
+pub const padding = 128
 
 pub type Command = sync | flush | stats
 
@@ -61,14 +61,32 @@ pub fn Chunk.parse(edit self, lines: Span) {
   }
 }
 
-// Returns the first place from `start` on with a line feed, a backslash or `stop`.
-inline fn next_stop(text: [u8], start: Size, stop: u8) -> Size {
+// Has a bit for each of the 64 bytes from `start` on that's a line feed, a backslash or `stop`.
+inline fn stops(text: [u8], start: Size, stop: u8) -> u64 {
+  window = text[start..start + 64]
+  masks.bitmask_x64(k => (window[k] == '\n') | (window[k] == '\\') | (window[k] == stop))
+}
+
+// Returns the first place from `start` on with a line feed, a backslash or a space.
+inline fn key_end(text: [u8], start: Size) -> Size {
   var at = start
   loop {
-    window = text[at..at + padding]
-    found = masks.bitmask_x64(k => (window[k] == '\n') | (window[k] == '\\') | (window[k] == stop))
+    found = stops(text, at, ' ')
     if found != 0 { return at + found.trailing_zeros() }
-    at += padding
+    at += 64
+  }
+}
+
+// The same, but past spaces. Most lines take one step, so the loop's branch is easy to predict.
+inline fn line_end(text: [u8], start: Size) -> Size {
+  var at = start
+  loop {
+    (near, far) = (stops(text, at, '\n'), stops(text, at + 64, '\n'))
+    if near | far != 0 {
+      return at + near.trailing_zeros() + Int(near == 0) * far.trailing_zeros()
+    }
+
+    at += 128
   }
 }
 
@@ -85,16 +103,17 @@ simd fn parse_plain_lines(
 ) -> Size {
   var at = lines.start
   while at < lines.end {
+    for ahead in [512, 576] { text.prefetch(at + ahead) }
     line = text[at..at + 8]
     if line.starts_with("get ") {
-      end = next_stop(text, at + 4, ' ')
+      end = key_end(text, at + 4)
       if text[end] != '\n' { break }
       keys.push(without_return(text, at + 4, end))
       at = end + 1
     } else if line.starts_with("put ") {
-      key = Span { start: at + 4, end: next_stop(text, at + 4, ' ') }
+      key = Span { start: at + 4, end: key_end(text, at + 4) }
       if text[key.end] != ' ' { break }
-      end = next_stop(text, key.end + 1, '\n')
+      end = line_end(text, key.start)
       if text[end] != '\n' { break }
       writes.push(Write {
         lookups_before: keys.size,
@@ -104,7 +123,7 @@ simd fn parse_plain_lines(
 
       at = end + 1
     } else if line.starts_with("delete ") {
-      end = next_stop(text, at + 7, ' ')
+      end = key_end(text, at + 7)
       if text[end] != '\n' { break }
       writes.push(Write {
         lookups_before: keys.size,

@@ -62,7 +62,7 @@ test "a chunk has the requests that its lines do" (seed: u32, line_count: u8) {
     input.add(command)
     for piece in 0..(if command.ends_with(" ") { 2 } else { 0 }) {
       if piece == 1 and command == "put " { input.add(" ") }
-      input.add("x".repeat(rng.below(2) * rng.below(70)))
+      input.add("x".repeat(rng.below(3) * rng.below(70)))
       if rng.below(6) == 0 { input.add(oddities[rng.below(oddities.size)]) }
     }
 

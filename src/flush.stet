@@ -31,21 +31,39 @@ inline fn Sorter.place(self, tag: u64) -> entry.Place { @buffer.place(Size(tag &
 
 inline fn Sorter.key(self, tag: u64) -> [u8] { @place(tag).key.of(@buffer.entries) }
 
-// A head is padded with zeros.
-inline fn head(key: [u8], skipped: Size) -> u64 { key[skipped..].load_le64_padded().swap_bytes() }
-
-fn Sorter.sort_by_head(self, edit tags: [u64]) {
+fn Sorter.common_size(self, tags: [u64]) -> Size {
   var common = @key(tags[0])
-  for tag in tags {
+  for index, tag in tags {
     if common.is_empty() { break }
+    @prefetch(tags, index)
     key = @key(tag)
     if not key.starts_with(common) { common = common.common_prefix(key) }
   }
 
-  for edit tag in tags {
-    tag = (head(@key(tag), common.size) & ~@number_mask) | (tag & @number_mask)
-  }
+  common.size
+}
 
+// Tags are in order of key, so their entries are scattered over a buffer that's larger than a
+// cache.
+inline fn Sorter.prefetch(self, tags: [u64], index: Size) {
+  if tags.get(index + 32) is some(tag) { @buffer.starts.prefetch(Int(tag & @number_mask)) }
+  if tags.get(index + 16) is some(tag) {
+    start = @buffer.starts[Int(tag & @number_mask)]
+    for line in 0..3 { @buffer.entries.prefetch(start + 56 * line) }
+  }
+}
+
+fn Sorter.set_heads(self, edit tags: [u64], skipped: Size) {
+  for index in 0..tags.size {
+    @prefetch(tags, index)
+    head = @place(tags[index]).key.head(@buffer.entries, skipped)
+    tags[index] = (head & ~@number_mask) | (tags[index] & @number_mask)
+  }
+}
+
+fn Sorter.sort_by_head(self, edit tags: [u64]) {
+  skipped = @common_size(tags)
+  tags.parallel_chunks(4096, (_, edit some_tags) => @set_heads(edit some_tags, skipped))
   numbers.sort_u64s(edit tags)
 }
 
@@ -101,10 +119,11 @@ fn Sorter.settle_ties(self, edit tags: [u64], rounds: Size) {
   }
 }
 
-fn Sorter.part_of(self, take tags: List<u64>) -> Part {
+simd fn Sorter.part_of(self, take tags: List<u64>) -> Part {
   @settle_ties(edit tags, max_rounds)
   var builder = PartBuilder.new(tags.size * (@buffer.entries.size / @buffer.starts.size + 8))
   for index, tag in tags {
+    @prefetch(tags, index)
     is_replaced = tags.get(index + 1) is some(next) and @key(next) == @key(tag)
     if not is_replaced { builder.add(@buffer.entries, @place(tag)) }
   }

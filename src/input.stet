@@ -6,7 +6,9 @@ import ./chunk { Chunk, padding }
 import ./entry { Span }
 
 // Chunks start small, for a short script or one that's typed, and grow while reads fill them.
+// Lookups need large ones to keep the cores busy, but writes do better if they stay in the cache.
 const first_chunk_size = 4 << 10
+const writes_chunk_size = 256 << 10
 const max_chunk_size = 1 << 20
 
 // A read of this size comes from a writer that isn't waiting for answers, so it's worth a short
@@ -45,7 +47,7 @@ pub fn Input.next(edit self) -> Chunk? {
     size += count
   }
 
-  if size + padding == text.size { @chunk_size = min(4 * @chunk_size, max_chunk_size) }
+  if size + padding == text.size { @chunk_size *= 4 }
   if @has_ended { lines_end = size }
   @unfinished_line = copy text[lines_end..size]
   has_mark = @is_at_start and text[..size].starts_with(byte_order_mark)
@@ -54,6 +56,8 @@ pub fn Input.next(edit self) -> Chunk? {
   var parsed = Chunk { text }
   parsed.parse(Span { start: if has_mark { byte_order_mark.size } else { 0 }, end: lines_end })
   if parsed.mistake is not none { @has_ended = true }
+  @chunk_size =
+    min(@chunk_size, if parsed.keys.is_empty() { writes_chunk_size } else { max_chunk_size })
   parsed
 }
 

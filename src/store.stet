@@ -161,16 +161,15 @@ pub fn Store.serve<E>(
     // A round ends with the period or at a flush, so its lookups all use the same runs and slices.
     left_in_period = max(@settings.period - @periods.current.lookups, 1)
     var end = min(batch.keys.size, answered + min(left_in_period, max_round))
-    first_write = written
-    while written < batch.writes.size and not @is_full() {
-      write = batch.writes[written]
-      if write.lookups_before > batch.first_lookup + end { break }
-      @buffer.add(write.entry(batch.text))
-      written += 1
-      if @is_full() { end = write.lookups_before - batch.first_lookup }
-    }
+    waiting = batch.writes[written..]
+    due = waiting[
+      ..waiting.partition_point(write => write.lookups_before <= batch.first_lookup + end)
+    ]
+    writes = due[..@buffer.add_until(@settings.buffer_size, due, batch.text)]
+    written += writes.size
+    if @is_full() and writes.last() is some(last) { end = last.lookups_before - batch.first_lookup }
 
-    round = Batch { ..batch.narrowed(answered, end), writes: batch.writes[first_write..written] }
+    round = Batch { ..batch.narrowed(answered, end), writes }
     if end > answered { @look_up(round, present, emit) }
     answered = end
     if @is_full() { @make_draft() }

@@ -1,4 +1,5 @@
 // The writes that aren't in a run yet, as the log has them: in the order that they were made.
+import ./batch { Write }
 import ./entry { Entry, Place }
 import ./filter
 
@@ -24,6 +25,28 @@ pub fn WriteBuffer.new() -> WriteBuffer { WriteBuffer {} }
 pub inline fn WriteBuffer.add(edit self, added: Entry) {
   @starts.push(@entries.size)
   added.append_to(edit @entries)
+}
+
+// The last flush left the buffer's memory in the other cores' caches. Long copies take it back much
+// faster than short ones, so entries are gathered in pieces of this size first.
+const piece_size = 16 << 10
+
+// Adds writes until the buffer has at least `limit` bytes, and returns how many it added.
+pub simd fn WriteBuffer.add_until(edit self, limit: Size, writes: [Write], text: [u8]) -> Size {
+  var piece = List<u8>(), count: Size = 0
+  while count < writes.size and @entries.size < limit {
+    room = min(limit - @entries.size, piece_size)
+    while count < writes.size and piece.size < room {
+      @starts.push(@entries.size + piece.size)
+      writes[count].append_to(edit piece, text)
+      count += 1
+    }
+
+    @entries.extend(piece)
+    piece.clear()
+  }
+
+  count
 }
 
 pub fn WriteBuffer.clear(edit self) {
