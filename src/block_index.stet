@@ -1,59 +1,105 @@
 // Finds the block of a run that a key would be in, using about ten bytes of memory for each block.
 //
 // Each block has a fence, which is no greater than its keys and greater than all the keys before.
-// The index is a tree of groups, and each level of it is one list of bytes. A group has the offset
-// of its first child, and then each child's size, with the child's checksum if it's a block. The
-// fences go between the children, so a group's first fence is only in its parent. A fence is
-// written as how many bytes it shares with the one before, and then the rest.
+// The blocks are listed in groups. A group has its own size, its first fence and its first block's
+// offset, and then each block's size and checksum, with the other fences between them. Those are
+// written as how many bytes they share with the one before, and then the rest.
 import leb128
 import ./checked { checksum_size }
+import ./entry { Span }
+import ./trie { Trie }
 
+// A group ends after this many blocks, or once they're this large. Merges cut files between groups.
 const group_size = 16
+const group_reach = 32 << 10
 
 pub data Extent { offset: Size, size: Size, checksum: u32 }
 
 pub fn Extent.end(self) -> Size { @offset + @size }
 
-// The first level's children are blocks, and the last level is a single group.
-pub data BlockIndex { first_fence: List<u8>, levels: List<List<u8>> }
+// The trie has each group's first fence, marked by where the group starts.
+pub type BlockIndex { groups: List<u8>, trie: Trie }
+
+pub fn BlockIndex.of(take groups: List<u8>) -> BlockIndex {
+  var starts = List<Size>(), at: Size = 0
+  while at < groups.size {
+    starts.push(at)
+    at = sized_at(groups, at).end
+  }
+
+  trie = Trie.of(starts, start => first_fence_of(groups, start), groups)
+  BlockIndex { groups, trie }
+}
+
+// Returns what `BlockIndex.of` takes.
+pub fn BlockIndex.into_groups(take self) -> List<u8> { take @groups }
 
 // An index is checked against its checksum when it's read, so only a bug could make it malformed.
-inline fn read_size(level: [u8], edit at: Int) -> Size {
-  first = level[at]
+inline fn read_size(groups: [u8], edit at: Int) -> Size {
+  first = groups[at]
   if first < 128 {
     at += 1
     return Size(first)
   }
 
-  second = level[at + 1]
+  second = groups[at + 1]
   if second < 128 {
     at += 2
     return Int(first & 127) + Int(second) * 128
   }
 
-  Size(leb128.read(level, edit at) else panic("an index holds whole numbers"))
+  Size(leb128.read(groups, edit at) else panic("an index holds whole numbers"))
 }
 
-inline fn read_child(level: [u8], edit at: Int, offset: Size, is_block: Bool) -> Extent {
-  size = read_size(level, edit at)
-  if not is_block { return Extent { offset, size, checksum: 0 } }
+// Returns the bytes that follow the size at `start`, and that it counts.
+inline fn sized_at(groups: [u8], start: Size) -> Span {
+  var at: Int = start
+  size = read_size(groups, edit at)
+  Span { start: at, end: at + size }
+}
+
+inline fn first_fence_of(groups: [u8], group: Size) -> Span {
+  sized_at(groups, sized_at(groups, group).start)
+}
+
+inline fn read_block(groups: [u8], edit at: Int, offset: Size) -> Extent {
+  size = read_size(groups, edit at)
   at += checksum_size
-  Extent { offset, size, checksum: level.load_le32(at - checksum_size) }
+  Extent { offset, size, checksum: groups.load_le32(at - checksum_size) }
 }
 
-inline fn read_fence(level: [u8], edit at: Int) -> (Size, [u8]) {
-  shared = read_size(level, edit at)
-  rest_size = read_size(level, edit at)
+inline fn read_fence(groups: [u8], edit at: Int) -> (Size, [u8]) {
+  shared = read_size(groups, edit at)
+  rest_size = read_size(groups, edit at)
   at += rest_size
-  (shared, level[at - rest_size..at])
+  (shared, groups[at - rest_size..at])
 }
 
-// Returns the group's last child whose fence is at most `key`. `matched` is how many bytes the key
-// shares with the group's first fence, and becomes how many it shares with that child's.
-inline fn child_for(group: [u8], key: [u8], edit matched: Size, is_block: Bool) -> Extent {
-  var at = 0
+// It's empty if there are no blocks.
+pub fn BlockIndex.first_fence(self) -> [u8] {
+  if @groups.is_empty() { [] } else { first_fence_of(@groups, 0).of(@groups) }
+}
+
+// A search that has got as far as the group that starts here.
+pub data Approach { group: Size }
+
+// The key can't be below the first fence.
+pub fn BlockIndex.approach(self, key: [u8]) -> Approach {
+  found = @trie.floor(key, start => first_fence_of(@groups, start), @groups)
+  group = found else panic("the key isn't below the first fence")
+
+  // The group is seldom in the cache, and a caller with many keys has other work to do meanwhile.
+  for line in 0..3 { @groups.prefetch(group + 64 * line) }
+  Approach { group }
+}
+
+// Returns the last block whose fence is at most `key`.
+pub fn BlockIndex.block_for(self, key: [u8], approach: Approach) -> Extent {
+  group = sized_at(@groups, approach.group).of(@groups)
+  first_fence = sized_at(group, 0)
+  var at: Int = first_fence.end, matched: Size = key.common_prefix(first_fence.of(group)).size
   offset = read_size(group, edit at)
-  var child = read_child(group, edit at, offset, is_block)
+  var block = read_block(group, edit at, offset)
   while at < group.size {
     // A fence that leaves the one before sooner than the key does is above the key, and one that
     // leaves it later is below.
@@ -70,160 +116,101 @@ inline fn child_for(group: [u8], key: [u8], edit matched: Size, is_block: Bool) 
       matched += same
     }
 
-    child = read_child(group, edit at, child.end(), is_block)
+    block = read_block(group, edit at, block.end())
   }
 
-  child
+  block
 }
 
-// A search that has got as far as a group of blocks.
-pub data Approach { group: Extent, matched: Size }
-
-fn BlockIndex.root(self) -> Extent {
-  Extent { offset: 0, size: @levels[@levels.size - 1].size, checksum: 0 }
-}
-
-// The key can't be below the first fence.
-pub fn BlockIndex.approach(self, key: [u8]) -> Approach {
-  var group = @root(), matched: Size = key.common_prefix(@first_fence).size
-  for level in reverse @levels[1..] {
-    group = child_for(level[group.offset..group.end()], key, edit matched, is_block: false)
+// Passes `visit` each block of the group at `start`, and returns where the next group starts.
+inline fn BlockIndex.each_block_in(self, start: Size, visit: fn(Extent)) -> Size {
+  end = sized_at(@groups, start).end
+  var at: Int = first_fence_of(@groups, start).end
+  var offset = read_size(@groups, edit at)
+  loop {
+    block = read_block(@groups, edit at, offset)
+    visit(block)
+    if at == end { return end }
+    _ = read_fence(@groups, edit at)
+    offset = block.end()
   }
-
-  // The group is seldom in the cache, and a caller with many keys has other work to do meanwhile.
-  for at in group.offset..group.end() + 63 by 64 { @levels[0].prefetch(at) }
-  Approach { group, matched }
-}
-
-pub fn BlockIndex.block_for(self, key: [u8], approach: Approach) -> Extent {
-  var matched = approach.matched
-  group = @levels[0][approach.group.offset..approach.group.end()]
-  child_for(group, key, edit matched, is_block: true)
 }
 
 // Returns the blocks that may have keys from `low` to `high`, in order. None is no upper limit.
 pub fn BlockIndex.blocks_between(self, low: [u8], high: [u8]?) -> List<Extent> {
   var blocks = List<Extent>()
-  if @levels.is_empty() or (high is some(key) and key < @first_fence[..]) { return blocks }
-  from = if low < @first_fence[..] { @first_fence[..] } else { low }
+  if @groups.is_empty() or (high is some(key) and key < @first_fence()) { return blocks }
+  from = if low < @first_fence() { @first_fence() } else { low }
   approach = @approach(from)
   first = @block_for(from, approach).offset
   last = high.map(key => @block_for(key, @approach(key)).offset) else Int.max_value()
 
-  level = @levels[0][..]
-  var at: Int = approach.group.offset, count = 0, offset: Size = 0
-  while at < level.size and offset <= last {
-    if count % group_size == 0 {
-      offset = read_size(level, edit at)
-    } else {
-      _ = read_fence(level, edit at)
-    }
-
-    block = read_child(level, edit at, offset, is_block: true)
-    if offset >= first { blocks.push(block) }
-    offset = block.end()
-    count += 1
+  var at = approach.group, end: Size = 0
+  while at < @groups.size and end <= last {
+    at = @each_block_in(at, block => {
+      if first <= block.offset <= last { blocks.push(block) }
+      end = block.end()
+    })
   }
 
   blocks
 }
 
-// Passes `visit` each block and its fence, in order.
-pub fn BlockIndex.each_block(self, visit: fn([u8], Extent)) {
-  var fence = copy @first_fence
-  if not @levels.is_empty() {
-    @each_block_under(@levels.size - 1, @root(), edit fence, visit)
-  }
-}
-
-// What a fence shares with the one before it in its group, it shares with all of those between.
-fn BlockIndex.each_block_under(
-  self,
-  height: Size,
-  extent: Extent,
-  edit fence: List<u8>,
-  visit: fn([u8], Extent),
-) {
-  group = @levels[height][extent.offset..extent.end()]
-  var at = 0
-  var offset = read_size(group, edit at)
-  loop {
-    child = read_child(group, edit at, offset, is_block: height == 0)
-    if height == 0 {
-      visit(fence, child)
-    } else {
-      @each_block_under(height - 1, child, edit fence, visit)
-    }
-
-    if at == group.size { return }
-    (shared, rest) = read_fence(group, edit at)
-    fence.truncate(shared)
-    fence.extend(rest)
-    offset = child.end()
+// Passes `visit` each group's first fence and the offset of its first block, in order.
+pub fn BlockIndex.each_group(self, visit: fn([u8], Size)) {
+  var start: Size = 0
+  while start < @groups.size {
+    fence = first_fence_of(@groups, start)
+    var at: Int = fence.end
+    visit(fence.of(@groups), read_size(@groups, edit at))
+    start = sized_at(@groups, start).end
   }
 }
 
 // Builds an index from its blocks, which are added in order.
-pub type IndexBuilder { levels: List<Level> = [] }
-
-// The last group in `groups` is still open. It starts at `start` and has `children` so far.
-type Level {
+pub type IndexBuilder {
   groups: List<u8> = [],
-  start: Size = 0,
-  children: Size = 0,
-  first_fence: List<u8> = [],
+  open_group: List<u8> = [],
+  block_count: Size = 0,  // in the open group
+  first_offset: Size = 0,
   last_fence: List<u8> = [],
 }
 
 pub fn IndexBuilder.new() -> IndexBuilder { IndexBuilder {} }
 
-pub fn IndexBuilder.add(edit self, fence: [u8], block: Extent) { @add_child(0, fence, block) }
-
-fn IndexBuilder.add_child(edit self, height: Size, fence: [u8], child: Extent) {
-  if height == @levels.size { @levels.push(Level {}) }
-  if @levels[height].children == group_size { @close_group(height) }
-
-  edit level = @levels[height]
-  if level.children == 0 {
-    level.first_fence = copy fence
-    leb128.put(edit level.groups, u64(child.offset))
+pub fn IndexBuilder.add(edit self, fence: [u8], block: Extent) {
+  if @block_count > 0 and fence <= @last_fence[..] { panic("blocks are added in order") }
+  if @block_count == group_size or block.offset - @first_offset >= group_reach { @close_group() }
+  if @block_count == 0 {
+    put_sized(edit @open_group, fence)
+    leb128.put(edit @open_group, u64(block.offset))
+    @first_offset = block.offset
   } else {
-    if fence <= level.last_fence[..] { panic("blocks are added in order") }
-    shared = fence.common_prefix(level.last_fence).size
-    leb128.put(edit level.groups, u64(shared))
-    leb128.put(edit level.groups, u64(fence.size - shared))
-    level.groups.extend(fence[shared..])
+    shared = fence.common_prefix(@last_fence).size
+    leb128.put(edit @open_group, u64(shared))
+    put_sized(edit @open_group, fence[shared..])
   }
 
-  leb128.put(edit level.groups, u64(child.size))
-  if height == 0 { level.groups.put_le32(child.checksum) }
-  level.last_fence.clear()
-  level.last_fence.extend(fence)
-  level.children += 1
+  leb128.put(edit @open_group, u64(block.size))
+  @open_group.put_le32(block.checksum)
+  @last_fence.clear()
+  @last_fence.extend(fence)
+  @block_count += 1
 }
 
-fn IndexBuilder.close_group(edit self, height: Size) {
-  edit level = @levels[height]
-  group = Extent { offset: level.start, size: level.groups.size - level.start, checksum: 0 }
-  level.start = level.groups.size
-  level.children = 0
-  fence = level.first_fence.take()
-  @add_child(height + 1, fence, group)
+inline fn put_sized(edit out: List<u8>, piece: [u8]) {
+  leb128.put(edit out, u64(piece.size))
+  out.extend(piece)
 }
 
-pub fn IndexBuilder.finish(take self) -> BlockIndex {
-  var height: Size = 0
-  while height + 1 < @levels.size {
-    @close_group(height)
-    height += 1
-  }
+fn IndexBuilder.close_group(edit self) {
+  if @block_count > 0 { put_sized(edit @groups, @open_group) }
+  @open_group.clear()
+  @block_count = 0
+}
 
-  var index = BlockIndex { first_fence: [], levels: [] }
-  for edit level in @levels {
-    level.groups.shrink_to_fit()
-    index.levels.push(level.groups.take())
-    index.first_fence = level.first_fence.take()
-  }
-
-  index
+pub fn IndexBuilder.finish(take self) -> List<u8> {
+  @close_group()
+  @groups.shrink_to_fit()
+  take @groups
 }

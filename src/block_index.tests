@@ -9,21 +9,33 @@ fn any_key(edit rng: random.Rng) -> List<u8> {
 
 fn index_of(fences: [List<u8>], edit rng: random.Rng) -> (BlockIndex, List<Extent>) {
   var builder = IndexBuilder.new(), blocks = List<Extent>()
+  most_bits = [10, 15, 40][rng.below(3)]  // Large blocks make short groups.
   for number, fence in fences {
     offset = blocks.last()?.end() else 0
-    blocks.push(Extent { offset, size: 1 + rng.below(1 << rng.below(40)), checksum: u32(number) })
+    blocks.push(Extent {
+      offset,
+      size: 1 + rng.below(1 << rng.below(most_bits)),
+      checksum: u32(number),
+    })
+
     builder.add(fence, blocks[number])
   }
 
-  (builder.finish(), blocks)
+  (BlockIndex.of(builder.finish()), blocks)
 }
 
 fn check_against_list(fences: [List<u8>], edit rng: random.Rng) {
   (index, blocks) = index_of(fences, edit rng)
   expect index.blocks_between([], none) == blocks
-  var visited = List<(List<u8>, Extent)>()
-  index.each_block((fence, block) => visited.push((copy fence, block)))
-  expect visited == List.filled_by(fences.size, n => (copy fences[n], blocks[n]))
+  var starts = List<Int>()
+  index.each_group((fence, offset) => {
+    number = blocks.partition_point(block => block.offset < offset)
+    expect blocks[number].offset == offset and fences[number][..] == fence
+    expect 0 < number - (starts.last() else -group_size) <= group_size
+    starts.push(number)
+  })
+
+  expect fences.size - (starts.last() else -group_size) <= group_size
   for number, fence in fences {
     expect index.block_for(fence, index.approach(fence)) == blocks[number]
   }
@@ -46,7 +58,7 @@ test "an index finds the blocks that a list of its fences would" (seed: u32, cou
 }
 
 test "groups that are just full, or one over" {
-  var rng = random.new(1)
+  var rng = random.new(each(1, 2, 3, 4))
   count = each(1, 16, 17, 256, 257, 4097)
   check_against_list(List.filled_by(count, n => copy u32(n * 3).be_bytes()[..]), edit rng)
 }

@@ -42,15 +42,19 @@ fn any_entries(edit rng: random.Rng) -> Entries {
   entries
 }
 
+fn borrowed(runs: [SortedFile]) -> List<read SortedFile> {
+  var inputs = List<read SortedFile>()
+  for input in runs { inputs.push(input) }
+  inputs
+}
+
 fn merge_all(
   folder: io.Folder,
   runs: [SortedFile],
   keeps_deletions: Bool,
   part_size: Size,
 ) -> SortedFile {
-  var inputs = List<read SortedFile>()
-  for input in runs { inputs.push(input) }
-  merge(inputs, keeps_deletions, Writer.create(folder, 9), part_size).finish()
+  merge(borrowed(runs), keeps_deletions, Writer.create(folder, 9), part_size).finish()
 }
 
 test "a merge in parts has each key's newest entry" (seed: u32, keeps_deletions: Bool) {
@@ -67,6 +71,31 @@ test "a merge in parts has each key's newest entry" (seed: u32, keeps_deletions:
   expect io.read("db/000009.run")[..merged.data_size] == encode(newest)[..]
   expect merged.key_count == newest.size
   for key, version in newest { expect look_up(merged, key) == version }
+
+  // Files this small have few fences to cut at, so any keys are tried as cuts too.
+  cuts = any_entries(edit rng).keys().first_items(3) + newest.keys().first_items(3)
+  ranges = sorted_file.ranges_around(cuts.sorted())
+  pieces = ranges.map(range => merge_range(borrowed(runs), range, keeps_deletions).entries)
+  expect pieces.flatten() == encode(newest)
+}
+
+test "larger files are cut at their fences, and their keys' prefixes come and go" {
+  folder = io.Folder.open_or_create("db")
+  var rng = random.new(1), newest: Entries = Map()
+  runs = List.filled_by(runs_per_merge, id => {
+    var entries: Entries = Map()
+    for _ in 0..400 {
+      key = "{"part:".repeat(rng.below(6))}{rng.below(1 << rng.below(30))}".into_bytes()
+      entries[key] = :value(List.filled(150, u8(id)))
+      newest[key] = entries[key]
+    }
+
+    write_run(folder, id, entries)
+  })
+
+  expect ranges_of(borrowed(runs), 1).size > 2
+  merged = merge_all(folder, runs, true, part_size: 1)
+  expect io.read("db/000009.run")[..merged.data_size] == encode(newest)[..]
 }
 
 test "a merge refuses a damaged block" {

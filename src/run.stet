@@ -18,12 +18,11 @@ const footer_format = 1
 
 data StoredSlice { pass_rate: F64, extent: Extent }
 
-// The index's first fence is the first key.
 data IndexedFooter is Bytes {
   id: Size,
   key_count: Size,
   last_key: List<u8>,
-  index: BlockIndex,
+  groups: List<u8>,  // of the block index
   slices: List<StoredSlice>,
 } where slices.size == slices_per_filter
 
@@ -48,7 +47,13 @@ fn Footer.indexed(self) -> IndexedFooter {
   }
 
   last_key = copy @blocks.last()?.last_key else []
-  IndexedFooter { id: @id, key_count: @key_count, last_key, index: index.finish(), slices: @slices }
+  IndexedFooter {
+    id: @id,
+    key_count: @key_count,
+    last_key,
+    groups: index.finish(),
+    slices: @slices,
+  }
 }
 
 pub type Run { pub readonly entries: SortedFile, slices: List<StoredSlice> }
@@ -61,7 +66,8 @@ pub fn open(folder: io.Folder, id: Size) -> Run {
 }
 
 fn Run.of(take file: io.File, take footer: IndexedFooter) -> Run {
-  IndexedFooter { id, key_count, last_key, index, slices } = take footer
+  IndexedFooter { id, key_count, last_key, groups, slices } = take footer
+  index = BlockIndex.of(groups)
   data_size = slices[0].extent.offset
   Run { entries: SortedFile { id, file, key_count, data_size, last_key, index }, slices }
 }
@@ -103,11 +109,11 @@ fn hashes_in(entries: SortedFile, range: Range) -> List<u64> {
   filter.hash_all(encoded, keys)
 }
 
-const ranges_per_batch = 48
+const keys_per_range = 2048
 
 // A slice's size depends on the number of keys, which isn't known until they're all written. So
 // they're read back a batch at a time, which takes far less memory than keeping their hashes would.
-fn build_filter(entries: SortedFile, keys_per_range: Size = 2048) -> List<Slice> {
+fn build_filter(entries: SortedFile, ranges_per_batch: Size = 48) -> List<Slice> {
   entry_size = entries.data_size / max(entries.key_count, 1)
   cuts = entries.fences_every(min(keys_per_range * entry_size, part.part_size))
   var slices = filter.empty_for(entries.key_count)
@@ -132,7 +138,7 @@ pub fn finish(folder: io.Folder, take entries: SortedFile) -> Written {
   }
 
   SortedFile { id, file, key_count, last_key, index, .. } = take entries
-  footer = IndexedFooter { id, key_count, last_key, index, slices }
+  footer = IndexedFooter { id, key_count, last_key, groups: index.into_groups(), slices }
   var ending = checked.seal(bytes.encode(footer))
   ending.put_le64(u64(ending.size) | (u64(footer_format) << 56))
   file.write_at(offset, ending)

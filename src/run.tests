@@ -50,10 +50,10 @@ test "the slices that are read back pass every key, deletions too" {
 }
 
 test "a filter that's built in several batches has every key" {
-  run = open(write_even_keys(6000), 7)
-  expect run.entries.fences_every(1).size > ranges_per_batch
-  hashes = List.filled_by(3000, n => filter.hash(key_of(2 * n)))
-  for number, slice in build_filter(run.entries, keys_per_range: 1) {
+  run = open(write_even_keys(16_000), 7)
+  expect run.entries.key_count > 3 * keys_per_range
+  hashes = List.filled_by(8000, n => filter.hash(key_of(2 * n)))
+  for number, slice in build_filter(run.entries, ranges_per_batch: 2) {
     expect slice == filter.build_slice(hashes, number)
   }
 }

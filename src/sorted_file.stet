@@ -49,7 +49,7 @@ fn SortedFile.check(self, extent: Extent, contents: [u8]) {
   if checked.checksum(contents) != extent.checksum { fail @damaged() }
 }
 
-pub fn SortedFile.first_key(self) -> [u8] { @index.first_fence }
+pub fn SortedFile.first_key(self) -> [u8] { @index.first_fence() }
 
 // Returns true if the key is between the file's first and last, which takes no read to tell.
 pub fn SortedFile.spans(self, key: [u8]) -> Bool {
@@ -80,10 +80,10 @@ pub fn SortedFile.find(self, key: [u8], approach: Approach, edit scratch: List<u
 // Returns fences that cut the file into stretches of at least `size` bytes.
 pub fn SortedFile.fences_every(self, size: Size) -> List<List<u8>> {
   var fences = List<List<u8>>(), due: Int = size
-  @index.each_block((fence, block) => {
-    if block.offset >= due {
+  @index.each_group((fence, offset) => {
+    if offset >= due {
       fences.push(copy fence)
-      due = block.offset + size
+      due = offset + size
     }
   })
 
@@ -175,5 +175,12 @@ pub fn Writer.add(edit self, added: Part) {
 
 pub fn Writer.finish(take self) -> SortedFile {
   Writer { file, id, size, key_count, index, last_key, .. } = take self
-  SortedFile { id, file, key_count, data_size: size, last_key, index: index.finish() }
+  SortedFile {
+    id,
+    file,
+    key_count,
+    data_size: size,
+    last_key,
+    index: BlockIndex.of(index.finish()),
+  }
 }
