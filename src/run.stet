@@ -62,14 +62,16 @@ pub fn open(folder: io.Folder, id: Size) -> Run {
   file = folder.open(file_name(id))
   footer = read_footer(file) else fail Damaged { file: file.name }
   if footer.id != id { fail Damaged { file: file.name } }
-  Run.of(file, footer)
+  Run.of(folder, file, footer)
 }
 
-fn Run.of(take file: io.File, take footer: IndexedFooter) -> Run {
+fn Run.of(folder: io.Folder, take file: io.File, take footer: IndexedFooter) -> Run {
   IndexedFooter { id, key_count, last_key, groups, slices } = take footer
   index = BlockIndex.of(groups)
   data_size = slices[0].extent.offset
-  Run { entries: SortedFile { id, file, key_count, data_size, last_key, index }, slices }
+  var entries = SortedFile { id, file, key_count, data_size, last_key, index }
+  entries.reopen_for_cores(folder)
+  Run { entries, slices }
 }
 
 fn read_footer(file: io.File) -> IndexedFooter? {
@@ -142,5 +144,5 @@ pub fn finish(folder: io.Folder, take entries: SortedFile) -> Written {
   var ending = checked.seal(bytes.encode(footer))
   ending.put_le64(u64(ending.size) | (u64(footer_format) << 56))
   file.write_at(offset, ending)
-  Written { run: Run.of(folder.open(file_name(id)), footer), unsynced: file }
+  Written { run: Run.of(folder, folder.open(file_name(id)), footer), unsynced: file }
 }

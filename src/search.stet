@@ -6,6 +6,7 @@ import io
 import ./batch { Batch }
 import ./block_index { Approach }
 import ./checked { Damaged }
+import ./entry { Span }
 import ./filter { slices_per_filter }
 import ./meter { Passed }
 import ./run_set { RunSet }
@@ -107,6 +108,8 @@ fn plan_visits(
   visits
 }
 
+fn head_of(key: [u8]) -> u64 { Span { start: 0, end: key.size }.head(key, 0) }
+
 // Where keys are scattered, nearly all are in every run's range, and one test can tell that.
 fn split_by_range(batch: Batch, runs: RunSet) -> (List<Size>, List<Size>) {
   var inside = List<Size>(), others = List<Size>()
@@ -115,8 +118,13 @@ fn split_by_range(batch: Batch, runs: RunSet) -> (List<Size>, List<Size>) {
   high = runs.members.min_by(member => member.run.entries.last_key[..])?.run.entries.last_key[..]
     else return ([], [])
   inside.reserve(batch.keys.size)
+  (low_head, high_head) = (head_of(low), head_of(high))
   for index, span in batch.keys {
-    if low <= span.of(batch.text) <= high { inside.push(index) } else { others.push(index) }
+    if low_head < span.head(batch.text, 0) < high_head or low <= span.of(batch.text) <= high {
+      inside.push(index)
+    } else {
+      others.push(index)
+    }
   }
 
   (inside, others)

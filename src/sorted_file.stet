@@ -2,6 +2,7 @@
 // and a footer after the blocks, it becomes a run.
 import cores
 import io
+import net { ThisCore }
 import ./block_index { Approach, BlockIndex, Extent, IndexBuilder }
 import ./checked { Damaged }
 import ./entry { Place, Span }
@@ -15,6 +16,7 @@ pub data SortedFile {
   data_size: Size,  // where the blocks end
   last_key: List<u8>,
   index: BlockIndex,
+  reopened: List<io.File> = [],  // the same file, for other cores
 }
 
 pub fn file_name(id: Size) -> Text { "{id.zero_pad(6)}.run" }
@@ -29,6 +31,16 @@ pub fn ranges_around(cuts: [List<u8>]) -> List<Range> {
   List.filled_by(cuts.size + 1, n => Range { low: cuts.get(n - 1) else [], high: cuts.get(n) })
 }
 
+const max_handles = 4
+const least_reopened_size = 1 << 20
+
+// Cores that read through one handle slow each other down, since each read updates its count of
+// users. Handles are scarce too, so only a large file gets more.
+pub fn SortedFile.reopen_for_cores(edit self, folder: io.Folder) {
+  if @data_size < least_reopened_size { return }
+  for _ in 1..min(cores.count(), max_handles) { @reopened.push(folder.open(file_name(@id))) }
+}
+
 pub fn SortedFile.damaged(self) -> Damaged { Damaged { file: @file.name } }
 
 pub fn SortedFile.read(self, extent: Extent) -> List<u8> {
@@ -39,7 +51,8 @@ pub fn SortedFile.read(self, extent: Extent) -> List<u8> {
 
 // This blocks, which is quicker than `File.read_at`'s wait when the bytes are in the page cache.
 fn SortedFile.read_into(self, offset: Size, edit into: [u8]) {
-  match Disk.read_at(@file.handle, offset, edit into) {
+  file = @reopened.get(ThisCore.me() % max_handles - 1) else @file
+  match Disk.read_at(file.handle, offset, edit into) {
     :ok(size) => if size < into.size { fail @damaged() }
     :failed(reason) => fail @file.error(reason)
   }

@@ -179,7 +179,7 @@ pub fn Store.serve<E>(
 
 // These keep a round's answers small, and a core's share of it worth the cost of handing it over.
 const max_round = 1 << 14
-const lookups_per_search = 640
+const lookups_per_search = 420
 
 fn Store.look_up<E>(
   edit self,
