@@ -32,12 +32,21 @@ pub fn Input.new() -> Input {
   }
 }
 
+// This lets go of the room that a very long line took.
+fn resize(edit text: List<u8>, size: Size) {
+  if text.size > size + max_chunk_size { text = [] }
+  text.truncate(size)
+  text.grow_to(size, 0)
+}
+
 // Waits for at least one line, and returns none after the last, or after one that has a mistake.
-pub fn Input.next(edit self) -> Chunk? {
+// It reuses the memory of a chunk that has been served.
+pub fn Input.next(edit self, take spare: Chunk) -> Chunk? {
   if @has_ended { return none }
-  var text = @unfinished_line.take()
-  var size = text.size, lines_end: Size = 0, is_streaming = false
-  text.grow_by(@chunk_size + padding, 0)
+  var text = spare.text.take()
+  var size = @unfinished_line.size, lines_end: Size = 0, is_streaming = false
+  resize(edit text, size + @chunk_size + padding)
+  text[..size].copy_from(@unfinished_line)
   while not @has_ended and (lines_end == 0 or (is_streaming and size + padding < text.size)) {
     if size + padding == text.size { text.grow_by(max_chunk_size, 0) }
     edit room = text[size..text.size - padding]
@@ -53,7 +62,9 @@ pub fn Input.next(edit self) -> Chunk? {
   has_mark = @is_at_start and text[..size].starts_with(byte_order_mark)
   @is_at_start = false
 
-  var parsed = Chunk { text }
+  var parsed = Chunk { text, keys: take spare.keys, writes: take spare.writes }
+  parsed.keys.clear()
+  parsed.writes.clear()
   parsed.parse(Span { start: if has_mark { byte_order_mark.size } else { 0 }, end: lines_end })
   if parsed.mistake is not none { @has_ended = true }
   @chunk_size =

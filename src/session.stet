@@ -21,18 +21,31 @@ fn readings(take request: queue.Request<Reading>) -> queue.Response<Reading> {
   Readings.handle(request)
 }
 
+// Chunks go back to the reader once they're served, so only two ever exist.
+shared port Spares = queue.Queue<Chunk> { handle }
+
+fn spares(take request: queue.Request<Chunk>) -> queue.Response<Chunk> { Spares.handle(request) }
+
 // Returns the line that stopped the script, if one did. It's not a failure yet, since the writes
 // above it still have to be made durable.
 pub fn run(edit db: Store, path: Path) -> BadLine? {
-  with Backlog = backlog.Items.new(), Readings = queue.Queue<Reading>.new(1) {
+  with Backlog = backlog.Items.new(),
+      Readings = queue.Queue<Reading>.new(1),
+      Spares = queue.Queue<Chunk>.new(2) {
     tasks.all(() => drive(edit db), read_input, () => keep(path)).0
   }
 }
 
 fn read_input() {
   var input = Input.new()
+  for _ in 0..2 { _ = queue.put(spares, Chunk { text: [] }) }
   {
-    while input.next() is some(chunk) and queue.put(readings, :chunk(chunk)) {}
+    loop {
+      popped = queue.pop(spares)
+      :ok(spare) = take popped else break
+      chunk = input.next(spare) else break
+      if not queue.put(readings, :chunk(chunk)) { break }
+    }
   } catch e {
     _ = queue.put(readings, :failed(e))
   }
@@ -73,8 +86,10 @@ fn next_reading(edit db: Store) -> tasks.Next<Reading> {
 
 fn serve_chunks(edit db: Store) -> BadLine? {
   var number = 0
-  while next_reading(edit db) is :ok(reading) {
-    match reading {
+  loop {
+    next = next_reading(edit db)
+    :ok(reading) = take next else return none
+    match take reading {
       :failed(e) => {
         db.begin_commit()
         fail e
@@ -83,11 +98,10 @@ fn serve_chunks(edit db: Store) -> BadLine? {
         serve(edit db, chunk)
         number += chunk.line_count
         if chunk.mistake is some(mistake) { return BadLine { number, mistake } }
+        _ = queue.put(spares, chunk)
       }
     }
   }
-
-  none
 }
 
 fn serve(edit db: Store, chunk: Chunk) {

@@ -100,8 +100,7 @@ fn open(take folder: io.Folder) -> Store {
   var runs = RunSet.new(saved.settings.allowance)
   for age, id in saved.runs { runs.insert(age, run.open(folder, id)) }
 
-  var buffer = WriteBuffer.new()
-  write_log.recover(folder, saved.log, logged => buffer.add(logged))
+  buffer = write_log.recover(folder, saved.log)
   remove_leftovers(folder, saved)
 
   var periods = Periods.new()

@@ -22,6 +22,17 @@ pub type WriteBuffer {
 
 pub fn WriteBuffer.new() -> WriteBuffer { WriteBuffer {} }
 
+// Returns none unless the bytes are whole entries.
+pub fn WriteBuffer.of(take entries: List<u8>) -> WriteBuffer? {
+  var starts = List<Size>(), at: Size = 0
+  while at < entries.size {
+    starts.push(at)
+    at = (try entry.place_at(entries, at)).end
+  }
+
+  WriteBuffer { entries, starts }
+}
+
 pub inline fn WriteBuffer.add(edit self, added: Entry) {
   @starts.push(@entries.size)
   added.append_to(edit @entries)
@@ -42,6 +53,8 @@ pub simd fn WriteBuffer.add_until(edit self, limit: Size, writes: [Write], text:
       count += 1
     }
 
+    // The list would otherwise double once more, just before the flush.
+    if 2 * @entries.size >= limit { @entries.reserve_exact(limit + piece_size - @entries.size) }
     @entries.extend(piece)
     piece.clear()
   }
@@ -85,8 +98,15 @@ inline fn WriteBuffer.slot_for(self, key: [u8], key_hash: u64) -> Size {
 // Lets every write so far be looked up. A load with no lookups never pays for this.
 pub fn WriteBuffer.index(edit self) {
   while @indexed < @starts.size {
+    hashes = List.filled_by(min(@starts.size - @indexed, 64), n => filter.hash(@key(@indexed + n)))
+    for key_hash in hashes { @slots.prefetch(@home(key_hash)) }
+    @index_next(hashes)
+  }
+}
+
+fn WriteBuffer.index_next(edit self, hashes: [u64]) {
+  for key_hash in hashes {
     if 2 * (@key_count + 1) > @slots.size { @grow() }
-    key_hash = filter.hash(@key(@indexed))
     at = @slot_for(@key(@indexed), key_hash)
     if @slots[at] == 0 {
       @occupy(at, key_hash, (key_hash & hash_mask) | u64(@indexed + 1))

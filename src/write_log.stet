@@ -5,7 +5,7 @@
 // damage.
 import io
 import ./checked { Damaged }
-import ./entry { Entry }
+import ./write_buffer { WriteBuffer }
 
 // A header has the log's id, the header's own offset, the entries' size and their checksum, and is
 // sealed. The first two keep stale bytes, or a value that holds a log, from passing for a header.
@@ -17,11 +17,11 @@ pub type WriteLog { pub readonly id: Size, appender: io.Appender }
 
 pub fn file_name(id: Size) -> Text { "{id.zero_pad(6)}.log" }
 
-fn batch_of(id: Size, start: Size, entries: [u8]) -> List<u8> {
+fn header_for(id: Size, start: Size, entries: [u8]) -> List<u8> {
   var header = List<u8>()
   for field in [id, start, entries.size] { header.put_le64(u64(field)) }
   header.put_le32(checked.checksum(entries))
-  concat([checked.seal(header), entries])
+  checked.seal(header)
 }
 
 fn header_at(contents: [u8], id: Size, start: Size) -> Header? {
@@ -39,31 +39,32 @@ fn entries_at(contents: [u8], id: Size, start: Size) -> [u8]? {
 
 pub fn create(folder: io.Folder, id: Size) { folder.save(file_name(id), []) }
 
-// Passes each logged write to `replay`, oldest first, and cuts off a batch that a crash tore.
-pub fn recover(folder: io.Folder, id: Size, replay: fn(Entry)) {
-  contents = folder.read(file_name(id))
+// Returns the logged writes, and cuts off a batch that a crash tore.
+pub fn recover(folder: io.Folder, id: Size) -> WriteBuffer {
+  var contents = folder.read(file_name(id))
   damaged = Damaged { file: folder.name_of(file_name(id)) }
-  var end: Size = 0
-  while entries_at(contents, id, end) is some(entries) {
-    var at: Size = 0
-    while at < entries.size {
-      (logged, next) = entry.read_at(entries, at) else fail damaged
-      replay(logged)
-      at = next
-    }
 
-    end += header_size + entries.size
+  // The entries move up over the headers, so that the file's bytes can become the buffer.
+  var end: Size = 0, kept: Size = 0
+  while entries_at(contents, id, end)?.size is some(size) {
+    contents.copy_items(end + header_size, kept, size)
+    kept += size
+    end += header_size + size
   }
 
   for later in end + 1..contents.size {
     if header_at(contents, id, later) is not none { fail damaged }
   }
 
+  is_empty = contents.is_empty()
+  contents.truncate(kept)
+  buffer = WriteBuffer.of(contents) else fail damaged
   var appender = folder.open_appender(file_name(id))
   appender.cut_to(end)
 
   // The last writer may have been killed between its write and its sync.
-  if not contents.is_empty() { appender.file.sync() }
+  if not is_empty { appender.file.sync() }
+  buffer
 }
 
 // Opens a log that has been created or recovered, to add to it.
@@ -71,8 +72,18 @@ pub fn open(folder: io.Folder, id: Size) -> WriteLog {
   WriteLog { id, appender: folder.open_appender(file_name(id)) }
 }
 
+// A larger batch takes two writes, which saves copying it.
+const max_copied = 256 << 10
+
 // Adds encoded entries as one batch, and makes them durable.
 pub fn WriteLog.add(edit self, entries: [u8]) {
-  @appender.add(batch_of(@id, @appender.size, entries))
+  header = header_for(@id, @appender.size, entries)
+  if entries.size <= max_copied {
+    @appender.add(concat([header, entries]))
+  } else {
+    @appender.add(header)
+    @appender.add(entries)
+  }
+
   @appender.sync()
 }

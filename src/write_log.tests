@@ -1,11 +1,12 @@
 import system { FakeDisk }
+import ./entry { Entry }
 
 with Fs, Disk, FileInfo, FileControl = FakeDisk.new()
 
 const path = "db/000003.log"
 
 fn append(folder: io.Folder, keys: [Str]) {
-  recover(folder, 3, _ => {})
+  _ = recover(folder, 3)
   var log = open(folder, 3), entries = List<u8>()
   for key in keys { Entry { key, value: "v".bytes }.append_to(edit entries) }
   log.add(entries)
@@ -13,7 +14,11 @@ fn append(folder: io.Folder, keys: [Str]) {
 
 fn logged_keys(folder: io.Folder) -> Text {
   var keys = ""
-  recover(folder, 3, logged => keys.add(logged.key.utf8_lossy()))
+  buffer = recover(folder, 3)
+  for n in 0..buffer.starts.size {
+    keys.add(buffer.place(n).key.of(buffer.entries).utf8_lossy())
+  }
+
   keys
 }
 
@@ -30,6 +35,13 @@ fn two_batches() -> (io.Folder, Size) {
 test "writes are replayed in order" {
   (folder, _) = two_batches()
   expect logged_keys(folder) == "abcd"
+}
+
+test "a large batch is replayed too" {
+  (folder, _) = two_batches()
+  key = "k".repeat(max_copied)
+  append(folder, [key])
+  expect logged_keys(folder) == "abcd{key}"
 }
 
 test "a torn last batch is dropped whole, and the log goes on after it" {

@@ -27,6 +27,12 @@ expect_text out 'deep blue'
 expect_exit 0 "$PROGRAM" db delete color
 expect_exit 1 "$PROGRAM" db get color
 
+# A script in a file, of many chunks, with a bad line in the middle.
+{ seq -f 'get key%g' 300000; echo nonsense; seq -f 'get key%g' 300000; } > script
+expect_exit 2 "$PROGRAM" db run < script
+expect_text err 'line 300001: '
+[ "$(grep -c '^missing$' out)" = 300000 ]
+
 expect_exit 2 "$PROGRAM" missing get color
 expect_text err 'no store'
 
