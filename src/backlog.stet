@@ -30,6 +30,15 @@ pub port type Items { waiting: Deque<Item> = Deque(), weight: Int = 0 }
 pub fn Items.new() -> Items { Items {} }
 
 internal fn Items.push(edit self, take item: Item) {
+  // Short answers are joined, since each item costs the tasks a turn.
+  if item is :print(more) and more.size < least_weight and not @waiting.is_empty() {
+    if edit @waiting[@waiting.size - 1] is :print(bytes) {
+      bytes.extend(more)
+      @weight += more.size
+      return
+    }
+  }
+
   @weight += weight_of(item)
   @waiting.push_back(item)
   changed.wake_all()

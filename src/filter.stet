@@ -165,6 +165,7 @@ pub simd fn sift(
   var count: Size = candidates.size
   var left = candidates.map(index => hashes[index]), positions = List.filled(count, u64(0))
   for number, slice in loaded {
+    if count == 0 { break }
     find_positions(left[..count], number, slice.size, edit positions[..count])
     for at in positions[..count] { slice.prefetch(Int(at / 8)) }
 

@@ -194,7 +194,12 @@ fn Store.look_up<E>(
     round.narrowed(number * lookups_per_search, min((number + 1) * lookups_per_search, count))
   })
 
-  var outcomes = cores.map(shares, share => search(share, @buffer, @runs, present))
+  var outcomes: List<Outcome> = if shares.size == 1 {
+    [search(round, @buffer, @runs, present)]
+  } else {
+    cores.map(shares, share => search(share, @buffer, @runs, present))
+  }
+
   for number, edit outcome in outcomes {
     var rest = shares[number]
     loop {
