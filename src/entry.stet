@@ -7,17 +7,6 @@ import leb128
 // An entry with no value is a deletion, which hides the key's values in older files.
 pub data Entry { key: [u8], value: [u8]? }
 
-// What a file or the write buffer has for a key.
-pub type Version = value(List<u8>) | deleted
-
-pub fn Entry.version(self) -> Version {
-  if @value is some(value) { :value(copy value) } else { :deleted }
-}
-
-pub fn Version.entry(self, key: [u8]) -> Entry {
-  Entry { key, value: if self is :value(value) { value[..] } else { none } }
-}
-
 pub fn Entry.append_to(self, edit out: List<u8>) {
   leb128.put(edit out, u64(@key.size))
   leb128.put(edit out, if @value is some(value) { u64(value.size + 1) } else { 0 })

@@ -58,6 +58,8 @@ fn position(key_hash: u64, number: SliceNumber, size: Size) -> Int {
 
 // This is `mul_high`, which has no vector instruction, from products of 32 bits, which do.
 inline fn scaled(fraction: u64, limit: u32) -> u64 {
+  claim result == fraction.mul_high(u64(limit))
+
   ((fraction >> 32) * u64(limit) + (((fraction & 0xffff_ffff) * u64(limit)) >> 32)) >> 32
 }
 
@@ -65,20 +67,33 @@ const lanes = 8
 
 simd fn find_positions(hashes: [u64], number: SliceNumber, size: Size, edit positions: [u64]) {
   require size > 0, positions.size == hashes.size
-  tested claim every i in 0..hashes.size { positions[i] == position(hashes[i], number, size) }
+  claim every i in 0..hashes.size { positions[i] == position(hashes[i], number, size) }
 
   var at: Size = 0
   if u32.of(size * 8) is some(limit) {
     while at + lanes <= hashes.size {
+      invariant at <= hashes.size
+      invariant every i in 0..at { positions[i] == position(hashes[i], number, size) }
+
       var row = [u64(0); lanes]
       for k in 0..lanes { row[k] = hashes[at + k] }
       for k in 0..lanes { row[k] = scaled(mixed(row[k], number), limit) }
-      for k in 0..lanes { positions[at + k] = row[k] }
+      prove every k in 0..lanes { row[k] == position(hashes[at + k], number, size) }
+      for k in 0..lanes {
+        invariant every i in 0..at + k { positions[i] == position(hashes[i], number, size) }
+
+        positions[at + k] = row[k]
+      }
+
       at += lanes
     }
   }
 
-  for i in at..hashes.size { positions[i] = u64(position(hashes[i], number, size)) }
+  for i in at..hashes.size {
+    invariant every done in 0..i { positions[done] == position(hashes[done], number, size) }
+
+    positions[i] = u64(position(hashes[i], number, size))
+  }
 }
 
 fn is_set(bits: [u8], at: Int) -> Bool {
@@ -100,16 +115,45 @@ fn passes(slice: Slice, number: SliceNumber, key_hash: u64) -> Bool {
   is_set(slice, position(key_hash, number, slice.size))
 }
 
+spec fn keeps_bits(before: [u8], after: [u8]) -> Bool {
+  after.size == before.size and every at in 0..before.size * 8 {
+    if is_set(before, at) { is_set(after, at) }
+  }
+}
+
+const keys_per_step = 256
+
 // Sets these keys' bits in a slice.
 simd fn set_all(edit bits: [u8], number: SliceNumber, hashes: [u64]) {
   require bits.size > 0
+  claim keeps_bits(old bits, bits)
+  claim every key_hash in hashes { is_set(bits, position(key_hash, number, bits.size)) }
 
-  var positions = [u64(0); 256]
-  for some_hashes in hashes.chunks(positions.size) {
-    edit found = positions[..some_hashes.size]
-    find_positions(some_hashes, number, bits.size, edit found)
-    for at in found { set(edit bits, Int(at)) }
+  var positions = [u64(0); keys_per_step], done: Size = 0
+  while done < hashes.size {
+    invariant done <= hashes.size and keeps_bits(old bits, bits)
+    invariant every i in 0..done { is_set(bits, position(hashes[i], number, bits.size)) }
+
+    count = min(hashes.size - done, keys_per_step)
+    find_positions(hashes[done..done + count], number, bits.size, edit positions[..count])
+    for k in 0..count {
+      invariant keeps_bits(old bits, bits)
+      invariant every i in 0..done + k { is_set(bits, position(hashes[i], number, bits.size)) }
+
+      set(edit bits, Int(positions[k]))
+    }
+
+    done += count
   }
+}
+
+fn add_to_slice(edit slice: Slice, number: SliceNumber, groups: [List<u64>]) {
+  claim keeps_bits(old slice, slice)
+  claim every hashes in groups {
+    every key_hash in hashes { passes(slice, number, key_hash) }
+  }
+
+  for hashes in groups { set_all(edit slice, number, hashes) }
 }
 
 // Returns the slices of a filter that has room for this many keys.
@@ -120,21 +164,94 @@ pub fn empty_for(key_count: Size) -> List<Slice> {
 // Adds the keys that have these hashes to a filter, on all cores.
 pub fn add_keys(edit slices: [Slice], groups: [List<u64>]) {
   require slices.size == slices_per_filter
-  tested claim every n in 0..slices.size {
+  claim every n in 0..slices.size {
     every hashes in groups {
       every key_hash in hashes { passes(slices[n], n, key_hash) }
     }
   }
 
-  slices.parallel_each((number, edit slice) => {
-    for hashes in groups { set_all(edit slice, number, hashes) }
-  })
+  // The keys that were added before still pass.
+  claim every n in 0..slices.size {
+    every key_hash: u64 {
+      if passes((old slices)[n], n, key_hash) { passes(slices[n], n, key_hash) }
+    }
+  }
+
+  slices.parallel_each((number, edit slice) => add_to_slice(edit slice, number, groups))
 }
 
 // Returns the share of absent keys that a slice lets through, which is the share of set bits.
 pub simd fn pass_rate(slice: Slice) -> F64 {
   F64(slice.sum(byte => Int(byte.count_ones()))) / F64(slice.size * 8)
 }
+
+// Does `ruled_out_by` for many keys, a slice at a time and with no branch on a slice's answer.
+//
+// `candidates` has indexes of `hashes`. Those that pass every slice move to its front, and their
+// count is returned. Each candidate's depth is set to one more than the slices that it passes.
+pub simd fn sift(
+  loaded: [Slice],
+  hashes: [u64],
+  edit candidates: [Size],
+  edit depths: [u8],
+) -> Size {
+  require loaded.size <= slices_per_filter, depths.size == hashes.size
+
+  // A key that's in the slices is never ruled out, however few of them are loaded.
+  claim result <= candidates.size and every index in old candidates {
+    if (every n in 0..loaded.size { passes(loaded[n], n, hashes[index]) }) {
+      candidates[..result].has(index)
+    }
+  }
+
+  var count: Size = candidates.size
+  var left = candidates.map(index => hashes[index]), positions = List.filled(count, u64(0))
+  for number, slice in loaded {
+    invariant count <= candidates.size
+      and left.size == candidates.size
+      and positions.size == candidates.size
+    invariant every at in 0..count {
+      candidates[at] < hashes.size and left[at] == hashes[candidates[at]]
+    }
+
+    invariant every index in old candidates {
+      if (every n in 0..loaded.size { passes(loaded[n], n, hashes[index]) }) {
+        candidates[..count].has(index)
+      }
+    }
+
+    if count == 0 { break }
+    find_positions(left[..count], number, slice.size, edit positions[..count])
+    for at in positions[..count] { slice.prefetch(Int(at / 8)) }
+
+    spec before = candidates
+    var kept: Size = 0
+    for at in 0..count {
+      invariant kept <= at and left.size == candidates.size
+      invariant every i in at..count { candidates[i] == before[i] }
+      invariant every i in 0..count {
+        candidates[i] < hashes.size and left[i] == hashes[candidates[i]]
+      }
+
+      invariant every i in 0..at {
+        if passes(slice, number, hashes[before[i]]) { candidates[..kept].has(before[i]) }
+      }
+
+      index = candidates[at]
+      depths[index] = u8(number + 1)
+      candidates[kept] = index
+      left[kept] = left[at]
+      kept += Int(is_set(slice, Int(positions[at])))
+    }
+
+    count = kept
+  }
+
+  for index in candidates[..count] { depths[index] = u8(loaded.size + 1) }
+  count
+}
+
+// The rest is the plain filter, which takes one key at a time. Tests compare the two.
 
 // Given a filter's first few slices, returns the first of them that rules the key out. Returns none
 // if the file has to be read.
@@ -150,42 +267,7 @@ pub fn ruled_out_by(loaded: [Slice], key_hash: u64) -> SliceNumber? {
   none
 }
 
-// Does `ruled_out_by` for many keys, a slice at a time and with no branch on a slice's answer.
-//
-// `candidates` has indexes of `hashes`. Those that pass every slice move to its front, and their
-// count is returned. Each candidate's depth is set to one more than the slices that it passes.
-pub simd fn sift(
-  loaded: [Slice],
-  hashes: [u64],
-  edit candidates: [Size],
-  edit depths: [u8],
-) -> Size {
-  require loaded.size <= slices_per_filter, depths.size == hashes.size
-
-  var count: Size = candidates.size
-  var left = candidates.map(index => hashes[index]), positions = List.filled(count, u64(0))
-  for number, slice in loaded {
-    if count == 0 { break }
-    find_positions(left[..count], number, slice.size, edit positions[..count])
-    for at in positions[..count] { slice.prefetch(Int(at / 8)) }
-
-    var kept: Size = 0
-    for at in 0..count {
-      index = candidates[at]
-      depths[index] = u8(number + 1)
-      candidates[kept] = index
-      left[kept] = left[at]
-      kept += Int(is_set(slice, Int(positions[at])))
-    }
-
-    count = kept
-  }
-
-  for index in candidates[..count] { depths[index] = u8(loaded.size + 1) }
-  count
-}
-
-// Builds one slice plainly, as the first release did.
+// Builds one slice of the filter for the keys that have these hashes.
 pub fn build_slice(hashes: [u64], number: SliceNumber) -> Slice {
   claim result.size == slice_size(hashes.size)
   claim every key_hash in hashes { passes(result, number, key_hash) }

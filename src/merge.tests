@@ -2,8 +2,7 @@ import io
 import random
 import system { FakeDisk }
 import ./checked { Damaged }
-import ./entry { Version }
-import ./parts { look_up, part_of }
+import ./parts { Version, look_up, part_of }
 
 with Fs, Disk, FileInfo, FileControl = FakeDisk.new()
 

@@ -1,7 +1,14 @@
 // Helpers for tests that write and read runs.
-import ./entry { Version }
+import ./entry { Entry }
 import ./part { Part, PartBuilder }
 import ./sorted_file { SortedFile }
+
+// What a file has for a key.
+pub type Version = value(List<u8>) | deleted
+
+pub fn Version.entry(self, key: [u8]) -> Entry {
+  Entry { key, value: if self is :value(value) { value[..] } else { none } }
+}
 
 // Makes a part of encoded entries that are in order of key.
 pub fn part_of(encoded: [u8]) -> Part {

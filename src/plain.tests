@@ -1,7 +1,7 @@
 // A plain model of the store, for tests to compare the real one with. It keeps its files as maps,
 // and takes one request at a time.
 import ./budget { Offer, Saving }
-import ./entry { Version }
+import ./parts { Version }
 import ./filter { Slice, SliceCount, slices_per_filter }
 import ./manifest { Settings }
 import ./periods { Tally }

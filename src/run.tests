@@ -1,6 +1,6 @@
 import system { FakeDisk }
-import ./entry { Entry, Version }
-import ./parts { look_up, part_of }
+import ./entry { Entry }
+import ./parts { Version, look_up, part_of }
 import ./sorted_file { Writer }
 
 with Fs, Disk, FileInfo, FileControl = FakeDisk.new()
