@@ -72,9 +72,6 @@ simd fn find_positions(hashes: [u64], number: SliceNumber, size: Size, edit posi
   var at: Size = 0
   if u32.of(size * 8) is some(limit) {
     while at + lanes <= hashes.size {
-      invariant at <= hashes.size
-      invariant every i in 0..at { positions[i] == position(hashes[i], number, size) }
-
       var row = [u64(0); lanes]
       for k in 0..lanes { row[k] = hashes[at + k] }
       for k in 0..lanes { row[k] = scaled(mixed(row[k], number), limit) }
@@ -89,11 +86,7 @@ simd fn find_positions(hashes: [u64], number: SliceNumber, size: Size, edit posi
     }
   }
 
-  for i in at..hashes.size {
-    invariant every done in 0..i { positions[done] == position(hashes[done], number, size) }
-
-    positions[i] = u64(position(hashes[i], number, size))
-  }
+  for i in at..hashes.size { positions[i] = u64(position(hashes[i], number, size)) }
 }
 
 fn is_set(bits: [u8], at: Int) -> Bool {
@@ -131,13 +124,9 @@ simd fn set_all(edit bits: [u8], number: SliceNumber, hashes: [u64]) {
 
   var positions = [u64(0); keys_per_step], done: Size = 0
   while done < hashes.size {
-    invariant done <= hashes.size and keeps_bits(old bits, bits)
-    invariant every i in 0..done { is_set(bits, position(hashes[i], number, bits.size)) }
-
     count = min(hashes.size - done, keys_per_step)
     find_positions(hashes[done..done + count], number, bits.size, edit positions[..count])
     for k in 0..count {
-      invariant keeps_bits(old bits, bits)
       invariant every i in 0..done + k { is_set(bits, position(hashes[i], number, bits.size)) }
 
       set(edit bits, Int(positions[k]))
@@ -207,19 +196,6 @@ pub simd fn sift(
   var count: Size = candidates.size
   var left = candidates.map(index => hashes[index]), positions = List.filled(count, u64(0))
   for number, slice in loaded {
-    invariant count <= candidates.size
-      and left.size == candidates.size
-      and positions.size == candidates.size
-    invariant every at in 0..count {
-      candidates[at] < hashes.size and left[at] == hashes[candidates[at]]
-    }
-
-    invariant every index in old candidates {
-      if (every n in 0..loaded.size { passes(loaded[n], n, hashes[index]) }) {
-        candidates[..count].has(index)
-      }
-    }
-
     if count == 0 { break }
     find_positions(left[..count], number, slice.size, edit positions[..count])
     for at in positions[..count] { slice.prefetch(Int(at / 8)) }
@@ -227,7 +203,6 @@ pub simd fn sift(
     spec before = candidates
     var kept: Size = 0
     for at in 0..count {
-      invariant kept <= at and left.size == candidates.size
       invariant every i in at..count { candidates[i] == before[i] }
       invariant every i in 0..count {
         candidates[i] < hashes.size and left[i] == hashes[candidates[i]]

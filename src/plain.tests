@@ -1,9 +1,9 @@
 // A plain model of the store, for tests to compare the real one with. It keeps its files as maps,
 // and takes one request at a time.
 import ./budget { Offer, Saving }
-import ./parts { Version }
 import ./filter { Slice, SliceCount, slices_per_filter }
 import ./manifest { Settings }
+import ./parts { Version }
 import ./periods { Tally }
 import ./script { Request }
 import ./tiers
