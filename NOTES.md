@@ -4,7 +4,8 @@
 - **What if the best next slice doesn't fit?** It's passed over, and the memory that's left goes to
   the best slice that does fit. Stopping there would leave memory idle.
 - **What does the allowance cover?** Only the bytes of loaded slices, as the spec words it. The
-  write buffer, each file's block index and the scratch space of a merge are outside it.
+  write buffer, each file's block index, a session's batches of lines and answers, and the scratch
+  space of a merge or of a filter that's being built are outside it.
 - **How often is "periodically"?** After a set number of lookups, and not by the clock, so that an
   idle store keeps what it has learned. Memory is also reassigned whenever the files change.
 
@@ -26,10 +27,14 @@
   gets the memory.
 - Files merge four at a time, and only with their neighbors in age. The size tiers end at 2, 8, 32
   and so on times the write buffer. A file that's older than a larger one counts as in that one's tier.
-- Merges run inside the write or flush that makes them due, and take about 8 bytes of memory a key.
+- Merges run inside the write or flush that makes them due, and take about 3 bytes of memory a key.
 - One command has a store at a time. Another waits for up to 5 seconds, and then exits with 2.
 - A bad line stops `run` with exit code 2, and the writes above it are kept. Empty lines are skipped.
 - A crash keeps a session's writes up to some point, which is no earlier than its last `sync`.
+- While a session gets only writes, its full buffers become durable in groups of up to 32. That
+  happens sooner at any `get`, `flush`, `stats` or `sync`, or if the input pauses for 0.1 seconds.
+- A store from the first release opens as it is. Once it has a new file, that release can't read it.
+- A file of 1 MB or more is opened once for each core, up to four times.
 - Damage to the log's last batch can't be told from a crash as it was written, so that batch is
   dropped without an error. This is the one exception to rule 6.
 - A damaged slice stops lookups with exit code 3. After `set-memory 0`, the data can still be read.

@@ -67,8 +67,10 @@ life. A prediction is made from earlier lookups, before those that it's compared
 ## What's proved and what's tested
 
 **Proved**
-- A filter never rules out a key that it was built from, however few of its slices are used. That a
-  file's filter is built from all of its keys, and is loaded as it was written, is only tested.
+- A key that's added to a filter passes all of its slices, whatever is added later, and sifting a
+  batch of keys through any number of slices keeps each one that passes them. That all of a file's
+  keys are added, that its slices are loaded as they were written, and that each key that's kept is
+  then looked for, are only tested.
 - Given each slice's size and expected saving, every slice that's handed out saves at least as much
   per byte as any other next slice that fits. Together they fit the allowance, and leave no room for
   another. Working out the savings, and loading the chosen slices, are only tested.
@@ -76,22 +78,44 @@ life. A prediction is made from earlier lookups, before those that it's compared
   on a check that's made at every load.
 - Given the files' size tiers, none that's chosen for a merge is in a higher tier than the newest one
   chosen. Working out the tiers, and that merges keep the number of files down, are only tested.
-- No line of a script can crash the parser, and no bytes can crash the decoder of entries.
+- No bytes can crash the general parser of lines, or the general decoder of entries. Their shortcuts,
+  which take the lines with no escapes and the entries with short keys and values, are only tested.
 
 **Checked as it runs:** every block, slice, index, manifest and log batch has a checksum.
 
 **Only tested**
 - Lookups match a plain map across flushes, merges and restarts, and on a million keys.
+- Sessions print what a plain model does, which takes one request at a time, down to the `stats`. So
+  does a store that the first release wrote.
 - A kill, a power cut or a disk error at a command's file operations loses no durable write, and
   two commands at once act as if they took turns.
 - Wasted reads match the reads that the disk saw, each slice halves them, the predictions come close
   under a steady load, and the memory follows a load that shifts.
 
-With ten million keys (500 MB, in the page cache) and 8 MB of filter memory, it did about 1,000,000
-writes or 550,000 lookups a second on one core.
+## Speed
+
+bench/load.py times three sessions of `run`, with one byte of filter memory for each key. These are
+its times and peaks of memory on four cores, with the store in the page cache.
+
+| Session | First release | Now |
+|-|-|-|
+| 5 million puts | 8.3 s, 50 MB | 1.5 s, 32 MB |
+| 10 million lookups, nine in ten for absent keys | 11.3 s, 23 MB | 1.4 s, 27 MB |
+| 5 million lookups and half a million writes, with 550 syncs | 7.7 s, 30 MB | 1.3 s, 39 MB |
+
+The speed comes from taking lookups in batches, which end with each period. So a `--period` of only a
+few lookups, or a caller that waits for each answer, can take about twice as long as it did in the
+first release. `STET_CORES` limits the cores that are used.
 
 ## Where things are
 
-The engine is src/store.stet, and src/main.stet is the command. For the filters, read filter.stet
-(slices), meter.stet (counts and forecasts), budget.stet (who gets the next slice) and run_set.stet
-(lookups and loading). NOTES.md has the rules, and the choices that the spec left open.
+The engine is src/store.stet, and src/main.stet is the command. NOTES.md has the rules, and the
+choices that the spec left open.
+
+| For | Read |
+|-|-|
+| The filters | filter.stet (slices), meter.stet (counts and forecasts), budget.stet (who gets the next slice) and run_set.stet (loading) |
+| A lookup | search.stet, sorted_file.stet and block_index.stet |
+| A write | write_buffer.stet, flush.stet, merge.stet, run.stet (adding the filter) and chores.stet (making it durable) |
+| `run` | session.stet, input.stet and chunk.stet |
+| The plain model | plain.tests |

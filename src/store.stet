@@ -1,7 +1,8 @@
 // The storage engine. It keeps keys and values, which may be any bytes, in a folder.
 //
-// A write goes to the log and the write buffer, and a full buffer becomes a run. A lookup tries the
-// buffer and then the runs, newest first, and reads only those that their filters don't rule out.
+// A write goes to the write buffer, and at a sync to the log. A full buffer becomes a draft, which
+// a commit makes into a run. A lookup tries the buffer and then the runs, newest first, and reads
+// only those that their filters don't rule out.
 import cores
 import file_trees
 import io
