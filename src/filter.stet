@@ -3,6 +3,8 @@
 // A slice is a bit array in which each of a file's keys sets one bit. Every slice has all of the
 // keys, so each is a whole filter by itself, and any number of them can be loaded. About half of a
 // slice's bits are set, so each one halves the share of absent keys that get through.
+part proofs/filter
+
 import splitmix
 import xxh
 import ./entry { Span }
@@ -19,22 +21,76 @@ pub fn hash(key: [u8]) -> u64 { xxh.xxh64(key) }
 
 const size_classes = 64
 
+inline fn size_class(key: Span) -> Int { (key.end - key.start) & (size_classes - 1) }
+
+// Returns the index of every key, with those of one size together.
+inline fn by_size(keys: [Span]) -> List<Int> {
+  claim every index in 0..keys.size { result.has(index) }
+
+  var next = [0; size_classes + 1]
+  for index, key in keys {
+    invariant next[0] == 0
+    invariant every class in 0..size_classes { next[class + 1] == in_class(keys[..index], class) }
+
+    next[size_class(key) + 1] += 1
+  }
+
+  for class in 0..size_classes {
+    invariant every done in 0..class + 1 { next[done] == below_class(keys, done) }
+    invariant every later in class..size_classes { next[later + 1] == in_class(keys, later) }
+
+    proof classes_follow(keys, class, class)
+    next[class + 1] += next[class]
+  }
+
+  var order = List.filled(keys.size, 0)
+  spec var places = List<Int>()
+  for index, key in keys {
+    invariant order.size == keys.size and places.size == index
+    invariant every class in 0..size_classes {
+      next[class] == below_class(keys, class) + in_class(keys[..index], class)
+    }
+
+    invariant every i in 0..index {
+      below_class(keys, size_class(keys[i])) <= places[i] < next[size_class(keys[i])]
+        and places[i] < order.size
+        and order[places[i]] == i
+    }
+
+    class = size_class(key)
+    prove in_class(keys[..index], class) < in_class(keys, class)
+    prove every i in 0..index { places[i] != next[class] } by {
+      classes_follow(keys, size_class(keys[i]), class)
+      classes_follow(keys, class, size_class(keys[i]))
+      prove in_class(keys[..index], size_class(keys[i])) <= in_class(keys, size_class(keys[i]))
+    }
+
+    spec places = places + [next[class]]
+    order[next[class]] = index
+    next[class] += 1
+  }
+
+  prove every i in 0..keys.size { order.has(i) } by { prove order[places[i]] == i }
+  order
+}
+
 // Returns each key's hash. The hash branches on a key's size, so this takes keys of the same size
 // together, which lets the processor predict those branches.
 pub fn hash_all(text: [u8], keys: [Span]) -> List<u64> {
-  var hashes = List.filled(keys.size, u64(0))
-  var next = [0; size_classes + 1]
-  for key in keys { next[(key.size() & (size_classes - 1)) + 1] += 1 }
-  for class in 0..size_classes { next[class + 1] += next[class] }
+  claim result.size == keys.size
+  claim every index, key in keys { result[index] == hash(key.of(text)) }
 
-  var by_size = List.filled(keys.size, 0)
-  for index, key in keys {
-    edit at = next[key.size() & (size_classes - 1)]
-    by_size[at] = index
-    at += 1
+  var hashes = List.filled(keys.size, u64(0))
+  order = by_size(keys)
+  for at, index in order {
+    invariant hashes.size == keys.size
+    invariant every done in order[..at] {
+      0 <= done < keys.size and hashes[done] == hash(keys[done].of(text))
+    }
+
+    hashes[index] = hash(keys[index].of(text))
   }
 
-  for index in by_size { hashes[index] = hash(keys[index].of(text)) }
   hashes
 }
 
@@ -174,10 +230,24 @@ pub simd fn pass_rate(slice: Slice) -> F64 {
   F64(slice.sum(byte => Int(byte.count_ones()))) / F64(slice.size * 8)
 }
 
-// Does `ruled_out_by` for many keys, a slice at a time and with no branch on a slice's answer.
+// How many of a filter's first slices let a key through before one rules it out.
+pub spec fn slices_passed(loaded: [Slice], key_hash: u64) -> Int {
+  claim 0 <= result <= min(loaded.size, slices_per_filter)
+  claim every n in 0..result { passes(loaded[n], n, key_hash) }
+  claim result == min(loaded.size, slices_per_filter)
+    or not passes(loaded[result], result, key_hash)
+
+  for n in 0..min(loaded.size, slices_per_filter) {
+    if not passes(loaded[n], n, key_hash) { return n }
+  }
+
+  min(loaded.size, slices_per_filter)
+}
+
+// Tries many keys on the loaded slices, a slice at a time and with no branch on a slice's answer.
 //
 // `candidates` has indexes of `hashes`. Those that pass every slice move to its front, and their
-// count is returned. Each candidate's depth is set to one more than the slices that it passes.
+// count is returned.
 pub simd fn sift(
   loaded: [Slice],
   hashes: [u64],
@@ -185,45 +255,84 @@ pub simd fn sift(
   edit depths: [u8],
 ) -> Size {
   require loaded.size <= slices_per_filter, depths.size == hashes.size
+  claim every index in old candidates { index < hashes.size }
 
-  // A key that's in the slices is never ruled out, however few of them are loaded.
-  claim result <= candidates.size and every index in old candidates {
-    if (every n in 0..loaded.size { passes(loaded[n], n, hashes[index]) }) {
-      candidates[..result].has(index)
-    }
+  // It keeps each candidate that passes every loaded slice, and no other.
+  claim result <= candidates.size
+    and candidates[..result] == survivors(loaded, hashes, old candidates, loaded.size)
+
+  // A candidate's depth is one more than the slices that it passes, and no other depth changes.
+  claim every index in 0..hashes.size {
+    depths[index]
+      == if (old candidates).has(index) {
+        slices_passed(loaded, hashes[index]) + 1
+      } else {
+        (old depths)[index]
+      }
   }
 
   var count: Size = candidates.size
   var left = candidates.map(index => hashes[index]), positions = List.filled(count, u64(0))
   for number, slice in loaded {
+    invariant count <= candidates.size
+      and left.size == candidates.size
+      and positions.size == candidates.size
+    invariant candidates[..count] == survivors(loaded, hashes, old candidates, number)
+    invariant every i in 0..count {
+      candidates[i] < hashes.size and left[i] == hashes[candidates[i]]
+    }
+
+    invariant every index in 0..hashes.size {
+      if not (old candidates).has(index) {
+        depths[index] == (old depths)[index]
+      } else {
+        slices_passed(loaded, hashes[index]) >= number
+          or depths[index] == slices_passed(loaded, hashes[index]) + 1
+      }
+    }
+
     if count == 0 { break }
     find_positions(left[..count], number, slice.size, edit positions[..count])
     for at in positions[..count] { slice.prefetch(Int(at / 8)) }
 
     spec before = candidates
+    spec earlier_depths = depths
     var kept: Size = 0
     for at in 0..count {
+      invariant kept <= at
       invariant every i in at..count { candidates[i] == before[i] }
       invariant every i in 0..count {
         candidates[i] < hashes.size and left[i] == hashes[candidates[i]]
       }
 
-      invariant every i in 0..at {
-        if passes(slice, number, hashes[before[i]]) { candidates[..kept].has(before[i]) }
+      invariant candidates[..kept] == survivors(loaded, hashes, before[..at], number + 1)
+      invariant every index in 0..hashes.size {
+        depths[index] == if before[..at].has(index) { number + 1 } else { earlier_depths[index] }
       }
 
       index = candidates[at]
+      prove slices_passed(loaded, hashes[index]) >= number
+      prove is_set(slice, Int(positions[at])) == (slices_passed(loaded, hashes[index]) > number)
       depths[index] = u8(number + 1)
       candidates[kept] = index
       left[kept] = left[at]
       kept += Int(is_set(slice, Int(positions[at])))
     }
 
+    proof sifts_in_turn(loaded, hashes, old candidates, number)
     count = kept
   }
 
+  prove candidates[..count] == survivors(loaded, hashes, old candidates, loaded.size)
   for index in candidates[..count] { depths[index] = u8(loaded.size + 1) }
   count
+}
+
+// The candidates that pass the first `count` slices, in their order.
+pub spec fn survivors(loaded: [Slice], hashes: [u64], candidates: [Size], count: Int) -> [Size] {
+  candidates.filter(
+    index => hashes.get(index) is some(key_hash) and slices_passed(loaded, key_hash) >= count
+  )
 }
 
 // The rest is the plain filter, which takes one key at a time. Tests compare the two.
@@ -234,6 +343,7 @@ pub fn ruled_out_by(loaded: [Slice], key_hash: u64) -> SliceNumber? {
   require loaded.size <= slices_per_filter
   claim (result is none) == every n in 0..loaded.size { passes(loaded[n], n, key_hash) }
   claim if result is some(n) { n < loaded.size and not passes(loaded[n], n, key_hash) }
+  claim (result else loaded.size) == slices_passed(loaded, key_hash)
 
   for number, slice in loaded {
     if not passes(slice, number, key_hash) { return number }
@@ -254,7 +364,7 @@ pub fn build_slice(hashes: [u64], number: SliceNumber) -> Slice {
   bits
 }
 
-// A filter never rules out a key that it was built from, however few of its slices are loaded.
+// The plain filter never rules out a key that it was built from either.
 pub proof fn held_keys_pass(hashes: [u64], loaded: [Slice], key_hash: u64) {
   require loaded.size <= slices_per_filter, hashes.has(key_hash)
   require every n in 0..loaded.size { loaded[n] == build_slice(hashes, n) }
