@@ -10,6 +10,14 @@ fn Write.entry(self, text: [u8]) -> Entry {
 
 // Encodes the write as `Entry.append_to` would, and is quicker if its sizes take one byte each.
 pub inline fn Write.append_to(self, edit out: List<u8>, text: [u8]) {
+  claim if @key.start <= @key.end and (@value?.start else 0) <= (@value?.end else 0) {
+    out
+      == old out + entry.encoding(
+        @key.bytes(text),
+        if @value is some(value) { value.bytes(text) } else { none },
+      )
+  }
+
   value_mark = if @value is some(value) { value.size() + 1 } else { 0 }
   if max(@key.size(), value_mark) >= 128 { return @entry(text).append_to(edit out) }
   out.extend([u8(@key.size()), u8(value_mark)])
