@@ -15,18 +15,49 @@ pub type Command = sync | flush | stats
 pub data Pause { lookups: Size, writes: Size, command: Command }
 
 // `line_count` includes the line that has the mistake, which is the last that was parsed.
-pub data Chunk {
-  text: List<u8>,
-  keys: List<Span> = [],
+pub type Chunk {
+  text: List<u8> = [],
+  pub readonly keys: List<Span> = [],
   writes: List<Write> = [],
-  pauses: List<Pause> = [],
-  line_count: Size = 0,
-  mistake: Mistake? = none,
+  pub readonly pauses: List<Pause> = [],
+  pub readonly line_count: Size = 0,
+  pub readonly mistake: Mistake? = none,
+}
+  claim are_within(@keys, @writes, @text.size)
+  claim are_in_order(@pauses, @keys.size, @writes.size)
+
+spec fn is_within(span: Span, size: Int) -> Bool { span.start <= span.end <= size }
+
+spec fn are_within(keys: [Span], writes: [Write], size: Int) -> Bool {
+  (every key in keys { is_within(key, size) }) and every write in writes {
+    is_within(write.key, size) and if write.value is some(value) { is_within(value, size) }
+  }
+}
+
+spec fn are_in_order(pauses: [Pause], lookups: Int, writes: Int) -> Bool {
+  every later, pause in pauses {
+    pause.lookups <= lookups and pause.writes <= writes and every earlier in 0..later {
+      pauses[earlier].lookups <= pause.lookups and pauses[earlier].writes <= pause.writes
+    }
+  }
+}
+
+pub fn Chunk.new() -> Chunk { Chunk {} }
+
+// Empties the chunk, and returns its text so that the memory can be used again.
+pub fn Chunk.take_text(edit self) -> List<u8> {
+  @keys.clear()
+  @writes.clear()
+  @pauses.clear()
+  @text.take()
 }
 
 // Returns the lookups and writes that come before this pause and after the one before it. The
 // number of pauses stands for the end of the chunk.
 pub fn Chunk.batch_before(self, pause: Size) -> Batch {
+  proved require pause <= @pauses.size
+  claim never panics
+
   (from, to) = (@pauses.get(pause - 1), @pauses.get(pause))
   first_lookup = from?.lookups else 0
   Batch {
@@ -37,10 +68,15 @@ pub fn Chunk.batch_before(self, pause: Size) -> Batch {
   }
 }
 
-// Parses the lines in a span of the text. Only at the end of the input may the last have no ending.
-pub fn Chunk.parse(edit self, lines: Span) {
-  require lines.end + padding <= @text.size
+// Replaces the chunk with the lines in a span of `text`. Only at the end of the input may the last
+// have no ending.
+pub fn Chunk.parse(edit self, take text: List<u8>, lines: Span) {
+  proved require lines.start <= lines.end and lines.end + padding <= text.size
+  claim never panics
+  claim terminates
 
+  _ = @take_text()
+  (@text, @line_count, @mistake) = (text, 0, none)
   whole_lines_end = if lines.of(@text).find_last('\n') is some(at) {
     lines.start + at + 1
   } else {
@@ -49,6 +85,11 @@ pub fn Chunk.parse(edit self, lines: Span) {
 
   var at = lines.start
   while at < lines.end and @mistake is none {
+    invariant @text.size == old text.size
+    invariant @line_count <= at <= lines.end
+    invariant at >= whole_lines_end or @text[whole_lines_end - 1] == '\n'
+    decreases lines.end - at
+
     plain_before = @keys.size + @writes.size
     at = parse_plain_lines(
       @text,
@@ -61,16 +102,41 @@ pub fn Chunk.parse(edit self, lines: Span) {
   }
 }
 
+spec fn is_stop(byte: u8, stop: u8) -> Bool { byte == '\n' or byte == '\\' or byte == stop }
+
+spec fn is_first_stop(text: [u8], start: Int, stop: u8, at: Int) -> Bool {
+  0 <= start <= at < text.size
+    and is_stop(text[at], stop)
+    and every before in start..at { not is_stop(text[before], stop) }
+}
+
+// There's a line feed at or after `start`, and then the padding.
+spec fn has_line_feed(text: [u8], start: Size) -> Bool {
+  any at in start..text.size - padding { text[at] == '\n' }
+}
+
 // Has a bit for each of the 64 bytes from `start` on that's a line feed, a backslash or `stop`.
 inline fn stops(text: [u8], start: Size, stop: u8) -> u64 {
+  claim every k in 0..64 { ((result >> k) & 1 == 1) == is_stop(text[start + k], stop) }
+
   window = text[start..start + 64]
   masks.bitmask_x64(k => (window[k] == '\n') | (window[k] == '\\') | (window[k] == stop))
 }
 
 // Returns the first place from `start` on with a line feed, a backslash or a space.
 inline fn key_end(text: [u8], start: Size) -> Size {
+  proved require has_line_feed(text, start)
+  claim never panics
+  claim terminates
+  claim is_first_stop(text, start, ' ', result)
+
   var at = start
   loop {
+    invariant start <= at
+      and has_line_feed(text, at)
+      and every before in start..at { not is_stop(text[before], ' ') }
+    decreases text.size - at
+
     found = stops(text, at, ' ')
     if found != 0 { return at + found.trailing_zeros() }
     at += 64
@@ -79,8 +145,18 @@ inline fn key_end(text: [u8], start: Size) -> Size {
 
 // The same, but past spaces. Most lines take one step, so the loop's branch is easy to predict.
 inline fn line_end(text: [u8], start: Size) -> Size {
+  proved require has_line_feed(text, start)
+  claim never panics
+  claim terminates
+  claim is_first_stop(text, start, '\n', result)
+
   var at = start
   loop {
+    invariant start <= at
+      and has_line_feed(text, at)
+      and every before in start..at { not is_stop(text[before], '\n') }
+    decreases text.size - at
+
     (near, far) = (stops(text, at, '\n'), stops(text, at + 64, '\n'))
     if near | far != 0 {
       return at + near.trailing_zeros() + Int(near == 0) * far.trailing_zeros()
@@ -101,8 +177,22 @@ simd fn parse_plain_lines(
   edit keys: List<Span>,
   edit writes: List<Write>,
 ) -> Size {
+  proved require lines.start >= lines.end
+    or (lines.end + padding <= text.size and text[lines.end - 1] == '\n')
+  proved require are_within(keys, writes, text.size)
+  claim never panics
+  claim terminates
+  claim lines.start <= result <= max(lines.start, lines.end)
+  claim are_within(keys, writes, text.size)
+  claim keys.size >= old keys.size and writes.size >= old writes.size
+  claim keys.size + writes.size <= old keys.size + old writes.size + result - lines.start
+
   var at = lines.start
   while at < lines.end {
+    invariant lines.start <= at <= max(lines.start, lines.end)
+      and are_within(keys, writes, text.size)
+    invariant keys.size + writes.size <= old keys.size + old writes.size + at - lines.start
+
     for ahead in [512, 576] { text.prefetch(at + ahead) }
     line = text[at..at + 8]
     if line.starts_with("get ") {
@@ -142,6 +232,15 @@ simd fn parse_plain_lines(
 
 // Parses the first of these lines, and returns where the next starts.
 fn Chunk.parse_any_line(edit self, lines: Span) -> Size {
+  proved require @line_count <= lines.start < lines.end <= @text.size
+  claim never panics
+  claim terminates
+  claim lines.start < result <= lines.end and @line_count == old @line_count + 1
+
+  // The later lines are left as they were.
+  claim @text.size == old @text.size
+    and every at in result..@text.size { @text[at] == (old @text)[at] }
+
   (written, rest) = lines.of(@text).cut('\n')
   line = if rest is none { written } else { written.strip_suffix("\r") else written }
   next = lines.end - (rest?.size else 0)

@@ -22,8 +22,11 @@ fn request_for(write: Write, text: [u8]) -> Request {
 
 // The padding holds what an earlier read left there.
 fn parse_as_chunk(input: [u8]) -> Parsed {
-  var chunk = Chunk { text: concat(["\r", input, " et a\n".repeat(padding)]) }
-  chunk.parse(Span { start: 1, end: 1 + input.size })
+  var chunk = Chunk.new()
+  chunk.parse(concat(["\r", input, " et a\n".repeat(padding)]), Span {
+    start: 1,
+    end: 1 + input.size,
+  })
 
   var requests = List<Request>()
   for pause in 0..=chunk.pauses.size {

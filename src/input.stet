@@ -43,11 +43,13 @@ fn resize(edit text: List<u8>, size: Size) {
 // It reuses the memory of a chunk that has been served.
 pub fn Input.next(edit self, take spare: Chunk) -> Chunk? {
   if @has_ended { return none }
-  var text = spare.text.take()
+  var text = spare.take_text()
   var size = @unfinished_line.size, lines_end: Size = 0, is_streaming = false
   resize(edit text, size + @chunk_size + padding)
   text[..size].copy_from(@unfinished_line)
   while not @has_ended and (lines_end == 0 or (is_streaming and size + padding < text.size)) {
+    invariant lines_end <= size and size + padding <= text.size
+
     if size + padding == text.size { text.grow_by(max_chunk_size, 0) }
     edit room = text[size..text.size - padding]
     count = @read(edit room, if lines_end == 0 { forever } else { streaming_wait })
@@ -59,13 +61,15 @@ pub fn Input.next(edit self, take spare: Chunk) -> Chunk? {
   if size + padding == text.size { @chunk_size *= 4 }
   if @has_ended { lines_end = size }
   @unfinished_line = copy text[lines_end..size]
-  has_mark = @is_at_start and text[..size].starts_with(byte_order_mark)
+  has_mark = @is_at_start and text[..lines_end].starts_with(byte_order_mark)
   @is_at_start = false
 
-  var parsed = Chunk { text, keys: take spare.keys, writes: take spare.writes }
-  parsed.keys.clear()
-  parsed.writes.clear()
-  parsed.parse(Span { start: if has_mark { byte_order_mark.size } else { 0 }, end: lines_end })
+  var parsed = spare
+  parsed.parse(text, Span {
+    start: if has_mark { byte_order_mark.size } else { 0 },
+    end: lines_end,
+  })
+
   if parsed.mistake is not none { @has_ended = true }
   @chunk_size =
     min(@chunk_size, if parsed.keys.is_empty() { writes_chunk_size } else { max_chunk_size })

@@ -19,6 +19,17 @@ pub table Mistake | message: LogLine {
 }
 
 pub fn parse(line: [u8]) -> Request {
+  claim terminates
+
+  // What a line holds is never longer than the line.
+  claim if succeeds {
+    match result {
+      :get(key) | :delete(key) => key.size <= line.size
+      :put(key, value) => key.size + value.size <= line.size
+      else => true
+    }
+  }
+
   (word, rest) = line.cut(' ')
   match (word.utf8() else "", rest) {
     ("get", some(key)) => :get(parse_key(key))
@@ -40,8 +51,12 @@ fn parse_key(written: [u8]) -> List<u8> {
 }
 
 fn unescape(written: [u8]) -> List<u8> {
+  claim if succeeds { result.size <= written.size }
+
   var plain = List<u8>(), rest = written
   loop {
+    invariant plain.size + rest.size <= written.size
+
     (before, after) = rest.cut('\\')
     plain.extend(before)
     escaped = after else return plain

@@ -38,7 +38,7 @@ pub fn run(edit db: Store, path: Path) -> BadLine? {
 
 fn read_input() {
   var input = Input.new()
-  for _ in 0..2 { _ = queue.put(spares, Chunk { text: [] }) }
+  for _ in 0..2 { _ = queue.put(spares, Chunk.new()) }
   {
     loop {
       popped = queue.pop(spares)
