@@ -38,6 +38,9 @@ pub fn Meter.new(pass_rates: [F64; slices_per_filter]) -> Meter {
 
 // Counts lookups anywhere in the store, and returns the reads that each is predicted to waste here.
 pub fn Meter.count_lookups(edit self, count: Size, loaded: SliceCount) -> F64 {
+  claim @expected_savings() == (old self).expected_savings()
+  claim @observed == old @observed and @misses == old @misses
+
   @lookups = repeated.add(@lookups, 1.0, count)
   @predicted = repeated.add(@predicted, @forecast[loaded], count)
   @forecast[loaded]
@@ -48,6 +51,9 @@ pub fn Meter.count_lookups(edit self, count: Size, loaded: SliceCount) -> F64 {
 pub type Passed = [Size; slices_per_filter + 1]
 
 pub fn Meter.count_misses(edit self, passed: Passed, loaded: SliceCount) {
+  claim @expected_savings() == (old self).expected_savings()
+  claim @observed == old @observed + passed[loaded] and @misses == old @misses + passed[0]
+
   @misses += passed[0]
   @observed += passed[loaded]
   for count in 0..=loaded {
@@ -85,8 +91,22 @@ const savings_per_read = F64(1 << 56)
 // This isn't the drop from one forecast to the next. By that measure, a slice that happens to pass
 // a popular absent key would look useless, and would hide the later slice that stops the key.
 pub fn Meter.savings(self) -> List<Saving> {
+  claim result == @expected_savings()
+
   List<Saving>.filled_by(slices_per_filter, number => {
     reads = @forecast[number] * (1.0 - @pass_rates[number])
     (reads * savings_per_read).to_int(0, 1 << 60) else panic("a slice saves at most one read")
   })
+}
+
+pub spec fn Meter.expected_savings(self) -> [Saving] { savings_of(@forecast, @pass_rates) }
+
+spec fn savings_of(forecast: ByCount, pass_rates: [F64; slices_per_filter]) -> [Saving] {
+  claim result.size == slices_per_filter
+
+  range_list(0, slices_per_filter).map(number => saving_of(forecast[number], pass_rates[number]))
+}
+
+spec fn saving_of(wasted: F64, pass_rate: F64) -> Saving {
+  (wasted * (1.0 - pass_rate) * savings_per_read).to_int(0, 1 << 60) else 0
 }

@@ -15,8 +15,8 @@ fn file_table(runs: RunSet) -> Text {
   var rows: List<List<Text>> = [
     ["file", "keys", "bytes", "slices", "memory", "misses", "predicted waste", "observed waste"],
   ]
-  for member in runs.members {
-    slices = runs.pool.slices(member.run.id())
+  for age, member in runs.members {
+    slices = runs.slices(age)
     rows.push([
       sorted_file.file_name(member.run.id()),
       member.run.entries.key_count.with_commas(),

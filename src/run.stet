@@ -57,6 +57,9 @@ fn Footer.indexed(self) -> IndexedFooter {
 }
 
 pub type Run { pub readonly entries: SortedFile, slices: List<StoredSlice> }
+  claim @entries.key_count > 0
+  claim @slices.size == slices_per_filter
+  claim every stored in @slices { stored.extent.size == @slices[0].extent.size > 0 }
 
 pub fn open(folder: io.Folder, id: Size) -> Run {
   file = folder.open(file_name(id))
@@ -67,6 +70,11 @@ pub fn open(folder: io.Folder, id: Size) -> Run {
 
 fn Run.of(folder: io.Folder, take file: io.File, take footer: IndexedFooter) -> Run {
   IndexedFooter { id, key_count, last_key, groups, slices } = take footer
+  slice_size = slices[0].extent.size
+  if key_count == 0 or slice_size == 0 or slices.any(stored => stored.extent.size != slice_size) {
+    fail Damaged { file: file.name }
+  }
+
   index = BlockIndex.of(groups)
   data_size = slices[0].extent.offset
   var entries = SortedFile { id, file, key_count, data_size, last_key, index }
@@ -90,11 +98,26 @@ fn read_footer(file: io.File) -> IndexedFooter? {
 
 pub fn Run.id(self) -> Size { @entries.id }
 
-pub fn Run.slice_size(self) -> Size { @slices[0].extent.size }
+pub fn Run.slice_size(self) -> Size {
+  claim result > 0
+
+  @slices[0].extent.size
+}
 
 pub fn Run.pass_rate(self, number: SliceNumber) -> F64 { @slices[number].pass_rate }
 
+// These are the first slices of the run's filter, going by the sizes and checksums in its footer.
+pub spec fn Run.begins_with(self, loaded: [Slice]) -> Bool {
+  loaded.size <= slices_per_filter and every number, slice in loaded { @has_slice(number, slice) }
+}
+
+pub spec fn Run.has_slice(self, number: Int, slice: Slice) -> Bool {
+  slice.size == @slice_size() and @slices.get(number)?.extent.checksum == checked.checksum(slice)
+}
+
 pub fn Run.read_slice(self, number: SliceNumber) -> Slice {
+  claim if succeeds { @has_slice(number, result) }
+
   Slice.of(@entries.read(@slices[number].extent)) else fail @entries.damaged()
 }
 

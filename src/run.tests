@@ -89,6 +89,18 @@ test "a run under another's name is refused" {
   expect open(folder, 8) fails Damaged { .. }
 }
 
+test "a run with no keys, or with slices of different sizes, is refused" {
+  folder = write_even_keys(6)
+  var footer = read_footer(folder.open(file_name(7))) else panic("the run is whole")
+  match each(0, 1, 2) {
+    0 => footer.key_count = 0
+    1 => footer.slices[15].extent.size += 1
+    else => for edit stored in footer.slices { stored.extent.size = 0 }
+  }
+
+  expect Run.of(folder, folder.open(file_name(7)), footer) fails Damaged { file: path }
+}
+
 test "a large value shares its block with no other" {
   large = List.filled(3 * part.large_entry_size, u8(9))
   folder = io.Folder.open_or_create("db")

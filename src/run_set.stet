@@ -1,5 +1,7 @@
 // A store's runs, and the filter memory that they share.
-import ./budget { Offer }
+part proofs/run_set
+
+import ./budget { Offer, slices_of }
 import ./filter { Slice, slices_per_filter }
 import ./meter { Meter, Passed }
 import ./pool { Pool }
@@ -7,31 +9,54 @@ import ./run { Run }
 
 pub data Member { run: Run, meter: Meter }
 
+spec fn offers_of(members: [Member]) -> [Offer] {
+  members.map(member => {
+    Offer { slice_size: member.run.slice_size(), savings: member.meter.expected_savings() }
+  })
+}
+
+spec fn are_own(members: [Member], filters: [List<Slice>]) -> Bool {
+  filters.size == members.size
+    and every age, member in members { member.run.begins_with(filters[age]) }
+}
+
 pub type RunSet {
   pub readonly members: List<Member> = [],  // oldest first
   pub readonly pool: Pool,
 
   // Slices aren't loaded until a lookup needs them, so a load of writes doesn't read any.
-  is_assigned: Bool = false,
+  pub readonly is_assigned: Bool = false,
+  picks: ProofOnly<List<Size>> = proof_only([]),
 }
+  // Each run has its own first slices, and no others are in memory.
+  claim are_own(@members, @pool.filters)
 
-pub fn RunSet.new(allowance: Size) -> RunSet { RunSet { pool: Pool.new(allowance) } }
+  // Once memory is assigned, what's loaded is just what the current forecasts call for.
+  claim if @is_assigned {
+    budget.is_division(offers_of(@members), @pool.allowance, @picks)
+      and every age, slices in @pool.filters { slices.size == slices_of(@picks, age) }
+  }
+
+pub fn RunSet.new(allowance: Size) -> RunSet { RunSet { pool: Pool.new(allowance, 0) } }
 
 pub fn RunSet.insert(edit self, at: Size, take run: Run) {
   var pass_rates = [0.0; slices_per_filter]
   for number in 0..slices_per_filter { pass_rates[number] = run.pass_rate(number) }
   @members.insert(at, Member { run, meter: Meter.new(pass_rates) })
+  @pool.insert(at)
   @is_assigned = false
 }
 
 pub fn RunSet.remove(edit self, age: Size) {
-  @pool.keep_first(@members[age].run.id(), 0)
   _ = @members.remove(age)
+  @pool.remove(age)
   @is_assigned = false
 }
 
 pub fn RunSet.set_allowance(edit self, allowance: Size) {
-  @pool = Pool.new(allowance)
+  claim @pool.allowance == allowance
+
+  @pool = Pool.new(allowance, @members.size)
   @is_assigned = false
 }
 
@@ -60,40 +85,69 @@ pub fn RunSet.end_period(edit self) {
 
 // Brings the loaded slices into line with the forecasts.
 pub fn RunSet.assign_memory(edit self) {
+  claim if succeeds { @is_assigned }
+  claim @pool.allowance == old @pool.allowance
+
   if @is_assigned { return }
 
   offers = @members.map(member => {
     Offer { slice_size: member.run.slice_size(), savings: member.meter.savings() }
   })
 
+  prove offers == offers_of(@members)
   picks = budget.assign(offers, @pool.allowance)
 
   // All the freeing comes first, so that the allowance holds in between too.
-  for index, member in @members {
-    @pool.keep_first(member.run.id(), picks.count(pick => pick == index))
+  for age in 0..@members.size {
+    invariant are_own(@members, @pool.filters)
+    invariant every done in 0..age { @pool.filters[done].size <= slices_of(picks, done) }
+
+    @pool.keep_first(age, picks.count(pick => pick == age))
   }
 
-  for index, member in @members {
-    id = member.run.id()
-    for number in @pool.slices(id).size..picks.count(pick => pick == index) {
-      @pool.load(id, member.run.read_slice(number))
+  for age, member in @members {
+    invariant are_own(@members, @pool.filters) and is_loaded_up_to(@pool.filters, picks, age)
+
+    for number in @pool.filters[age].size..picks.count(pick => pick == age) {
+      invariant are_own(@members, @pool.filters) and is_loaded_up_to(@pool.filters, picks, age)
+      invariant @pool.filters[age].size == number
+
+      proof has_room(@members, @pool.filters, picks, age)
+      @pool.load(age, member.run.read_slice(number))
     }
   }
 
+  @picks = proof_only(picks)
   @is_assigned = true
 }
 
 // Returns the loaded slices of `members[age]`.
-pub fn RunSet.slices(self, age: Size) -> [Slice] { @pool.slices(@members[age].run.id()) }
+pub fn RunSet.slices(self, age: Size) -> [Slice] { @pool.filters[age] }
+
+spec fn wasted_in(filters: [List<Slice>], passed: [Passed], age: Int) -> Int {
+  passed.get(age)?.get(filters.get(age)?.size else 0) else 0
+}
 
 // The reads that each of some lookups was predicted to waste, and those that they wasted in all.
 pub data Waste { predicted: F64, observed: Size }
 
 // Counts lookups that were made with the slices that are loaded, given their misses in each run.
 pub fn RunSet.count_lookups(edit self, count: Size, passed: [Passed]) -> Waste {
+  claim @is_assigned == old @is_assigned
+
+  // Each run is charged with its own misses and wasted reads, and the total has them all.
+  claim @members.size == old @members.size and every age, member in old @members {
+    @members[age].meter.misses == member.meter.misses + passed[age][0]
+      and @members[age].meter.observed
+        == member.meter.observed + passed[age][@pool.filters[age].size]
+  }
+
+  claim result.observed
+    == range_list(0, @members.size).sum(age => wasted_in(@pool.filters, passed, age))
+
   var waste = Waste { predicted: 0.0, observed: 0 }
   for age, edit member in @members {
-    loaded = @pool.slices(member.run.id()).size
+    loaded = @pool.filters[age].size
     waste.predicted += member.meter.count_lookups(count, loaded)
     member.meter.count_misses(passed[age], loaded)
     waste.observed += passed[age][loaded]

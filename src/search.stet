@@ -49,6 +49,8 @@ pub fn search(
   runs: RunSet,
   present: fn(edit List<u8>, [u8]?),
 ) -> Outcome {
+  proved require runs.is_assigned
+
   hashes = filter.hash_all(batch.text, batch.keys)
   var depths = Depths {
     key_count: hashes.size,

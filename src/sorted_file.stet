@@ -44,6 +44,10 @@ pub fn SortedFile.reopen_for_cores(edit self, folder: io.Folder) {
 pub fn SortedFile.damaged(self) -> Damaged { Damaged { file: @file.name } }
 
 pub fn SortedFile.read(self, extent: Extent) -> List<u8> {
+  claim if succeeds {
+    result.size == extent.size and checked.checksum(result) == extent.checksum
+  }
+
   contents = @file.read_exact(extent.offset, extent.size) else fail @damaged()
   @check(extent, contents)
   contents

@@ -13,8 +13,8 @@ fn create_with_buffer(buffer_size: manifest.Positive, allowance: Size = 300) {
 fn Store.check_memory(edit self) {
   @runs.assign_memory()
   var used = 0
-  for member in @runs.members {
-    slices = @runs.pool.slices(member.run.id())
+  for age, member in @runs.members {
+    slices = @runs.slices(age)
     for number, slice in slices { expect slice == member.run.read_slice(number) }
     used += slices.size * member.run.slice_size()
     expect slices.size == filter.slices_per_filter
@@ -132,7 +132,7 @@ fn Store.miss(edit self, prefix: Str, from: Int, to: Int) {
 
 fn Store.slice_counts(edit self) -> List<Int> {
   @runs.assign_memory()
-  @runs.members.map(member => @runs.pool.slices(member.run.id()).size)
+  @runs.pool.filters.map(slices => slices.size)
 }
 
 test "memory moves to the file where reads are wasted, and moves again when that changes" {
