@@ -78,6 +78,7 @@ inline fn by_size(keys: [Span]) -> List<Int> {
 // together, which lets the processor predict those branches.
 pub fn hash_all(text: [u8], keys: [Span]) -> List<u64> {
   claim result.size == keys.size
+  claim every key in keys { key.start <= key.end <= text.size }
   claim every index, key in keys { result[index] == hash(key.of(text)) }
 
   var hashes = List.filled(keys.size, u64(0))

@@ -77,7 +77,8 @@ fn Run.of(folder: io.Folder, take file: io.File, take footer: IndexedFooter) -> 
 
   index = BlockIndex.of(groups)
   data_size = slices[0].extent.offset
-  var entries = SortedFile { id, file, key_count, data_size, last_key, index }
+  first_key = copy index.first_fence()
+  var entries = SortedFile { id, file, key_count, data_size, first_key, last_key, index }
   entries.reopen_for_cores(folder)
   Run { entries, slices }
 }

@@ -8,12 +8,12 @@ import ./checked { Damaged }
 import ./entry { Place, Span }
 import ./part { Part }
 
-// The index's first fence is the first key.
 pub data SortedFile {
   id: Size,
   file: io.File,
-  key_count: Size,  // Deletions count as keys.
-  data_size: Size,  // where the blocks end
+  key_count: Size,      // Deletions count as keys.
+  data_size: Size,      // where the blocks end
+  first_key: List<u8>,  // This is the index's first fence too.
   last_key: List<u8>,
   index: BlockIndex,
   reopened: List<io.File> = [],  // the same file, for other cores
@@ -66,11 +66,13 @@ fn SortedFile.check(self, extent: Extent, contents: [u8]) {
   if checked.checksum(contents) != extent.checksum { fail @damaged() }
 }
 
-pub fn SortedFile.first_key(self) -> [u8] { @index.first_fence() }
+pub spec fn SortedFile.covers(self, key: [u8]) -> Bool { @first_key <= key <= @last_key }
 
 // Returns true if the key is between the file's first and last, which takes no read to tell.
 pub fn SortedFile.spans(self, key: [u8]) -> Bool {
-  @key_count > 0 and @first_key() <= key <= @last_key[..]
+  claim result == (@key_count > 0 and @covers(key))
+
+  @key_count > 0 and @first_key[..] <= key <= @last_key[..]
 }
 
 // Begins a lookup of a key that the file spans.
@@ -192,12 +194,7 @@ pub fn Writer.add(edit self, added: Part) {
 
 pub fn Writer.finish(take self) -> SortedFile {
   Writer { file, id, size, key_count, index, last_key, .. } = take self
-  SortedFile {
-    id,
-    file,
-    key_count,
-    data_size: size,
-    last_key,
-    index: BlockIndex.of(index.finish()),
-  }
+  blocks = BlockIndex.of(index.finish())
+  first_key = copy blocks.first_fence()
+  SortedFile { id, file, key_count, data_size: size, first_key, last_key, index: blocks }
 }

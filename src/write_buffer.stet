@@ -141,9 +141,18 @@ fn WriteBuffer.occupy(edit self, at: Size, key_hash: u64, slot: u64) {
 // Lists the indexes of the hashes that are worth passing to `find`, and returns their count.
 pub fn WriteBuffer.sift(self, hashes: [u64], edit candidates: [Size]) -> Size {
   require candidates.size == hashes.size
+  claim result <= candidates.size and every later in 0..result {
+    candidates[later] < hashes.size
+      and every earlier in 0..later { candidates[earlier] < candidates[later] }
+  }
 
   var count: Size = 0
   for index, key_hash in hashes {
+    invariant count <= index and every later in 0..count {
+      candidates[later] < index
+        and every earlier in 0..later { candidates[earlier] < candidates[later] }
+    }
+
     candidates[count] = index
     count += Int(@sieve[@home(key_hash)] & sieve_bit(key_hash) != 0)
   }

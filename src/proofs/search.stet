@@ -1,0 +1,41 @@
+// The terms and lemmas that search.stet's proofs use.
+part of search
+
+spec fn are_distinct(indexes: [Size]) -> Bool {
+  every later in 0..indexes.size {
+    every earlier in 0..later { indexes[earlier] != indexes[later] }
+  }
+}
+
+// Each index below `count` is in just one of the lists, once.
+spec fn is_split(some_indexes: [Size], others: [Size], count: Int) -> Bool {
+  are_distinct(some_indexes)
+    and are_distinct(others)
+    and (every index in some_indexes { index < count and not others.has(index) })
+    and (every index in others { index < count })
+    and every index in 0..count { some_indexes.has(index) or others.has(index) }
+}
+
+spec fn are_in_range(visits: [Visit], key_count: Int, oldest: Int, run_count: Int) -> Bool {
+  every visit in visits {
+    visit.index < key_count and if visit.source is :block(age, _) { oldest <= age < run_count }
+  }
+}
+
+spec fn are_newest_first(visits: [Visit], run_count: Int) -> Bool {
+  every later in 0..visits.size {
+    every earlier in 0..later {
+      if visits[earlier].index == visits[later].index {
+        visits[earlier].age(run_count) > visits[later].age(run_count)
+      }
+    }
+  }
+}
+
+proof fn sorting_keeps_plan(unsorted: [Visit], visits: [Visit], run_count: Int) {
+  require keeps_ties(visits, unsorted, (a, b) => a.index < b.index)
+  require are_newest_first(unsorted, run_count)
+  claim are_newest_first(visits, run_count)
+  claim every visit in visits { unsorted.has(visit) }
+  claim every visit in unsorted { visits.has(visit) }
+}
