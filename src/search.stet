@@ -8,7 +8,7 @@ import io
 import ./batch { Batch }
 import ./block_index { Approach }
 import ./checked { Damaged }
-import ./entry { Span }
+import ./entry { Place, Span }
 import ./filter { slices_per_filter }
 import ./meter { Passed }
 import ./run { Run }
@@ -36,12 +36,62 @@ inline fn Depths.of_run(self, age: Size) -> edit [u8] { @depths.chunk(age, @key_
 
 // The lookup has found its key, so it reaches none of the first `run_count` runs.
 fn Depths.clear(edit self, index: Size, run_count: Size) {
-  for age in 0..run_count { @of_run(age)[index] = 0 }
+  claim @key_count == old @key_count
+  claim every age: Size {
+    every other in 0..@key_count {
+      @at(age, other)
+        == if other == index and age < run_count { 0 } else { (old self).at(age, other) }
+    }
+  }
+
+  for age in 0..run_count {
+    invariant @key_count == old @key_count and every done: Size {
+      every other in 0..@key_count {
+        @at(done, other)
+          == if other == index and done < age { 0 } else { (old self).at(done, other) }
+      }
+    }
+
+    @of_run(age)[index] = 0
+  }
 }
 
 simd fn count_passed(depths: [u8], loaded: Size) -> Passed {
+  claim every count in 0..=loaded { result[count] == depths.count(depth => depth > count) }
+
   var passed: Passed = [0; slices_per_filter + 1]
   for count in 0..=loaded { passed[count] = depths.count(depth => depth > u8(count)) }
+  passed
+}
+
+// Counts the first lookups' misses in each run.
+inline fn Depths.passed(self, answered: Size, filters: [List<filter.Slice>]) -> List<Passed> {
+  proved require every loaded in filters { loaded.size <= slices_per_filter }
+  claim result.size == filters.size and every age, loaded in filters {
+    every count in 0..=loaded.size {
+      result[age][count] == range_list(0, answered).count(index => @at(age, index) > count)
+    }
+  }
+
+  var passed = List<Passed>()
+  for age, loaded in filters {
+    invariant passed.size == age and every done in 0..age {
+      every count in 0..=filters[done].size {
+        passed[done][count] == range_list(0, answered).count(index => @at(done, index) > count)
+      }
+    }
+
+    row = @of_run(age)[..answered]
+    prove every count in 0..=loaded.size {
+      row.count(depth => depth > count)
+        == range_list(0, answered).count(index => @at(age, index) > count)
+    } by {
+      counts_by_index(self, age, row, count)
+    }
+
+    passed.push(count_passed(row, loaded.size))
+  }
+
   passed
 }
 
@@ -57,6 +107,42 @@ pub fn search(
   present: fn(edit List<u8>, [u8]?),
 ) -> Outcome {
   proved require runs.is_assigned
+  claim never uses files except [read_block, present]
+  claim result.passed.size == runs.members.size
+
+  // A lookup wastes a read in each run that it reaches and that doesn't rule its key out, and in no
+  // other. So it never skips a run that may hold its key.
+  claim any plan_visits returned visits {
+    every age, loaded in runs.pool.filters {
+      every index in 0..result.answered {
+        was_wasted(age, index) == (miss_depth(visits, batch, runs, age, index) > loaded.size)
+      }
+    }
+  }
+
+  // What the forecasts are made from: the misses in each run that got past each number of slices.
+  claim any plan_visits returned visits {
+    every age, loaded in runs.pool.filters {
+      every count in 0..=loaded.size {
+        result.passed[age][count] == range_list(0, result.answered)
+          .count(index => miss_depth(visits, batch, runs, age, index) > count)
+      }
+    }
+  }
+
+  // Every fruitless read is counted against the run that it was made in, and no other read is.
+  claim every age, loaded in runs.pool.filters {
+    result.passed[age][loaded.size]
+      == range_list(0, result.answered).count(index => was_wasted(age, index))
+  }
+
+  claim if result.failure is none {
+    every read_block(_, index) returned _ { index < result.answered }
+  }
+
+  claim before read_block(age, index) {
+    not was_wasted(age, index) and not was_found_from(0, index)
+  }
 
   hashes = filter.hash_all(batch.text, batch.keys)
   var depths = Depths {
@@ -74,11 +160,49 @@ pub fn search(
     }
   }
 
-  for age in 0..runs.members.size {
-    outcome.passed.push(count_passed(depths.of_run(age)[..outcome.answered], runs.slices(age).size))
+  prove every index in 0..outcome.answered { hashes[index] == filter.hash(key_at(batch, index)) }
+  prove every age in 0..runs.members.size {
+    every index in 0..outcome.answered {
+      depths.at(age, index) == miss_depth(visits, batch, runs, age, index)
+    }
+  }
+
+  outcome.passed = depths.passed(outcome.answered, runs.pool.filters)
+  prove every age, loaded in runs.pool.filters {
+    outcome.passed[age][loaded.size]
+      == range_list(0, outcome.answered).count(index => was_wasted(age, index))
+  } by {
+    count_same(
+      range_list(0, outcome.answered),
+      index => depths.at(age, index) > loaded.size,
+      index => was_wasted(age, index),
+    )
+  }
+
+  prove every age, loaded in runs.pool.filters {
+    every count in 0..=loaded.size {
+      outcome.passed[age][count] == range_list(0, outcome.answered)
+        .count(index => miss_depth(visits, batch, runs, age, index) > count)
+    }
+  } by {
+    count_same(
+      range_list(0, outcome.answered),
+      index => depths.at(age, index) > count,
+      index => miss_depth(visits, batch, runs, age, index) > count,
+    )
   }
 
   outcome
+}
+
+// A lookup's depth in a run, which is 0 if it found its key there or in something newer.
+spec fn miss_depth(visits: [Visit], batch: Batch, runs: RunSet, age: Int, index: Int) -> Int {
+  key = key_at(batch, index)
+  if is_buffered(visits, index) or was_found_from(age, index) {
+    0
+  } else {
+    depth_in(runs, age, key, filter.hash(key))
+  }
 }
 
 spec fn has_keys(batch: Batch) -> Bool {
@@ -91,9 +215,7 @@ spec fn key_at(batch: Batch, index: Int) -> [u8] {
 
 // The depth of a lookup that reaches this run and misses.
 spec fn depth_in(runs: RunSet, age: Int, key: [u8], key_hash: u64) -> Int {
-  require 0 <= age < runs.members.size
-
-  if not runs.members[age].run.entries.covers(key) { return 0 }
+  if not (0 <= age < runs.members.size and runs.members[age].run.entries.covers(key)) { return 0 }
   filter.slices_passed(runs.pool.filters[age], key_hash) + 1
 }
 
@@ -316,7 +438,66 @@ fn split_by_range(batch: Batch, runs: RunSet) -> (List<Size>, List<Size>) {
   (inside, others)
 }
 
+// This is the only read that a lookup makes.
+inline fn read_block(
+  age: Size,
+  index: Size,
+  batch: Batch,
+  runs: RunSet,
+  approach: Approach,
+  edit block: List<u8>,
+) -> Place? {
+  runs.members[age].run.entries.find(batch.keys[index].of(batch.text), approach, edit block)
+}
+
 // Finding a deletion isn't a waste, since it ends the lookup.
+spec fn was_wasted(age: Int, index: Int) -> Bool {
+  any read_block(of, lookup) returned none { of == age and lookup == index }
+}
+
+// The lookup found its key in this run or a newer one.
+spec fn was_found_from(age: Int, index: Int) -> Bool {
+  any read_block(of, lookup) returned some(_) { of >= age and lookup == index }
+}
+
+spec fn is_buffered(visits: [Visit], index: Int) -> Bool {
+  any visit in visits { visit.index == index and visit.source is :buffered(_) }
+}
+
+// A lookup keeps its depth in each run that's newer than where it found its key. It wasted a read
+// there just if that depth is past the loaded slices.
+spec fn is_settled(
+  visits: [Visit],
+  planned: Depths,
+  depths: Depths,
+  filters: [List<filter.Slice>],
+  index: Int,
+) -> Bool {
+  every age, loaded in filters {
+    depths.at(age, index)
+        == (if is_buffered(visits, index) or was_found_from(age, index) {
+          0
+        } else {
+          planned.at(age, index)
+        })
+      and was_wasted(age, index) == (depths.at(age, index) > loaded.size)
+  }
+}
+
+// The lookup has made these of its visits, and hasn't found its key.
+spec fn is_open(
+  made: [Visit],
+  planned: Depths,
+  depths: Depths,
+  run_count: Int,
+  index: Int,
+) -> Bool {
+  not is_buffered(made, index) and not was_found_from(0, index) and every age in 0..run_count {
+    depths.at(age, index) == planned.at(age, index)
+      and was_wasted(age, index) == reads_from(made, age, index)
+  }
+}
+
 fn answer(
   batch: Batch,
   visits: [Visit],
@@ -326,11 +507,48 @@ fn answer(
   edit outcome: Outcome,
   present: fn(edit List<u8>, [u8]?),
 ) {
+  proved require is_plan(visits, depths, runs.pool.filters) and depths.key_count == batch.keys.size
+  proved require outcome.answered == 0
+  claim depths.key_count == batch.keys.size and outcome.answered <= batch.keys.size
+  claim every index in 0..outcome.answered {
+    is_settled(visits, old depths, depths, runs.pool.filters, index)
+  }
+
+  claim before read_block(age, index) {
+    not was_wasted(age, index) and not was_found_from(0, index)
+  }
+
+  claim outcome.failure == old outcome.failure
+  claim if succeeds {
+    every read_block(_, index) returned _ { index < outcome.answered }
+  }
+
   var block = List<u8>()
-  for visit in visits {
+  for at, visit in visits {
+    invariant depths.key_count == batch.keys.size and outcome.answered <= batch.keys.size
+    invariant every made in visits[..at] { made.index <= outcome.answered }
+    invariant every read_block(age, index) returned _ {
+      age < runs.members.size and reads_from(visits[..at], age, index)
+    }
+
+    invariant every index in 0..outcome.answered {
+      is_settled(visits, old depths, depths, runs.pool.filters, index)
+    }
+
+    invariant every index in outcome.answered..batch.keys.size {
+      is_open(visits[..at], old depths, depths, runs.members.size, index)
+    }
+
     if visit.index < outcome.answered { continue }
     for _ in outcome.answered..visit.index { present(edit outcome.output, none) }
+    prove every index in outcome.answered..visit.index {
+      is_settled(visits, old depths, depths, runs.pool.filters, index)
+    } by {
+      has_made_all(visits, at, index, runs.members.size)
+    }
+
     outcome.answered = visit.index
+    proof has_made_newer(visits, at, runs.members.size)
 
     match visit.source {
       :buffered(write) => {
@@ -338,13 +556,13 @@ fn answer(
         depths.clear(visit.index, runs.members.size)
       }
       :block(age, approach) => {
-        key = batch.keys[visit.index].of(batch.text)
-        place = runs.members[age].run.entries.find(key, approach, edit block) else continue
+        place = read_block(age, visit.index, batch, runs, approach, edit block) else continue
         present(edit outcome.output, place.value(block))
         depths.clear(visit.index, age + 1)
       }
     }
 
+    prove is_settled(visits, old depths, depths, runs.pool.filters, visit.index)
     outcome.answered += 1
     if outcome.output.size >= max_output { return }
   }
