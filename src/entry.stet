@@ -127,6 +127,19 @@ pub spec fn Place.held_value(self, encoded: [u8]) -> [u8]? {
   if @is_deletion { none } else { Span { start: @key.end, end: @end }.bytes(encoded) }
 }
 
+// The bytes of these entries, one after another.
+pub spec fn copied(encoded: [u8], places: [Place]) -> [u8] {
+  places.flat_map(place => Span { start: place.start, end: place.end }.bytes(encoded))
+}
+
+pub spec fn are_sorted(encoded: [u8], places: [Place]) -> Bool {
+  every later in 0..places.size {
+    every earlier in 0..later {
+      places[earlier].key.bytes(encoded) < places[later].key.bytes(encoded)
+    }
+  }
+}
+
 // Finds the entry that `read_at` would, and is quicker if its sizes take one byte each.
 pub inline fn place_at(encoded: [u8], start: Size) -> Place? {
   claim never panics

@@ -1,4 +1,6 @@
 // Merges runs. Their keys are cut into ranges, and each core merges one range at a time.
+part proofs/merge
+
 import ./entry { Place, Span }
 import ./part { Part, PartBuilder }
 import ./sorted_file { Range, SortedFile, Writer }
@@ -36,7 +38,44 @@ fn merge_range(runs: [read SortedFile], range: Range, keeps_deletions: Bool) -> 
   merge_entries(entries, inputs, keeps_deletions)
 }
 
+// The entries that follow one another in an input.
+spec fn places_in(entries: [u8], input: Span) -> [Place] {
+  decreases max(input.end - input.start, 0)
+  claim every place in result {
+    place.start < place.key.start <= place.key.end <= place.end <= entries.size
+  }
+
+  if input.end > entries.size { return [] }
+  first = entry.entry_at(entries[..input.end], input.start) else return []
+  [first] + places_in(entries, Span { start: first.end, end: input.end })
+}
+
+spec fn are_sorted(entries: [u8], inputs: Inputs) -> Bool {
+  every input in inputs { entry.are_sorted(entries, places_in(entries, input)) }
+}
+
+spec fn entry_for(entries: [u8], places: [Place], key: [u8]) -> Place? {
+  places.first_where(place => place.key.bytes(entries) == key)
+}
+
+// The key's entry in the newest input that has one.
+spec fn newest(entries: [u8], inputs: Inputs, key: [u8]) -> Place? {
+  entry_for(entries, places_in(entries, inputs[0]), key)
+    else entry_for(entries, places_in(entries, inputs[1]), key)
+    else entry_for(entries, places_in(entries, inputs[2]), key)
+    else entry_for(entries, places_in(entries, inputs[3]), key)
+}
+
+spec fn if_kept(found: Place?, keeps_deletions: Bool) -> Place? {
+  if found is some(place) and place.is_deletion and not keeps_deletions { none } else { found }
+}
+
 inline fn next_in(entries: [u8], input: Span) -> Place? {
+  claim result == places_in(entries, input).first()
+  claim if result is some(next) {
+    places_in(entries, Span { start: next.end, end: input.end }) == places_in(entries, input)[1..]
+  }
+
   if input.size() == 0 { return none }
   entry.place_at(entries[..input.end], input.start) else panic("a run's blocks hold whole entries")
 }
@@ -51,45 +90,138 @@ const highest_rank = u64.max_value()
 const prefix_margin = 4
 
 inline fn rank(entries: [u8], inputs: Inputs, number: Size, prefix: [u8]) -> u64 {
+  claim result == rank_of(next_key(entries, inputs[number]), number, prefix)
+
   next = next_in(entries, inputs[number]) else return highest_rank
   if not next.key.of(entries).starts_with(prefix) { return highest_rank }
   (next.key.head(entries, prefix.size) & ~input_mask) | u64(number)
 }
 
+// Returns the least rank, unless another differs from it only in its input's number.
+inline fn clear_least(ranks: [u64; runs_per_merge]) -> u64? {
+  claim if result is some(least) {
+    least != highest_rank and any number in 0..runs_per_merge {
+      ranks[number] == least and every other in 0..runs_per_merge {
+        other == number or least | input_mask < ranks[other]
+      }
+    }
+  }
+
+  (low, other_low) = (min(ranks[0], ranks[1]), min(ranks[2], ranks[3]))
+  least = min(low, other_low)
+  second = min(max(low, other_low), min(max(ranks[0], ranks[1]), max(ranks[2], ranks[3])))
+  proof ranks_differ(least, second)
+  if (least ^ second) > input_mask { least } else { none }
+}
+
 simd fn merge_entries(entries: [u8], take inputs: Inputs, keeps_deletions: Bool) -> Part {
+  claim result.is_copied_from(entries)
+
+  // The part has each key's newest entry, in order of key, and no other entry.
+  claim if are_sorted(entries, old inputs) {
+    entry.are_sorted(entries, result.sources) and every key: List<u8> {
+      entry_for(entries, result.sources, key)
+        == if_kept(newest(entries, old inputs, key), keeps_deletions)
+    }
+  }
+
+  spec is_sorted = are_sorted(entries, inputs)
   var merged = PartBuilder.new(entries.size)
   var ranks = [highest_rank; runs_per_merge], prefix = entries[..0]
   loop {
-    (low, other_low) = (min(ranks[0], ranks[1]), min(ranks[2], ranks[3]))
-    least = min(low, other_low)
-    second = min(max(low, other_low), min(max(ranks[0], ranks[1]), max(ranks[2], ranks[3])))
-    if (least ^ second) > input_mask {
+    invariant merged.is_copied_from(entries)
+    invariant if is_sorted {
+      has_merged(entries, old inputs, inputs, keeps_deletions, merged.sources)
+    }
+
+    invariant if is_sorted {
+      (every each_rank in ranks { each_rank == highest_rank })
+        or are_ranked(entries, inputs, prefix, ranks)
+    }
+
+    spec before = inputs
+    spec sources = merged.sources
+    if clear_least(ranks) is some(least) {
       number = Size(least & input_mask)
+      prove if is_sorted { ranks[number] == least }
       next = next_in(entries, inputs[number]) else panic("an empty input has the highest rank")
       if keeps_deletions or not next.is_deletion { merged.add(entries, next) }
       inputs[number].start = next.end
+      prove if is_sorted { is_step(entries, before, inputs, next) } by {
+        least_rank_is_least(entries, before, prefix, ranks, number)
+      }
+
+      prove if is_sorted {
+        has_merged(entries, old inputs, inputs, keeps_deletions, merged.sources)
+      } by {
+        step_merges(
+          entries,
+          old inputs,
+          before,
+          inputs,
+          keeps_deletions,
+          sources,
+          merged.sources,
+          next,
+        )
+      }
+
       ranks[number] = rank(entries, inputs, number, prefix)
     } else {
       next = take_least(entries, edit inputs) else return merged.finish()
       if keeps_deletions or not next.is_deletion { merged.add(entries, next) }
+      prove if is_sorted {
+        has_merged(entries, old inputs, inputs, keeps_deletions, merged.sources)
+      } by {
+        step_merges(
+          entries,
+          old inputs,
+          before,
+          inputs,
+          keeps_deletions,
+          sources,
+          merged.sources,
+          next,
+        )
+      }
+
       key = next.key.of(entries)
       prefix = key[..max(most_shared(key, entries, inputs) - prefix_margin, 0)]
       for number in 0..runs_per_merge { ranks[number] = rank(entries, inputs, number, prefix) }
+      prove if is_sorted { are_ranked(entries, inputs, prefix, ranks) } by {
+        step_passes_key(entries, before, inputs, next)
+        less_past(prefix, key, prefix.size)
+      }
     }
   }
 }
 
 // Compares whole keys. Returns the least key's newest entry, and moves every input past that key.
 fn take_least(entries: [u8], edit inputs: Inputs) -> Place? {
+  claim if result is some(next) {
+    is_step(entries, old inputs, inputs, next)
+  } else {
+    every input in old inputs { places_in(entries, input).is_empty() }
+  }
+
   var least: Place? = none
-  for input in inputs {
+  for number, input in inputs {
+    invariant if least is some(best) {
+      is_least(entries, inputs, number, best)
+    } else {
+      every done in 0..number { places_in(entries, inputs[done]).is_empty() }
+    }
+
     next = next_in(entries, input) else continue
     if least is some(best) and best.key.of(entries) <= next.key.of(entries) { continue }
     least = next
   }
 
   key = (try least).key.of(entries)
-  for edit input in inputs {
+  for number, edit input in inputs {
+    invariant every done in 0..number { moves_past(entries, (old inputs)[done], inputs[done], key) }
+    invariant every later in number..runs_per_merge { inputs[later] == (old inputs)[later] }
+
     if next_in(entries, input) is some(next) and next.key.of(entries) == key {
       input.start = next.end
     }

@@ -1,6 +1,6 @@
 // A stretch of a new run, in memory. A run's parts are made on several cores at once.
 import ./checked
-import ./entry { Span }
+import ./entry { Place, Span }
 
 // A block ends with the entry that brings it to this size. Smaller blocks are quicker to read, and
 // need a larger index.
@@ -20,8 +20,17 @@ pub fn Block.is_large(self) -> Bool {
   @first_key.start == @last_key.start and @entries.size() >= large_entry_size
 }
 
-// The blocks' spans are in `entries`.
-pub data Part { entries: List<u8>, blocks: List<Block>, key_count: Size }
+// The blocks' spans are in `entries`. `sources` says where each entry was copied from.
+pub data Part {
+  entries: List<u8>,
+  blocks: List<Block>,
+  key_count: Size,
+  sources: ProofOnly<List<Place>>,
+}
+
+pub spec fn Part.is_copied_from(self, source: [u8]) -> Bool {
+  @entries == entry.copied(source, @sources) and @key_count == @sources.size
+}
 
 // The open block starts at `block_start`, and its last entry at `last_start`.
 pub type PartBuilder {
@@ -30,19 +39,32 @@ pub type PartBuilder {
   key_count: Size = 0,
   block_start: Size = 0,
   last_start: Size = 0,
+  pub readonly sources: ProofOnly<List<Place>> = proof_only([]),
+}
+
+pub spec fn PartBuilder.is_copied_from(self, source: [u8]) -> Bool {
+  @entries == entry.copied(source, @sources) and @key_count == @sources.size
 }
 
 pub fn PartBuilder.new(expected_size: Size) -> PartBuilder {
+  claim result.sources.is_empty() and result.entries.is_empty() and result.key_count == 0
+
   var builder = PartBuilder {}
   builder.entries.reserve_exact(expected_size + usual_entry_size)
   builder
 }
 
 // Copies an entry from `source`. Its key has to be above the last one's.
-pub inline fn PartBuilder.add(edit self, source: [u8], place: entry.Place) {
+pub inline fn PartBuilder.add(edit self, source: [u8], place: Place) {
+  claim @sources == old @sources + [place]
+  claim if place.start <= place.end and (old self).is_copied_from(source) {
+    @is_copied_from(source)
+  }
+
   if place.end - place.start >= large_entry_size { @end_block() }
   @last_start = @entries.size
   @key_count += 1
+  @sources = proof_only(@sources + [place])
   Span { start: place.start, end: place.end }.append_to(edit @entries, source, usual_entry_size)
   if @entries.size - @block_start >= block_size { @end_block() }
 }
@@ -65,5 +87,5 @@ fn PartBuilder.end_block(edit self) {
 
 pub fn PartBuilder.finish(take self) -> Part {
   @end_block()
-  Part { entries: take @entries, blocks: take @blocks, key_count: @key_count }
+  Part { entries: take @entries, blocks: take @blocks, key_count: @key_count, sources: @sources }
 }
