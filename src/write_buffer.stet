@@ -72,7 +72,22 @@ pub fn WriteBuffer.clear(edit self) {
   @key_count = 0
 }
 
+// `place` and `key`, for claims.
+pub spec fn WriteBuffer.place_of(self, number: Int) -> Place? {
+  entry.entry_at(@entries, try @starts.get(number))
+}
+
+pub spec fn WriteBuffer.key_of(self, number: Int) -> [u8] {
+  @place_of(number)?.key.bytes(@entries) else []
+}
+
+pub spec fn WriteBuffer.is_last_of_its_key(self, number: Int) -> Bool {
+  every later in number + 1..@starts.size { @key_of(later) != @key_of(number) }
+}
+
 pub inline fn WriteBuffer.place(self, number: Size) -> Place {
+  claim result == @place_of(number)
+
   entry.place_at(@entries, @starts[number]) else panic("the buffer holds whole entries")
 }
 
