@@ -27,7 +27,7 @@ pub fn BlockIndex.of(take groups: List<u8>) -> BlockIndex {
     at = sized_at(groups, at).end
   }
 
-  trie = Trie.of(starts, start => first_fence_of(groups, start), groups)
+  trie = Trie.of(starts, starts.map(start => first_fence_of(groups, start)), groups)
   BlockIndex { groups, trie }
 }
 
@@ -85,7 +85,13 @@ pub data Approach { group: Size }
 
 // The key can't be below the first fence.
 pub fn BlockIndex.approach(self, key: [u8]) -> Approach {
-  found = @trie.floor(key, start => first_fence_of(@groups, start), @groups)
+  trie.Position { below, tied } = @trie.position(key)
+  found = if tied is some(start) and first_fence_of(@groups, start).of(@groups) <= key {
+    tied
+  } else {
+    below
+  }
+
   group = found else panic("the key isn't below the first fence")
 
   // The group is seldom in the cache, and a caller with many keys has other work to do meanwhile.
