@@ -62,3 +62,12 @@ test "groups that are just full, or one over" {
   count = each(1, 16, 17, 256, 257, 4097)
   check_against_list(List.filled_by(count, n => copy u32(n * 3).be_bytes()[..]), edit rng)
 }
+
+test "the calls that the proof is about can be made" {
+  blocks = List.filled_by(
+    40,
+    n => (copy "key{n + 10}".bytes, Extent { offset: 9 * n, size: 9, checksum: u32(n) }),
+  )
+  number = each(0, 15, 16, 39)
+  expect key_finds_its_block(blocks, "key{number + 10}+", number)
+}

@@ -68,3 +68,20 @@ test "keys that are added in batches give the plain slices" (count: u16, cut: u1
   add_keys(edit slices, [copy hashes[at..]])
   expect slices == first_slices(hashes, slices_per_filter)
 }
+
+test "the calls that the proof is about can be made" (others: List<List<u64>>, loaded: SliceCount) {
+  (held, asked) = (Span { start: 0, end: 3 }, Span { start: 2, end: 5 })
+  expect held_key_is_kept(
+    empty_for(50),
+    "key",
+    [held],
+    others,
+    0,
+    [others],
+    loaded,
+    "a key",
+    [held, asked],
+    [0, 1],
+    1,
+  )
+}

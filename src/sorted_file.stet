@@ -165,24 +165,51 @@ pub fn Writer.add_parts<T: Any, E: Copy>(
   cores.fold(items, :in_order, self, make_part, (edit writer, take made) => writer.add(made))
 }
 
+// Adds a block to the index, under a fence that's above the keys before it and at most its own.
+inline fn Writer.list(edit self, extent: Extent, first_key: [u8], is_large: Bool) {
+  claim IndexBuilder.add.calls.size == 1
+  claim before IndexBuilder.add(_, fence, block) {
+    block == extent
+      and fence <= first_key
+      and (if extent.offset == 0 { fence == first_key } else { old @last_key < fence })
+  }
+
+  if extent.offset > 0 and first_key <= @last_key[..] { panic("keys are added in order") }
+  proof fences_fit(@last_key, first_key)
+
+  // A large entry's block covers only its key. Other fences are as short as they can be.
+  if extent.offset == 0 or is_large {
+    @index.add(first_key, extent)
+  } else if @is_last_large {
+    @index.add(key_after(@last_key), extent)
+  } else {
+    @index.add(first_key[..first_key.common_prefix(@last_key).size + 1], extent)
+  }
+}
+
+proof fn fences_fit(last_key: [u8], key: [u8]) {
+  spec shared = entry.shared_size(key, last_key)
+  claim if last_key < key {
+    last_key < last_key + [0] <= key and shared < key.size and last_key < key[..shared + 1] <= key
+  }
+
+  less_past(last_key, key, shared)
+  less_past(last_key, last_key + [0], last_key.size)
+  if last_key < key {
+    less_past(last_key + [0], key, shared)
+    less_past(last_key, key[..shared + 1], shared)
+    less_past(key[..shared + 1], key, shared + 1)
+    if shared == last_key.size and key[shared] == 0 { less_past(last_key + [0], key, shared + 1) }
+  }
+}
+
 // The part's keys have to be above those that were added before.
 pub fn Writer.add(edit self, added: Part) {
   @file.write_at(@size, added.entries)
   for block in added.blocks {
-    first_key = block.first_key.of(added.entries)
     offset = @size + block.entries.start
     extent = Extent { offset, size: block.entries.size(), checksum: block.checksum }
-    if offset > 0 and first_key <= @last_key[..] { panic("keys are added in order") }
-
-    // A large entry's block covers only its key. Other fences are as short as they can be.
-    if offset == 0 or block.is_large() {
-      @index.add(first_key, extent)
-    } else if @is_last_large {
-      @index.add(key_after(@last_key), extent)
-    } else {
-      @index.add(first_key[..first_key.common_prefix(@last_key).size + 1], extent)
-    }
-
+    @list(extent, block.first_key.of(added.entries), block.is_large())
     @last_key.clear()
     @last_key.extend(block.last_key.of(added.entries))
     @is_last_large = block.is_large()
