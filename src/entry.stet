@@ -127,6 +127,22 @@ pub spec fn Place.held_value(self, encoded: [u8]) -> [u8]? {
   if @is_deletion { none } else { Span { start: @key.end, end: @end }.bytes(encoded) }
 }
 
+// The entries that follow one another in a span.
+pub spec fn places_in(encoded: [u8], span: Span) -> [Place] {
+  decreases max(span.end - span.start, 0)
+  claim every place in result {
+    place.start < place.key.start <= place.key.end <= place.end <= encoded.size
+  }
+
+  if span.end > encoded.size { return [] }
+  first = entry_at(encoded[..span.end], span.start) else return []
+  [first] + places_in(encoded, Span { start: first.end, end: span.end })
+}
+
+pub spec fn entry_for(encoded: [u8], places: [Place], key: [u8]) -> Place? {
+  places.first_where(place => place.key.bytes(encoded) == key)
+}
+
 // The bytes of these entries, one after another.
 pub spec fn copied(encoded: [u8], places: [Place]) -> [u8] {
   places.flat_map(place => Span { start: place.start, end: place.end }.bytes(encoded))

@@ -207,6 +207,11 @@ pub fn empty_for(key_count: Size) -> List<Slice> {
   List<Slice>.filled_by(slices_per_filter, _ => List.filled(slice_size(key_count), u8(0)))
 }
 
+// No slice of the filter rules this key out.
+pub spec fn holds(slices: [Slice], key_hash: u64) -> Bool {
+  slices.size == slices_per_filter and every n in 0..slices.size { passes(slices[n], n, key_hash) }
+}
+
 // Adds the keys that have these hashes to a filter, on all cores.
 pub fn add_keys(edit slices: [Slice], groups: [List<u64>]) {
   require slices.size == slices_per_filter

@@ -1,7 +1,7 @@
 // Merges runs. Their keys are cut into ranges, and each core merges one range at a time.
 part proofs/merge
 
-import ./entry { Place, Span }
+import ./entry { Place, Span, entry_for, places_in }
 import ./part { Part, PartBuilder }
 import ./sorted_file { Range, SortedFile, Writer }
 import ./tiers { runs_per_merge }
@@ -16,7 +16,15 @@ pub fn merge(
 ) -> Writer {
   require runs.size == runs_per_merge
 
-  writer.add_parts(ranges_of(runs, part_size), range => merge_range(runs, range, keeps_deletions))
+  ranges = ranges_of(runs, part_size)
+  written = writer.add_parts(ranges, range => merge_range(runs, range, keeps_deletions))
+
+  // The runs are about to be removed, so an entry that no range had would be lost.
+  if written.merged_size != runs.sum(input => input.data_size) {
+    panic("a merge reads all of its runs")
+  }
+
+  written
 }
 
 // Every run has a say in the cuts, so no range is large, however the runs' keys are spread.
@@ -35,27 +43,13 @@ fn merge_range(runs: [read SortedFile], range: Range, keeps_deletions: Bool) -> 
     inputs[runs.size - 1 - age] = input.read_range(range, edit entries)
   }
 
-  merge_entries(entries, inputs, keeps_deletions)
-}
-
-// The entries that follow one another in an input.
-spec fn places_in(entries: [u8], input: Span) -> [Place] {
-  decreases max(input.end - input.start, 0)
-  claim every place in result {
-    place.start < place.key.start <= place.key.end <= place.end <= entries.size
-  }
-
-  if input.end > entries.size { return [] }
-  first = entry.entry_at(entries[..input.end], input.start) else return []
-  [first] + places_in(entries, Span { start: first.end, end: input.end })
+  var merged = merge_entries(entries, inputs, keeps_deletions)
+  merged.merged_size = inputs.sum(input => input.size())
+  merged
 }
 
 spec fn are_sorted(entries: [u8], inputs: Inputs) -> Bool {
   every input in inputs { entry.are_sorted(entries, places_in(entries, input)) }
-}
-
-spec fn entry_for(entries: [u8], places: [Place], key: [u8]) -> Place? {
-  places.first_where(place => place.key.bytes(entries) == key)
 }
 
 // The key's entry in the newest input that has one.

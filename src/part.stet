@@ -26,6 +26,7 @@ pub data Part {
   blocks: List<Block>,
   key_count: Size,
   sources: ProofOnly<List<Place>>,
+  merged_size: Size = 0,  // of the entries that were read to make it, if it's a merge's
 }
 
 pub spec fn Part.is_copied_from(self, source: [u8]) -> Bool {

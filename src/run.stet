@@ -123,11 +123,23 @@ pub fn Run.read_slice(self, number: SliceNumber) -> Slice {
 }
 
 fn hashes_in(entries: SortedFile, range: Range) -> List<u64> {
+  claim if succeeds {
+    any SortedFile.read_range(_, _, encoded) returned span {
+      every place in entry.places_in(encoded, span) {
+        result.has(filter.hash(place.key.bytes(encoded)))
+      }
+    }
+  }
+
   var encoded = List<u8>(), keys = List<Span>()
   span = entries.read_range(range, edit encoded)
   var at = span.start
   while at < span.end {
-    place = entry.place_at(encoded, at) else fail entries.damaged()
+    invariant every place in entry.places_in(encoded, span) {
+      keys.has(place.key) or entry.places_in(encoded, Span { start: at, end: span.end }).has(place)
+    }
+
+    place = entry.place_at(encoded[..span.end], at) else fail entries.damaged()
     keys.push(place.key)
     at = place.end
   }
@@ -140,14 +152,36 @@ const keys_per_range = 2048
 // A slice's size depends on the number of keys, which isn't known until they're all written. So
 // they're read back a batch at a time, which takes far less memory than keeping their hashes would.
 fn build_filter(entries: SortedFile, ranges_per_batch: Size = 48) -> List<Slice> {
-  entry_size = entries.data_size / max(entries.key_count, 1)
-  cuts = entries.fences_every(min(keys_per_range * entry_size, part.part_size))
-  var slices = filter.empty_for(entries.key_count)
-  for batch in sorted_file.ranges_around(cuts).chunks(ranges_per_batch) {
-    filter.add_keys(edit slices, cores.map(batch, range => hashes_in(entries, range)))
+  claim if succeeds {
+    result.size == slices_per_filter and every hashes_of_batch returned groups {
+      every hashes in groups {
+        every key_hash in hashes { filter.holds(result, key_hash) }
+      }
+    }
   }
 
+  entry_size = entries.data_size / max(entries.key_count, 1)
+  cuts = entries.fences_every(min(keys_per_range * entry_size, part.part_size))
+  var slices = filter.empty_for(entries.key_count), added = 0
+  for batch in sorted_file.ranges_around(cuts).chunks(ranges_per_batch) {
+    invariant slices.size == slices_per_filter and every hashes_of_batch returned groups {
+      every hashes in groups {
+        every key_hash in hashes { filter.holds(slices, key_hash) }
+      }
+    }
+
+    groups = hashes_of_batch(entries, batch)
+    filter.add_keys(edit slices, groups)
+    added += groups.sum(hashes => hashes.size)
+  }
+
+  // A key that was left out would be ruled out by its own file.
+  if added != entries.key_count { panic("a filter has all of its file's keys") }
   slices
+}
+
+fn hashes_of_batch(entries: SortedFile, batch: [Range]) -> List<List<u64>> {
+  cores.map(batch, range => hashes_in(entries, range))
 }
 
 // The run can be read at once, and is durable once `unsynced` has been synced.
@@ -155,8 +189,18 @@ pub data Written { run: Run, unsynced: io.File }
 
 // Makes a run of a file that has just been written, by adding its filter and its footer.
 pub fn finish(folder: io.Folder, take entries: SortedFile) -> Written {
+  claim if succeeds {
+    any build_filter returned built { result.run.begins_with(built) }
+  }
+
   var slices = List<StoredSlice>(), offset = entries.data_size
-  for bits in take build_filter(entries) {
+  built = build_filter(entries)
+  for number, bits in built {
+    invariant slices.size == number and every done, stored in slices {
+      stored.extent.size == built[done].size
+        and stored.extent.checksum == checked.checksum(built[done])
+    }
+
     entries.file.write_at(offset, bits)
     extent = Extent { offset, size: bits.size, checksum: checked.checksum(bits) }
     slices.push(StoredSlice { pass_rate: filter.pass_rate(bits), extent })

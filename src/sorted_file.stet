@@ -5,7 +5,7 @@ import io
 import net { ThisCore }
 import ./block_index { Approach, BlockIndex, Extent, IndexBuilder }
 import ./checked { Damaged }
-import ./entry { Place, Span }
+import ./entry { Place, Span, entry_for, places_in }
 import ./part { Part }
 
 pub data SortedFile {
@@ -78,8 +78,24 @@ pub fn SortedFile.spans(self, key: [u8]) -> Bool {
 // Begins a lookup of a key that the file spans.
 pub fn SortedFile.approach(self, key: [u8]) -> Approach { @index.approach(key) }
 
+spec fn entry_in(block: [u8], start: Size, key: [u8]) -> Place? {
+  entry_for(block, places_in(block, Span { start, end: min(block.size, 1 << 56) }), key)
+}
+
 // Finishes a lookup, with one read into `scratch`, and returns where the key's entry is in that.
 pub fn SortedFile.find(self, key: [u8], approach: Approach, edit scratch: List<u8>) -> Place? {
+  // The answer is the key's entry in the block that the index names, and that block isn't damaged.
+  claim if succeeds {
+    any BlockIndex.block_for(index, asked, from) returned extent {
+      identical(index, @index)
+        and asked == key
+        and from == approach
+        and extent.size <= scratch.size
+        and checked.checksum(scratch[..extent.size]) == extent.checksum
+        and result == entry_in(scratch[..extent.size], 0, key)
+    }
+  }
+
   extent = @index.block_for(key, approach)
   scratch.grow_to(extent.size, 0)
   edit block = scratch[..extent.size]
@@ -88,6 +104,9 @@ pub fn SortedFile.find(self, key: [u8], approach: Approach, edit scratch: List<u
 
   var at: Size = 0
   while at < block.size {
+    invariant at <= block.size and entry_in(block, at, key) == entry_in(block, 0, key)
+
+    prove block[..block.size] == block
     place = entry.place_at(block, at) else fail @damaged()
     if place.key.of(block) == key { return place }
     at = place.end
@@ -150,6 +169,7 @@ pub type Writer {
   index: IndexBuilder = IndexBuilder.new(),
   last_key: List<u8> = [],
   is_last_large: Bool = false,
+  pub readonly merged_size: Size = 0,
 }
 
 pub fn Writer.create(folder: io.Folder, id: Size) -> Writer {
@@ -217,6 +237,7 @@ pub fn Writer.add(edit self, added: Part) {
 
   @size += added.entries.size
   @key_count += added.key_count
+  @merged_size += added.merged_size
 }
 
 pub fn Writer.finish(take self) -> SortedFile {
