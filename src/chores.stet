@@ -26,6 +26,31 @@ pub type Keeper { log: WriteLog? = none }
 pub fn Keeper.new() -> Keeper { Keeper {} }
 
 pub fn Keeper.carry_out(edit self, folder: io.Folder, take chore: Chore) {
+  // A manifest is only saved once its new runs and its new log are durable.
+  claim before Manifest.save(saved, _) {
+    old chore is :commit(commit)
+      and saved == commit.manifest
+      and (every file in commit.unsynced {
+        any io.File.sync(synced) returned _ { synced.name == file.name }
+      })
+      and (not commit.is_log_new or write_log.create(id: saved.log) returned _)
+  }
+
+  // A file that a manifest has named is only removed once a new manifest is durable.
+  claim before io.Folder.remove(_, name) {
+    match old chore {
+      :commit(commit) => commit.obsolete.has(name) and Manifest.save returned _
+      :discard(draft) => name == draft
+      else => false
+    }
+  }
+
+  // No chore is reported as done unless it was.
+  claim if succeeds and old chore is :commit(_) { Manifest.save returned _ }
+  claim if succeeds and old chore is :log(id, entries) {
+    any WriteLog.add(log, added) returned _ { log.id == id and added == entries }
+  }
+
   match take chore {
     :log(id, entries) => {
       if @log?.id != id { @log = write_log.open(folder, id) }

@@ -130,6 +130,17 @@ pub fn SortedFile.fences_every(self, size: Size) -> List<List<u8>> {
 
 // Reads the entries in a range, and returns where they are. It adds their blocks to `entries`.
 pub fn SortedFile.read_range(self, range: Range, edit entries: List<u8>) -> Span {
+  // Every block that's read has to match its checksum.
+  claim if succeeds {
+    every BlockIndex.blocks_between returned blocks {
+      every block in blocks {
+        from = old entries.size + block.offset - blocks[0].offset
+        entries.slice(from, from + block.size) is some(contents)
+          and checked.checksum(contents) == block.checksum
+      }
+    }
+  }
+
   low = range.low[..]
   high = if range.high is some(key) { key[..] } else { none }
   start = entries.size

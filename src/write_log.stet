@@ -77,6 +77,12 @@ const max_copied = 256 << 10
 
 // Adds encoded entries as one batch, and makes them durable.
 pub fn WriteLog.add(edit self, entries: [u8]) {
+  claim @id == old @id
+  claim if succeeds { @appender.synced_size == @appender.size }
+  claim if succeeds {
+    @appender.added == old @appender.added + header_for(@id, old @appender.size, entries) + entries
+  }
+
   header = header_for(@id, @appender.size, entries)
   if entries.size <= max_copied {
     @appender.add(concat([header, entries]))
