@@ -438,3 +438,34 @@ test "a store from the first release has the same answers and stats, merged or n
     expect read_file_bytes("db/000002.run") is none
   })
 }
+
+test "a command waits for the store, for up to 5 seconds" with scenarios {
+  with_small_store(() => {
+    session = start_command("db run")
+    session.type_text("put c 3\nsync\n")
+    expect becomes_true(1s, () => session.stdout() == "synced\n")
+    waiting = start_command("db get c")
+    scenarios.wait(4900ms)
+    session.close_input()
+    expect becomes_true(1s, () => waiting.stdout() == "3\n")
+  })
+}
+
+test "whatever fails in a write, a value that's then read survives a power cut" with scenarios {
+  with_small_store(() => {
+    _ = simulate(() => run_command("db put c 3"))
+    seen = run_command("db get c")
+    power_loss()
+    expect run_command("db get c") == seen
+  })
+}
+
+test "whatever fails, lookups give the right answers or an error" with scenarios {
+  with_small_store(() => {
+    succeed(["flush", "put a 3", "delete b", "flush"])
+    outcome = simulate(() => run_command("db run", "get a\nget b\nget c\nget a\n"))
+    right = "found 3\nmissing\nmissing\nfound 3\n"
+    expect right.starts_with(outcome.stdout)
+    expect outcome.stdout == right or outcome.exit_code != 0
+  })
+}

@@ -45,6 +45,7 @@ pub type Store {
   has_unsaved_counts: Bool = false,
   chores: List<Chore> = [],  // those that haven't been done or handed over
 }
+  claim @runs.pool.allowance == @settings.allowance
 
 // What has happened since the last commit.
 type Changes {

@@ -1,6 +1,8 @@
 import bytes
 import random
-import system { FakeDisk }
+import system { FakeDisk, FakeLog }
+import ./batch { Write }
+import ./checked { Damaged }
 import ./filter
 
 with Fs, Disk, FileInfo, FileControl = FakeDisk.new()
@@ -227,4 +229,84 @@ test "restarts make no difference to the counts or to where the memory goes" {
   unbroken = counts_after_sessions_of(100)
   expect unbroken.periods.ended == 2 and unbroken.periods.current.lookups == 20
   expect bytes.encode(counts_after_sessions_of(each(1, 25))) == bytes.encode(unbroken)
+}
+
+test "a new allowance holds at once" {
+  create_with_runs(["a", "b"], allowance: 6 * 73, period: 200)
+  with_store("db", (edit db) => {
+    expect db.slice_counts() == [3, 3]
+
+    // The two runs' slices differ a little in their pass rates, so only the total is certain.
+    db.set_allowance(3 * 73)
+    expect db.slice_counts().sum() == 3
+    db.check_memory()
+  })
+}
+
+test "a stream of writes to one key is committed after every 32 flushes" {
+  create_with_buffer(4)
+  write = Write {
+    lookups_before: 0,
+    key: Span { start: 0, end: 1 },
+    value: Span { start: 1, end: 2 },
+  }
+
+  var chores = List<Chore>()
+  with_store("db", (edit db) => {
+    for flushes in 1..=65 {
+      stream = Batch { text: "kv", first_lookup: 0, keys: [], writes: [write] }
+      db.serve(stream, mark_if_found, (take _) => {}, (take chore) => chores.push(chore))
+      expect chores.count(chore => chore is :commit(_)) == flushes / 32
+    }
+
+    db.chores = chores.take()
+  })
+}
+
+// Leaves a in a run, and b and then c in two batches of the log. All 16 slices will be loaded.
+fn create_with_every_file() {
+  create_with_buffer(100)
+  with_store("db", (edit db) => {
+    db.put("a", "1")
+    db.flush()
+    db.put("b", "2")
+  })
+
+  with_store("db", (edit db) => db.put("c", "3"))
+}
+
+fn read_every_key() -> Text {
+  var values = ""
+  with_store(
+    "db",
+    (edit db) => for key in ["a", "b", "c"] { values.add(db.get(key)?.utf8_lossy() else "-") },
+  )
+  values
+}
+
+const last_batch_size = 36
+
+test "any bit that changes in a store's files gives an error, and never a wrong answer" {
+  create_with_every_file()
+  name = each("manifest", "000002.run", "000003.log")
+  (path, whole) = ("db/{name}", io.read("db/{name}"))
+  for bit in 0..8 * (whole.size - if name == "000003.log" { last_batch_size } else { 0 }) {
+    Fs.files[path][bit / 8] ^= u8(1) << (bit % 8)
+    expect read_every_key() fails Damaged { file: path }
+    Fs.files[path] = whole
+  }
+
+  expect read_every_key() == "123"
+}
+
+test "any byte that changes in the counts is noticed, and changes no answer"
+    with Log = FakeLog.new() {
+  create_with_every_file()
+  whole = io.read("db/counts")
+  for at in 0..whole.size {
+    Fs.files["db/counts"] = whole
+    Fs.files["db/counts"][at] ^= 0x40
+    expect read_every_key() == "123"
+    expect Log.line.calls.size == at + 1
+  }
 }

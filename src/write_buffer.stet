@@ -208,3 +208,11 @@ test "a key is found as it was after any number of writes" (keys: List<u8>) {
     buffer.clear()
   }
 }
+
+test "a key isn't taken for another that has its hash" {
+  var buffer = WriteBuffer.new()
+  buffer.add(Entry { key: "held", value: none })
+  buffer.index()
+  expect buffer.find("held", filter.hash("held"), 1) == 0
+  expect buffer.find("other", filter.hash("held"), 1) is none
+}

@@ -73,3 +73,19 @@ test "a change to an earlier batch is damage, and nothing is cut off" {
 test "a missing log isn't taken for an empty one" {
   expect logged_keys(io.Folder.open_or_create("db")) fails io.Error { reason: :missing, .. }
 }
+
+test "a torn batch whose value holds a log isn't taken for damage" {
+  (folder, _) = two_batches()
+  var log = open(folder, 3), entries = List<u8>()
+  Entry { key: "e", value: io.read(path)[..] }.append_to(edit entries)
+  log.add(entries)
+  _ = Fs.files[path].pop()
+  _ = take log
+  expect logged_keys(folder) == "abcd"
+}
+
+test "another log's bytes, left behind by a power cut, aren't replayed" {
+  (folder, _) = two_batches()
+  io.save("db/000005.log", io.read(path))
+  expect recover(folder, 5).entries.is_empty()
+}
