@@ -310,3 +310,12 @@ test "any byte that changes in the counts is noticed, and changes no answer"
     expect Log.line.calls.size == at + 1
   }
 }
+
+test "a block that can't be read is an error, and not a miss" {
+  create_with_every_file()
+  with_store("db", (edit db) => {
+    expect db.get("a") is not none
+    Disk.read_at.answer_next(:failed(:other))
+    expect db.get("a") fails io.Error { reason: :other, .. }
+  })
+}
