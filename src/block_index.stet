@@ -173,7 +173,6 @@ inline fn block_in(group: [u8], key: [u8]) -> Extent {
 
   first_fence = sized_at(group, 0)
   var at: Int = first_fence.end, matched: Size = key.common_prefix(first_fence.of(group)).size
-  prove matched == entry.shared_size(key, sized_bytes(group, 0))
   offset = read_size(group, edit at)
   var block = read_block(group, edit at, offset)
   prove has_reached(group, key, 0, at, matched, block) by {
@@ -182,6 +181,7 @@ inline fn block_in(group: [u8], key: [u8]) -> Extent {
 
   spec var number = 0
   while at < group.size {
+    // `block` is the group's block with this number, and its fence is at most the key.
     invariant number >= 0 and has_reached(group, key, number, at, matched, block)
 
     spec (from, had_matched, last) = (at, matched, block)
@@ -196,7 +196,6 @@ inline fn block_in(group: [u8], key: [u8]) -> Extent {
     spec number += 1
   }
 
-  proof stops_before(group, key, number, at, matched, block)
   block
 }
 
@@ -212,13 +211,8 @@ inline fn match_fence(key: [u8], matched: Size, shared: Size, rest: [u8]) -> Siz
   if shared > matched { return matched }
   var same: Size = 0
   unmatched = key[matched..]
-  while same < rest.size and same < unmatched.size and rest[same] == unmatched[same] {
-    invariant same <= entry.shared_size(unmatched, rest)
+  while same < rest.size and same < unmatched.size and rest[same] == unmatched[same] { same += 1 }
 
-    same += 1
-  }
-
-  prove same == entry.shared_size(unmatched, rest)
   if same < rest.size and (same == unmatched.size or unmatched[same] < rest[same]) { return none }
   matched + same
 }
@@ -303,8 +297,6 @@ pub fn IndexBuilder.add(edit self, fence: [u8], block: Extent) {
     @block_count = 0
   }
 
-  prove is_building(@groups, @closed, @open_group, @open, @last_fence, @last_end)
-  prove with_open(@groups, @closed, @open_group, @open) == (old self).listing().groups
   spec before = @open_group
   if @block_count == 0 {
     put_sized(edit @open_group, fence)
@@ -312,7 +304,6 @@ pub fn IndexBuilder.add(edit self, fence: [u8], block: Extent) {
     @first_offset = block.offset
   } else {
     shared = fence.common_prefix(@last_fence).size
-    prove shared == entry.shared_size(fence, @last_fence)
     leb128.put(edit @open_group, u64(shared))
     put_sized(edit @open_group, fence[shared..])
   }
@@ -343,7 +334,6 @@ fn close_group(edit groups: List<u8>, edit open_group: List<u8>) {
 pub fn IndexBuilder.finish(take self) -> List<u8> {
   claim lists(result, (old self).listing().groups)
 
-  proof closing_keeps_blocks(@groups, @closed, @open_group, @open, @last_fence, @last_end)
   var (groups, open_group) = (take @groups, take @open_group)
   close_group(edit groups, edit open_group)
   groups.shrink_to_fit()

@@ -60,7 +60,6 @@ proof fn shares_add_up(offers: [Offer], picks: [Size]) {
   if picks.last() is some(last) {
     earlier = picks[..picks.size - 1]
     shares_add_up(offers, earlier)
-    prove picks == earlier + [last]
     prove every file in 0..offers.size {
       slices_of(picks, file) == slices_of(earlier, file) + Int(file == last)
     }
@@ -70,14 +69,6 @@ proof fn shares_add_up(offers: [Offer], picks: [Size]) {
       sum_differs_at(
         files,
         last,
-        file => share_of(offers, picks, file),
-        file => share_of(offers, earlier, file),
-      )
-      prove share_of(offers, picks, last)
-        == share_of(offers, earlier, last) + offers[last].slice_size
-    } else {
-      sum_same(
-        files,
         file => share_of(offers, picks, file),
         file => share_of(offers, earlier, file),
       )

@@ -85,8 +85,9 @@ pub fn Chunk.parse(edit self, take text: List<u8>, lines: Span) {
 
   var at = lines.start
   while at < lines.end and @mistake is none {
-    invariant @text.size == old text.size
     invariant @line_count <= at <= lines.end
+
+    // The quick parser's scans stop at this line feed at the latest.
     invariant at >= whole_lines_end or @text[whole_lines_end - 1] == '\n'
     decreases lines.end - at
 
@@ -132,9 +133,6 @@ inline fn key_end(text: [u8], start: Size) -> Size {
 
   var at = start
   loop {
-    invariant start <= at
-      and has_line_feed(text, at)
-      and every before in start..at { not is_stop(text[before], ' ') }
     decreases text.size - at
 
     found = stops(text, at, ' ')
@@ -191,7 +189,6 @@ simd fn parse_plain_lines(
   while at < lines.end {
     invariant lines.start <= at <= max(lines.start, lines.end)
       and are_within(keys, writes, text.size)
-    invariant keys.size + writes.size <= old keys.size + old writes.size + at - lines.start
 
     for ahead in [512, 576] { text.prefetch(at + ahead) }
     line = text[at..at + 8]

@@ -28,9 +28,8 @@ inline fn by_size(keys: [Span]) -> List<Int> {
   claim every index in 0..keys.size { result.has(index) }
 
   var next = [0; size_classes + 1]
-  for index, key in keys {
+  for key in keys {
     invariant next[0] == 0
-    invariant every class in 0..size_classes { next[class + 1] == in_class(keys[..index], class) }
 
     next[size_class(key) + 1] += 1
   }
@@ -39,7 +38,6 @@ inline fn by_size(keys: [Span]) -> List<Int> {
     invariant every done in 0..class + 1 { next[done] == below_class(keys, done) }
     invariant every later in class..size_classes { next[later + 1] == in_class(keys, later) }
 
-    proof classes_follow(keys, class, class)
     next[class + 1] += next[class]
   }
 
@@ -70,7 +68,6 @@ inline fn by_size(keys: [Span]) -> List<Int> {
     next[class] += 1
   }
 
-  prove every i in 0..keys.size { order.has(i) } by { prove order[places[i]] == i }
   order
 }
 
@@ -84,7 +81,6 @@ pub fn hash_all(text: [u8], keys: [Span]) -> List<u64> {
   var hashes = List.filled(keys.size, u64(0))
   order = by_size(keys)
   for at, index in order {
-    invariant hashes.size == keys.size
     invariant every done in order[..at] {
       0 <= done < keys.size and hashes[done] == hash(keys[done].of(text))
     }

@@ -76,11 +76,8 @@ fn Sorter.cut_all(self, part_size: Size) -> (List<u64>, List<Span>) {
 
   count = @buffer.starts.size
   var tags = List.filled_by(count, number => u64(number)), parts = List<Span>()
-  prove every number in 0..count { @number_of(tags[number]) == number } by {
-    masks_keep(@number_mask, tags[number])
-  }
+  prove every number in 0..count { @number_of(tags[number]) == number }
 
-  prove every number: Int { @has_write(tags, number) == (0 <= number < count) }
   tags_per_part = part_size / (@buffer.entries.size / count) + 1
   @cut(edit tags, Span { start: 0, end: count }, tags_per_part, max_rounds, edit parts)
   proof cuts_cover(self, tags, parts)
@@ -139,8 +136,6 @@ fn Sorter.set_heads(self, edit tags: [u64], skipped: Size) {
         or tags[done] == @with_head((old tags)[done], skipped)
     }
 
-    invariant every later in index..tags.size { tags[later] == (old tags)[later] }
-
     @prefetch(tags, index)
     head = @place(tags[index]).key.head(@buffer.entries, skipped)
     tags[index] = (head & ~@number_mask) | (tags[index] & @number_mask)
@@ -171,12 +166,7 @@ inline fn Sorter.end_of_tie(self, tags: [u64], start: Size) -> Size {
   claim start < result and if start < tags.size { @is_tie(tags, start, result) }
 
   var end = start + 1
-  while end < tags.size and (tags[end] ^ tags[start]) <= @number_mask {
-    invariant start < end and (start >= tags.size or end <= tags.size)
-    invariant every at in start..min(end, tags.size) { (tags[at] ^ tags[start]) <= @number_mask }
-
-    end += 1
-  }
+  while end < tags.size and (tags[end] ^ tags[start]) <= @number_mask { end += 1 }
 
   end
 }
@@ -208,7 +198,6 @@ fn Sorter.cut(
     tie = Span { start: at, end: @end_of_tie(tags[..span.end], at) }
     proof splits_after_tie(self, tags, start, at, tie.end, span.end)
     if 2 * limit < tie.size() < span.size() and rounds > 0 {
-      proof cuts_grow(self, tags, parts, start, at, span.end)
       if start < at { parts.push(Span { start, end: at }) }
       spec before = tags
       @cut(edit tags, tie, limit, rounds - 1, edit parts)
@@ -223,10 +212,8 @@ fn Sorter.cut(
         tie.end,
       )
       proof rearranging_keeps_split(self, before, tags, tie.start, tie.end, span.end)
-      prove tags[tie.end..span.end] == before[start..span.end][tie.end - start..]
       start = tie.end
     } else if tie.end - start >= limit or tie.end == span.end {
-      proof cuts_grow(self, tags, parts, start, tie.end, span.end)
       parts.push(Span { start, end: tie.end })
       start = tie.end
     }
@@ -242,15 +229,13 @@ fn Sorter.settle_ties(self, edit tags: [u64], rounds: Size) {
 
   var at: Size = 0
   while at < tags.size {
+    // The tags before `at` are settled, and below the rest, which are still in order of head.
     invariant at <= tags.size and @have_same_writes(tags, old tags) and @splits_at(tags, at)
     invariant @are_by_key(tags[..at]) and @are_by_head(tags[at..])
 
     end = @end_of_tie(tags, at)
     spec before = tags
     proof splits_after_tie(self, tags, at, at, end, tags.size)
-    prove @are_by_head(tags[at..end]) and @are_by_head(tags[end..]) by {
-      parts_are_by_head(self, tags[at..], end - at)
-    }
 
     edit tie = tags[at..end]
     if tie.size > few_ties and rounds > 0 {
@@ -261,7 +246,6 @@ fn Sorter.settle_ties(self, edit tags: [u64], rounds: Size) {
       @sort_by_key(edit tie)
     }
 
-    prove @are_by_key(tags[at..end]) and @have_same_writes(tags[at..end], before[at..end])
     proof settling_goes_on(self, before, tags, at, end)
     at = end
   }

@@ -48,8 +48,6 @@ pub fn Input.next(edit self, take spare: Chunk) -> Chunk? {
   resize(edit text, size + @chunk_size + padding)
   text[..size].copy_from(@unfinished_line)
   while not @has_ended and (lines_end == 0 or (is_streaming and size + padding < text.size)) {
-    invariant lines_end <= size and size + padding <= text.size
-
     if size + padding == text.size { text.grow_by(max_chunk_size, 0) }
     edit room = text[size..text.size - padding]
     count = @read(edit room, if lines_end == 0 { forever } else { streaming_wait })

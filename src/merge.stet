@@ -212,10 +212,7 @@ fn take_least(entries: [u8], edit inputs: Inputs) -> Place? {
   }
 
   key = (try least).key.of(entries)
-  for number, edit input in inputs {
-    invariant every done in 0..number { moves_past(entries, (old inputs)[done], inputs[done], key) }
-    invariant every later in number..runs_per_merge { inputs[later] == (old inputs)[later] }
-
+  for edit input in inputs {
     if next_in(entries, input) is some(next) and next.key.of(entries) == key {
       input.start = next.end
     }

@@ -164,12 +164,6 @@ fn build_filter(entries: SortedFile, ranges_per_batch: Size = 48) -> List<Slice>
   cuts = entries.fences_every(min(keys_per_range * entry_size, part.part_size))
   var slices = filter.empty_for(entries.key_count), added = 0
   for batch in sorted_file.ranges_around(cuts).chunks(ranges_per_batch) {
-    invariant slices.size == slices_per_filter and every hashes_of_batch returned groups {
-      every hashes in groups {
-        every key_hash in hashes { filter.holds(slices, key_hash) }
-      }
-    }
-
     groups = hashes_of_batch(entries, batch)
     filter.add_keys(edit slices, groups)
     added += groups.sum(hashes => hashes.size)

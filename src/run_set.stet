@@ -106,10 +106,7 @@ pub fn RunSet.assign_memory(edit self) {
   }
 
   for age, member in @members {
-    invariant are_own(@members, @pool.filters) and is_loaded_up_to(@pool.filters, picks, age)
-
     for number in @pool.filters[age].size..picks.count(pick => pick == age) {
-      invariant are_own(@members, @pool.filters) and is_loaded_up_to(@pool.filters, picks, age)
       invariant @pool.filters[age].size == number
 
       proof has_room(@members, @pool.filters, picks, age)

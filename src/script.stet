@@ -55,8 +55,6 @@ fn unescape(written: [u8]) -> List<u8> {
 
   var plain = List<u8>(), rest = written
   loop {
-    invariant plain.size + rest.size <= written.size
-
     (before, after) = rest.cut('\\')
     plain.extend(before)
     escaped = after else return plain

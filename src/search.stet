@@ -44,16 +44,7 @@ fn Depths.clear(edit self, index: Size, run_count: Size) {
     }
   }
 
-  for age in 0..run_count {
-    invariant @key_count == old @key_count and every done: Size {
-      every other in 0..@key_count {
-        @at(done, other)
-          == if other == index and done < age { 0 } else { (old self).at(done, other) }
-      }
-    }
-
-    @of_run(age)[index] = 0
-  }
+  for age in 0..run_count { @of_run(age)[index] = 0 }
 }
 
 simd fn count_passed(depths: [u8], loaded: Size) -> Passed {
@@ -81,15 +72,7 @@ inline fn Depths.passed(self, answered: Size, filters: [List<filter.Slice>]) -> 
       }
     }
 
-    row = @of_run(age)[..answered]
-    prove every count in 0..=loaded.size {
-      row.count(depth => depth > count)
-        == range_list(0, answered).count(index => @at(age, index) > count)
-    } by {
-      counts_by_index(self, age, row, count)
-    }
-
-    passed.push(count_passed(row, loaded.size))
+    passed.push(count_passed(@of_run(age)[..answered], loaded.size))
   }
 
   passed
@@ -160,7 +143,6 @@ pub fn search(
     }
   }
 
-  prove every index in 0..outcome.answered { hashes[index] == filter.hash(key_at(batch, index)) }
   prove every age in 0..runs.members.size {
     every index in 0..outcome.answered {
       depths.at(age, index) == miss_depth(visits, batch, runs, age, index)
@@ -293,7 +275,6 @@ fn plan_visits(
     }
 
     list_covered(batch, member.run, in_every_run, others, edit candidates)
-    spec covered = candidates
     count = depths.sift(age, runs.slices(age), hashes, edit candidates)
     add_visits(edit visits, batch, runs, age, candidates[..count])
   }
@@ -357,7 +338,6 @@ inline fn list_covered(
   covered.clear()
   covered.extend(in_every_run)
   for at, index in others {
-    invariant are_distinct(covered)
     invariant every listed: Size {
       covered.has(listed)
         == (in_every_run.has(listed)
@@ -424,7 +404,6 @@ fn split_by_range(batch: Batch, runs: RunSet) -> (List<Size>, List<Size>) {
   (low_head, high_head) = (head_of(low), head_of(high))
   for index, span in batch.keys {
     invariant is_split(inside, others, index)
-    invariant every listed in inside { low <= key_at(batch, listed) <= high }
 
     proof entry.heads_sort(low, key_at(batch, index), 0)
     proof entry.heads_sort(key_at(batch, index), high, 0)
@@ -543,8 +522,6 @@ fn answer(
     for _ in outcome.answered..visit.index { present(edit outcome.output, none) }
     prove every index in outcome.answered..visit.index {
       is_settled(visits, old depths, depths, runs.pool.filters, index)
-    } by {
-      has_made_all(visits, at, index, runs.members.size)
     }
 
     outcome.answered = visit.index

@@ -224,14 +224,7 @@ proof fn fences_fit(last_key: [u8], key: [u8]) {
     last_key < last_key + [0] <= key and shared < key.size and last_key < key[..shared + 1] <= key
   }
 
-  less_past(last_key, key, shared)
-  less_past(last_key, last_key + [0], last_key.size)
-  if last_key < key {
-    less_past(last_key + [0], key, shared)
-    less_past(last_key, key[..shared + 1], shared)
-    less_past(key[..shared + 1], key, shared + 1)
-    if shared == last_key.size and key[shared] == 0 { less_past(last_key + [0], key, shared + 1) }
-  }
+  if last_key < key { less_past(key[..shared + 1], key, shared + 1) }
 }
 
 // The part's keys have to be above those that were added before.

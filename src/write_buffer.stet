@@ -163,11 +163,6 @@ pub fn WriteBuffer.sift(self, hashes: [u64], edit candidates: [Size]) -> Size {
 
   var count: Size = 0
   for index, key_hash in hashes {
-    invariant count <= index and every later in 0..count {
-      candidates[later] < index
-        and every earlier in 0..later { candidates[earlier] < candidates[later] }
-    }
-
     candidates[count] = index
     count += Int(@sieve[@home(key_hash)] & sieve_bit(key_hash) != 0)
   }

@@ -20,11 +20,8 @@ pub fn key_finds_its_block(blocks: [(List<u8>, Extent)], key: [u8], number: Size
     builder.add(fence, block)
   }
 
-  spec listing = builder.listing()
   index = BlockIndex.of(builder.finish())
-  prove index.lists(listing)
   found = index.block_for(key, index.approach(key))
-  prove is_block_for(listing.groups, key, found)
   found == blocks[number].1
 }
 

@@ -32,7 +32,6 @@ proof fn first_heads_sort(a: [u8], b: [u8]) {
 
   same = shared_size(a, b)
   less_past(a, b, same)
-  cases min(same, 8)
 }
 
 // How many bytes two keys begin with alike.

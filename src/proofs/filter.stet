@@ -24,14 +24,8 @@ pub fn held_key_is_kept(
 
   hashes = hash_all(asked_text, asked)
   beside.insert(place, hash_all(held_text, held))
-  prove beside[place].has(hashes[index])
   add_keys(edit slices, beside)
-  for groups in later {
-    invariant slices.size == slices_per_filter
-    invariant every n in 0..slices.size { passes(slices[n], n, hashes[index]) }
-
-    add_keys(edit slices, groups)
-  }
+  for groups in later { add_keys(edit slices, groups) }
 
   var depths = List.filled(hashes.size, u8(0))
   kept = sift(slices[..loaded], hashes, edit candidates, edit depths)

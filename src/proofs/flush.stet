@@ -3,10 +3,6 @@ part of flush
 
 spec fn is_mask(mask: u64) -> Bool { mask & (mask +% 1) == 0 }
 
-proof fn masks_keep(mask: u64, number: u64) {
-  claim if is_mask(mask) and number <= mask { number & mask == number } by bits
-}
-
 proof fn masks_split(mask: u64, a: u64, b: u64) {
   require is_mask(mask)
   claim ((a ^ b) <= mask) == (a & ~mask == b & ~mask) by bits
@@ -129,13 +125,7 @@ proof fn heads_order_keys(
 
   prove every later in 0..tags.size {
     every earlier in 0..later { sorter.head_of(tags[earlier]) <= sorter.head_of(tags[later]) }
-  } by {
-    masks_split(mask, tags[earlier], tags[later])
   }
-
-  prove every tag in tags { unsorted.has(tag) }
-  prove every tag in unsorted { tags.has(tag) }
-  prove sorter.have_same_writes(unsorted, first)
 }
 
 proof fn same_keys_are_by_number(sorter: Sorter, tags: [u64]) {
@@ -149,11 +139,6 @@ proof fn same_keys_are_by_number(sorter: Sorter, tags: [u64]) {
   } by {
     masks_split(sorter.number_mask, tags[earlier], tags[later])
   }
-}
-
-proof fn parts_are_by_head(sorter: Sorter, tags: [u64], at: Int) {
-  require sorter.are_by_head(tags), 0 <= at <= tags.size
-  claim sorter.are_by_head(tags[..at]) and sorter.are_by_head(tags[at..])
 }
 
 proof fn splits_after_tie(
@@ -174,14 +159,8 @@ proof fn splits_after_tie(
   prove every earlier in tie_start..tie_end {
     every later in tie_end..end { sorter.key_of(tags[earlier]) < sorter.key_of(tags[later]) }
   } by {
-    span = tags[start..end]
-    prove span[earlier - start] == tags[earlier] and span[later - start] == tags[later]
-    prove span[tie_start - start] == tags[tie_start] and span[tie_end - start] == tags[tie_end]
-    prove tags[tie_start] <= tags[tie_end] <= tags[later]
     masks_split(mask, tags[earlier], tags[tie_start])
     masks_split(mask, tags[tie_end], tags[tie_start])
-    masks_split(mask, tags[tie_start], tags[tie_end])
-    masks_split(mask, tags[tie_end], tags[later])
   }
 }
 
@@ -191,7 +170,6 @@ proof fn rearranged_from(sorter: Sorter, before: [u64], tags: [u64], start: Int,
   claim every at in start..end {
     any from in start..end { sorter.number_of(before[from]) == sorter.number_of(tags[at]) }
   } by {
-    prove tags[start..end][at - start] == tags[at]
     prove sorter.has_write(before[start..end], sorter.number_of(tags[at]))
   }
 }
@@ -226,35 +204,6 @@ proof fn rearranging_keeps_cuts(
 
   rearranging_keeps_split(sorter, before, tags, start, end, start)
   rearranging_keeps_split(sorter, before, tags, start, end, end)
-  prove every span in parts { sorter.splits_at(tags, span.end) } by {
-    rearranging_keeps_split(sorter, before, tags, start, end, span.end)
-  }
-
-  prove every span in parts { tags[span.start..span.end] == before[span.start..span.end] }
-}
-
-// A stretch that's rearranged is so within any wider one.
-proof fn rearranging_widens(
-  sorter: Sorter,
-  before: [u64],
-  tags: [u64],
-  start: Int,
-  end: Int,
-  from: Int,
-  to: Int,
-) {
-  require 0 <= start <= from, to <= end <= tags.size, sorter.is_rearranged(tags, before, from, to)
-  claim sorter.have_same_writes(tags[start..end], before[start..end])
-
-  prove tags[start..end] == before[start..from] + tags[from..to] + before[to..end]
-  prove before[start..end] == before[start..from] + before[from..to] + before[to..end]
-
-  same_writes_join(sorter, before[start..from], tags[from..to], before[from..to], before[to..end])
-}
-
-proof fn same_writes_join(sorter: Sorter, front: [u64], a: [u64], b: [u64], back: [u64]) {
-  require sorter.have_same_writes(a, b)
-  claim sorter.have_same_writes(front + a + back, front + b + back)
 }
 
 proof fn rearranging_twice(
@@ -271,19 +220,6 @@ proof fn rearranging_twice(
     sorter.is_rearranged(tags, before, from, to)
   require start <= from, to <= end
   claim sorter.is_rearranged(tags, first, start, end)
-
-  rearranging_widens(sorter, before, tags, start, end, from, to)
-}
-
-proof fn cuts_grow(sorter: Sorter, tags: [u64], parts: [Span], start: Size, at: Size, end: Size) {
-  require start <= at <= end <= tags.size, sorter.is_cut(tags, parts, start)
-  require sorter.splits_at(tags, at), sorter.are_by_head(tags[start..end])
-  claim sorter.is_cut(tags, parts + [Span { start, end: at }], at)
-    and sorter.are_by_head(tags[at..end])
-
-  parts_are_by_head(sorter, tags[start..end], at - start)
-  prove tags[start..end][..at - start] == tags[start..at]
-    and tags[start..end][at - start..] == tags[at..end]
 }
 
 proof fn settling_goes_on(sorter: Sorter, before: [u64], tags: [u64], at: Int, end: Int) {
@@ -298,8 +234,6 @@ proof fn settling_goes_on(sorter: Sorter, before: [u64], tags: [u64], at: Int, e
 
   rearranging_keeps_split(sorter, before, tags, at, end, at)
   rearranging_keeps_split(sorter, before, tags, at, end, end)
-  rearranging_widens(sorter, before, tags, 0, tags.size, at, end)
-  prove tags[..end] == before[..at] + tags[at..end]
 }
 
 proof fn cuts_cover(sorter: Sorter, tags: [u64], parts: [Span]) {
@@ -314,10 +248,6 @@ proof fn cuts_cover(sorter: Sorter, tags: [u64], parts: [Span]) {
     every at in 0..parts[count - 1].end {
       any span in parts { span.start <= at < span.end }
     }
-  }
-
-  prove every tag in tags {
-    any span in parts { within(tags, span).has(tag) }
   }
 }
 
@@ -410,7 +340,6 @@ proof fn kept_are_last(sorter: Sorter, first: [u64], tags: [u64], sources: [entr
   }
 
   prove every tag in tags { sorter.has_write(first, sorter.number_of(tag)) }
-  prove every tag in tags { 0 <= sorter.number_of(tag) < buffer.starts.size }
   prove every tag in tags {
     every number in 0..buffer.starts.size {
       if buffer.key_of(number) == sorter.key_of(tag) { sorter.has_write(tags, number) }

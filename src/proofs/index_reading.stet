@@ -23,36 +23,17 @@ spec fn is_block_at(bytes: [u8], start: Int, end: Int, block: Extent) -> Bool {
 proof fn number_reads_back(bytes: [u8], number: Int, rest: [u8], start: Int, end: Int) {
   require 0 <= number <= 1 << 56, stands_at(bytes, leb128.encoding(number) + rest, start, end)
   claim number_at(bytes, start) == number and stands_at(bytes, rest, past_number(bytes, start), end)
-
-  size = leb128.encoding(number).size
-  prove bytes[start..][..size] == bytes[start..end][..size]
-  prove bytes[start + size..end] == bytes[start..end][size..]
-  leb128.reads_back(bytes[start..], u64(number))
 }
 
 proof fn sized_reads_back(bytes: [u8], piece: [u8], rest: [u8], start: Int, end: Int) {
   require bytes.size <= 1 << 56, stands_at(bytes, sized(piece) + rest, start, end)
   claim sized_bytes(bytes, start) == piece and stands_at(bytes, rest, past_sized(bytes, start), end)
   claim number_at(bytes, start) == piece.size
-
-  number_reads_back(bytes, piece.size, piece + rest, start, end)
-  from = past_number(bytes, start)
-  prove bytes[from..from + piece.size] == bytes[from..end][..piece.size]
-  prove bytes[from + piece.size..end] == bytes[from..end][piece.size..]
 }
 
 proof fn block_reads_back(bytes: [u8], block: Extent, start: Int, end: Int) {
   require stands_at(bytes, block_bytes(block), start, end)
   claim is_block_at(bytes, start, end, block)
-
-  sum = block.checksum
-  number_reads_back(
-    bytes,
-    block.size,
-    [u8.wrap(sum), u8.wrap(sum >> 8), u8.wrap(sum >> 16), u8.wrap(sum >> 24)],
-    start,
-    end,
-  )
 }
 
 proof fn first_reads_back(body: [u8], blocks: [Listed]) {
@@ -70,7 +51,6 @@ proof fn first_reads_back(body: [u8], blocks: [Listed]) {
     0,
     first.end,
   )
-  number_reads_back(body, first.extent.offset, block_bytes(first.extent), at, first.end)
   block_reads_back(body, first.extent, past_number(body, at), first.end)
 }
 
@@ -89,7 +69,6 @@ proof fn next_reads_back(body: [u8], blocks: [Listed], number: Int) {
     before.end,
     next.end,
   )
-  sized_reads_back(body, next.fence[shared..], block_bytes(next.extent), at, next.end)
   block_reads_back(body, next.extent, past_sized(body, at), next.end)
 }
 
@@ -105,7 +84,6 @@ proof fn group_reads_back(bytes: [u8], groups: [Group], number: Int) {
 
   group = groups[number]
   first = group.blocks[0]
-  sized_reads_back(bytes, group.body, [], group.start, group.end())
   from = past_number(bytes, group.start)
   prove bytes[from..from + first.end] == group.body[..first.end]
   sized_reads_back(

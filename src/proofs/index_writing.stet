@@ -61,14 +61,6 @@ proof fn closing_keeps_blocks(
       last_fence,
       last_end,
     )
-
-  if not open.is_empty() {
-    prove every group in closed {
-      stands_at(bytes + sized(body), sized(group.body), group.start, group.end())
-    }
-
-    prove lists(bytes + sized(body), with_open(bytes, closed, body, open))
-  }
 }
 
 proof fn adding_lists_block(
@@ -96,18 +88,5 @@ proof fn adding_lists_block(
     extent,
   )
 
-  prove every number, block in open {
-    stands_at(
-      longer,
-      listing_of(open.get(number - 1), block.fence, block.extent),
-      open.get(number - 1)?.end else 0,
-      block.end,
-    )
-  }
-
   prove lists_blocks(longer, blocks)
-  after = with_open(bytes, closed, longer, blocks)
-  prove after[closed.size].blocks[open.size].fence == fence
-  prove every number, block in open { after[closed.size].blocks[number] == block }
-  prove every number, group in closed { after[number] == group }
 }

@@ -104,8 +104,6 @@ proof fn step_merges(
   step_passes_key(entries, before, after, least)
   prove every source in had { source.key.bytes(entries) < key }
   prove entry_for(entries, had, key) is none
-  prove entry.are_sorted(entries, sources)
-  prove every source in sources { are_above(entries, after, source.key.bytes(entries)) }
   prove every other: List<u8> {
     entry_for(entries, sources, other)
       == if other == key { if_kept(least, keeps_deletions) } else { entry_for(entries, had, other) }
@@ -143,13 +141,7 @@ proof fn ranks_sort(low: [u8]?, low_number: Int, high: [u8], high_number: Int, p
   claim low is some(key) and key < high
 
   if low is some(key) {
-    if prefix.is_prefix_of(high) {
-      entry.heads_sort(key, high, prefix.size)
-    } else {
-      same = entry.shared_size(prefix, high)
-      less_past(prefix, high, same)
-      less_past(key, high, same)
-    }
+    if prefix.is_prefix_of(high) { entry.heads_sort(key, high, prefix.size) }
   }
 }
 

@@ -40,17 +40,6 @@ proof fn sorting_keeps_plan(unsorted: [Visit], visits: [Visit], run_count: Int) 
   claim every visit in unsorted { visits.has(visit) }
 }
 
-// A lookup before the one of `visits[at]` has no visits left.
-proof fn has_made_all(visits: [Visit], at: Int, index: Int, run_count: Int) {
-  require 0 <= at < visits.size,
-    visits.sorted((a, b) => a.index < b.index),
-    index < visits[at].index
-  claim is_buffered(visits, index) == is_buffered(visits[..at], index)
-  claim every age in 0..run_count {
-    reads_from(visits, age, index) == reads_from(visits[..at], age, index)
-  }
-}
-
 // The lookup of `visits[at]` has made its visits to all that's newer, and no others.
 proof fn has_made_newer(visits: [Visit], at: Int, run_count: Int) {
   require 0 <= at < visits.size, visits.sorted((a, b) => a.index < b.index)
@@ -63,12 +52,4 @@ proof fn has_made_newer(visits: [Visit], at: Int, run_count: Int) {
     reads_from(visits[..at], age, index)
       == (age > visits[at].age(run_count) and reads_from(visits, age, index))
   }
-}
-
-proof fn counts_by_index(depths: Depths, age: Int, row: [u8], count: Int) {
-  require every index, depth in row { depth == depths.at(age, index) }
-  claim row.count(depth => depth > count)
-    == range_list(0, row.size).count(index => depths.at(age, index) > count)
-
-  if row.size > 0 { counts_by_index(depths, age, row[..row.size - 1], count) }
 }

@@ -215,7 +215,6 @@ proof fn stops_at(
       }
 
       if end - count > 1 {
-        words_sort(fences[count], key, skipped)
         words_sort(fences[count + 1], key, skipped)
         prove every number in count..end {
           begin_alike(fences[number], key, skipped + word_size)
