@@ -1,4 +1,5 @@
 // Divides the memory allowance among the files' filters, one slice at a time.
+part proofs/budget
 
 // Reads that are expected to be saved, in any unit that all the offers share. It's a whole number
 // so that savings per byte compare exactly.
@@ -52,28 +53,6 @@ pub spec fn share_of(offers: [Offer], picks: [Size], file: Int) -> Int {
 // The bytes that the files' shares add up to.
 pub spec fn bytes_by_file(offers: [Offer], picks: [Size]) -> Int {
   range_list(0, offers.size).sum(file => share_of(offers, picks, file))
-}
-
-proof fn shares_add_up(offers: [Offer], picks: [Size]) {
-  claim bytes_by_file(offers, picks) == bytes_of(offers, picks)
-
-  if picks.last() is some(last) {
-    earlier = picks[..picks.size - 1]
-    shares_add_up(offers, earlier)
-    prove every file in 0..offers.size {
-      slices_of(picks, file) == slices_of(earlier, file) + Int(file == last)
-    }
-
-    files = range_list(0, offers.size)
-    if last < offers.size {
-      sum_differs_at(
-        files,
-        last,
-        file => share_of(offers, picks, file),
-        file => share_of(offers, earlier, file),
-      )
-    }
-  }
 }
 
 // Returns the file that gets each slice, in the order that they're handed out.

@@ -32,6 +32,40 @@ spec fn are_newest_first(visits: [Visit], run_count: Int) -> Bool {
   }
 }
 
+// A lookup keeps its depth in each run that's newer than where it found its key. It wasted a read
+// there just if that depth is past the loaded slices.
+spec fn is_settled(
+  visits: [Visit],
+  planned: Depths,
+  depths: Depths,
+  filters: [List<filter.Slice>],
+  index: Int,
+) -> Bool {
+  every age, loaded in filters {
+    depths.at(age, index)
+        == (if is_buffered(visits, index) or was_found_from(age, index) {
+          0
+        } else {
+          planned.at(age, index)
+        })
+      and was_wasted(age, index) == (depths.at(age, index) > loaded.size)
+  }
+}
+
+// The lookup has made these of its visits, and hasn't found its key.
+spec fn is_open(
+  made: [Visit],
+  planned: Depths,
+  depths: Depths,
+  run_count: Int,
+  index: Int,
+) -> Bool {
+  not is_buffered(made, index) and not was_found_from(0, index) and every age in 0..run_count {
+    depths.at(age, index) == planned.at(age, index)
+      and was_wasted(age, index) == reads_from(made, age, index)
+  }
+}
+
 proof fn sorting_keeps_plan(unsorted: [Visit], visits: [Visit], run_count: Int) {
   require keeps_ties(visits, unsorted, (a, b) => a.index < b.index)
   require are_newest_first(unsorted, run_count)
