@@ -13,6 +13,7 @@ import ./filter { slices_per_filter }
 import ./meter { Passed }
 import ./run { Run }
 import ./run_set { RunSet }
+import ./sorted_file { SortedFile }
 import ./write_buffer { WriteBuffer }
 
 // A search stops early once its answers are this large, since values may be of any size.
@@ -34,6 +35,7 @@ pub fn search(
   proved require runs.is_assigned
   claim never uses files except [read_block, present]
   claim result.passed.size == runs.members.size
+  claim result.failure is not none or min(batch.keys.size, 1) <= result.answered <= batch.keys.size
 
   // A lookup wastes a read in each run that it reaches and that doesn't rule its key out, and in no
   // other. So it never skips a run that may hold its key.
@@ -148,6 +150,13 @@ inline fn read_block(
   approach: Approach,
   edit block: List<u8>,
 ) -> Place? {
+  claim SortedFile.find.calls.size == 1
+  claim before SortedFile.find(file, key, _, _) {
+    file.id == runs.members[age].run.id() and key == key_at(batch, index)
+  }
+
+  claim if succeeds { SortedFile.find returned result }
+
   runs.members[age].run.entries.find(batch.keys[index].of(batch.text), approach, edit block)
 }
 
@@ -186,6 +195,7 @@ fn answer(
   }
 
   claim outcome.failure == old outcome.failure
+  claim if succeeds { outcome.answered >= min(batch.keys.size, 1) }
   claim if succeeds {
     every read_block(_, index) returned _ { index < outcome.answered }
   }
