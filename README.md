@@ -66,29 +66,62 @@ life. A prediction is made from earlier lookups, before those that it's compared
 
 ## What's proved and what's tested
 
-**Proved**
-- A key that's added to a filter passes all of its slices, whatever is added later, and sifting a
-  batch of keys through any number of slices keeps each one that passes them. That all of a file's
-  keys are added, that its slices are loaded as they were written, and that each key that's kept is
-  then looked for, are only tested.
-- Given each slice's size and expected saving, every slice that's handed out saves at least as much
-  per byte as any other next slice that fits. Together they fit the allowance, and leave no room for
-  another. Working out the savings, and loading the chosen slices, are only tested.
-- The pool that holds the loaded slices never has more bytes of them than its allowance. This rests
-  on a check that's made at every load.
-- Given the files' size tiers, none that's chosen for a merge is in a higher tier than the newest one
-  chosen. Working out the tiers, and that merges keep the number of files down, are only tested.
-- No bytes can crash the general parser of lines, or the general decoder of entries. Their shortcuts,
-  which take the lines with no escapes and the entries with short keys and values, are only tested.
+The rules are numbered as in NOTES.md. The proofs are about calls that return, unless they say that
+nothing can crash.
 
-**Checked as it runs:** every block, slice, index, manifest and log batch has a checksum.
+**Proved**
+- **Filters (rule 1).** A key that's added to a filter gets through it, however few slices are loaded
+  and whatever else is added. Each key in a stretch of a new file is hashed, and each batch of hashes
+  gets into the filter that the footer records. The slices that are loaded for a file are its first
+  ones, going by the sizes and checksums there. Cutting the file into stretches, and gathering their
+  hashes into batches, are only tested and counted.
+- **Lookups (rules 1 and 4).** A lookup reads each file whose range covers its key and whose loaded
+  slices pass it, until it finds the key there or in something newer. It reads no other file, and
+  none twice. Finding a key in the write buffer, and printing what was found, are only tested.
+- **Memory (rules 2 and 3).** The loaded slices never take more than the allowance that was set, even
+  while they're being changed. At every lookup, they're just those that the current forecasts call
+  for: each next slice saves the most per byte of those that fit, a tie goes to the older file, and
+  there's no room for another. Making the forecasts, and when they're revised, are only tested.
+- **Counts (rule 7).** For the lookups that a search answers, it counts each fruitless read against
+  the file that it was made in, and no other read. Its counts of the misses that got past each number
+  of slices are exact too, and a file's meter gains just its own misses and wasted reads. Passing each
+  search's counts to the meters, and saving and showing them, are only tested.
+- **Flushes (rule 4).** The write buffer is cut into parts in order of key. Together they have each
+  key's last write, in order, and nothing else. Filling the buffer and writing the parts to the file
+  are only tested.
+- **Merges (rule 4).** Given four sorted stretches of entries, the result has each key's newest entry,
+  in order, and nothing else. It drops deletions only if it's told to. Reading those stretches from
+  the files, newest first, and deciding when deletions may go, are only tested.
+- **The block index (rule 4).** An index leads a key to the last block whose fence is at most the key.
+  A new block's fence lies between its first key and the last key before it. If the block that's read
+  has the key, the scan finds it. Cutting entries into blocks, saving an index, giving each file's
+  search its own index, and reading the first release's, are only tested.
+- **Choosing merges.** Given the files' size tiers, none that's chosen is in a higher tier than the
+  newest one chosen. Working out the tiers, and that merges keep the number of files down, are only
+  tested.
+- **Commits (rule 5).** A commit syncs the files that it's given and makes its new log before it saves
+  the manifest, and only then removes old files. A batch of the log is written whole and synced. That
+  a commit is given the right files, that `synced` waits for all this, and recovery, are only tested.
+- **Damage (rule 6).** The blocks that a lookup or a merge reads, and the slices that are loaded,
+  match their checksums.
+- **Parsing.** No bytes can crash or hang the parser of lines, or crash the decoder of entries,
+  shortcuts included. An entry reads back as it was written. That the parser's shortcut gives the
+  general parser's requests is only tested.
+
+**Checked as it runs**
+- Every footer, manifest, log batch and file of counts has a checksum too. A file whose slices differ
+  in size is refused as damaged.
+- A filter has to get as many keys as its file has, a merge has to read as many bytes as its files
+  have, and blocks have to be added in order. If not, the program stops before it commits that file.
 
 **Only tested**
 - Lookups match a plain map across flushes, merges and restarts, and on a million keys.
 - Sessions print what a plain model does, which takes one request at a time, down to the `stats`. So
   does a store that the first release wrote.
-- A kill, a power cut or a disk error at a command's file operations loses no durable write, and
-  two commands at once act as if they took turns.
+- A kill, a power cut or a disk error at a command's file operations loses no durable write and gives
+  no wrong answer, and two commands at once act as if they took turns.
+- Changing any one bit of a small store's manifest, run or log gives an error, except in the log's
+  last batch. A log that's cut short isn't noticed either, as NOTES.md explains.
 - Wasted reads match the reads that the disk saw, each slice halves them, the predictions come close
   under a steady load, and the memory follows a load that shifts.
 
@@ -115,7 +148,8 @@ choices that the spec left open.
 | For | Read |
 |-|-|
 | The filters | filter.stet (slices), meter.stet (counts and forecasts), budget.stet (who gets the next slice) and run_set.stet (loading) |
-| A lookup | search.stet, sorted_file.stet and block_index.stet |
+| A lookup | search.stet and its parts, sorted_file.stet, block_index.stet and trie.stet |
 | A write | write_buffer.stet, flush.stet, merge.stet, run.stet (adding the filter) and chores.stet (making it durable) |
 | `run` | session.stet, input.stet and chunk.stet |
 | The plain model | plain.tests |
+| The longer proofs | src/proofs/, which the code can be read without |
