@@ -34,6 +34,8 @@
 - One command has a store at a time. Another waits for up to 5 seconds, and then exits with 2.
 - A bad line stops `run` with exit code 2, and the writes above it are kept. Empty lines are skipped.
 - A crash keeps a session's writes up to some point, which is no earlier than its last `sync`.
+- A file named `syncing` stands while a batch of the log is being made durable. If a kill or a failing
+  disk leaves it there, the next command first saves the log again, and needs room for that.
 - While a session gets only writes, its full buffers become durable in groups of up to 32. That
   happens sooner at any `get`, `flush`, `stats` or `sync`, or if the input pauses for 0.1 seconds.
 - A store from the first release opens as it is. Once it has a new file, that release can't read it.

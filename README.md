@@ -100,8 +100,9 @@ nothing can crash.
   newest one chosen. Working out the tiers, and that merges keep the number of files down, are only
   tested.
 - **Commits (rule 5).** A commit syncs the files that it's given and makes its new log before it saves
-  the manifest, and only then removes old files. A batch of the log is written whole and synced. That
-  a commit is given the right files, that `synced` waits for all this, and recovery, are only tested.
+  the manifest, and only then removes old files. A batch of the log is written whole and synced, and
+  is marked as in doubt until then. That a commit is given the right files, that `synced` waits for
+  all this, and recovery, are only tested.
 - **Damage (rule 6).** The blocks that a lookup or a merge reads, and the slices that are loaded,
   match their checksums.
 - **Parsing.** No bytes can crash or hang the parser of lines, or crash the decoder of entries,

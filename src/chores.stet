@@ -41,20 +41,21 @@ pub fn Keeper.carry_out(edit self, folder: io.Folder, take chore: Chore) {
     match old chore {
       :commit(commit) => commit.obsolete.has(name) and Manifest.save returned _
       :discard(draft) => name == draft
-      else => false
+      :log(_, _) => name == write_log.doubt_mark
+      :save_counts(_) => false
     }
   }
 
   // No chore is reported as done unless it was.
   claim if succeeds and old chore is :commit(_) { Manifest.save returned _ }
   claim if succeeds and old chore is :log(id, entries) {
-    any WriteLog.add(log, added) returned _ { log.id == id and added == entries }
+    any WriteLog.add(log, _, added) returned _ { log.id == id and added == entries }
   }
 
   match take chore {
     :log(id, entries) => {
       if @log?.id != id { @log = write_log.open(folder, id) }
-      if edit @log is some(log) { log.add(entries) }
+      if edit @log is some(log) { log.add(folder, entries) }
     }
     :commit(commit) => {
       for file in commit.unsynced { file.sync() }

@@ -37,11 +37,21 @@ fn entries_at(contents: [u8], id: Size, start: Size) -> [u8]? {
   if checked.checksum(entries) == header.checksum { entries } else { none }
 }
 
+// Bytes whose sync has failed still read back, but no later sync saves them, and a power cut would
+// then take the batches after them too. So this empty file stands while a batch is in doubt. It
+// needn't be durable, since after a power cut the log reads as the disk has it.
+pub const doubt_mark = "syncing"
+
 pub fn create(folder: io.Folder, id: Size) { folder.save(file_name(id), []) }
 
 // Returns the logged writes, and cuts off a batch that a crash tore.
 pub fn recover(folder: io.Folder, id: Size) -> WriteBuffer {
   var contents = folder.read(file_name(id))
+  if folder.exists(doubt_mark) {
+    folder.save(file_name(id), contents)
+    folder.remove(doubt_mark, durable: false)
+  }
+
   damaged = Damaged { file: folder.name_of(file_name(id)) }
 
   // The entries move up over the headers, so that the file's bytes can become the buffer.
@@ -62,7 +72,7 @@ pub fn recover(folder: io.Folder, id: Size) -> WriteBuffer {
   var appender = folder.open_appender(file_name(id))
   appender.cut_to(end)
 
-  // The last writer may have been killed between its write and its sync.
+  // An earlier release left no mark if it was killed between its write and its sync.
   if not is_empty { appender.file.sync() }
   buffer
 }
@@ -76,14 +86,38 @@ pub fn open(folder: io.Folder, id: Size) -> WriteLog {
 const max_copied = 256 << 10
 
 // Adds encoded entries as one batch, and makes them durable.
-pub fn WriteLog.add(edit self, entries: [u8]) {
+pub fn WriteLog.add(edit self, folder: io.Folder, entries: [u8]) {
   claim @id == old @id
   claim if succeeds { @appender.synced_size == @appender.size }
   claim if succeeds {
     @appender.added == old @appender.added + header_for(@id, old @appender.size, entries) + entries
   }
 
-  header = header_for(@id, @appender.size, entries)
+  // The mark stands from before the batch is written until it's durable or cut off.
+  claim before io.Appender.add(_, _) {
+    any io.Folder.open_to_write(_, name) returned _ { name == doubt_mark }
+  }
+
+  claim before io.Folder.remove(_, name) {
+    name == doubt_mark and (io.Appender.sync returned _ or io.Appender.cut_to returned _)
+  }
+
+  start = @appender.size
+  _ = folder.open_to_write(doubt_mark, durable: false)
+  @write_and_sync(header_for(@id, start, entries), entries) catch failure {
+    // Once the batch is cut off, the log needn't be saved again, which a full disk would refuse.
+    {
+      @appender.cut_to(start)
+      folder.remove(doubt_mark, durable: false)
+    } catch _ {}
+
+    fail failure
+  }
+
+  folder.remove(doubt_mark, durable: false)
+}
+
+fn WriteLog.write_and_sync(edit self, header: [u8], entries: [u8]) {
   if entries.size <= max_copied {
     @appender.add(concat([header, entries]))
   } else {

@@ -9,7 +9,7 @@ fn append(folder: io.Folder, keys: [Str]) {
   _ = recover(folder, 3)
   var log = open(folder, 3), entries = List<u8>()
   for key in keys { Entry { key, value: "v".bytes }.append_to(edit entries) }
-  log.add(entries)
+  log.add(folder, entries)
 }
 
 fn logged_keys(folder: io.Folder) -> Text {
@@ -78,7 +78,7 @@ test "a torn batch whose value holds a log isn't taken for damage" {
   (folder, _) = two_batches()
   var log = open(folder, 3), entries = List<u8>()
   Entry { key: "e", value: io.read(path)[..] }.append_to(edit entries)
-  log.add(entries)
+  log.add(folder, entries)
   _ = Fs.files[path].pop()
   _ = take log
   expect logged_keys(folder) == "abcd"
@@ -88,4 +88,29 @@ test "another log's bytes, left behind by a power cut, aren't replayed" {
   (folder, _) = two_batches()
   io.save("db/000005.log", io.read(path))
   expect recover(folder, 5).entries.is_empty()
+}
+
+test "a batch whose sync failed, and that couldn't be cut off, doesn't cost later ones" {
+  (folder, _) = two_batches()
+  key = "k".repeat(9000)
+  var log = open(folder, 3), entries = List<u8>()
+  Entry { key, value: none }.append_to(edit entries)
+  Disk.failing_syncs = 1
+  for _ in 0..each(1, 2) { Disk.truncate_and_reopen.answer_next(:failed(:other)) }
+  expect log.add(folder, entries) fails io.Error { .. }
+  _ = take log
+
+  append(folder, ["e"])
+  seen = logged_keys(folder)
+  Disk.restart(0)
+  expect logged_keys(io.Folder.open_to_edit("db")) == seen and seen.replace(key, "") == "abcde"
+}
+
+test "a batch that a full disk refuses leaves a log that can be read without room to spare" {
+  (folder, _) = two_batches()
+  var log = open(folder, 3)
+  FileControl.append.answer_next(:failed(:full))
+  expect log.add(folder, [1, 0, 'e']) fails io.Error { reason: :full, .. }
+  _ = take log
+  expect io.list_names("db") == ["000003.log"] and logged_keys(folder) == "abcd"
 }
