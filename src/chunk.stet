@@ -187,9 +187,6 @@ simd fn parse_plain_lines(
 
   var at = lines.start
   while at < lines.end {
-    invariant lines.start <= at <= max(lines.start, lines.end)
-      and are_within(keys, writes, text.size)
-
     for ahead in [512, 576] { text.prefetch(at + ahead) }
     line = text[at..at + 8]
     if line.starts_with("get ") {

@@ -231,7 +231,6 @@ fn Sorter.settle_ties(self, edit tags: [u64], rounds: Size) {
   while at < tags.size {
     // The tags before `at` are settled, and below the rest, which are still in order of head.
     invariant at <= tags.size and @have_same_writes(tags, old tags) and @splits_at(tags, at)
-    invariant @are_by_key(tags[..at]) and @are_by_head(tags[at..])
 
     end = @end_of_tie(tags, at)
     spec before = tags

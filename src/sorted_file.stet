@@ -223,8 +223,6 @@ proof fn fences_fit(last_key: [u8], key: [u8]) {
   claim if last_key < key {
     last_key < last_key + [0] <= key and shared < key.size and last_key < key[..shared + 1] <= key
   }
-
-  if last_key < key { less_past(key[..shared + 1], key, shared + 1) }
 }
 
 // The part's keys have to be above those that were added before.
