@@ -229,8 +229,11 @@ fn Sorter.settle_ties(self, edit tags: [u64], rounds: Size) {
 
   var at: Size = 0
   while at < tags.size {
-    // The tags before `at` are settled, and below the rest, which are still in order of head.
+    // The keys before `at` are below the rest.
     invariant at <= tags.size and @have_same_writes(tags, old tags) and @splits_at(tags, at)
+
+    // Those are settled, and the rest are still in order of head.
+    invariant @are_by_key(tags[..at]) and @are_by_head(tags[at..])
 
     end = @end_of_tie(tags, at)
     spec before = tags
