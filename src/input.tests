@@ -18,3 +18,31 @@ test "a wait for more input that's over before it begins isn't an error"
   expect input.read(edit room, 0s) == 0
   expect keys_read() == "a "
 }
+
+type Milliseconds = Int where 0 <= it <= 3
+
+test "however the waits and the bytes are timed, each byte is read once" (
+  script: List<u8>,
+  delays: List<Milliseconds>,
+  waits: List<Milliseconds>,
+) with Stdin = FakeStdin.new([]) {
+  var due = 0ms
+  for at, byte in script {
+    due += 1ms * (delays.get(at) else 0)
+    Stdin.after(due, [byte])
+  }
+
+  var input = Input.new(), room = [u8(0); 4], seen = List<u8>(), turn = 0
+  while not input.has_ended {
+    count = input.read(edit room, waits.get(turn).map(wait => 1ms * wait) else forever)
+    seen.extend(room[..count])
+    turn += 1
+  }
+
+  expect seen == script
+}
+
+test "a task that's canceled stops waiting for input"
+    with Stdin = FakeStdin { input: [], stays_open: true } {
+  expect tasks.limit_waits(each(0s, 1s), () => keys_read()) fails io.Error { reason: :canceled, .. }
+}
