@@ -88,8 +88,8 @@ fn Input.read(edit self, edit into: [u8], wait: Duration) -> Size {
       @has_ended = true
       0
     }
-    :timed_out => 0
-    :canceled => fail unreadable(:canceled)
+    :canceled if tasks.is_canceled() => fail unreadable(:canceled)
+    :timed_out | :canceled => 0  // A wait that's over before the read begins says `canceled`.
     :malformed => fail unreadable(:other)
     :failed(reason) => fail unreadable(reason)
   }
