@@ -469,3 +469,25 @@ test "whatever fails, lookups give the right answers or an error" with scenarios
     expect outcome.stdout == right or outcome.exit_code != 0
   })
 }
+
+// Moves the store to `moved`, and makes another in its place that has just z.
+fn replace_store() {
+  scenarios.main_host()
+    .run_function(() => io.rename("db", "moved") catch _ { panic("the disk works") })
+
+  succeed(["init", "put z 9"])
+}
+
+test "a session that waited for a store writes to it, even if it has moved" with scenarios {
+  with_small_store(() => {
+    holder = start_command("db run")
+    scenarios.wait(1s)
+    waiting = start_command("db run", piped_input: "put c 3\nflush\nsync\n".bytes)
+    scenarios.wait(1s)
+    replace_store()
+    holder.close_input()
+    expect waiting.wait_for_exit(1s) == 0 and waiting.stdout() == "synced\n"
+    expect run_command("db get z") == CommandResult { stdout: "9\n" }
+    expect run_command("moved get c") == CommandResult { stdout: "3\n" }
+  })
+}
