@@ -53,6 +53,9 @@ fn Init.settings(self) -> Settings {
 fn typed_bytes(argument: Str) -> List<u8> { system.raw_name_bytes(argument) }
 
 fn run(path: Path, command: Command) -> u8 {
+  // The path may come to name another store, so it's only followed once, to the one that's locked.
+  claim command is :init(_) or io.Folder.open_to_edit.calls.size <= 1
+
   match command {
     :init(init) => store.create(path, init.settings())
     :put(key, value) => {

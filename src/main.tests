@@ -491,3 +491,25 @@ test "a session that waited for a store writes to it, even if it has moved" with
     expect run_command("moved get c") == CommandResult { stdout: "3\n" }
   })
 }
+
+test "no command changes the store that took the place of its own" with scenarios {
+  command = each("put c 3", "delete a", "get a", "flush", "stats", "set-memory 3", "run")
+  with_small_store(() => {
+    holder = start_command("db run")
+    scenarios.wait(1s)
+    waiting = start_command("db {command}", piped_input: "get a\nput c 3\nsync\nflush\n".bytes)
+    scenarios.wait(1s)
+    replace_store()
+    before = files_in("db")
+    holder.close_input()
+    expect waiting.wait_for_exit(1s) == 0
+    expect files_in("db") == before
+  })
+}
+
+fn files_in(folder: Str) -> Map<Text, List<u8>> {
+  var files = scenarios.main_host().edit_disk((edit disk) => copy disk.files)
+  files.retain((path, _) => path.starts_with("{folder}/"))
+  expect files.has("{folder}/manifest")
+  files
+}
