@@ -77,7 +77,7 @@ fn run(path: Path, command: Command) -> u8 {
     }
     :run => {
       var bad_line: BadLine? = none
-      store.with_store(path, (edit db) => { bad_line = session.run(edit db, path) })
+      store.with_store(path, (edit db) => { bad_line = session.run(edit db) })
       if bad_line is some(bad) { fail bad }
     }
   }

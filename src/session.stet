@@ -28,11 +28,12 @@ fn spares(take request: queue.Request<Chunk>) -> queue.Response<Chunk> { Spares.
 
 // Returns the line that stopped the script, if one did. It's not a failure yet, since the writes
 // above it still have to be made durable.
-pub fn run(edit db: Store, path: Path) -> BadLine? {
+pub fn run(edit db: Store) -> BadLine? {
+  folder = db.folder
   with Backlog = backlog.Items.new(),
       Readings = queue.Queue<Reading>.new(1),
       Spares = queue.Queue<Chunk>.new(2) {
-    tasks.all(() => drive(edit db), read_input, () => keep(path)).0
+    tasks.all(() => drive(edit db), read_input, () => keep(folder)).0
   }
 }
 
@@ -53,8 +54,7 @@ fn read_input() {
   queue.close(readings)
 }
 
-fn keep(path: Path) {
-  folder = io.Folder.open_to_edit(path)
+fn keep(folder: io.Folder) {
   var keeper = Keeper.new()
   io.with_stdout(
     print => backlog.work_through((take chore) => keeper.carry_out(folder, chore), print)

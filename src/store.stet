@@ -30,7 +30,7 @@ pub table Refusal | message: LogLine {
 }
 
 pub type Store {
-  folder: io.Folder,
+  pub readonly folder: read io.Folder,  // shared with whoever does the chores
   settings: Settings,
   next_id: Size,
   log_id: Size,
@@ -96,7 +96,7 @@ pub fn with_store<E>(path: Path, work: fn(edit Store) fails E) {
   store.do_chores()
 }
 
-fn open(take folder: io.Folder) -> Store {
+fn open(folder: io.Folder) -> Store {
   if not folder.exists(manifest.file_name) { fail Refusal.no_store }
   saved = manifest.load(folder)
   var runs = RunSet.new(saved.settings.allowance)
