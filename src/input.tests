@@ -46,3 +46,15 @@ test "a task that's canceled stops waiting for input"
     with Stdin = FakeStdin { input: [], stays_open: true } {
   expect tasks.limit_waits(each(0s, 1s), () => keys_read()) fails io.Error { reason: :canceled, .. }
 }
+
+// Has standard input say that it's a file, which had this size when the session began.
+fn begin_as_file(size: Int) {
+  modified = system.FileTime { seconds: 0, subsecond_nanos: 0 }
+  Stdin.stat_file.answer_next(:ok(system.Stat { kind: :file, size, modified, device: 1, inode: 1 }))
+}
+
+test "a line isn't cut off where its file ended when the session began"
+    with Stdin = FakeStdin.new("get 1000000\n") {
+  begin_as_file("get 10".size)
+  expect keys_read() == "1000000 "
+}
