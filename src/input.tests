@@ -58,3 +58,15 @@ test "a line isn't cut off where its file ended when the session began"
   begin_as_file("get 10".size)
   expect keys_read() == "1000000 "
 }
+
+test "a file is read to its end, unless it has shrunk" (numbers: List<u16>, first_size: u8)
+    with Stdin = FakeStdin.new([]) {
+  script = numbers.map(number => "get {number}").join("\n")
+  Stdin.input = copy script.bytes
+  begin_as_file(first_size)
+  if first_size > script.size {
+    expect keys_read() fails io.Error { reason: :busy, .. }
+  } else {
+    expect keys_read() == numbers.map(number => "{number} ").join("")
+  }
+}
