@@ -19,7 +19,7 @@ const streaming_wait = 1ms
 const byte_order_mark: [u8; 3] = [0xef, 0xbb, 0xbf]
 
 pub type Input {
-  unread: Size?,  // A file is read up to the size that it had at first.
+  unread: Size,  // of the bytes that the input had at first, if it's a file
   unfinished_line: List<u8> = [],
   chunk_size: Size = first_chunk_size,
   is_at_start: Bool = true,
@@ -27,9 +27,7 @@ pub type Input {
 }
 
 pub fn Input.new() -> Input {
-  Input {
-    unread: if Stdin.stat_file() is :ok(stat) and stat.size > 0 { Size(stat.size) } else { none },
-  }
+  Input { unread: if Stdin.stat_file() is :ok(stat) { Size(stat.size) } else { 0 } }
 }
 
 // This lets go of the room that a very long line took.
@@ -76,15 +74,13 @@ pub fn Input.next(edit self, take spare: Chunk) -> Chunk? {
 
 // Returns how many bytes were read, which is 0 at the end of the input or of the wait.
 fn Input.read(edit self, edit into: [u8], wait: Duration) -> Size {
-  edit room = into.first_items(@unread else into.size)
-  match tasks.limit_waits(wait, () => Stdin.read_into(edit room)) {
+  match tasks.limit_waits(wait, () => Stdin.read_into(edit into)) {
     :ok(count) => {
-      if @unread is some(left) { @unread = left - count }
-      @has_ended = @unread == 0
+      @unread = max(@unread - count, 0)
       count
     }
     :closed => {
-      if @unread is not none { fail unreadable(:busy) }  // The file has shrunk.
+      if @unread > 0 { fail unreadable(:busy) }  // The file has shrunk.
       @has_ended = true
       0
     }
