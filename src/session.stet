@@ -12,7 +12,7 @@ import ./store { Store }
 
 pub data BadLine { number: Int, mistake: Mistake }
 
-// A failed read waits its turn, so that the lines before it are still answered.
+// A failed read waits its turn, so that the chunks before it are still answered.
 type Reading = chunk(Chunk) | failed(io.Error)
 
 shared port Readings = queue.Queue<Reading> { handle }
