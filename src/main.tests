@@ -513,3 +513,13 @@ fn files_in(folder: Str) -> Map<Text, List<u8>> {
   expect files.has("{folder}/manifest")
   files
 }
+
+test "a log that has lost its end is an error, and brings no old value back" with scenarios {
+  with_small_store(() => {
+    before = read_file_bytes("db/000003.log") else panic("the store has this file")
+    succeed(["put b 3"])
+    write_file("db/000003.log", before)
+    expect run_command("db get b")
+      == CommandResult { exit_code: 3, stderr: "tiered: \"db/000003.log\" is damaged\n" }
+  })
+}
