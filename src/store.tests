@@ -284,19 +284,38 @@ fn read_every_key() -> Text {
   values
 }
 
-const last_batch_size = 36
-
 test "any bit that changes in a store's files gives an error, and never a wrong answer" {
   create_with_every_file()
   name = each("manifest", "000002.run", "000003.log")
   (path, whole) = ("db/{name}", io.read("db/{name}"))
-  for bit in 0..8 * (whole.size - if name == "000003.log" { last_batch_size } else { 0 }) {
+  for bit in 0..8 * whole.size {
     Fs.files[path][bit / 8] ^= u8(1) << (bit % 8)
     expect read_every_key() fails Damaged { file: path }
     Fs.files[path] = whole
   }
 
   expect read_every_key() == "123"
+}
+
+test "whichever file loses its end or has it zeroed, the answers are right or it's named as damaged"
+    with Log = FakeLog.new() {
+  create_with_every_file()
+  whole = copy Fs.files
+  for path, contents in whole {
+    for kept in 0..contents.size {
+      zeros = List.filled(contents.size - kept, u8(0))
+      for changed in [copy contents[..kept], concat([contents[..kept], zeros])] {
+        for other, original in whole { Fs.files[other] = original }
+        Fs.files[path] = changed
+        values = read_every_key() catch Damaged(damaged) {
+          expect damaged.file == path and Fs.files[path] == changed
+          continue
+        }
+
+        expect values == "123"
+      }
+    }
+  }
 }
 
 test "any byte that changes in the counts is noticed, and changes no answer"
