@@ -8,9 +8,9 @@
   space of a merge or of a filter that's being built are outside it.
 - **How often is "periodically"?** After a set number of lookups, and not by the clock, so that an
   idle store keeps what it has learned. Memory is also reassigned whenever the files change.
-- **Should a log that has lost its end be an error?** Today it isn't, which falls short of rule 6. It
-  looks just like a crash, so the writes from there on are dropped, even synced ones, and lookups give
-  the older values. Telling the two apart would take a second sync, of the log's length, at each `sync`.
+- **Is rule 6 worth a second disk sync at each `sync`?** Today the file `log-size`, which says how much
+  of the log is durable, isn't synced. So if a power cut loses its latest sizes, and the end of the log
+  is also damaged before the next command, those writes are dropped with no error.
 
 ## Rules that must always hold
 1. A filter never rules out a key that its file holds, however few slices are loaded.
@@ -40,9 +40,11 @@
   happens sooner at any `get`, `flush`, `stats` or `sync`, or if the input pauses for 0.1 seconds.
 - A store from the first release opens as it is. Once it has a new file, that release can't read it.
 - A file of 1 MB or more is opened once for each core, up to four times.
-- Damage to the log's last batch can't be told from a crash as it was written, so that batch is
-  dropped without an error. So is all that follows a cut in the log, or damage that leaves no later
-  batch's header whole. These are the only exceptions to rule 6.
+- A log with fewer good bytes than `log-size` says is damaged. To give up the writes that it has lost
+  from its end, remove `log-size`. A copy of a store that was taken during a write may need that too.
+- Damage to the end of the log that `log-size` doesn't cover is taken for a crash, and those writes are
+  dropped. That's the only exception to rule 6. If `log-size` is missing, old or damaged, the next
+  command makes it again. If it can't be saved, the command says so on standard error and carries on.
 - A damaged slice stops lookups with exit code 3. After `set-memory 0`, the data can still be read.
 - The counts are saved after each flush and when a command ends, so a crash or an exit with 3 loses
   the latest ones. If they can't be saved or read, the command says so on standard error and

@@ -101,7 +101,7 @@ nothing can crash.
   tested.
 - **Commits (rule 5).** A commit syncs the files that it's given and makes its new log before it saves
   the manifest, and only then removes old files. A batch of the log is written whole and synced, and
-  is marked as in doubt until then. That a commit is given the right files, that `synced` waits for
+  is marked as in doubt until then. Only after that is the log's new size recorded. That a commit is given the right files, that `synced` waits for
   all this, and recovery, are only tested.
 - **Damage (rule 6).** The blocks that a lookup or a merge reads, and the slices that are loaded,
   match their checksums.
@@ -121,8 +121,8 @@ nothing can crash.
   does a store that the first release wrote.
 - A kill, a power cut or a disk error at a command's file operations loses no durable write and gives
   no wrong answer, and two commands at once act as if they took turns.
-- Changing any one bit of a small store's manifest, run or log gives an error, except in the log's
-  last batch. A log that's cut short isn't noticed either, as NOTES.md explains.
+- Changing any one bit of a small store's manifest, run or log gives an error. Cutting any one of its
+  files short, or zeroing its end, gives an error or changes no answer.
 - Wasted reads match the reads that the disk saw, each slice halves them, the predictions come close
   under a steady load, and the memory follows a load that shifts.
 

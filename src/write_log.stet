@@ -1,10 +1,11 @@
 // The log has the writes that aren't in a run yet, so that they survive a crash.
 //
 // It's a series of batches, each with a header and then its entries. A batch is synced before the
-// next is begun, so a crash can only tear the last one. A bad batch with another after it is
-// damage.
+// next is begun, so a crash can only tear the last one. A bad batch is damage if there's
+// another after it, or if it was recorded as durable.
 import io
 import ./checked { Damaged }
+import ./log_size
 import ./write_buffer { WriteBuffer }
 
 // A header has the log's id, the header's own offset, the entries' size and their checksum, and is
@@ -62,6 +63,8 @@ pub fn recover(folder: io.Folder, id: Size) -> WriteBuffer {
     end += header_size + size
   }
 
+  recorded = log_size.load(folder, id)
+  if u64(end) < recorded { fail damaged }
   for later in end + 1..contents.size {
     if header_at(contents, id, later) is not none { fail damaged }
   }
@@ -74,6 +77,7 @@ pub fn recover(folder: io.Folder, id: Size) -> WriteBuffer {
 
   // An earlier release left no mark if it was killed between its write and its sync.
   if not is_empty { appender.file.sync() }
+  if u64(end) > recorded { log_size.save(folder, id, end) }
   buffer
 }
 
@@ -102,6 +106,12 @@ pub fn WriteLog.add(edit self, folder: io.Folder, entries: [u8]) {
     name == doubt_mark and (io.Appender.sync returned _ or io.Appender.cut_to returned _)
   }
 
+  // The new size is recorded, and not before it's durable.
+  claim if succeeds { log_size.save(id: @id, size: @appender.size) called }
+  claim before log_size.save(_, _, size) {
+    any io.Appender.sync(synced) returned _ { synced.synced_size == size }
+  }
+
   start = @appender.size
   _ = folder.open_to_write(doubt_mark, durable: false)
   @write_and_sync(header_for(@id, start, entries), entries) catch failure {
@@ -115,6 +125,7 @@ pub fn WriteLog.add(edit self, folder: io.Folder, entries: [u8]) {
   }
 
   folder.remove(doubt_mark, durable: false)
+  log_size.save(folder, @id, @appender.size)
 }
 
 fn WriteLog.write_and_sync(edit self, header: [u8], entries: [u8]) {

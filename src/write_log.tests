@@ -1,9 +1,10 @@
-import system { FakeDisk }
+import system { FakeDisk, FakeLog }
 import ./entry { Entry }
 
 with Fs, Disk, FileInfo, FileControl = FakeDisk.new()
 
 const path = "db/000003.log"
+const size_path = "db/log-size"
 
 fn append(folder: io.Folder, keys: [Str]) {
   _ = recover(folder, 3)
@@ -52,6 +53,7 @@ test "a torn last batch is dropped whole, and the log goes on after it" {
     changed[at] ^= 1
     for contents in [changed, copy whole[..at]] {
       io.save(path, contents)
+      log_size.save(folder, 3, start)  // A batch that's torn hasn't been recorded.
       append(folder, ["e"])
       expect logged_keys(folder) == "abe"
     }
@@ -61,6 +63,7 @@ test "a torn last batch is dropped whole, and the log goes on after it" {
 test "a change to an earlier batch is damage, and nothing is cut off" {
   (folder, start) = two_batches()
   whole = io.read(path)
+  if each(false, true) { io.remove(size_path) }
   for at in 0..start {
     var changed = copy whole
     changed[at] ^= 1
@@ -78,8 +81,10 @@ test "a torn batch whose value holds a log isn't taken for damage" {
   (folder, _) = two_batches()
   var log = open(folder, 3), entries = List<u8>()
   Entry { key: "e", value: io.read(path)[..] }.append_to(edit entries)
+  record = io.read(size_path)
   log.add(folder, entries)
   _ = Fs.files[path].pop()
+  io.save(size_path, record)
   _ = take log
   expect logged_keys(folder) == "abcd"
 }
@@ -112,5 +117,46 @@ test "a batch that a full disk refuses leaves a log that can be read without roo
   FileControl.append.answer_next(:failed(:full))
   expect log.add(folder, [1, 0, 'e']) fails io.Error { reason: :full, .. }
   _ = take log
-  expect io.list_names("db") == ["000003.log"] and logged_keys(folder) == "abcd"
+  expect io.list_names("db") == ["000003.log", "log-size"] and logged_keys(folder) == "abcd"
+}
+
+test "a record that's lost, old or damaged costs no write, and is made again" {
+  (folder, start) = two_batches()
+  match each(0..4) {
+    0 => io.remove(size_path)
+    1 => log_size.save(folder, 3, start)
+    2 => log_size.save(folder, 1, 9000)
+    else => io.save(size_path, List.filled(each(0, 19, 20, 21), u8(3)))
+  }
+
+  expect logged_keys(folder) == "abcd"
+  Fs.files[path].truncate(start)
+  expect logged_keys(folder) fails Damaged { file: path }
+}
+
+test "removing the record accepts a log that has lost its end" {
+  (folder, start) = two_batches()
+  Fs.files[path].truncate(start + 1)
+  io.remove(size_path)
+  append(folder, ["e"])
+  expect logged_keys(folder) == "abe"
+}
+
+test "a log can be read if there's no room for its record" with Log = FakeLog.new() {
+  (folder, _) = two_batches()
+  io.remove(size_path)
+  Fs.free_bytes = 0
+  expect logged_keys(folder) == "abcd" and Log.line.calls.size == 1
+}
+
+test "a power cut at any point in a batch isn't taken for damage" {
+  (folder, _) = two_batches()
+  key = "k".repeat(2000)
+  Disk.garbles_torn_writes = true
+  Disk.power_loss_after = each(0..12)
+  var is_synced = true
+  append(folder, [key]) catch _ { is_synced = false }
+  Disk.restart(each(0..12))
+  keys = logged_keys(io.Folder.open_to_edit("db"))
+  expect keys == "abcd{key}" or (keys == "abcd" and not is_synced)
 }
