@@ -77,11 +77,13 @@ nothing can crash.
   hashes into batches, are only tested and counted.
 - **Lookups (rules 1 and 4).** A lookup reads each file whose range covers its key and whose loaded
   slices pass it, until it finds the key there or in something newer. It reads no other file, and
-  none twice. Finding a key in the write buffer, and printing what was found, are only tested.
+  none twice. Recording each file's range, finding a key in the write buffer, and printing what was
+  found, are only tested.
 - **Memory (rules 2 and 3).** The loaded slices never take more than the allowance that was set, even
   while they're being changed. At every lookup, they're just those that the current forecasts call
   for: each next slice saves the most per byte of those that fit, a tie goes to the older file, and
-  there's no room for another. Making the forecasts, and when they're revised, are only tested.
+  there's no room for another. Making the forecasts, when they're revised, and saving the allowance
+  for the next command, are only tested.
 - **Counts (rule 7).** For the lookups that a search answers, it counts each fruitless read against
   the file that it was made in, and no other read. Its counts of the misses that got past each number
   of slices are exact too, and a file's meter gains just its own misses and wasted reads. Passing each

@@ -239,6 +239,8 @@ pub fn Store.stats(edit self) -> Text {
 }
 
 pub fn Store.set_allowance(edit self, allowance: Size) {
+  claim if succeeds { @runs.pool.allowance == allowance }
+
   @begin_commit()
   @settings.allowance = allowance
   @runs.set_allowance(allowance)

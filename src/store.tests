@@ -87,6 +87,20 @@ test "a long run through several tiers matches a map" {
   with_store("db", (edit db) => { expect db.tier_of(db.runs.members[0].run.entries) >= 2 })
 }
 
+type LongKey { shared_size: u16, ending: List<u8> }
+
+fn LongKey.bytes(self) -> List<u8> { List.filled(Int(@shared_size) % 6000, u8('k')) + @ending }
+
+test "a file's range has its first and last keys, however long they are" (keys: List<LongKey>) {
+  create_with_buffer(3000)
+  with_store("db", (edit db) => {
+    for key in keys { db.put(key.bytes(), key.ending) }
+    db.flush()
+  })
+
+  with_store("db", (edit db) => for key in keys { expect db.get(key.bytes()) is not none })
+}
+
 test "equal runs merge in fours, and the merged files are removed" {
   create_with_buffer(7)
   with_store("db", (edit db) => {
