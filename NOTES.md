@@ -11,6 +11,15 @@
 - **Is rule 6 worth a second disk sync at each `sync`?** Today the file `log-size`, which says how much
   of the log is durable, isn't synced. So if a power cut loses its latest sizes, and the end of the log
   is also damaged before the next command, those writes are dropped with no error.
+- **Are all files of under two write buffers "of similar size"?** Today they are, so frequent flushes
+  keep rewriting the largest: 300 flushes of one key each, after a file of 6 MB, write 650 MB. More
+  tiers below the buffer's size would stop that, but each miss would have more files to get past.
+- **Should large values slow lookups down to save memory?** Today a session can hold about 40 large
+  answers at once, outside the allowance. Repeated lookups of a 50 MB value took 1.3 GB, where the first
+  release took 150 MB. The alternative is to use fewer cores in a store that has such values.
+- **Should the counts be saved after each period?** Today a session with no flush only saves them when
+  its input ends, so a service that's stopped by a signal forgets all that it learned. The alternative
+  costs a write to the disk for each period.
 
 ## Rules that must always hold
 1. A filter never rules out a key that its file holds, however few slices are loaded.
@@ -33,6 +42,9 @@
 - Merges run inside the write or flush that makes them due, and take about 3 bytes of memory a key.
 - One command has a store at a time. Another waits for up to 5 seconds, and then exits with 2.
 - A bad line stops `run` with exit code 2, and the writes above it are kept. Empty lines are skipped.
+- A script's file is read to its end, with any lines that are added meanwhile. If it shrinks, or the
+  input fails, `run` exits with 3, and the writes since the last `sync` may be lost.
+- A command stays with the store that it first opened, even if that folder is moved or replaced.
 - A crash keeps a session's writes up to some point, which is no earlier than its last `sync`.
 - A file named `syncing` stands while a batch of the log is being made durable. If a kill or a failing
   disk leaves it there, the next command first saves the log again, and needs room for that.

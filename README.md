@@ -24,6 +24,9 @@ Build it with `stet build -o tiered`. Then:
 | `set-memory SIZE` | Changes the allowance. A slice takes 0.18 bytes for each key in its file. |
 | `run` | Does the commands on standard input, and answers as it goes. |
 
+If a key or a value may begin with `-`, write `--` first, as in `put -- KEY VALUE`. Without that, `-h`
+or `--help` prints the help and exits with 0, and nothing is read or written.
+
 `run` takes `put`, `get`, `delete`, `flush`, `stats` and `sync`, one on each line. It answers a `get`
 with `found VALUE` or `missing`. Writes are durable once a `sync` has answered `synced`, or the run
 has exited with 0. In its keys and values, `\s` is a space, `\n` and `\r` are line ends, and `\\` is
@@ -102,9 +105,12 @@ nothing can crash.
   newest one chosen. Working out the tiers, and that merges keep the number of files down, are only
   tested.
 - **Commits (rule 5).** A commit syncs the files that it's given and makes its new log before it saves
-  the manifest, and only then removes old files. A batch of the log is written whole and synced, and
-  is marked as in doubt until then. Only after that is the log's new size recorded. That a commit is given the right files, that `synced` waits for
-  all this, and recovery, are only tested.
+  the manifest, and only then removes old files. A batch of the log is written whole and synced, and is
+  marked as in doubt until then. Only after that is the log's new size recorded. That a commit is given
+  the right files, that `synced` waits for all this, writing that record, and recovery, are only
+  tested.
+- **Moved stores (rule 5).** A command other than `init` opens a folder for editing only once. That it
+  leaves alone a store that has taken the place of its own is only tested.
 - **Damage (rule 6).** The blocks that a lookup or a merge reads, and the slices that are loaded,
   match their checksums.
 - **Parsing.** No bytes can crash or hang the parser of lines, or crash the decoder of entries,
@@ -125,6 +131,7 @@ nothing can crash.
   no wrong answer, and two commands at once act as if they took turns.
 - Changing any one bit of a small store's manifest, run or log gives an error. Cutting any one of its
   files short, or zeroing its end, gives an error or changes no answer.
+- A script is read whole, however its bytes are timed, and even if its file grows.
 - Wasted reads match the reads that the disk saw, each slice halves them, the predictions come close
   under a steady load, and the memory follows a load that shifts.
 
@@ -153,6 +160,7 @@ choices that the spec left open.
 | The filters | filter.stet (slices), meter.stet (counts and forecasts), budget.stet (who gets the next slice) and run_set.stet (loading) |
 | A lookup | search.stet and its parts, sorted_file.stet, block_index.stet and trie.stet |
 | A write | write_buffer.stet, flush.stet, merge.stet, run.stet (adding the filter) and chores.stet (making it durable) |
+| The log | write_log.stet, and log_size.stet (how much of it is durable) |
 | `run` | session.stet, input.stet and chunk.stet |
 | The plain model | plain.tests |
 | The longer proofs | src/proofs/, which the code can be read without |
