@@ -18,8 +18,8 @@
   answers at once, outside the allowance. Repeated lookups of a 50 MB value took 1.3 GB, where the first
   release took 150 MB. The alternative is to use fewer cores in a store that has such values.
 - **Should the counts be saved after each period?** Today a session with no flush only saves them when
-  its input ends, so a service that's stopped by a signal forgets all that it learned. The alternative
-  costs a write to the disk for each period.
+  its input ends, so a service that's stopped by a signal forgets what that session learned. The
+  alternative costs a write to the disk for each period.
 
 ## Rules that must always hold
 1. A filter never rules out a key that its file holds, however few slices are loaded.

@@ -7,7 +7,7 @@
 import io
 import ./checked
 
-pub const file_name = "log-size"
+const file_name = "log-size"
 
 // A record has the log's id and its size, and is sealed. Each is written over the last.
 const record_size = 8 + 8 + checked.checksum_size
