@@ -523,3 +523,15 @@ test "a log that has lost its end is an error, and brings no old value back" wit
       == CommandResult { exit_code: 3, stderr: "tiered: \"db/000003.log\" is damaged\n" }
   })
 }
+
+test "a session that's stopped while it waits keeps its counts" with scenarios {
+  with_small_store(() => {
+    session = start_command("db run")
+    session.type_text("get a\n".repeat(3))
+    expect becomes_true(1s, () => session.stdout() == "found 1\n".repeat(3))
+    scenarios.wait(2s)
+    session.signal(each(:term, :kill))
+    expect session.wait_for_exit(1s) is not none
+    expect without_padding(run_command("db stats").stdout).ends_with("total 3 0 0\n")
+  })
+}
