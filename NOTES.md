@@ -17,9 +17,6 @@
 - **Should large values slow lookups down to save memory?** Today a session can hold about 40 large
   answers at once, outside the allowance. Repeated lookups of a 50 MB value took 1.3 GB, where the first
   release took 150 MB. The alternative is to use fewer cores in a store that has such values.
-- **Should the counts be saved after each period?** Today a session with no flush only saves them when
-  its input ends, so a service that's stopped by a signal forgets what that session learned. The
-  alternative costs a write to the disk for each period.
 
 ## Rules that must always hold
 1. A filter never rules out a key that its file holds, however few slices are loaded.
@@ -29,6 +26,7 @@
 5. A write that I was told is stored survives a crash or a power cut.
 6. A damaged file gives me an error, and never a wrong answer.
 7. Every fruitless read is counted against the file that it was made in, and no other read is.
+8. However a session ends, no lookup is counted twice, and none that wasn't made.
 
 ## Other rules that a user would notice
 - A lookup skips a file whose range of keys doesn't cover it. That's neither a miss nor a waste.
@@ -58,6 +56,11 @@
   dropped. That's the only exception to rule 6. If `log-size` is missing, old or damaged, the next
   command makes it again. If it can't be saved, the command says so on standard error and carries on.
 - A damaged slice stops lookups with exit code 3. After `set-memory 0`, the data can still be read.
-- The counts are saved after each flush and when a command ends, so a crash or an exit with 3 loses
-  the latest ones. If they can't be saved or read, the command says so on standard error and
-  carries on.
+- The counts are made durable after each flush and when a command ends, unless it exits with 3. In
+  between, a session saves them about twice a second, with no sync, in the file `recent-counts`. That
+  changes no forecast.
+- However a session is stopped, the next command has the counts and forecasts of every lookup that
+  was answered two seconds before. A merge, the flush of a very large buffer, or a stalled disk or
+  reader may put the saving off. A power cut may lose all that was counted since the last flush.
+- If the counts can't be saved or read, the command says so on standard error and carries on. A
+  session says so once, and keeps trying. If just one of their two files is damaged, the other is used.

@@ -65,7 +65,8 @@ total     40,000            2,146             893
 In the first period the store knows nothing, so it splits the memory evenly and expects the worst.
 A *miss* is a lookup that reaches a file for a key that's in its range and that it doesn't hold. It's
 *wasted* if the loaded slices let it through to a read. The upper table covers each file's whole
-life. A prediction is made from earlier lookups, before those that it's compared with.
+life. A prediction is made from earlier lookups, before those that it's compared with. A session
+saves its counts as it goes, so stopping it, even with SIGKILL, loses at most the last two seconds'.
 
 ## What's proved and what's tested
 
@@ -131,6 +132,8 @@ nothing can crash.
   no wrong answer, and two commands at once act as if they took turns.
 - Changing any one bit of a small store's manifest, run or log gives an error. Cutting any one of its
   files short, or zeroing its end, gives an error or changes no answer.
+- A session that's killed, idle or busy, leaves the plain model's counts and forecasts up to some
+  lookup, and lacks none that it answered two seconds before (rule 8).
 - A script is read whole, however its bytes are timed, and even if its file grows.
 - Wasted reads match the reads that the disk saw, each slice halves them, the predictions come close
   under a steady load, and the memory follows a load that shifts.
@@ -161,6 +164,7 @@ choices that the spec left open.
 | A lookup | search.stet and its parts, sorted_file.stet, block_index.stet and trie.stet |
 | A write | write_buffer.stet, flush.stet, merge.stet, run.stet (adding the filter) and chores.stet (making it durable) |
 | The log | write_log.stet, and log_size.stet (how much of it is durable) |
+| The counts | counts.stet (saving them) and periods.stet |
 | `run` | session.stet, input.stet and chunk.stet |
 | The plain model | plain.tests |
 | The longer proofs | src/proofs/, which the code can be read without |

@@ -2,7 +2,7 @@
 // all the chores before it are done.
 import io
 import tasks
-import ./chores { Chore }
+import ./chores { Chore, Keeper }
 
 pub type Item = chore(Chore) | print(List<u8>) | end
 
@@ -10,13 +10,15 @@ pub type Item = chore(Chore) | print(List<u8>) | end
 // a commit or a discard enough that only a few dozen can wait, with their files.
 const max_weight = 2 << 20
 const commit_weight = 64 << 10
+const meter_weight = 512
 const least_weight = 256
 
 fn weight_of(item: Item) -> Int {
   least_weight + match item {
     :print(bytes) | :chore(:log(_, bytes)) => bytes.size
     :chore(:commit(_) | :discard(_)) => commit_weight
-    :chore(:save_counts(_)) | :end => 0
+    :chore(:save_counts(counts) | :note_counts(counts)) => counts.meters.size * meter_weight
+    :end => 0
   }
 }
 
@@ -60,7 +62,9 @@ fn wait_until_lighter_than(limit: Int) {
 }
 
 pub fn add(take item: Item) {
+  has_counts = item is :chore(:note_counts(_))
   Backlog.push(item)
+  if has_counts { _ = tasks.yield_now() }  // They can't wait for a long batch to give up the core.
   wait_until_lighter_than(max_weight)
 }
 
@@ -70,14 +74,15 @@ pub fn finish() {
   wait_until_lighter_than(1)
 }
 
-pub fn work_through<E>(carry_out: fn(take Chore) fails E, print: fn([u8]) fails E) {
-  var has_ended = false
+pub fn work_through<E>(folder: io.Folder, print: fn([u8]) fails E) {
+  var keeper = Keeper.new(), has_ended = false
   while not has_ended {
-    item = changed.wait_for_item(() => Backlog.pop())
-    :ok(next) = take item else return
+    _ = changed.wait_until(keeper.catch_up(folder), () => not Backlog.is_lighter_than(1))
+    if tasks.is_canceled() { return }
+    next = Backlog.pop() else continue
     weight = weight_of(next)
     match take next {
-      :chore(chore) => carry_out(chore)
+      :chore(chore) => keeper.carry_out(folder, chore)
       :print(bytes) => print(bytes)
       :end => has_ended = true
     }

@@ -1,7 +1,7 @@
 // The work that makes a store's changes durable. The store decides on it, and it has to be done in
 // that order, but the store needn't wait for it until someone is told that a write is stored.
 import io
-import ./counts { Counts }
+import ./counts { Counts, Saver }
 import ./manifest { Manifest }
 import ./write_log { WriteLog }
 
@@ -19,9 +19,10 @@ pub type Chore =
   | commit(Commit)
   | discard(name: Text)  // a file that no manifest has named
   | save_counts(Counts)
+  | note_counts(Counts)  // to be saved soon, unless later ones come first
 
 // The log is opened by the first batch that goes in it.
-pub type Keeper { log: WriteLog? = none }
+pub type Keeper { log: WriteLog? = none, saver: Saver = Saver.new() }
 
 pub fn Keeper.new() -> Keeper { Keeper {} }
 
@@ -42,7 +43,8 @@ pub fn Keeper.carry_out(edit self, folder: io.Folder, take chore: Chore) {
       :commit(commit) => commit.obsolete.has(name) and Manifest.save returned _
       :discard(draft) => name == draft
       :log(_, _) => name == write_log.doubt_mark
-      :save_counts(_) => false
+      :save_counts(_) => name == counts.recent_name
+      :note_counts(_) => false
     }
   }
 
@@ -69,6 +71,10 @@ pub fn Keeper.carry_out(edit self, folder: io.Folder, take chore: Chore) {
       for name in commit.obsolete { folder.remove(name, durable: false) }
     }
     :discard(name) => folder.remove(name, durable: false)
-    :save_counts(counts) => counts.save(folder)
+    :save_counts(counted) => @saver.save_durably(folder, counted)
+    :note_counts(counted) => @saver.note(counted)
   }
 }
+
+// Saves the counts that were noted if they're due, and returns how soon it has to be called again.
+pub fn Keeper.catch_up(edit self, folder: io.Folder) -> Duration { @saver.save_if_due(folder) }

@@ -622,3 +622,22 @@ test "syncs that wait their turn don't hold up the counts of earlier lookups" wi
     expect total_lookups(run_command("db stats").stdout) == 1
   })
 }
+
+test "a session that can't save its counts says so once, answers, and tries again" with scenarios {
+  with_small_store(() => {
+    session = start_command("db run")
+    scenarios.wait(1s)
+    scenarios.set_disk_fault(:full)
+    for _ in 0..3 {
+      session.type_text("get a\n")
+      scenarios.wait(1s)
+    }
+
+    scenarios.set_disk_fault(:ok)
+    scenarios.wait(2s)
+    session.signal(:kill)
+    expect session.wait_for_exit(1s) == 137 and session.stdout() == "found 1\n".repeat(3)
+    expect session.stderr().count("the counts of wasted reads weren't saved") == 1
+    expect total_lookups(run_command("db stats").stdout) == 3
+  })
+}

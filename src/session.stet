@@ -4,7 +4,6 @@ import io
 import queue
 import tasks
 import ./backlog { Backlog }
-import ./chores { Keeper }
 import ./chunk { Chunk }
 import ./input { Input }
 import ./script { Mistake }
@@ -54,12 +53,7 @@ fn read_input() {
   queue.close(readings)
 }
 
-fn keep(folder: io.Folder) {
-  var keeper = Keeper.new()
-  io.with_stdout(
-    print => backlog.work_through((take chore) => keeper.carry_out(folder, chore), print)
-  )
-}
+fn keep(folder: io.Folder) { io.with_stdout(print => backlog.work_through(folder, print)) }
 
 // Whatever stops the script, what was decided before that is still done and printed.
 fn drive(edit db: Store) -> BadLine? {
@@ -96,6 +90,7 @@ fn serve_chunks(edit db: Store) -> BadLine? {
       }
       :chunk(chunk) => {
         serve(edit db, chunk)
+        note_counts(edit db)
         number += chunk.line_count
         if chunk.mistake is some(mistake) { return BadLine { number, mistake } }
         _ = queue.put(spares, chunk)
@@ -124,9 +119,17 @@ fn serve(edit db: Store, chunk: Chunk) {
         db.begin_flush()
         hand_over(edit db)
       }
-      :stats => backlog.add(:print(db.stats().into_bytes()))
+      :stats => {
+        note_counts(edit db)
+        backlog.add(:print(db.stats().into_bytes()))
+      }
     }
   }
 }
 
 fn hand_over(edit db: Store) { db.hand_over((take chore) => backlog.add(:chore(chore))) }
+
+fn note_counts(edit db: Store) {
+  db.begin_noting_counts()
+  hand_over(edit db)
+}

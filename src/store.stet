@@ -43,7 +43,8 @@ pub type Store {
   changes: Changes = Changes {},
   periods: Periods,
   has_unsaved_counts: Bool = false,
-  chores: List<Chore> = [],  // those that haven't been done or handed over
+  unnoted_since: MonotonicTime? = none,  // when the first lookup was counted that no chore has
+  chores: List<Chore> = [],              // those that haven't been done or handed over
 }
   claim @runs.pool.allowance == @settings.allowance
 
@@ -133,10 +134,16 @@ fn remove_leftovers(folder: io.Folder, current: Manifest) {
 pub fn Store.get(edit self, key: [u8]) -> List<u8>? {
   var found: List<u8>? = none
   batch = Batch { text: key, first_lookup: 0, keys: [Span { start: 0, end: key.size }], writes: [] }
-  @look_up(batch, mark_if_found, (take output) => {
-    if output.pop() is not none { found = output }
-  })
+  var put_off = List<Chore>()
+  @look_up(
+    batch,
+    mark_if_found,
+    (take output) => if output.pop() is not none { found = output },
+    (take chore) => put_off.push(chore),
+  )
 
+  put_off.append(@chores.take())
+  @chores = put_off
   found
 }
 
@@ -149,7 +156,7 @@ fn mark_if_found(edit output: List<u8>, found: [u8]?) {
 
 // Does a batch's lookups and writes. `present` adds one answer to a list, on any core, and `emit`
 // gets those lists in order. If a lookup fails, the answers before it are emitted first. The chores
-// of a flush go to `take_over`.
+// go to `take_over`, and one that has counts never comes before those lookups' answers.
 pub fn Store.serve<E>(
   edit self,
   batch: Batch,
@@ -171,10 +178,11 @@ pub fn Store.serve<E>(
     if @is_full() and writes.last() is some(last) { end = last.lookups_before - batch.first_lookup }
 
     round = Batch { ..batch.narrowed(answered, end), writes }
-    if end > answered { @look_up(round, present, emit) }
+    if end > answered { @look_up(round, present, emit, take_over) }
     answered = end
     if @is_full() { @make_draft() }
     @hand_over(take_over)
+    @note_counts_if_due(take_over)
   }
 }
 
@@ -187,6 +195,7 @@ fn Store.look_up<E>(
   round: Batch,
   present: concurrent fn(edit List<u8>, [u8]?),
   emit: fn(take List<u8>) fails E,
+  take_over: fn(take Chore) fails E,
 ) {
   @begin_commit()
   @runs.assign_memory()
@@ -205,6 +214,7 @@ fn Store.look_up<E>(
   for number, edit outcome in outcomes {
     var rest = shares[number]
     loop {
+      if count > 1 { @note_counts_if_due(take_over) }  // Large answers can make a round long.
       emit(outcome.output.take())
       @count_lookups(outcome)
       if outcome.answered == rest.keys.size { break }
@@ -229,7 +239,25 @@ fn Store.count_lookups(edit self, outcome: Outcome) {
   waste = @runs.count_lookups(outcome.answered, outcome.passed)
   @periods.count_lookups(outcome.answered, waste.predicted, waste.observed)
   @has_unsaved_counts = true
+  if @unnoted_since is none { @unnoted_since = Clock.monotonic() }
 }
+
+// Copying the counts takes about as long as a lookup, so it isn't done for each.
+const note_delay = 1ms
+
+fn Store.note_counts_if_due<E>(edit self, take_over: fn(take Chore) fails E) {
+  since = @unnoted_since else return
+  if Clock.monotonic() - since < note_delay { return }
+  @begin_noting_counts()
+  @hand_over(take_over)
+}
+
+// Once its chore is done, the counts so far will soon be saved. Call it before anything slow.
+pub fn Store.begin_noting_counts(edit self) {
+  if @unnoted_since.take() is not none { @chores.push(:note_counts(@counts())) }
+}
+
+fn Store.counts(self) -> Counts { Counts { meters: @runs.meters(), periods: @periods } }
 
 // Returns tables of where the memory is, and of predicted and observed wasted reads.
 pub fn Store.stats(edit self) -> Text {
@@ -281,12 +309,13 @@ fn Store.do_chores(edit self) {
 pub fn Store.begin_sync(edit self) {
   @begin_commit()
   if @logged == @buffer.entries.size { return }
+  @begin_noting_counts()
   @chores.push(:log(@log_id, copy @buffer.entries[@logged..]))
   @logged = @buffer.entries.size
 }
 
 fn Store.begin_saving_counts(edit self) {
-  @chores.push(:save_counts(Counts { meters: @runs.meters(), periods: @periods }))
+  @chores.push(:save_counts(@counts()))
   @has_unsaved_counts = false
 }
 
@@ -315,6 +344,8 @@ const max_flushes_per_commit = 32
 fn Store.make_draft(edit self) {
   if @buffer.entries.is_empty() { return }
 
+  // A merge drops the meters of runs that a kill before the next commit would bring back.
+  @begin_noting_counts()
   {
     @empty_buffer()
     while @next_merge() is some(first) { @merge_from(first) }
