@@ -641,3 +641,27 @@ test "a session that can't save its counts says so once, answers, and tries agai
     expect total_lookups(run_command("db stats").stdout) == 3
   })
 }
+
+// Returns the `bytes` of each file, oldest first.
+fn file_sizes() -> List<Text> {
+  rows = without_padding(run_command("db stats").stdout).lines().filter(row => row.contains(".run"))
+  rows.map(row => "{row.words().get(2) else panic("a file has a size")}")
+}
+
+test "tiny files are merged with each other, and not with a large one" with scenarios {
+  on_empty_machine(() => {
+    succeed(["init --buffer 8K"])
+    input = "put a {"x".repeat(4092)}\nflush\nput b 1\nflush\nput c 2\nflush\nput d 3\nflush\n"
+    expect run_command("db run", input) == CommandResult {}
+    expect file_sizes() == ["4096", "4", "4", "4"]
+
+    expect run_command("db run", "delete a\nflush\nget a\nget b\n").stdout == "missing\nfound 1\n"
+    expect file_sizes() == ["4096", "15"]
+
+    // This file is one byte short of the first one's tier.
+    more = "put e {"y".repeat(4091)}\nflush\nput f 4\nflush\nput b 5\nflush\nget a\nget b\n"
+    expect run_command("db run", more).stdout == "missing\nfound 5\n"
+    expect file_sizes() == ["4096", "4114"]
+    expect read_file_bytes("db/000002.run") is not none
+  })
+}
