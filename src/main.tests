@@ -665,3 +665,16 @@ test "tiny files are merged with each other, and not with a large one" with scen
     expect read_file_bytes("db/000002.run") is not none
   })
 }
+
+test "files of any size merge as the plain model's do" (seed: u32) with scenarios {
+  var rng = random.new(seed), input = ""
+  buffer_size = [8190, 32_766, 33_333][rng.below(3)] + rng.below(4)
+  for key in 10..22 {
+    // A file's size is tiny, or within a byte of where a tier may end.
+    near = [2 * buffer_size, buffer_size / 2, buffer_size / 8, buffer_size / 32, 200][rng.below(5)]
+    size = near - 1 + rng.below(3)
+    input.add("put {key} {"v".repeat(size - if size < 16_388 { 5 } else { 6 })}\nflush\nstats\n")
+  }
+
+  check_against_plain(Settings { buffer_size, allowance: 20, period: 10 }, [input])
+}

@@ -138,7 +138,15 @@ fn PlainStore.flush(edit self) {
 }
 
 fn PlainStore.next_merge(self) -> Size? {
-  tiers.next_merge(@files.map(file => tiers.tier(file.data_size, @settings.buffer_size)))
+  tiers.next_merge(@files.map(file => ends_reached(file.data_size, @settings.buffer_size)))
+}
+
+// The tiers end at 2, 8, 32 and so on times the buffer, and at 1/2, 1/8, 1/32 and so on of it, for
+// as long as that's at least 4,096 bytes.
+fn ends_reached(size: Size, buffer_size: Size) -> Int {
+  factors = [2, 8, 32, 128, 512, 2048, 8192, 32_768, 131_072, 524_288]
+  factors.count(factor => size >= factor * buffer_size)
+    + factors.count(factor => buffer_size >= 4096 * factor and size * factor >= buffer_size)
 }
 
 fn PlainStore.reassign(edit self) {

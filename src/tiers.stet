@@ -19,6 +19,14 @@ pub fn tier(data_size: Size, buffer_size: Size) -> Int {
   count
 }
 
+// No run of 16K or more is rewritten for the sake of one that's a quarter of its size or less.
+pub proof fn tiers_are_narrow(older: Size, newer: Size, buffer_size: Size) {
+  require buffer_size > 0
+  claim if tier(older, buffer_size) <= tier(newer, buffer_size) {
+    older < 16 << 10 or older < 4 * newer
+  }
+}
+
 // Given each run's tier, oldest first, returns the oldest of `runs_per_merge` runs to merge.
 //
 // A run that's older than a larger one is merged as if it were in that one's tier. Otherwise small
