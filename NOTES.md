@@ -11,9 +11,6 @@
 - **Is rule 6 worth a second disk sync at each `sync`?** Today the file `log-size`, which says how much
   of the log is durable, isn't synced. So if a power cut loses its latest sizes, and the end of the log
   is also damaged before the next command, those writes are dropped with no error.
-- **Are all files of under two write buffers "of similar size"?** Today they are, so frequent flushes
-  keep rewriting the largest: 300 flushes of one key each, after a file of 6 MB, write 650 MB. More
-  tiers below the buffer's size would stop that, but each miss would have more files to get past.
 - **Should large values slow lookups down to save memory?** Today a session can hold about 40 large
   answers at once, outside the allowance. Repeated lookups of a 50 MB value took 1.3 GB, where the first
   release took 150 MB. The alternative is to use fewer cores in a store that has such values.
@@ -27,6 +24,7 @@
 6. A damaged file gives me an error, and never a wrong answer.
 7. Every fruitless read is counted against the file that it was made in, and no other read is.
 8. However a session ends, no lookup is counted twice, and none that wasn't made.
+9. No file is rewritten for the sake of newer files in a lower tier.
 
 ## Other rules that a user would notice
 - A lookup skips a file whose range of keys doesn't cover it. That's neither a miss nor a waste.
@@ -35,8 +33,11 @@
 - A new file, flushed or merged, is expected to miss in every lookup until the next reassignment.
 - A file's slices are loaded in order. Of two files whose next slices are equally good, the older
   gets the memory.
-- Files merge four at a time, and only with their neighbors in age. The size tiers end at 2, 8, 32
-  and so on times the write buffer. A file that's older than a larger one counts as in that one's tier.
+- Files merge four at a time, and only with their neighbors in age. A file that's older than a larger
+  one counts as in that one's tier.
+- The size tiers end at 2, 8, 32 and so on times the write buffer. They also end at 1/2, 1/8, 1/32 and
+  so on of it, for as long as that's at least 4,096 bytes. A file's size is the `bytes` in `stats`. The
+  ends aren't rounded, and a file that's exactly at one is in the higher tier.
 - Merges run inside the write or flush that makes them due, and take about 3 bytes of memory a key.
 - One command has a store at a time. Another waits for up to 5 seconds, and then exits with 2.
 - A bad line stops `run` with exit code 2, and the writes above it are kept. Empty lines are skipped.

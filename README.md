@@ -102,9 +102,10 @@ nothing can crash.
   A new block's fence lies between its first key and the last key before it. If the block that's read
   has the key, the scan finds it. Cutting entries into blocks, saving an index, giving each file's
   search its own index, and reading the first release's, are only tested.
-- **Choosing merges.** Given the files' size tiers, none that's chosen is in a higher tier than the
-  newest one chosen. Working out the tiers, and that merges keep the number of files down, are only
-  tested.
+- **Choosing merges (rule 9).** A size is put in the tier whose ends it lies between, and no file
+  that's chosen is in a higher tier than the newest one chosen. So a file of 16K or more is never
+  merged for the sake of one that's a quarter of its size or less. That the store passes each file's
+  size and merges those chosen, and that merges keep the number of files down, are only tested.
 - **Commits (rule 5).** A commit syncs the files that it's given and makes its new log before it saves
   the manifest, and only then removes old files. A batch of the log is written whole and synced, and is
   marked as in doubt until then. Only after that is the log's new size recorded. That a commit is given

@@ -432,7 +432,7 @@ test "a store from the first release has the same answers and stats, merged or n
   for n in 0..70 { _ = model.run("get key{(n * 7).zero_pad(4)}") }
 
   lookups = List.filled_by(1210, n => "get key{n.zero_pad(4)}\n").join("") + "stats\n"
-  input = "stats\n{lookups}flush\nput key0003 new\nflush\n{lookups}"
+  input = "stats\n{lookups}flush\nput key0003 {"new".repeat(3000)}\nflush\n{lookups}"
   with_first_format(() => {
     expect without_padding(run_command("db run", input).stdout) == model.run(input)
     expect read_file_bytes("db/000002.run") is none

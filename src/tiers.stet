@@ -5,18 +5,42 @@
 
 pub const runs_per_merge = 4
 
-// Tier 0 is for runs of under 2 write buffers, tier 1 for under 8, tier 2 for under 32, and so on.
-// That puts the usual sizes of 1, 4 and 16 buffers in the middle of their tiers.
+const least_end = 4096
+
+// Tier 0 ends at 2 write buffers, tier 1 at 8, tier 2 at 32, and so on. That puts the usual sizes
+// of 1, 4 and 16 buffers in the middle of their tiers. Tier -1 ends at half a buffer, tier -2 at an
+// eighth, and so on, for as long as that's at least `least_end`.
 pub fn tier(data_size: Size, buffer_size: Size) -> Int {
   require buffer_size > 0
+  claim has_tier(buffer_size, result) and is_below_end(data_size, buffer_size, result)
+  claim not has_tier(buffer_size, result - 1)
+    or not is_below_end(data_size, buffer_size, result - 1)
 
-  var count = 0, left = data_size / (2 * buffer_size)
-  while left > 0 {
-    count += 1
-    left /= runs_per_merge
+  var number = 0, end = 2 * buffer_size
+  while data_size >= end {
+    invariant number >= 0 and end == 2 * buffer_size * Int(4).power(number)
+    invariant number == 0 or not is_below_end(data_size, buffer_size, number - 1)
+
+    number += 1
+    end *= runs_per_merge
   }
 
-  count
+  // The next lower end is `buffer_size / divisor`, which isn't rounded.
+  var divisor = 2
+  while data_size * divisor < buffer_size and least_end * divisor <= buffer_size {
+    number -= 1
+    divisor *= runs_per_merge
+  }
+
+  number
+}
+
+spec fn has_tier(buffer_size: Int, number: Int) -> Bool {
+  number >= 0 or 4096 * Int(4).power(-number) <= 2 * buffer_size
+}
+
+spec fn is_below_end(size: Int, buffer_size: Int, number: Int) -> Bool {
+  size * Int(4).power(max(-number, 0)) < 2 * buffer_size * Int(4).power(max(number, 0))
 }
 
 // No run of 16K or more is rewritten for the sake of one that's a quarter of its size or less.
@@ -25,6 +49,17 @@ pub proof fn tiers_are_narrow(older: Size, newer: Size, buffer_size: Size) {
   claim if tier(older, buffer_size) <= tier(newer, buffer_size) {
     older < 16 << 10 or older < 4 * newer
   }
+
+  ends_grow(older, buffer_size, tier(older, buffer_size), tier(newer, buffer_size))
+}
+
+proof fn ends_grow(size: Size, buffer_size: Size, low: Int, high: Int) {
+  decreases high - low
+  claim if low <= high and is_below_end(size, buffer_size, low) {
+    is_below_end(size, buffer_size, high)
+  }
+
+  if low < high { ends_grow(size, buffer_size, low, high - 1) }
 }
 
 // Given each run's tier, oldest first, returns the oldest of `runs_per_merge` runs to merge.
@@ -48,6 +83,12 @@ pub fn next_merge(tiers: [Int]) -> Size? {
 }
 
 expect [0, 199, 200, 799, 800, 3200].map(size => tier(size, 100)) == [0, 0, 1, 1, 2, 3]
+
+expect [0, 8191, 8192, (2 << 20) - 1, 2 << 20].map(size => tier(size, 4 << 20))
+  == [-5, -5, -4, -1, 0]
+
+expect [8191, 8192, 8193].map(buffer_size => tier(0, buffer_size)) == [0, -1, -1]
+expect [4096, 4097].map(size => tier(size, 8193)) == [-1, 0]
 expect next_merge([1, 0, 0, 0]) is none
 expect next_merge([2, 0, 0, 0, 0]) == 1
 expect next_merge([1, 1, 1, 1, 0]) == 0
