@@ -678,3 +678,39 @@ test "files of any size merge as the plain model's do" (seed: u32) with scenario
 
   check_against_plain(Settings { buffer_size, allowance: 20, period: 10 }, [input])
 }
+
+test "after put, get or delete, a request for help is refused" with scenarios {
+  with_small_store(() => {
+    before = files_in("db")
+    outcome = run_command(each("db put b -h", "db delete -h", "db get --help"))
+    expect outcome.exit_code == 2 and outcome.stdout == ""
+    expect outcome.stderr.contains("write -- first")
+    expect files_in("db") == before
+  })
+}
+
+test "keys and values that begin with a dash can be stored" with scenarios {
+  with_small_store(() => {
+    succeed(["put -- -h --help", "put -- k -h", "put n -5"])
+    expect run_command("db run", "get -h\nget k\nget n\n").stdout
+      == "found --help\nfound -h\nfound -5\n"
+  })
+}
+
+test "other requests for help are answered" with scenarios {
+  (arguments, usage) = each(
+    ("--help", "COMMAND"),
+    ("put -h", "COMMAND"),
+    ("db -h put", "COMMAND"),
+    ("db help put", "put KEY VALUE"),
+    ("put help put", "put KEY VALUE"),
+    ("db flush -h", "flush"),
+    ("get set-memory --help", "set-memory SIZE"),
+  )
+
+  on_empty_machine(() => {
+    outcome = run_command(arguments)
+    expect outcome.exit_code == 0 and outcome.stderr == ""
+    expect outcome.stdout.starts_with("usage: tiered DIR {usage}\n")
+  })
+}
