@@ -714,3 +714,42 @@ test "other requests for help are answered" with scenarios {
     expect outcome.stdout.starts_with("usage: tiered DIR {usage}\n")
   })
 }
+
+// An argument has up to two dashes, and then something that might be taken for an option's name.
+table Name | text: Str {
+  empty    | ""
+  h        | "h"
+  twice    | "hh"
+  help     | "help"
+  hello    | "hello"
+  version  | "version"
+  number   | "5"
+  key      | "a"
+}
+
+type Dashes = Int where 0 <= it <= 2
+type Arguments = List<(Dashes, Name)> where it.size <= 3
+
+test "whatever follows put, get or delete, it's done or else refused with no change" (
+  drawn: Arguments,
+) with scenarios {
+  verb = each("put", "get", "delete")
+  words = drawn.map(((dashes, name)) => "-".repeat(dashes) + name.text).filter(word => word != "")
+  var operands = copy words
+  if words.find("--") is some(at) { _ = operands.remove(at) }
+
+  with_small_store(() => {
+    before = files_in("db")
+    outcome = run_command("db {verb} {words.join(" ")}")
+    if outcome.exit_code == 2 {
+      expect outcome.stdout == "" and files_in("db") == before
+      return
+    }
+
+    expect operands.size == if verb == "put" { 2 } else { 1 }
+    stored = run_command("db get -- {operands[0]}")
+    expect outcome == if verb == "get" { stored } else { CommandResult {} }
+    if verb == "put" { expect stored == CommandResult { stdout: "{operands[1]}\n" } }
+    if verb == "delete" { expect stored == CommandResult { exit_code: 1 } }
+  })
+}
