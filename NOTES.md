@@ -1,6 +1,8 @@
 # Notes
 
 ## Open questions about the spec
+- **Should `-h` before the command be refused too?** Today `tiered DIR -h put k v` is a request for
+  help, as `tiered --help` is, and not a `put`. So it stores nothing and exits with 0.
 - **What if the best next slice doesn't fit?** It's passed over, and the memory that's left goes to
   the best slice that does fit. Stopping there would leave memory idle.
 - **What does the allowance cover?** Only the bytes of loaded slices, as the spec words it. The
@@ -25,6 +27,7 @@
 7. Every fruitless read is counted against the file that it was made in, and no other read is.
 8. However a session ends, no lookup is counted twice, and none that wasn't made.
 9. No file is rewritten for the sake of newer files in a lower tier.
+10. If `put` or `delete` exits with 0, the write is stored.
 
 ## Other rules that a user would notice
 - A lookup skips a file whose range of keys doesn't cover it. That's neither a miss nor a waste.
@@ -39,6 +42,8 @@
   so on of it, for as long as that's at least 4,096 bytes. A file's size is the `bytes` in `stats`. The
   ends aren't rounded, and a file that's exactly at one is in the higher tier.
 - Merges run inside the write or flush that makes them due, and take about 3 bytes of memory a key.
+- After `put`, `get` or `delete`, and before any `--`, `-h` and `--help` are refused with exit code 2.
+  Nothing changes, nothing goes to standard output, and standard error says to write `--` first.
 - One command has a store at a time. Another waits for up to 5 seconds, and then exits with 2.
 - A bad line stops `run` with exit code 2, and the writes above it are kept. Empty lines are skipped.
 - A script's file is read to its end, with any lines that are added meanwhile. If it shrinks, or the

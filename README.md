@@ -24,8 +24,9 @@ Build it with `stet build -o tiered`. Then:
 | `set-memory SIZE` | Changes the allowance. A slice takes 0.18 bytes for each key in its file. |
 | `run` | Does the commands on standard input, and answers as it goes. |
 
-If a key or a value may begin with `-`, write `--` first, as in `put -- KEY VALUE`. Without that, `-h`
-or `--help` prints the help and exits with 0, and nothing is read or written.
+If a key or a value may begin with `-`, write `--` first, as in `put -- KEY VALUE`. Without that, `put`,
+`get` and `delete` refuse what looks like an option, even `-h` and `--help`. A negative number needs no
+`--`. For their help, write `tiered DIR help put`.
 
 `run` takes `put`, `get`, `delete`, `flush`, `stats` and `sync`, one on each line. It answers a `get`
 with `found VALUE` or `missing`. Writes are durable once a `sync` has answered `synced`, or the run
@@ -135,6 +136,7 @@ nothing can crash.
   files short, or zeroing its end, gives an error or changes no answer.
 - A session that's killed, idle or busy, leaves the plain model's counts and forecasts up to some
   lookup, and lacks none that it answered two seconds before (rule 8).
+- Whatever its arguments, a `put`, `get` or `delete` is done, or else refused with no change (rule 10).
 - A script is read whole, however its bytes are timed, and even if its file grows.
 - Wasted reads match the reads that the disk saw, each slice halves them, the predictions come close
   under a steady load, and the memory follows a load that shifts.

@@ -85,8 +85,18 @@ fn run(path: Path, command: Command) -> u8 {
   0
 }
 
+// After a command that takes a key, `-h` may be meant as data, and a script would take the help for
+// a success. `DIR help put` asks about the same command, but doesn't have it next after DIR.
+fn is_help_in_place_of_data(e: cli.Error) -> Bool {
+  e.reason is :help and e.command is "put" | "get" | "delete" and Env.args()[1] == e.command
+}
+
 fn main() -> u8 {
-  options = cli.read<Options>("tiered") catch e { return cli.report(e) }
+  options = cli.read<Options>("tiered", prints_help: false) catch e {
+    if not is_help_in_place_of_data(e) { return cli.report(e) }
+    return io.report(2, "tiered: for a key or a value such as -h or --help, write -- first")
+  }
+
   run(options.folder.path(), options.command) catch failure {
     match failure {
       Refusal(refusal) => io.report(2, "tiered: {refusal.message}")
