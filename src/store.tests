@@ -352,3 +352,53 @@ test "a block that can't be read is an error, and not a miss" {
     expect db.get("a") fails io.Error { reason: :other, .. }
   })
 }
+
+const large_size = 300_000
+
+// Counts the large answers that have been made and not yet passed on.
+locked port Held = HeldAnswers { change, most }
+
+type HeldAnswers { count: Int = 0, peak: Int = 0 }
+
+fn HeldAnswers.change(edit self, amount: Int) {
+  @count += amount
+  @peak = max(@peak, @count)
+}
+
+fn HeldAnswers.most(self) -> Int { @peak }
+
+// An answer is as large as its value, and ends with a letter that says what it was.
+fn present_kind(edit output: List<u8>, found: [u8]?) {
+  value = found else return output.push('m')
+  if value.size >= large_size { Held.change(1) }
+  output.grow_by(value.size, 0)
+  output.push(if value.size >= large_size { 'L' } else { 's' })
+}
+
+// Looks up keys of one byte in one batch, and returns the answers' letters.
+fn Store.look_up_kinds(edit self, keys: [u8]) -> List<u8> {
+  spans = List.filled_by(keys.size, at => Span { start: at, end: at + 1 })
+  var kinds = List<u8>()
+  @serve(
+    Batch { text: keys, first_lookup: 0, keys: spans, writes: [] },
+    present_kind,
+    (take output) => {
+      Held.change(-output.count(kind => kind == 'L'))
+      kinds.extend(output.filter(kind => kind != 0))
+    },
+    (take _) => {},
+  )
+
+  kinds
+}
+
+test "many lookups of a large value hold only a few answers at once" with Held = HeldAnswers {} {
+  create("db", Settings { buffer_size: 1000, allowance: 100, period: 10_000 })
+  with_store("db", (edit db) => {
+    db.put("a", List.filled(large_size, u8('x')))
+    expect db.look_up_kinds("a{"b".repeat(399)}".repeat(10))
+      == "L{"m".repeat(399)}".repeat(10).bytes
+  })
+
+  expect Held.most() <= 2
+}
