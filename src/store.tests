@@ -402,3 +402,42 @@ test "many lookups of a large value hold only a few answers at once" with Held =
 
   expect Held.most() <= 2
 }
+
+fn Store.misses_and_waste(self) -> List<Int> {
+  @runs.members.flat_map(member => [member.meter.misses, member.meter.observed])
+}
+
+test "wherever large values are, few are held, and the reads and counts are those of single lookups" (
+  seed: u32,
+) with Held = HeldAnswers {} {
+  var rng = random.new(seed), kinds = [u8('m'); 6]
+  create("db", Settings { buffer_size: 4 << 20, allowance: rng.below(8), period: 10_000 })
+  with_store("db", (edit db) => {
+    // Values may be in the buffer, behind runs that waste a read, or hidden by later writes.
+    for _ in 0..12 {
+      key = rng.below(5)
+      kinds[key] = "Lssm".bytes[rng.below(4)]
+      match kinds[key] {
+        'L' => db.put([u8(key)], List.filled(large_size, u8('x')))
+        's' => db.put([u8(key)], "x")
+        else => db.delete([u8(key)])
+      }
+
+      if rng.below(3) == 0 { db.flush() }
+    }
+
+    var keys = List.filled(4 * lookups_per_search, u8(5))
+    for _ in 0..20 { keys[rng.below(keys.size)] = u8(rng.below(5)) }
+    _ = db.slice_counts()
+
+    reads_before = Disk.read_at.calls.size
+    for key in keys.filter(key => key != 5) { _ = db.get([key]) }
+    (reads, counted) = (Disk.read_at.calls.size - reads_before, db.misses_and_waste())
+
+    expect db.look_up_kinds(keys) == keys.map(key => kinds[key])
+    expect Disk.read_at.calls.size - reads_before == 2 * reads
+    expect db.misses_and_waste() == counted.map(count => 2 * count)
+  })
+
+  expect Held.most() <= 2
+}
