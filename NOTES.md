@@ -13,9 +13,6 @@
 - **Is rule 6 worth a second disk sync at each `sync`?** Today the file `log-size`, which says how much
   of the log is durable, isn't synced. So if a power cut loses its latest sizes, and the end of the log
   is also damaged before the next command, those writes are dropped with no error.
-- **Should large values slow lookups down to save memory?** Today a session can hold about 40 large
-  answers at once, outside the allowance. Repeated lookups of a 50 MB value took 1.3 GB, where the first
-  release took 150 MB. The alternative is to use fewer cores in a store that has such values.
 
 ## Rules that must always hold
 1. A filter never rules out a key that its file holds, however few slices are loaded.
@@ -44,6 +41,8 @@
 - Merges run inside the write or flush that makes them due, and take about 3 bytes of memory a key.
 - After `put`, `get` or `delete`, and before any `--`, `-h` and `--help` are refused with exit code 2.
   Nothing changes, nothing goes to standard output, and standard error says to write `--` first.
+- A session holds only a few answers of over 256K at once, however many lookups wait. It reads such
+  values one at a time, on one core.
 - One command has a store at a time. Another waits for up to 5 seconds, and then exits with 2.
 - A bad line stops `run` with exit code 2, and the writes above it are kept. Empty lines are skipped.
 - A script's file is read to its end, with any lines that are added meanwhile. If it shrinks, or the

@@ -82,8 +82,9 @@ nothing can crash.
   hashes into batches, are only tested and counted.
 - **Lookups (rules 1 and 4).** A lookup reads each file whose range covers its key and whose loaded
   slices pass it, until it finds the key there or in something newer. It reads no other file, and
-  none twice. Recording each file's range, finding a key in the write buffer, and printing what was
-  found, are only tested.
+  none twice. A lookup that's put off, because its value is large, says just which files it has read.
+  Taking it up from there, recording each file's range, finding a key in the write buffer, and
+  printing what was found, are only tested.
 - **Memory (rules 2 and 3).** The loaded slices never take more than the allowance that was set, even
   while they're being changed. At every lookup, they're just those that the current forecasts call
   for: each next slice saves the most per byte of those that fit, a tie goes to the older file, and
@@ -137,6 +138,7 @@ nothing can crash.
 - A session that's killed, idle or busy, leaves the plain model's counts and forecasts up to some
   lookup, and lacks none that it answered two seconds before (rule 8).
 - Whatever its arguments, a `put`, `get` or `delete` is done, or else refused with no change (rule 10).
+- A batch of lookups holds at most two large answers at once, wherever their values are kept.
 - A script is read whole, however its bytes are timed, and even if its file grows.
 - Wasted reads match the reads that the disk saw, each slice halves them, the predictions come close
   under a steady load, and the memory follows a load that shifts.
@@ -155,6 +157,9 @@ its times and peaks of memory on four cores, with the store in the page cache.
 The speed comes from taking lookups in batches, which end with each period. So a `--period` of only a
 few lookups, or a caller that waits for each answer, can take about twice as long as it did in the
 first release. `STET_CORES` limits the cores that are used.
+
+Values of over 256K are read one at a time. 50,000 lookups, of which every hundredth finds a 10 MB
+value, take 28 MB.
 
 ## Where things are
 

@@ -13,13 +13,28 @@ import ./filter { slices_per_filter }
 import ./meter { Passed }
 import ./run { Run }
 import ./run_set { RunSet }
-import ./sorted_file { SortedFile }
+import ./sorted_file { SortedFile, TooLarge }
 import ./write_buffer { WriteBuffer }
 
 // A search stops early once its answers are this large, since values may be of any size.
 const max_output = 256 << 10
 
-pub type Failure = damaged(Damaged) | unreadable(io.Error)
+// Searches that are made together all hold their answers at once, so they stop short of a block or
+// a value that's larger than `max_output`. A search that's made alone then takes up that lookup,
+// which has already missed in the newest `missed_runs`.
+pub type Turn = together | alone(missed_runs: Size)
+
+fn Turn.max_size(self) -> Size {
+  if self is :together { max_output } else { Size.largest() }
+}
+
+fn Turn.has_missed(self, runs: RunSet, age: Size, index: Size) -> Bool {
+  self is :alone(missed_runs) and index == 0 and age >= runs.members.size - missed_runs
+}
+
+data PutOff { missed_runs: Size }
+
+pub type Failure = damaged(Damaged) | unreadable(io.Error) | put_off(missed_runs: Size)
 
 // `output` has the answers to the first `answered` lookups, and `passed` has their misses in each
 // run. If there's a failure, the next lookup met it.
@@ -30,12 +45,26 @@ pub fn search(
   batch: Batch,
   buffer: WriteBuffer,
   runs: RunSet,
+  turn: Turn,
   present: fn(edit List<u8>, [u8]?),
 ) -> Outcome {
   proved require runs.is_assigned
   claim never uses files except [read_block, present]
   claim result.passed.size == runs.members.size
   claim result.failure is not none or min(batch.keys.size, 1) <= result.answered <= batch.keys.size
+
+  // A lookup that's put off has missed wherever it had to in the newest `missed_runs`, and has read
+  // no other run. So the search that takes it up neither skips a read nor repeats one.
+  claim if result.failure is some(:put_off(missed_runs)) {
+    key = key_at(batch, result.answered)
+    turn is :together
+      and not was_found_from(0, result.answered)
+      and every age, loaded in runs.pool.filters {
+        was_wasted(age, result.answered)
+          == (age >= runs.members.size - missed_runs
+            and depth_in(runs, age, key, filter.hash(key)) > loaded.size)
+      }
+  }
 
   // A lookup wastes a read in each run that it reaches and that doesn't rule its key out, and in no
   // other. So it never skips a run that may hold its key.
@@ -80,10 +109,11 @@ pub fn search(
   visits = plan_visits(batch, hashes, buffer, runs, edit depths)
   var outcome = Outcome { answered: 0, output: [], passed: [], failure: none }
   outcome.output.reserve(16 * hashes.size)
-  answer(batch, visits, buffer, runs, edit depths, edit outcome, present) catch failure {
+  answer(batch, visits, buffer, runs, turn, edit depths, edit outcome, present) catch failure {
     outcome.failure = match failure {
       Damaged(damaged) => :damaged(damaged)
       io.Error(e) => :unreadable(e)
+      PutOff(put_off) => :put_off(put_off.missed_runs)
     }
   }
 
@@ -141,26 +171,36 @@ spec fn depth_in(runs: RunSet, age: Int, key: [u8], key_hash: u64) -> Int {
   filter.slices_passed(runs.pool.filters[age], key_hash) + 1
 }
 
-// This is the only read that a lookup makes.
+// This is the only read that a lookup makes. One that it made before it was put off isn't repeated.
 inline fn read_block(
   age: Size,
   index: Size,
   batch: Batch,
   runs: RunSet,
+  turn: Turn,
   approach: Approach,
   edit block: List<u8>,
 ) -> Place? {
-  claim SortedFile.find.calls.size == 1
-  claim before SortedFile.find(file, key, _, _) {
+  claim SortedFile.find.calls.size == if turn.has_missed(runs, age, index) { 0 } else { 1 }
+  claim before SortedFile.find(file, key, _, _, _) {
     file.id == runs.members[age].run.id() and key == key_at(batch, index)
   }
 
-  claim if succeeds { SortedFile.find returned result }
+  claim if succeeds and not turn.has_missed(runs, age, index) { SortedFile.find returned result }
+  claim if turn.has_missed(runs, age, index) { succeeds and result is none }
+  claim if fails PutOff { missed_runs } {
+    turn is :together and missed_runs == runs.members.size - 1 - age
+  }
 
-  runs.members[age].run.entries.find(batch.keys[index].of(batch.text), approach, edit block)
+  if turn.has_missed(runs, age, index) { return none }
+  key = batch.keys[index].of(batch.text)
+  runs.members[age].run.entries.find(key, approach, edit block, turn.max_size()) catch TooLarge(_) {
+    fail PutOff { missed_runs: runs.members.size - 1 - age }
+  }
 }
 
-// Finding a deletion isn't a waste, since it ends the lookup.
+// Finding a deletion isn't a waste, since it ends the lookup. The reads of a lookup that was put
+// off are counted by the search that takes it up.
 spec fn was_wasted(age: Int, index: Int) -> Bool {
   any read_block(of, lookup) returned none { of == age and lookup == index }
 }
@@ -179,6 +219,7 @@ fn answer(
   visits: [Visit],
   buffer: WriteBuffer,
   runs: RunSet,
+  turn: Turn,
   edit depths: Depths,
   edit outcome: Outcome,
   present: fn(edit List<u8>, [u8]?),
@@ -192,6 +233,16 @@ fn answer(
 
   claim before read_block(age, index) {
     not was_wasted(age, index) and not was_found_from(0, index)
+  }
+
+  claim if fails PutOff { missed_runs } {
+    turn is :together
+      and outcome.answered < batch.keys.size
+      and not was_found_from(0, outcome.answered)
+      and every age in 0..runs.members.size {
+        was_wasted(age, outcome.answered)
+          == (age >= runs.members.size - missed_runs and reads_from(visits, age, outcome.answered))
+      }
   }
 
   claim outcome.failure == old outcome.failure
@@ -227,11 +278,13 @@ fn answer(
 
     match visit.source {
       :buffered(write) => {
-        present(edit outcome.output, buffer.place(write).value(buffer.entries))
+        place = buffer.place(write)
+        if place.end - place.start > turn.max_size() { fail PutOff { missed_runs: 0 } }
+        present(edit outcome.output, place.value(buffer.entries))
         depths.clear(visit.index, runs.members.size)
       }
       :block(age, approach) => {
-        place = read_block(age, visit.index, batch, runs, approach, edit block) else continue
+        place = read_block(age, visit.index, batch, runs, turn, approach, edit block) else continue
         present(edit outcome.output, place.value(block))
         depths.clear(visit.index, age + 1)
       }

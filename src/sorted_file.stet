@@ -82,8 +82,17 @@ spec fn entry_in(block: [u8], start: Size, key: [u8]) -> Place? {
   entry_for(block, places_in(block, Span { start, end: min(block.size, 1 << 56) }), key)
 }
 
+// A lookup's block is larger than its caller has room for, and wasn't read.
+pub data TooLarge {}
+
 // Finishes a lookup, with one read into `scratch`, and returns where the key's entry is in that.
-pub fn SortedFile.find(self, key: [u8], approach: Approach, edit scratch: List<u8>) -> Place? {
+pub fn SortedFile.find(
+  self,
+  key: [u8],
+  approach: Approach,
+  edit scratch: List<u8>,
+  max_size: Size = Size.largest(),
+) -> Place? {
   // The answer is the key's entry in the block that the index names, and that block isn't damaged.
   claim if succeeds {
     any BlockIndex.block_for(index, asked, from) returned extent {
@@ -96,7 +105,14 @@ pub fn SortedFile.find(self, key: [u8], approach: Approach, edit scratch: List<u
     }
   }
 
+  // Only a block that's over the limit is refused, and no room is made for it.
+  claim if fails TooLarge(_) {
+    scratch.size == old scratch.size
+      and any BlockIndex.block_for returned extent { extent.size > max_size }
+  }
+
   extent = @index.block_for(key, approach)
+  if extent.size > max_size { fail TooLarge {} }
   scratch.grow_to(extent.size, 0)
   edit block = scratch[..extent.size]
   @read_into(extent.offset, edit block)

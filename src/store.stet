@@ -206,9 +206,9 @@ fn Store.look_up<E>(
   })
 
   var outcomes: List<Outcome> = if shares.size == 1 {
-    [search(round, @buffer, @runs, present)]
+    [search(round, @buffer, @runs, :alone(0), present)]
   } else {
-    cores.map(shares, share => search(share, @buffer, @runs, present))
+    cores.map(shares, share => search(share, @buffer, @runs, :together, present))
   }
 
   for number, edit outcome in outcomes {
@@ -219,7 +219,8 @@ fn Store.look_up<E>(
       @count_lookups(outcome)
       if outcome.answered == rest.keys.size { break }
       rest = rest.narrowed(outcome.answered, rest.keys.size)
-      outcome = search(rest, @buffer, @runs, present)
+      missed_runs = if outcome.failure is some(:put_off(missed)) { missed } else { 0 }
+      outcome = search(rest, @buffer, @runs, :alone(missed_runs), present)
     }
   }
 
@@ -233,7 +234,7 @@ fn Store.count_lookups(edit self, outcome: Outcome) {
   match outcome.failure {
     some(:damaged(damaged)) => fail damaged
     some(:unreadable(e)) => fail e
-    none => {}
+    some(:put_off(_)) | none => {}
   }
 
   waste = @runs.count_lookups(outcome.answered, outcome.passed)
