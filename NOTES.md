@@ -3,16 +3,6 @@
 ## Open questions about the spec
 - **Should `-h` before the command be refused too?** Today `tiered DIR -h put k v` is a request for
   help, as `tiered --help` is, and not a `put`. So it stores nothing and exits with 0.
-- **What if the best next slice doesn't fit?** It's passed over, and the memory that's left goes to
-  the best slice that does fit. Stopping there would leave memory idle.
-- **What does the allowance cover?** Only the bytes of loaded slices, as the spec words it. The
-  write buffer, each file's block index, a session's batches of lines and answers, and the scratch
-  space of a merge or of a filter that's being built are outside it.
-- **How often is "periodically"?** After a set number of lookups, and not by the clock, so that an
-  idle store keeps what it has learned. Memory is also reassigned whenever the files change.
-- **Is rule 6 worth a second disk sync at each `sync`?** Today the file `log-size`, which says how much
-  of the log is durable, isn't synced. So if a power cut loses its latest sizes, and the end of the log
-  is also damaged before the next command, those writes are dropped with no error.
 
 ## Rules that must always hold
 1. A filter never rules out a key that its file holds, however few slices are loaded.
@@ -27,6 +17,11 @@
 10. If `put` or `delete` exits with 0, the write is stored.
 
 ## Other rules that a user would notice
+- A slice that doesn't fit is passed over, and the memory that's left goes to the best that does.
+- The allowance covers only the bytes of loaded slices. The write buffer, each file's block index, a
+  session's lines and answers, and the scratch space of a merge or a new filter are outside it.
+- A period is a number of lookups, and not a length of time, so an idle store keeps what it has
+  learned. Memory is reassigned after each, and whenever the files change.
 - A lookup skips a file whose range of keys doesn't cover it. That's neither a miss nor a waste.
 - A read that finds a deletion isn't wasted, since it ends the lookup.
 - Counts weigh half as much after each period, so the memory takes a few periods to follow a change.
@@ -57,6 +52,7 @@
 - A file of 1 MB or more is opened once for each core, up to four times.
 - A log with fewer good bytes than `log-size` says is damaged. To give up the writes that it has lost
   from its end, remove `log-size`. A copy of a store that was taken during a write may need that too.
+- There's no second disk sync for `log-size`, so a power cut may lose its latest sizes.
 - Damage to the end of the log that `log-size` doesn't cover is taken for a crash, and those writes are
   dropped. That's the only exception to rule 6. If `log-size` is missing, old or damaged, the next
   command makes it again. If it can't be saved, the command says so on standard error and carries on.

@@ -35,6 +35,10 @@ a backslash.
 
 The exit code is 2 if a command is refused, and 3 if a file is damaged or can't be read or written.
 
+One kind of damage can go unnoticed. The file `log-size`, which says how much of the log is durable,
+has no disk sync of its own. If a power cut loses its latest sizes, and the end of the log is also
+damaged before the next command, the writes there are dropped with no error.
+
 ## Watching the memory move
 
 This makes three files, and then asks for absent keys, nine in ten of them in the second file's range.
