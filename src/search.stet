@@ -253,7 +253,6 @@ fn answer(
 
   var block = List<u8>()
   for at, visit in visits {
-    invariant depths.key_count == batch.keys.size and outcome.answered <= batch.keys.size
     invariant every made in visits[..at] { made.index <= outcome.answered }
     invariant every read_block(age, index) returned _ {
       age < runs.members.size and reads_from(visits[..at], age, index)

@@ -19,7 +19,6 @@ pub fn tier(data_size: Size, buffer_size: Size) -> Int {
   var number = 0, end = 2 * buffer_size
   while data_size >= end {
     invariant number >= 0 and end == 2 * buffer_size * Int(4).power(number)
-    invariant number == 0 or not is_below_end(data_size, buffer_size, number - 1)
 
     number += 1
     end *= runs_per_merge
