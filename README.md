@@ -24,9 +24,9 @@ Build it with `stet build -o tiered`. Then:
 | `set-memory SIZE` | Changes the allowance. A slice takes 0.18 bytes for each key in its file. |
 | `run` | Does the commands on standard input, and answers as it goes. |
 
-If a key or a value may begin with `-`, write `--` first, as in `put -- KEY VALUE`. Without that, `put`,
-`get` and `delete` refuse what looks like an option, even `-h` and `--help`. A negative number needs no
-`--`. For their help, write `tiered DIR help put`.
+If a key or a value may begin with `-`, write `--` first, as in `put -- KEY VALUE`. Without that,
+`put`, `get` and `delete` refuse what looks like an option, even `-h` and `--help`. A negative number
+needs no `--`. For their help, write `tiered DIR help put`.
 
 `run` takes `put`, `get`, `delete`, `flush`, `stats` and `sync`, one on each line. It answers a `get`
 with `found VALUE` or `missing`. Writes are durable once a `sync` has answered `synced`, or the run
@@ -70,8 +70,10 @@ total     40,000            2,146             893
 In the first period the store knows nothing, so it splits the memory evenly and expects the worst.
 A *miss* is a lookup that reaches a file for a key that's in its range and that it doesn't hold. It's
 *wasted* if the loaded slices let it through to a read. The upper table covers each file's whole
-life. A prediction is made from earlier lookups, before those that it's compared with. A session
-saves its counts as it goes, so stopping it, even with SIGKILL, loses at most the last two seconds'.
+life. A prediction is made from earlier lookups, before those that it's compared with.
+
+A session saves its counts as it goes, so stopping it, even with SIGKILL, loses only those of the last
+two seconds. A merge, or a stalled disk or reader, can put that off, and a power cut may lose more.
 
 ## What's proved and what's tested
 
