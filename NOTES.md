@@ -1,41 +1,58 @@
 # Notes
 
 ## Open questions about the spec
-- **Should `-h` before the command be refused too?** Today `tiered DIR -h put k v` is a request for
-  help, as `tiered --help` is, and not a `put`. So it stores nothing and exits with 0.
+None.
 
 ## Rules that must always hold
-1. A filter never rules out a key that its file holds, however few slices are loaded.
-2. Loaded slices never exceed the memory allowance.
+1. A filter never rules out a key that its section holds, however few slices are loaded.
+2. All sections' loaded slices together never exceed the memory allowance.
 3. Each next slice goes where it is expected to save the most reads per byte.
-4. A lookup gives the value that I last wrote, or nothing if I deleted it, whatever has been merged.
+4. A lookup gives the value that I last wrote, or nothing if I deleted it, whatever has been merged,
+   whatever the size of a section is, and whichever slices are loaded.
 5. A write that I was told is stored survives a crash or a power cut.
 6. A damaged file gives me an error, and never a wrong answer.
-7. Every fruitless read is counted against the file that it was made in, and no other read is.
+7. Each miss and each fruitless read in a file is counted once, against the section that covers its
+   key, and no other read is.
 8. However a session ends, no lookup is counted twice, and none that wasn't made.
 9. No file is rewritten for the sake of newer files in a lower tier.
 10. If `put` or `delete` exits with 0, the write is stored.
 
 ## Other rules that a user would notice
+- Each new file is cut, in order of key, into sections of `--section` keys, and the last has the rest.
+  Deletions count as keys. A section covers from its first key up to the next one's, and the last ends
+  where the file does. Sections change no file's name, `bytes` or merges.
 - A slice that doesn't fit is passed over, and the memory that's left goes to the best that does.
-- The allowance covers only the bytes of loaded slices. The write buffer, each file's block index, a
-  session's lines and answers, and the scratch space of a merge or a new filter are outside it.
+- The allowance covers only the bytes of loaded slices. The write buffer, each file's block index,
+  each section's first key and counts, a session's lines and answers, and the scratch space of a merge
+  or a new filter are outside it.
 - A period is a number of lookups, and not a length of time, so an idle store keeps what it has
   learned. Memory is reassigned after each, and whenever the files change.
 - A lookup skips a file whose range of keys doesn't cover it. That's neither a miss nor a waste.
 - A read that finds a deletion isn't wasted, since it ends the lookup.
 - Counts weigh half as much after each period, so the memory takes a few periods to follow a change.
 - A new file, flushed or merged, is expected to miss in every lookup until the next reassignment.
-- A file's slices are loaded in order. Of two files whose next slices are equally good, the older
-  gets the memory.
+  That's one imagined miss, which its sections share in proportion to their keys.
+- **Forecasts.** With no slices, a section is expected to waste (its misses + its share of the imagined
+  miss) / (the store's lookups + 1) reads in a lookup. Each slice lets a part of those through:
+  - While every file has one section, it's the part that the slice was seen to pass, of the misses and
+    the imagined one.
+  - Otherwise, 16 more misses are imagined to reach each slice, and to pass at the rate that its set
+    bits give. So a slice that few misses reach is judged by its bits, and quiet periods don't starve
+    it. One that many reach is judged by its counts, so a popular absent key still draws memory.
+- A section's slices are loaded in order. Of two sections whose next slices are equally good, the one
+  in the older file gets the memory, and then the one with the lower keys.
+- A file's row in `stats` has its sections' sums, and predictions are added before they're rounded.
+  Like `stats`, `sections` leaves out the write buffer and changes no count.
 - Files merge four at a time, and only with their neighbors in age. A file that's older than a larger
   one counts as in that one's tier.
 - The size tiers end at 2, 8, 32 and so on times the write buffer. They also end at 1/2, 1/8, 1/32 and
   so on of it, for as long as that's at least 4,096 bytes. A file's size is the `bytes` in `stats`. The
   ends aren't rounded, and a file that's exactly at one is in the higher tier.
-- Merges run inside the write or flush that makes them due, and take about 3 bytes of memory a key.
+- Merges run inside the write or flush that makes them due, and take about 3 bytes of memory for each
+  key of one section.
 - After `put`, `get` or `delete`, and before any `--`, `-h` and `--help` are refused with exit code 2.
   Nothing changes, nothing goes to standard output, and standard error says to write `--` first.
+  Before the command, they ask for help, so nothing is stored and the exit code is 0.
 - A session holds only a few answers of over 256K at once, however many lookups wait. It reads such
   values one at a time, on one core.
 - One command has a store at a time. Another waits for up to 5 seconds, and then exits with 2.
@@ -47,8 +64,10 @@
 - A file named `syncing` stands while a batch of the log is being made durable. If a kill or a failing
   disk leaves it there, the next command first saves the log again, and needs room for that.
 - While a session gets only writes, its full buffers become durable in groups of up to 32. That
-  happens sooner at any `get`, `flush`, `stats` or `sync`, or if the input pauses for 0.1 seconds.
-- A store from the first release opens as it is. Once it has a new file, that release can't read it.
+  happens sooner at any other command, or if the input pauses for 0.1 seconds.
+- A store from an earlier release opens with its counts and forecasts, and gets sections of 65,536
+  keys. Each of its files is one section until it's merged. Once it has a new file or a new allowance,
+  the earlier release can't read it.
 - A file of 1 MB or more is opened once for each core, up to four times.
 - A log with fewer good bytes than `log-size` says is damaged. To give up the writes that it has lost
   from its end, remove `log-size`. A copy of a store that was taken during a write may need that too.
