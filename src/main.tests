@@ -439,6 +439,32 @@ test "a store from the first release has the same answers and stats, merged or n
   })
 }
 
+// The last release without sections wrote this store, from the script below.
+const second_format = embed "samples/second_format/"
+
+fn second_format_script() -> Text {
+  var input = ""
+  for n in 0..300 by 2 { input.add("put key{n.zero_pad(3)} old\n") }
+  input.add("flush\n")
+  for n in 0..300 by 10 { input.add("delete key{n.zero_pad(3)}\n") }
+  input.add("flush\nput key002 logged\n")
+  for n in 0..70 { input.add("get key{(n * 3).zero_pad(3)}\n") }
+  input
+}
+
+test "a store from before sections keeps its counts and forecasts, merged or not" with scenarios {
+  var model = PlainStore.new(Settings { buffer_size: 64 << 10, allowance: 150, period: 50 })
+  _ = model.run(second_format_script())
+
+  lookups = List.filled_by(310, n => "get key{n.zero_pad(3)}\n").join("") + "stats\n"
+  input = "stats\n{lookups}flush\n{lookups}put key003 new\nflush\n{lookups}"
+  on_empty_machine(() => {
+    for (name, contents) in second_format { write_file("db/{name}", contents) }
+    expect without_padding(run_command("db run", input).stdout) == model.run(input)
+    expect read_file_bytes("db/000002.run") is none
+  })
+}
+
 test "a command waits for the store, for up to 5 seconds" with scenarios {
   with_small_store(() => {
     session = start_command("db run")
