@@ -55,56 +55,43 @@ pub spec fn bytes_by_file(offers: [Offer], picks: [Size]) -> Int {
   range_list(0, offers.size).sum(file => share_of(offers, picks, file))
 }
 
-// Returns the file that gets each slice, in the order that they're handed out.
-pub fn assign(offers: [Offer], allowance: Size) -> List<Size> {
-  claim is_division(offers, allowance, result)
-  claim bytes_of(offers, result) <= allowance
-  claim bytes_by_file(offers, result) <= allowance by { shares_add_up(offers, result) }
+// A file's next slice.
+data Bid { file: Size, saving: Saving, slice_size: Size } where slice_size > 0
+
+inline fn outbids(ours: Bid, theirs: Bid) -> Bool {
+  our_worth = i128(ours.saving) * theirs.slice_size
+  their_worth = i128(theirs.saving) * ours.slice_size
+  our_worth > their_worth or (our_worth == their_worth and ours.file < theirs.file)
+}
+
+inline fn add_bid(edit bids: Heap<Bid>, offers: [Offer], file: Size, number: Size) {
+  saving = offers[file].savings.get(number) else return
+  bids.push(Bid { file, saving, slice_size: offers[file].slice_size }, outbids)
+}
+
+// `picks` has the file that gets each slice, in the order that they're handed out, and `counts` has
+// how many each file gets.
+pub data Division { picks: List<Size>, counts: List<Size> }
+
+pub fn assign(offers: [Offer], allowance: Size) -> Division {
+  claim is_division(offers, allowance, result.picks)
+  claim result.counts.size == offers.size
+    and every file, count in result.counts { count == slices_of(result.picks, file) }
+  claim bytes_of(offers, result.picks) <= allowance
+  claim bytes_by_file(offers, result.picks) <= allowance by { shares_add_up(offers, result.picks) }
+
+  var bids = Heap<Bid>()
+  for file in 0..offers.size { add_bid(edit bids, offers, file, 0) }
 
   var picks = List<Size>(), counts = List<Size>.filled(offers.size, 0), room = allowance
-  while best_next(offers, counts, room) is some(file) {
-    invariant counts.size == offers.size and room == allowance - bytes_of(offers, picks)
-    invariant every other in 0..offers.size { counts[other] == slices_of(picks, other) }
-
-    picks.push(file)
-    counts[file] += 1
-    room -= offers[file].slice_size
+  while bids.pop(outbids) is some(best) {
+    // The room only shrinks, so a slice that doesn't fit now never will.
+    if best.slice_size > room { continue }
+    picks.push(best.file)
+    counts[best.file] += 1
+    room -= best.slice_size
+    add_bid(edit bids, offers, best.file, counts[best.file])
   }
 
-  picks
-}
-
-spec fn fits(offers: [Offer], counts: [Size], room: Int, file: Int) -> Bool {
-  0 <= file < min(offers.size, counts.size)
-    and counts[file] < offers[file].savings.size
-    and offers[file].slice_size <= room
-}
-
-// Among the files before `end` whose next slice fits, `best` goes first.
-spec fn leads(offers: [Offer], counts: [Size], room: Int, best: Size?, end: Int) -> Bool {
-  leader = best else return every file in 0..end { not fits(offers, counts, room, file) }
-  fits(offers, counts, room, leader) and every file in 0..end {
-    if fits(offers, counts, room, file) {
-      goes_first(offers, leader, counts[leader], file, counts[file])
-    }
-  }
-}
-
-fn best_next(offers: [Offer], counts: [Size], room: Size) -> Size? {
-  require counts.size == offers.size
-  claim leads(offers, counts, room, result, offers.size)
-
-  var best: Size? = none
-  for file, offer in offers {
-    if counts[file] >= offer.savings.size or offer.slice_size > room { continue }
-    if best is some(leader) {
-      saving = i128(offer.savings[counts[file]])
-      leader_saving = i128(offers[leader].savings[counts[leader]])
-      if saving * offers[leader].slice_size <= leader_saving * offer.slice_size { continue }
-    }
-
-    best = file
-  }
-
-  best
+  Division { picks, counts }
 }

@@ -151,7 +151,7 @@ fn ends_reached(size: Size, buffer_size: Size) -> Int {
 
 fn PlainStore.reassign(edit self) {
   for edit file in @files { file.revise_forecast() }
-  picks = budget.assign(@files.map(file => file.offer()), @settings.allowance)
+  picks = budget.assign(@files.map(file => file.offer()), @settings.allowance).picks
   for index, edit file in @files { file.loaded = picks.count(pick => pick == index) }
 }
 

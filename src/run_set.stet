@@ -95,18 +95,18 @@ pub fn RunSet.assign_memory(edit self) {
   })
 
   prove offers == offers_of(@members)
-  picks = budget.assign(offers, @pool.allowance)
+  budget.Division { picks, counts } = budget.assign(offers, @pool.allowance)
 
   // All the freeing comes first, so that the allowance holds in between too.
   for age in 0..@members.size {
     invariant are_own(@members, @pool.filters)
     invariant every done in 0..age { @pool.filters[done].size <= slices_of(picks, done) }
 
-    @pool.keep_first(age, picks.count(pick => pick == age))
+    @pool.keep_first(age, counts[age])
   }
 
   for age, member in @members {
-    for number in @pool.filters[age].size..picks.count(pick => pick == age) {
+    for number in @pool.filters[age].size..counts[age] {
       invariant @pool.filters[age].size == number
 
       proof has_room(@members, @pool.filters, picks, age)
