@@ -19,7 +19,7 @@ fn check_against_map(keys: [List<u8>], part_size: Size) {
   }
 
   folder = io.Folder.open_or_create("db")
-  flushed = flush(buffer, Writer.create(folder, 1), part_size).finish()
+  flushed = flush(buffer, Writer.create(folder, 1, section_size: 3), part_size).finish()
   expect io.read("db/000001.run")[..flushed.data_size] == expected[..]
 }
 

@@ -15,7 +15,7 @@ fn encode(entries: Entries) -> List<u8> {
 }
 
 fn write_run(folder: io.Folder, id: Size, entries: Entries) -> SortedFile {
-  var writer = Writer.create(folder, id)
+  var writer = Writer.create(folder, id, section_size: 3)
   writer.add(part_of(encode(entries)))
   writer.finish()
 }
@@ -53,7 +53,8 @@ fn merge_all(
   keeps_deletions: Bool,
   part_size: Size,
 ) -> SortedFile {
-  merge(borrowed(runs), keeps_deletions, Writer.create(folder, 9), part_size).finish()
+  merge(borrowed(runs), keeps_deletions, Writer.create(folder, 9, section_size: 3), part_size)
+    .finish()
 }
 
 test "a merge in parts has each key's newest entry" (seed: u32, keeps_deletions: Bool) {

@@ -33,6 +33,10 @@ pub spec fn Part.is_copied_from(self, source: [u8]) -> Bool {
   @entries == entry.copied(source, @sources) and @key_count == @sources.size
 }
 
+pub inline fn Part.place_at(self, start: Size) -> Place {
+  entry.place_at(@entries, start) else panic("a part holds whole entries")
+}
+
 // The open block starts at `block_start`, and its last entry at `last_start`.
 pub type PartBuilder {
   entries: List<u8> = [],

@@ -1,6 +1,6 @@
 // A run is a file of entries in order of key. It never changes once it's written.
 //
-// It holds blocks of entries, then the filter's slices, then a sealed footer, and last a trailer.
+// It holds blocks of entries, then each section's slices, then a sealed footer, and last a trailer.
 // The footer has the place and the checksum of every block and slice, so each can be read by
 // itself. The trailer has the footer's size in seven bytes, and its format in one.
 import bytes { Bytes }
@@ -11,20 +11,42 @@ import ./checked { Damaged }
 import ./entry { Span }
 import ./filter { Slice, SliceNumber, slices_per_filter }
 import ./part
-import ./sorted_file { Range, SortedFile, file_name, key_after }
+import ./sorted_file { Range, Section, SortedFile, file_name, key_after }
 
 const trailer_size = 8
-const footer_format = 1
+const footer_format = 2
 
 data StoredSlice { pass_rate: F64, extent: Extent }
 
+// Where a section's slices are in the file.
+pub type StoredFilter { slices: List<StoredSlice> } where slices.size == slices_per_filter
+
+StoredFilter is Bytes
+
+data SectionedFooter is Bytes {
+  id: Size,
+  last_key: List<u8>,
+  groups: List<u8>,  // of the block index
+  sections: List<Section>,
+  filters: List<StoredFilter>,
+} where filters.size == sections.size
+
+// Format 1, which is still read. The whole file is one section.
 data IndexedFooter is Bytes {
   id: Size,
   key_count: Size,
   last_key: List<u8>,
-  groups: List<u8>,  // of the block index
+  groups: List<u8>,
   slices: List<StoredSlice>,
 } where slices.size == slices_per_filter
+
+fn IndexedFooter.sectioned(take self) -> SectionedFooter {
+  IndexedFooter { id, key_count, last_key, groups, slices } = take self
+  index = BlockIndex.of(groups)
+  whole = Section { first_key: copy index.first_fence(), key_count }
+  filters: List<StoredFilter> = [StoredFilter { slices }]
+  SectionedFooter { id, last_key, groups: index.into_groups(), sections: [whole], filters }
+}
 
 data Block { last_key: List<u8>, extent: Extent }
 
@@ -56,10 +78,11 @@ fn Footer.indexed(self) -> IndexedFooter {
   }
 }
 
-pub type Run { pub readonly entries: SortedFile, slices: List<StoredSlice> }
+// `filters` has one for each section.
+pub type Run { pub readonly entries: SortedFile, pub readonly filters: List<StoredFilter> }
   claim @entries.key_count > 0
-  claim @slices.size == slices_per_filter
-  claim every stored in @slices { stored.extent.size == @slices[0].extent.size > 0 }
+  claim @filters.size == @entries.sections.size > 0
+  claim every stored in @filters { stored.is_even() }
 
 pub fn open(folder: io.Folder, id: Size) -> Run {
   file = folder.open(file_name(id))
@@ -68,22 +91,22 @@ pub fn open(folder: io.Folder, id: Size) -> Run {
   Run.of(folder, file, footer)
 }
 
-fn Run.of(folder: io.Folder, take file: io.File, take footer: IndexedFooter) -> Run {
-  IndexedFooter { id, key_count, last_key, groups, slices } = take footer
-  slice_size = slices[0].extent.size
-  if key_count == 0 or slice_size == 0 or slices.any(stored => stored.extent.size != slice_size) {
+fn Run.of(folder: io.Folder, take file: io.File, take footer: SectionedFooter) -> Run {
+  SectionedFooter { id, last_key, groups, sections, filters } = take footer
+  key_count = sections.sum(section => section.key_count)
+  if key_count == 0 or not filters.all(stored => stored.is_even()) {
     fail Damaged { file: file.name }
   }
 
   index = BlockIndex.of(groups)
-  data_size = slices[0].extent.offset
+  data_size = filters[0].slices[0].extent.offset
   first_key = copy index.first_fence()
-  var entries = SortedFile { id, file, key_count, data_size, first_key, last_key, index }
+  var entries = SortedFile { id, file, key_count, data_size, first_key, last_key, index, sections }
   entries.reopen_for_cores(folder)
-  Run { entries, slices }
+  Run { entries, filters }
 }
 
-fn read_footer(file: io.File) -> IndexedFooter? {
+fn read_footer(file: io.File) -> SectionedFooter? {
   footer_end = try Size.of(file.size() - trailer_size)
   trailer = try file.read_exact(footer_end, trailer_size)
   footer_size = Size(trailer[..7].load_le64_padded())
@@ -91,35 +114,36 @@ fn read_footer(file: io.File) -> IndexedFooter? {
   sealed = try file.read_exact(footer_end - footer_size, footer_size)
   encoded = try checked.unseal(sealed)
   match trailer[7] {
-    0 => (try bytes.try_decode<Footer>(encoded)).indexed()
-    run.footer_format => bytes.try_decode<IndexedFooter>(encoded)
+    0 => (try bytes.try_decode<Footer>(encoded)).indexed().sectioned()
+    1 => (try bytes.try_decode<IndexedFooter>(encoded)).sectioned()
+    run.footer_format => bytes.try_decode<SectionedFooter>(encoded)
     else => none
   }
 }
 
 pub fn Run.id(self) -> Size { @entries.id }
 
-pub fn Run.slice_size(self) -> Size {
-  claim result > 0
+pub fn StoredFilter.slice_size(self) -> Size { @slices[0].extent.size }
 
-  @slices[0].extent.size
+pub fn StoredFilter.is_even(self) -> Bool {
+  @slice_size() > 0 and @slices.all(stored => stored.extent.size == @slice_size())
 }
 
-pub fn Run.pass_rate(self, number: SliceNumber) -> F64 { @slices[number].pass_rate }
+pub fn StoredFilter.pass_rate(self, number: SliceNumber) -> F64 { @slices[number].pass_rate }
 
-// These are the first slices of the run's filter, going by the sizes and checksums in its footer.
-pub spec fn Run.begins_with(self, loaded: [Slice]) -> Bool {
+// These are the filter's first slices, going by the sizes and checksums in the footer.
+pub spec fn StoredFilter.begins_with(self, loaded: [Slice]) -> Bool {
   loaded.size <= slices_per_filter and every number, slice in loaded { @has_slice(number, slice) }
 }
 
-pub spec fn Run.has_slice(self, number: Int, slice: Slice) -> Bool {
+pub spec fn StoredFilter.has_slice(self, number: Int, slice: Slice) -> Bool {
   slice.size == @slice_size() and @slices.get(number)?.extent.checksum == checked.checksum(slice)
 }
 
-pub fn Run.read_slice(self, number: SliceNumber) -> Slice {
-  claim if succeeds { @has_slice(number, result) }
+pub fn Run.read_slice(self, section: Size, number: SliceNumber) -> Slice {
+  claim if succeeds { @filters[section].has_slice(number, result) }
 
-  Slice.of(@entries.read(@slices[number].extent)) else fail @entries.damaged()
+  Slice.of(@entries.read(@filters[section].slices[number].extent)) else fail @entries.damaged()
 }
 
 fn hashes_in(entries: SortedFile, range: Range) -> List<u64> {
@@ -149,9 +173,20 @@ fn hashes_in(entries: SortedFile, range: Range) -> List<u64> {
 
 const keys_per_range = 2048
 
+// Returns keys that cut a file into ranges that are worth a core's while.
+fn cuts_for_hashing(entries: SortedFile) -> List<List<u8>> {
+  entry_size = entries.data_size / max(entries.key_count, 1)
+  entries.fences_every(min(keys_per_range * entry_size, part.part_size))
+}
+
 // A slice's size depends on the number of keys, which isn't known until they're all written. So
 // they're read back a batch at a time, which takes far less memory than keeping their hashes would.
-fn build_filter(entries: SortedFile, ranges_per_batch: Size = 48) -> List<Slice> {
+fn build_filter(
+  entries: SortedFile,
+  section: Size,
+  cuts: [List<u8>],
+  ranges_per_batch: Size = 48,
+) -> List<Slice> {
   claim if succeeds {
     result.size == slices_per_filter and every hashes_of_batch returned groups {
       every hashes in groups {
@@ -160,17 +195,16 @@ fn build_filter(entries: SortedFile, ranges_per_batch: Size = 48) -> List<Slice>
     }
   }
 
-  entry_size = entries.data_size / max(entries.key_count, 1)
-  cuts = entries.fences_every(min(keys_per_range * entry_size, part.part_size))
-  var slices = filter.empty_for(entries.key_count), added = 0
-  for batch in sorted_file.ranges_around(cuts).chunks(ranges_per_batch) {
+  key_count = entries.sections[section].key_count
+  var slices = filter.empty_for(key_count), added = 0
+  for batch in entries.range_of(section).cut_at(cuts).chunks(ranges_per_batch) {
     groups = hashes_of_batch(entries, batch)
     filter.add_keys(edit slices, groups)
     added += groups.sum(hashes => hashes.size)
   }
 
   // A key that was left out would be ruled out by its own file.
-  if added != entries.key_count { panic("a filter has all of its file's keys") }
+  if added != key_count { panic("a filter has all of its section's keys") }
   slices
 }
 
@@ -178,17 +212,19 @@ fn hashes_of_batch(entries: SortedFile, batch: [Range]) -> List<List<u64>> {
   cores.map(batch, range => hashes_in(entries, range))
 }
 
-// The run can be read at once, and is durable once `unsynced` has been synced.
-pub data Written { run: Run, unsynced: io.File }
-
-// Makes a run of a file that has just been written, by adding its filter and its footer.
-pub fn finish(folder: io.Folder, take entries: SortedFile) -> Written {
+// Builds a section's filter, and writes it at `offset`, which it moves to the filter's end.
+fn add_filter(
+  entries: SortedFile,
+  section: Size,
+  cuts: [List<u8>],
+  edit offset: Size,
+) -> StoredFilter {
   claim if succeeds {
-    any build_filter returned built { result.run.begins_with(built) }
+    any build_filter(_, of) returned built { of == section and result.begins_with(built) }
   }
 
-  var slices = List<StoredSlice>(), offset = entries.data_size
-  built = build_filter(entries)
+  var slices = List<StoredSlice>()
+  built = build_filter(entries, section, cuts)
   for number, bits in built {
     invariant slices.size == number and every done, stored in slices {
       stored.extent.size == built[done].size
@@ -201,8 +237,28 @@ pub fn finish(folder: io.Folder, take entries: SortedFile) -> Written {
     offset = extent.end()
   }
 
-  SortedFile { id, file, key_count, last_key, index, .. } = take entries
-  footer = IndexedFooter { id, key_count, last_key, groups: index.into_groups(), slices }
+  StoredFilter { slices }
+}
+
+// The run can be read at once, and is durable once `unsynced` has been synced.
+pub data Written { run: Run, unsynced: io.File }
+
+// Makes a run of a file that has just been written, by adding its filters and its footer.
+pub fn finish(folder: io.Folder, take entries: SortedFile) -> Written {
+  claim if succeeds {
+    every section, stored in result.run.filters {
+      any add_filter(_, of) returned added { of == section and identical(added, stored) }
+    }
+  }
+
+  var filters = List<StoredFilter>(), offset = entries.data_size
+  cuts = cuts_for_hashing(entries)
+  for section in 0..entries.sections.size {
+    filters.push(add_filter(entries, section, cuts, edit offset))
+  }
+
+  SortedFile { id, file, last_key, index, sections, .. } = take entries
+  footer = SectionedFooter { id, last_key, groups: index.into_groups(), sections, filters }
   var ending = checked.seal(bytes.encode(footer))
   ending.put_le64(u64(ending.size) | (u64(footer_format) << 56))
   file.write_at(offset, ending)

@@ -1,7 +1,7 @@
 import system { FakeDisk }
 import ./entry { Entry }
 import ./parts { Version, look_up, part_of }
-import ./sorted_file { Writer }
+import ./sorted_file { SectionSize, Writer }
 
 with Fs, Disk, FileInfo, FileControl = FakeDisk.new()
 
@@ -10,9 +10,9 @@ const path = "db/000007.run"
 fn key_of(n: Int) -> Text { "key{n.zero_pad(5)}" }
 
 // Writes the even keys below `end`. Every tenth key is a deletion.
-fn write_even_keys(end: Int) -> io.Folder {
+fn write_even_keys(end: Int, section_size: SectionSize = 65_536) -> io.Folder {
   folder = io.Folder.open_or_create("db")
-  var writer = Writer.create(folder, 7), encoded = List<u8>()
+  var writer = Writer.create(folder, 7, section_size), encoded = List<u8>()
   for n in 0..end by 2 {
     value = "value {n}"
     Entry { key: key_of(n), value: if n % 10 == 0 { none } else { value.bytes } }.append_to(
@@ -40,8 +40,9 @@ test "the slices that are read back pass every key, deletions too" {
   run = open(write_even_keys(300), 7)
   var loaded = List<Slice>()
   for number in 0..slices_per_filter {
-    slice = run.read_slice(number)
-    expect slice.size == run.slice_size() and filter.pass_rate(slice) == run.pass_rate(number)
+    slice = run.read_slice(0, number)
+    expect slice.size == run.filters[0].slice_size()
+    expect filter.pass_rate(slice) == run.filters[0].pass_rate(number)
     loaded.push(slice)
     for n in 0..300 by 2 {
       expect filter.ruled_out_by(loaded, filter.hash(key_of(n))) is none
@@ -50,28 +51,68 @@ test "the slices that are read back pass every key, deletions too" {
 }
 
 test "a filter that's built in several batches has every key" {
-  run = open(write_even_keys(16_000), 7)
+  size = each(8000, 7000, 2500)
+  run = open(write_even_keys(16_000, size), 7)
   expect run.entries.key_count > 3 * keys_per_range
-  hashes = List.filled_by(8000, n => filter.hash(key_of(2 * n)))
-  for number, slice in build_filter(run.entries, ranges_per_batch: 2) {
-    expect slice == filter.build_slice(hashes, number)
+  cuts = cuts_for_hashing(run.entries)
+  for section, hashes in List.filled_by(8000, n => filter.hash(key_of(2 * n))).chunks(size) {
+    for number, slice in build_filter(run.entries, section, cuts, ranges_per_batch: 2) {
+      expect slice == filter.build_slice(hashes, number)
+    }
+  }
+}
+
+type Few = Int where 0 <= it < 8
+
+test "however the keys come in parts, each section has the next N, and a filter of just those" (
+  part_sizes: List<Few>,
+  size: Few,
+) {
+  folder = io.Folder.open_or_create("db")
+  var writer = Writer.create(folder, 7, size + 1), keys = List<Text>()
+  for part_size in part_sizes.first_items(8) + [1] {
+    var encoded = List<u8>()
+    for _ in 0..part_size {
+      key = "k".repeat(keys.size)
+      Entry { key, value: if keys.size % 3 == 0 { none } else { key.bytes } }.append_to(
+        edit encoded
+      )
+      keys.push(key)
+    }
+
+    writer.add(part_of(encoded))
+  }
+
+  _ = finish(folder, writer.finish())
+  run = open(folder, 7)
+  expect run.filters.size == keys.size.ceil_div(size + 1)
+  for section, held in keys.chunks(size + 1) {
+    expect run.entries.sections[section]
+      == Section { first_key: copy held[0].bytes, key_count: held.size }
+    hashes = held.map(key => filter.hash(key))
+    for number in 0..slices_per_filter {
+      expect run.read_slice(section, number) == filter.build_slice(hashes, number)
+    }
   }
 }
 
 test "no filter is built from a block that has changed since it was written" {
   run = open(write_even_keys(6), 7)
   Fs.files[path][3] ^= 1
-  expect build_filter(run.entries) fails Damaged { file: path }
+  expect build_filter(run.entries, 0, []) fails Damaged { file: path }
 }
 
 fn read_everything(folder: io.Folder) {
   run = open(folder, 7)
-  for number in 0..slices_per_filter { _ = run.read_slice(number) }
+  for section in 0..run.filters.size {
+    for number in 0..slices_per_filter { _ = run.read_slice(section, number) }
+  }
+
   _ = look_up(run.entries, key_of(2))
 }
 
 test "a change to any byte is noticed, and so is a cut at any byte" {
-  folder = write_even_keys(6)
+  folder = write_even_keys(6, section_size: each(2, 3))
   whole = io.read(path)
   for at in 0..whole.size {
     var changed = copy whole
@@ -90,12 +131,12 @@ test "a run under another's name is refused" {
 }
 
 test "a run with no keys, or with slices of different sizes, is refused" {
-  folder = write_even_keys(6)
+  folder = write_even_keys(6, section_size: 2)
   var footer = read_footer(folder.open(file_name(7))) else panic("the run is whole")
   match each(0, 1, 2) {
-    0 => footer.key_count = 0
-    1 => footer.slices[15].extent.size += 1
-    else => for edit stored in footer.slices { stored.extent.size = 0 }
+    0 => for edit section in footer.sections { section.key_count = 0 }
+    1 => footer.filters[each(0, 1)].slices[15].extent.size += 1
+    else => for edit stored in footer.filters[each(0, 1)].slices { stored.extent.size = 0 }
   }
 
   expect Run.of(folder, folder.open(file_name(7)), footer) fails Damaged { file: path }
@@ -104,7 +145,7 @@ test "a run with no keys, or with slices of different sizes, is refused" {
 test "a large value shares its block with no other" {
   large = List.filled(3 * part.large_entry_size, u8(9))
   folder = io.Folder.open_or_create("db")
-  var writer = Writer.create(folder, 7), encoded = List<u8>()
+  var writer = Writer.create(folder, 7, section_size: each(1, 3)), encoded = List<u8>()
   Entry { key: "a", value: "1".bytes }.append_to(edit encoded)
   Entry { key: "b", value: large[..] }.append_to(edit encoded)
   Entry { key: "c", value: "3".bytes }.append_to(edit encoded)

@@ -11,13 +11,16 @@ pub data Member { run: Run, meter: Meter }
 
 spec fn offers_of(members: [Member]) -> [Offer] {
   members.map(member => {
-    Offer { slice_size: member.run.slice_size(), savings: member.meter.expected_savings() }
+    Offer {
+      slice_size: member.run.filters[0].slice_size(),
+      savings: member.meter.expected_savings(),
+    }
   })
 }
 
 spec fn are_own(members: [Member], filters: [List<Slice>]) -> Bool {
   filters.size == members.size
-    and every age, member in members { member.run.begins_with(filters[age]) }
+    and every age, member in members { member.run.filters[0].begins_with(filters[age]) }
 }
 
 pub type RunSet {
@@ -41,7 +44,7 @@ pub fn RunSet.new(allowance: Size) -> RunSet { RunSet { pool: Pool.new(allowance
 
 pub fn RunSet.insert(edit self, at: Size, take run: Run) {
   var pass_rates = [0.0; slices_per_filter]
-  for number in 0..slices_per_filter { pass_rates[number] = run.pass_rate(number) }
+  for number in 0..slices_per_filter { pass_rates[number] = run.filters[0].pass_rate(number) }
   @members.insert(at, Member { run, meter: Meter.new(pass_rates) })
   @pool.insert(at)
   @is_assigned = false
@@ -91,7 +94,7 @@ pub fn RunSet.assign_memory(edit self) {
   if @is_assigned { return }
 
   offers = @members.map(member => {
-    Offer { slice_size: member.run.slice_size(), savings: member.meter.savings() }
+    Offer { slice_size: member.run.filters[0].slice_size(), savings: member.meter.savings() }
   })
 
   prove offers == offers_of(@members)
@@ -110,7 +113,7 @@ pub fn RunSet.assign_memory(edit self) {
       invariant @pool.filters[age].size == number
 
       proof has_room(@members, @pool.filters, picks, age)
-      @pool.load(age, member.run.read_slice(number))
+      @pool.load(age, member.run.read_slice(0, number))
     }
   }
 

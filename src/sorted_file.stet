@@ -1,4 +1,4 @@
-// Blocks of entries in order of key, with their index. That's all that a merge needs. With a filter
+// Blocks of entries in order of key, with their index. That's all that a merge needs. With filters
 // and a footer after the blocks, it becomes a run.
 import cores
 import io
@@ -8,6 +8,12 @@ import ./checked { Damaged }
 import ./entry { Place, Span, entry_for, places_in }
 import ./part { Part }
 
+// How many keys a section has, unless it's its file's last.
+pub type SectionSize = Int where it >= 1
+
+// A stretch of a file's keys that has a filter of its own. It ends where the next one begins.
+pub data Section { first_key: List<u8>, key_count: Size }
+
 pub data SortedFile {
   id: Size,
   file: io.File,
@@ -16,6 +22,7 @@ pub data SortedFile {
   first_key: List<u8>,  // This is the index's first fence too.
   last_key: List<u8>,
   index: BlockIndex,
+  sections: List<Section>,
   reopened: List<io.File> = [],  // the same file, for other cores
 }
 
@@ -29,6 +36,21 @@ pub data Range { low: List<u8>, high: List<u8>? }
 // Returns the ranges that these sorted keys cut all keys into.
 pub fn ranges_around(cuts: [List<u8>]) -> List<Range> {
   List.filled_by(cuts.size + 1, n => Range { low: cuts.get(n - 1) else [], high: cuts.get(n) })
+}
+
+// Returns the ranges that these sorted keys cut this one into. It isn't cut at those outside it.
+pub fn Range.cut_at(self, keys: [List<u8>]) -> List<Range> {
+  later = keys[keys.partition_point(key => key <= @low)..]
+  inside = if @high is some(high) {
+    later[..later.partition_point(key => key < high)]
+  } else {
+    later
+  }
+
+  var ranges = ranges_around(inside)
+  ranges[0].low = @low
+  ranges[inside.size].high = @high
+  ranges
 }
 
 const max_handles = 4
@@ -73,6 +95,10 @@ pub fn SortedFile.spans(self, key: [u8]) -> Bool {
   claim result == (@key_count > 0 and @covers(key))
 
   @key_count > 0 and @first_key[..] <= key <= @last_key[..]
+}
+
+pub fn SortedFile.range_of(self, section: Size) -> Range {
+  Range { low: @sections[section].first_key, high: @sections.get(section + 1)?.first_key }
 }
 
 // Begins a lookup of a key that the file spans.
@@ -191,6 +217,8 @@ fn SortedFile.first_at_least(self, key: [u8], entries: [u8], start: Size) -> Siz
 pub type Writer {
   file: io.File,
   id: Size,
+  section_size: SectionSize,
+  sections: List<Section> = [],
   size: Size = 0,
   key_count: Size = 0,
   index: IndexBuilder = IndexBuilder.new(),
@@ -199,8 +227,8 @@ pub type Writer {
   pub readonly merged_size: Size = 0,
 }
 
-pub fn Writer.create(folder: io.Folder, id: Size) -> Writer {
-  Writer { file: folder.create_new(file_name(id), replacing: none), id }
+pub fn Writer.create(folder: io.Folder, id: Size, section_size: SectionSize) -> Writer {
+  Writer { file: folder.create_new(file_name(id), replacing: none), id, section_size }
 }
 
 // Makes a part of each item, on all cores, and adds the parts in order.
@@ -241,6 +269,27 @@ proof fn fences_fit(last_key: [u8], key: [u8]) {
   }
 }
 
+// Counts a part's keys into the sections. Its entries are only read if a section begins among them.
+fn Writer.fill_sections(edit self, added: Part) {
+  var left = added.key_count, at: Size = 0
+  while left > 0 {
+    if (@sections.last()?.key_count else @section_size) == @section_size {
+      @sections.push(Section {
+        first_key: copy added.place_at(at).key.of(added.entries),
+        key_count: 0,
+      })
+    }
+
+    edit section = @sections[@sections.size - 1]
+    count = min(left, @section_size - section.key_count)
+    section.key_count += count
+    left -= count
+    if left > 0 {
+      for _ in 0..count { at = added.place_at(at).end }
+    }
+  }
+}
+
 // The part's keys have to be above those that were added before.
 pub fn Writer.add(edit self, added: Part) {
   @file.write_at(@size, added.entries)
@@ -253,14 +302,15 @@ pub fn Writer.add(edit self, added: Part) {
     @is_last_large = block.is_large()
   }
 
+  @fill_sections(added)
   @size += added.entries.size
   @key_count += added.key_count
   @merged_size += added.merged_size
 }
 
 pub fn Writer.finish(take self) -> SortedFile {
-  Writer { file, id, size, key_count, index, last_key, .. } = take self
+  Writer { file, id, sections, size, key_count, index, last_key, .. } = take self
   blocks = BlockIndex.of(index.finish())
   first_key = copy blocks.first_fence()
-  SortedFile { id, file, key_count, data_size: size, first_key, last_key, index: blocks }
+  SortedFile { id, file, key_count, data_size: size, first_key, last_key, index: blocks, sections }
 }

@@ -361,7 +361,7 @@ fn Store.make_draft(edit self) {
 
 fn Store.empty_buffer(edit self) {
   id = @new_id()
-  @drafts.push(flush(@buffer, Writer.create(@folder, id)).finish())
+  @drafts.push(flush(@buffer, @writer(id)).finish())
 
   // A log's file is only made by a commit.
   if @changes.flushes == 0 { @changes.obsolete.push(write_log.file_name(@log_id)) }
@@ -388,8 +388,7 @@ fn Store.next_merge(self) -> Size? { tiers.next_merge(@files().map(file => @tier
 fn Store.merge_from(edit self, first: Size) {
   id = @new_id()
   end = first + runs_per_merge
-  merged =
-    merge(@files()[first..end], keeps_deletions: first > 0, Writer.create(@folder, id)).finish()
+  merged = merge(@files()[first..end], keeps_deletions: first > 0, @writer(id)).finish()
   if merged.key_count == 0 {
     @discard(merged)
   } else if end >= @runs.members.size {
@@ -419,6 +418,8 @@ fn Store.add_run(edit self, age: Size, take draft: SortedFile) {
   @changes.unsynced[added.id()] = unsynced
   @runs.insert(age, added)
 }
+
+fn Store.writer(self, id: Size) -> Writer { Writer.create(@folder, id, Int.max_value()) }
 
 fn Store.new_id(edit self) -> Size {
   @next_id += 1

@@ -17,10 +17,10 @@ fn Store.check_memory(edit self) {
   var used = 0
   for age, member in @runs.members {
     slices = @runs.slices(age)
-    for number, slice in slices { expect slice == member.run.read_slice(number) }
-    used += slices.size * member.run.slice_size()
+    for number, slice in slices { expect slice == member.run.read_slice(0, number) }
+    used += slices.size * member.run.filters[0].slice_size()
     expect slices.size == filter.slices_per_filter
-      or @runs.pool.used + member.run.slice_size() > @settings.allowance
+      or @runs.pool.used + member.run.filters[0].slice_size() > @settings.allowance
   }
 
   expect used == @runs.pool.used and used <= @settings.allowance
@@ -176,7 +176,7 @@ test "a popular absent key that gets past a filter soon stops wasting reads, for
   create_with_runs(["a", "b"], allowance: 8 * 73, period: 400)
   with_store("db", (edit db) => {
     // Equal numbers of misses would give each run four slices, and this key passes five.
-    slices = List<filter.Slice>.filled_by(5, n => db.runs.members[0].run.read_slice(n) catch _ {
+    slices = List<filter.Slice>.filled_by(5, n => db.runs.members[0].run.read_slice(0, n) catch _ {
       panic("the disk works")
     })
 

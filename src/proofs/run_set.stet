@@ -11,7 +11,7 @@ spec fn is_loaded_up_to(filters: [List<Slice>], picks: [Size], count: Int) -> Bo
 proof fn has_room(members: [Member], filters: [List<Slice>], picks: [Size], age: Int) {
   require are_own(members, filters), is_loaded_up_to(filters, picks, age)
   require 0 <= age < filters.size, filters[age].size < slices_of(picks, age)
-  claim filters.sum(slices => pool.bytes_in(slices)) + members[age].run.slice_size()
+  claim filters.sum(slices => pool.bytes_in(slices)) + members[age].run.filters[0].slice_size()
     <= budget.bytes_by_file(offers_of(members), picks)
 
   offers = offers_of(members)
