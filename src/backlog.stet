@@ -17,7 +17,7 @@ fn weight_of(item: Item) -> Int {
   least_weight + match item {
     :print(bytes) | :chore(:log(_, bytes)) => bytes.size
     :chore(:commit(_) | :discard(_)) => commit_weight
-    :chore(:save_counts(counts) | :note_counts(counts)) => counts.meters.size * meter_weight
+    :chore(:save_counts(counts) | :note_counts(counts)) => counts.section_count() * meter_weight
     :end => 0
   }
 }

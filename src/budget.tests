@@ -10,7 +10,7 @@ test "a slice that doesn't fit is passed over" {
   expect assign([offer(100, [9000]), offer(10, [2, 1])], 99).picks == [1, 1]
 }
 
-test "ties, no files and no memory" {
+test "ties, no sections and no memory" {
   expect assign([offer(8, [0]), offer(8, [0])], 8).picks == [0]
   expect assign([], 8).picks.is_empty()
   expect assign([offer(1, [5])], 0).picks.is_empty()
@@ -32,7 +32,7 @@ test "with slices of one size, no other division saves more" (demands: [u16; 3],
 }
 
 fn saved(offers: [Offer], counts: [Size]) -> Int {
-  [0, 1, 2].sum(file => offers[file].savings[..counts[file]].sum())
+  [0, 1, 2].sum(section => offers[section].savings[..counts[section]].sum())
 }
 
 test "many offers are divided evenly, and the earliest get what's left" {

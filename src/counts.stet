@@ -8,8 +8,31 @@ import ./checked { Damaged }
 import ./meter { Meter }
 import ./periods { Periods }
 
-// `meters` is by run id. After a crash it may lack some runs, or have some that are gone.
-pub data Counts is Bytes { meters: Map<Size, Meter>, periods: Periods }
+// `meters` is by run id, and then by section. After a crash it may lack some runs, or have some
+// that are gone.
+pub data Counts { meters: Map<Size, List<Meter>>, periods: Periods }
+
+pub Counts is Bytes {
+  is_saved = true
+  version = 2
+
+  fn upgrade(take old: CountsV1) -> Counts {
+    var meters = Map<Size, List<Meter>>()
+    for id, meter in old.meters { meters[id] = [meter] }
+    Counts { meters, periods: old.periods }
+  }
+}
+
+// These are the counts from before files had sections.
+data CountsV1 { meters: Map<Size, Meter>, periods: Periods }
+
+pub CountsV1 is Bytes
+
+pub fn Counts.section_count(self) -> Int {
+  var count = 0
+  for _, meters in @meters { count += meters.size }
+  count
+}
 
 const file_name = "counts"
 

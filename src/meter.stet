@@ -1,9 +1,9 @@
-// Counts the reads that lookups waste in one file, and forecasts them for any number of slices.
+// Counts the reads that lookups waste in a section, and forecasts them for any number of slices.
 //
-// A miss is a lookup that reaches the file for a key that it doesn't hold. If slice n rules the key
-// out, the miss would have wasted a read with n slices or fewer. So the meter knows the real waste
-// for every number of slices up to those loaded, even when a few absent keys are asked for again
-// and again. Beyond those, it goes by the pass rates of the slices.
+// A miss is a lookup that reaches the section for a key that it doesn't hold. If slice n rules the
+// key out, the miss would have wasted a read with n slices or fewer. So the meter knows the real
+// waste for every number of slices up to those loaded, even when a few absent keys are asked for
+// again and again. Beyond those, it goes by the pass rates of the slices.
 import bytes { Bytes }
 import ./budget { Saving }
 import ./filter { SliceCount, slices_per_filter }
@@ -14,6 +14,7 @@ type ByCount = [F64; slices_per_filter + 1]
 
 pub type Meter {
   pass_rates: [F64; slices_per_filter],
+  share: F64 = 1.0,  // of its file's keys
 
   // These fade as periods end. `lookups` has all of the store's, whether or not they came here.
   lookups: F64 = 0.0,
@@ -30,8 +31,8 @@ pub type Meter {
 
 pub Meter is Bytes
 
-pub fn Meter.new(pass_rates: [F64; slices_per_filter]) -> Meter {
-  var meter = Meter { pass_rates }
+pub fn Meter.new(pass_rates: [F64; slices_per_filter], share: F64) -> Meter {
+  var meter = Meter { pass_rates, share }
   meter.revise_forecast()
   meter
 }
@@ -67,10 +68,10 @@ pub fn Meter.count_misses(edit self, passed: Passed, loaded: SliceCount) {
   }
 }
 
-// One imagined miss is added to the real counts. It gives a new file the benefit of the doubt, and
-// ranks the slices for which the counts are all 0.
+// A file's sections share one imagined miss, which is added to the real counts. It gives a new file
+// the benefit of the doubt, and ranks the slices for which the counts are all 0.
 pub fn Meter.revise_forecast(edit self) {
-  var imagined = 1.0
+  var imagined = @share
   for count in 0..=slices_per_filter {
     @forecast[count] = (@would_waste[count] + imagined) / (@lookups + 1.0)
     if count < slices_per_filter { imagined *= @pass_rates[count] }

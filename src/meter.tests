@@ -1,6 +1,6 @@
 import ./filter { SliceNumber }
 
-fn half_full() -> Meter { Meter.new([0.5; slices_per_filter]) }
+fn half_full() -> Meter { Meter.new([0.5; slices_per_filter], share: 1.0) }
 
 fn Meter.count_lookup(edit self, loaded: SliceCount) -> F64 { @count_lookups(1, loaded) }
 
@@ -23,6 +23,11 @@ test "a new file is expected to miss in every lookup" {
   expect meter.count_lookup(0) == 1.0 and meter.count_lookup(3) == 0.125
   expect meter.predicted == 1.125
   expect meter.savings()[..3] == [1 << 55, 1 << 54, 1 << 53]
+}
+
+test "a new section is expected to have its share of the misses" {
+  var meter = Meter.new([0.5; slices_per_filter], share: 0.25)
+  expect meter.count_lookup(0) == 0.25 and meter.count_lookup(2) == 0.0625
 }
 
 test "the forecast is measured for the loaded slices, and worked out for the rest" {
@@ -70,7 +75,8 @@ test "whatever is counted, a later slice is never expected to save more" (events
 }
 
 test "a batch is counted exactly as its lookups would be" (misses: List<u8>, loaded: SliceCount) {
-  var single = Meter.new([0.47; slices_per_filter]), batched = Meter.new([0.47; slices_per_filter])
+  var single = Meter.new([0.47; slices_per_filter], share: 1.0)
+  var batched = Meter.new([0.47; slices_per_filter], share: 1.0)
   for _ in 0..3 {
     var passed: Passed = [0; slices_per_filter + 1]
     for miss in misses {

@@ -16,16 +16,16 @@ fn file_table(runs: RunSet) -> Text {
     ["file", "keys", "bytes", "slices", "memory", "misses", "predicted waste", "observed waste"],
   ]
   for age, member in runs.members {
-    slices = runs.slices(age)
+    loaded = runs.pool.filters[age]
     rows.push([
       sorted_file.file_name(member.run.id()),
       member.run.entries.key_count.with_commas(),
       member.run.entries.data_size.with_commas(),
-      "{slices.size}/{slices_per_filter}",
-      slices.sum(slice => slice.size).with_commas(),
-      member.meter.misses.with_commas(),
-      whole_reads(member.meter.predicted),
-      member.meter.observed.with_commas(),
+      "{loaded.sum(slices => slices.size)}/{loaded.size * slices_per_filter}",
+      loaded.sum(slices => slices.sum(slice => slice.size)).with_commas(),
+      member.meters.sum(meter => meter.misses).with_commas(),
+      whole_reads(member.meters.sum(meter => meter.predicted)),
+      member.meters.sum(meter => meter.observed).with_commas(),
     ])
   }
 

@@ -4,23 +4,47 @@ part proofs/run_set
 import ./budget { Offer, slices_of }
 import ./filter { Slice, slices_per_filter }
 import ./meter { Meter, Passed }
-import ./pool { Pool }
+import ./pool { Loaded, Pool }
 import ./run { Run }
 
-pub data Member { run: Run, meter: Meter }
+// `meters` has one for each section.
+pub data Member { run: Run, meters: List<Meter> }
 
-spec fn offers_of(members: [Member]) -> [Offer] {
-  members.map(member => {
-    Offer {
-      slice_size: member.run.filters[0].slice_size(),
-      savings: member.meter.expected_savings(),
+fn Member.new(take run: Run) -> Member {
+  meters = List.filled_by(run.filters.size, section => {
+    var pass_rates = [0.0; slices_per_filter]
+    for number in 0..slices_per_filter {
+      pass_rates[number] = run.filters[section].pass_rate(number)
     }
+
+    Meter.new(pass_rates, F64(run.entries.sections[section].key_count) / F64(run.entries.key_count))
+  })
+
+  Member { run, meters }
+}
+
+// Every section makes an offer, oldest run first and then in order of key.
+spec fn offers_of(members: [Member]) -> [Offer] { members.flat_map(member => offers_from(member)) }
+
+spec fn offers_from(member: Member) -> [Offer] {
+  range_list(0, min(member.run.filters.size, member.meters.size)).map(section => Offer {
+    slice_size: member.run.filters[section].slice_size(),
+    savings: member.meters[section].expected_savings(),
   })
 }
 
-spec fn are_own(members: [Member], filters: [List<Slice>]) -> Bool {
-  filters.size == members.size
-    and every age, member in members { member.run.filters[0].begins_with(filters[age]) }
+// The place of a run's first section among the offers.
+spec fn first_offer(members: [Member], age: Int) -> Int {
+  offers_of(members.first_items(max(age, 0))).size
+}
+
+spec fn is_own(member: Member, loaded: [List<Slice>]) -> Bool {
+  loaded.size == member.run.filters.size == member.meters.size
+    and every section, stored in member.run.filters { stored.begins_with(loaded[section]) }
+}
+
+spec fn are_own(members: [Member], filters: [Loaded]) -> Bool {
+  filters.size == members.size and every age, member in members { is_own(member, filters[age]) }
 }
 
 pub type RunSet {
@@ -31,22 +55,24 @@ pub type RunSet {
   pub readonly is_assigned: Bool = false,
   picks: ProofOnly<List<Size>> = proof_only([]),
 }
-  // Each run has its own first slices, and no others are in memory.
+  // Each section has its own first slices, and no others are in memory.
   claim are_own(@members, @pool.filters)
 
   // Once memory is assigned, what's loaded is just what the current forecasts call for.
   claim if @is_assigned {
     budget.is_division(offers_of(@members), @pool.allowance, @picks)
-      and every age, slices in @pool.filters { slices.size == slices_of(@picks, age) }
+      and every age, loaded in @pool.filters {
+        every section, slices in loaded {
+          slices.size == slices_of(@picks, first_offer(@members, age) + section)
+        }
+      }
   }
 
-pub fn RunSet.new(allowance: Size) -> RunSet { RunSet { pool: Pool.new(allowance, 0) } }
+pub fn RunSet.new(allowance: Size) -> RunSet { RunSet { pool: Pool.new(allowance) } }
 
 pub fn RunSet.insert(edit self, at: Size, take run: Run) {
-  var pass_rates = [0.0; slices_per_filter]
-  for number in 0..slices_per_filter { pass_rates[number] = run.filters[0].pass_rate(number) }
-  @members.insert(at, Member { run, meter: Meter.new(pass_rates) })
-  @pool.insert(at)
+  @pool.insert(at, run.filters.size)
+  @members.insert(at, Member.new(run))
   @is_assigned = false
 }
 
@@ -59,17 +85,20 @@ pub fn RunSet.remove(edit self, age: Size) {
 pub fn RunSet.set_allowance(edit self, allowance: Size) {
   claim @pool.allowance == allowance
 
-  @pool = Pool.new(allowance, @members.size)
+  @pool = Pool.new(allowance)
+  for age, member in @members { @pool.insert(age, member.run.filters.size) }
   @is_assigned = false
 }
 
-pub fn RunSet.meters(self) -> Map<Size, Meter> {
-  Map.of(@members, member => (member.run.id(), member.meter))
+pub fn RunSet.meters(self) -> Map<Size, List<Meter>> {
+  Map.of(@members, member => (member.run.id(), member.meters))
 }
 
-pub fn RunSet.restore_meters(edit self, saved: Map<Size, Meter>) {
+pub fn RunSet.restore_meters(edit self, saved: Map<Size, List<Meter>>) {
   for edit member in @members {
-    if saved.get(member.run.id()) is some(meter) { member.meter = meter }
+    if saved.get(member.run.id()) is some(meters) and meters.size == member.meters.size {
+      member.meters = meters
+    }
   }
 
   @is_assigned = false
@@ -77,13 +106,24 @@ pub fn RunSet.restore_meters(edit self, saved: Map<Size, Meter>) {
 
 // Has the next assignment go by all that has been counted so far.
 pub fn RunSet.revise_forecasts(edit self) {
-  for edit member in @members { member.meter.revise_forecast() }
+  for edit member in @members {
+    for edit meter in member.meters { meter.revise_forecast() }
+  }
+
   @is_assigned = false
 }
 
 pub fn RunSet.end_period(edit self) {
   @revise_forecasts()
-  for edit member in @members { member.meter.fade() }
+  for edit member in @members {
+    for edit meter in member.meters { meter.fade() }
+  }
+}
+
+fn Member.offers(self) -> List<Offer> {
+  List.filled_by(@meters.size, section => {
+    Offer { slice_size: @run.filters[section].slice_size(), savings: @meters[section].savings() }
+  })
 }
 
 // Brings the loaded slices into line with the forecasts.
@@ -93,64 +133,81 @@ pub fn RunSet.assign_memory(edit self) {
 
   if @is_assigned { return }
 
-  offers = @members.map(member => {
-    Offer { slice_size: member.run.filters[0].slice_size(), savings: member.meter.savings() }
-  })
-
-  prove offers == offers_of(@members)
+  offers = @members.flat_map(member => member.offers())
   budget.Division { picks, counts } = budget.assign(offers, @pool.allowance)
 
   // All the freeing comes first, so that the allowance holds in between too.
-  for age in 0..@members.size {
-    invariant are_own(@members, @pool.filters)
-    invariant every done in 0..age { @pool.filters[done].size <= slices_of(picks, done) }
-
-    @pool.keep_first(age, counts[age])
+  var first: Size = 0
+  for age, member in @members {
+    for section in 0..member.meters.size { @pool.keep_first(age, section, counts[first + section]) }
+    first += member.meters.size
   }
 
+  first = 0
   for age, member in @members {
-    for number in @pool.filters[age].size..counts[age] {
-      invariant @pool.filters[age].size == number
-
-      proof has_room(@members, @pool.filters, picks, age)
-      @pool.load(age, member.run.read_slice(0, number))
+    for section in 0..member.meters.size {
+      for number in @pool.filters[age][section].size..counts[first + section] {
+        @pool.load(age, section, member.run.read_slice(section, number))
+      }
     }
+
+    first += member.meters.size
   }
 
   @picks = proof_only(picks)
   @is_assigned = true
 }
 
-// Returns the loaded slices of `members[age]`.
-pub fn RunSet.slices(self, age: Size) -> [Slice] { @pool.filters[age] }
+// Returns the loaded slices of a section of `members[age]`.
+pub fn RunSet.slices(self, age: Size, section: Size) -> [Slice] { @pool.filters[age][section] }
 
-spec fn wasted_in(filters: [List<Slice>], passed: [Passed], age: Int) -> Int {
-  passed.get(age)?.get(filters.get(age)?.size else 0) else 0
+// Some lookups' misses in one section of a run.
+pub data Misses { section: Size, passed: Passed }
+
+// How many of a run's misses were in this section, and got past this many slices.
+pub spec fn passed_in(misses: [Misses], section: Int, count: Int) -> Int {
+  misses.sum(some_misses => {
+    if some_misses.section == section { some_misses.passed.get(count) else 0 } else { 0 }
+  })
+}
+
+// How many of a run's misses wasted a read.
+pub spec fn wasted_in(misses: [Misses], loaded: [List<Slice>]) -> Int {
+  misses.sum(
+    some_misses => some_misses.passed.get(loaded.get(some_misses.section)?.size else 0) else 0
+  )
 }
 
 // The reads that each of some lookups was predicted to waste, and those that they wasted in all.
 pub data Waste { predicted: F64, observed: Size }
 
 // Counts lookups that were made with the slices that are loaded, given their misses in each run.
-pub fn RunSet.count_lookups(edit self, count: Size, passed: [Passed]) -> Waste {
+pub fn RunSet.count_lookups(edit self, count: Size, misses: [List<Misses>]) -> Waste {
   claim @is_assigned == old @is_assigned
 
-  // Each run is charged with its own misses and wasted reads, and the total has them all.
+  // Each section is charged with its own misses and wasted reads, and the total has them all.
   claim @members.size == old @members.size and every age, member in old @members {
-    @members[age].meter.misses == member.meter.misses + passed[age][0]
-      and @members[age].meter.observed
-        == member.meter.observed + passed[age][@pool.filters[age].size]
+    every section, meter in member.meters {
+      @members[age].meters[section].misses == meter.misses + passed_in(misses[age], section, 0)
+        and @members[age].meters[section].observed
+          == meter.observed + passed_in(misses[age], section, @pool.filters[age][section].size)
+    }
   }
 
-  claim result.observed
-    == range_list(0, @members.size).sum(age => wasted_in(@pool.filters, passed, age))
+  claim result.observed == range_list(0, @members.size)
+    .sum(age => wasted_in(misses.get(age) else [], @pool.filters.get(age) else []))
 
   var waste = Waste { predicted: 0.0, observed: 0 }
   for age, edit member in @members {
-    loaded = @pool.filters[age].size
-    waste.predicted += member.meter.count_lookups(count, loaded)
-    member.meter.count_misses(passed[age], loaded)
-    waste.observed += passed[age][loaded]
+    loaded = @pool.filters[age]
+    for section, edit meter in member.meters {
+      waste.predicted += meter.count_lookups(count, loaded[section].size)
+    }
+
+    for Misses { section, passed } in misses[age] {
+      member.meters[section].count_misses(passed, loaded[section].size)
+      waste.observed += passed[loaded[section].size]
+    }
   }
 
   waste

@@ -1,7 +1,7 @@
 // Looks up many keys on one core, and changes nothing, so that all cores can do so at once.
 //
 // It goes in stages, each for all of the keys, so that their cache misses overlap: it hashes them,
-// sifts them through each run's slices, finds their blocks, and only then reads, in their order.
+// sifts them through their sections' slices, finds their blocks, and only then reads, in order.
 part search_plan, search_depths, proofs/search
 
 import io
@@ -12,7 +12,7 @@ import ./entry { Place, Span }
 import ./filter { slices_per_filter }
 import ./meter { Passed }
 import ./run { Run }
-import ./run_set { RunSet }
+import ./run_set { Misses, RunSet, passed_in }
 import ./sorted_file { SortedFile, TooLarge }
 import ./write_buffer { WriteBuffer }
 
@@ -36,9 +36,9 @@ data PutOff { missed_runs: Size }
 
 pub type Failure = damaged(Damaged) | unreadable(io.Error) | put_off(missed_runs: Size)
 
-// `output` has the answers to the first `answered` lookups, and `passed` has their misses in each
+// `output` has the answers to the first `answered` lookups, and `misses` has their misses in each
 // run. If there's a failure, the next lookup met it.
-pub data Outcome { answered: Size, output: List<u8>, passed: List<Passed>, failure: Failure? }
+pub data Outcome { answered: Size, output: List<u8>, misses: List<List<Misses>>, failure: Failure? }
 
 // `present` adds an answer to the output. The buffer ends with the batch's writes, and is indexed.
 pub fn search(
@@ -50,7 +50,7 @@ pub fn search(
 ) -> Outcome {
   proved require runs.is_assigned
   claim never uses files except [read_block, present]
-  claim result.passed.size == runs.members.size
+  claim result.misses.size == runs.members.size
   claim result.failure is not none or min(batch.keys.size, 1) <= result.answered <= batch.keys.size
 
   // A lookup that's put off has missed wherever it had to in the newest `missed_runs`, and has read
@@ -59,37 +59,47 @@ pub fn search(
     key = key_at(batch, result.answered)
     turn is :together
       and not was_found_from(0, result.answered)
-      and every age, loaded in runs.pool.filters {
+      and every age in 0..runs.members.size {
         was_wasted(age, result.answered)
           == (age >= runs.members.size - missed_runs
-            and depth_in(runs, age, key, filter.hash(key)) > loaded.size)
+            and depth_in(runs, age, key, filter.hash(key)) > slices_for(runs, age, key).size)
       }
   }
 
-  // A lookup wastes a read in each run that it reaches and that doesn't rule its key out, and in no
-  // other. So it never skips a run that may hold its key.
+  // A lookup wastes a read in each run that it reaches and whose section doesn't rule its key out,
+  // and in no other. So it never skips a run that may hold its key.
   claim any plan_visits returned visits {
-    every age, loaded in runs.pool.filters {
+    every age in 0..runs.members.size {
       every index in 0..result.answered {
-        was_wasted(age, index) == (miss_depth(visits, batch, runs, age, index) > loaded.size)
+        was_wasted(age, index)
+          == (miss_depth(visits, batch, runs, age, index) > slice_count(batch, runs, age, index))
       }
     }
   }
 
-  // What the forecasts are made from: the misses in each run that got past each number of slices.
+  // What the forecasts are made from: each section's misses that got past each number of slices.
   claim any plan_visits returned visits {
     every age, loaded in runs.pool.filters {
-      every count in 0..=loaded.size {
-        result.passed[age][count] == range_list(0, result.answered)
-          .count(index => miss_depth(visits, batch, runs, age, index) > count)
+      every section, slices in loaded {
+        every count in 0..=slices.size {
+          passed_in(result.misses[age], section, count)
+            == range_list(0, result.answered).count(index => {
+              section_for(runs, age, key_at(batch, index)) == section
+                and miss_depth(visits, batch, runs, age, index) > count
+            })
+        }
       }
     }
   }
 
-  // Every fruitless read is counted against the run that it was made in, and no other read is.
+  // Every fruitless read is counted against the section that covers its key, and no other read is.
   claim every age, loaded in runs.pool.filters {
-    result.passed[age][loaded.size]
-      == range_list(0, result.answered).count(index => was_wasted(age, index))
+    every section, slices in loaded {
+      passed_in(result.misses[age], section, slices.size)
+        == range_list(0, result.answered).count(index => {
+          section_for(runs, age, key_at(batch, index)) == section and was_wasted(age, index)
+        })
+    }
   }
 
   claim if result.failure is none {
@@ -106,8 +116,9 @@ pub fn search(
     depths: List.filled(hashes.size * runs.members.size, u8(0)),
   }
 
-  visits = plan_visits(batch, hashes, buffer, runs, edit depths)
-  var outcome = Outcome { answered: 0, output: [], passed: [], failure: none }
+  var groups = List<List<Group>>.filled(runs.members.size, [])
+  visits = plan_visits(batch, hashes, buffer, runs, edit depths, edit groups)
+  var outcome = Outcome { answered: 0, output: [], misses: [], failure: none }
   outcome.output.reserve(16 * hashes.size)
   answer(batch, visits, buffer, runs, turn, edit depths, edit outcome, present) catch failure {
     outcome.failure = match failure {
@@ -123,30 +134,9 @@ pub fn search(
     }
   }
 
-  outcome.passed = depths.passed(outcome.answered, runs.pool.filters)
-  prove every age, loaded in runs.pool.filters {
-    outcome.passed[age][loaded.size]
-      == range_list(0, outcome.answered).count(index => was_wasted(age, index))
-  } by {
-    count_same(
-      range_list(0, outcome.answered),
-      index => depths.at(age, index) > loaded.size,
-      index => was_wasted(age, index),
-    )
-  }
-
-  prove every age, loaded in runs.pool.filters {
-    every count in 0..=loaded.size {
-      outcome.passed[age][count] == range_list(0, outcome.answered)
-        .count(index => miss_depth(visits, batch, runs, age, index) > count)
-    }
-  } by {
-    count_same(
-      range_list(0, outcome.answered),
-      index => depths.at(age, index) > count,
-      index => miss_depth(visits, batch, runs, age, index) > count,
-    )
-  }
+  outcome.misses = List.filled_by(groups.size, age => {
+    depths.misses(age, groups[age], outcome.answered, runs.pool.filters[age])
+  })
 
   outcome
 }
@@ -168,7 +158,21 @@ spec fn key_at(batch: Batch, index: Int) -> [u8] {
 // The depth of a lookup that reaches this run and misses.
 spec fn depth_in(runs: RunSet, age: Int, key: [u8], key_hash: u64) -> Int {
   if not (0 <= age < runs.members.size and runs.members[age].run.entries.covers(key)) { return 0 }
-  filter.slices_passed(runs.pool.filters[age], key_hash) + 1
+  filter.slices_passed(slices_for(runs, age, key), key_hash) + 1
+}
+
+spec fn section_for(runs: RunSet, age: Int, key: [u8]) -> Int {
+  runs.members.get(age)?.run.entries.section_of(key) else -1
+}
+
+// The loaded slices of the section that covers a key.
+spec fn slices_for(runs: RunSet, age: Int, key: [u8]) -> [filter.Slice] {
+  runs.pool.filters.get(age)?.get(section_for(runs, age, key)) else []
+}
+
+// A lookup has to read a run if its depth there is more than this.
+spec fn slice_count(batch: Batch, runs: RunSet, age: Int, index: Int) -> Int {
+  slices_for(runs, age, key_at(batch, index)).size
 }
 
 // This is the only read that a lookup makes. One that it made before it was put off isn't repeated.
@@ -224,11 +228,11 @@ fn answer(
   edit outcome: Outcome,
   present: fn(edit List<u8>, [u8]?),
 ) {
-  proved require is_plan(visits, depths, runs.pool.filters) and depths.key_count == batch.keys.size
+  proved require is_plan(visits, depths, batch, runs) and depths.key_count == batch.keys.size
   proved require outcome.answered == 0
   claim depths.key_count == batch.keys.size and outcome.answered <= batch.keys.size
   claim every index in 0..outcome.answered {
-    is_settled(visits, old depths, depths, runs.pool.filters, index)
+    is_settled(visits, old depths, depths, batch, runs, index)
   }
 
   claim before read_block(age, index) {
@@ -259,7 +263,7 @@ fn answer(
     }
 
     invariant every index in 0..outcome.answered {
-      is_settled(visits, old depths, depths, runs.pool.filters, index)
+      is_settled(visits, old depths, depths, batch, runs, index)
     }
 
     invariant every index in outcome.answered..batch.keys.size {
@@ -269,7 +273,7 @@ fn answer(
     if visit.index < outcome.answered { continue }
     for _ in outcome.answered..visit.index { present(edit outcome.output, none) }
     prove every index in outcome.answered..visit.index {
-      is_settled(visits, old depths, depths, runs.pool.filters, index)
+      is_settled(visits, old depths, depths, batch, runs, index)
     }
 
     outcome.answered = visit.index
@@ -289,7 +293,7 @@ fn answer(
       }
     }
 
-    prove is_settled(visits, old depths, depths, runs.pool.filters, visit.index)
+    prove is_settled(visits, old depths, depths, batch, runs, visit.index)
     outcome.answered += 1
     if outcome.output.size >= max_output { return }
   }

@@ -11,7 +11,7 @@ spec fn Depths.at(self, age: Int, index: Int) -> Int {
 
 inline fn Depths.of_run(self, age: Size) -> edit [u8] { @depths.chunk(age, @key_count) }
 
-// Sifts the candidates through a run's slices, and sets their depths in that run.
+// Sifts the candidates through a section's slices, and sets their depths in its run.
 inline fn Depths.sift(
   edit self,
   age: Size,
@@ -46,6 +46,25 @@ inline fn Depths.sift(
   filter.sift(loaded, hashes, edit candidates, edit @of_run(age))
 }
 
+// Sifts each group through its own section's slices, and returns the lookups that pass.
+fn Depths.sift_groups(
+  edit self,
+  age: Size,
+  groups: [Group],
+  loaded: [List<filter.Slice>],
+  hashes: [u64],
+) -> List<Size> {
+  var passing = List<Size>(), candidates = List<Size>()
+  for group in groups {
+    candidates.clear()
+    candidates.extend(group.lookups)
+    count = @sift(age, loaded[group.section], hashes, edit candidates)
+    passing.extend(candidates[..count])
+  }
+
+  passing
+}
+
 // The lookup has found its key, so it reaches none of the first `run_count` runs.
 fn Depths.clear(edit self, index: Size, run_count: Size) {
   claim @key_count == old @key_count
@@ -67,25 +86,17 @@ simd fn count_passed(depths: [u8], loaded: Size) -> Passed {
   passed
 }
 
-// Counts the first lookups' misses in each run.
-inline fn Depths.passed(self, answered: Size, filters: [List<filter.Slice>]) -> List<Passed> {
-  proved require every loaded in filters { loaded.size <= slices_per_filter }
-  claim result.size == filters.size and every age, loaded in filters {
-    every count in 0..=loaded.size {
-      result[age][count] == range_list(0, answered).count(index => @at(age, index) > count)
-    }
-  }
-
-  var passed = List<Passed>()
-  for age, loaded in filters {
-    invariant passed.size == age and every done in 0..age {
-      every count in 0..=filters[done].size {
-        passed[done][count] == range_list(0, answered).count(index => @at(done, index) > count)
-      }
-    }
-
-    passed.push(count_passed(@of_run(age)[..answered], loaded.size))
-  }
-
-  passed
+// Counts the first lookups' misses in each section of a run.
+fn Depths.misses(
+  self,
+  age: Size,
+  groups: [Group],
+  answered: Size,
+  loaded: [List<filter.Slice>],
+) -> List<Misses> {
+  depths = @of_run(age)[..answered]
+  groups.map(group => {
+    reached = group.lookups.map(index => depths.get(index) else 0)
+    Misses { section: group.section, passed: count_passed(reached, loaded[group.section].size) }
+  })
 }

@@ -21,30 +21,35 @@ spec fn reads_from(visits: [Visit], age: Int, index: Int) -> Bool {
 }
 
 // The visits are in order of lookup and then newest first, and a lookup visits a run just if it
-// gets past all of its loaded slices.
-spec fn is_plan(visits: [Visit], depths: Depths, filters: [List<filter.Slice>]) -> Bool {
-  are_in_range(visits, depths.key_count, 0, filters.size)
+// gets past all of its section's loaded slices.
+spec fn is_plan(visits: [Visit], depths: Depths, batch: Batch, runs: RunSet) -> Bool {
+  are_in_range(visits, depths.key_count, 0, runs.members.size)
     and visits.sorted((a, b) => a.index < b.index)
-    and are_newest_first(visits, filters.size)
-    and every age, loaded in filters {
+    and are_newest_first(visits, runs.members.size)
+    and every age in 0..runs.members.size {
       every index in 0..depths.key_count {
-        reads_from(visits, age, index) == (depths.at(age, index) > loaded.size)
+        reads_from(visits, age, index)
+          == (depths.at(age, index) > slice_count(batch, runs, age, index))
       }
     }
 }
 
-// Returns the places that aren't ruled out.
+// The lookups whose keys one section of a run covers.
+data Group { section: Size, lookups: List<Size> }
+
+// Returns the places that aren't ruled out, and leaves each run's groups in `groups`.
 fn plan_visits(
   batch: Batch,
   hashes: [u64],
   buffer: WriteBuffer,
   runs: RunSet,
   edit depths: Depths,
+  edit groups: [List<Group>],
 ) -> List<Visit> {
   proved require has_keys(batch) and hashes.size == batch.keys.size == depths.key_count
   proved require depths.depths.size == hashes.size * runs.members.size
     and every depth in depths.depths { depth == 0 }
-  claim depths.key_count == hashes.size and is_plan(result, depths, runs.pool.filters)
+  claim depths.key_count == hashes.size and is_plan(result, depths, batch, runs)
   claim every age in 0..runs.members.size {
     every index, key_hash in hashes {
       depths.at(age, index) == depth_in(runs, age, key_at(batch, index), key_hash)
@@ -78,13 +83,14 @@ fn plan_visits(
       every index, key_hash in hashes {
         depths.at(newer, index) == depth_in(runs, newer, key_at(batch, index), key_hash)
           and reads_from(visits, newer, index)
-            == (depths.at(newer, index) > runs.pool.filters[newer].size)
+            == (depths.at(newer, index) > slice_count(batch, runs, newer, index))
       }
     }
 
     list_covered(batch, member.run, in_every_run, others, edit candidates)
-    count = depths.sift(age, runs.slices(age), hashes, edit candidates)
-    add_visits(edit visits, batch, runs, age, candidates[..count])
+    groups[age] = group_by_section(batch, member.run.entries, candidates)
+    passing = depths.sift_groups(age, groups[age], runs.pool.filters[age], hashes)
+    add_visits(edit visits, batch, runs, age, passing)
   }
 
   spec unsorted = visits
@@ -119,6 +125,14 @@ inline fn list_covered(
 
     if run.entries.spans(batch.keys[index].of(batch.text)) { covered.push(index) }
   }
+}
+
+fn group_by_section(batch: Batch, file: SortedFile, covered: [Size]) -> List<Group> {
+  if file.sections.size == 1 { return [Group { section: 0, lookups: copy covered }] }
+  var groups = List<Group>()
+  by_section = covered.group_by(index => file.find_section(batch.keys[index].of(batch.text)))
+  for section, lookups in take by_section { groups.push(Group { section, lookups }) }
+  groups
 }
 
 inline fn add_visits(

@@ -97,6 +97,16 @@ pub fn SortedFile.spans(self, key: [u8]) -> Bool {
   @key_count > 0 and @first_key[..] <= key <= @last_key[..]
 }
 
+// The last section that begins at or before the key.
+pub spec fn SortedFile.section_of(self, key: [u8]) -> Int {
+  @sections.count(section => section.first_key <= key) - 1
+}
+
+// Returns the section that covers a key that the file spans.
+pub inline fn SortedFile.find_section(self, key: [u8]) -> Size {
+  @sections[1..].partition_point(section => section.first_key[..] <= key)
+}
+
 pub fn SortedFile.range_of(self, section: Size) -> Range {
   Range { low: @sections[section].first_key, high: @sections.get(section + 1)?.first_key }
 }

@@ -237,7 +237,7 @@ fn Store.count_lookups(edit self, outcome: Outcome) {
     some(:put_off(_)) | none => {}
   }
 
-  waste = @runs.count_lookups(outcome.answered, outcome.passed)
+  waste = @runs.count_lookups(outcome.answered, outcome.misses)
   @periods.count_lookups(outcome.answered, waste.predicted, waste.observed)
   @has_unsaved_counts = true
   if @unnoted_since is none { @unnoted_since = Clock.monotonic() }

@@ -4,6 +4,7 @@ import system { FakeDisk, FakeLog }
 import ./batch { Write }
 import ./checked { Damaged }
 import ./filter
+import ./meter { Meter }
 
 with Fs, Disk, FileInfo, FileControl = FakeDisk.new()
 
@@ -16,11 +17,13 @@ fn Store.check_memory(edit self) {
   @runs.assign_memory()
   var used = 0
   for age, member in @runs.members {
-    slices = @runs.slices(age)
-    for number, slice in slices { expect slice == member.run.read_slice(0, number) }
-    used += slices.size * member.run.filters[0].slice_size()
-    expect slices.size == filter.slices_per_filter
-      or @runs.pool.used + member.run.filters[0].slice_size() > @settings.allowance
+    for section, stored in member.run.filters {
+      slices = @runs.slices(age, section)
+      for number, slice in slices { expect slice == member.run.read_slice(section, number) }
+      used += slices.size * stored.slice_size()
+      expect slices.size == filter.slices_per_filter
+        or @runs.pool.used + stored.slice_size() > @settings.allowance
+    }
   }
 
   expect used == @runs.pool.used and used <= @settings.allowance
@@ -146,9 +149,11 @@ fn Store.miss(edit self, prefix: Str, from: Int, to: Int) {
   for n in from..to { expect @get("{prefix}100-{n}") is none }
 }
 
+fn Store.meters(self) -> List<Meter> { @runs.members.flat_map(member => member.meters) }
+
 fn Store.slice_counts(edit self) -> List<Int> {
   @runs.assign_memory()
-  @runs.pool.filters.map(slices => slices.size)
+  @runs.pool.filters.flat_map(loaded => loaded.map(slices => slices.size))
 }
 
 test "memory moves to the file where reads are wasted, and moves again when that changes" {
@@ -187,7 +192,7 @@ test "a popular absent key that gets past a filter soon stops wasting reads, for
       db.miss("b", n, n + 1)
     }
 
-    expect db.runs.members[0].meter.observed == 200
+    expect db.meters()[0].observed == 200
   })
 }
 
@@ -207,8 +212,8 @@ test "the counts match the reads that the disk saw" {
     for key in ["a007", "b005", "buffered", "past the end"] { _ = db.get(key) }
 
     expect wasted_in_a > 0 and wasted_in_b > 0
-    expect db.runs.members.map(member => member.meter.observed) == [wasted_in_a, wasted_in_b, 0]
-    expect db.runs.members.map(member => member.meter.misses) == [100, 50, 0]
+    expect db.meters().map(meter => meter.observed) == [wasted_in_a, wasted_in_b, 0]
+    expect db.meters().map(meter => meter.misses) == [100, 50, 0]
     expect db.periods.total.observed == wasted_in_a + wasted_in_b
     expect db.periods.total.lookups == 154
   })
@@ -404,7 +409,7 @@ test "many lookups of a large value hold only a few answers at once" with Held =
 }
 
 fn Store.misses_and_waste(self) -> List<Int> {
-  @runs.members.flat_map(member => [member.meter.misses, member.meter.observed])
+  @meters().flat_map(meter => [meter.misses, meter.observed])
 }
 
 test "wherever large values are, few are held, and the reads and counts are those of single lookups" (

@@ -38,17 +38,18 @@ spec fn is_settled(
   visits: [Visit],
   planned: Depths,
   depths: Depths,
-  filters: [List<filter.Slice>],
+  batch: Batch,
+  runs: RunSet,
   index: Int,
 ) -> Bool {
-  every age, loaded in filters {
+  every age in 0..runs.members.size {
     depths.at(age, index)
         == (if is_buffered(visits, index) or was_found_from(age, index) {
           0
         } else {
           planned.at(age, index)
         })
-      and was_wasted(age, index) == (depths.at(age, index) > loaded.size)
+      and was_wasted(age, index) == (depths.at(age, index) > slice_count(batch, runs, age, index))
   }
 }
 
