@@ -5,8 +5,9 @@ import io
 import settings
 import system
 import ./checked { Damaged }
-import ./manifest { Positive, Settings }
+import ./manifest { Positive, Settings, default_section_size }
 import ./session { BadLine }
+import ./sorted_file { SectionSize }
 import ./store { Refusal, Store }
 
 // Keeps keys and values in the folder DIR.
@@ -23,9 +24,10 @@ type Command =
   | set_memory(size: Amount)     // change the allowance for loaded filter slices
 
 data Init {
-  memory: Amount = Amount { bytes: 1 << 20 },  // the allowance for loaded filter slices
-  period: Positive = 10_000,                   // reassign memory after every N lookups
-  buffer: Amount = Amount { bytes: 4 << 20 },  // how much to write before starting a sorted file
+  memory: Amount = Amount { bytes: 1 << 20 },   // the allowance for loaded filter slices
+  period: Positive = 10_000,                    // reassign memory after every N lookups
+  buffer: Amount = Amount { bytes: 4 << 20 },   // how much to write before starting a sorted file
+  section: SectionSize = default_section_size,  // the most keys that share a filter
 } where buffer.bytes > 0, "--buffer has to be at least 1"
 
 data Amount { bytes: Size }
@@ -43,11 +45,19 @@ Amount is Shown, FromText {
 Options is cli.Cli { folder as "DIR", command as "COMMAND" }
 
 Init is cli.Cli {
-  memory as "--memory SIZE", period as "--period N", buffer as "--buffer SIZE"
+  memory as "--memory SIZE",
+  period as "--period N",
+  buffer as "--buffer SIZE",
+  section as "--section N"
 }
 
 fn Init.settings(self) -> Settings {
-  Settings { buffer_size: @buffer.bytes, allowance: @memory.bytes, period: @period }
+  Settings {
+    buffer_size: @buffer.bytes,
+    allowance: @memory.bytes,
+    period: @period,
+    section_size: @section,
+  }
 }
 
 fn typed_bytes(argument: Str) -> List<u8> { system.raw_name_bytes(argument) }

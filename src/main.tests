@@ -3,6 +3,7 @@ import server/scenarios {
   CommandResult, becomes_true, power_loss, start_command, check_all_or_nothing, check_concurrent,
   read_file_bytes, run_command, write_file,
 }
+import bytes
 import random
 import ./plain { PlainStore, without_padding }
 
@@ -44,6 +45,14 @@ test "mistakes exit with 2" with scenarios {
     expect run_command("db init") == CommandResult { exit_code: 2, stderr: not_empty }
     expect run_command("new init --buffer 0").exit_code == 2
     expect run_command("new init --buffer lots").exit_code == 2
+  })
+}
+
+test "a section's size has to be a whole number of at least 1" with scenarios {
+  on_empty_machine(() => {
+    outcome = run_command("db init --section {each("0", "-1", "1.5", "64K", "many")}")
+    expect outcome.exit_code == 2 and outcome.stdout == "" and outcome.stderr.contains("--section")
+    succeed(["init --section {each(1, Int.max_value())}", "put a 1", "flush"])
   })
 }
 
@@ -161,7 +170,7 @@ test "a session answers as it goes, keeps others out, and loses nothing it synce
 test "whatever fails, a script keeps a prefix of its writes, with all it synced" with scenarios {
   on_empty_machine(() => {
     // Every second write flushes, and the eighth also merges.
-    succeed(["init --buffer 8 --memory 6 --period 2"])
+    succeed(["init --buffer 8 --memory 6 --period 2 --section {each(65_536, 3)}"])
     keys = ["a", "b", "c", "d", "e", "f", "g", "h", "i"]
     writes = keys.map(key => "put {key} 1\nsync\n").join("")
     outcome = simulate(() => run_command("db run", writes))
@@ -253,11 +262,20 @@ fn any_script(edit rng: random.Rng, lines: Int, spread: Int) -> Text {
   input + "stats"
 }
 
+fn init_with(settings: Settings) {
+  Settings { buffer_size, allowance, period, section_size } = settings
+  sizes = "--buffer {buffer_size} --memory {allowance} --section {section_size}"
+  succeed(["init {sizes} --period {period}"])
+}
+
+fn any_section_size(edit rng: random.Rng) -> SectionSize {
+  if rng.below(3) == 0 { default_section_size } else { 1 + rng.below(12) }
+}
+
 fn check_against_plain(settings: Settings, scripts: [Text]) {
   var model = PlainStore.new(settings)
   on_empty_machine(() => {
-    Settings { buffer_size, allowance, period } = settings
-    succeed(["init --buffer {buffer_size} --memory {allowance} --period {period}"])
+    init_with(settings)
     for input in scripts {
       real = run_command("db run", input)
       expect real.exit_code == 0 and real.stderr == ""
@@ -272,6 +290,7 @@ test "generated sessions print what the plain model does, stats too" (seed: u32)
     buffer_size: 1 + rng.below(600),
     allowance: rng.below(60),
     period: 1 + rng.below(60),
+    section_size: any_section_size(edit rng),
   }
 
   spread = 1 + rng.below(300)
@@ -292,9 +311,9 @@ test "a long session, in several chunks, parts and shares, matches the plain mod
     )
   }
 
-  check_against_plain(Settings { buffer_size: 100_000, allowance: 600, period: 1500 }, [
-    input + "stats",
-  ])
+  section_size = each(default_section_size, 40)
+  settings = Settings { buffer_size: 100_000, allowance: 600, period: 1500, section_size }
+  check_against_plain(settings, [input + "stats"])
 }
 
 test "large answers come in order, and are counted once" with scenarios {
@@ -442,6 +461,12 @@ test "a store from the first release has the same answers and stats, merged or n
 // The last release without sections wrote this store, from the script below.
 const second_format = embed "samples/second_format/"
 
+fn read_manifest() -> manifest.Manifest {
+  sealed = read_file_bytes("db/manifest") else panic("the store has this file")
+  contents = checked.unseal(sealed) else panic("the manifest is whole")
+  bytes.try_decode<manifest.Manifest>(contents) else panic("the manifest can be read")
+}
+
 fn second_format_script() -> Text {
   var input = ""
   for n in 0..300 by 2 { input.add("put key{n.zero_pad(3)} old\n") }
@@ -452,14 +477,26 @@ fn second_format_script() -> Text {
   input
 }
 
-test "a store from before sections keeps its counts and forecasts, merged or not" with scenarios {
+test "a store from before sections keeps its counts, and its files whole until they merge"
+    with scenarios {
   var model = PlainStore.new(Settings { buffer_size: 64 << 10, allowance: 150, period: 50 })
   _ = model.run(second_format_script())
+
+  // A smaller size stands in for files that have more keys than the default.
+  section_size = each(default_section_size, 20)
+  model.set_section_size(section_size)
 
   lookups = List.filled_by(310, n => "get key{n.zero_pad(3)}\n").join("") + "stats\n"
   input = "stats\n{lookups}flush\n{lookups}put key003 new\nflush\n{lookups}"
   on_empty_machine(() => {
     for (name, contents) in second_format { write_file("db/{name}", contents) }
+    var saved = read_manifest()
+    expect saved.settings.section_size == 65_536
+    if section_size != 65_536 {
+      saved.settings.section_size = section_size
+      write_file("db/manifest", checked.seal(bytes.encode(saved)))
+    }
+
     expect without_padding(run_command("db run", input).stdout) == model.run(input)
     expect read_file_bytes("db/000002.run") is none
   })
@@ -596,7 +633,8 @@ test "whenever a session is killed, it leaves the model's counts of all but its 
 ) with scenarios {
   var rng = random.new(seed)
   (buffer_size, allowance, period) = (1 + rng.below(300), rng.below(30), 1 + rng.below(20))
-  var model = PlainStore.new(Settings { buffer_size, allowance, period })
+  settings = Settings { buffer_size, allowance, period, section_size: any_section_size(edit rng) }
+  var model = PlainStore.new(settings)
   setup = any_script(edit rng, 30, spread: 60) + "\nflush"
   _ = model.run(setup)
 
@@ -608,7 +646,7 @@ test "whenever a session is killed, it leaves the model's counts of all but its 
   (pause, last_pause) = ([20ms, 80ms, 300ms][rng.below(3)], [0s, 700ms, 2s][rng.below(3)])
 
   on_empty_machine(() => {
-    succeed(["init --buffer {buffer_size} --memory {allowance} --period {period}"])
+    init_with(settings)
     expect run_command("db run", setup).exit_code == 0
     owed = type_and_kill(input.lines(), pause, last_pause)
     stats = without_padding(run_command("db stats").stdout)

@@ -4,10 +4,12 @@ import bytes { Bytes }
 import file_trees
 import io
 import ./checked { Damaged }
-import ./sorted_file
+import ./sorted_file { SectionSize }
 import ./write_log
 
 pub type Positive = Int where 1 <= it <= 1 << 56
+
+pub const default_section_size = 65_536
 
 pub data Settings {
   // The write buffer is flushed to a run once this many bytes of entries have been written.
@@ -18,6 +20,10 @@ pub data Settings {
 
   // Memory is reassigned after this many lookups.
   period: Positive,
+
+  // New runs are cut into sections of this many keys. A store from before sections gets the
+  // default.
+  section_size: SectionSize = default_section_size,
 }
 
 // Runs and logs get their ids from one series. `runs` has the oldest first.

@@ -6,6 +6,7 @@ import ./manifest { Settings }
 import ./parts { Version }
 import ./periods { Tally }
 import ./script { Request }
+import ./sorted_file { SectionSize }
 import ./tiers
 
 type Entries = Map<List<u8>, Version>
@@ -16,11 +17,9 @@ fn size_of(key: [u8], version: Version) -> Size {
   encoded.size
 }
 
-type File {
-  id: Size,
-  entries: Entries,
+type Section {
   keys: List<List<u8>>,  // in order
-  data_size: Size,
+  share: F64,
   slices: List<Slice>,
   loaded: SliceCount = 0,
   lookups: F64 = 0.0,
@@ -29,23 +28,37 @@ type File {
   life: Tally = Tally {},  // Its lookups are the misses.
 }
 
-fn File.new(id: Size, take entries: Entries) -> File {
-  keys = entries.keys().sorted()
-  hashes = keys.map(key => filter.hash(key))
-  slices = List<Slice>.filled_by(slices_per_filter, number => filter.build_slice(hashes, number))
-  data_size = entries.map((key, version) => size_of(key, version)).sum()
-  File { id, entries, keys, data_size, slices }
+type File {
+  id: Size,
+  entries: Entries,
+  last_key: List<u8>,
+  data_size: Size,
+  sections: List<Section>,
 }
 
-fn File.revise_forecast(edit self) {
-  var imagined = 1.0
+fn File.new(id: Size, take entries: Entries, section_size: Int) -> File {
+  all_keys = entries.keys().sorted()
+  sections = all_keys.chunks(section_size).map(keys => {
+    hashes = keys.map(key => filter.hash(key))
+    slices = List<Slice>.filled_by(slices_per_filter, number => filter.build_slice(hashes, number))
+    Section { keys: copy keys, share: F64(keys.size) / F64(all_keys.size), slices }
+  })
+
+  data_size = entries.map((key, version) => size_of(key, version)).sum()
+  File { id, entries, last_key: all_keys[all_keys.size - 1], data_size, sections }
+}
+
+fn Section.memory(self) -> Int { @loaded * @slices[0].size }
+
+fn Section.revise_forecast(edit self) {
+  var imagined = @share
   for count in 0..=slices_per_filter {
     @forecast[count] = (@would_waste[count] + imagined) / (@lookups + 1.0)
     if count < slices_per_filter { imagined *= filter.pass_rate(@slices[count]) }
   }
 }
 
-fn File.offer(self) -> Offer {
+fn Section.offer(self) -> Offer {
   savings = List<Saving>.filled_by(slices_per_filter, number => {
     reads = @forecast[number] * (1.0 - filter.pass_rate(@slices[number]))
     (reads * F64(1 << 56)).to_int(0, 1 << 60) else panic("a slice saves at most one read")
@@ -56,7 +69,11 @@ fn File.offer(self) -> Offer {
 
 // Counts a lookup of a key that the file doesn't hold, and returns the reads that it wastes.
 fn File.miss(edit self, key: [u8]) -> Size {
-  if not (@keys[0][..] <= key <= @keys[@keys.size - 1][..]) { return 0 }
+  at = @sections.find_last_where(section => section.keys[0][..] <= key) else return 0
+  if key > @last_key[..] { 0 } else { @sections[at].miss(key) }
+}
+
+fn Section.miss(edit self, key: [u8]) -> Size {
   @life.lookups += 1
   ruled_out = filter.ruled_out_by(@slices[..@loaded], filter.hash(key))
   for count in 0..=(ruled_out else @loaded) { @would_waste[count] += 1.0 }
@@ -84,6 +101,8 @@ pub type PlainStore {
 }
 
 pub fn PlainStore.new(settings: Settings) -> PlainStore { PlainStore { settings } }
+
+pub fn PlainStore.set_section_size(edit self, size: SectionSize) { @settings.section_size = size }
 
 // Returns what `run` prints for these lines, with one space between the columns of a table.
 pub fn PlainStore.run(edit self, input: Str) -> Text {
@@ -120,7 +139,7 @@ fn PlainStore.write(edit self, key: [u8], take version: Version) {
 
 fn PlainStore.flush(edit self) {
   if @buffer.is_empty() { return }
-  @files.push(File.new(@next_id, replace(edit @buffer, Map())))
+  @files.push(File.new(@next_id, replace(edit @buffer, Map()), @settings.section_size))
   @next_id += 2  // The new log takes an id too.
   @logged = 0
   while @next_merge() is some(first) {
@@ -130,7 +149,10 @@ fn PlainStore.flush(edit self) {
     }
 
     if first == 0 { merged.retain((_, version) => version is not :deleted) }
-    if not merged.is_empty() { @files.insert(first, File.new(@next_id, merged)) }
+    if not merged.is_empty() {
+      @files.insert(first, File.new(@next_id, merged, @settings.section_size))
+    }
+
     @next_id += 1
   }
 
@@ -149,19 +171,33 @@ fn ends_reached(size: Size, buffer_size: Size) -> Int {
     + factors.count(factor => buffer_size >= 4096 * factor and size * factor >= buffer_size)
 }
 
+fn PlainStore.for_each_section(edit self, visit: fn(edit Section)) {
+  for edit file in @files {
+    for edit section in file.sections { visit(edit section) }
+  }
+}
+
 fn PlainStore.reassign(edit self) {
-  for edit file in @files { file.revise_forecast() }
-  picks = budget.assign(@files.map(file => file.offer()), @settings.allowance).picks
-  for index, edit file in @files { file.loaded = picks.count(pick => pick == index) }
+  var offers = List<Offer>(), index = 0
+  @for_each_section((edit section) => {
+    section.revise_forecast()
+    offers.push(section.offer())
+  })
+
+  picks = budget.assign(offers, @settings.allowance).picks
+  @for_each_section((edit section) => {
+    section.loaded = picks.count(pick => pick == index)
+    index += 1
+  })
 }
 
 fn PlainStore.get(edit self, key: [u8]) -> Version? {
   var predicted = 0.0, wasted = 0
-  for edit file in @files {
-    file.lookups += 1.0
-    file.life.predicted += file.forecast[file.loaded]
-    predicted += file.forecast[file.loaded]
-  }
+  @for_each_section((edit section) => {
+    section.lookups += 1.0
+    section.life.predicted += section.forecast[section.loaded]
+    predicted += section.forecast[section.loaded]
+  })
 
   var found: Version? = copy @buffer.get(key)
   for edit file in reverse @files {
@@ -175,10 +211,10 @@ fn PlainStore.get(edit self, key: [u8]) -> Version? {
   if @current.lookups >= @settings.period {
     @periods.push(replace(edit @current, Tally {}))
     @reassign()
-    for edit file in @files {
-      file.lookups /= 2.0
-      for edit reads in file.would_waste { reads /= 2.0 }
-    }
+    @for_each_section((edit section) => {
+      section.lookups /= 2.0
+      for edit reads in section.would_waste { reads /= 2.0 }
+    })
   }
 
   found
@@ -193,12 +229,21 @@ fn counted(tally: Tally, predicted: F64, wasted: Size) -> Tally {
 }
 
 fn PlainStore.stats(self) -> Text {
-  used = @files.sum(file => file.loaded * file.slices[0].size)
+  used = @files.sum(file => file.sections.sum(section => section.memory()))
   var text = "filter memory: {used} of {@settings.allowance} bytes\n\n"
   text.add("file keys bytes slices memory misses predicted waste observed waste\n")
   for file in @files {
-    text.add("{file.id.zero_pad(6)}.run {file.keys.size} {file.data_size} {file.loaded}/16 ")
-    text.add(row("{file.loaded * file.slices[0].size}", file.life))
+    var loaded = 0, memory = 0, life = Tally {}
+    for section in file.sections {
+      loaded += section.loaded
+      memory += section.memory()
+      life.lookups += section.life.lookups
+      life.predicted += section.life.predicted
+      life.observed += section.life.observed
+    }
+
+    text.add("{file.id.zero_pad(6)}.run {file.entries.size} {file.data_size} ")
+    text.add(row("{loaded}/{16 * file.sections.size} {memory}", life))
   }
 
   text.add("\nperiod lookups predicted waste observed waste\n")

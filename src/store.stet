@@ -419,7 +419,7 @@ fn Store.add_run(edit self, age: Size, take draft: SortedFile) {
   @runs.insert(age, added)
 }
 
-fn Store.writer(self, id: Size) -> Writer { Writer.create(@folder, id, Int.max_value()) }
+fn Store.writer(self, id: Size) -> Writer { Writer.create(@folder, id, @settings.section_size) }
 
 fn Store.new_id(edit self) -> Size {
   @next_id += 1

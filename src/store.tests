@@ -39,8 +39,15 @@ test "lookups match a map, across flushes, merges and restarts" (
   sessions: List<List<Step>>,
   buffer_size: u8,
   allowance: u8,
+  section_size: Key,
 ) {
-  create_with_buffer(Int(buffer_size) % 32 + 1, Int(allowance) % 40)
+  create("db", Settings {
+    buffer_size: Int(buffer_size) % 32 + 1,
+    allowance: Int(allowance) % 40,
+    period: 5,
+    section_size: section_size + 1,
+  })
+
   var model = Map<Int, List<u8>>()
   for steps in sessions {
     with_store(
@@ -66,7 +73,8 @@ test "lookups match a map, across flushes, merges and restarts" (
 }
 
 test "a long run through several tiers matches a map" {
-  create_with_buffer(400)
+  section_size = each(65_536, 30)
+  create("db", Settings { buffer_size: 400, allowance: 300, period: 5, section_size })
   var rng = random.new(1), model = Map<Int, List<u8>>()
   for _ in 0..4 {
     with_store("db", (edit db) => {
@@ -165,6 +173,58 @@ test "memory moves to the file where reads are wasted, and moves again when that
     expect db.slice_counts() == [6, 0, 0]
     db.miss("c", 0, 2000)
     expect db.slice_counts() == [0, 0, 6]
+  })
+}
+
+// Makes one run, with a section of 400 keys for each prefix.
+fn create_with_sections(prefixes: [Str], allowance: Size, period: manifest.Positive) {
+  create("db", Settings { buffer_size: 1 << 20, allowance, period, section_size: 400 })
+  with_store("db", (edit db) => {
+    for prefix in prefixes {
+      for n in 0..400 { db.put("{prefix}{n.zero_pad(3)}", "v") }
+    }
+
+    db.flush()
+  })
+}
+
+test "memory moves between the sections of one file, and is there after a restart" {
+  create_with_sections(["a", "b", "c"], allowance: 6 * 73, period: 200)
+  with_store("db", (edit db) => {
+    expect db.runs.members.size == 1 and db.slice_counts() == [2, 2, 2]
+    db.miss("b", 0, 200)
+    expect db.slice_counts() == [0, 6, 0]
+    db.miss("c", 0, 2000)
+  })
+
+  with_store("db", (edit db) => { expect db.slice_counts() == [0, 0, 6] })
+}
+
+test "a miss between two sections is the lower one's, and one outside the file is nobody's" {
+  create_with_sections(["a", "b", "c"], allowance: 0, period: 1000)
+  with_store("db", (edit db) => {
+    reads_before = Disk.read_at.calls.size
+    for key in ["a", "a399-", "b", "b000-", "c000-", "c398-", "c399-"] {
+      expect db.get(key) is none
+    }
+
+    expect Disk.read_at.calls.size - reads_before == 5
+    expect db.misses_and_waste() == [2, 2, 1, 1, 2, 2]
+  })
+}
+
+test "a tie goes to the older file, and then to the lower keys" {
+  // A filter of one key has one bit set in each slice, so they're all equally good.
+  create("db", Settings { buffer_size: 100, allowance: 0, period: 1000, section_size: 1 })
+  with_store("db", (edit db) => {
+    for key in ["y", "x", "b", "a"] {
+      db.put(key, "")
+      if key is "x" | "a" { db.flush() }
+    }
+
+    allowance = each(1..=4)
+    db.set_allowance(allowance)
+    expect db.slice_counts() == List.filled(allowance, 1) + List.filled(4 - allowance, 0)
   })
 }
 
@@ -416,7 +476,8 @@ test "wherever large values are, few are held, and the reads and counts are thos
   seed: u32,
 ) with Held = HeldAnswers {} {
   var rng = random.new(seed), kinds = [u8('m'); 6]
-  create("db", Settings { buffer_size: 4 << 20, allowance: rng.below(8), period: 10_000 })
+  (allowance, section_size) = (rng.below(8), 1 + rng.below(5))
+  create("db", Settings { buffer_size: 4 << 20, allowance, period: 10_000, section_size })
   with_store("db", (edit db) => {
     // Values may be in the buffer, behind runs that waste a read, or hidden by later writes.
     for _ in 0..12 {
