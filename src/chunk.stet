@@ -9,7 +9,7 @@ import ./script { Mistake }
 // The parser looks at this many bytes at a time, so the text has to go on for as many more.
 pub const padding = 128
 
-pub type Command = sync | flush | stats
+pub type Command = sync | flush | stats | sections
 
 // A command that comes after this many of a chunk's lookups and writes.
 pub data Pause { lookups: Size, writes: Size, command: Command }
@@ -258,6 +258,7 @@ fn Chunk.parse_any_line(edit self, lines: Span) -> Size {
     :sync => @pause(:sync)
     :flush => @pause(:flush)
     :stats => @pause(:stats)
+    :sections => @pause(:sections)
   }
 
   next

@@ -45,6 +45,7 @@ fn parse_as_chunk(input: [u8]) -> Parsed {
       some(:sync) => requests.push(:sync)
       some(:flush) => requests.push(:flush)
       some(:stats) => requests.push(:stats)
+      some(:sections) => requests.push(:sections)
       none => {}
     }
   }
@@ -53,7 +54,7 @@ fn parse_as_chunk(input: [u8]) -> Parsed {
 }
 
 const commands: List<Text> = [
-  "get ", "get ", "put k ", "put ", "delete ", "sync", "flush", "stats", "",
+  "get ", "get ", "put k ", "put ", "delete ", "sync", "flush", "stats", "sections", "",
 ]
 
 const oddities: List<Text> = [" ", "\r", "\t", `\s`, `\\`, `\n`, `\`, "é"]

@@ -20,6 +20,7 @@ type Command =
   | delete(key: Text)            // remove a key
   | flush                        // write the buffered writes to a sorted file
   | stats                        // show filter memory, and predicted and observed wasted reads
+  | sections                     // list each section of each file, with its slices and counts
   | run                          // do the commands on standard input, one on each line
   | set_memory(size: Amount)     // change the allowance for loaded filter slices
 
@@ -84,6 +85,11 @@ fn run(path: Path, command: Command) -> u8 {
       var stats = ""
       store.with_store(path, (edit db) => { stats = db.stats() })
       io.write_stdout(stats)
+    }
+    :sections => {
+      var lines = List<u8>()
+      store.with_store(path, (edit db) => { lines = db.sections() })
+      io.write_stdout(lines)
     }
     :run => {
       var bad_line: BadLine? = none

@@ -246,7 +246,7 @@ fn any_script(edit rng: random.Rng, lines: Int, spread: Int) -> Text {
     key = any_key(edit rng, spread)
     input.add(
       if rng.below(50) == 0 {
-        ["sync", "flush", "stats", ""][rng.below(4)]
+        ["sync", "flush", "stats", "sections", ""][rng.below(5)]
       } else if rng.below(100) >= write_share {
         "get {key}"
       } else if rng.below(4) == 0 {
@@ -259,7 +259,7 @@ fn any_script(edit rng: random.Rng, lines: Int, spread: Int) -> Text {
     input.add(if rng.below(20) == 0 { "\r\n" } else { "\n" })
   }
 
-  input + "stats"
+  input + "sections\nstats"
 }
 
 fn init_with(settings: Settings) {
@@ -313,7 +313,7 @@ test "a long session, in several chunks, parts and shares, matches the plain mod
 
   section_size = each(default_section_size, 40)
   settings = Settings { buffer_size: 100_000, allowance: 600, period: 1500, section_size }
-  check_against_plain(settings, [input + "stats"])
+  check_against_plain(settings, [input + "sections\nstats"])
 }
 
 test "large answers come in order, and are counted once" with scenarios {
@@ -486,7 +486,7 @@ test "a store from before sections keeps its counts, and its files whole until t
   section_size = each(default_section_size, 20)
   model.set_section_size(section_size)
 
-  lookups = List.filled_by(310, n => "get key{n.zero_pad(3)}\n").join("") + "stats\n"
+  lookups = List.filled_by(310, n => "get key{n.zero_pad(3)}\n").join("") + "stats\nsections\n"
   input = "stats\n{lookups}flush\n{lookups}put key003 new\nflush\n{lookups}"
   on_empty_machine(() => {
     for (name, contents) in second_format { write_file("db/{name}", contents) }
@@ -556,7 +556,8 @@ test "a session that waited for a store writes to it, even if it has moved" with
 }
 
 test "no command changes the store that took the place of its own" with scenarios {
-  command = each("put c 3", "delete a", "get a", "flush", "stats", "set-memory 3", "run")
+  command =
+    each("put c 3", "delete a", "get a", "flush", "stats", "sections", "set-memory 3", "run")
   with_small_store(() => {
     holder = start_command("db run")
     scenarios.wait(1s)
@@ -667,7 +668,7 @@ test "whenever a session is killed, it leaves the model's counts of all but its 
     }
 
     // The forecasts carry on as if nothing had happened.
-    next = "stats\n{lookups}stats"
+    next = "stats\nsections\n{lookups}stats\nsections"
     if kind == 0 {
       expect without_padding(run_command("db run", next).stdout) == model.run(next)
     }
@@ -815,5 +816,107 @@ test "whatever follows put, get or delete, it's done or else refused with no cha
     expect outcome == if verb == "get" { stored } else { CommandResult {} }
     if verb == "put" { expect stored == CommandResult { stdout: "{operands[1]}\n" } }
     if verb == "delete" { expect stored == CommandResult { exit_code: 1 } }
+  })
+}
+
+// Turns commands that are separated by commas into a script.
+fn script_of(commands: Str) -> Text { commands.replace(", ", "\n") + "\n" }
+
+// Starts with one file in three sections, no memory, and one period of lookups.
+fn with_three_sections(scene: fn()) {
+  on_empty_machine(() => {
+    succeed(["init --section 6 --memory 0 --period 10"])
+    input = script_of("put z 0, put x 1, put v 2, put t 3, put r 4, put p 5, put n 6, put l 7")
+      + script_of(`put j 8, put h 9, put f 10, put d 11, put b 12, put y\s1 13, sections, flush`)
+      + script_of(`get a, get m, get n, get o, get q, get s, get u, get w, get y, get y\s2`)
+    expect run_command("db run", input)
+      == CommandResult { stdout: "end\nmissing\nmissing\nfound 6\n" + "missing\n".repeat(7) }
+    scene()
+  })
+}
+
+test "sections shows each one's counts, and stats adds them before it rounds" with scenarios {
+  with_three_sections(() => {
+    expect run_command("db run", "sections\nstats\n").stdout == """
+      000002.run 6 0 0 1 4 1 b
+      000002.run 6 0 0 6 4 6 n
+      000002.run 2 0 0 1 1 1 y\\s1
+      end
+      filter memory: 0 of 0 bytes
+
+      file        keys  bytes  slices  memory  misses  predicted waste  observed waste
+      000002.run    14     62    0/48       0       8               10               8
+
+      period   lookups  predicted waste  observed waste
+      1             10               10               8
+      current        0                0               0
+      total         10               10               8
+
+      """
+  })
+}
+
+test "a little memory goes to the sections where it saves the most, and sections changes no file"
+    with scenarios {
+  with_three_sections(() => {
+    succeed(["set-memory 3"])
+    before = files_in("db")
+    expect run_command("db sections").stdout == """
+      000002.run 6 0 0 1 4 1 b
+      000002.run 6 1 2 6 4 6 n
+      000002.run 2 1 1 1 1 1 y\\s1
+      end
+
+      """
+    expect files_in("db") == before
+  })
+}
+
+test "deletions count as a section's keys, and a merged file is cut afresh" with scenarios {
+  with_three_sections(() => {
+    succeed(["set-memory 1K"])
+    input = script_of("delete b, delete c, delete d, delete e, delete g, delete i, delete k, flush")
+      + script_of(`sections, put a\\ new, flush, delete z, flush, sections, stats`)
+      + script_of(`get n, get p, get b, get y\s1`)
+    expect run_command("db run", input).stdout == """
+      000002.run 6 16 32 1 4 1 b
+      000002.run 6 16 32 6 4 6 n
+      000002.run 2 16 16 1 1 1 y\\s1
+      000004.run 6 16 32 0 0 0 b
+      000004.run 1 16 16 0 0 0 k
+      end
+      000010.run 6 16 32 0 0 0 a\\\\
+      000010.run 6 16 32 0 0 0 p
+      end
+      filter memory: 64 of 1,024 bytes
+
+      file        keys  bytes  slices  memory  misses  predicted waste  observed waste
+      000010.run    12     55   32/32      64       0                0               0
+
+      period   lookups  predicted waste  observed waste
+      1             10               10               8
+      current        0                0               0
+      total         10               10               8
+      found 6
+      found 5
+      missing
+      found 13
+
+      """
+
+    refused = run_command("db run", script_of(`get a\\, sections all, get n`))
+    expect refused.exit_code == 2 and refused.stdout == "found new\n"
+    expect refused.stderr.starts_with("tiered: line 2: ")
+    expect run_command("db sections all").exit_code == 2
+  })
+}
+
+test "the numbers in sections, and the slices in stats, have no commas" with scenarios {
+  on_empty_machine(() => {
+    succeed(["init --section 1"])
+    writes = List.filled_by(70, n => "put k{n} v\n").join("")
+    output =
+      run_command("db run", "{writes}flush\n{"get k0-\n".repeat(1000)}stats\nsections").stdout
+    expect output.contains(" 1120/1120 ") and output.contains("\n000002.run 1 16 16 1000 0 0 k0\n")
   })
 }

@@ -121,14 +121,18 @@ fn PlainStore.serve(edit self, request: Request) -> Text {
     :flush => @flush()
     :sync => return "synced\n"
     :stats => return @stats()
+    :sections => return @sections()
     :get(key) => {
       some(:value(value)) = @get(key) else return "missing\n"
-      text = value.utf8_lossy()
-      return "found " + text.replace("\\", `\\`).replace("\n", `\n`).replace("\r", `\r`) + "\n"
+      return "found {escaped(value)}\n"
     }
   }
 
   ""
+}
+
+fn escaped(plain: [u8]) -> Text {
+  plain.utf8_lossy().replace("\\", `\\`).replace("\n", `\n`).replace("\r", `\r`)
 }
 
 fn PlainStore.write(edit self, key: [u8], take version: Version) {
@@ -252,6 +256,20 @@ fn PlainStore.stats(self) -> Text {
   }
 
   text + row("current", @current) + row("total", @total)
+}
+
+fn PlainStore.sections(self) -> Text {
+  var text = ""
+  for file in @files {
+    for section in file.sections {
+      Tally { lookups: misses, predicted, observed } = section.life
+      text.add("{file.id.zero_pad(6)}.run {section.keys.size} {section.loaded} {section.memory()} ")
+      text.add("{misses} {predicted.round()} {observed} ")
+      text.add(escaped(section.keys[0]).replace(" ", `\s`) + "\n")
+    }
+  }
+
+  text + "end\n"
 }
 
 fn row(name: Str, tally: Tally) -> Text {

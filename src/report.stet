@@ -2,6 +2,7 @@
 import unicode
 import ./filter { slices_per_filter }
 import ./periods { Periods, Tally }
+import ./script
 import ./sorted_file
 import ./run_set { RunSet }
 
@@ -24,7 +25,7 @@ fn file_table(runs: RunSet) -> Text {
       "{loaded.sum(slices => slices.size)}/{loaded.size * slices_per_filter}",
       loaded.sum(slices => slices.sum(slice => slice.size)).with_commas(),
       member.meters.sum(meter => meter.misses).with_commas(),
-      whole_reads(member.meters.sum(meter => meter.predicted)),
+      whole_reads(member.meters.sum(meter => meter.predicted)).with_commas(),
       member.meters.sum(meter => meter.observed).with_commas(),
     ])
   }
@@ -42,11 +43,12 @@ fn period_table(periods: Periods) -> Text {
 }
 
 fn period_row(name: Str, tally: Tally) -> List<Text> {
-  [name, tally.lookups.with_commas(), whole_reads(tally.predicted), tally.observed.with_commas()]
+  predicted = whole_reads(tally.predicted)
+  [name, tally.lookups.with_commas(), predicted.with_commas(), tally.observed.with_commas()]
 }
 
-fn whole_reads(reads: F64) -> Text {
-  (reads.round().to_int() else panic("a prediction is a count of reads")).with_commas()
+fn whole_reads(reads: F64) -> Int {
+  reads.round().to_int() else panic("a prediction is a count of reads")
 }
 
 // The first column has names, and the others have numbers.
@@ -54,4 +56,23 @@ fn format_rows(rows: [List<Text>]) -> Text {
   var alignments = List.filled(rows[0].size, unicode.Align.right)
   alignments[0] = :left
   unicode.format_table(rows, alignments)
+}
+
+// The lines aren't text, since a key may be any bytes.
+pub fn list_sections(runs: RunSet) -> List<u8> {
+  var lines = List<u8>()
+  for age, member in runs.members {
+    name = sorted_file.file_name(member.run.id())
+    for number, section in member.run.entries.sections {
+      slices = runs.slices(age, number)
+      meter = member.meters[number]
+      lines.extend("{name} {section.key_count} {slices.size} {slices.sum(slice => slice.size)} ")
+      lines.extend("{meter.misses} {whole_reads(meter.predicted)} {meter.observed} ")
+      script.add_key(edit lines, section.first_key)
+      lines.push('\n')
+    }
+  }
+
+  lines.extend("end\n")
+  lines
 }

@@ -11,9 +11,10 @@ pub type Request =
   | sync
   | flush
   | stats
+  | sections
 
 pub table Mistake | message: LogLine {
-  unknown_command | "expected put KEY VALUE, get KEY, delete KEY, sync, flush or stats"
+  unknown_command | "expected put KEY VALUE, get KEY, delete KEY, sync, flush, stats or sections"
   space_in_key    | "a space in a key has to be written as \\s"
   unknown_escape  | "a backslash has to be followed by s, n, r or another backslash"
 }
@@ -41,6 +42,7 @@ pub fn parse(line: [u8]) -> Request {
     ("sync", none) => :sync
     ("flush", none) => :flush
     ("stats", none) => :stats
+    ("sections", none) => :sections
     else => fail Mistake.unknown_command
   }
 }
@@ -72,6 +74,7 @@ fn unescape(written: [u8]) -> List<u8> {
 }
 
 const escaped_in_answers = ascii_set("\\\n\r")
+const escaped_in_keys = ascii_set("\\\n\r ")
 
 // Adds the line that answers a `get`. Spaces in a value need no escape.
 pub inline fn add_answer(edit output: List<u8>, found: [u8]?) {
@@ -80,11 +83,20 @@ pub inline fn add_answer(edit output: List<u8>, found: [u8]?) {
 
 fn add_found(edit output: List<u8>, value: [u8]) {
   output.extend("found ")
-  var rest = value
-  while rest.find_in(escaped_in_answers) is some(at) {
+  add_escaped(edit output, value, escaped_in_answers)
+  output.push('\n')
+}
+
+// Adds a key as a line of a script has it.
+pub fn add_key(edit output: List<u8>, key: [u8]) { add_escaped(edit output, key, escaped_in_keys) }
+
+inline fn add_escaped(edit output: List<u8>, plain: [u8], escaped: AsciiSet) {
+  var rest = plain
+  while rest.find_in(escaped) is some(at) {
     output.extend(rest[..at])
     output.push('\\')
     output.push(match rest[at] {
+      ' ' => 's'
       '\n' => 'n'
       '\r' => 'r'
       else => '\\'
@@ -94,7 +106,6 @@ fn add_found(edit output: List<u8>, value: [u8]) {
   }
 
   output.extend(rest)
-  output.push('\n')
 }
 
 expect parse(`put a\sb two words\n`) == :put(copy "a b".bytes, copy "two words\n".bytes)
@@ -112,4 +123,11 @@ test "an answer is one line, from which the value can be read back" (picks: List
   line = answer.strip_suffix("\n")?.strip_prefix("found ") else panic("it was found")
   expect not line.has('\n') and not line.has('\r')
   expect unescape(line) == value
+}
+
+test "a key that's printed is on one line, and a script reads it back" (picks: List<u8>) {
+  key = picks.map(pick => if pick < 128 { "\\\n\r snra".bytes[Int(pick) % 8] } else { pick })
+  var line = copy "get ".bytes
+  add_key(edit line, key)
+  expect not line.has('\n') and not line.has('\r') and parse(line) == :get(key)
 }

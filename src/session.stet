@@ -123,6 +123,10 @@ fn serve(edit db: Store, chunk: Chunk) {
         note_counts(edit db)
         backlog.add(:print(db.stats().into_bytes()))
       }
+      :sections => {
+        note_counts(edit db)
+        backlog.add(:print(db.sections()))
+      }
     }
   }
 }

@@ -14,7 +14,7 @@ import ./flush { flush }
 import ./manifest { Manifest, Settings }
 import ./merge { merge }
 import ./periods { Periods }
-import ./report { report }
+import ./report { list_sections, report }
 import ./run { Run }
 import ./run_set { RunSet }
 import ./search { Outcome, search }
@@ -265,6 +265,13 @@ pub fn Store.stats(edit self) -> Text {
   @begin_commit()
   @runs.assign_memory()
   report(@runs, @periods)
+}
+
+// Returns a line for each section of each run.
+pub fn Store.sections(edit self) -> List<u8> {
+  @begin_commit()
+  @runs.assign_memory()
+  list_sections(@runs)
 }
 
 pub fn Store.set_allowance(edit self, allowance: Size) {
