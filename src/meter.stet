@@ -33,7 +33,7 @@ pub Meter is Bytes
 
 pub fn Meter.new(pass_rates: [F64; slices_per_filter], share: F64) -> Meter {
   var meter = Meter { pass_rates, share }
-  meter.revise_forecast()
+  meter.revise_forecast(:as_counted)
   meter
 }
 
@@ -68,13 +68,27 @@ pub fn Meter.count_misses(edit self, passed: Passed, loaded: SliceCount) {
   }
 }
 
+// `as_counted` suits whole files, and is kept for a store that has nothing else. A section gets
+// only a part of its file's misses, so whether any got past its last slices is mostly down to
+// chance.
+pub type Forecasting = as_counted | smoothed
+
+// A slice's bits count for as much as this many misses that reach it.
+const bits_weight = 16.0
+
 // A file's sections share one imagined miss, which is added to the real counts. It gives a new file
 // the benefit of the doubt, and ranks the slices for which the counts are all 0.
-pub fn Meter.revise_forecast(edit self) {
+pub fn Meter.revise_forecast(edit self, forecasting: Forecasting) {
   var imagined = @share
-  for count in 0..=slices_per_filter {
-    @forecast[count] = (@would_waste[count] + imagined) / (@lookups + 1.0)
-    if count < slices_per_filter { imagined *= @pass_rates[count] }
+  @forecast[0] = (@would_waste[0] + imagined) / (@lookups + 1.0)
+  for number, pass_rate in @pass_rates {
+    (reached, passed) = (@would_waste[number], @would_waste[number + 1])
+    imagined *= pass_rate
+    @forecast[number + 1] = match forecasting {
+      :as_counted => (passed + imagined) / (@lookups + 1.0)
+      :smoothed =>
+        @forecast[number] * ((passed + bits_weight * pass_rate) / (reached + bits_weight))
+    }
   }
 }
 

@@ -39,7 +39,7 @@ test "the forecast is measured for the loaded slices, and worked out for the res
   expect meter.misses == 8 and meter.observed == 4
 
   expect meter.forecast[0] == 1.0
-  meter.revise_forecast()
+  meter.revise_forecast(:as_counted)
   expect meter.forecast[..5].map(rate => rate * 16.0) == [9.0, 5.5, 4.25, 2.125, 1.0625]
 }
 
@@ -52,8 +52,28 @@ test "old counts weigh half as much after each period" {
 
   meter.fade()
   for _ in 0..4 { _ = meter.count_lookup(0) }
-  meter.revise_forecast()
+  meter.revise_forecast(:as_counted)
   expect meter.forecast[0] == (3.0 + 1.0) / (3.0 + 4.0 + 1.0)
+}
+
+test "a smoothed forecast goes by the bits of slices that few misses reach" {
+  // Of 255 misses, each slice stops its half, and by chance the eighth stops the last one.
+  var meter = half_full()
+  _ = meter.count_lookups(255, 12)
+  meter.count_misses([255, 128, 64, 32, 16, 8, 4, 2, 0, 0, 0, 0, 0, 0, 0, 0, 0], 12)
+  meter.revise_forecast(:smoothed)
+  expect 0.85 < meter.forecast[12] * 4096.0 < 1.0
+}
+
+test "a smoothed forecast goes by the counts of slices that many misses reach" {
+  var meter = half_full()
+  for _ in 0..999 {
+    _ = meter.count_lookup(6)
+    meter.count_ruled_out(4)
+  }
+
+  meter.revise_forecast(:smoothed)
+  expect meter.forecast[4] > 0.95 and meter.forecast[5] < 0.01
 }
 
 type Event = elsewhere | ruled_out(SliceNumber) | wasted(SliceCount) | period_end
@@ -70,7 +90,7 @@ test "whatever is counted, a later slice is never expected to save more" (events
     }
   }
 
-  meter.revise_forecast()
+  meter.revise_forecast(each(Forecasting.all))
   expect meter.savings().reversed().is_sorted() and meter.savings()[0] <= 1 << 55
 }
 

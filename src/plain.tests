@@ -58,6 +58,14 @@ fn Section.revise_forecast(edit self) {
   }
 }
 
+// Each slice passes the part that it was seen to, with 16 more misses that go by its bits.
+fn Section.smooth_forecast(edit self) {
+  for number, slice in @slices {
+    passed = @would_waste[number + 1] + 16.0 * filter.pass_rate(slice)
+    @forecast[number + 1] = @forecast[number] * (passed / (@would_waste[number] + 16.0))
+  }
+}
+
 fn Section.offer(self) -> Offer {
   savings = List<Saving>.filled_by(slices_per_filter, number => {
     reads = @forecast[number] * (1.0 - filter.pass_rate(@slices[number]))
@@ -182,9 +190,11 @@ fn PlainStore.for_each_section(edit self, visit: fn(edit Section)) {
 }
 
 fn PlainStore.reassign(edit self) {
+  are_whole = @files.all(file => file.sections.size == 1)
   var offers = List<Offer>(), index = 0
   @for_each_section((edit section) => {
     section.revise_forecast()
+    if not are_whole { section.smooth_forecast() }
     offers.push(section.offer())
   })
 

@@ -3,7 +3,7 @@ part proofs/run_set
 
 import ./budget { Offer, slices_of }
 import ./filter { Slice, slices_per_filter }
-import ./meter { Meter, Passed }
+import ./meter { Forecasting, Meter, Passed }
 import ./pool { Loaded, Pool }
 import ./run { Run }
 
@@ -106,8 +106,10 @@ pub fn RunSet.restore_meters(edit self, saved: Map<Size, List<Meter>>) {
 
 // Has the next assignment go by all that has been counted so far.
 pub fn RunSet.revise_forecasts(edit self) {
+  is_cut = @members.any(member => member.meters.size > 1)
+  forecasting: Forecasting = if is_cut { :smoothed } else { :as_counted }
   for edit member in @members {
-    for edit meter in member.meters { meter.revise_forecast() }
+    for edit meter in member.meters { meter.revise_forecast(forecasting) }
   }
 
   @is_assigned = false

@@ -200,6 +200,39 @@ test "memory moves between the sections of one file, and is there after a restar
   with_store("db", (edit db) => { expect db.slice_counts() == [0, 0, 6] })
 }
 
+test "with ample memory, a section that wastes no read for a while keeps its slices" {
+  prefixes: [Str] = ["a", "b", "c", "d", "e", "f", "g", "h"]
+  create_with_sections(prefixes, allowance: 8 * 11 * 73, period: 800)
+  with_store(
+    "db",
+    (edit db) => for from in 0..1000 by 100 {
+      for prefix in prefixes { db.miss(prefix, from, from + 100) }
+      expect db.slice_counts().all(count => 10 <= count <= 12)
+    },
+  )
+}
+
+fn Store.check_popular_key(edit self) {
+  // Equal numbers of misses would give each filter four slices, and this key passes five.
+  slices = List<filter.Slice>.filled_by(5, n => @runs.members[0].run.read_slice(0, n) catch _ {
+    panic("the disk works")
+  })
+
+  var popular = 0
+  while filter.ruled_out_by(slices, filter.hash("a100-{popular}")) is not none { popular += 1 }
+  for n in 0..2000 {
+    @miss("a", popular, popular + 1)
+    @miss("b", n, n + 1)
+  }
+
+  expect @meters()[0].observed == 200
+}
+
+test "a popular absent key that gets past a section's filter soon stops wasting reads" {
+  create_with_sections(["a", "b"], allowance: 8 * 73, period: 400)
+  with_store("db", (edit db) => db.check_popular_key())
+}
+
 test "a miss between two sections is the lower one's, and one outside the file is nobody's" {
   create_with_sections(["a", "b", "c"], allowance: 0, period: 1000)
   with_store("db", (edit db) => {
@@ -239,21 +272,7 @@ test "lookups that find their keys draw no memory" {
 
 test "a popular absent key that gets past a filter soon stops wasting reads, for good" {
   create_with_runs(["a", "b"], allowance: 8 * 73, period: 400)
-  with_store("db", (edit db) => {
-    // Equal numbers of misses would give each run four slices, and this key passes five.
-    slices = List<filter.Slice>.filled_by(5, n => db.runs.members[0].run.read_slice(0, n) catch _ {
-      panic("the disk works")
-    })
-
-    var popular = 0
-    while filter.ruled_out_by(slices, filter.hash("a100-{popular}")) is not none { popular += 1 }
-    for n in 0..2000 {
-      db.miss("a", popular, popular + 1)
-      db.miss("b", n, n + 1)
-    }
-
-    expect db.meters()[0].observed == 200
-  })
+  with_store("db", (edit db) => db.check_popular_key())
 }
 
 test "the counts match the reads that the disk saw" {

@@ -30,9 +30,9 @@ awk 'BEGIN {
 [ "$(field filter 3)" -le 1048576 ] || fail "the allowance was exceeded"
 [ "$(grep -c '\.run' stats)" -le 12 ] || fail "there are more than three files for each tier"
 
-# Three files, with memory for nine slices. An even split would waste 1,250 reads in each period,
-# and giving all nine to the file that's being asked wastes about 20.
-"$PROGRAM" regions init --memory 330000 --buffer 64M
+# Three files of one section each, with memory for nine slices. An even split would waste 1,250 reads
+# in each period, and giving all nine to the file that's being asked wastes about 20.
+"$PROGRAM" regions init --memory 330000 --buffer 64M --section 200000
 awk 'BEGIN {
   for (file = 0; file < 3; file++) {
     for (i = 0; i < 200000; i++) printf "put %c%07d v\n", 97 + file, i
