@@ -330,6 +330,41 @@ pub simd fn sift(
   count
 }
 
+data Probe { index: Size, slice: [u8], at: Int }
+
+// Tries each candidate on the loaded slices of its own filter, which `choices` names, and sets its
+// depth as `sift` does. It too goes a slice at a time, so that the cache misses overlap.
+pub fn sift_apart(
+  filters: [List<Slice>],
+  choices: [Size],
+  hashes: [u64],
+  take left: List<Size>,
+  edit depths: [u8],
+) {
+  var probes = List<Probe>()
+  probes.reserve(left.size)
+  for number in 0..slices_per_filter {
+    probes.clear()
+    for index in left {
+      depths[index] = u8(number + 1)
+      slice = filters[choices[index]].get(number) else continue
+      at = position(hashes[index], number, slice.size)
+      slice.prefetch(at / 8)
+      probes.push(Probe { index, slice, at })
+    }
+
+    var kept: Size = 0
+    for probe in probes {
+      left[kept] = probe.index
+      kept += Int(is_set(probe.slice, probe.at))
+    }
+
+    left.truncate(kept)
+  }
+
+  for index in left { depths[index] = slices_per_filter + 1 }
+}
+
 // The candidates that pass the first `count` slices, in their order.
 pub spec fn survivors(loaded: [Slice], hashes: [u64], candidates: [Size], count: Int) -> [Size] {
   candidates.filter(

@@ -51,6 +51,30 @@ test "sifting many keys agrees with trying each" (hashes: List<u64>, count: Slic
   }
 }
 
+test "sifting keys through their own filters agrees with trying each" (
+  hashes: List<u64>,
+  counts: [SliceCount; 3],
+) {
+  filters = List.filled_by(
+    3,
+    n => first_slices(hashes.filter(key_hash => key_hash % 6 == u64(n)), counts[n]),
+  )
+  choices = hashes.map(key_hash => Size(key_hash % 3))
+  var depths = List.filled(hashes.size, u8(0))
+  sift_apart(
+    filters,
+    choices,
+    hashes,
+    List<Size>.filled_by((hashes.size + 1) / 2, n => 2 * n),
+    edit depths,
+  )
+  for index, key_hash in hashes {
+    loaded = filters[choices[index]]
+    expect depths[index]
+      == if index % 2 == 1 { 0 } else { (ruled_out_by(loaded, key_hash) else loaded.size) + 1 }
+  }
+}
+
 test "positions are the same in vectors, for a slice of any size" (hashes: [u64; 11], size: u32) {
   for slice_size in [1, Int(size) + 1, (1 << 29) - 1, 1 << 29, 1 << 56] {
     var positions = [u64(0); 11]

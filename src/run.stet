@@ -11,6 +11,7 @@ import ./checked { Damaged }
 import ./entry { Span }
 import ./filter { Slice, SliceNumber, slices_per_filter }
 import ./part
+import ./section_map { Layout }
 import ./sorted_file { Range, Section, SortedFile, file_name, key_after }
 
 const trailer_size = 8
@@ -122,6 +123,11 @@ fn read_footer(file: io.File) -> SectionedFooter? {
 }
 
 pub fn Run.id(self) -> Size { @entries.id }
+
+pub fn Run.layout(self) -> Layout {
+  cuts = @entries.sections[1..].map(section => section.first_key)
+  Layout { first_key: @entries.first_key, cuts, last_key: @entries.last_key }
+}
 
 pub fn StoredFilter.slice_size(self) -> Size { @slices[0].extent.size }
 

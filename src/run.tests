@@ -33,7 +33,7 @@ test "a run of several blocks finds its own keys and no others" {
   run = open(write_even_keys(1500), 7)
   expect run.entries.key_count == 750 and run.entries.index.blocks_between([], none).size > 2
   for n in 0..=1498 { expect look_up(run.entries, key_of(n)) == version_of(n) }
-  expect not run.entries.spans("kex") and not run.entries.spans(key_of(1499))
+  expect run.entries.first_key == key_of(0).bytes and run.entries.last_key == key_of(1498).bytes
 }
 
 test "the slices that are read back pass every key, deletions too" {

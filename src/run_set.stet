@@ -3,9 +3,11 @@ part proofs/run_set
 
 import ./budget { Offer, slices_of }
 import ./filter { Slice, slices_per_filter }
-import ./meter { Forecasting, Meter, Passed }
+import ./meter { Forecasting, Meter }
+import ./misses { ByDepth, Misses, passed_in }
 import ./pool { Loaded, Pool }
 import ./run { Run }
+import ./section_map { SectionMap }
 
 // `meters` has one for each section.
 pub data Member { run: Run, meters: List<Meter> }
@@ -51,6 +53,10 @@ pub type RunSet {
   pub readonly members: List<Member> = [],  // oldest first
   pub readonly pool: Pool,
 
+  // Once the runs have changed, this is made again when memory is next assigned.
+  pub readonly map: SectionMap = SectionMap.of([]),
+  is_mapped: Bool = false,
+
   // Slices aren't loaded until a lookup needs them, so a load of writes doesn't read any.
   pub readonly is_assigned: Bool = false,
   picks: ProofOnly<List<Size>> = proof_only([]),
@@ -73,12 +79,14 @@ pub fn RunSet.new(allowance: Size) -> RunSet { RunSet { pool: Pool.new(allowance
 pub fn RunSet.insert(edit self, at: Size, take run: Run) {
   @pool.insert(at, run.filters.size)
   @members.insert(at, Member.new(run))
+  @is_mapped = false
   @is_assigned = false
 }
 
 pub fn RunSet.remove(edit self, age: Size) {
   _ = @members.remove(age)
   @pool.remove(age)
+  @is_mapped = false
   @is_assigned = false
 }
 
@@ -134,6 +142,10 @@ pub fn RunSet.assign_memory(edit self) {
   claim @pool.allowance == old @pool.allowance
 
   if @is_assigned { return }
+  if not @is_mapped {
+    @map = SectionMap.of(@members.map(member => member.run.layout()))
+    @is_mapped = true
+  }
 
   offers = @members.flat_map(member => member.offers())
   budget.Division { picks, counts } = budget.assign(offers, @pool.allowance)
@@ -163,52 +175,50 @@ pub fn RunSet.assign_memory(edit self) {
 // Returns the loaded slices of a section of `members[age]`.
 pub fn RunSet.slices(self, age: Size, section: Size) -> [Slice] { @pool.filters[age][section] }
 
-// Some lookups' misses in one section of a run.
-pub data Misses { section: Size, passed: Passed }
-
-// How many of a run's misses were in this section, and got past this many slices.
-pub spec fn passed_in(misses: [Misses], section: Int, count: Int) -> Int {
-  misses.sum(some_misses => {
-    if some_misses.section == section { some_misses.passed.get(count) else 0 } else { 0 }
-  })
+// Returns no lookups and no misses, with a place for each section.
+pub fn RunSet.no_misses(self) -> Misses {
+  zeros: ByDepth = [0; slices_per_filter + 2]
+  Misses { lookups: 0, by_depth: @members.map(member => List.filled(member.meters.size, zeros)) }
 }
 
-// How many of a run's misses wasted a read.
-pub spec fn wasted_in(misses: [Misses], loaded: [List<Slice>]) -> Int {
-  misses.sum(
-    some_misses => some_misses.passed.get(loaded.get(some_misses.section)?.size else 0) else 0
-  )
+spec fn wasted_in(filters: [Loaded], counted: Misses, age: Int, section: Int) -> Int {
+  by_depth = counted.by_depth.get(age)?.get(section) else return 0
+  passed_in(by_depth, filters.get(age)?.get(section)?.size else 0)
+}
+
+spec fn wasted_in_run(filters: [Loaded], counted: Misses, age: Int) -> Int {
+  range_list(0, filters.get(age)?.size else 0)
+    .sum(section => wasted_in(filters, counted, age, section))
 }
 
 // The reads that each of some lookups was predicted to waste, and those that they wasted in all.
 pub data Waste { predicted: F64, observed: Size }
 
-// Counts lookups that were made with the slices that are loaded, given their misses in each run.
-pub fn RunSet.count_lookups(edit self, count: Size, misses: [List<Misses>]) -> Waste {
+// Counts lookups that were made with the slices that are loaded.
+pub fn RunSet.count_lookups(edit self, counted: Misses) -> Waste {
   claim @is_assigned == old @is_assigned
 
   // Each section is charged with its own misses and wasted reads, and the total has them all.
   claim @members.size == old @members.size and every age, member in old @members {
     every section, meter in member.meters {
-      @members[age].meters[section].misses == meter.misses + passed_in(misses[age], section, 0)
+      @members[age].meters[section].misses
+          == meter.misses + passed_in(counted.by_depth[age][section], 0)
         and @members[age].meters[section].observed
-          == meter.observed + passed_in(misses[age], section, @pool.filters[age][section].size)
+          == meter.observed + wasted_in(@pool.filters, counted, age, section)
     }
   }
 
-  claim result.observed == range_list(0, @members.size)
-    .sum(age => wasted_in(misses.get(age) else [], @pool.filters.get(age) else []))
+  claim result.observed
+    == range_list(0, @members.size).sum(age => wasted_in_run(@pool.filters, counted, age))
 
   var waste = Waste { predicted: 0.0, observed: 0 }
   for age, edit member in @members {
-    loaded = @pool.filters[age]
     for section, edit meter in member.meters {
-      waste.predicted += meter.count_lookups(count, loaded[section].size)
-    }
-
-    for Misses { section, passed } in misses[age] {
-      member.meters[section].count_misses(passed, loaded[section].size)
-      waste.observed += passed[loaded[section].size]
+      loaded = @pool.filters[age][section].size
+      passed = misses.passed(counted.by_depth[age][section])
+      waste.predicted += meter.count_lookups(counted.lookups, loaded)
+      if passed[0] > 0 { meter.count_misses(passed, loaded) }
+      waste.observed += passed[loaded]
     }
   }
 

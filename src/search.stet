@@ -10,9 +10,8 @@ import ./block_index { Approach }
 import ./checked { Damaged }
 import ./entry { Place, Span }
 import ./filter { slices_per_filter }
-import ./meter { Passed }
-import ./run { Run }
-import ./run_set { Misses, RunSet, passed_in }
+import ./misses { Misses }
+import ./run_set { RunSet }
 import ./sorted_file { SortedFile, TooLarge }
 import ./write_buffer { WriteBuffer }
 
@@ -36,9 +35,15 @@ data PutOff { missed_runs: Size }
 
 pub type Failure = damaged(Damaged) | unreadable(io.Error) | put_off(missed_runs: Size)
 
-// `output` has the answers to the first `answered` lookups, and `misses` has their misses in each
-// run. If there's a failure, the next lookup met it.
-pub data Outcome { answered: Size, output: List<u8>, misses: List<List<Misses>>, failure: Failure? }
+// `output` has the answers to the first `answered` lookups, and if there's a failure, the next one
+// met it. `sections` has each lookup's section in each run, unless the run has only one.
+pub data Outcome {
+  answered: Size,
+  output: List<u8>,
+  failure: Failure?,
+  depths: Depths,
+  sections: List<List<Size>>,
+}
 
 // `present` adds an answer to the output. The buffer ends with the batch's writes, and is indexed.
 pub fn search(
@@ -50,7 +55,6 @@ pub fn search(
 ) -> Outcome {
   proved require runs.is_assigned
   claim never uses files except [read_block, present]
-  claim result.misses.size == runs.members.size
   claim result.failure is not none or min(batch.keys.size, 1) <= result.answered <= batch.keys.size
 
   // A lookup that's put off has missed wherever it had to in the newest `missed_runs`, and has read
@@ -77,28 +81,23 @@ pub fn search(
     }
   }
 
-  // What the forecasts are made from: each section's misses that got past each number of slices.
+  // What the forecasts are made from: how many slices each miss got past, and in which section.
   claim any plan_visits returned visits {
-    every age, loaded in runs.pool.filters {
-      every section, slices in loaded {
-        every count in 0..=slices.size {
-          passed_in(result.misses[age], section, count)
-            == range_list(0, result.answered).count(index => {
-              section_for(runs, age, key_at(batch, index)) == section
-                and miss_depth(visits, batch, runs, age, index) > count
-            })
-        }
+    every age in 0..runs.members.size {
+      every index in 0..result.answered {
+        result.depths.at(age, index) == miss_depth(visits, batch, runs, age, index)
+          and section_at(result.sections, age, index)
+            == section_for(runs, age, key_at(batch, index))
       }
     }
   }
 
-  // Every fruitless read is counted against the section that covers its key, and no other read is.
-  claim every age, loaded in runs.pool.filters {
-    every section, slices in loaded {
-      passed_in(result.misses[age], section, slices.size)
-        == range_list(0, result.answered).count(index => {
-          section_for(runs, age, key_at(batch, index)) == section and was_wasted(age, index)
-        })
+  // So every fruitless read is counted against the section that covers its key, and no other read
+  // is.
+  claim every age in 0..runs.members.size {
+    every index in 0..result.answered {
+      was_wasted(age, index)
+        == (result.depths.at(age, index) > slice_count(batch, runs, age, index))
     }
   }
 
@@ -116,9 +115,16 @@ pub fn search(
     depths: List.filled(hashes.size * runs.members.size, u8(0)),
   }
 
-  var groups = List<List<Group>>.filled(runs.members.size, [])
-  visits = plan_visits(batch, hashes, buffer, runs, edit depths, edit groups)
-  var outcome = Outcome { answered: 0, output: [], misses: [], failure: none }
+  var sections = List<List<Size>>.filled(runs.members.size, [])
+  visits = plan_visits(batch, hashes, buffer, runs, edit depths, edit sections)
+  var outcome = Outcome {
+    answered: 0,
+    output: [],
+    failure: none,
+    depths: Depths { key_count: 0, depths: [] },
+    sections: [],
+  }
+
   outcome.output.reserve(16 * hashes.size)
   answer(batch, visits, buffer, runs, turn, edit depths, edit outcome, present) catch failure {
     outcome.failure = match failure {
@@ -134,10 +140,7 @@ pub fn search(
     }
   }
 
-  outcome.misses = List.filled_by(groups.size, age => {
-    depths.misses(age, groups[age], outcome.answered, runs.pool.filters[age])
-  })
-
+  (outcome.depths, outcome.sections) = (depths, sections)
   outcome
 }
 
@@ -162,7 +165,7 @@ spec fn depth_in(runs: RunSet, age: Int, key: [u8], key_hash: u64) -> Int {
 }
 
 spec fn section_for(runs: RunSet, age: Int, key: [u8]) -> Int {
-  runs.members.get(age)?.run.entries.section_of(key) else -1
+  runs.members.get(age)?.run.layout().section_of(key) else 0
 }
 
 // The loaded slices of the section that covers a key.

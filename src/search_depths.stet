@@ -3,7 +3,7 @@ part of search
 
 // For each run and each key, 0 if the lookup doesn't miss there, and otherwise one more than the
 // number of slices that it gets past. Until its read is made, a lookup is taken to miss.
-type Depths { key_count: Size, depths: List<u8> }
+pub type Depths { key_count: Size, depths: List<u8> }
 
 spec fn Depths.at(self, age: Int, index: Int) -> Int {
   @depths.get(age * @key_count + index) else 0
@@ -46,23 +46,18 @@ inline fn Depths.sift(
   filter.sift(loaded, hashes, edit candidates, edit @of_run(age))
 }
 
-// Sifts each group through its own section's slices, and returns the lookups that pass.
-fn Depths.sift_groups(
+// The same for a run of several sections. It keeps just the candidates that pass.
+fn Depths.sift_apart(
   edit self,
   age: Size,
-  groups: [Group],
   loaded: [List<filter.Slice>],
+  sections: [Size],
   hashes: [u64],
-) -> List<Size> {
-  var passing = List<Size>(), candidates = List<Size>()
-  for group in groups {
-    candidates.clear()
-    candidates.extend(group.lookups)
-    count = @sift(age, loaded[group.section], hashes, edit candidates)
-    passing.extend(candidates[..count])
-  }
-
-  passing
+  edit candidates: List<Size>,
+) {
+  edit depths = @of_run(age)
+  filter.sift_apart(loaded, sections, hashes, candidates, edit depths)
+  candidates.retain(index => depths[index] > loaded[sections[index]].size)
 }
 
 // The lookup has found its key, so it reaches none of the first `run_count` runs.
@@ -78,25 +73,27 @@ fn Depths.clear(edit self, index: Size, run_count: Size) {
   for age in 0..run_count { @of_run(age)[index] = 0 }
 }
 
-simd fn count_passed(depths: [u8], loaded: Size) -> Passed {
-  claim every count in 0..=loaded { result[count] == depths.count(depth => depth > count) }
-
-  var passed: Passed = [0; slices_per_filter + 1]
-  for count in 0..=loaded { passed[count] = depths.count(depth => depth > u8(count)) }
-  passed
+spec fn section_at(sections: [List<Size>], age: Int, index: Int) -> Int {
+  sections.get(age)?.get(index) else 0
 }
 
-// Counts the first lookups' misses in each section of a run.
-fn Depths.misses(
-  self,
-  age: Size,
-  groups: [Group],
-  answered: Size,
-  loaded: [List<filter.Slice>],
-) -> List<Misses> {
-  depths = @of_run(age)[..answered]
-  groups.map(group => {
-    reached = group.lookups.map(index => depths.get(index) else 0)
-    Misses { section: group.section, passed: count_passed(reached, loaded[group.section].size) }
-  })
+// Adds the lookups that were answered to `counted`.
+pub fn Outcome.count_into(self, edit counted: Misses) {
+  // Each miss is counted once, in the section that the search found for it.
+  claim counted.lookups == old counted.lookups + @answered
+  claim every age, by_depth in old counted.by_depth {
+    every section, before in by_depth {
+      every count in 0..=slices_per_filter {
+        misses.passed_in(counted.by_depth[age][section], count)
+          == misses.passed_in(before, count) + range_list(0, @answered).count(index => {
+            section_at(@sections, age, index) == section and @depths.at(age, index) > count
+          })
+      }
+    }
+  }
+
+  counted.lookups += @answered
+  for age, edit by_depth in counted.by_depth {
+    misses.add(edit by_depth, @depths.of_run(age)[..@answered], @sections[age])
+  }
 }

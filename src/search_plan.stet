@@ -34,17 +34,14 @@ spec fn is_plan(visits: [Visit], depths: Depths, batch: Batch, runs: RunSet) -> 
     }
 }
 
-// The lookups whose keys one section of a run covers.
-data Group { section: Size, lookups: List<Size> }
-
-// Returns the places that aren't ruled out, and leaves each run's groups in `groups`.
+// Returns the places that aren't ruled out.
 fn plan_visits(
   batch: Batch,
   hashes: [u64],
   buffer: WriteBuffer,
   runs: RunSet,
   edit depths: Depths,
-  edit groups: [List<Group>],
+  edit sections: [List<Size>],
 ) -> List<Visit> {
   proved require has_keys(batch) and hashes.size == batch.keys.size == depths.key_count
   proved require depths.depths.size == hashes.size * runs.members.size
@@ -70,8 +67,8 @@ fn plan_visits(
     }
   }
 
-  (in_every_run, others) = split_by_range(batch, runs)
-  for age, member in reverse runs.members {
+  zones = batch.keys.map(key => runs.map.zone_of(key.of(batch.text)))
+  for age, loaded in reverse runs.pool.filters {
     invariant are_in_range(visits, hashes.size, age, run_count)
       and are_newest_first(visits, run_count)
     invariant depths.key_count == hashes.size and depths.depths.size == hashes.size * run_count
@@ -87,52 +84,21 @@ fn plan_visits(
       }
     }
 
-    list_covered(batch, member.run, in_every_run, others, edit candidates)
-    groups[age] = group_by_section(batch, member.run.entries, candidates)
-    passing = depths.sift_groups(age, groups[age], runs.pool.filters[age], hashes)
-    add_visits(edit visits, batch, runs, age, passing)
+    runs.map.list_covered(age, zones, edit candidates)
+    if loaded.size == 1 {
+      candidates.truncate(depths.sift(age, loaded[0], hashes, edit candidates))
+    } else {
+      sections[age] = runs.map.sections(age, zones)
+      depths.sift_apart(age, loaded, sections[age], hashes, edit candidates)
+    }
+
+    add_visits(edit visits, batch, runs, age, candidates)
   }
 
   spec unsorted = visits
   visits.sort_by_int(visit => visit.index)
   proof sorting_keeps_plan(unsorted, visits, run_count)
   visits
-}
-
-// Lists the lookups whose keys are in a run's range.
-inline fn list_covered(
-  batch: Batch,
-  run: Run,
-  in_every_run: [Size],
-  others: [Size],
-  edit covered: List<Size>,
-) {
-  proved require is_split(in_every_run, others, batch.keys.size)
-  proved require every index in in_every_run { run.entries.covers(key_at(batch, index)) }
-  claim are_distinct(covered)
-  claim every index in 0..batch.keys.size {
-    covered.has(index) == run.entries.covers(key_at(batch, index))
-  }
-
-  covered.clear()
-  covered.extend(in_every_run)
-  for at, index in others {
-    invariant every listed: Size {
-      covered.has(listed)
-        == (in_every_run.has(listed)
-          or (others[..at].has(listed) and run.entries.covers(key_at(batch, listed))))
-    }
-
-    if run.entries.spans(batch.keys[index].of(batch.text)) { covered.push(index) }
-  }
-}
-
-fn group_by_section(batch: Batch, file: SortedFile, covered: [Size]) -> List<Group> {
-  if file.sections.size == 1 { return [Group { section: 0, lookups: copy covered }] }
-  var groups = List<Group>()
-  by_section = covered.group_by(index => file.find_section(batch.keys[index].of(batch.text)))
-  for section, lookups in take by_section { groups.push(Group { section, lookups }) }
-  groups
 }
 
 inline fn add_visits(
@@ -165,41 +131,4 @@ inline fn add_visits(
     approach = runs.members[age].run.entries.approach(batch.keys[index].of(batch.text))
     visits.push(Visit { index, source: :block(age, approach) })
   }
-}
-
-fn head_of(key: [u8]) -> u64 { Span { start: 0, end: key.size }.head(key, 0) }
-
-// Returns the lookups whose keys are in every run's range, and the others. Where keys are
-// scattered, nearly all are, and one test can tell that.
-fn split_by_range(batch: Batch, runs: RunSet) -> (List<Size>, List<Size>) {
-  proved require has_keys(batch)
-  claim runs.members.is_empty() or is_split(result.0, result.1, batch.keys.size)
-  claim every index in result.0 {
-    every member in runs.members { member.run.entries.covers(key_at(batch, index)) }
-  }
-
-  var inside = List<Size>(), others = List<Size>()
-  low = runs.members.max_by(member => member.run.entries.first_key[..])?.run.entries.first_key[..]
-    else return ([], [])
-  high = runs.members.min_by(member => member.run.entries.last_key[..])?.run.entries.last_key[..]
-    else return ([], [])
-  prove every member in runs.members {
-    member.run.entries.first_key <= low and high <= member.run.entries.last_key
-  }
-
-  inside.reserve(batch.keys.size)
-  (low_head, high_head) = (head_of(low), head_of(high))
-  for index, span in batch.keys {
-    invariant is_split(inside, others, index)
-
-    proof entry.heads_sort(low, key_at(batch, index), 0)
-    proof entry.heads_sort(key_at(batch, index), high, 0)
-    if low_head < span.head(batch.text, 0) < high_head or low <= span.of(batch.text) <= high {
-      inside.push(index)
-    } else {
-      others.push(index)
-    }
-  }
-
-  (inside, others)
 }

@@ -90,28 +90,11 @@ fn SortedFile.check(self, extent: Extent, contents: [u8]) {
 
 pub spec fn SortedFile.covers(self, key: [u8]) -> Bool { @first_key <= key <= @last_key }
 
-// Returns true if the key is between the file's first and last, which takes no read to tell.
-pub fn SortedFile.spans(self, key: [u8]) -> Bool {
-  claim result == (@key_count > 0 and @covers(key))
-
-  @key_count > 0 and @first_key[..] <= key <= @last_key[..]
-}
-
-// The last section that begins at or before the key.
-pub spec fn SortedFile.section_of(self, key: [u8]) -> Int {
-  @sections.count(section => section.first_key <= key) - 1
-}
-
-// Returns the section that covers a key that the file spans.
-pub inline fn SortedFile.find_section(self, key: [u8]) -> Size {
-  @sections[1..].partition_point(section => section.first_key[..] <= key)
-}
-
 pub fn SortedFile.range_of(self, section: Size) -> Range {
   Range { low: @sections[section].first_key, high: @sections.get(section + 1)?.first_key }
 }
 
-// Begins a lookup of a key that the file spans.
+// Begins a lookup of a key that the file covers.
 pub fn SortedFile.approach(self, key: [u8]) -> Approach { @index.approach(key) }
 
 spec fn entry_in(block: [u8], start: Size, key: [u8]) -> Place? {

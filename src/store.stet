@@ -13,6 +13,7 @@ import ./entry { Entry, Span }
 import ./flush { flush }
 import ./manifest { Manifest, Settings }
 import ./merge { merge }
+import ./misses { Misses }
 import ./periods { Periods }
 import ./report { list_sections, report }
 import ./run { Run }
@@ -182,7 +183,7 @@ pub fn Store.serve<E>(
     answered = end
     if @is_full() { @make_draft() }
     @hand_over(take_over)
-    @note_counts_if_due(take_over)
+    if @is_note_due() { @note_counts(take_over) }
   }
 }
 
@@ -211,12 +212,18 @@ fn Store.look_up<E>(
     cores.map(shares, share => search(share, @buffer, @runs, :together, present))
   }
 
+  var uncounted = @runs.no_misses()
   for number, edit outcome in outcomes {
     var rest = shares[number]
     loop {
-      if count > 1 { @note_counts_if_due(take_over) }  // Large answers can make a round long.
+      // Large answers can make a round long.
+      if count > 1 and @is_note_due() {
+        @count_lookups(replace(edit uncounted, @runs.no_misses()))
+        @note_counts(take_over)
+      }
+
       emit(outcome.output.take())
-      @count_lookups(outcome)
+      @accept(outcome, edit uncounted)
       if outcome.answered == rest.keys.size { break }
       rest = rest.narrowed(outcome.answered, rest.keys.size)
       missed_runs = if outcome.failure is some(:put_off(missed)) { missed } else { 0 }
@@ -224,31 +231,38 @@ fn Store.look_up<E>(
     }
   }
 
+  @count_lookups(uncounted)
   if @periods.current.lookups >= @settings.period {
     @periods.end_period()
     @runs.end_period()
   }
 }
 
-fn Store.count_lookups(edit self, outcome: Outcome) {
+fn Store.accept(edit self, outcome: Outcome, edit uncounted: Misses) {
   match outcome.failure {
     some(:damaged(damaged)) => fail damaged
     some(:unreadable(e)) => fail e
     some(:put_off(_)) | none => {}
   }
 
-  waste = @runs.count_lookups(outcome.answered, outcome.misses)
-  @periods.count_lookups(outcome.answered, waste.predicted, waste.observed)
-  @has_unsaved_counts = true
+  outcome.count_into(edit uncounted)
   if @unnoted_since is none { @unnoted_since = Clock.monotonic() }
+}
+
+fn Store.count_lookups(edit self, uncounted: Misses) {
+  waste = @runs.count_lookups(uncounted)
+  @periods.count_lookups(uncounted.lookups, waste.predicted, waste.observed)
+  @has_unsaved_counts = true
 }
 
 // Copying the counts takes about as long as a lookup, so it isn't done for each.
 const note_delay = 1ms
 
-fn Store.note_counts_if_due<E>(edit self, take_over: fn(take Chore) fails E) {
-  since = @unnoted_since else return
-  if Clock.monotonic() - since < note_delay { return }
+fn Store.is_note_due(self) -> Bool {
+  @unnoted_since is some(since) and Clock.monotonic() - since >= note_delay
+}
+
+fn Store.note_counts<E>(edit self, take_over: fn(take Chore) fails E) {
   @begin_noting_counts()
   @hand_over(take_over)
 }

@@ -7,15 +7,6 @@ spec fn are_distinct(indexes: [Size]) -> Bool {
   }
 }
 
-// Each index below `count` is in just one of the lists, once.
-spec fn is_split(some_indexes: [Size], others: [Size], count: Int) -> Bool {
-  are_distinct(some_indexes)
-    and are_distinct(others)
-    and (every index in some_indexes { index < count and not others.has(index) })
-    and (every index in others { index < count })
-    and every index in 0..count { some_indexes.has(index) or others.has(index) }
-}
-
 spec fn are_in_range(visits: [Visit], key_count: Int, oldest: Int, run_count: Int) -> Bool {
   every visit in visits {
     visit.index < key_count and if visit.source is :block(age, _) { oldest <= age < run_count }
