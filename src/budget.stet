@@ -72,8 +72,22 @@ inline fn outbids(ours: Bid, theirs: Bid) -> Bool {
 }
 
 inline fn add_bid(edit bids: Heap<Bid>, offers: [Offer], section: Size, number: Size) {
+  proved require is_heap(bids.items(), outbids)
+  claim is_heap(bids.items(), outbids)
+  claim every bid in bids.items() {
+    (old bids).items().has(bid) or (bid.section == section and is_bid_for(offers, bid, number))
+  }
+
+  claim every other in 0..offers.size {
+    bids_from(bids.items(), other)
+      == bids_from((old bids).items(), other)
+        + Int(other == section and number < offers[section].savings.size)
+  }
+
   saving = offers[section].savings.get(number) else return
-  bids.push(Bid { section, saving, slice_size: offers[section].slice_size }, outbids)
+  bid = Bid { section, saving, slice_size: offers[section].slice_size }
+  proof bids_are_ordered(bids.items() + [bid])
+  bids.push(bid, outbids)
 }
 
 // `picks` has the section that gets each slice, in the order that they're handed out, and `counts`
@@ -90,12 +104,34 @@ pub fn assign(offers: [Offer], allowance: Size) -> Division {
   }
 
   var bids = Heap<Bid>()
-  for section in 0..offers.size { add_bid(edit bids, offers, section, 0) }
+  for section in 0..offers.size {
+    invariant is_heap(bids.items(), outbids)
+    invariant every bid in bids.items() { is_bid_for(offers, bid, 0) }
+    invariant every other in 0..offers.size {
+      bids_from(bids.items(), other) == Int(other < section and offers[other].savings.size > 0)
+    }
+
+    add_bid(edit bids, offers, section, 0)
+  }
 
   var picks = List<Size>(), counts = List<Size>.filled(offers.size, 0), room = allowance
-  while bids.pop(outbids) is some(best) {
+  loop {
+    invariant counts.size == offers.size and 0 <= room == allowance - bytes_of(offers, picks)
+    invariant every other in 0..offers.size { counts[other] == slices_of(picks, other) }
+    invariant every turn in 0..picks.size {
+      is_best_next(offers, allowance, picks[..turn], picks[turn])
+    }
+
+    invariant is_heap(bids.items(), outbids) and are_bids(offers, counts, room, bids.items())
+
+    spec before = bids.items()
+    proof bids_are_ordered(before)
+    best = bids.pop(outbids) else break
+    proof popping_leaves_others(before, best, bids.items())
+
     // The room only shrinks, so a slice that doesn't fit now never will.
     if best.slice_size > room { continue }
+    proof best_bid_is_best_next(offers, allowance, picks, counts, before, best)
     picks.push(best.section)
     counts[best.section] += 1
     room -= best.slice_size

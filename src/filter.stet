@@ -330,6 +330,13 @@ pub simd fn sift(
   count
 }
 
+// One more than the number of its own filter's slices that a candidate passes.
+pub spec fn depth_of(filters: [List<Slice>], choices: [Size], hashes: [u64], index: Int) -> Int {
+  claim 1 <= result <= slices_per_filter + 1
+
+  slices_passed(filters.get(choices.get(index) else -1) else [], hashes.get(index) else 0) + 1
+}
+
 data Probe { index: Size, slice: [u8], at: Int }
 
 // Tries each candidate on the loaded slices of its own filter, which `choices` names, and sets its
@@ -341,11 +348,54 @@ pub fn sift_apart(
   take left: List<Size>,
   edit depths: [u8],
 ) {
+  claim every index in 0..depths.size {
+    depths[index]
+      == if (old left).has(index) {
+        depth_of(filters, choices, hashes, index)
+      } else {
+        (old depths)[index]
+      }
+  }
+
   var probes = List<Probe>()
   probes.reserve(left.size)
   for number in 0..slices_per_filter {
+    invariant every index: Size {
+      left.has(index)
+        == ((old left).has(index) and depth_of(filters, choices, hashes, index) > number)
+    }
+
+    invariant every index in 0..depths.size {
+      left.has(index)
+        or depths[index]
+          == if (old left).has(index) {
+            depth_of(filters, choices, hashes, index)
+          } else {
+            (old depths)[index]
+          }
+    }
+
     probes.clear()
-    for index in left {
+    spec earlier_depths = depths
+    for done, index in left {
+      invariant probes.size <= done
+      invariant every probe in probes {
+        left.has(probe.index)
+          and 0 <= probe.at < probe.slice.size * 8
+          and is_set(probe.slice, probe.at)
+            == (depth_of(filters, choices, hashes, probe.index) > number + 1)
+      }
+
+      invariant every tried in left[..done] {
+        depth_of(filters, choices, hashes, tried) == number + 1
+          or any probe in probes { probe.index == tried }
+      }
+
+      invariant every other in 0..depths.size {
+        depths[other] == if left[..done].has(other) { number + 1 } else { earlier_depths[other] }
+      }
+
+      prove depth_of(filters, choices, hashes, index) > number
       depths[index] = u8(number + 1)
       slice = filters[choices[index]].get(number) else continue
       at = position(hashes[index], number, slice.size)
@@ -354,7 +404,17 @@ pub fn sift_apart(
     }
 
     var kept: Size = 0
-    for probe in probes {
+    for done, probe in probes {
+      invariant kept <= done and probes.size <= left.size
+      invariant every index in left[..kept] {
+        (old left).has(index) and depth_of(filters, choices, hashes, index) > number + 1
+      }
+
+      invariant every tried in probes[..done] {
+        depth_of(filters, choices, hashes, tried.index) <= number + 1
+          or left[..kept].has(tried.index)
+      }
+
       left[kept] = probe.index
       kept += Int(is_set(probe.slice, probe.at))
     }
@@ -362,7 +422,15 @@ pub fn sift_apart(
     left.truncate(kept)
   }
 
-  for index in left { depths[index] = slices_per_filter + 1 }
+  spec last_depths = depths
+  for done, index in left {
+    invariant every other in 0..depths.size {
+      depths[other]
+        == if left[..done].has(other) { slices_per_filter + 1 } else { last_depths[other] }
+    }
+
+    depths[index] = slices_per_filter + 1
+  }
 }
 
 // The candidates that pass the first `count` slices, in their order.

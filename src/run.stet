@@ -124,7 +124,20 @@ fn read_footer(file: io.File) -> SectionedFooter? {
 
 pub fn Run.id(self) -> Size { @entries.id }
 
+// The number of the section that covers a key, if the run does.
+pub spec fn Run.section_of(self, key: [u8]) -> Int {
+  @entries.sections[1..].count(section => section.first_key <= key)
+}
+
+pub spec fn Run.has_layout(self, layout: Layout) -> Bool {
+  every key: List<u8> {
+    layout.covers(key) == @entries.covers(key) and layout.section_of(key) == @section_of(key)
+  }
+}
+
 pub fn Run.layout(self) -> Layout {
+  claim @has_layout(result)
+
   cuts = @entries.sections[1..].map(section => section.first_key)
   Layout { first_key: @entries.first_key, cuts, last_key: @entries.last_key }
 }

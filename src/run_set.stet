@@ -64,6 +64,11 @@ pub type RunSet {
   // Each section has its own first slices, and no others are in memory.
   claim are_own(@members, @pool.filters)
 
+  claim if @is_mapped or @is_assigned {
+    @map.layouts.size == @members.size
+      and every age, member in @members { member.run.has_layout(@map.layouts[age]) }
+  }
+
   // Once memory is assigned, what's loaded is just what the current forecasts call for.
   claim if @is_assigned {
     budget.is_division(offers_of(@members), @pool.allowance, @picks)
@@ -131,6 +136,9 @@ pub fn RunSet.end_period(edit self) {
 }
 
 fn Member.offers(self) -> List<Offer> {
+  proved require @meters.size == @run.filters.size
+  claim result == offers_from(self)
+
   List.filled_by(@meters.size, section => {
     Offer { slice_size: @run.filters[section].slice_size(), savings: @meters[section].savings() }
   })
@@ -147,29 +155,108 @@ pub fn RunSet.assign_memory(edit self) {
     @is_mapped = true
   }
 
-  offers = @members.flat_map(member => member.offers())
-  budget.Division { picks, counts } = budget.assign(offers, @pool.allowance)
-
-  // All the freeing comes first, so that the allowance holds in between too.
-  var first: Size = 0
+  var offers = List<Offer>()
   for age, member in @members {
-    for section in 0..member.meters.size { @pool.keep_first(age, section, counts[first + section]) }
-    first += member.meters.size
+    invariant offers == offers_of(@members[..age])
+
+    offers.append(member.offers())
   }
 
-  first = 0
-  for age, member in @members {
-    for section in 0..member.meters.size {
-      for number in @pool.filters[age][section].size..counts[first + section] {
-        @pool.load(age, section, member.run.read_slice(section, number))
+  division = budget.assign(offers, @pool.allowance)
+  wanted = by_run(@members, division.counts)
+  proof wanted_is_shared(@members, wanted, division.picks, @members.size)
+
+  // All the freeing comes first, so that the allowance holds in between too.
+  free_surplus(edit @pool, @members, wanted)
+  load_wanted(edit @pool, @members, wanted)
+  @picks = proof_only(division.picks)
+  @is_assigned = true
+}
+
+// Takes a number for each offer, and returns those of each run.
+fn by_run(members: [Member], counts: [Size]) -> List<List<Size>> {
+  proved require are_metered(members) and counts.size == offers_of(members).size
+  claim is_for(members, result) and every age, wanted in result {
+    every section, count in wanted {
+      first_offer(members, age) + section < counts.size
+        and count == counts[first_offer(members, age) + section]
+    }
+  }
+
+  var runs = List<List<Size>>(), first: Size = 0
+  for age, member in members {
+    invariant runs.size == age and first == first_offer(members, age)
+    invariant every done, wanted in runs {
+      wanted.size == members[done].meters.size and every section, count in wanted {
+        first_offer(members, done) + section < counts.size
+          and count == counts[first_offer(members, done) + section]
       }
     }
 
+    proof offers_follow(members, age)
+    runs.push(copy counts[first..first + member.meters.size])
     first += member.meters.size
   }
 
-  @picks = proof_only(picks)
-  @is_assigned = true
+  runs
+}
+
+// Frees each section's slices beyond the number that's wanted.
+fn free_surplus(edit pool: Pool, members: [Member], wanted: [List<Size>]) {
+  proved require are_own(members, pool.filters) and is_for(members, wanted)
+  claim are_own(members, pool.filters) and pool.allowance == old pool.allowance
+  claim every age, counts in wanted { has_at_most(pool.filters[age], counts) }
+
+  for age, counts in wanted {
+    invariant are_own(members, pool.filters)
+    invariant every done in 0..age { has_at_most(pool.filters[done], wanted[done]) }
+
+    for section, count in counts {
+      invariant are_own(members, pool.filters)
+      invariant every done in 0..age { has_at_most(pool.filters[done], wanted[done]) }
+      invariant every done in 0..section { pool.filters[age][done].size <= counts[done] }
+
+      pool.keep_first(age, section, count)
+    }
+  }
+}
+
+// Loads each section's slices up to the number that's wanted.
+fn load_wanted(edit pool: Pool, members: [Member], wanted: [List<Size>]) {
+  proved require is_within(members, pool.filters, wanted)
+  proved require bytes_wanted(members, wanted, members.size) <= pool.allowance
+  claim are_own(members, pool.filters) and pool.allowance == old pool.allowance
+  claim if succeeds {
+    every age, counts in wanted { has_just(pool.filters[age], counts, counts.size) }
+  }
+
+  for age, counts in wanted {
+    invariant is_within(members, pool.filters, wanted)
+    invariant every done in 0..age {
+      has_just(pool.filters[done], wanted[done], wanted[done].size)
+    }
+
+    for section, count in counts {
+      invariant is_within(members, pool.filters, wanted)
+        and has_just(pool.filters[age], counts, section)
+      invariant every done in 0..age {
+        has_just(pool.filters[done], wanted[done], wanted[done].size)
+      }
+
+      for number in pool.filters[age][section].size..count {
+        invariant is_within(members, pool.filters, wanted)
+          and has_just(pool.filters[age], counts, section)
+        invariant every done in 0..age {
+          has_just(pool.filters[done], wanted[done], wanted[done].size)
+        }
+
+        invariant pool.filters[age][section].size == number
+
+        proof has_room(members, pool.filters, wanted, age, section, members.size)
+        pool.load(age, section, members[age].run.read_slice(section, number))
+      }
+    }
+  }
 }
 
 // Returns the loaded slices of a section of `members[age]`.
@@ -181,14 +268,33 @@ pub fn RunSet.no_misses(self) -> Misses {
   Misses { lookups: 0, by_depth: @members.map(member => List.filled(member.meters.size, zeros)) }
 }
 
-spec fn wasted_in(filters: [Loaded], counted: Misses, age: Int, section: Int) -> Int {
-  by_depth = counted.by_depth.get(age)?.get(section) else return 0
-  passed_in(by_depth, filters.get(age)?.get(section)?.size else 0)
+spec fn wasted_in(loaded: [List<Slice>], by_depth: [ByDepth], section: Int) -> Int {
+  counts = by_depth.get(section) else return 0
+  passed_in(counts, loaded.get(section)?.size else 0)
 }
 
-spec fn wasted_in_run(filters: [Loaded], counted: Misses, age: Int) -> Int {
-  range_list(0, filters.get(age)?.size else 0)
-    .sum(section => wasted_in(filters, counted, age, section))
+spec fn wasted_in_run(loaded: [List<Slice>], by_depth: [ByDepth]) -> Int {
+  range_list(0, loaded.size).sum(section => wasted_in(loaded, by_depth, section))
+}
+
+// A section is charged with its own misses and wasted reads, and its forecast doesn't change.
+spec fn is_charged(before: Meter, after: Meter, loaded: Int, by_depth: ByDepth) -> Bool {
+  after.misses == before.misses + passed_in(by_depth, 0)
+    and after.observed == before.observed + passed_in(by_depth, loaded)
+    and after.expected_savings() == before.expected_savings()
+}
+
+spec fn are_charged(
+  before: [Meter],
+  after: [Meter],
+  loaded: [List<Slice>],
+  by_depth: [ByDepth],
+) -> Bool {
+  after.size == before.size
+    and before.size == loaded.size <= by_depth.size
+    and every section, meter in before {
+      is_charged(meter, after[section], loaded[section].size, by_depth[section])
+    }
 }
 
 // The reads that each of some lookups was predicted to waste, and those that they wasted in all.
@@ -200,27 +306,78 @@ pub fn RunSet.count_lookups(edit self, counted: Misses) -> Waste {
 
   // Each section is charged with its own misses and wasted reads, and the total has them all.
   claim @members.size == old @members.size and every age, member in old @members {
-    every section, meter in member.meters {
-      @members[age].meters[section].misses
-          == meter.misses + passed_in(counted.by_depth[age][section], 0)
-        and @members[age].meters[section].observed
-          == meter.observed + wasted_in(@pool.filters, counted, age, section)
-    }
+    are_charged(
+      member.meters,
+      @members[age].meters,
+      @pool.filters[age],
+      counted.by_depth.get(age) else [],
+    )
   }
 
-  claim result.observed
-    == range_list(0, @members.size).sum(age => wasted_in_run(@pool.filters, counted, age))
+  claim result.observed == range_list(0, @members.size)
+    .sum(age => wasted_in_run(@pool.filters.get(age) else [], counted.by_depth.get(age) else []))
 
   var waste = Waste { predicted: 0.0, observed: 0 }
-  for age, edit member in @members {
-    for section, edit meter in member.meters {
-      loaded = @pool.filters[age][section].size
-      passed = misses.passed(counted.by_depth[age][section])
-      waste.predicted += meter.count_lookups(counted.lookups, loaded)
-      if passed[0] > 0 { meter.count_misses(passed, loaded) }
-      waste.observed += passed[loaded]
+  for age in 0..@members.size {
+    invariant @members.size == old @members.size and every other, member in old @members {
+      identical(@members[other].run, member.run)
+        and if other < age {
+          are_charged(
+            member.meters,
+            @members[other].meters,
+            @pool.filters[other],
+            counted.by_depth.get(other) else [],
+          )
+        } else {
+          identical(@members[other].meters, member.meters)
+        }
     }
+
+    invariant waste.observed == range_list(0, age).sum(
+      done => wasted_in_run(@pool.filters.get(done) else [], counted.by_depth.get(done) else [])
+    )
+
+    charge(
+      edit @members[age].meters,
+      @pool.filters[age],
+      counted.lookups,
+      counted.by_depth[age],
+      edit waste,
+    )
   }
 
+  prove every age, member in @members { offers_from(member) == offers_from((old @members)[age]) }
+  proof same_offers(@members, old @members)
   waste
+}
+
+fn charge(
+  edit meters: [Meter],
+  loaded: [List<Slice>],
+  lookups: Size,
+  by_depth: [ByDepth],
+  edit waste: Waste,
+) {
+  proved require meters.size == loaded.size
+  claim are_charged(old meters, meters, loaded, by_depth)
+  claim waste.observed == old waste.observed + wasted_in_run(loaded, by_depth)
+
+  for section in 0..meters.size {
+    invariant section <= by_depth.size and every other, meter in old meters {
+      if other < section {
+        is_charged(meter, meters[other], loaded[other].size, by_depth[other])
+      } else {
+        identical(meters[other], meter)
+      }
+    }
+
+    invariant waste.observed
+      == old waste.observed + range_list(0, section).sum(done => wasted_in(loaded, by_depth, done))
+
+    passed = misses.passed(by_depth[section])
+    count = loaded[section].size
+    waste.predicted += meters[section].count_lookups(lookups, count)
+    if passed[0] > 0 { meters[section].count_misses(passed, count) }
+    waste.observed += passed[count]
+  }
 }

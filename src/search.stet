@@ -165,7 +165,7 @@ spec fn depth_in(runs: RunSet, age: Int, key: [u8], key_hash: u64) -> Int {
 }
 
 spec fn section_for(runs: RunSet, age: Int, key: [u8]) -> Int {
-  runs.members.get(age)?.run.layout().section_of(key) else 0
+  runs.members.get(age)?.run.section_of(key) else 0
 }
 
 // The loaded slices of the section that covers a key.

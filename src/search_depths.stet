@@ -47,7 +47,7 @@ inline fn Depths.sift(
 }
 
 // The same for a run of several sections. It keeps just the candidates that pass.
-fn Depths.sift_apart(
+inline fn Depths.sift_apart(
   edit self,
   age: Size,
   loaded: [List<filter.Slice>],
@@ -55,6 +55,30 @@ fn Depths.sift_apart(
   hashes: [u64],
   edit candidates: List<Size>,
 ) {
+  proved require are_distinct(candidates) and sections.size == hashes.size == @key_count
+  proved require every index in candidates { index < hashes.size and sections[index] < loaded.size }
+  claim are_distinct(candidates)
+  claim @key_count == old @key_count and @depths.size == old @depths.size
+  claim every index: Size {
+    candidates.has(index)
+      == ((old candidates).has(index) and @at(age, index) > loaded[sections[index]].size)
+  }
+
+  claim every index in 0..hashes.size {
+    @at(age, index)
+      == if (old candidates).has(index) {
+        filter.depth_of(loaded, sections, hashes, index)
+      } else {
+        (old self).at(age, index)
+      }
+  }
+
+  claim every other: Size {
+    every index in 0..@key_count {
+      other == age or @at(other, index) == (old self).at(other, index)
+    }
+  }
+
   edit depths = @of_run(age)
   filter.sift_apart(loaded, sections, hashes, candidates, edit depths)
   candidates.retain(index => depths[index] > loaded[sections[index]].size)

@@ -43,6 +43,8 @@ fn plan_visits(
   edit depths: Depths,
   edit sections: [List<Size>],
 ) -> List<Visit> {
+  proved require runs.is_assigned and sections.size == runs.members.size
+  proved require every found in sections { found.is_empty() }
   proved require has_keys(batch) and hashes.size == batch.keys.size == depths.key_count
   proved require depths.depths.size == hashes.size * runs.members.size
     and every depth in depths.depths { depth == 0 }
@@ -50,6 +52,7 @@ fn plan_visits(
   claim every age in 0..runs.members.size {
     every index, key_hash in hashes {
       depths.at(age, index) == depth_in(runs, age, key_at(batch, index), key_hash)
+        and section_at(sections, age, index) == section_for(runs, age, key_at(batch, index))
     }
   }
 
@@ -84,12 +87,38 @@ fn plan_visits(
       }
     }
 
+    invariant every older in 0..age { sections[older].is_empty() }
+    invariant every newer in age..run_count {
+      every index in 0..hashes.size {
+        section_at(sections, newer, index) == section_for(runs, newer, key_at(batch, index))
+      }
+    }
+
+    prove every index in 0..hashes.size { runs.map.is_zone(key_at(batch, index), zones[index]) }
+    prove runs.members[age].run.has_layout(runs.map.layouts[age])
+    prove every index in 0..hashes.size {
+      0 <= section_for(runs, age, key_at(batch, index)) < loaded.size
+    }
+
     runs.map.list_covered(age, zones, edit candidates)
+    prove every index in 0..hashes.size {
+      candidates.has(index) == runs.members[age].run.entries.covers(key_at(batch, index))
+    }
+
     if loaded.size == 1 {
       candidates.truncate(depths.sift(age, loaded[0], hashes, edit candidates))
     } else {
       sections[age] = runs.map.sections(age, zones)
+      prove every index in 0..hashes.size {
+        sections[age][index] == section_for(runs, age, key_at(batch, index))
+      }
+
       depths.sift_apart(age, loaded, sections[age], hashes, edit candidates)
+    }
+
+    prove every index, key_hash in hashes {
+      depths.at(age, index) == depth_in(runs, age, key_at(batch, index), key_hash)
+        and candidates.has(index) == (depths.at(age, index) > slice_count(batch, runs, age, index))
     }
 
     add_visits(edit visits, batch, runs, age, candidates)

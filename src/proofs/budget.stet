@@ -1,4 +1,5 @@
-// Why the picks take the same bytes, whether they're added up in turn or by section.
+// Why the picks take the same bytes, whether they're added up in turn or by section, and why
+// the best bid in the heap is the best next slice.
 part of budget
 
 proof fn shares_add_up(offers: [Offer], picks: [Size]) {
@@ -19,6 +20,88 @@ proof fn shares_add_up(offers: [Offer], picks: [Size]) {
         section => share_of(offers, picks, section),
         section => share_of(offers, earlier, section),
       )
+    }
+  }
+}
+
+spec fn is_bid_for(offers: [Offer], bid: Bid, number: Int) -> Bool {
+  bid.section < offers.size
+    and 0 <= number < offers[bid.section].savings.size
+    and bid.saving == offers[bid.section].savings[number]
+    and bid.slice_size == offers[bid.section].slice_size
+}
+
+spec fn bids_from(bids: [Bid], section: Int) -> Int { bids.count(bid => bid.section == section) }
+
+// Each bid is for its section's next slice. No section has two, and each whose next slice fits has
+// one.
+spec fn are_bids(offers: [Offer], counts: [Size], room: Int, bids: [Bid]) -> Bool {
+  counts.size == offers.size
+    and (every bid in bids {
+      bid.section < counts.size and is_bid_for(offers, bid, counts[bid.section])
+    })
+    and every section, offer in offers {
+      Int(counts[section] < offer.savings.size and offer.slice_size <= room)
+        <= bids_from(bids, section)
+        <= 1
+    }
+}
+
+proof fn bids_are_ordered(bids: [Bid]) {
+  claim is_strict_weak_order(bids, outbids)
+
+  prove every a in bids {
+    every b in bids {
+      every c in bids { not outbids(a, c) or outbids(a, b) or outbids(b, c) }
+    }
+  } by {
+    outbidding_passes_on(a, b, c)
+  }
+}
+
+proof fn outbidding_passes_on(a: Bid, b: Bid, c: Bid) {
+  claim not outbids(a, c) or outbids(a, b) or outbids(b, c)
+
+  ratios_are_ordered(a.saving, a.slice_size, b.saving, b.slice_size, c.saving, c.slice_size)
+}
+
+proof fn ratios_are_ordered(a: Int, a_size: Int, b: Int, b_size: Int, c: Int, c_size: Int) {
+  require a_size > 0, b_size > 0, c_size > 0
+  claim if a * b_size <= b * a_size and b * c_size <= c * b_size {
+    a * c_size <= c * a_size
+      and (a * c_size < c * a_size or (a * b_size == b * a_size and b * c_size == c * b_size))
+  }
+}
+
+proof fn popping_leaves_others(before: [Bid], best: Bid, after: [Bid]) {
+  require is_permutation(after + [best], before)
+  claim before.has(best) and every bid in after { before.has(bid) }
+  claim every section: Int {
+    bids_from(after, section) == bids_from(before, section) - Int(section == best.section)
+  }
+
+  claim if bids_from(before, best.section) <= 1 {
+    every bid in after { bid.section != best.section }
+  }
+}
+
+proof fn best_bid_is_best_next(
+  offers: [Offer],
+  allowance: Int,
+  picks: [Size],
+  counts: [Size],
+  bids: [Bid],
+  best: Bid,
+) {
+  require are_bids(offers, counts, allowance - bytes_of(offers, picks), bids)
+  require every other in 0..offers.size { counts[other] == slices_of(picks, other) }
+  require bids.has(best), is_minimum(best, bids, outbids)
+  require bytes_of(offers, picks) + best.slice_size <= allowance
+  claim is_best_next(offers, allowance, picks, best.section)
+
+  prove every other in 0..offers.size {
+    if can_have_another(offers, allowance, picks, other) {
+      any bid in bids { bid.section == other }
     }
   }
 }
