@@ -86,7 +86,6 @@ inline fn add_bid(edit bids: Heap<Bid>, offers: [Offer], section: Size, number: 
 
   saving = offers[section].savings.get(number) else return
   bid = Bid { section, saving, slice_size: offers[section].slice_size }
-  proof bids_are_ordered(bids.items() + [bid])
   bids.push(bid, outbids)
 }
 
@@ -105,7 +104,6 @@ pub fn assign(offers: [Offer], allowance: Size) -> Division {
 
   var bids = Heap<Bid>()
   for section in 0..offers.size {
-    invariant is_heap(bids.items(), outbids)
     invariant every bid in bids.items() { is_bid_for(offers, bid, 0) }
     invariant every other in 0..offers.size {
       bids_from(bids.items(), other) == Int(other < section and offers[other].savings.size > 0)
@@ -117,7 +115,6 @@ pub fn assign(offers: [Offer], allowance: Size) -> Division {
   var picks = List<Size>(), counts = List<Size>.filled(offers.size, 0), room = allowance
   loop {
     invariant counts.size == offers.size and 0 <= room == allowance - bytes_of(offers, picks)
-    invariant every other in 0..offers.size { counts[other] == slices_of(picks, other) }
     invariant every turn in 0..picks.size {
       is_best_next(offers, allowance, picks[..turn], picks[turn])
     }

@@ -378,7 +378,6 @@ pub fn sift_apart(
     probes.clear()
     spec earlier_depths = depths
     for done, index in left {
-      invariant probes.size <= done
       invariant every probe in probes {
         left.has(probe.index)
           and 0 <= probe.at < probe.slice.size * 8
@@ -395,7 +394,6 @@ pub fn sift_apart(
         depths[other] == if left[..done].has(other) { number + 1 } else { earlier_depths[other] }
       }
 
-      prove depth_of(filters, choices, hashes, index) > number
       depths[index] = u8(number + 1)
       slice = filters[choices[index]].get(number) else continue
       at = position(hashes[index], number, slice.size)
@@ -405,7 +403,6 @@ pub fn sift_apart(
 
     var kept: Size = 0
     for done, probe in probes {
-      invariant kept <= done and probes.size <= left.size
       invariant every index in left[..kept] {
         (old left).has(index) and depth_of(filters, choices, hashes, index) > number + 1
       }

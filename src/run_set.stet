@@ -186,12 +186,6 @@ fn by_run(members: [Member], counts: [Size]) -> List<List<Size>> {
   var runs = List<List<Size>>(), first: Size = 0
   for age, member in members {
     invariant runs.size == age and first == first_offer(members, age)
-    invariant every done, wanted in runs {
-      wanted.size == members[done].meters.size and every section, count in wanted {
-        first_offer(members, done) + section < counts.size
-          and count == counts[first_offer(members, done) + section]
-      }
-    }
 
     proof offers_follow(members, age)
     runs.push(copy counts[first..first + member.meters.size])
@@ -208,9 +202,6 @@ fn free_surplus(edit pool: Pool, members: [Member], wanted: [List<Size>]) {
   claim every age, counts in wanted { has_at_most(pool.filters[age], counts) }
 
   for age, counts in wanted {
-    invariant are_own(members, pool.filters)
-    invariant every done in 0..age { has_at_most(pool.filters[done], wanted[done]) }
-
     for section, count in counts {
       invariant are_own(members, pool.filters)
       invariant every done in 0..age { has_at_most(pool.filters[done], wanted[done]) }

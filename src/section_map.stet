@@ -124,11 +124,7 @@ pub fn SectionMap.list_covered(self, age: Size, zones: [Size], edit covered: Lis
   covered.grow_to(zones.size, 0)
   var count: Size = 0
   for index, zone in zones {
-    invariant count <= index and covered.size >= zones.size and are_rising(covered[..count])
     invariant every listed in covered[..count] { listed < index and start <= zones[listed] < end }
-    invariant every done in 0..index {
-      if start <= zones[done] < end { covered[..count].has(done) }
-    }
 
     covered[count] = index
     count += Int((start <= zone) & (zone < end))

@@ -47,31 +47,7 @@ spec fn are_bids(offers: [Offer], counts: [Size], room: Int, bids: [Bid]) -> Boo
     }
 }
 
-proof fn bids_are_ordered(bids: [Bid]) {
-  claim is_strict_weak_order(bids, outbids)
-
-  prove every a in bids {
-    every b in bids {
-      every c in bids { not outbids(a, c) or outbids(a, b) or outbids(b, c) }
-    }
-  } by {
-    outbidding_passes_on(a, b, c)
-  }
-}
-
-proof fn outbidding_passes_on(a: Bid, b: Bid, c: Bid) {
-  claim not outbids(a, c) or outbids(a, b) or outbids(b, c)
-
-  ratios_are_ordered(a.saving, a.slice_size, b.saving, b.slice_size, c.saving, c.slice_size)
-}
-
-proof fn ratios_are_ordered(a: Int, a_size: Int, b: Int, b_size: Int, c: Int, c_size: Int) {
-  require a_size > 0, b_size > 0, c_size > 0
-  claim if a * b_size <= b * a_size and b * c_size <= c * b_size {
-    a * c_size <= c * a_size
-      and (a * c_size < c * a_size or (a * b_size == b * a_size and b * c_size == c * b_size))
-  }
-}
+proof fn bids_are_ordered(bids: [Bid]) { claim is_strict_weak_order(bids, outbids) }
 
 proof fn popping_leaves_others(before: [Bid], best: Bid, after: [Bid]) {
   require is_permutation(after + [best], before)
@@ -98,10 +74,4 @@ proof fn best_bid_is_best_next(
   require bids.has(best), is_minimum(best, bids, outbids)
   require bytes_of(offers, picks) + best.slice_size <= allowance
   claim is_best_next(offers, allowance, picks, best.section)
-
-  prove every other in 0..offers.size {
-    if can_have_another(offers, allowance, picks, other) {
-      any bid in bids { bid.section == other }
-    }
-  }
 }

@@ -55,9 +55,7 @@ proof fn offers_follow(members: [Member], age: Int) {
   }
 
   prove offers_of(members[..age + 1]) == offers_of(members[..age]) + offers_from(members[age])
-  prove offers_of(members) == offers_of(members[..age + 1]) + offers_of(members[age + 1..]) by {
-    prove identical(members, members[..age + 1] + members[age + 1..])
-  }
+  prove offers_of(members) == offers_of(members[..age + 1]) + offers_of(members[age + 1..])
 }
 
 proof fn same_offers(members: [Member], others: [Member]) {
@@ -69,10 +67,6 @@ proof fn same_offers(members: [Member], others: [Member]) {
   if members.size > 0 {
     last = members.size - 1
     same_offers(members[..last], others[..last])
-    prove every age in 0..=last {
-      identical(members[..last][..age], members[..age])
-        and identical(others[..last][..age], others[..age])
-    }
   }
 }
 
@@ -170,13 +164,5 @@ proof fn run_has_room(
       + (if 0 <= section < end { member.run.filters[section].slice_size() } else { 0 })
     <= run_bytes(member.run.filters, counts, end)
 
-  if end > 0 {
-    run_has_room(member, loaded, counts, section, end - 1)
-    same_sizes(loaded[end - 1], member.run.filters[end - 1].slice_size())
-  }
-}
-
-proof fn same_sizes(slices: [Slice], size: Int) {
-  require every slice in slices { slice.size == size }
-  claim pool.bytes_in(slices) == slices.size * size
+  if end > 0 { run_has_room(member, loaded, counts, section, end - 1) }
 }

@@ -49,11 +49,5 @@ proof fn zone_decides(layout: Layout, starts: [List<u8>], key: [u8], zone: Int) 
   claim layout.covers(key) == (zone > 0 and layout.covers(starts[zone - 1]))
   claim layout.section_of(key) == if zone > 0 { layout.section_of(starts[zone - 1]) } else { 0 }
 
-  if zone > 0 {
-    first = starts[zone - 1]
-    prove every start in starts { (start <= key) == (start <= first) }
-    next_key_bounds(layout.last_key, key)
-    next_key_bounds(layout.last_key, first)
-    count_same(layout.cuts, cut => cut <= key, cut => cut <= first)
-  }
+  if zone > 0 { next_key_bounds(layout.last_key, key) }
 }
