@@ -1,7 +1,13 @@
 # Notes
 
 ## Open questions about the spec
-None.
+- **Does "half as long again at most" cover short periods and far larger stores?** Every period revises
+  every section's forecast and hands out every slice again, as the rules ask. So lookups are within the
+  limit at the ticket's size, but not with `--period 1`, or with ten times the keys and the memory.
+  README.md has the times. Meeting it there too would take a period that grows with the store.
+- **Should a section that gets no misses keep some memory?** Today it's expected to miss very little, as
+  a file is, and so it loses its slices. If sections are so small that most get no miss in a period,
+  that wastes more reads than an even split would.
 
 ## Rules that must always hold
 1. A filter never rules out a key that its section holds, however few slices are loaded.

@@ -1,9 +1,10 @@
 # Tiered Runs, Budgeted Filters
 
 A key-value store for services that mostly ask about keys that don't exist. It keeps its data in
-sorted files, and merges files of similar size. Each file has a Bloom filter in 16 slices, and each
-slice that's loaded halves the reads that are wasted on absent keys. The store counts those reads,
-and keeps moving a fixed amount of memory to the slices that will save the most of them per byte.
+sorted files, and merges files of similar size. Each file is cut into sections, each section has a
+Bloom filter in 16 slices, and each slice that's loaded halves the reads that are wasted on absent
+keys. The store counts those reads, and keeps moving a fixed amount of memory to the slices that will
+save the most of them per byte.
 
 ## Using it
 
@@ -16,22 +17,23 @@ Build it with `stet build -o tiered`. Then:
 
 | After `tiered DIR` | |
 |-|-|
-| `init` | Makes a store. `--memory` is the allowance (1M), `--period` the number of lookups between reassignments (10000), and `--buffer` how much is written before a new file (4M). |
+| `init` | Makes a store. `--memory` is the allowance (1M), `--period` the number of lookups between reassignments (10000), `--buffer` how much is written before a new file (4M), and `--section` the most keys in a section (65536). |
 | `put KEY VALUE`, `delete KEY` | The write is durable once the command exits with 0. |
 | `get KEY` | Prints the value, or exits with 1 if there's none. |
 | `flush` | Writes the buffered writes to a file, and makes any merges that are due. |
 | `stats` | Shows each file's loaded slices, and predicted and observed wasted reads. |
-| `set-memory SIZE` | Changes the allowance. A slice takes 0.18 bytes for each key in its file. |
+| `sections` | Lists each section's slices and counts. |
+| `set-memory SIZE` | Changes the allowance. A slice takes 0.18 bytes for each key in its section. |
 | `run` | Does the commands on standard input, and answers as it goes. |
 
 If a key or a value may begin with `-`, write `--` first, as in `put -- KEY VALUE`. Without that,
 `put`, `get` and `delete` refuse what looks like an option, even `-h` and `--help`. A negative number
 needs no `--`. For their help, write `tiered DIR help put`.
 
-`run` takes `put`, `get`, `delete`, `flush`, `stats` and `sync`, one on each line. It answers a `get`
-with `found VALUE` or `missing`. Writes are durable once a `sync` has answered `synced`, or the run
-has exited with 0. In its keys and values, `\s` is a space, `\n` and `\r` are line ends, and `\\` is
-a backslash.
+`run` takes `put`, `get`, `delete`, `flush`, `stats`, `sections` and `sync`, one on each line. It
+answers a `get` with `found VALUE` or `missing`. Writes are durable once a `sync` has answered
+`synced`, or the run has exited with 0. In its keys and values, `\s` is a space, `\n` and `\r` are
+line ends, and `\\` is a backslash.
 
 The exit code is 2 if a command is refused, and 3 if a file is damaged or can't be read or written.
 
@@ -73,7 +75,54 @@ A *miss* is a lookup that reaches a file for a key that's in its range and that 
 life. A prediction is made from earlier lookups, before those that it's compared with.
 
 A session saves its counts as it goes, so stopping it, even with SIGKILL, loses only those of the last
-two seconds. A merge, or a stalled disk or reader, can put that off, and a power cut may lose more.
+two seconds. A merge, the flush of a very large buffer, or a stalled disk or reader can put that off,
+and a power cut may lose more.
+
+### Within one file
+
+This puts the same keys in one file of three sections, and makes the same lookups.
+
+    ./tiered one init --memory 110K --section 50000
+    { for region in a b c; do seq -f "put $region%05g x" 0 49999; done; echo flush; } | ./tiered one run
+    ./tiered one sections
+    seq 0 39999 | awk '{ printf "get %s%05d?\n", $1 % 10 ? "b" : "c", $1 }' | ./tiered one run > /dev/null
+    ./tiered one sections
+
+The memory starts out even, and then moves to the second section:
+
+```text
+000002.run 50000 4 36104 0 0 0 a00000
+000002.run 50000 4 36104 0 0 0 b00000
+000002.run 50000 4 36104 0 0 0 c00000
+end
+000002.run 50000 0 0 0 209 0 a00000
+000002.run 50000 8 72208 36000 335 680 b00000
+000002.run 50000 4 36104 4000 354 213 c00000
+end
+```
+
+The fields are `FILE KEYS SLICES MEMORY MISSES PREDICTED OBSERVED FIRST-KEY`, with the key escaped as
+`run` reads it. `stats` has one row for the file, with its sections' sums and `12/48` slices.
+
+A store from before sections opens as it is, and each of its files is one section until it's merged.
+
+### What small sections cost
+
+Each section takes about 900 bytes on disk and 2K of memory, which is outside the allowance, and
+each period ends with some work for every section and every loaded slice. These are a million keys
+of 90 bytes an entry, and 100,000 misses that are spread evenly over them, with the other defaults.
+
+| `--section` | On disk | The puts | The misses | Peak memory | One `get` | Wasted reads |
+|-|-|-|-|-|-|-|
+| 65536 | 90 MB | 0.2 s | 0.01 s | 26 MB | under 0.01 s | 1,646 |
+| 4096 | 90 MB | 0.2 s | 0.01 s | 26 MB | under 0.01 s | 1,314 |
+| 256 | 93 MB | 0.3 s | 0.07 s | 28 MB | 0.02 s | 1,893 |
+| 16 | 143 MB | 1.1 s | 1.8 s | 200 MB | 0.4 s | 28,454 |
+| 1 | 947 MB | 13 s | 18 s | 2.5 GB | 3.4 s | 35,019 |
+
+Sections that are too small also steer worse, and their predictions are too low. Most of them get no
+miss in a period, so the memory chases the few that happened to. Keep `--period` at least ten times
+the number of sections. With hundreds of thousands of sections, saving the counts can fall behind too.
 
 ## What's proved and what's tested
 
@@ -82,24 +131,25 @@ nothing can crash.
 
 **Proved**
 - **Filters (rule 1).** A key that's added to a filter gets through it, however few slices are loaded
-  and whatever else is added. Each key in a stretch of a new file is hashed, and each batch of hashes
-  gets into the filter that the footer records. The slices that are loaded for a file are its first
-  ones, going by the sizes and checksums there. Cutting the file into stretches, and gathering their
-  hashes into batches, are only tested and counted.
-- **Lookups (rules 1 and 4).** A lookup reads each file whose range covers its key and whose loaded
-  slices pass it, until it finds the key there or in something newer. It reads no other file, and
-  none twice. A lookup that's put off, because its value is large, says just which files it has read.
-  Taking it up from there, recording each file's range, finding a key in the write buffer, and
-  printing what was found, are only tested.
-- **Memory (rules 2 and 3).** The loaded slices never take more than the allowance that was set, even
-  while they're being changed. At every lookup, they're just those that the current forecasts call
-  for: each next slice saves the most per byte of those that fit, a tie goes to the older file, and
-  there's no room for another. Making the forecasts, when they're revised, and saving the allowance
-  for the next command, are only tested.
-- **Counts (rule 7).** For the lookups that a search answers, it counts each fruitless read against
-  the file that it was made in, and no other read. Its counts of the misses that got past each number
-  of slices are exact too, and a file's meter gains just its own misses and wasted reads. Passing each
-  search's counts to the meters, and saving and showing them, are only tested.
+  and whatever else is added. Each key in a stretch of a new section is hashed, and each batch of
+  hashes gets into the filter that the footer records for it. The slices that are loaded for a section
+  are its first ones, going by the sizes and checksums there. Cutting a file into sections and those
+  into stretches, and gathering their hashes into batches, are only tested and counted.
+- **Lookups (rules 1 and 4).** In each file whose range covers its key, a lookup goes by the last
+  section that begins at or before the key. It reads each file where that section's loaded slices pass
+  it, until it finds the key there or in something newer. It reads no other file, and none twice. A
+  lookup that's put off, because its value is large, says just which files it has read. Taking it up
+  from there, recording each file's range and its sections' first keys, finding a key in the write
+  buffer, and printing what was found, are only tested.
+- **Memory (rules 2 and 3).** All the sections' loaded slices never take more than the allowance that
+  was set, even while they're being changed. At every lookup, they're just those that the current
+  forecasts call for: each next slice saves the most per byte of those that fit, a tie goes to the
+  older file and then to the earlier section, and there's no room for another. Making the forecasts,
+  when they're revised, and saving the allowance for the next command, are only tested.
+- **Counts (rule 7).** For the lookups that a search answers, it counts each fruitless read once,
+  against the section that covers its key, and no other read. Its counts of the misses that got past
+  each number of slices are exact too, and a section's meter gains just its own misses and wasted
+  reads. Passing each search's counts to the meters once, and saving and showing them, are only tested.
 - **Flushes (rule 4).** The write buffer is cut into parts in order of key. Together they have each
   key's last write, in order, and nothing else. Filling the buffer and writing the parts to the file
   are only tested.
@@ -128,15 +178,17 @@ nothing can crash.
   general parser's requests is only tested.
 
 **Checked as it runs**
-- Every footer, manifest, log batch and file of counts has a checksum too. A file whose slices differ
-  in size is refused as damaged.
-- A filter has to get as many keys as its file has, a merge has to read as many bytes as its files
+- Every footer, manifest, log batch and file of counts has a checksum too. A file is refused as damaged
+  if one section's slices differ in size.
+- A filter has to get as many keys as its section has, a merge has to read as many bytes as its files
   have, and blocks have to be added in order. If not, the program stops before it commits that file.
+- Lookups stop the program if a file's sections are out of order.
 
 **Only tested**
-- Lookups match a plain map across flushes, merges and restarts, and on a million keys.
-- Sessions print what a plain model does, which takes one request at a time, down to the `stats`. So
-  does a store that the first release wrote.
+- Lookups match a plain map across flushes, merges and restarts, with sections of many sizes, and on
+  a million keys.
+- Sessions print what a plain model does, which takes one request at a time, down to `stats` and
+  `sections`. So do stores that two earlier releases wrote.
 - A kill, a power cut or a disk error at a command's file operations loses no durable write and gives
   no wrong answer, and two commands at once act as if they took turns.
 - Changing any one bit of a small store's manifest, run or log gives an error. Cutting any one of its
@@ -147,7 +199,10 @@ nothing can crash.
 - A batch of lookups holds at most two large answers at once, wherever their values are kept.
 - A script is read whole, however its bytes are timed, and even if its file grows.
 - Wasted reads match the reads that the disk saw, each slice halves them, the predictions come close
-  under a steady load, and the memory follows a load that shifts.
+  under a steady load, and the memory follows a load that shifts, between files and within one.
+- With 3 million keys of 20 tenants in one file, 500,000 misses waste under 50,000 reads if nine in ten
+  go to two tenants (about 25,000). Spread evenly, with 6M, they waste under 300 (about 170), and the
+  prediction is within a quarter of that.
 
 ## Speed
 
@@ -156,13 +211,19 @@ its times and peaks of memory on four cores, with the store in the page cache.
 
 | Session | First release | Now |
 |-|-|-|
-| 5 million puts | 8.3 s, 50 MB | 1.5 s, 32 MB |
-| 10 million lookups, nine in ten for absent keys | 11.3 s, 23 MB | 1.4 s, 27 MB |
-| 5 million lookups and half a million writes, with 550 syncs | 7.7 s, 30 MB | 1.3 s, 39 MB |
+| 5 million puts | 8.3 s, 50 MB | 1.3 s, 33 MB |
+| 10 million lookups, nine in ten for absent keys | 11.3 s, 23 MB | 1.5 s, 30 MB |
+| 5 million lookups and half a million writes, with 550 syncs | 7.7 s, 30 MB | 1.2 s, 42 MB |
 
 The speed comes from taking lookups in batches, which end with each period. So a `--period` of only a
 few lookups, or a caller that waits for each answer, can take about twice as long as it did in the
 first release. `STET_CORES` limits the cores that are used.
+
+With 3 to 5 million keys, sections of the default size make lookups take 1.2 to 1.45 times as long as
+whole files do, and writes no longer. The work at the end of each period adds to that if the period is
+short for the size of the store. It's 1.6 times with 30 million keys and 60M of slices, and 15 times
+with 3 million keys and `--period 1`. A caller that waits for each answer takes 1.3 times as long with
+3 million keys, and twice as long with 30 million.
 
 Values of over 256K are read one at a time. 50,000 lookups, of which every hundredth finds a 10 MB
 value, take 28 MB.
@@ -175,10 +236,10 @@ choices that the spec left open.
 | For | Read |
 |-|-|
 | The filters | filter.stet (slices), meter.stet (counts and forecasts), budget.stet (who gets the next slice) and run_set.stet (loading) |
-| A lookup | search.stet and its parts, sorted_file.stet, block_index.stet and trie.stet |
-| A write | write_buffer.stet, flush.stet, merge.stet, run.stet (adding the filter) and chores.stet (making it durable) |
+| A lookup | search.stet and its parts, section_map.stet, sorted_file.stet, block_index.stet and trie.stet |
+| A write | write_buffer.stet, flush.stet, merge.stet, sorted_file.stet (cutting sections), run.stet (adding the filters) and chores.stet (making it durable) |
 | The log | write_log.stet, and log_size.stet (how much of it is durable) |
-| The counts | counts.stet (saving them) and periods.stet |
+| The counts | misses.stet (adding them up), counts.stet (saving them) and periods.stet |
 | `run` | session.stet, input.stet and chunk.stet |
 | The plain model | plain.tests |
 | The longer proofs | src/proofs/, which the code can be read without |

@@ -33,6 +33,23 @@ expect_exit 2 "$PROGRAM" db run < script
 expect_text err 'line 300001: '
 [ "$(grep -c '^missing$' out)" = 300000 ]
 
+# README.md's demo of the memory moving within one file.
+"$PROGRAM" one init --memory 110K --section 50000
+{ for region in a b c; do seq -f "put $region%05g x" 0 49999; done; echo flush; } | "$PROGRAM" one run
+"$PROGRAM" one sections > out
+seq 0 39999 | awk '{ printf "get %s%05d?\n", $1 % 10 ? "b" : "c", $1 }' | "$PROGRAM" one run > /dev/null
+"$PROGRAM" one sections >> out
+diff - out <<'END'
+000002.run 50000 4 36104 0 0 0 a00000
+000002.run 50000 4 36104 0 0 0 b00000
+000002.run 50000 4 36104 0 0 0 c00000
+end
+000002.run 50000 0 0 0 209 0 a00000
+000002.run 50000 8 72208 36000 335 680 b00000
+000002.run 50000 4 36104 4000 354 213 c00000
+end
+END
+
 expect_exit 2 "$PROGRAM" missing get color
 expect_text err 'no store'
 
