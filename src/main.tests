@@ -920,3 +920,61 @@ test "the numbers in sections, and the slices in stats, have no commas" with sce
     expect output.contains(" 1120/1120 ") and output.contains("\n000002.run 1 16 16 1000 0 0 k0\n")
   })
 }
+
+// Writes 20 keys that begin with the tenant.
+fn puts_for(tenant: Str) -> Text {
+  List.filled_by(20, n => "put {tenant}{n.zero_pad(2)} x\n").join("")
+}
+
+// Asks for 100 absent keys among the tenant's, and returns what `sections` then prints.
+fn sections_after_turn(tenant: Str) -> Text {
+  lookups = List.filled_by(100, n => "get {tenant}{(n % 19).zero_pad(2)}-{n}\n").join("")
+  expect run_command("db run", lookups) == CommandResult { stdout: "missing\n".repeat(100) }
+  run_command("db sections").stdout
+}
+
+test "a quiet section keeps slices for its turn, and its predictions are its own" with scenarios {
+  on_empty_machine(() => {
+    succeed(["init --memory 48 --period 100 --section 20"])
+    writes = puts_for("a") + puts_for("b") + puts_for("c") + "flush\n"
+    expect run_command("db run", writes) == CommandResult {}
+    expect sections_after_turn("b") == """
+      000002.run 20 4 16 0 2 0 a00
+      000002.run 20 5 20 100 1 2 b00
+      000002.run 20 3 12 0 1 0 c00
+      end
+
+      """
+    expect sections_after_turn("a") == """
+      000002.run 20 5 20 100 2 6 a00
+      000002.run 20 4 16 100 3 2 b00
+      000002.run 20 3 12 0 1 0 c00
+      end
+
+      """
+    expect run_command("db run", "get a07\nget c19\n").stdout == "found x\nfound x\n"
+
+    succeed(["set-memory 12"])
+    expect run_command("db sections").stdout == """
+      000002.run 20 2 8 100 2 6 a00
+      000002.run 20 1 4 100 3 2 b00
+      000002.run 20 0 0 0 1 0 c00
+      end
+
+      """
+  })
+}
+
+test "a whole file that's quiet loses its slices" with scenarios {
+  on_empty_machine(() => {
+    succeed(["init --memory 32 --period 100 --section 20"])
+    writes = puts_for("a") + "flush\n" + puts_for("b") + "flush\n"
+    expect run_command("db run", writes) == CommandResult {}
+    expect sections_after_turn("b") == """
+      000002.run 20 1 4 0 6 0 a00
+      000004.run 20 7 28 100 4 2 b00
+      end
+
+      """
+  })
+}

@@ -1,7 +1,8 @@
 #!/usr/bin/env python3
-"""Fills one large file with 20 tenants' keys, and checks that the memory follows their misses."""
+"""Fills one large file with 20 tenants' keys, and checks the reads that their misses waste."""
 import os
 import random
+import shutil
 import subprocess
 
 PROGRAM = os.environ["PROGRAM"]
@@ -23,26 +24,44 @@ def total_waste():
     return [int(number) for number in run("stats").replace(",", "").split()[-2:]]
 
 
-def settled_waste(pick_tenant):
-    """Makes 500,000 misses twice, and returns the second time's predicted and observed waste."""
-    script = "".join(f"get {any_key(pick_tenant())}-\n" for _ in range(500_000))
+def fill(keys, *options):
+    shutil.rmtree("db", ignore_errors=True)
+    run("init", *options)
+    run("run", script="".join(f"put {key} {'v' * 76}\n" for key in keys) + "flush\n")
+
+
+def misses(count, pick_tenant):
+    return [f"get {any_key(pick_tenant(number))}-\n" for number in range(count)]
+
+
+def settled_waste(lines):
+    """Makes the misses twice, and returns the second time's predicted and observed waste."""
+    script = "".join(lines)
     run("run", script=script)
     before = total_waste()
-    assert run("run", script=script) == "missing\n" * 500_000
+    assert run("run", script=script) == "missing\n" * len(lines)
     return [after - earlier for after, earlier in zip(total_waste(), before)]
 
 
-run("init")
 keys = [any_key(tenant) for tenant in TENANTS for _ in range(150_000)]
-run("run", script="".join(f"put {key} {'v' * 76}\n" for key in keys) + "flush\n")
+fill(keys)
 sections = [line.split() for line in run("sections").splitlines()[:-1]]
 assert [fields[:2] for fields in sections[:45]] == [[sections[0][0], "65536"]] * 45, sections
 
-_, observed = settled_waste(lambda: rng.choice([3, 11] if rng.random() < 0.9 else TENANTS))
+lopsided = misses(500_000, lambda _: rng.choice([3, 11] if rng.random() < 0.9 else TENANTS))
+_, observed = settled_waste(lopsided)
 assert observed < 50_000, f"two busy tenants wasted {observed} reads"
 assert run("run", script="".join(f"get {key}\n" for key in keys)).count("found") == len(keys)
 
 run("set-memory", "6M")
-predicted, observed = settled_waste(lambda: rng.choice(TENANTS))
+predicted, observed = settled_waste(misses(500_000, lambda _: rng.choice(TENANTS)))
 assert observed < 300, f"an even load wasted {observed} reads"
 assert abs(predicted - observed) <= observed / 4, f"{predicted} predicted, {observed} observed"
+
+# The keys are written in random order, so every file has some of each tenant's.
+rng.shuffle(keys)
+fill(keys, "--memory", "4M")
+_, in_turn = settled_waste(misses(1_000_000, lambda number: number // 10_000 % len(TENANTS)))
+batches = [sorted(misses(250_000, lambda _: rng.choice(TENANTS))) for _ in range(4)]
+_, in_order = settled_waste([line for batch in batches for line in batch])
+assert max(in_turn, in_order) < 10_000, f"turns wasted {in_turn} reads, sorted batches {in_order}"
