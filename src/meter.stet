@@ -39,7 +39,7 @@ pub fn Meter.new(pass_rates: [F64; slices_per_filter], share: F64) -> Meter {
 
 // Counts lookups anywhere in the store, and returns the reads that each is predicted to waste here.
 pub fn Meter.count_lookups(edit self, count: Size, loaded: SliceCount) -> F64 {
-  claim @expected_savings() == (old self).expected_savings()
+  claim @is_forecast_like(old self)
   claim @observed == old @observed and @misses == old @misses
 
   @lookups = repeated.add(@lookups, 1.0, count)
@@ -52,7 +52,7 @@ pub fn Meter.count_lookups(edit self, count: Size, loaded: SliceCount) -> F64 {
 pub type Passed = [Size; slices_per_filter + 1]
 
 pub fn Meter.count_misses(edit self, passed: Passed, loaded: SliceCount) {
-  claim @expected_savings() == (old self).expected_savings()
+  claim @is_forecast_like(old self)
   claim @observed == old @observed + passed[loaded] and @misses == old @misses + passed[0]
 
   @misses += passed[0]
@@ -106,20 +106,42 @@ const savings_per_read = F64(1 << 56)
 // This isn't the drop from one forecast to the next. By that measure, a slice that happens to pass
 // a popular absent key would look useless, and would hide the later slice that stops the key.
 pub fn Meter.savings(self) -> List<Saving> {
-  claim result == @expected_savings()
-
   List<Saving>.filled_by(slices_per_filter, number => {
     reads = @forecast[number] * (1.0 - @pass_rates[number])
     (reads * savings_per_read).to_int(0, 1 << 60) else panic("a slice saves at most one read")
   })
 }
 
-pub spec fn Meter.expected_savings(self) -> [Saving] { savings_of(@forecast, @pass_rates) }
+// All that the handing out of memory goes by is the same in both.
+pub spec fn Meter.is_forecast_like(self, other: Meter) -> Bool {
+  identical((@forecast, @pass_rates, @share), (other.forecast, other.pass_rates, other.share))
+}
 
-spec fn savings_of(forecast: ByCount, pass_rates: [F64; slices_per_filter]) -> [Saving] {
+pub spec fn misses_in_all(file: [Meter]) -> F64 { file.sum(meter => meter.forecast[0]) }
+
+pub proof fn same_misses(file: [Meter], other: [Meter]) {
+  require file.size == other.size
+  require every section, meter in file { meter.is_forecast_like(other[section]) }
+  claim identical(misses_in_all(file), misses_in_all(other))
+
+  if file.size > 0 { same_misses(file[..file.size - 1], other[..file.size - 1]) }
+}
+
+spec fn Meter.fair_share(self, file_misses: F64) -> F64 { file_misses * @share }
+
+// The reads that a lookup is expected to waste here with `count` slices, when memory is handed out.
+// With none, that's the misses.
+spec fn Meter.expected_waste(self, file_misses: F64, count: SliceCount) -> F64 {
+  half = @fair_share(file_misses) / 2.0
+  if not (@forecast[0] < half) { return @forecast[count] }
+  if count == 0 { half } else { half * (@forecast[count] / @forecast[0]) }
+}
+
+pub spec fn Meter.expected_savings(self, file_misses: F64) -> [Saving] {
   claim result.size == slices_per_filter
 
-  range_list(0, slices_per_filter).map(number => saving_of(forecast[number], pass_rates[number]))
+  range_list(0, slices_per_filter)
+    .map(number => saving_of(@expected_waste(file_misses, number), @pass_rates[number]))
 }
 
 spec fn saving_of(wasted: F64, pass_rate: F64) -> Saving {

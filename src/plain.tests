@@ -66,9 +66,15 @@ fn Section.smooth_forecast(edit self) {
   }
 }
 
-fn Section.offer(self) -> Offer {
+// A section that's forecast to miss less than half of its fair share is expected to miss that half,
+// and its slices' savings rise by the same factor.
+fn Section.offer(self, file: File) -> Offer {
+  fair_share = file.sections.sum(section => section.forecast[0]) * @share
+  is_quiet = @forecast[0] < fair_share / 2.0
   savings = List<Saving>.filled_by(slices_per_filter, number => {
-    reads = @forecast[number] * (1.0 - filter.pass_rate(@slices[number]))
+    var reads = @forecast[number]
+    if is_quiet { reads = reads / @forecast[0] * (fair_share / 2.0) }
+    reads *= 1.0 - filter.pass_rate(@slices[number])
     (reads * F64(1 << 56)).to_int(0, 1 << 60) else panic("a slice saves at most one read")
   })
 
@@ -191,14 +197,14 @@ fn PlainStore.for_each_section(edit self, visit: fn(edit Section)) {
 
 fn PlainStore.reassign(edit self) {
   are_whole = @files.all(file => file.sections.size == 1)
-  var offers = List<Offer>(), index = 0
   @for_each_section((edit section) => {
     section.revise_forecast()
     if not are_whole { section.smooth_forecast() }
-    offers.push(section.offer())
   })
 
+  offers = @files.flat_map(file => file.sections.map(section => section.offer(file)))
   picks = budget.assign(offers, @settings.allowance).picks
+  var index = 0
   @for_each_section((edit section) => {
     section.loaded = picks.count(pick => pick == index)
     index += 1

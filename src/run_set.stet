@@ -31,7 +31,7 @@ spec fn offers_of(members: [Member]) -> [Offer] { members.flat_map(member => off
 spec fn offers_from(member: Member) -> [Offer] {
   range_list(0, min(member.run.filters.size, member.meters.size)).map(section => Offer {
     slice_size: member.run.filters[section].slice_size(),
-    savings: member.meters[section].expected_savings(),
+    savings: member.meters[section].expected_savings(meter.misses_in_all(member.meters)),
   })
 }
 
@@ -272,7 +272,7 @@ spec fn wasted_in_run(loaded: [List<Slice>], by_depth: [ByDepth]) -> Int {
 spec fn is_charged(before: Meter, after: Meter, loaded: Int, by_depth: ByDepth) -> Bool {
   after.misses == before.misses + passed_in(by_depth, 0)
     and after.observed == before.observed + passed_in(by_depth, loaded)
-    and after.expected_savings() == before.expected_savings()
+    and after.is_forecast_like(before)
 }
 
 spec fn are_charged(
@@ -337,7 +337,12 @@ pub fn RunSet.count_lookups(edit self, counted: Misses) -> Waste {
     )
   }
 
-  prove every age, member in @members { offers_from(member) == offers_from((old @members)[age]) }
+  prove every age, member in @members {
+    offers_from(member) == offers_from((old @members)[age])
+  } by {
+    meter.same_misses(@members[age].meters, (old @members)[age].meters)
+  }
+
   proof same_offers(@members, old @members)
   waste
 }

@@ -212,6 +212,27 @@ test "with ample memory, a section that wastes no read for a while keeps its sli
   )
 }
 
+type Turn { tenant: u8, misses: u8 }
+
+test "wherever the misses have been, no section is over two slices short of an even split" (
+  turns: List<Turn>,
+  memory: u8,
+  period: u8,
+) {
+  prefixes: [Str] = ["a", "b", "c", "d", "e", "f", "g", "h"]
+  even = 3 + Int(memory) % 6
+  create_with_sections(prefixes, allowance: prefixes.size * even * 73, period: 1 + Int(period))
+  var asked = 0
+  with_store(
+    "db",
+    (edit db) => for turn in turns {
+      db.miss(prefixes[Int(turn.tenant) % prefixes.size], asked, asked + Int(turn.misses))
+      asked += Int(turn.misses)
+      expect db.slice_counts().all(count => count >= even - 2)
+    },
+  )
+}
+
 fn Store.check_popular_key(edit self) {
   // Equal numbers of misses would give each filter four slices, and this key passes five.
   slices = List<filter.Slice>.filled_by(5, n => @runs.members[0].run.read_slice(0, n) catch _ {
