@@ -1,13 +1,7 @@
 # Notes
 
 ## Open questions about the spec
-- **Does "half as long again at most" cover short periods and far larger stores?** Every period revises
-  every section's forecast and hands out every slice again, as the rules ask. So lookups are within the
-  limit at the ticket's size, but not with `--period 1`, or with ten times the keys and the memory.
-  README.md has the times. Meeting it there too would take a period that grows with the store.
-- **Should a section that gets no misses keep some memory?** Today it's expected to miss very little, as
-  a file is, and so it loses its slices. If sections are so small that most get no miss in a period,
-  that wastes more reads than an even split would.
+None.
 
 ## Rules that must always hold
 1. A filter never rules out a key that its section holds, however few slices are loaded.
@@ -22,6 +16,8 @@
 8. However a session ends, no lookup is counted twice, and none that wasn't made.
 9. No file is rewritten for the sake of newer files in a lower tier.
 10. If `put` or `delete` exits with 0, the write is stored.
+11. When memory is handed out, no section is expected to miss less than half of its fair share. That's
+    what its file's sections are forecast to miss in all, times its part of the file's keys.
 
 ## Other rules that a user would notice
 - Each new file is cut, in order of key, into sections of `--section` keys, and the last has the rest.
@@ -45,6 +41,13 @@
   - Otherwise, 16 more misses are imagined to reach each slice, and to pass at the rate that its set
     bits give. So a slice that few misses reach is judged by its bits, and quiet periods don't starve
     it. One that many reach is judged by its counts, so a popular absent key still draws memory.
+- **Expectations.** Memory is handed out by the forecasts, saved ones too, except that a section that's
+  forecast to miss less than half of its fair share is expected to miss that half. What each of its
+  slices is expected to save rises by the same factor. No other section's expectation is lowered, and
+  a file of one section is unaffected. Predicted waste goes by a section's own forecast, for the slices
+  that it has.
+- With the default period and up to 5 million keys, lookups take at most half as long again as they
+  would in whole files. Beyond that, README.md's times are accepted.
 - A section's slices are loaded in order. Of two sections whose next slices are equally good, the one
   in the older file gets the memory, and then the one with the lower keys.
 - A file's row in `stats` has its sections' sums, and predictions are added before they're rounded.

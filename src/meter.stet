@@ -98,6 +98,29 @@ pub fn Meter.fade(edit self) {
   for edit reads in @would_waste { reads /= 2.0 }
 }
 
+// What a file's sections are forecast to miss in a lookup, all together.
+pub fn forecast_misses(file: [Meter]) -> F64 {
+  claim identical(result, misses_in_all(file))
+
+  file.sum(meter => meter.forecast[0])
+}
+
+// The forecast that memory is handed out by. The misses may come here next, so a quiet section's is
+// scaled up to half of its fair share of its file's misses. Predictions don't go by this.
+fn Meter.expectation(self, file_misses: F64) -> ByCount {
+  claim not (result[0] < @fair_share(file_misses) / 2.0) and not (result[0] < @forecast[0])
+  claim every count in 0..=slices_per_filter {
+    identical(result[count], @expected_waste(file_misses, count))
+  }
+
+  least = file_misses * @share / 2.0
+  if not (@forecast[0] < least) { return @forecast }
+
+  var raised: ByCount = [least; slices_per_filter + 1]
+  for count in 1..=slices_per_filter { raised[count] *= @forecast[count] / @forecast[0] }
+  raised
+}
+
 const savings_per_read = F64(1 << 56)
 
 // Returns what each slice is expected to save in a lookup: the reads that would be wasted without
@@ -105,9 +128,12 @@ const savings_per_read = F64(1 << 56)
 //
 // This isn't the drop from one forecast to the next. By that measure, a slice that happens to pass
 // a popular absent key would look useless, and would hide the later slice that stops the key.
-pub fn Meter.savings(self) -> List<Saving> {
+pub fn Meter.savings(self, file_misses: F64) -> List<Saving> {
+  claim result == @expected_savings(file_misses)
+
+  wasted = @expectation(file_misses)
   List<Saving>.filled_by(slices_per_filter, number => {
-    reads = @forecast[number] * (1.0 - @pass_rates[number])
+    reads = wasted[number] * (1.0 - @pass_rates[number])
     (reads * savings_per_read).to_int(0, 1 << 60) else panic("a slice saves at most one read")
   })
 }

@@ -4,6 +4,8 @@ fn half_full() -> Meter { Meter.new([0.5; slices_per_filter], share: 1.0) }
 
 fn Meter.count_lookup(edit self, loaded: SliceCount) -> F64 { @count_lookups(1, loaded) }
 
+fn Meter.savings_alone(self) -> List<Saving> { @savings(forecast_misses([self])) }
+
 fn one_miss(slices_passed: SliceCount) -> Passed {
   var passed: Passed = [0; slices_per_filter + 1]
   passed[..slices_passed + 1].fill(1)
@@ -22,7 +24,7 @@ test "a new file is expected to miss in every lookup" {
   var meter = half_full()
   expect meter.count_lookup(0) == 1.0 and meter.count_lookup(3) == 0.125
   expect meter.predicted == 1.125
-  expect meter.savings()[..3] == [1 << 55, 1 << 54, 1 << 53]
+  expect meter.savings_alone()[..3] == [1 << 55, 1 << 54, 1 << 53]
 }
 
 test "a new section is expected to have its share of the misses" {
@@ -76,6 +78,30 @@ test "a smoothed forecast goes by the counts of slices that many misses reach" {
   expect meter.forecast[4] > 0.95 and meter.forecast[5] < 0.01
 }
 
+test "a quiet section's savings rise to those of half its fair share, and its prediction doesn't" {
+  var quiet = Meter.new([0.5; slices_per_filter], share: 0.25)
+  _ = quiet.count_lookups(63, 0)
+  quiet.revise_forecast(:smoothed)
+  own = quiet.savings(0.0)
+  expect own[0] == 1 << 47
+
+  // It's forecast to miss 1 lookup in 256, which is half of its share if the file misses 1 in 32.
+  expect quiet.savings(each(1.0 / 64.0, 1.0 / 32.0)) == own
+  expect quiet.savings(1.0) == own.map(saving => 32 * saving)
+  expect quiet.count_lookup(1) == 1.0 / 512.0
+}
+
+test "sections that are raised to the same half tie exactly" (misses: u8, lookups: u16) {
+  var meters = List.filled(2, Meter.new([0.125; slices_per_filter], share: 0.3))
+  for _ in 0..misses { meters[0].count_ruled_out(0) }
+  for edit meter in meters {
+    _ = meter.count_lookups(3000 + Int(lookups), 1)
+    meter.revise_forecast(:smoothed)
+  }
+
+  expect meters[0].savings(0.9)[0] == meters[1].savings(0.9)[0]
+}
+
 type Event = elsewhere | ruled_out(SliceNumber) | wasted(SliceCount) | period_end
 
 test "whatever is counted, a later slice is never expected to save more" (events: List<Event>) {
@@ -91,7 +117,7 @@ test "whatever is counted, a later slice is never expected to save more" (events
   }
 
   meter.revise_forecast(each(Forecasting.all))
-  expect meter.savings().reversed().is_sorted() and meter.savings()[0] <= 1 << 55
+  expect meter.savings_alone().reversed().is_sorted() and meter.savings_alone()[0] <= 1 << 55
 }
 
 test "a batch is counted exactly as its lookups would be" (misses: List<u8>, loaded: SliceCount) {

@@ -139,8 +139,10 @@ fn Member.offers(self) -> List<Offer> {
   proved require @meters.size == @run.filters.size
   claim result == offers_from(self)
 
-  List.filled_by(@meters.size, section => {
-    Offer { slice_size: @run.filters[section].slice_size(), savings: @meters[section].savings() }
+  file_misses = meter.forecast_misses(@meters)
+  List.filled_by(@meters.size, section => Offer {
+    slice_size: @run.filters[section].slice_size(),
+    savings: @meters[section].savings(file_misses),
   })
 }
 

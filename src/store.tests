@@ -193,11 +193,11 @@ test "memory moves between the sections of one file, and is there after a restar
   with_store("db", (edit db) => {
     expect db.runs.members.size == 1 and db.slice_counts() == [2, 2, 2]
     db.miss("b", 0, 200)
-    expect db.slice_counts() == [0, 6, 0]
+    expect db.slice_counts() == [1, 4, 1]
     db.miss("c", 0, 2000)
   })
 
-  with_store("db", (edit db) => { expect db.slice_counts() == [0, 0, 6] })
+  with_store("db", (edit db) => { expect db.slice_counts() == [1, 1, 4] })
 }
 
 test "with ample memory, a section that wastes no read for a while keeps its slices" {
