@@ -88,16 +88,16 @@ This puts the same keys in one file of three sections, and makes the same lookup
     seq 0 39999 | awk '{ printf "get %s%05d?\n", $1 % 10 ? "b" : "c", $1 }' | ./tiered one run > /dev/null
     ./tiered one sections
 
-The memory starts out even, and then moves to the second section:
+The memory starts out even, and then some moves to the second section:
 
 ```text
 000002.run 50000 4 36104 0 0 0 a00000
 000002.run 50000 4 36104 0 0 0 b00000
 000002.run 50000 4 36104 0 0 0 c00000
 end
-000002.run 50000 0 0 0 209 0 a00000
-000002.run 50000 8 72208 36000 335 680 b00000
-000002.run 50000 4 36104 4000 354 213 c00000
+000002.run 50000 3 27078 0 208 0 a00000
+000002.run 50000 6 54156 36000 604 920 b00000
+000002.run 50000 3 27078 4000 552 426 c00000
 end
 ```
 
@@ -106,23 +106,45 @@ The fields are `FILE KEYS SLICES MEMORY MISSES PREDICTED OBSERVED FIRST-KEY`, wi
 
 A store from before sections opens as it is, and each of its files is one section until it's merged.
 
+### Quiet sections
+
+The first section above got no misses, and still has slices, since the store can't know where the
+misses will go next. A section's *fair share* is what its file's sections are forecast to miss in all,
+times its part of the file's keys. When memory is handed out, each is expected to miss at least half
+of that.
+
+Take 3 million keys of 20 tenants, written in random order, with 4M. A million misses waste about 6,500
+reads if each tenant in turn gets 10,000, and about 6,000 if they come in sorted batches of 250,000.
+
+The rule has limits:
+- **A steady, lopsided load wastes more than it did without the rule,** since quiet sections hold
+  memory that the busy ones could use. With 1M, and nine in ten of 500,000 misses going to two of those
+  tenants, that's about 30,500 reads in place of 24,500.
+- **Predictions run low while the misses move,** since they go by each section's own forecast. For the
+  6,500 above, about 1,100 are predicted.
+- **A whole file that's quiet can still lose its slices,** since shares are only within a file. If those
+  keys are written tenant by tenant, the last tenant's last keys get a small file of their own, and the
+  turns waste about 13,000 reads, half of them there.
+
 ### What small sections cost
 
 Each section takes about 900 bytes on disk and 2K of memory, which is outside the allowance, and
 each period ends with some work for every section and every loaded slice. These are a million keys
-of 90 bytes an entry, and 100,000 misses that are spread evenly over them, with the other defaults.
+of 90 bytes an entry, written in order, and 100,000 misses that are spread evenly over them, with the
+other defaults.
 
 | `--section` | On disk | The puts | The misses | Peak memory | One `get` | Wasted reads |
 |-|-|-|-|-|-|-|
-| 65536 | 90 MB | 0.2 s | 0.01 s | 26 MB | under 0.01 s | 1,646 |
-| 4096 | 90 MB | 0.2 s | 0.01 s | 26 MB | under 0.01 s | 1,314 |
-| 256 | 93 MB | 0.3 s | 0.07 s | 28 MB | 0.02 s | 1,893 |
-| 16 | 143 MB | 1.1 s | 1.8 s | 200 MB | 0.4 s | 28,454 |
-| 1 | 947 MB | 13 s | 18 s | 2.5 GB | 3.4 s | 35,019 |
+| 65536 | 90 MB | 0.2 s | 0.01 s | 26 MB | under 0.01 s | 1,970 |
+| 4096 | 90 MB | 0.2 s | 0.01 s | 26 MB | under 0.01 s | 1,888 |
+| 256 | 93 MB | 0.3 s | 0.07 s | 28 MB | 0.02 s | 1,975 |
+| 16 | 143 MB | 1.1 s | 1.8 s | 200 MB | 0.4 s | 2,370 |
+| 1 | 947 MB | 13 s | 18 s | 2.5 GB | 3.4 s | 11,798 |
 
 Sections that are too small also steer worse, and their predictions are too low. Most of them get no
-miss in a period, so the memory chases the few that happened to. Keep `--period` at least ten times
-the number of sections. With hundreds of thousands of sections, saving the counts can fall behind too.
+miss in a period, so the few that happened to get more than their share of the memory. Keep `--period`
+at least ten times the number of sections. With hundreds of thousands of sections, saving the counts
+can fall behind too.
 
 ## What's proved and what's tested
 
@@ -141,11 +163,14 @@ nothing can crash.
   lookup that's put off, because its value is large, says just which files it has read. Taking it up
   from there, recording each file's range and its sections' first keys, finding a key in the write
   buffer, and printing what was found, are only tested.
-- **Memory (rules 2 and 3).** All the sections' loaded slices never take more than the allowance that
+- **Memory (rules 2, 3 and 11).** All the sections' loaded slices never take more than the allowance that
   was set, even while they're being changed. At every lookup, they're just those that the current
   forecasts call for: each next slice saves the most per byte of those that fit, a tie goes to the
-  older file and then to the earlier section, and there's no room for another. Making the forecasts,
-  when they're revised, and saving the allowance for the next command, are only tested.
+  older file and then to the earlier section, and there's no room for another. In that, no section
+  is expected to miss less than half of its fair share, or less than its own forecast. One that's
+  raised to the half has all its slices' savings raised in proportion, and the others go by their
+  forecasts. Making the forecasts, when they're revised, working out each section's part of its file's
+  keys, and saving the allowance for the next command, are only tested.
 - **Counts (rule 7).** For the lookups that a search answers, it counts each fruitless read once,
   against the section that covers its key, and no other read. Its counts of the misses that got past
   each number of slices are exact too, and a section's meter gains just its own misses and wasted
@@ -201,8 +226,11 @@ nothing can crash.
 - Wasted reads match the reads that the disk saw, each slice halves them, the predictions come close
   under a steady load, and the memory follows a load that shifts, between files and within one.
 - With 3 million keys of 20 tenants in one file, 500,000 misses waste under 50,000 reads if nine in ten
-  go to two tenants (about 25,000). Spread evenly, with 6M, they waste under 300 (about 170), and the
-  prediction is within a quarter of that.
+  go to two tenants (about 30,000). Spread evenly, with 6M, they waste under 300 (about 170), and the
+  prediction is within a quarter of that. With 4M, and the keys written in random order, a million
+  misses waste under 10,000 if the tenants take turns, or if they come in sorted batches.
+- Wherever misses for different keys have gone in a file of eight equal sections, none has over two
+  slices fewer than an even split would give it.
 
 ## Speed
 
@@ -235,7 +263,7 @@ choices that the spec left open.
 
 | For | Read |
 |-|-|
-| The filters | filter.stet (slices), meter.stet (counts and forecasts), budget.stet (who gets the next slice) and run_set.stet (loading) |
+| The filters | filter.stet (slices), meter.stet (counts, forecasts and fair shares), budget.stet (who gets the next slice) and run_set.stet (loading) |
 | A lookup | search.stet and its parts, section_map.stet, sorted_file.stet, block_index.stet and trie.stet |
 | A write | write_buffer.stet, flush.stet, merge.stet, sorted_file.stet (cutting sections), run.stet (adding the filters) and chores.stet (making it durable) |
 | The log | write_log.stet, and log_size.stet (how much of it is durable) |
