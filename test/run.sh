@@ -44,9 +44,9 @@ diff - out <<'END'
 000002.run 50000 4 36104 0 0 0 b00000
 000002.run 50000 4 36104 0 0 0 c00000
 end
-000002.run 50000 0 0 0 209 0 a00000
-000002.run 50000 8 72208 36000 335 680 b00000
-000002.run 50000 4 36104 4000 354 213 c00000
+000002.run 50000 3 27078 0 208 0 a00000
+000002.run 50000 6 54156 36000 604 920 b00000
+000002.run 50000 3 27078 4000 552 426 c00000
 end
 END
 
