@@ -1,7 +1,9 @@
 # Notes
 
 ## Open questions about the spec
-None.
+- Is a `put-new` in `run` durable once it has answered `stored`? The ticket doesn't say. Rules 5 and 13
+  need that, or a crash could give one job to two workers, so it is. The price is a disk sync for each
+  `stored` if the caller waits for each answer. Lines that are piped in share their syncs.
 
 ## Rules that must always hold
 1. A filter never rules out a key that its section holds, however few slices are loaded.
@@ -15,9 +17,12 @@ None.
    key, and no other read is.
 8. However a session ends, no lookup is counted twice, and none that wasn't made.
 9. No file is rewritten for the sake of newer files in a lower tier.
-10. If `put` or `delete` exits with 0, the write is stored.
+10. If `put`, `put-new` or `delete` exits with 0, the write is stored.
 11. When memory is handed out, no section is expected to miss less than half of its fair share. That's
     what its file's sections are forecast to miss in all, times its part of the file's keys.
+12. `put-new` never replaces a value, wherever that value is kept.
+13. Of several `put-new` commands for a key with no value, even at the same time, just one stores its
+    value, unless the key is deleted in between.
 
 ## Other rules that a user would notice
 - Each new file is cut, in order of key, into sections of `--section` keys, and the last has the rest.
@@ -59,9 +64,13 @@ None.
   ends aren't rounded, and a file that's exactly at one is in the higher tier.
 - Merges run inside the write or flush that makes them due, and take about 3 bytes of memory for each
   key of one section.
-- After `put`, `get` or `delete`, and before any `--`, `-h` and `--help` are refused with exit code 2.
-  Nothing changes, nothing goes to standard output, and standard error says to write `--` first.
-  Before the command, they ask for help, so nothing is stored and the exit code is 0.
+- After `put`, `put-new`, `get` or `delete`, and before any `--`, `-h` and `--help` are refused with
+  exit code 2. Nothing changes, nothing goes to standard output, and standard error says to write `--`
+  first. Before the command, they ask for help, so nothing is stored and the exit code is 0.
+- For `put-new`, a deleted key has no value, and an empty value is a value. For `stats` and `sections`,
+  it's a `get`, and then a `put` if the key was missing. So it's always one lookup, and one that finds
+  a value adds nothing to the write buffer.
+- A `put-new` that's killed, or exits with 3, may have stored its value without saying so.
 - A session holds only a few answers of over 256K at once, however many lookups wait. It reads such
   values one at a time, on one core.
 - One command has a store at a time. Another waits for up to 5 seconds, and then exits with 2.
@@ -69,7 +78,8 @@ None.
 - A script's file is read to its end, with any lines that are added meanwhile. If it shrinks, or the
   input fails, `run` exits with 3, and the writes since the last `sync` may be lost.
 - A command stays with the store that it first opened, even if that folder is moved or replaced.
-- A crash keeps a session's writes up to some point, which is no earlier than its last `sync`.
+- A crash keeps a session's writes up to some point, which is no earlier than its last `sync` or
+  `stored`. Like `found`, `exists` may be about a write that isn't durable yet.
 - A file named `syncing` stands while a batch of the log is being made durable. If a kill or a failing
   disk leaves it there, the next command first saves the log again, and needs room for that.
 - While a session gets only writes, its full buffers become durable in groups of up to 32. That
