@@ -1,5 +1,6 @@
-// The command that drives a store. It exits with 1 if `get` finds nothing, with 2 if it
-// refuses what was asked, and with 3 if a file is damaged or can't be read or written.
+// The command that drives a store. It exits with 1 if `get` finds nothing or `put-new` finds a
+// value, with 2 if it refuses what was asked, and with 3 if a file is damaged or can't be read or
+// written.
 import cli
 import io
 import settings
@@ -14,15 +15,16 @@ import ./store { Refusal, Store }
 data Options { folder: cli.File, command: Command }
 
 type Command =
-  | init(Init)                   // make a store in a new or empty folder
-  | put(key: Text, value: Text)  // store a value
-  | get(key: Text)               // print a value, or exit with 1 if there's none
-  | delete(key: Text)            // remove a key
-  | flush                        // write the buffered writes to a sorted file
-  | stats                        // show filter memory, and predicted and observed wasted reads
-  | sections                     // list each section of each file, with its slices and counts
-  | run                          // do the commands on standard input, one on each line
-  | set_memory(size: Amount)     // change the allowance for loaded filter slices
+  | init(Init)                       // make a store in a new or empty folder
+  | put(key: Text, value: Text)      // store a value
+  | put_new(key: Text, value: Text)  // store a value, or exit with 1 if the key has one
+  | get(key: Text)                   // print a value, or exit with 1 if there's none
+  | delete(key: Text)                // remove a key
+  | flush                            // write the buffered writes to a sorted file
+  | stats                            // show filter memory, and predicted and observed wasted reads
+  | sections                         // list each section of each file, with its slices and counts
+  | run                              // do the commands on standard input, one on each line
+  | set_memory(size: Amount)         // change the allowance for loaded filter slices
 
 data Init {
   memory: Amount = Amount { bytes: 1 << 20 },   // the allowance for loaded filter slices
@@ -72,6 +74,14 @@ fn run(path: Path, command: Command) -> u8 {
     :put(key, value) => {
       store.with_store(path, (edit db) => db.put(typed_bytes(key), typed_bytes(value)))
     }
+    :put_new(key, value) => {
+      var is_stored = false
+      store.with_store(path, (edit db) => {
+        is_stored = db.put_new(typed_bytes(key), typed_bytes(value))
+      })
+
+      if not is_stored { return 1 }
+    }
     :get(key) => {
       var found: List<u8>? = none
       store.with_store(path, (edit db) => { found = db.get(typed_bytes(key)) })
@@ -104,7 +114,9 @@ fn run(path: Path, command: Command) -> u8 {
 // After a command that takes a key, `-h` may be meant as data, and a script would take the help for
 // a success. `DIR help put` asks about the same command, but doesn't have it next after DIR.
 fn is_help_in_place_of_data(e: cli.Error) -> Bool {
-  e.reason is :help and e.command is "put" | "get" | "delete" and Env.args()[1] == e.command
+  e.reason is :help
+    and e.command is "put" | "put-new" | "get" | "delete"
+    and Env.args()[1] == e.command
 }
 
 fn main() -> u8 {

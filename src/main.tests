@@ -69,6 +69,7 @@ test "a damaged file exits with 3" with scenarios {
 
 table Action | arguments: Str {
   put        | "db put b 3"
+  put_new    | "db put-new b 4"
   delete     | "db delete b"
   flush      | "db flush"
   get        | "db get b"
@@ -556,8 +557,17 @@ test "a session that waited for a store writes to it, even if it has moved" with
 }
 
 test "no command changes the store that took the place of its own" with scenarios {
-  command =
-    each("put c 3", "delete a", "get a", "flush", "stats", "sections", "set-memory 3", "run")
+  command = each(
+    "put c 3",
+    "put-new c 3",
+    "delete a",
+    "get a",
+    "flush",
+    "stats",
+    "sections",
+    "set-memory 3",
+    "run",
+  )
   with_small_store(() => {
     holder = start_command("db run")
     scenarios.wait(1s)
@@ -744,10 +754,10 @@ test "files of any size merge as the plain model's do" (seed: u32) with scenario
   check_against_plain(Settings { buffer_size, allowance: 20, period: 10 }, [input])
 }
 
-test "after put, get or delete, a request for help is refused" with scenarios {
+test "after put, put-new, get or delete, a request for help is refused" with scenarios {
   with_small_store(() => {
     before = files_in("db")
-    outcome = run_command(each("db put b -h", "db delete -h", "db get --help"))
+    outcome = run_command(each("db put b -h", "db put-new c -h", "db delete -h", "db get --help"))
     expect outcome.exit_code == 2 and outcome.stdout == ""
     expect outcome.stderr.contains("write -- first")
     expect files_in("db") == before
@@ -768,6 +778,7 @@ test "other requests for help are answered" with scenarios {
     ("put -h", "COMMAND"),
     ("db -h put", "COMMAND"),
     ("db help put", "put KEY VALUE"),
+    ("db help put-new", "put-new KEY VALUE"),
     ("put help put", "put KEY VALUE"),
     ("db flush -h", "flush"),
     ("get set-memory --help", "set-memory SIZE"),
@@ -795,10 +806,10 @@ table Name | text: Str {
 type Dashes = Int where 0 <= it <= 2
 type Arguments = List<(Dashes, Name)> where it.size <= 3
 
-test "whatever follows put, get or delete, it's done or else refused with no change" (
+test "whatever follows put, put-new, get or delete, it's done or else refused with no change" (
   drawn: Arguments,
 ) with scenarios {
-  verb = each("put", "get", "delete")
+  verb = each("put", "put-new", "get", "delete")
   words = drawn.map(((dashes, name)) => "-".repeat(dashes) + name.text).filter(word => word != "")
   var operands = copy words
   if words.find("--") is some(at) { _ = operands.remove(at) }
@@ -811,10 +822,15 @@ test "whatever follows put, get or delete, it's done or else refused with no cha
       return
     }
 
-    expect operands.size == if verb == "put" { 2 } else { 1 }
+    expect operands.size == if verb is "put" | "put-new" { 2 } else { 1 }
     stored = run_command("db get -- {operands[0]}")
+    if verb == "put-new" and operands[0] == "a" {
+      expect outcome == CommandResult { exit_code: 1 } and stored == CommandResult { stdout: "1\n" }
+      return
+    }
+
     expect outcome == if verb == "get" { stored } else { CommandResult {} }
-    if verb == "put" { expect stored == CommandResult { stdout: "{operands[1]}\n" } }
+    if verb is "put" | "put-new" { expect stored == CommandResult { stdout: "{operands[1]}\n" } }
     if verb == "delete" { expect stored == CommandResult { exit_code: 1 } }
   })
 }
@@ -976,5 +992,56 @@ test "a whole file that's quiet loses its slices" with scenarios {
       end
 
       """
+  })
+}
+
+test "put-new leaves a value alone, wherever it's kept, and takes a deleted key" with scenarios {
+  with_small_store(() => {
+    expect run_command("db run", "put empty \nput gone 1\nflush\ndelete gone\nput b 3\n")
+      == CommandResult {}
+    if each(false, true) { succeed(["flush"]) }
+    for key in ["a", "b", "empty"] {
+      expect run_command("db put-new {key} new") == CommandResult { exit_code: 1 }
+    }
+
+    succeed(["put-new gone new", "put-new c new"])
+    power_loss()
+    expect run_command("db run", "get a\nget b\nget empty\nget gone\nget c\n").stdout
+      == "found 1\nfound 3\nfound \nfound new\nfound new\n"
+  })
+}
+
+test "the help lists put-new" with scenarios {
+  on_empty_machine(() => {
+    expect run_command("--help").stdout.contains("\n  put-new KEY VALUE ")
+  })
+}
+
+test "of two put-new commands at once, just one stores its value" with scenarios {
+  with_small_store(() => {
+    check_concurrent("db put-new c 3", "db put-new c 4", reads, busy: ["in use"])
+  })
+}
+
+test "whatever fails, put-new replaces nothing, and is durable if it exits with 0" with scenarios {
+  on_empty_machine(() => {
+    succeed(["init --buffer {each(4, 100)}", "put a 1", "flush"])
+    key = each("a", "c")
+    outcome = simulate(() => run_command("db put-new {key} 2"))
+    power_loss()
+    expect outcome.exit_code != if key == "a" { 0 } else { 1 }
+    after = run_command("db run", "get a\nget c\n").stdout
+    expect after == "found 1\nfound 2\n"
+      or (after == "found 1\nmissing\n" and outcome.exit_code != 0)
+  })
+}
+
+test "put-new stores nothing if it can't tell whether the key has a value" with scenarios {
+  with_small_store(() => {
+    whole = read_file_bytes("db/000002.run") else panic("the store has this file")
+    write_file("db/000002.run", concat(["?", whole[1..]]))
+    expect run_command("db put-new a 2").exit_code == 3
+    write_file("db/000002.run", whole)
+    expect run_command("db get a").stdout == "1\n"
   })
 }

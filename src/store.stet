@@ -306,6 +306,13 @@ pub fn Store.set_allowance(edit self, allowance: Size) {
 
 pub fn Store.put(edit self, key: [u8], value: [u8]) { @write(Entry { key, value }) }
 
+// Stores the value if the key has none, and returns whether it did.
+pub fn Store.put_new(edit self, key: [u8], value: [u8]) -> Bool {
+  if @get(key) is not none { return false }
+  @put(key, value)
+  true
+}
+
 pub fn Store.delete(edit self, key: [u8]) { @write(Entry { key, value: none }) }
 
 fn Store.write(edit self, written: Entry) {

@@ -30,7 +30,7 @@ fn Store.check_memory(edit self) {
 }
 
 type Key = Int where 0 <= it < 6
-type Step = put(Key, List<u8>) | delete(Key) | flush
+type Step = put(Key, List<u8>) | put_new(Key, List<u8>) | delete(Key) | flush
 
 // Key 0 is empty, and each key is a prefix of the next.
 fn key_bytes(key: Int) -> List<u8> { List.filled(key, u8(0)) }
@@ -57,6 +57,10 @@ test "lookups match a map, across flushes, merges and restarts" (
           :put(key, value) => {
             db.put(key_bytes(key), value)
             model[key] = value
+          }
+          :put_new(key, value) => {
+            expect db.put_new(key_bytes(key), value) == not model.has(key)
+            if not model.has(key) { model[key] = value }
           }
           :delete(key) => {
             db.delete(key_bytes(key))
