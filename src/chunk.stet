@@ -9,7 +9,8 @@ import ./script { Mistake }
 // The parser looks at this many bytes at a time, so the text has to go on for as many more.
 pub const padding = 128
 
-pub type Command = sync | flush | stats | sections
+// A `put-new` is neither a lookup nor a write of a batch, since its write waits on its answer.
+pub type Command = put_new(key: Span, value: Span) | sync | flush | stats | sections
 
 // A command that comes after this many of a chunk's lookups and writes.
 pub data Pause { lookups: Size, writes: Size, command: Command }
@@ -254,6 +255,10 @@ fn Chunk.parse_any_line(edit self, lines: Span) -> Size {
     :put(key, value) => {
       span = @overwrite(lines.start, key)
       @writes.push(Write { lookups_before, key: span, value: @overwrite(span.end, value) })
+    }
+    :put_new(key, value) => {
+      span = @overwrite(lines.start, key)
+      @pause(:put_new(span, @overwrite(span.end, value)))
     }
     :sync => @pause(:sync)
     :flush => @pause(:flush)

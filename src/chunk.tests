@@ -42,6 +42,9 @@ fn parse_as_chunk(input: [u8]) -> Parsed {
     }
 
     match chunk.pauses.get(pause)?.command {
+      some(:put_new(key, value)) => {
+        requests.push(:put_new(copy key.of(batch.text), copy value.of(batch.text)))
+      }
       some(:sync) => requests.push(:sync)
       some(:flush) => requests.push(:flush)
       some(:stats) => requests.push(:stats)
@@ -54,7 +57,7 @@ fn parse_as_chunk(input: [u8]) -> Parsed {
 }
 
 const commands: List<Text> = [
-  "get ", "get ", "put k ", "put ", "delete ", "sync", "flush", "stats", "sections", "",
+  "get ", "get ", "put k ", "put ", "put-new ", "delete ", "sync", "flush", "stats", "sections", "",
 ]
 
 const oddities: List<Text> = [" ", "\r", "\t", `\s`, `\\`, `\n`, `\`, "é"]
@@ -65,7 +68,7 @@ test "a chunk has the requests that its lines do" (seed: u32, line_count: u8) {
     command = commands[rng.below(commands.size)]
     input.add(command)
     for piece in 0..(if command.ends_with(" ") { 2 } else { 0 }) {
-      if piece == 1 and command == "put " { input.add(" ") }
+      if piece == 1 and command is "put " | "put-new " { input.add(" ") }
       input.add("x".repeat(rng.below(3) * rng.below(70)))
       if rng.below(6) == 0 { input.add(oddities[rng.below(oddities.size)]) }
     }

@@ -242,12 +242,15 @@ fn any_value(edit rng: random.Rng) -> Text {
 
 fn any_script(edit rng: random.Rng, lines: Int, spread: Int) -> Text {
   write_share = rng.below(100)
+  put_new_share = [0, 20, 90][rng.below(3)]
   var input = ""
   for _ in 0..lines {
     key = any_key(edit rng, spread)
     input.add(
       if rng.below(50) == 0 {
         ["sync", "flush", "stats", "sections", ""][rng.below(5)]
+      } else if rng.below(100) < put_new_share {
+        "put-new {key} {any_value(edit rng)}"
       } else if rng.below(100) >= write_share {
         "get {key}"
       } else if rng.below(4) == 0 {
@@ -610,7 +613,11 @@ test "a session that's stopped while it waits keeps its counts" with scenarios {
   })
 }
 
-fn count_answers(output: Str) -> Int { output.count("found") + output.count("missing") }
+fn count_answers(output: Str) -> Int {
+  ["found", "missing", "stored", "exists"].sum(answer => output.count(answer))
+}
+
+fn count_lookups(input: Str) -> Int { input.count("get ") + input.count("put-new ") }
 
 // Returns the fields of the line of `stats` that starts with this name.
 fn row_of(stats: Str, name: Str) -> List<Text>? {
@@ -661,8 +668,8 @@ test "whenever a session is killed, it leaves the model's counts of all but its 
     expect run_command("db run", setup).exit_code == 0
     owed = type_and_kill(input.lines(), pause, last_pause)
     stats = without_padding(run_command("db stats").stdout)
-    var left = total_lookups(stats) - setup.count("get ")
-    expect owed <= left <= input.count("get ")
+    var left = total_lookups(stats) - count_lookups(setup)
+    expect owed <= left <= count_lookups(input)
     for line in input.lines() {
       if left == 0 { break }
       left -= count_answers(model.run(line))
@@ -1043,5 +1050,123 @@ test "put-new stores nothing if it can't tell whether the key has a value" with 
     expect run_command("db put-new a 2").exit_code == 3
     write_file("db/000002.run", whole)
     expect run_command("db get a").stdout == "1\n"
+  })
+}
+
+test "put-new answers in order, sees the writes above it, and counts as one lookup" with scenarios {
+  on_empty_machine(() => {
+    succeed(["init --memory 1 --period 5 --buffer 40 --section 3", "put-new -- job1 -h"])
+    expect run_command("db put-new job1 bob") == CommandResult { exit_code: 1 }
+    expect run_command("db put-new job2 -h").exit_code == 2
+
+    first = script_of("get job1, put-new job2 ann, put-new job2 bob, get job2, put-new job3 ")
+      + script_of("put-new job3 cy, get job3, put job4 di, put-new job4 ed, delete job4")
+      + script_of("put-new job4 ed, get job4")
+    answers = script_of("found -h, stored, exists, found ann, stored, exists, found , exists")
+      + script_of("stored, found ed")
+    expect run_command("db run", first) == CommandResult { stdout: answers }
+
+    second = script_of("flush, put-new job1 x, put-new job3 x, delete job2, flush")
+      + script_of(`put-new job2 two words\n, get job2, put-new job1\sa y`)
+      + script_of("put-new job2 a value that is long enough to fill the write buffer")
+    expect run_command("db run", second + "sections\nstats\n").stdout == """
+      exists
+      exists
+      stored
+      found two words\\n
+      stored
+      exists
+      000002.run 3 0 0 1 1 1 job1
+      000002.run 1 0 0 0 1 0 job4
+      000004.run 1 1 1 0 0 0 job2
+      end
+      filter memory: 1 of 1 bytes
+
+      file        keys  bytes  slices  memory  misses  predicted waste  observed waste
+      000002.run     4     31    0/32       0       1                2               1
+      000004.run     1      6    1/16       1       0                0               0
+
+      period   lookups  predicted waste  observed waste
+      1              5                0               0
+      2              5                0               0
+      3              5                2               0
+      current        3                1               1
+      total         18                3               1
+
+      """
+
+    third = script_of(`put-new job5 fay, put-new job1\sa z, put-new job6, put-new job7 gus`)
+    refused = run_command("db run", third)
+    expect refused.exit_code == 2 and refused.stdout == "stored\nexists\n"
+    expect refused.stderr.starts_with("tiered: line 3: ")
+
+    last = script_of("put-new job5 hal, put-new job6 hal, put-new job7 hal")
+      + script_of(`get job5, get job1\sa, get job7`)
+    expect run_command("db run", last) == CommandResult {
+      stdout: script_of("exists, stored, stored, found fay, found y, found hal"),
+    }
+  })
+}
+
+test "a caller can wait for each put-new, and what's answered as stored is durable" with scenarios {
+  on_empty_machine(() => {
+    // With the smaller buffer, the second value fills it.
+    succeed(["init --buffer {each(8, 100)}"])
+    session = start_command("db run")
+    var answers = ""
+    for (key, answer) in [("a", "stored"), ("a", "exists"), ("b", "stored")] {
+      session.type_text("put-new {key} 1\n")
+      answers.add("{answer}\n")
+      expect becomes_true(50ms, () => session.stdout() == answers)
+    }
+
+    power_loss()
+    expect run_command("db run", "put-new a 2\nput-new b 2\n").stdout == "exists\nexists\n"
+  })
+}
+
+test "whatever fails, a key that was answered as stored can't be taken again" with scenarios {
+  on_empty_machine(() => {
+    // The buffer is filled by the put, by the put-new after it, or not at all.
+    succeed(["init --buffer {each(12, 16, 100)}"])
+    input = script_of("put-new a 1, get a, put-new b 1, put c 1, put-new d 1, put-new a 2")
+      + script_of("put-new e 1")
+    outcome = simulate(() => run_command("db run", input))
+    power_loss()
+
+    right = script_of("stored, found 1, stored, stored, exists, stored")
+    expect right.starts_with(outcome.stdout) and (outcome.stdout == right or outcome.exit_code != 0)
+    after = run_command("db run", script_of("put-new a 3, put-new b 3, put-new d 3, put-new e 3"))
+    expect after.exit_code == 0
+    expect after.stdout.starts_with("exists\n".repeat(outcome.stdout.count("stored")))
+  })
+}
+
+test "damage stops a script, after the put-new lines above it are answered and durable"
+    with scenarios {
+  with_small_store(() => {
+    succeed(["flush", "put c 3", "flush"])
+    whole = read_file_bytes("db/000002.run") else panic("the store has this file")
+    write_file("db/000002.run", concat(["?", whole[1..]]))
+
+    // The damage is met by a lookup, or by a merge.
+    last = each("put-new a 2", "get a", "flush")
+    outcome = run_command("db run", "put-new d 4\nget b\n{last}\n")
+    expect outcome.exit_code == 3 and outcome.stdout == "stored\nfound 2\n"
+    power_loss()
+    write_file("db/000002.run", whole)
+    expect run_command("db run", "get a\nget d\n").stdout == "found 1\nfound 4\n"
+  })
+}
+
+test "a session and a command at once store just one value for a key" with scenarios {
+  with_small_store(() => {
+    check_concurrent(
+      "db run",
+      "db put-new c 4",
+      reads,
+      busy: ["in use"],
+      first_input: "put-new c 3\n",
+    )
   })
 }

@@ -131,6 +131,11 @@ pub fn PlainStore.run(edit self, input: Str) -> Text {
 fn PlainStore.serve(edit self, request: Request) -> Text {
   match request {
     :put(key, value) => @write(key, :value(value))
+    :put_new(key, value) => {
+      if @get(key) is some(:value(_)) { return "exists\n" }
+      @write(key, :value(value))
+      return "stored\n"
+    }
     :delete(key) => @write(key, :deleted)
     :flush => @flush()
     :sync => return "synced\n"

@@ -6,6 +6,7 @@ must not panic
 
 pub type Request =
   | put(key: List<u8>, value: List<u8>)
+  | put_new(key: List<u8>, value: List<u8>)
   | get(key: List<u8>)
   | delete(key: List<u8>)
   | sync
@@ -14,7 +15,7 @@ pub type Request =
   | sections
 
 pub table Mistake | message: LogLine {
-  unknown_command | "expected put KEY VALUE, get KEY, delete KEY, sync, flush, stats or sections"
+  unknown_command | "expected put KEY VALUE, put-new KEY VALUE, get KEY, delete KEY, sync, flush, stats or sections"
   space_in_key    | "a space in a key has to be written as \\s"
   unknown_escape  | "a backslash has to be followed by s, n, r or another backslash"
 }
@@ -26,7 +27,7 @@ pub fn parse(line: [u8]) -> Request {
   claim if succeeds {
     match result {
       :get(key) | :delete(key) => key.size <= line.size
-      :put(key, value) => key.size + value.size <= line.size
+      :put(key, value) | :put_new(key, value) => key.size + value.size <= line.size
       else => true
     }
   }
@@ -35,9 +36,10 @@ pub fn parse(line: [u8]) -> Request {
   match (word.utf8() else "", rest) {
     ("get", some(key)) => :get(parse_key(key))
     ("delete", some(key)) => :delete(parse_key(key))
-    ("put", some(operands)) => {
-      (key, some(value)) = operands.cut(' ') else fail Mistake.unknown_command
-      :put(parse_key(key), unescape(value))
+    ("put" | "put-new", some(operands)) => {
+      (written_key, some(written_value)) = operands.cut(' ') else fail Mistake.unknown_command
+      (key, value) = (parse_key(written_key), unescape(written_value))
+      if word == "put".bytes { :put(key, value) } else { :put_new(key, value) }
     }
     ("sync", none) => :sync
     ("flush", none) => :flush
@@ -87,6 +89,11 @@ fn add_found(edit output: List<u8>, value: [u8]) {
   output.push('\n')
 }
 
+// Adds the line that answers a `put-new`.
+pub fn add_put_new_answer(edit output: List<u8>, is_stored: Bool) {
+  output.extend(if is_stored { "stored\n" } else { "exists\n" })
+}
+
 // Adds a key as a line of a script has it.
 pub fn add_key(edit output: List<u8>, key: [u8]) { add_escaped(edit output, key, escaped_in_keys) }
 
@@ -111,6 +118,9 @@ inline fn add_escaped(edit output: List<u8>, plain: [u8], escaped: AsciiSet) {
 expect parse(`put a\sb two words\n`) == :put(copy "a b".bytes, copy "two words\n".bytes)
 expect parse("put a ") == :put(['a'], [])
 expect parse("put a") fails :unknown_command
+expect parse(`put-new a\sb two words\n`) == :put_new(copy "a b".bytes, copy "two words\n".bytes)
+expect parse("put-new a ") == :put_new(['a'], [])
+expect parse("put-new a") fails :unknown_command
 expect parse("sync now") fails :unknown_command
 expect parse("get a b") fails :space_in_key
 expect parse(`get a\`) fails :unknown_escape

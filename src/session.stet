@@ -101,8 +101,9 @@ fn serve_chunks(edit db: Store) -> BadLine? {
 
 fn serve(edit db: Store, chunk: Chunk) {
   for number in 0..=chunk.pauses.size {
+    batch = chunk.batch_before(number)
     db.serve(
-      chunk.batch_before(number),
+      batch,
       script.add_answer,
       (take answers) => backlog.add(:print(answers)),
       (take chore) => backlog.add(:chore(chore)),
@@ -110,6 +111,13 @@ fn serve(edit db: Store, chunk: Chunk) {
 
     pause = chunk.pauses.get(number) else return
     match pause.command {
+      :put_new(key, value) => db.serve_put_new(
+        key.of(batch.text),
+        value.of(batch.text),
+        script.add_put_new_answer,
+        (take answers) => backlog.add(:print(answers)),
+        (take chore) => backlog.add(:chore(chore)),
+      )
       :sync => {
         db.begin_sync()
         hand_over(edit db)

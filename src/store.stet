@@ -187,6 +187,30 @@ pub fn Store.serve<E>(
   }
 }
 
+// Does a `put_new` as `serve` does a batch. `present` is told whether the value was stored, and if
+// it was, the answer comes after the chores that make it durable.
+pub fn Store.serve_put_new<E>(
+  edit self,
+  key: [u8],
+  value: [u8],
+  present: fn(edit List<u8>, Bool),
+  emit: fn(take List<u8>) fails E,
+  take_over: fn(take Chore) fails E,
+) {
+  is_new = @get(key) is none
+  if is_new {
+    @buffer.add(Entry { key, value })
+    if @is_full() { @make_draft() }
+    @begin_sync()
+  }
+
+  var answer = List<u8>()
+  present(edit answer, is_new)
+  @hand_over(take_over)
+  emit(answer)
+  if @is_note_due() { @note_counts(take_over) }
+}
+
 // These keep a round's answers small, and a core's share of it worth the cost of handing it over.
 const max_round = 1 << 14
 const lookups_per_search = 420
