@@ -1170,3 +1170,16 @@ test "a session and a command at once store just one value for a key" with scena
     )
   })
 }
+
+test "put-new lines that are piped in share their syncs, and exists needs none" with scenarios {
+  on_empty_machine(() => {
+    succeed(["init"])
+    input = List.filled_by(100, n => "put-new k{n.zero_pad(2)} v\nget k00\n").join("")
+    for answer in ["stored", "exists"] {
+      expect run_command("db run", input).stdout == "{answer}\nfound v\n".repeat(100)
+
+      // The log has 100 entries of 6 bytes, and one batch's header.
+      expect read_file_bytes("db/000001.log")?.size == 100 * 6 + 32
+    }
+  })
+}

@@ -58,6 +58,7 @@ fn keep(folder: io.Folder) { io.with_stdout(print => backlog.work_through(folder
 // Whatever stops the script, what was decided before that is still done and printed.
 fn drive(edit db: Store) -> BadLine? {
   bad_line = serve_chunks(edit db) catch failure {
+    release_answers(edit db)
     hand_over(edit db)
     backlog.finish()
     fail failure
@@ -109,7 +110,8 @@ fn serve(edit db: Store, chunk: Chunk) {
       (take chore) => backlog.add(:chore(chore)),
     )
 
-    pause = chunk.pauses.get(number) else return
+    pause = chunk.pauses.get(number) else return release_answers(edit db)
+    if pause.command is not :put_new(_, _) { release_answers(edit db) }
     match pause.command {
       :put_new(key, value) => db.serve_put_new(
         key.of(batch.text),
@@ -140,6 +142,13 @@ fn serve(edit db: Store, chunk: Chunk) {
 }
 
 fn hand_over(edit db: Store) { db.hand_over((take chore) => backlog.add(:chore(chore))) }
+
+fn release_answers(edit db: Store) {
+  db.release_answers(
+    (take answers) => backlog.add(:print(answers)),
+    (take chore) => backlog.add(:chore(chore)),
+  )
+}
 
 fn note_counts(edit db: Store) {
   db.begin_noting_counts()

@@ -46,6 +46,7 @@ pub type Store {
   has_unsaved_counts: Bool = false,
   unnoted_since: MonotonicTime? = none,  // when the first lookup was counted that no chore has
   chores: List<Chore> = [],              // those that haven't been done or handed over
+  held: HeldBack = HeldBack {},
 }
   claim @runs.pool.allowance == @settings.allowance
 
@@ -55,6 +56,12 @@ type Changes {
   unsynced: Map<Size, io.File> = Map(),  // the new runs' files, by id
   obsolete: List<Text> = [],             // the files that were replaced
 }
+
+// The answers from a `put-new` on, which wait so that many stored values can share one sync. They
+// may be given once the log has `log_size` of the buffer's bytes.
+type HeldBack { answers: List<u8> = [], log_size: Size = 0 }
+
+const max_held = 1 << 20
 
 const first_log = 1
 
@@ -157,7 +164,8 @@ fn mark_if_found(edit output: List<u8>, found: [u8]?) {
 
 // Does a batch's lookups and writes. `present` adds one answer to a list, on any core, and `emit`
 // gets those lists in order. If a lookup fails, the answers before it are emitted first. The chores
-// go to `take_over`, and one that has counts never comes before those lookups' answers.
+// go to `take_over`, and one that has counts never comes before those lookups' answers. If answers
+// are being held, these may join them.
 pub fn Store.serve<E>(
   edit self,
   batch: Batch,
@@ -181,14 +189,18 @@ pub fn Store.serve<E>(
     round = Batch { ..batch.narrowed(answered, end), writes }
     if end > answered { @look_up(round, present, emit, take_over) }
     answered = end
-    if @is_full() { @make_draft() }
+    if @is_full() {
+      @release_answers(emit, take_over)
+      @make_draft()
+    }
+
     @hand_over(take_over)
-    if @is_note_due() { @note_counts(take_over) }
+    if @is_note_due() { @note_counts(emit, take_over) }
   }
 }
 
-// Does a `put_new` as `serve` does a batch. `present` is told whether the value was stored, and if
-// it was, the answer comes after the chores that make it durable.
+// Does a `put_new` as `serve` does a batch, and tells `present` whether the value was stored. The
+// answer is held. So call `release_answers` before any method but these two, and if either fails.
 pub fn Store.serve_put_new<E>(
   edit self,
   key: [u8],
@@ -197,18 +209,67 @@ pub fn Store.serve_put_new<E>(
   emit: fn(take List<u8>) fails E,
   take_over: fn(take Chore) fails E,
 ) {
-  is_new = @get(key) is none
+  is_new = not @has_value(key)
   if is_new {
     @buffer.add(Entry { key, value })
-    if @is_full() { @make_draft() }
-    @begin_sync()
+    if @is_full() {
+      @release_answers(emit, take_over)
+      @begin_flush()
+    }
+
+    @held.log_size = @buffer.entries.size
   }
 
-  var answer = List<u8>()
-  present(edit answer, is_new)
+  present(edit @held.answers, is_new)
   @hand_over(take_over)
-  emit(answer)
-  if @is_note_due() { @note_counts(take_over) }
+  if @is_note_due() { @note_counts(emit, take_over) }
+}
+
+// Emits the held answers, after the chore that makes their values durable. Later writes aren't
+// logged, since they may have filled the buffer, and a log never holds a full one.
+pub fn Store.release_answers<E>(
+  edit self,
+  emit: fn(take List<u8>) fails E,
+  take_over: fn(take Chore) fails E,
+) {
+  if not @is_holding() { return }
+  HeldBack { answers, log_size } = replace(edit @held, HeldBack {})
+  if log_size > @logged { @begin_logging(log_size) }
+  @hand_over(take_over)
+  emit(answers)
+}
+
+fn Store.is_holding(self) -> Bool { not @held.answers.is_empty() }
+
+// Emits answers, or adds them to those that are held.
+fn Store.give<E>(
+  edit self,
+  take answers: List<u8>,
+  emit: fn(take List<u8>) fails E,
+  take_over: fn(take Chore) fails E,
+) {
+  if @held.answers.size + answers.size > max_held { @release_answers(emit, take_over) }
+  if @is_holding() { @held.answers.append(answers) } else { emit(answers) }
+}
+
+// Makes one lookup, which is counted like any other.
+fn Store.has_value(edit self, key: [u8]) -> Bool {
+  @prepare_lookups()
+  batch = Batch { text: key, first_lookup: 0, keys: [Span { start: 0, end: key.size }], writes: [] }
+  outcome = search(batch, @buffer, @runs, :alone(0), (edit output, found) => {
+    if found is not none { output.push('.') }
+  })
+
+  var uncounted = @runs.no_misses()
+  @accept(outcome, edit uncounted)
+  @end_round(uncounted)
+  not outcome.output.is_empty()
+}
+
+fn Store.prepare_lookups(edit self) {
+  @begin_commit()
+  @runs.assign_memory()
+  @buffer.index()
 }
 
 // These keep a round's answers small, and a core's share of it worth the cost of handing it over.
@@ -222,9 +283,7 @@ fn Store.look_up<E>(
   emit: fn(take List<u8>) fails E,
   take_over: fn(take Chore) fails E,
 ) {
-  @begin_commit()
-  @runs.assign_memory()
-  @buffer.index()
+  @prepare_lookups()
   count = round.keys.size
   shares = List.filled_by(count.ceil_div(lookups_per_search), number => {
     round.narrowed(number * lookups_per_search, min((number + 1) * lookups_per_search, count))
@@ -243,10 +302,10 @@ fn Store.look_up<E>(
       // Large answers can make a round long.
       if count > 1 and @is_note_due() {
         @count_lookups(replace(edit uncounted, @runs.no_misses()))
-        @note_counts(take_over)
+        @note_counts(emit, take_over)
       }
 
-      emit(outcome.output.take())
+      @give(outcome.output.take(), emit, take_over)
       @accept(outcome, edit uncounted)
       if outcome.answered == rest.keys.size { break }
       rest = rest.narrowed(outcome.answered, rest.keys.size)
@@ -255,6 +314,10 @@ fn Store.look_up<E>(
     }
   }
 
+  @end_round(uncounted)
+}
+
+fn Store.end_round(edit self, uncounted: Misses) {
   @count_lookups(uncounted)
   if @periods.current.lookups >= @settings.period {
     @periods.end_period()
@@ -282,11 +345,20 @@ fn Store.count_lookups(edit self, uncounted: Misses) {
 // Copying the counts takes about as long as a lookup, so it isn't done for each.
 const note_delay = 1ms
 
+// HeldBack answers have to go before their counts, which may take a sync.
+const hold_time = 20ms
+
 fn Store.is_note_due(self) -> Bool {
-  @unnoted_since is some(since) and Clock.monotonic() - since >= note_delay
+  delay = if @is_holding() { hold_time } else { note_delay }
+  @unnoted_since is some(since) and Clock.monotonic() - since >= delay
 }
 
-fn Store.note_counts<E>(edit self, take_over: fn(take Chore) fails E) {
+fn Store.note_counts<E>(
+  edit self,
+  emit: fn(take List<u8>) fails E,
+  take_over: fn(take Chore) fails E,
+) {
+  @release_answers(emit, take_over)
   @begin_noting_counts()
   @hand_over(take_over)
 }
@@ -363,8 +435,12 @@ pub fn Store.begin_sync(edit self) {
   @begin_commit()
   if @logged == @buffer.entries.size { return }
   @begin_noting_counts()
-  @chores.push(:log(@log_id, copy @buffer.entries[@logged..]))
-  @logged = @buffer.entries.size
+  @begin_logging(@buffer.entries.size)
+}
+
+fn Store.begin_logging(edit self, end: Size) {
+  @chores.push(:log(@log_id, copy @buffer.entries[@logged..end]))
+  @logged = end
 }
 
 fn Store.begin_saving_counts(edit self) {
@@ -395,6 +471,8 @@ const max_flushes_per_commit = 32
 // Writes the buffer to a draft, and makes any merges that are due. If that fails, what came before
 // is still committed.
 fn Store.make_draft(edit self) {
+  require not @is_holding()
+
   if @buffer.entries.is_empty() { return }
 
   // A merge drops the meters of runs that a kill before the next commit would bring back.

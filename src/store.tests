@@ -512,6 +512,17 @@ test "many lookups of a large value hold only a few answers at once" with Held =
   expect Held.most() <= 2
 }
 
+test "large answers don't pile up behind a put-new" with Held = HeldAnswers {} {
+  create_with_buffer(1 << 20)
+  with_store("db", (edit db) => {
+    db.put("a", List.filled(large_size, u8('x')))
+    db.serve_put_new("b", "", (edit output, _) => output.push('p'), (take _) => {}, (take _) => {})
+    expect db.look_up_kinds("a".repeat(20)) == "p{"L".repeat(20)}".bytes
+  })
+
+  expect Held.most() <= 4
+}
+
 fn Store.misses_and_waste(self) -> List<Int> {
   @meters().flat_map(meter => [meter.misses, meter.observed])
 }
