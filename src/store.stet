@@ -43,8 +43,9 @@ pub type Store {
   drafts: List<SortedFile> = [],
   changes: Changes = Changes {},
   periods: Periods,
+  uncounted: Misses? = none,  // lookups that the meters and the periods haven't been told of
   has_unsaved_counts: Bool = false,
-  unnoted_since: MonotonicTime? = none,  // when the first lookup was counted that no chore has
+  unnoted_since: MonotonicTime? = none,  // when the first lookup was made that no chore has
   chores: List<Chore> = [],              // those that haven't been done or handed over
   held: HeldBack = HeldBack {},
 }
@@ -176,7 +177,7 @@ pub fn Store.serve<E>(
   var answered: Size = 0, written: Size = 0
   while answered < batch.keys.size or written < batch.writes.size {
     // A round ends with the period or at a flush, so its lookups all use the same runs and slices.
-    left_in_period = max(@settings.period - @periods.current.lookups, 1)
+    left_in_period = max(@settings.period - @lookups_in_period(), 1)
     var end = min(batch.keys.size, answered + min(left_in_period, max_round))
     waiting = batch.writes[written..]
     due = waiting[
@@ -233,6 +234,7 @@ pub fn Store.release_answers<E>(
   take_over: fn(take Chore) fails E,
 ) {
   if not @is_holding() { return }
+  @count_lookups()
   HeldBack { answers, log_size } = replace(edit @held, HeldBack {})
   if log_size > @logged { @begin_logging(log_size) }
   @hand_over(take_over)
@@ -260,9 +262,8 @@ fn Store.has_value(edit self, key: [u8]) -> Bool {
     if found is not none { output.push('.') }
   })
 
-  var uncounted = @runs.no_misses()
-  @accept(outcome, edit uncounted)
-  @end_round(uncounted)
+  @accept(outcome)
+  @end_period_if_over()
   not outcome.output.is_empty()
 }
 
@@ -295,18 +296,14 @@ fn Store.look_up<E>(
     cores.map(shares, share => search(share, @buffer, @runs, :together, present))
   }
 
-  var uncounted = @runs.no_misses()
   for number, edit outcome in outcomes {
     var rest = shares[number]
     loop {
       // Large answers can make a round long.
-      if count > 1 and @is_note_due() {
-        @count_lookups(replace(edit uncounted, @runs.no_misses()))
-        @note_counts(emit, take_over)
-      }
+      if count > 1 and @is_note_due() { @note_counts(emit, take_over) }
 
       @give(outcome.output.take(), emit, take_over)
-      @accept(outcome, edit uncounted)
+      @accept(outcome)
       if outcome.answered == rest.keys.size { break }
       rest = rest.narrowed(outcome.answered, rest.keys.size)
       missed_runs = if outcome.failure is some(:put_off(missed)) { missed } else { 0 }
@@ -314,29 +311,35 @@ fn Store.look_up<E>(
     }
   }
 
-  @end_round(uncounted)
+  // Counting visits every section, so the short rounds among `put-new` lines leave it for later.
+  if not @is_holding() { @count_lookups() }
+  @end_period_if_over()
 }
 
-fn Store.end_round(edit self, uncounted: Misses) {
-  @count_lookups(uncounted)
-  if @periods.current.lookups >= @settings.period {
-    @periods.end_period()
-    @runs.end_period()
-  }
+fn Store.lookups_in_period(self) -> Int { @periods.current.lookups + (@uncounted?.lookups else 0) }
+
+fn Store.end_period_if_over(edit self) {
+  if @lookups_in_period() < @settings.period { return }
+  @count_lookups()
+  @periods.end_period()
+  @runs.end_period()
 }
 
-fn Store.accept(edit self, outcome: Outcome, edit uncounted: Misses) {
+fn Store.accept(edit self, outcome: Outcome) {
   match outcome.failure {
     some(:damaged(damaged)) => fail damaged
     some(:unreadable(e)) => fail e
     some(:put_off(_)) | none => {}
   }
 
-  outcome.count_into(edit uncounted)
+  if @uncounted is none { @uncounted = @runs.no_misses() }
+  if edit @uncounted is some(uncounted) { outcome.count_into(edit uncounted) }
   if @unnoted_since is none { @unnoted_since = Clock.monotonic() }
 }
 
-fn Store.count_lookups(edit self, uncounted: Misses) {
+// This has to be done before the runs or their slices change, or the counts are read.
+fn Store.count_lookups(edit self) {
+  uncounted = @uncounted.take() else return
   waste = @runs.count_lookups(uncounted)
   @periods.count_lookups(uncounted.lookups, waste.predicted, waste.observed)
   @has_unsaved_counts = true
@@ -365,10 +368,15 @@ fn Store.note_counts<E>(
 
 // Once its chore is done, the counts so far will soon be saved. Call it before anything slow.
 pub fn Store.begin_noting_counts(edit self) {
+  @count_lookups()
   if @unnoted_since.take() is not none { @chores.push(:note_counts(@counts())) }
 }
 
-fn Store.counts(self) -> Counts { Counts { meters: @runs.meters(), periods: @periods } }
+fn Store.counts(self) -> Counts {
+  require @uncounted is none
+
+  Counts { meters: @runs.meters(), periods: @periods }
+}
 
 // Returns tables of where the memory is, and of predicted and observed wasted reads.
 pub fn Store.stats(edit self) -> Text {

@@ -1,0 +1,71 @@
+#!/usr/bin/env python3
+"""Runs a million put-new lines, and workers that race for the same jobs, on the built program."""
+import os
+import random
+import subprocess
+import time
+from concurrent.futures import ThreadPoolExecutor
+
+PROGRAM = os.environ["PROGRAM"]
+
+
+def run(*arguments, script=""):
+    done = subprocess.run([PROGRAM, *arguments], input=script.encode(), capture_output=True)
+    assert done.returncode == 0 and not done.stderr, done.stderr
+    return done.stdout.decode()
+
+
+def check_million_lines():
+    """Compares them with a dict, and their counts with those of the gets and puts that they mean."""
+    rng = random.Random(1)
+    values, lines, answers, spelled_out = {}, [], [], []
+    for number in range(1_000_000):
+        key = f"id{rng.randrange(700_000)}"
+        lines.append(f"put-new {key} {number}\n")
+        answers.append("exists\n" if key in values else "stored\n")
+        spelled_out.append(f"get {key}\n" + ("" if key in values else f"put {key} {number}\n"))
+        values.setdefault(key, number)
+        if number % 10 == 0:
+            key = f"id{rng.randrange(700_000)}"
+            lines.append(f"get {key}\ndelete {key}\n")
+            answers.append(f"found {values.pop(key)}\n" if key in values else "missing\n")
+            spelled_out.append(lines[-1])
+
+    # There are over 2,000 sections, so it would take half a minute to visit each for every line.
+    for store in ["ids", "spelled-out"]:
+        run(store, "init", "--buffer", "1M", "--section", "200")
+    start = time.monotonic()
+    output = run("ids", "run", script="".join(lines))
+    seconds = time.monotonic() - start
+    assert output == "".join(answers), "an answer is wrong"
+    assert seconds < 20, f"a million lines took {seconds:.0f} s"
+
+    run("spelled-out", "run", script="".join(spelled_out))
+    for command in ["stats", "sections"]:
+        assert run("ids", command) == run("spelled-out", command), f"{command} differs"
+
+
+def claim_jobs(worker):
+    taken = []
+    for job in range(200):
+        # A worker that has waited five seconds for the store is refused, and tries again.
+        command = [PROGRAM, "jobs", "put-new", f"job{job}", worker]
+        while b"in use" in (done := subprocess.run(command, capture_output=True)).stderr:
+            pass
+        assert done.returncode in (0, 1) and not done.stdout and not done.stderr, done
+        if done.returncode == 0:
+            taken.append((job, worker))
+    return taken
+
+
+def check_workers():
+    run("jobs", "init", "--buffer", "200")
+    with ThreadPoolExecutor(3) as pool:
+        taken = sorted(sum(pool.map(claim_jobs, ["ann", "bob", "cy"]), []))
+    assert [job for job, _ in taken] == list(range(200)), "a job was taken twice, or not at all"
+    owners = run("jobs", "run", script="".join(f"get job{job}\n" for job in range(200)))
+    assert owners == "".join(f"found {worker}\n" for _, worker in taken)
+
+
+check_million_lines()
+check_workers()
