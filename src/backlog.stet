@@ -68,6 +68,11 @@ pub fn add(take item: Item) {
   wait_until_lighter_than(max_weight)
 }
 
+// Waits until everything has been done, or for this long, since nobody may be reading the answers.
+pub fn wait_until_done(limit: Duration) {
+  _ = changed.wait_until(limit, () => Backlog.is_lighter_than(1))
+}
+
 // Waits until everything has been done, and ends `work_through`.
 pub fn finish() {
   add(:end)

@@ -1183,3 +1183,17 @@ test "put-new lines that are piped in share their syncs, and exists needs none" 
     }
   })
 }
+
+test "put-new lines that trickle in faster than the disk syncs don't each wait for it"
+    with scenarios {
+  with_small_store(() => {
+    scenarios.set_disk_fault(:slow(2ms))
+    session = start_command("db run")
+    for n in 0..500 {
+      session.type_text("put-new k{n} v\n")
+      scenarios.wait(1ms)
+    }
+
+    expect becomes_true(200ms, () => session.stdout() == "stored\n".repeat(500))
+  })
+}

@@ -79,6 +79,8 @@ fn next_reading(edit db: Store) -> tasks.Next<Reading> {
   queue.pop(readings)
 }
 
+const max_sync_wait = 100ms
+
 fn serve_chunks(edit db: Store) -> BadLine? {
   var number = 0
   loop {
@@ -94,6 +96,12 @@ fn serve_chunks(edit db: Store) -> BadLine? {
         note_counts(edit db)
         number += chunk.line_count
         if chunk.mistake is some(mistake) { return BadLine { number, mistake } }
+
+        // The lines that arrive during this chunk's sync can then share the next.
+        if chunk.pauses.any(pause => pause.command is :put_new(_, _)) {
+          backlog.wait_until_done(max_sync_wait)
+        }
+
         _ = queue.put(spares, chunk)
       }
     }
