@@ -1,8 +1,9 @@
 #!/usr/bin/env python3
-"""Runs a million put-new lines, and workers that race for the same jobs, on the built program."""
+"""Tries put-new on the built program: a million lines, workers that race, and a killed session."""
 import os
 import random
 import subprocess
+import threading
 import time
 from concurrent.futures import ThreadPoolExecutor
 
@@ -67,5 +68,33 @@ def check_workers():
     assert owners == "".join(f"found {worker}\n" for _, worker in taken)
 
 
+def check_killed_session():
+    """It never runs out of lines, and still has to answer them and save its counts as it goes."""
+    run("killed", "init", "--period", "1", "--section", "1000")
+    lines = ["seq", "-f", "put-new id%.0f x", "1000000000"]
+    writer = subprocess.Popen(lines, stdout=subprocess.PIPE)
+    session = subprocess.Popen([PROGRAM, "killed", "run"], stdin=writer.stdout, stdout=subprocess.PIPE)
+    writer.stdout.close()
+    answers = [session.stdout.readline()]
+    reader = threading.Thread(target=lambda: answers.extend(session.stdout))
+    reader.start()
+    time.sleep(1)
+    owed = len(answers)
+    time.sleep(2)
+    session.kill()
+    reader.join()
+    session.wait()
+    writer.wait()
+
+    counted = int(run("killed", "stats").splitlines()[-1].split()[1].replace(",", ""))
+    assert owed <= counted, f"{owed} lines were answered, and {counted} counted"
+    stored = answers.count(b"stored\n")
+    assert stored > 0 and stored >= len(answers) - 1, "only the last answer may be cut short"
+    last = range(max(stored - 5000, 0) + 1, stored + 1)
+    again = run("killed", "run", script="".join(f"put-new id{number} y\n" for number in last))
+    assert again == "exists\n" * len(last), "a stored value was lost"
+
+
 check_million_lines()
 check_workers()
+check_killed_session()
