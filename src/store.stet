@@ -210,6 +210,18 @@ pub fn Store.serve_put_new<E>(
   emit: fn(take List<u8>) fails E,
   take_over: fn(take Chore) fails E,
 ) {
+  // It makes one lookup, and writes this value just if that found none.
+  claim Store.has_value.calls.size == 1 and WriteBuffer.add.calls.size <= 1
+  claim before WriteBuffer.add(_, added) {
+    added.key == key and added.value == value and Store.has_value(key: key) returned false
+  }
+
+  claim if succeeds {
+    WriteBuffer.add called or Store.has_value(key: key) returned true
+  }
+
+  claim if Store.has_value returned true { @buffer.entries == old @buffer.entries }
+
   is_new = not @has_value(key)
   if is_new {
     @buffer.add(Entry { key, value })
@@ -412,6 +424,18 @@ pub fn Store.put(edit self, key: [u8], value: [u8]) { @write(Entry { key, value 
 
 // Stores the value if the key has none, and returns whether it did.
 pub fn Store.put_new(edit self, key: [u8], value: [u8]) -> Bool {
+  // It makes one lookup, writes this value just if that found none, and says which it was.
+  claim Store.get.calls.size == 1 and Store.put.calls.size <= 1
+  claim before Store.put(_, put_key, put_value) {
+    put_key == key and put_value == value and Store.get(key: key) returned none
+  }
+
+  claim if succeeds {
+    if result { Store.put returned _ } else { Store.get(key: key) returned some(_) }
+  }
+
+  claim never uses WriteBuffer.add except [Store.put]
+
   if @get(key) is not none { return false }
   @put(key, value)
   true
