@@ -1136,6 +1136,9 @@ test "whatever fails, a key that was answered as stored can't be taken again" wi
 
     right = script_of("stored, found 1, stored, stored, exists, stored")
     expect right.starts_with(outcome.stdout) and (outcome.stdout == right or outcome.exit_code != 0)
+
+    // A log that held a full buffer would have no room for this write before the lookup.
+    expect run_command("db run", "put z 1\nget z\n") == CommandResult { stdout: "found 1\n" }
     after = run_command("db run", script_of("put-new a 3, put-new b 3, put-new d 3, put-new e 3"))
     expect after.exit_code == 0
     expect after.stdout.starts_with("exists\n".repeat(outcome.stdout.count("stored")))

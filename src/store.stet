@@ -360,7 +360,7 @@ fn Store.count_lookups(edit self) {
 // Copying the counts takes about as long as a lookup, so it isn't done for each.
 const note_delay = 1ms
 
-// HeldBack answers have to go before their counts, which may take a sync.
+// Held answers have to go before their counts, which may take a sync.
 const hold_time = 20ms
 
 fn Store.is_note_due(self) -> Bool {
