@@ -73,6 +73,9 @@
 - A `put-new` that's killed, or exits with 3, may have stored its value without saying so.
 - A session holds only a few answers of over 256K at once, however many lookups wait. It reads such
   values one at a time, on one core.
+- In `run`, the answers to a `put-new` and to the lookups after it wait for one shared sync. That's
+  begun once the lines that have arrived are done, or sooner: after 20 ms, at 1 MB of answers, or at a
+  flush, `sync`, `stats` or `sections`.
 - One command has a store at a time. Another waits for up to 5 seconds, and then exits with 2.
 - A bad line stops `run` with exit code 2, and the writes above it are kept. Empty lines are skipped.
 - A script's file is read to its end, with any lines that are added meanwhile. If it shrinks, or the

@@ -19,6 +19,7 @@ Build it with `stet build -o tiered`. Then:
 |-|-|
 | `init` | Makes a store. `--memory` is the allowance (1M), `--period` the number of lookups between reassignments (10000), `--buffer` how much is written before a new file (4M), and `--section` the most keys in a section (65536). |
 | `put KEY VALUE`, `delete KEY` | The write is durable once the command exits with 0. |
+| `put-new KEY VALUE` | Does a `put` if the key has no value. Otherwise it leaves the old value alone, and exits with 1. |
 | `get KEY` | Prints the value, or exits with 1 if there's none. |
 | `flush` | Writes the buffered writes to a file, and makes any merges that are due. |
 | `stats` | Shows each file's loaded slices, and predicted and observed wasted reads. |
@@ -27,13 +28,18 @@ Build it with `stet build -o tiered`. Then:
 | `run` | Does the commands on standard input, and answers as it goes. |
 
 If a key or a value may begin with `-`, write `--` first, as in `put -- KEY VALUE`. Without that,
-`put`, `get` and `delete` refuse what looks like an option, even `-h` and `--help`. A negative number
-needs no `--`. For their help, write `tiered DIR help put`.
+`put`, `put-new`, `get` and `delete` refuse what looks like an option, even `-h` and `--help`. A
+negative number needs no `--`. For their help, write `tiered DIR help put`.
 
-`run` takes `put`, `get`, `delete`, `flush`, `stats`, `sections` and `sync`, one on each line. It
-answers a `get` with `found VALUE` or `missing`. Writes are durable once a `sync` has answered
-`synced`, or the run has exited with 0. In its keys and values, `\s` is a space, `\n` and `\r` are
-line ends, and `\\` is a backslash.
+`run` takes `put`, `put-new`, `get`, `delete`, `flush`, `stats`, `sections` and `sync`, one on each
+line. It answers a `get` with `found VALUE` or `missing`, and a `put-new` with `stored` or `exists`.
+Writes are durable once a `sync` has answered `synced`, a `put-new` has answered `stored`, or the run
+has exited with 0. In its keys and values, `\s` is a space, `\n` and `\r` are line ends, and `\\` is a
+backslash.
+
+So just one of several workers gets a job that they all claim like this:
+
+    ./tiered db put-new job17 "$worker" && do_job 17
 
 The exit code is 2 if a command is refused, and 3 if a file is damaged or can't be read or written.
 
@@ -175,6 +181,9 @@ nothing can crash.
   against the section that covers its key, and no other read. Its counts of the misses that got past
   each number of slices are exact too, and a section's meter gains just its own misses and wasted
   reads. Passing each search's counts to the meters once, and saving and showing them, are only tested.
+- **`put-new` (rule 12).** By itself or in `run`, it makes one lookup of its key, and writes its value
+  just if that lookup says that there's none. That the lookup's answer is right, beyond what's proved
+  under Lookups, and reporting the outcome, are only tested.
 - **Flushes (rule 4).** The write buffer is cut into parts in order of key. Together they have each
   key's last write, in order, and nothing else. Filling the buffer and writing the parts to the file
   are only tested.
@@ -192,8 +201,8 @@ nothing can crash.
 - **Commits (rule 5).** A commit syncs the files that it's given and makes its new log before it saves
   the manifest, and only then removes old files. A batch of the log is written whole and synced, and is
   marked as in doubt until then. Only after that is the log's new size recorded. That a commit is given
-  the right files, that `synced` waits for all this, writing that record, and recovery, are only
-  tested.
+  the right files, that `synced` and `stored` wait for all this, writing that record, and recovery, are
+  only tested.
 - **Moved stores (rule 5).** A command other than `init` opens a folder for editing only once. That it
   leaves alone a store that has taken the place of its own is only tested.
 - **Damage (rule 6).** The blocks that a lookup or a merge reads, and the slices that are loaded,
@@ -220,8 +229,13 @@ nothing can crash.
   files short, or zeroing its end, gives an error or changes no answer.
 - A session that's killed, idle or busy, leaves the plain model's counts and forecasts up to some
   lookup, and lacks none that it answered two seconds before (rule 8).
-- Whatever its arguments, a `put`, `get` or `delete` is done, or else refused with no change (rule 10).
-- A batch of lookups holds at most two large answers at once, wherever their values are kept.
+- Whatever its arguments, a `put`, `put-new`, `get` or `delete` is done, or else refused with no change
+  (rule 10).
+- Of `put-new` commands that race for a key, just one stores its value. A key that was answered as
+  `stored` can't be taken again after a kill, a power cut or a disk error (rules 5 and 13).
+- A million `put-new` lines leave the same `stats` and `sections` as the gets and puts that they mean.
+- A batch of lookups holds at most two large answers at once, wherever their values are kept. Behind
+  a `put-new` that's waiting for its sync, up to 1 MB of answers are held as well.
 - A script is read whole, however its bytes are timed, and even if its file grows.
 - Wasted reads match the reads that the disk saw, each slice halves them, the predictions come close
   under a steady load, and the memory follows a load that shifts, between files and within one.
@@ -252,6 +266,11 @@ whole files do, and writes no longer. The work at the end of each period adds to
 short for the size of the store. It's 1.6 times with 30 million keys and 60M of slices, and 15 times
 with 3 million keys and `--period 1`. A caller that waits for each answer takes 1.3 times as long with
 3 million keys, and twice as long with 30 million.
+
+`put-new` lines are looked up one at a time, on one core, and those that are piped in share their disk
+syncs. A million take 0.6 s in an empty store, 1.5 s among 5 million keys, and 3 s if those are in
+sections of 1,024. Each full buffer is made durable at once, so with `--buffer 4K` they take 15 s. A
+caller that waits for each answer waits for one disk sync with each `stored`.
 
 Values of over 256K are read one at a time. 50,000 lookups, of which every hundredth finds a 10 MB
 value, take 28 MB.
