@@ -157,59 +157,62 @@ can fall behind too.
 The rules are numbered as in NOTES.md. The proofs are about calls that return, unless they say that
 nothing can crash.
 
+Each proof covers one step. Passing its result to the next step, saving it in a file, reading it back
+and printing it are only tested. So three promises are proved only in part, and tested as a whole: that
+a lookup gives the last value written (rule 4), that a stored write survives a crash (rule 5), and that
+`put-new` never replaces a value (rule 12).
+
 **Proved**
 - **Filters (rule 1).** A key that's added to a filter gets through it, however few slices are loaded
-  and whatever else is added. Each key in a stretch of a new section is hashed, and each batch of
-  hashes gets into the filter that the footer records for it. The slices that are loaded for a section
-  are its first ones, going by the sizes and checksums there. Cutting a file into sections and those
-  into stretches, and gathering their hashes into batches, are only tested and counted.
+  and whatever else is added. The slices that are loaded for a section are its own first ones, going by
+  their sizes and checksums. That a new section's filter is given all of its keys is only tested,
+  though their number is checked.
 - **Lookups (rules 1 and 4).** In each file whose range covers its key, a lookup goes by the last
-  section that begins at or before the key. It reads each file where that section's loaded slices pass
-  it, until it finds the key there or in something newer. It reads no other file, and none twice. A
-  lookup that's put off, because its value is large, says just which files it has read. Taking it up
-  from there, recording each file's range and its sections' first keys, finding a key in the write
-  buffer, and printing what was found, are only tested.
-- **Memory (rules 2, 3 and 11).** All the sections' loaded slices never take more than the allowance that
-  was set, even while they're being changed. At every lookup, they're just those that the current
-  forecasts call for: each next slice saves the most per byte of those that fit, a tie goes to the
-  older file and then to the earlier section, and there's no room for another. In that, no section
-  is expected to miss less than half of its fair share, or less than its own forecast. One that's
-  raised to the half has all its slices' savings raised in proportion, and the others go by their
-  forecasts. Making the forecasts, when they're revised, working out each section's part of its file's
-  keys, and saving the allowance for the next command, are only tested.
-- **Counts (rule 7).** For the lookups that a search answers, it counts each fruitless read once,
-  against the section that covers its key, and no other read. Its counts of the misses that got past
-  each number of slices are exact too, and a section's meter gains just its own misses and wasted
-  reads. Passing each search's counts to the meters once, and saving and showing them, are only tested.
-- **`put-new` (rule 12).** By itself or in `run`, it makes one lookup of its key, and writes its value
-  just if that lookup says that there's none. That the lookup's answer is right, beyond what's proved
-  under Lookups, and reporting the outcome, are only tested.
-- **Flushes (rule 4).** The write buffer is cut into parts in order of key. Together they have each
-  key's last write, in order, and nothing else. Filling the buffer and writing the parts to the file
-  are only tested.
-- **Merges (rule 4).** Given four sorted stretches of entries, the result has each key's newest entry,
-  in order, and nothing else. It drops deletions only if it's told to. Reading those stretches from
-  the files, newest first, and deciding when deletions may go, are only tested.
-- **The block index (rule 4).** An index leads a key to the last block whose fence is at most the key.
-  A new block's fence lies between its first key and the last key before it. If the block that's read
-  has the key, the scan finds it. Cutting entries into blocks, saving an index, giving each file's
-  search its own index, and reading the first release's, are only tested.
-- **Choosing merges (rule 9).** A size is put in the tier whose ends it lies between, and no file
-  that's chosen is in a higher tier than the newest one chosen. So a file of 16K or more is never
-  merged for the sake of one that's a quarter of its size or less. That the store passes each file's
-  size and merges those chosen, and that merges keep the number of files down, are only tested.
-- **Commits (rule 5).** A commit syncs the files that it's given and makes its new log before it saves
-  the manifest, and only then removes old files. A batch of the log is written whole and synced, and is
-  marked as in doubt until then. Only after that is the log's new size recorded. That a commit is given
-  the right files, that `synced` and `stored` wait for all this, writing that record, and recovery, are
-  only tested.
+  section that begins at or before the key. It reads the file just if that section's loaded slices
+  pass the key and nothing newer has it, and reads no file twice. Only tested: that the answer is the
+  value or deletion that was found, finding a key in the write buffer, recording where files and
+  sections begin and end, and resuming a lookup that was put off because its value is large.
+- **Memory (rules 2 and 3).** Loaded slices never take more than the allowance, even while they're
+  being changed. At every lookup, they're just those that the current forecasts call for. Each next
+  slice is the one that's expected to save the most per byte, of those that fit, until no more fit. A
+  tie goes to the older file, and then to the earlier section. Making and revising the forecasts, and
+  measuring how much a slice rules out, are only tested.
+- **Quiet sections (rule 11).** When memory is handed out, a section that's forecast to miss less than
+  half of its fair share is expected to miss that half, and its slices' savings rise in proportion. The
+  others go by their forecasts. Working out a section's part of its file's keys is only tested.
+- **Counts (rule 7).** A batch of lookups counts each miss and each fruitless read once, against the
+  section that covers its key, and counts no other read. It also counts exactly how many slices each
+  miss got past. That each batch is added to the totals just once, and the predicted waste, are only
+  tested.
+- **`put-new` (rule 12).** By itself or in `run`, it asks the store once whether its key has a value,
+  and writes its own just if the answer is no. That this answer is right, and that the exit code or
+  `stored` or `exists` matches what was done, are only tested.
+- **Flushes (rule 4).** Sorting the write buffer gives each key's last write, in order of key, and
+  nothing else. Filling the buffer is only tested.
+- **Merges (rule 4).** Merging four sorted stretches of entries gives each key's newest entry, in order
+  of key, and nothing else. It drops deletions only if it's told to. Cutting the files into stretches,
+  telling which is newest, and deciding when deletions may go, are only tested.
+- **Finding a key in a file (rule 4).** A file is cut into blocks, and its index has a dividing key
+  for each. The index leads a key to the last block whose dividing key is at most that key, and if the
+  block has the key, it's found. A new block's dividing key is above the keys before it, and at most
+  its own first. Cutting the blocks, and reading the first release's index, are only tested.
+- **Choosing merges (rule 9).** A size is put in the tier whose ends it lies between, and no file in a
+  merge is in a higher tier than the newest one. So a file of 16K or more is merged only if the newest
+  file in that merge is over a quarter of its size. A large new file can still be rewritten along with
+  three tiny older ones. That due merges are made, and keep the number of files down, is only tested.
+- **The order of saving (rule 5).** The manifest, which lists the store's files, is saved after the new
+  files are synced and the new log is made, and before the files that they replace are removed. A batch
+  of the log is written whole and synced, and is marked as in doubt until then. Only after that is the
+  log's new size recorded. Only tested: that these are the right files, that the manifest and the new
+  log reach the disk, that `synced`, `stored` and exit code 0 wait for all this, and recovery.
 - **Moved stores (rule 5).** A command other than `init` opens a folder for editing only once. That it
   leaves alone a store that has taken the place of its own is only tested.
 - **Damage (rule 6).** The blocks that a lookup or a merge reads, and the slices that are loaded,
-  match their checksums.
-- **Parsing.** No bytes can crash or hang the parser of lines, or crash the decoder of entries,
-  shortcuts included. An entry reads back as it was written. That the parser's shortcut gives the
-  general parser's requests is only tested.
+  match their checksums. Those are kept in the same file, so they don't reveal a whole file that's
+  been replaced by another store's of the same name.
+- **Parsing.** No bytes can crash or hang the parser of `run`'s lines, or crash the decoder of stored
+  entries. An entry decodes to the key and value that were encoded. That a line is understood
+  correctly, escapes included, is only tested.
 
 **Checked as it runs**
 - Every footer, manifest, log batch and file of counts has a checksum too. A file is refused as damaged
