@@ -1200,3 +1200,15 @@ test "put-new lines that trickle in faster than the disk syncs don't each wait f
     expect becomes_true(200ms, () => session.stdout() == "stored\n".repeat(500))
   })
 }
+
+test "my files that are named by their dates stay in the store's folder" with scenarios {
+  on_empty_machine(() => {
+    succeed(["init"])
+    write_file("db/20270107.log", "notes\n")
+    write_file("db/202701.run", "more notes\n")
+    input = script_of("put user:1 ann, put user:12 bob, put price 1250, flush, get user:1")
+    expect run_command("db run", input) == CommandResult { stdout: "found ann\n" }
+    expect scenarios.read_file("db/20270107.log") == "notes\n"
+    expect scenarios.read_file("db/202701.run") == "more notes\n"
+  })
+}
