@@ -6,6 +6,7 @@ import server/scenarios {
 import bytes
 import random
 import ./plain { PlainStore, without_padding }
+import ./write_log
 
 fn on_empty_machine(scene: fn()) { scenarios.run(main, autostart: false, scene) }
 
@@ -1210,5 +1211,57 @@ test "my files that are named by their dates stay in the store's folder" with sc
     expect run_command("db run", input) == CommandResult { stdout: "found ann\n" }
     expect scenarios.read_file("db/20270107.log") == "notes\n"
     expect scenarios.read_file("db/202701.run") == "more notes\n"
+  })
+}
+
+// Returns a name that's like one of a new store's, and that README.md doesn't reserve.
+fn any_name_of_mine(edit rng: random.Rng) -> Text {
+  own: List<Text> = ["manifest", "counts", "recent-counts", "log-size", "000002.run", "000009.log"]
+  (like, ending) = (own[rng.below(own.size)], ["run", "log"][rng.below(2)])
+  name = match rng.below(5) {
+    0 => "{like}.old"
+    1 => "0{like}"
+    2 => "{rng.below(30)}.{ending}"
+    else => "{(10_100 + rng.below(1 << rng.below(63))).zero_pad(6)}.{ending}"
+  }
+
+  // Another program may be in the middle of saving it.
+  match rng.below(6) {
+    0 => ".{name}.0123456789abcdef.saving~"
+    1 => ".partial-tree-of-{like}"
+    else => name
+  }
+}
+
+test "no command removes or changes a file whose name isn't reserved" (seed: u32) with scenarios {
+  var rng = random.new(seed)
+  mine = List.filled_by(8, _ => "db/{any_name_of_mine(edit rng)}")
+  commands: List<Text> = ["get a", "put a 1", "put-new b 2", "flush", "stats", "set-memory 9"]
+  on_empty_machine(() => {
+    succeed(["init --buffer {1 + rng.below(200)}"])
+    for path in mine { write_file(path, path) }
+    expect run_command("db run", any_script(edit rng, 10, spread: 20) + "\n").exit_code == 0
+    for _ in 0..2 {
+      expect run_command("db {commands[rng.below(commands.size)]}").exit_code <= 1
+    }
+
+    for path in mine { expect scenarios.read_file(path) == path }
+  })
+}
+
+test "whatever fails, the next command leaves just the store's files and mine" with scenarios {
+  on_empty_machine(() => {
+    succeed(["init --buffer 8", "put a 1", "flush"])
+    write_file("db/202701.run", "mine")
+    _ = simulate(
+      () => run_command("db run", script_of("put b 1, sync, get b") + "put c 1\n".repeat(6))
+    )
+
+    stats = run_command("db stats").stdout
+    needed = ["manifest", "counts", "recent-counts", "log-size", "202701.run"]
+    paths = files_in("db").keys().map(path => "{path.trim_prefix("db/")}")
+    others = paths.filter(name => not needed.has(name) and not stats.contains("\n{name} "))
+    expect others == [write_log.file_name(read_manifest().log)]
+    expect scenarios.read_file("db/202701.run") == "mine"
   })
 }
