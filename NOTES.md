@@ -23,6 +23,7 @@
 12. `put-new` never replaces a value, wherever that value is kept.
 13. Of several `put-new` commands for a key with no value, even at the same time, just one stores its
     value, unless the key is deleted in between.
+14. The store never removes or changes a file of mine, unless it has a name that README.md reserves.
 
 ## Other rules that a user would notice
 - Each new file is cut, in order of key, into sections of `--section` keys, and the last has the rest.

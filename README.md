@@ -43,6 +43,20 @@ So just one of several workers gets a job that they all claim like this:
 
 The exit code is 2 if a command is refused, and 3 if a file is damaged or can't be read or written.
 
+### The store's names
+
+Other files may be kept in a store's folder. These names belong to the store, which may change or
+remove whatever has them, as it does when it clears up after a crash:
+- `manifest`, `counts`, `recent-counts`, `log-size` and `syncing`.
+- A number that's padded to six digits, and then `.run` or `.log`, if it's under the number of the
+  store's log plus 10,000. A new store's log is `000001.log`, so it has the numbers up to `010000`.
+- `.NAME.DIGITS.saving~`, where NAME is one of those.
+
+A file with a higher number, such as `202701.run` or `20270107.log`, is yours. Once a command has
+started with it there, it stays yours for as long as you keep it, since the store skips that number.
+
+### Damage
+
 One kind of damage can go unnoticed. The file `log-size`, which says how much of the log is durable,
 has no disk sync of its own. If a power cut loses its latest sizes, and the end of the log is also
 damaged before the next command, the writes there are dropped with no error.
@@ -290,6 +304,7 @@ choices that the spec left open.
 | A write | write_buffer.stet, flush.stet, merge.stet, sorted_file.stet (cutting sections), run.stet (adding the filters) and chores.stet (making it durable) |
 | The log | write_log.stet, and log_size.stet (how much of it is durable) |
 | The counts | misses.stet (adding them up), counts.stet (saving them) and periods.stet |
+| Clearing up after a crash | leftovers.stet |
 | `run` | session.stet, input.stet and chunk.stet |
 | The plain model | plain.tests |
 | The longer proofs | src/proofs/, which the code can be read without |

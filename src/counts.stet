@@ -34,7 +34,7 @@ pub fn Counts.section_count(self) -> Int {
   count
 }
 
-const file_name = "counts"
+pub const file_name = "counts"
 
 // What a session has counted since then is saved with no sync, so that nothing waits for the disk.
 // That has a file of its own, since a power cut may leave it damaged.

@@ -1257,11 +1257,34 @@ test "whatever fails, the next command leaves just the store's files and mine" w
       () => run_command("db run", script_of("put b 1, sync, get b") + "put c 1\n".repeat(6))
     )
 
+    // The simulation may cut the power after this command, which brings back what it removed.
+    expect run_command("db stats").exit_code == 0
+
     stats = run_command("db stats").stdout
     needed = ["manifest", "counts", "recent-counts", "log-size", "202701.run"]
     paths = files_in("db").keys().map(path => "{path.trim_prefix("db/")}")
     others = paths.filter(name => not needed.has(name) and not stats.contains("\n{name} "))
     expect others == [write_log.file_name(read_manifest().log)]
     expect scenarios.read_file("db/202701.run") == "mine"
+  })
+}
+
+test "a store that reaches the numbers of my files skips them" with scenarios {
+  on_empty_machine(() => {
+    succeed(["init --buffer 4"])
+    mine = ["db/202701.run", "db/202703.log"]
+    for path in mine { write_file(path, "mine") }
+    succeed(["put a 1"])
+
+    // This stands in for 100,000 flushes.
+    write_file("db/manifest", checked.seal(bytes.encode(manifest.Manifest {
+      ..read_manifest(),
+      next_id: 202_701,
+    })))
+
+    succeed(["put b 2", "put c 3"])
+    expect run_command("db run", "get a\nget b\nget c\n").stdout == "found 1\nfound 2\nfound 3\n"
+    expect read_manifest().runs == [2, 202_702, 202_705]
+    for path in mine { expect scenarios.read_file(path) == "mine" }
   })
 }

@@ -11,6 +11,7 @@ import ./chores { Chore, Commit, Keeper }
 import ./counts { Counts }
 import ./entry { Entry, Span }
 import ./flush { flush }
+import ./leftovers
 import ./manifest { Manifest, Settings }
 import ./merge { merge }
 import ./misses { Misses }
@@ -34,6 +35,7 @@ pub type Store {
   pub readonly folder: read io.Folder,  // shared with whoever does the chores
   settings: Settings,
   next_id: Size,
+  skipped_ids: Set<Size>,
   log_id: Size,
   buffer: WriteBuffer,
   logged: Size,  // how many of the buffer's bytes the log has
@@ -113,7 +115,12 @@ fn open(folder: io.Folder) -> Store {
   for age, id in saved.runs { runs.insert(age, run.open(folder, id)) }
 
   buffer = write_log.recover(folder, saved.log)
-  remove_leftovers(folder, saved)
+
+  // The manifest has to be durable first, or a power cut could bring back one that needs these.
+  names = folder.list_names()
+  for name in names {
+    if leftovers.is_leftover(name, saved) { folder.remove(name, durable: false) }
+  }
 
   var periods = Periods.new()
   if counts.load(folder) is some(counted) {
@@ -125,18 +132,12 @@ fn open(folder: io.Folder) -> Store {
     folder,
     settings: saved.settings,
     next_id: saved.next_id,
+    skipped_ids: leftovers.users_ids(names, saved),
     log_id: saved.log,
     logged: buffer.entries.size,
     buffer,
     runs,
     periods,
-  }
-}
-
-// The manifest has to be durable first, or a power cut could bring back one that needs these files.
-fn remove_leftovers(folder: io.Folder, current: Manifest) {
-  for name in folder.list_names() {
-    if current.is_leftover(name) { folder.remove(name, durable: false) }
   }
 }
 
@@ -584,13 +585,14 @@ fn Store.add_run(edit self, age: Size, take draft: SortedFile) {
 fn Store.writer(self, id: Size) -> Writer { Writer.create(@folder, id, @settings.section_size) }
 
 fn Store.new_id(edit self) -> Size {
+  while @skipped_ids.has(@next_id) { @next_id += 1 }
   @next_id += 1
   @next_id - 1
 }
 
 fn Store.manifest(self) -> Manifest {
   runs = @runs.members.map(member => member.run.id())
-  Manifest { settings: @settings, runs, log: @log_id, next_id: @next_id }
+  Manifest { settings: @settings, runs, log: @log_id, next_id: @next_id, skipped: @skipped_ids }
 }
 
 // Makes runs of the drafts. Once its chores are done, every flush so far is durable.
