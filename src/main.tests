@@ -1288,3 +1288,28 @@ test "a store that reaches the numbers of my files skips them" with scenarios {
     for path in mine { expect scenarios.read_file(path) == "mine" }
   })
 }
+
+fn cut_off_at(line: Int) -> Text { "tiered: line {line}: its line end is missing\n" }
+
+test "a line that's cut off isn't done, and the lines above it are" with scenarios {
+  on_empty_machine(() => {
+    succeed(["init", "put user:1 ann", "put user:12 bob", "put price 1250", "flush"])
+    cases: List<(Text, Text, Int)> = [
+      ("put a 1\ndelete user:1", "", 2),
+      ("get user:1\n\nput-new job7 ann\nput price 12", "found ann\nstored\n", 4),
+      ("get a\nget price\r\nget job7\nget user:1", "found 1\nfound 1250\nfound ann\n", 4),
+      ("put-new job8 bo\r", "", 1),
+      ("sync\n\r", "synced\n", 2),
+      ("\u{feff}", "", 1),
+    ]
+
+    for (input, stdout, line) in cases {
+      expect run_command("db run", input)
+        == CommandResult { exit_code: 2, stdout, stderr: cut_off_at(line) }
+    }
+
+    expect run_command("db run", "") == CommandResult {}
+    expect run_command("db run", "get job8\nget user:1\nget user:12\n\n")
+      == CommandResult { stdout: "missing\nfound ann\nfound bob\n" }
+  })
+}
