@@ -76,6 +76,9 @@ pub fn Chunk.parse(edit self, take text: List<u8>, lines: Span) {
   claim never panics
   claim terminates
 
+  // Lines that don't end with a line feed are never taken for a whole script.
+  claim if lines.start < lines.end and (old text)[lines.end - 1] != '\n' { @mistake is not none }
+
   _ = @take_text()
   (@text, @line_count, @mistake) = (text, 0, none)
   whole_lines_end = if lines.of(@text).find_last('\n') is some(at) {
@@ -231,6 +234,14 @@ fn Chunk.parse_any_line(edit self, lines: Span) -> Size {
   claim never panics
   claim terminates
   claim lines.start < result <= lines.end and @line_count == old @line_count + 1
+
+  // Bytes that have no line feed after them are a mistake, and ask for nothing.
+  claim if not lines.bytes(old @text).has('\n') {
+    @mistake is not none
+      and @keys == old @keys
+      and @writes == old @writes
+      and @pauses == old @pauses
+  }
 
   // The later lines are left as they were.
   claim @text.size == old @text.size

@@ -1313,3 +1313,24 @@ test "a line that's cut off isn't done, and the lines above it are" with scenari
       == CommandResult { stdout: "missing\nfound ann\nfound bob\n" }
   })
 }
+
+test "wherever a script is cut off, just its whole lines are done and counted" (seed: u32)
+    with scenarios {
+  var rng = random.new(seed)
+  settings = Settings { buffer_size: 1 + rng.below(300), allowance: 20, period: 5 }
+  script = any_script(edit rng, 1 + rng.below(20), spread: 10)
+  sent = script.first_bytes(rng.below(script.size + 1))
+  whole = sent.first_bytes(sent.find_last('\n').map(at => at + 1) else 0)
+  after = "flush\n" + List.filled_by(30, _ => "get {any_key(edit rng, 10)}\n").join("") + "stats\n"
+
+  var model = PlainStore.new(settings)
+  on_empty_machine(() => {
+    init_with(settings)
+    outcome = run_command("db run", sent)
+    expect without_padding(outcome.stdout) == model.run(whole)
+    expect (outcome.exit_code, outcome.stderr)
+      == if sent == whole { (0, "") } else { (2, cut_off_at(whole.count("\n") + 1)) }
+    power_loss()
+    expect without_padding(run_command("db run", after).stdout) == model.run(after)
+  })
+}
