@@ -24,6 +24,7 @@
 13. Of several `put-new` commands for a key with no value, even at the same time, just one stores its
     value, unless the key is deleted in between.
 14. The store never removes or changes a file of mine, unless it has a name that README.md reserves.
+15. `run` never does a line that has no line end.
 
 ## Other rules that a user would notice
 - Each new file is cut, in order of key, into sections of `--section` keys, and the last has the rest.
@@ -78,7 +79,8 @@
   begun once the lines that have arrived are done, or sooner: after 20 ms, at 1 MB of answers, or at a
   flush, `sync`, `stats` or `sections`.
 - One command has a store at a time. Another waits for up to 5 seconds, and then exits with 2.
-- A bad line stops `run` with exit code 2, and the writes above it are kept. Empty lines are skipped.
+- `run` skips empty lines, and a byte-order mark at the start. A mark with nothing after it is a line
+  that has no end. Such a line is reported as that, whatever else is wrong with it.
 - A script's file is read to its end, with any lines that are added meanwhile. If it shrinks, or the
   input fails, `run` exits with 3, and the writes since the last `sync` may be lost.
 - A command stays with the store that it first opened, even if that folder is moved or replaced.

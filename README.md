@@ -37,6 +37,10 @@ Writes are durable once a `sync` has answered `synced`, a `put-new` has answered
 has exited with 0. In its keys and values, `\s` is a space, `\n` and `\r` are line ends, and `\\` is a
 backslash.
 
+Each line needs its line feed. Any bytes after the last one are a bad line, since the script may have
+been cut off there. A bad line isn't done, and `run` exits with 2. The lines above it are answered, and
+their writes are kept.
+
 So just one of several workers gets a job that they all claim like this:
 
     ./tiered db put-new job17 "$worker" && do_job 17

@@ -69,8 +69,8 @@ pub fn Chunk.batch_before(self, pause: Size) -> Batch {
   }
 }
 
-// Replaces the chunk with the lines in a span of `text`. Only at the end of the input may the last
-// have no ending.
+// Replaces the chunk with the lines in a span of `text`. If the last has no line feed, the input
+// has ended in the middle of it.
 pub fn Chunk.parse(edit self, take text: List<u8>, lines: Span) {
   proved require lines.start <= lines.end and lines.end + padding <= text.size
   claim never panics
@@ -93,6 +93,8 @@ pub fn Chunk.parse(edit self, take text: List<u8>, lines: Span) {
 
     // The quick parser's scans stop at this line feed at the latest.
     invariant at >= whole_lines_end or @text[whole_lines_end - 1] == '\n'
+    invariant @mistake is not none or at <= whole_lines_end
+    invariant every later in max(at, whole_lines_end)..lines.end { @text[later] != '\n' }
     decreases lines.end - at
 
     plain_before = @keys.size + @writes.size
@@ -243,14 +245,21 @@ fn Chunk.parse_any_line(edit self, lines: Span) -> Size {
       and @pauses == old @pauses
   }
 
+  claim @mistake is not none or (old @text)[result - 1] == '\n'
+
   // The later lines are left as they were.
   claim @text.size == old @text.size
     and every at in result..@text.size { @text[at] == (old @text)[at] }
 
   (written, rest) = lines.of(@text).cut('\n')
-  line = if rest is none { written } else { written.strip_suffix("\r") else written }
-  next = lines.end - (rest?.size else 0)
   @line_count += 1
+  later = rest else {
+    @mistake = :no_line_end
+    return lines.end
+  }
+
+  line = written.strip_suffix("\r") else written
+  next = lines.end - later.size
   if line.is_empty() { return next }
 
   request = script.parse(line) catch mistake {

@@ -6,8 +6,11 @@ data Parsed { requests: List<Request> = [], line_count: Size = 0, mistake: Mista
 fn parse_each_line(input: [u8]) -> Parsed {
   var parsed = Parsed {}
   for written in input.split_inclusive('\n') {
-    line = written.strip_suffix("\r\n") else written.strip_suffix("\n") else written
     parsed.line_count += 1
+    line = written.strip_suffix("\r\n")
+      else written.strip_suffix("\n")
+      else return Parsed { ..parsed, mistake: :no_line_end }
+
     if line.is_empty() { continue }
     parsed.requests.push(script.parse(line) catch mistake { return Parsed { ..parsed, mistake } })
   }

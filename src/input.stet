@@ -57,7 +57,9 @@ pub fn Input.next(edit self, take spare: Chunk) -> Chunk? {
   if size + padding == text.size { @chunk_size *= 4 }
   if @has_ended { lines_end = size }
   @unfinished_line = copy text[lines_end..size]
-  has_mark = @is_at_start and text[..lines_end].starts_with(byte_order_mark)
+
+  // A mark with nothing after it is the start of a line that was cut off.
+  has_mark = @is_at_start and lines_end > byte_order_mark.size and text.starts_with(byte_order_mark)
   @is_at_start = false
 
   var parsed = spare

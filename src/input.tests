@@ -61,7 +61,7 @@ test "a line isn't cut off where its file ended when the session began"
 
 test "a file is read to its end, unless it has shrunk" (numbers: List<u16>, first_size: u8)
     with Stdin = FakeStdin.new([]) {
-  script = numbers.map(number => "get {number}").join("\n")
+  script = numbers.map(number => "get {number}\n").join("")
   Stdin.input = copy script.bytes
   begin_as_file(first_size)
   if first_size > script.size {

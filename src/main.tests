@@ -140,7 +140,7 @@ test "stats shows the loaded slices" with scenarios {
 
 test "a script's commands are answered in order" with scenarios {
   with_small_store(() => {
-    input = "put c two words\n\nget c\ndelete a\nflush\nget a\nsync\nput d 4"
+    input = "put c two words\n\nget c\ndelete a\nflush\nget a\nsync\nput d 4\n"
     expect run_command("db run", input)
       == CommandResult { stdout: "found two words\nmissing\nsynced\n" }
     expect run_command("db get d").stdout == "4\n"
@@ -264,7 +264,7 @@ fn any_script(edit rng: random.Rng, lines: Int, spread: Int) -> Text {
     input.add(if rng.below(20) == 0 { "\r\n" } else { "\n" })
   }
 
-  input + "sections\nstats"
+  input + "sections\nstats\n"
 }
 
 fn init_with(settings: Settings) {
@@ -318,12 +318,12 @@ test "a long session, in several chunks, parts and shares, matches the plain mod
 
   section_size = each(default_section_size, 40)
   settings = Settings { buffer_size: 100_000, allowance: 600, period: 1500, section_size }
-  check_against_plain(settings, [input + "sections\nstats"])
+  check_against_plain(settings, [input + "sections\nstats\n"])
 }
 
 test "large answers come in order, and are counted once" with scenarios {
   writes = "put a {"a".repeat(100_000)}\nput c {"c".repeat(100_000)}\nflush\n"
-  lookups = "get a\nget b\nget c\n".repeat(4) + "stats"
+  lookups = "get a\nget b\nget c\n".repeat(4) + "stats\n"
   check_against_plain(Settings { buffer_size: 1 << 20, allowance: 0, period: 100 }, [
     writes,
     lookups,
@@ -415,7 +415,7 @@ test "a long stream of writes, to few keys or many, matches the plain model" wit
   writes = List.filled_by(43, n => "put k{(n % spread).zero_pad(2)} {n % 10}\n").join("")
   check_against_plain(Settings { buffer_size: 6, allowance: 9, period: 2 }, [
     writes,
-    "get k00\nget k01-\nget k42\nstats",
+    "get k00\nget k01-\nget k42\nstats\n",
   ])
 }
 
@@ -654,7 +654,7 @@ test "whenever a session is killed, it leaves the model's counts of all but its 
   (buffer_size, allowance, period) = (1 + rng.below(300), rng.below(30), 1 + rng.below(20))
   settings = Settings { buffer_size, allowance, period, section_size: any_section_size(edit rng) }
   var model = PlainStore.new(settings)
-  setup = any_script(edit rng, 30, spread: 60) + "\nflush"
+  setup = any_script(edit rng, 30, spread: 60) + "flush\n"
   _ = model.run(setup)
 
   // Lookups come first, and then more of them, or only writes, or anything.
@@ -686,7 +686,7 @@ test "whenever a session is killed, it leaves the model's counts of all but its 
     }
 
     // The forecasts carry on as if nothing had happened.
-    next = "stats\nsections\n{lookups}stats\nsections"
+    next = "stats\nsections\n{lookups}stats\nsections\n"
     if kind == 0 {
       expect without_padding(run_command("db run", next).stdout) == model.run(next)
     }
@@ -940,7 +940,7 @@ test "the numbers in sections, and the slices in stats, have no commas" with sce
     succeed(["init --section 1"])
     writes = List.filled_by(70, n => "put k{n} v\n").join("")
     output =
-      run_command("db run", "{writes}flush\n{"get k0-\n".repeat(1000)}stats\nsections").stdout
+      run_command("db run", "{writes}flush\n{"get k0-\n".repeat(1000)}stats\nsections\n").stdout
     expect output.contains(" 1120/1120 ") and output.contains("\n000002.run 1 16 16 1000 0 0 k0\n")
   })
 }
@@ -1240,7 +1240,7 @@ test "no command removes or changes a file whose name isn't reserved" (seed: u32
   on_empty_machine(() => {
     succeed(["init --buffer {1 + rng.below(200)}"])
     for path in mine { write_file(path, path) }
-    expect run_command("db run", any_script(edit rng, 10, spread: 20) + "\n").exit_code == 0
+    expect run_command("db run", any_script(edit rng, 10, spread: 20)).exit_code == 0
     for _ in 0..2 {
       expect run_command("db {commands[rng.below(commands.size)]}").exit_code <= 1
     }

@@ -18,6 +18,7 @@ pub table Mistake | message: LogLine {
   unknown_command | "expected put KEY VALUE, put-new KEY VALUE, get KEY, delete KEY, sync, flush, stats or sections"
   space_in_key    | "a space in a key has to be written as \\s"
   unknown_escape  | "a backslash has to be followed by s, n, r or another backslash"
+  no_line_end     | "its line end is missing"
 }
 
 pub fn parse(line: [u8]) -> Request {
