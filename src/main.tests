@@ -1334,3 +1334,29 @@ test "wherever a script is cut off, just its whole lines are done and counted" (
     expect without_padding(run_command("db run", after).stdout) == model.run(after)
   })
 }
+
+fn bytes_of(path: Str) -> List<u8> { read_file_bytes(path) else panic("the store has this file") }
+
+// Puts these bytes in place of a file of db's. A command has to refuse them, and change nothing.
+fn check_swap_is_refused(path: Str, contents: [u8], command: Str) {
+  right = bytes_of(path)
+  write_file(path, contents)
+  before = files_in("db")
+  expect run_command("db {command}", "get a\nput a 3\n")
+    == CommandResult { exit_code: 3, stderr: "tiered: \"{path}\" is damaged\n" }
+  expect files_in("db") == before
+  write_file(path, right)
+}
+
+test "another store's sorted file or log is damage, until the right one is back" with scenarios {
+  with_small_store(() => {
+    for command in ["init", "put a 8", "flush", "put c 9"] {
+      expect run_command("other {command}") == CommandResult {}
+    }
+
+    name = each("000002.run", "000003.log")
+    check_swap_is_refused("db/{name}", bytes_of("other/{name}"), each("get a", "put-new b 3"))
+    expect run_command("db run", "get a\nget b\nget c\n")
+      == CommandResult { stdout: "found 1\nfound 2\nmissing\n" }
+  })
+}
