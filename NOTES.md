@@ -25,6 +25,8 @@
     value, unless the key is deleted in between.
 14. The store never removes or changes a file of mine, unless it has a name that README.md reserves.
 15. `run` never does a line that has no line end.
+16. A file that was swapped for another store's gives an error, and never a wrong answer, within
+    README.md's limits.
 
 ## Other rules that a user would notice
 - Each new file is cut, in order of key, into sections of `--section` keys, and the last has the rest.
@@ -96,10 +98,13 @@
 - A file of 1 MB or more is opened once for each core, up to four times.
 - A log with fewer good bytes than `log-size` says is damaged. To give up the writes that it has lost
   from its end, remove `log-size`. A copy of a store that was taken during a write may need that too.
+- A sorted file from a copy of the store is damage even if the copy wrote the same keys and values.
+- To give up a log that was swapped, if the right one is lost, empty it and remove `log-size`.
 - There's no second disk sync for `log-size`, so a power cut may lose its latest sizes.
 - Damage to the end of the log that `log-size` doesn't cover is taken for a crash, and those writes are
-  dropped. That's the only exception to rule 6. If `log-size` is missing, old or damaged, the next
-  command makes it again. If it can't be saved, the command says so on standard error and carries on.
+  dropped. That, and the swaps that README.md lists, are the only exceptions to rule 6. If `log-size`
+  is missing, old or damaged, the next command makes it again. If it can't be saved, the command says
+  so on standard error and carries on.
 - A damaged slice stops lookups with exit code 3. After `set-memory 0`, the data can still be read.
 - The counts are made durable after each flush and when a command ends, unless it exits with 3. In
   between, a session saves them about twice a second, with no sync, in the file `recent-counts`. That

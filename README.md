@@ -61,7 +61,21 @@ started with it there, it stays yours for as long as you keep it, since the stor
 
 ### Damage
 
-One kind of damage can go unnoticed. The file `log-size`, which says how much of the log is durable,
+Each sorted file and log has a random stamp, which the manifest keeps too. So one that was made by
+another store, or by a copy of this one, is damage. Every command then names it, changes nothing and
+exits with 3, until the right file is back. A store can be moved or copied whole.
+
+These swaps can't be noticed:
+- **Files from before stamps, for one another.** An earlier release's sorted file has none until it's
+  merged, and its log has none until the next flush.
+- **A copy's log,** if neither store has flushed since the copy was made. Nor can an earlier state of
+  the store's own log, or an empty file, unless `log-size` says that it's too short.
+- **`counts` and `recent-counts`,** which change `stats` and `sections`, and no other answer.
+- **`log-size`.** If it's too large, the log is named as damaged, and removing `log-size` mends that.
+
+With another store's `manifest`, the error names the first file that doesn't match it.
+
+One other kind of damage can go unnoticed. The file `log-size`, which says how much of the log is durable,
 has no disk sync of its own. If a power cut loses its latest sizes, and the end of the log is also
 damaged before the next command, the writes there are dropped with no error.
 
@@ -226,8 +240,8 @@ a lookup gives the last value written (rule 4), that a stored write survives a c
 - **Moved stores (rule 5).** A command other than `init` opens a folder for editing only once. That it
   leaves alone a store that has taken the place of its own is only tested.
 - **Damage (rule 6).** The blocks that a lookup or a merge reads, and the slices that are loaded,
-  match their checksums. Those are kept in the same file, so they don't reveal a whole file that's
-  been replaced by another store's of the same name.
+  match their checksums. A sorted file is only opened if it has the stamp that's asked for (rule 16).
+  That this is the manifest's stamp, and the check of the log's, are only tested.
 - **Parsing.** No bytes can crash or hang the parser of `run`'s lines, or crash the decoder of stored
   entries. An entry decodes to the key and value that were encoded. That a line is understood
   correctly, escapes included, is only tested.
@@ -308,7 +322,7 @@ choices that the spec left open.
 | A write | write_buffer.stet, flush.stet, merge.stet, sorted_file.stet (cutting sections), run.stet (adding the filters) and chores.stet (making it durable) |
 | The log | write_log.stet, and log_size.stet (how much of it is durable) |
 | The counts | misses.stet (adding them up), counts.stet (saving them) and periods.stet |
-| Clearing up after a crash | leftovers.stet |
+| Which files are the store's | manifest.stet, label.stet (stamps) and leftovers.stet (clearing up after a crash) |
 | `run` | session.stet, input.stet and chunk.stet |
 | The plain model | plain.tests |
 | The longer proofs | src/proofs/, which the code can be read without |

@@ -2,6 +2,7 @@
 // that order, but the store needn't wait for it until someone is told that a write is stored.
 import io
 import ./counts { Counts, Saver }
+import ./label { Label }
 import ./manifest { Manifest }
 import ./write_log { WriteLog }
 
@@ -15,7 +16,7 @@ pub data Commit {
 }
 
 pub type Chore =
-  | log(id: Size, entries: List<u8>)
+  | log(Label, entries: List<u8>)
   | commit(Commit)
   | discard(name: Text)  // a file that no manifest has named
   | save_counts(Counts)
@@ -34,7 +35,7 @@ pub fn Keeper.carry_out(edit self, folder: io.Folder, take chore: Chore) {
       and (every file in commit.unsynced {
         any io.File.sync(synced) returned _ { synced.name == file.name }
       })
-      and (not commit.is_log_new or write_log.create(id: saved.log) returned _)
+      and (not commit.is_log_new or write_log.create(label: saved.label(saved.log)) returned _)
   }
 
   // A file that a manifest has named is only removed once a new manifest is durable.
@@ -50,20 +51,20 @@ pub fn Keeper.carry_out(edit self, folder: io.Folder, take chore: Chore) {
 
   // No chore is reported as done unless it was.
   claim if succeeds and old chore is :commit(_) { Manifest.save returned _ }
-  claim if succeeds and old chore is :log(id, entries) {
-    any WriteLog.add(log, _, added) returned _ { log.id == id and added == entries }
+  claim if succeeds and old chore is :log(label, entries) {
+    any WriteLog.add(log, _, added) returned _ { log.id == label.id and added == entries }
   }
 
   match take chore {
-    :log(id, entries) => {
-      if @log?.id != id { @log = write_log.open(folder, id) }
+    :log(label, entries) => {
+      if @log?.id != label.id { @log = write_log.open(folder, label) }
       if edit @log is some(log) { log.add(folder, entries) }
     }
     :commit(commit) => {
       for file in commit.unsynced { file.sync() }
       if commit.is_log_new {
         @log = none
-        write_log.create(folder, commit.manifest.log)
+        write_log.create(folder, commit.manifest.label(commit.manifest.log))
       }
 
       // The manifest has to be durable first, or a power cut could bring back one that needs these.

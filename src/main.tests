@@ -1182,8 +1182,8 @@ test "put-new lines that are piped in share their syncs, and exists needs none" 
     for answer in ["stored", "exists"] {
       expect run_command("db run", input).stdout == "{answer}\nfound v\n".repeat(100)
 
-      // The log has 100 entries of 6 bytes, and one batch's header.
-      expect read_file_bytes("db/000001.log")?.size == 100 * 6 + 32
+      // The log has 100 entries of 6 bytes, its opening, and one batch's header.
+      expect read_file_bytes("db/000001.log")?.size == 100 * 6 + 16 + 32
     }
   })
 }

@@ -3,6 +3,7 @@
 import bytes { Bytes }
 import io
 import ./checked { Damaged }
+import ./label { Label, Stamp }
 import ./sorted_file { SectionSize }
 
 pub type Positive = Int where 1 <= it <= 1 << 56
@@ -30,8 +31,20 @@ pub data Manifest is Bytes {
   runs: List<Size>,  // oldest first
   log: Size,
   next_id: Size,
-  skipped: Set<Size> = Set(),  // the ids in the names of the user's files
+  skipped: Set<Size> = Set(),        // the ids in the names of the user's files
+  stamps: Map<Size, Stamp> = Map(),  // of the runs and the log, by id
 }
+
+pub fn Manifest.new(settings: Settings, runs: [Label], log: Label, next_id: Size) -> Manifest {
+  var stamps = Map<Size, Stamp>()
+  for file in runs + [log] {
+    if file.stamp is some(stamp) { stamps[file.id] = stamp }
+  }
+
+  Manifest { settings, runs: runs.map(run => run.id), log: log.id, next_id, stamps }
+}
+
+pub fn Manifest.label(self, id: Size) -> Label { Label { id, stamp: @stamps.get(id) } }
 
 pub const file_name = "manifest"
 

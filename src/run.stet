@@ -10,6 +10,7 @@ import ./block_index { BlockIndex, Extent, IndexBuilder }
 import ./checked { Damaged }
 import ./entry { Span }
 import ./filter { Slice, SliceNumber, slices_per_filter }
+import ./label { Label, Stamp }
 import ./part
 import ./section_map { Layout }
 import ./sorted_file { Range, Section, SortedFile, file_name, key_after }
@@ -30,6 +31,7 @@ data SectionedFooter is Bytes {
   groups: List<u8>,  // of the block index
   sections: List<Section>,
   filters: List<StoredFilter>,
+  stamp: Stamp? = none,
 } where filters.size == sections.size
 
 // Format 1, which is still read. The whole file is one section.
@@ -80,20 +82,31 @@ fn Footer.indexed(self) -> IndexedFooter {
 }
 
 // `filters` has one for each section.
-pub type Run { pub readonly entries: SortedFile, pub readonly filters: List<StoredFilter> }
+pub type Run {
+  pub readonly entries: SortedFile,
+  pub readonly filters: List<StoredFilter>,
+  stamp: Stamp?,
+}
   claim @entries.key_count > 0
   claim @filters.size == @entries.sections.size > 0
   claim every stored in @filters { stored.is_even() }
 
-pub fn open(folder: io.Folder, id: Size) -> Run {
-  file = folder.open(file_name(id))
+pub fn open(folder: io.Folder, label: Label) -> Run {
+  // A file is only taken for the run if it has the stamp that's asked for.
+  claim if succeeds { result.label() == label }
+
+  file = folder.open(file_name(label.id))
   footer = read_footer(file) else fail Damaged { file: file.name }
-  if footer.id != id { fail Damaged { file: file.name } }
+  if footer.id != label.id or footer.stamp != label.stamp { fail Damaged { file: file.name } }
   Run.of(folder, file, footer)
 }
 
 fn Run.of(folder: io.Folder, take file: io.File, take footer: SectionedFooter) -> Run {
-  SectionedFooter { id, last_key, groups, sections, filters } = take footer
+  claim if succeeds {
+    result.entries.id == (old footer).id and result.stamp == (old footer).stamp
+  }
+
+  SectionedFooter { id, last_key, groups, sections, filters, stamp } = take footer
   key_count = sections.sum(section => section.key_count)
   if key_count == 0 or not filters.all(stored => stored.is_even()) {
     fail Damaged { file: file.name }
@@ -104,7 +117,7 @@ fn Run.of(folder: io.Folder, take file: io.File, take footer: SectionedFooter) -
   first_key = copy index.first_fence()
   var entries = SortedFile { id, file, key_count, data_size, first_key, last_key, index, sections }
   entries.reopen_for_cores(folder)
-  Run { entries, filters }
+  Run { entries, filters, stamp }
 }
 
 fn read_footer(file: io.File) -> SectionedFooter? {
@@ -123,6 +136,8 @@ fn read_footer(file: io.File) -> SectionedFooter? {
 }
 
 pub fn Run.id(self) -> Size { @entries.id }
+
+pub fn Run.label(self) -> Label { Label { id: @id(), stamp: @stamp } }
 
 // The number of the section that covers a key, if the run does.
 pub spec fn Run.section_of(self, key: [u8]) -> Int {
@@ -277,7 +292,8 @@ pub fn finish(folder: io.Folder, take entries: SortedFile) -> Written {
   }
 
   SortedFile { id, file, last_key, index, sections, .. } = take entries
-  footer = SectionedFooter { id, last_key, groups: index.into_groups(), sections, filters }
+  stamp = Label.new(id).stamp
+  footer = SectionedFooter { id, last_key, groups: index.into_groups(), sections, filters, stamp }
   var ending = checked.seal(bytes.encode(footer))
   ending.put_le64(u64(ending.size) | (u64(footer_format) << 56))
   file.write_at(offset, ending)

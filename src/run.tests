@@ -10,7 +10,7 @@ const path = "db/000007.run"
 fn key_of(n: Int) -> Text { "key{n.zero_pad(5)}" }
 
 // Writes the even keys below `end`. Every tenth key is a deletion.
-fn write_even_keys(end: Int, section_size: SectionSize = 65_536) -> io.Folder {
+fn write_even_keys(end: Int, section_size: SectionSize = 65_536) -> (io.Folder, Label) {
   folder = io.Folder.open_or_create("db")
   var writer = Writer.create(folder, 7, section_size), encoded = List<u8>()
   for n in 0..end by 2 {
@@ -21,8 +21,13 @@ fn write_even_keys(end: Int, section_size: SectionSize = 65_536) -> io.Folder {
   }
 
   writer.add(part_of(encoded))
-  _ = finish(folder, writer.finish())
-  folder
+  label = finish(folder, writer.finish()).run.label()
+  (folder, label)
+}
+
+fn open_even_keys(end: Int, section_size: SectionSize = 65_536) -> Run {
+  (folder, label) = write_even_keys(end, section_size)
+  open(folder, label)
 }
 
 fn version_of(n: Int) -> Version? {
@@ -30,14 +35,14 @@ fn version_of(n: Int) -> Version? {
 }
 
 test "a run of several blocks finds its own keys and no others" {
-  run = open(write_even_keys(1500), 7)
+  run = open_even_keys(1500)
   expect run.entries.key_count == 750 and run.entries.index.blocks_between([], none).size > 2
   for n in 0..=1498 { expect look_up(run.entries, key_of(n)) == version_of(n) }
   expect run.entries.first_key == key_of(0).bytes and run.entries.last_key == key_of(1498).bytes
 }
 
 test "the slices that are read back pass every key, deletions too" {
-  run = open(write_even_keys(300), 7)
+  run = open_even_keys(300)
   var loaded = List<Slice>()
   for number in 0..slices_per_filter {
     slice = run.read_slice(0, number)
@@ -52,7 +57,7 @@ test "the slices that are read back pass every key, deletions too" {
 
 test "a filter that's built in several batches has every key" {
   size = each(8000, 7000, 2500)
-  run = open(write_even_keys(16_000, size), 7)
+  run = open_even_keys(16_000, size)
   expect run.entries.key_count > 3 * keys_per_range
   cuts = cuts_for_hashing(run.entries)
   for section, hashes in List.filled_by(8000, n => filter.hash(key_of(2 * n))).chunks(size) {
@@ -83,8 +88,7 @@ test "however the keys come in parts, each section has the next N, and a filter 
     writer.add(part_of(encoded))
   }
 
-  _ = finish(folder, writer.finish())
-  run = open(folder, 7)
+  run = open(folder, finish(folder, writer.finish()).run.label())
   expect run.filters.size == keys.size.ceil_div(size + 1)
   for section, held in keys.chunks(size + 1) {
     expect run.entries.sections[section]
@@ -97,13 +101,13 @@ test "however the keys come in parts, each section has the next N, and a filter 
 }
 
 test "no filter is built from a block that has changed since it was written" {
-  run = open(write_even_keys(6), 7)
+  run = open_even_keys(6)
   Fs.files[path][3] ^= 1
   expect build_filter(run.entries, 0, []) fails Damaged { file: path }
 }
 
-fn read_everything(folder: io.Folder) {
-  run = open(folder, 7)
+fn read_everything(folder: io.Folder, label: Label) {
+  run = open(folder, label)
   for section in 0..run.filters.size {
     for number in 0..slices_per_filter { _ = run.read_slice(section, number) }
   }
@@ -112,26 +116,26 @@ fn read_everything(folder: io.Folder) {
 }
 
 test "a change to any byte is noticed, and so is a cut at any byte" {
-  folder = write_even_keys(6, section_size: each(2, 3))
+  (folder, label) = write_even_keys(6, section_size: each(2, 3))
   whole = io.read(path)
   for at in 0..whole.size {
     var changed = copy whole
     changed[at] ^= 0x10
     for contents in [changed, copy whole[..at]] {
       Fs.files[path] = contents
-      expect read_everything(folder) fails Damaged { file: path }
+      expect read_everything(folder, label) fails Damaged { file: path }
     }
   }
 }
 
 test "a run under another's name is refused" {
-  folder = write_even_keys(6)
+  (folder, label) = write_even_keys(6)
   folder.rename(file_name(7), file_name(8))
-  expect open(folder, 8) fails Damaged { .. }
+  expect open(folder, Label { ..label, id: 8 }) fails Damaged { .. }
 }
 
 test "a run with no keys, or with slices of different sizes, is refused" {
-  folder = write_even_keys(6, section_size: 2)
+  (folder, _) = write_even_keys(6, section_size: 2)
   var footer = read_footer(folder.open(file_name(7))) else panic("the run is whole")
   match each(0, 1, 2) {
     0 => for edit section in footer.sections { section.key_count = 0 }

@@ -11,6 +11,7 @@ import ./chores { Chore, Commit, Keeper }
 import ./counts { Counts }
 import ./entry { Entry, Span }
 import ./flush { flush }
+import ./label { Label }
 import ./leftovers
 import ./manifest { Manifest, Settings }
 import ./merge { merge }
@@ -36,7 +37,7 @@ pub type Store {
   settings: Settings,
   next_id: Size,
   skipped_ids: Set<Size>,
-  log_id: Size,
+  log: Label,
   buffer: WriteBuffer,
   logged: Size,  // how many of the buffer's bytes the log has
   runs: RunSet,
@@ -83,12 +84,14 @@ pub fn create(path: Path, settings: Settings) {
 
   // An earlier try may have been cut short.
   for found in folder.list() {
-    is_empty_log = found.name == write_log.file_name(first_log) and found.stat.size == 0
+    is_empty_log =
+      found.name == write_log.file_name(first_log) and write_log.is_blank(folder, found)
     if not is_empty_log and not file_trees.is_unfinished(found.name) { fail Refusal.not_empty }
   }
 
-  write_log.create(folder, first_log)
-  Manifest { settings, runs: [], log: first_log, next_id: first_log + 1 }.save(folder)
+  log = Label.new(first_log)
+  write_log.create(folder, log)
+  Manifest.new(settings, runs: [], log, next_id: first_log + 1).save(folder)
 }
 
 // Opens a store for `work`, and then makes its writes durable. Nobody else can open it meanwhile.
@@ -112,9 +115,10 @@ fn open(folder: io.Folder) -> Store {
   if not folder.exists(manifest.file_name) { fail Refusal.no_store }
   saved = manifest.load(folder)
   var runs = RunSet.new(saved.settings.allowance)
-  for age, id in saved.runs { runs.insert(age, run.open(folder, id)) }
+  for age, id in saved.runs { runs.insert(age, run.open(folder, saved.label(id))) }
 
-  buffer = write_log.recover(folder, saved.log)
+  log = saved.label(saved.log)
+  buffer = write_log.recover(folder, log)
 
   // The manifest has to be durable first, or a power cut could bring back one that needs these.
   names = folder.list_names()
@@ -133,7 +137,7 @@ fn open(folder: io.Folder) -> Store {
     settings: saved.settings,
     next_id: saved.next_id,
     skipped_ids: leftovers.users_ids(names, saved),
-    log_id: saved.log,
+    log,
     logged: buffer.entries.size,
     buffer,
     runs,
@@ -472,7 +476,7 @@ pub fn Store.begin_sync(edit self) {
 }
 
 fn Store.begin_logging(edit self, end: Size) {
-  @chores.push(:log(@log_id, copy @buffer.entries[@logged..end]))
+  @chores.push(:log(@log, copy @buffer.entries[@logged..end]))
   @logged = end
 }
 
@@ -527,9 +531,9 @@ fn Store.empty_buffer(edit self) {
   @drafts.push(flush(@buffer, @writer(id)).finish())
 
   // A log's file is only made by a commit.
-  if @changes.flushes == 0 { @changes.obsolete.push(write_log.file_name(@log_id)) }
+  if @changes.flushes == 0 { @changes.obsolete.push(write_log.file_name(@log.id)) }
   @changes.flushes += 1
-  @log_id = @new_id()
+  @log = Label.new(@new_id())
   @buffer.clear()
   @logged = 0
 }
@@ -591,8 +595,8 @@ fn Store.new_id(edit self) -> Size {
 }
 
 fn Store.manifest(self) -> Manifest {
-  runs = @runs.members.map(member => member.run.id())
-  Manifest { settings: @settings, runs, log: @log_id, next_id: @next_id, skipped: @skipped_ids }
+  runs = @runs.members.map(member => member.run.label())
+  Manifest { ..Manifest.new(@settings, runs, @log, @next_id), skipped: @skipped_ids }
 }
 
 // Makes runs of the drafts. Once its chores are done, every flush so far is durable.

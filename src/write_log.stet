@@ -1,10 +1,11 @@
 // The log has the writes that aren't in a run yet, so that they survive a crash.
 //
-// It's a series of batches, each with a header and then its entries. A batch is synced before the
-// next is begun, so a crash can only tear the last one. A bad batch is damage if there's
-// another after it, or if it was recorded as durable.
+// It has an opening, and then a series of batches, each with a header and then its entries. A batch
+// is synced before the next is begun, so a crash can only tear the last one. A bad batch is damage
+// if there's another after it, or if it was recorded as durable.
 import io
 import ./checked { Damaged }
+import ./label { Label }
 import ./log_size
 import ./write_buffer { WriteBuffer }
 
@@ -17,6 +18,19 @@ data Header { size: Size, checksum: u32 }
 pub type WriteLog { pub readonly id: Size, appender: io.Appender }
 
 pub fn file_name(id: Size) -> Text { "{id.zero_pad(6)}.log" }
+
+// An opening is this and the log's stamp. An earlier release's log has none, and begins with its
+// id.
+const opening_mark = "tier-log"
+const opening_size = opening_mark.size + 8
+
+fn opening_for(label: Label) -> List<u8> {
+  if label.stamp is some(stamp) { concat([opening_mark, stamp.le_bytes()]) } else { [] }
+}
+
+fn opening_of(contents: [u8]) -> [u8] {
+  if contents.starts_with(opening_mark) { contents.first_items(opening_size) } else { [] }
+}
 
 fn header_for(id: Size, start: Size, entries: [u8]) -> List<u8> {
   var header = List<u8>()
@@ -43,33 +57,50 @@ fn entries_at(contents: [u8], id: Size, start: Size) -> [u8]? {
 // needn't be durable, since after a power cut the log reads as the disk has it.
 pub const doubt_mark = "syncing"
 
-pub fn create(folder: io.Folder, id: Size) { folder.save(file_name(id), []) }
+pub fn create(folder: io.Folder, label: Label) {
+  folder.save(file_name(label.id), opening_for(label))
+}
+
+// Returns true if the file is a log, of any store's, that has never had a write.
+pub fn is_blank(folder: io.Folder, found: io.Entry) -> Bool {
+  if found.stat.size > opening_size { return false }
+  contents = folder.read(found.name)
+  opening_of(contents) == contents
+}
 
 // Returns the logged writes, and cuts off a batch that a crash tore.
-pub fn recover(folder: io.Folder, id: Size) -> WriteBuffer {
+pub fn recover(folder: io.Folder, label: Label) -> WriteBuffer {
+  (id, opening) = (label.id, opening_for(label))
   var contents = folder.read(file_name(id))
+  recorded = log_size.load(folder, id)
+  damaged = Damaged { file: folder.name_of(file_name(id)) }
+
+  // A log that has lost even its opening is like any other that has lost its end.
+  if recorded == 0 and contents.size < opening.size and opening.starts_with(contents) {
+    create(folder, label)
+    contents = opening
+  }
+
+  if opening_of(contents) != opening { fail damaged }
   if folder.exists(doubt_mark) {
     folder.save(file_name(id), contents)
     folder.remove(doubt_mark, durable: false)
   }
 
-  damaged = Damaged { file: folder.name_of(file_name(id)) }
-
   // The entries move up over the headers, so that the file's bytes can become the buffer.
-  var end: Size = 0, kept: Size = 0
+  var end: Size = opening.size, kept: Size = 0
   while entries_at(contents, id, end)?.size is some(size) {
     contents.copy_items(end + header_size, kept, size)
     kept += size
     end += header_size + size
   }
 
-  recorded = log_size.load(folder, id)
   if u64(end) < recorded { fail damaged }
   for later in end + 1..contents.size {
     if header_at(contents, id, later) is not none { fail damaged }
   }
 
-  is_empty = contents.is_empty()
+  is_empty = contents.size == opening.size
   contents.truncate(kept)
   buffer = WriteBuffer.of(contents) else fail damaged
   var appender = folder.open_appender(file_name(id))
@@ -77,13 +108,16 @@ pub fn recover(folder: io.Folder, id: Size) -> WriteBuffer {
 
   // An earlier release left no mark if it was killed between its write and its sync.
   if not is_empty { appender.file.sync() }
-  if u64(end) > recorded { log_size.save(folder, id, end) }
+  if end > opening.size and u64(end) > recorded { log_size.save(folder, id, end) }
   buffer
 }
 
-// Opens a log that has been created or recovered, to add to it.
-pub fn open(folder: io.Folder, id: Size) -> WriteLog {
-  WriteLog { id, appender: folder.open_appender(file_name(id)) }
+// Opens a log that has been created or recovered, to add to it. That may have been long ago.
+pub fn open(folder: io.Folder, label: Label) -> WriteLog {
+  appender = folder.open_appender(file_name(label.id))
+  start = appender.file.read_exact(0, opening_size) else []
+  if opening_of(start) != opening_for(label) { fail Damaged { file: appender.file.name } }
+  WriteLog { id: label.id, appender }
 }
 
 // A larger batch takes two writes, which saves copying it.

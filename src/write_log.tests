@@ -3,19 +3,20 @@ import ./entry { Entry }
 
 with Fs, Disk, FileInfo, FileControl = FakeDisk.new()
 
+const third = Label { id: 3, stamp: 77 }
 const path = "db/000003.log"
 const size_path = "db/log-size"
 
 fn append(folder: io.Folder, keys: [Str]) {
-  _ = recover(folder, 3)
-  var log = open(folder, 3), entries = List<u8>()
+  _ = recover(folder, third)
+  var log = open(folder, third), entries = List<u8>()
   for key in keys { Entry { key, value: "v".bytes }.append_to(edit entries) }
   log.add(folder, entries)
 }
 
 fn logged_keys(folder: io.Folder) -> Text {
   var keys = ""
-  buffer = recover(folder, 3)
+  buffer = recover(folder, third)
   for n in 0..buffer.starts.size {
     keys.add(buffer.place(n).key.of(buffer.entries).utf8_lossy())
   }
@@ -26,7 +27,7 @@ fn logged_keys(folder: io.Folder) -> Text {
 // Returns the folder, and where the second batch starts.
 fn two_batches() -> (io.Folder, Size) {
   folder = io.Folder.open_or_create("db")
-  create(folder, 3)
+  create(folder, third)
   append(folder, ["a", "b"])
   start = io.read(path).size
   append(folder, ["c", "d"])
@@ -79,7 +80,7 @@ test "a missing log isn't taken for an empty one" {
 
 test "a torn batch whose value holds a log isn't taken for damage" {
   (folder, _) = two_batches()
-  var log = open(folder, 3), entries = List<u8>()
+  var log = open(folder, third), entries = List<u8>()
   Entry { key: "e", value: io.read(path)[..] }.append_to(edit entries)
   record = io.read(size_path)
   log.add(folder, entries)
@@ -91,14 +92,17 @@ test "a torn batch whose value holds a log isn't taken for damage" {
 
 test "another log's bytes, left behind by a power cut, aren't replayed" {
   (folder, _) = two_batches()
-  io.save("db/000005.log", io.read(path))
-  expect recover(folder, 5).entries.is_empty()
+
+  // They come after the opening, which was durable before the manifest named the log.
+  fifth = Label { id: 5, stamp: each(none, 78) }
+  io.save("db/000005.log", concat([opening_for(fifth), io.read(path)[opening_size..]]))
+  expect recover(folder, fifth).entries.is_empty()
 }
 
 test "a batch whose sync failed, and that couldn't be cut off, doesn't cost later ones" {
   (folder, _) = two_batches()
   key = "k".repeat(9000)
-  var log = open(folder, 3), entries = List<u8>()
+  var log = open(folder, third), entries = List<u8>()
   Entry { key, value: none }.append_to(edit entries)
   Disk.failing_syncs = 1
   for _ in 0..each(1, 2) { Disk.truncate_and_reopen.answer_next(:failed(:other)) }
@@ -113,7 +117,7 @@ test "a batch whose sync failed, and that couldn't be cut off, doesn't cost late
 
 test "a batch that a full disk refuses leaves a log that can be read without room to spare" {
   (folder, _) = two_batches()
-  var log = open(folder, 3)
+  var log = open(folder, third)
   FileControl.append.answer_next(:failed(:full))
   expect log.add(folder, [1, 0, 'e']) fails io.Error { reason: :full, .. }
   _ = take log
@@ -140,6 +144,16 @@ test "removing the record accepts a log that has lost its end" {
   io.remove(size_path)
   append(folder, ["e"])
   expect logged_keys(folder) == "abe"
+}
+
+test "removing the record accepts a log that has lost even its opening" {
+  (folder, _) = two_batches()
+  kept = each(0..opening_size)
+  Fs.files[path].truncate(kept)
+  expect logged_keys(folder) fails Damaged { file: path }
+  io.remove(size_path)
+  append(folder, ["e"])
+  expect logged_keys(folder) == "e"
 }
 
 test "a log can be read if there's no room for its record" with Log = FakeLog.new() {
