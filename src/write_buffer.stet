@@ -211,3 +211,22 @@ test "a key isn't taken for another that has its hash" {
   expect buffer.find("held", filter.hash("held"), 1) == 0
   expect buffer.find("other", filter.hash("held"), 1) is none
 }
+
+type HashBit = Int where 0 <= it <= 64 - 6
+
+test "keys that were picked for any bits of their filter hash are spread over the slots" (
+  lowest: HashBit,
+  prefix: List<u8>,
+) {
+  var buffer = WriteBuffer.new(), number = 0
+  while buffer.starts.size < 200 {
+    key = concat([prefix.first_items(40), "{number}"])
+    if (filter.hash(key) >> lowest) % 64 == 0 { buffer.add(Entry { key, value: none }) }
+    number += 1
+  }
+
+  // A search ends at the first empty slot. By chance, under one table in 10^9 has a longer stretch.
+  buffer.index()
+  stretches = buffer.slots.split_where(slot => slot == 0)
+  expect stretches.all(stretch => stretch.size < 80)
+}

@@ -1,6 +1,7 @@
 #!/usr/bin/env python3
 """Checks that ids which were chosen to be slow take about as long as ordinary ids of their size."""
 import os
+import random
 import resource
 import shutil
 import subprocess
@@ -23,13 +24,34 @@ def first_state(size):
 
 
 def digits_with_close_hashes():
-    """A quarter as many as the review's 344,315, which take half a minute to find."""
-    for number in range(10**7, 10**7 + 5_500_000):
+    """These are like the review's, which take minutes to find. They share an eighth of a table."""
+    for number in range(10**7, 10**7 + 700_000):
         h = absorb(first_state(8), int.from_bytes(b"%d" % number, "little"))
         h = (h ^ h >> 33) * B % M
         h = (h ^ h >> 29) * 0x165667B19E3779F9 % M
-        if (h ^ h >> 32) % 2**18 < 2**12:
+        if (h ^ h >> 32) % 2**18 < 2**15:
             yield b"%d" % number
+
+
+def keys_with_one_hash(count):
+    """The second word undoes the first, so mixing a secret into the hash afterward can't help."""
+    over_a, over_b = pow(A, -1, M), pow(B, -1, M)
+    for number in range(count):
+        first = b"%08d" % number
+        state = absorb(first_state(16), int.from_bytes(first, "little"))
+        yield first + (rotate(state * over_a, 33) * over_b % M).to_bytes(8, "little")
+
+
+def keys_that_tie(count):
+    """They part from each other a little at a time, so no eight bytes in a row can sort them."""
+    for number in range(count):
+        yield b"".join(b"%08d" % (number >> bit & 1) for bit in range(count.bit_length()))
+
+
+def escaped(key):
+    for plain, written in [(b"\\", b"\\\\"), (b" ", b"\\s"), (b"\n", b"\\n"), (b"\r", b"\\r")]:
+        key = key.replace(plain, written)
+    return key
 
 
 def seconds_for(*arguments, script=b"", output=b""):
@@ -41,23 +63,24 @@ def seconds_for(*arguments, script=b"", output=b""):
 
 
 def time_commands(ids):
+    written = [escaped(key) for key in ids]
+
     def lines(form):
-        return b"".join(form % key for key in ids)
+        return b"".join(form % key for key in written)
 
     shutil.rmtree("db", ignore_errors=True)
     seconds_for("init", "--buffer", "64M")
     count = len(ids)
-    times = {
+    return {
         "put lines": seconds_for("run", script=lines(b"put %s x\n")),
-        "get": seconds_for("get", "--", ids[0], output=b"x\n"),
         "put-new": seconds_for("put-new", "a", "1"),
+        "get": seconds_for("get", "a", output=b"1\n"),
         "get lines": seconds_for("run", script=lines(b"get %s\n"), output=b"found x\n" * count),
         "flush": seconds_for("flush"),
         "delete lines": seconds_for("run", script=lines(b"delete %s\n") + b"flush\n"),
         "put-new lines": seconds_for("run", script=lines(b"put-new %s y\n"), output=b"stored\n" * count),
         "merge": seconds_for("run", script=b"flush\n" + lines(b"put %s z\n") + b"flush\n"),
     }
-    return times
 
 
 def check(kind, chosen, ordinary):
@@ -69,3 +92,9 @@ def check(kind, chosen, ordinary):
 
 close = list(digits_with_close_hashes())
 check("close hashes", close, [b"9" + key[1:] for key in close])
+
+rng = random.Random(1)
+check("one hash", list(keys_with_one_hash(350_000)), [rng.randbytes(16) for _ in range(350_000)])
+tied = list(keys_that_tie(100_000))
+rng.shuffle(tied)
+check("ties", tied, [rng.randbytes(len(key) // 2).hex().encode() for key in tied])
