@@ -27,6 +27,8 @@
 15. `run` never does a line that has no line end.
 16. A file that was swapped for another store's gives an error, and never a wrong answer, within
     README.md's limits.
+17. Keys that are picked by someone who can't see the store take about as long as ordinary keys of
+    their size, though they may waste more reads.
 
 ## Other rules that a user would notice
 - Each new file is cut, in order of key, into sections of `--section` keys, and the last has the rest.

@@ -307,6 +307,10 @@ syncs. A million take 0.6 s in an empty store, 1.5 s among 5 million keys, and 3
 sections of 1,024. Each full buffer is made durable at once, so with `--buffer 4K` they take 15 s. A
 caller that waits for each answer waits for one disk sync with each `stored`.
 
+Nobody who can't see the store can pick keys that stall it, since the write buffer's table goes by a
+hash with a secret. Keys that are picked to get past a filter can still waste reads. Long keys that are
+nearly alike take a flush or a merge up to 7 times the processor time of random ones.
+
 Values of over 256K are read one at a time. 50,000 lookups, of which every hundredth finds a 10 MB
 value, take 28 MB.
 

@@ -59,13 +59,15 @@ fn plan_visits(
   spec run_count = runs.members.size
   var visits = List<Visit>(), candidates = List<Size>.filled(hashes.size, 0)
   buffered = buffer.sift(hashes, edit candidates)
+  slot_hashes =
+    candidates[..buffered].map(index => buffer.slot_hash(batch.keys[index].of(batch.text)))
   for at, index in candidates[..buffered] {
     invariant are_in_range(visits, hashes.size, run_count, run_count)
       and are_newest_first(visits, run_count)
     invariant every visit in visits { candidates[..at].has(visit.index) }
 
     write_count = buffer.starts.size - batch.writes_after(index)
-    if buffer.find(batch.keys[index].of(batch.text), hashes[index], write_count) is some(write) {
+    if buffer.find(batch.keys[index].of(batch.text), slot_hashes[at], write_count) is some(write) {
       visits.push(Visit { index, source: :buffered(write) })
     }
   }

@@ -1,9 +1,13 @@
 // The writes that aren't in a run yet, as the log has them: in the order that they were made.
+//
+// Anyone can pick keys by their filter hashes, so those only go in the sieve, where the worst that
+// a key can do is to get through. The slots go by a hash that depends on a secret.
+import siphash
 import ./batch { Write }
 import ./entry { Entry, Place }
 import ./filter
 
-// A slot has the top of a key's hash, a flag, and one more than the number of its first write.
+// A slot has the top of a key's slot hash, a flag, and one more than the number of its first write.
 const number_bits = 47
 const number_mask: u64 = (1 << number_bits) - 1
 const is_rewritten: u64 = 1 << number_bits
@@ -13,14 +17,21 @@ const hash_mask: u64 = ~(number_mask | is_rewritten)
 pub type WriteBuffer {
   pub readonly entries: List<u8> = [],
   pub readonly starts: List<Size> = [],
+  secret: [u8; 16],
   indexed: Size = 0,
   key_count: Size = 0,
   slots: List<u64> = [0],
-  sieve: List<u8> = [0],  // a byte for each slot, with a bit set for each key whose home that is
+  sieve: List<u8> = [0],                    // as many bytes as slots, with a bit set for each key
   rewrites: Map<Size, List<Size>> = Map(),  // a key's later writes, by its first
 }
 
-pub fn WriteBuffer.new() -> WriteBuffer { WriteBuffer {} }
+fn new_secret() -> [u8; 16] {
+  var secret = [u8(0); 16]
+  secret.copy_from(Random.bytes(16))
+  secret
+}
+
+pub fn WriteBuffer.new() -> WriteBuffer { WriteBuffer { secret: new_secret() } }
 
 // Returns none unless the bytes are whole entries.
 pub fn WriteBuffer.of(take entries: List<u8>) -> WriteBuffer? {
@@ -30,7 +41,7 @@ pub fn WriteBuffer.of(take entries: List<u8>) -> WriteBuffer? {
     at = (try entry.place_at(entries, at)).end
   }
 
-  WriteBuffer { entries, starts }
+  WriteBuffer { entries, starts, secret: new_secret() }
 }
 
 pub inline fn WriteBuffer.add(edit self, added: Entry) {
@@ -95,14 +106,24 @@ inline fn WriteBuffer.key(self, number: Size) -> [u8] { @place(number).key.of(@e
 
 inline fn first_write(slot: u64) -> Size { Size(slot & number_mask) - 1 }
 
-inline fn WriteBuffer.home(self, key_hash: u64) -> Size { Size(key_hash & u64(@slots.size - 1)) }
+inline fn WriteBuffer.home(self, hash: u64) -> Size { Size(hash & u64(@slots.size - 1)) }
+
+// It has a type of its own, so that a filter hash can't be passed for it.
+pub type SlotHash { bits: u64 }
+
+// This also starts to fetch the key's slot, so hash many keys before you look for any.
+pub inline fn WriteBuffer.slot_hash(self, key: [u8]) -> SlotHash {
+  bits = siphash.siphash13(@secret, 0, key)
+  @slots.prefetch(@home(bits))
+  SlotHash { bits }
+}
 
 // Returns the key's slot, or else the empty one where it would go.
-inline fn WriteBuffer.slot_for(self, key: [u8], key_hash: u64) -> Size {
-  var at = @home(key_hash)
+inline fn WriteBuffer.slot_for(self, key: [u8], hash: SlotHash) -> Size {
+  var at = @home(hash.bits)
   loop {
     slot = @slots[at]
-    if slot == 0 or ((slot ^ key_hash) & hash_mask == 0 and @key(first_write(slot)) == key) {
+    if slot == 0 or ((slot ^ hash.bits) & hash_mask == 0 and @key(first_write(slot)) == key) {
       return at
     }
 
@@ -112,19 +133,20 @@ inline fn WriteBuffer.slot_for(self, key: [u8], key_hash: u64) -> Size {
 
 // Lets every write so far be looked up. A load with no lookups never pays for this.
 pub fn WriteBuffer.index(edit self) {
+  // Growing hashes every key again, so it's done first, with room for each write to be a new key.
+  needed = 2 * (@key_count + @starts.size - @indexed)
+  if needed > @slots.size { @grow(needed) }
   while @indexed < @starts.size {
-    hashes = List.filled_by(min(@starts.size - @indexed, 64), n => filter.hash(@key(@indexed + n)))
-    for key_hash in hashes { @slots.prefetch(@home(key_hash)) }
-    @index_next(hashes)
+    count = min(@starts.size - @indexed, 64)
+    @index_next(List.filled_by(count, n => @slot_hash(@key(@indexed + n))))
   }
 }
 
-fn WriteBuffer.index_next(edit self, hashes: [u64]) {
-  for key_hash in hashes {
-    if 2 * (@key_count + 1) > @slots.size { @grow() }
-    at = @slot_for(@key(@indexed), key_hash)
+fn WriteBuffer.index_next(edit self, hashes: [SlotHash]) {
+  for hash in hashes {
+    at = @slot_for(@key(@indexed), hash)
     if @slots[at] == 0 {
-      @occupy(at, key_hash, (key_hash & hash_mask) | u64(@indexed + 1))
+      @occupy(at, (hash.bits & hash_mask) | u64(@indexed + 1))
       @key_count += 1
     } else {
       @slots[at] |= is_rewritten
@@ -135,25 +157,25 @@ fn WriteBuffer.index_next(edit self, hashes: [u64]) {
   }
 }
 
-fn WriteBuffer.grow(edit self) {
-  size = 2 * @slots.size
+fn WriteBuffer.grow(edit self, needed: Int) {
+  size = 1 << u64(needed - 1).bit_width()
   @sieve = List.filled(size, u8(0))
   for slot in replace(edit @slots, List.filled(size, u64(0))) {
     if slot == 0 { continue }
     key = @key(first_write(slot))
-    key_hash = filter.hash(key)
-    @occupy(@slot_for(key, key_hash), key_hash, slot)
+    @occupy(@slot_for(key, @slot_hash(key)), slot)
   }
 }
 
 inline fn sieve_bit(key_hash: u64) -> u8 { u8(1) << Int(key_hash >> 61) }
 
-fn WriteBuffer.occupy(edit self, at: Size, key_hash: u64, slot: u64) {
+fn WriteBuffer.occupy(edit self, at: Size, slot: u64) {
   @slots[at] = slot
+  key_hash = filter.hash(@key(first_write(slot)))
   @sieve[@home(key_hash)] |= sieve_bit(key_hash)
 }
 
-// Lists the indexes of the hashes that are worth passing to `find`, and returns their count.
+// Lists the indexes of the filter hashes that are worth passing to `find`, and returns their count.
 pub fn WriteBuffer.sift(self, hashes: [u64], edit candidates: [Size]) -> Size {
   require candidates.size == hashes.size
   claim result <= candidates.size and every later in 0..result {
@@ -171,10 +193,10 @@ pub fn WriteBuffer.sift(self, hashes: [u64], edit candidates: [Size]) -> Size {
 }
 
 // Returns the number of the key's last write, among the first `write_count`.
-pub inline fn WriteBuffer.find(self, key: [u8], key_hash: u64, write_count: Size) -> Size? {
+pub inline fn WriteBuffer.find(self, key: [u8], hash: SlotHash, write_count: Size) -> Size? {
   require write_count <= @indexed
 
-  slot = @slots[@slot_for(key, key_hash)]
+  slot = @slots[@slot_for(key, hash)]
   if slot == 0 or first_write(slot) >= write_count { return none }
   if slot & is_rewritten == 0 { return first_write(slot) }
   later = @rewrites[first_write(slot)]
@@ -196,7 +218,7 @@ test "a key is found as it was after any number of writes" (keys: List<u8>) {
     for count in 0..=keys.size {
       for key in 0..40 by 3 {
         expected = keys[..count].find_last_where(written => written % 40 == key)
-        expect buffer.find([u8(key)], filter.hash([u8(key)]), count) == expected
+        expect buffer.find([u8(key)], buffer.slot_hash([u8(key)]), count) == expected
       }
     }
 
@@ -208,8 +230,8 @@ test "a key isn't taken for another that has its hash" {
   var buffer = WriteBuffer.new()
   buffer.add(Entry { key: "held", value: none })
   buffer.index()
-  expect buffer.find("held", filter.hash("held"), 1) == 0
-  expect buffer.find("other", filter.hash("held"), 1) is none
+  expect buffer.find("held", buffer.slot_hash("held"), 1) == 0
+  expect buffer.find("other", buffer.slot_hash("held"), 1) is none
 }
 
 type HashBit = Int where 0 <= it <= 64 - 6
