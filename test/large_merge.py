@@ -1,6 +1,7 @@
 #!/usr/bin/env python3
 """Checks the peak memory of sessions that merge large values."""
 import os
+import random
 import shutil
 import subprocess
 
@@ -13,17 +14,22 @@ def fresh_store(*options):
     subprocess.run([PROGRAM, "db", "init", *options], check=True)
 
 
-def peak_of_puts(keys, value, cores=4):
-    """Returns the bytes of memory that a session of these puts took."""
-    # A child's peak starts at this script's own, which only makes the check stricter.
+def peak_of_puts(puts, cores=4):
+    """Returns the bytes of memory that a session took to put these keys and values."""
     environment = {**os.environ, "STET_CORES": str(cores)}
-    session = subprocess.Popen([PROGRAM, "db", "run"], stdin=subprocess.PIPE, env=environment)
-    with session.stdin as script:
-        for key in keys:
-            script.writelines([f"put {key} ".encode(), value, b"\n"])
-    _, status, usage = os.wait4(session.pid, 0)
-    assert status == 0, status
-    return usage.ru_maxrss * 1024
+    pipes = {"stdin": subprocess.PIPE, "stdout": subprocess.PIPE}
+    with subprocess.Popen([PROGRAM, "db", "run"], env=environment, **pipes) as session:
+        for key, value in puts:
+            session.stdin.writelines([f"put {key} ".encode(), value, b"\n"])
+        session.stdin.write(b"sync\n")
+        session.stdin.flush()
+        assert session.stdout.readline() == b"synced\n"
+
+        # The peak that's reported when a child ends would include this script's own.
+        with open(f"/proc/{session.pid}/status") as status:
+            peak = next(int(line.split()[1]) for line in status if line.startswith("VmHWM"))
+    assert session.returncode == 0
+    return peak * 1024
 
 
 def check_values(keys, value):
@@ -37,10 +43,29 @@ def check_64_values():
     fresh_store()
     value = b"x" * (50 * MB)
     for keys in [range(1, 64), [64]]:
-        peak = peak_of_puts(keys, value)
+        peak = peak_of_puts((key, value) for key in keys)
         assert peak < 600 * MB, f"the puts up to {keys[-1]} took {peak // MB} MB"
     check_values([1, 37, 64], value)
 
 
+def check_any_shape(rng):
+    """However the values lie, a session needs room for ten of the largest, and 80 MB more."""
+    for size, count, cores in [(MB // 5, 1500, 32), (MB, 300, 32), (10 * MB, 70, 32), (10 * MB, 70, 1)]:
+        value = rng.randbytes(size // 2).hex().encode()
+        shapes = {
+            "in order": [(f"{number:04}", value) for number in range(count)],
+            "rewritten": [(number % (count // 16), value) for number in range(count)],
+            "among small ones": [
+                (rng.random(), b"small" if number % 50 else value) for number in range(50 * count)
+            ],
+        }
+        for shape, puts in shapes.items():
+            fresh_store()
+            peak = peak_of_puts(puts, cores)
+            assert peak < 10 * size + 80 * MB, f"{shape}, {size} bytes, {cores} cores: {peak // MB} MB"
+            check_values([puts[0][0]], value)
+
+
+check_any_shape(random.Random(1))
 check_64_values()
 shutil.rmtree("db")
