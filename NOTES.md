@@ -29,6 +29,7 @@
     README.md's limits.
 17. Keys that are picked by someone who can't see the store take about as long as ordinary keys of
     their size, though they may waste more reads.
+18. However many values and cores there are, a merge needs room for only a few of its largest values.
 
 ## Other rules that a user would notice
 - Each new file is cut, in order of key, into sections of `--section` keys, and the last has the rest.
@@ -68,8 +69,9 @@
 - The size tiers end at 2, 8, 32 and so on times the write buffer. They also end at 1/2, 1/8, 1/32 and
   so on of it, for as long as that's at least 4,096 bytes. A file's size is the `bytes` in `stats`. The
   ends aren't rounded, and a file that's exactly at one is in the higher tier.
-- Merges run inside the write or flush that makes them due, and take about 3 bytes of memory for each
-  key of one section.
+- Merges run inside the write or flush that makes them due. One reads up to 16 MB at a time, or else the
+  up to four values of one key, and holds a copy of what it keeps. Its filters take about 3 bytes of
+  memory for each key of one section.
 - After `put`, `put-new`, `get` or `delete`, and before any `--`, `-h` and `--help` are refused with
   exit code 2. Nothing changes, nothing goes to standard output, and standard error says to write `--`
   first. Before the command, they ask for help, so nothing is stored and the exit code is 0.

@@ -312,7 +312,8 @@ hash with a secret. Keys that are picked to get past a filter can still waste re
 nearly alike take a flush or a merge up to 7 times the processor time of random ones.
 
 Values of over 256K are read one at a time. 50,000 lookups, of which every hundredth finds a 10 MB
-value, take 28 MB.
+value, take 28 MB. A merge holds about 32 MB of entries, or up to five of its largest values, on any
+number of cores. Putting 64 values of 50 MB peaks at about 260 MB, or 350 MB if they share four keys.
 
 ## Where things are
 

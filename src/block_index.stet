@@ -251,6 +251,40 @@ pub fn BlockIndex.blocks_between(self, low: [u8], high: [u8]?) -> List<Extent> {
   blocks
 }
 
+// Returns the fence of the block at `offset`, which is in the group at `start`.
+fn BlockIndex.fence_in(self, start: Size, offset: Size) -> List<u8> {
+  first_fence = first_fence_of(@groups, start)
+  var fence = copy first_fence.of(@groups), at: Int = first_fence.end
+  var reached = read_size(@groups, edit at)
+  while reached < offset {
+    reached = read_block(@groups, edit at, reached).end()
+    (shared, rest) = read_fence(@groups, edit at)
+    fence.truncate(shared)
+    fence.extend(rest)
+  }
+
+  fence
+}
+
+// Returns the last fence that's at most `key`, which can't be below the first.
+pub fn BlockIndex.fence_for(self, key: [u8]) -> List<u8> {
+  approach = @approach(key)
+  @fence_in(approach.group, @block_for(key, approach).offset)
+}
+
+// Returns the fences of the blocks that have at least `size` bytes, in order.
+pub fn BlockIndex.fences_of_blocks_from(self, size: Size) -> List<List<u8>> {
+  var fences = List<List<u8>>(), start: Size = 0
+  while start < @groups.size {
+    group = start
+    start = @each_block_in(group, block => {
+      if block.size >= size { fences.push(@fence_in(group, block.offset)) }
+    })
+  }
+
+  fences
+}
+
 // Passes `visit` each group's first fence and the offset of its first block, in order.
 pub fn BlockIndex.each_group(self, visit: fn([u8], Size)) {
   var start: Size = 0

@@ -40,12 +40,17 @@ fn check_against_list(fences: [List<u8>], edit rng: random.Rng) {
     expect index.block_for(fence, index.approach(fence)) == blocks[number]
   }
 
+  size = rng.below(1000)
+  expect index.fences_of_blocks_from(size)
+    == blocks.filter(block => block.size >= size).map(block => fences[Int(block.checksum)])
+
   for _ in 0..30 {
     keys = [any_key(edit rng), any_key(edit rng)].sorted()
     [low, high] = keys.map(key => fences.count(fence => fence <= key)) else panic("there are two")
     expect index.blocks_between(keys[0], keys[1][..]) == blocks[max(low - 1, 0)..high]
     if low > 0 {
       expect index.block_for(keys[0], index.approach(keys[0])) == blocks[low - 1]
+      expect index.fence_for(keys[0]) == fences[low - 1]
     }
   }
 }

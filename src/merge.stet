@@ -17,7 +17,10 @@ pub fn merge(
   require runs.size == runs_per_merge
 
   ranges = ranges_of(runs, part_size)
-  written = writer.add_parts(ranges, range => merge_range(runs, range, keeps_deletions))
+  var written = writer
+  for batch in sorted_file.in_batches(ranges, range => size_in(runs, range)) {
+    written = written.add_parts(batch, range => merge_range(runs, range, keeps_deletions))
+  }
 
   // The runs are about to be removed, so an entry that no range had would be lost.
   if written.merged_size != runs.sum(input => input.data_size) {
@@ -27,18 +30,25 @@ pub fn merge(
   written
 }
 
-// Every run has a say in the cuts, so no range is large, however the runs' keys are spread.
+// Every run has a say in the cuts, so no range is large, however the runs' keys are spread. There's
+// a cut at each huge entry too, so a range has those of only one key.
 fn ranges_of(runs: [read SortedFile], part_size: Size) -> List<Range> {
   fences = runs.flat_map(input => input.fences_every(part_size / runs.size)).sorted()
-  sorted_file.ranges_around(List.filled_by(fences.size / runs.size, n => fences[n * runs.size]))
+  var cuts = List.filled_by(fences.size / runs.size, n => fences[n * runs.size])
+  for input in runs { cuts.append(input.huge_fences()) }
+  cuts.sort()
+  cuts.dedup()
+  sorted_file.ranges_around(cuts)
 }
+
+fn size_in(runs: [read SortedFile], range: Range) -> Int { runs.sum(input => input.size_of(range)) }
 
 // What's left of each run's entries in a range, newest run first.
 type Inputs = [Span; runs_per_merge]
 
 fn merge_range(runs: [read SortedFile], range: Range, keeps_deletions: Bool) -> Part {
   var entries = List<u8>(), inputs: Inputs = [Span { start: 0, end: 0 }; runs_per_merge]
-  entries.reserve_exact(part.part_size + part.part_size / 2)
+  entries.reserve_exact(size_in(runs, range))
   for age, input in runs {
     inputs[runs.size - 1 - age] = input.read_range(range, edit entries)
   }

@@ -96,9 +96,11 @@ pub fn open(folder: io.Folder, label: Label) -> Run {
   claim if succeeds { result.label() == label }
 
   file = folder.open(file_name(label.id))
-  footer = read_footer(file) else fail Damaged { file: file.name }
+  (footer, format) = read_footer(file) else fail Damaged { file: file.name }
   if footer.id != label.id or footer.stamp != label.stamp { fail Damaged { file: file.name } }
-  Run.of(folder, file, footer)
+  var run = Run.of(folder, file, footer)
+  run.entries.isolates_huge = format > 0
+  run
 }
 
 fn Run.of(folder: io.Folder, take file: io.File, take footer: SectionedFooter) -> Run {
@@ -120,19 +122,22 @@ fn Run.of(folder: io.Folder, take file: io.File, take footer: SectionedFooter) -
   Run { entries, filters, stamp }
 }
 
-fn read_footer(file: io.File) -> SectionedFooter? {
+// Returns the footer, and the format that it was written in.
+fn read_footer(file: io.File) -> (SectionedFooter, u8)? {
   footer_end = try Size.of(file.size() - trailer_size)
   trailer = try file.read_exact(footer_end, trailer_size)
   footer_size = Size(trailer[..7].load_le64_padded())
   if footer_size > footer_end { return none }
   sealed = try file.read_exact(footer_end - footer_size, footer_size)
   encoded = try checked.unseal(sealed)
-  match trailer[7] {
+  footer = match trailer[7] {
     0 => (try bytes.try_decode<Footer>(encoded)).indexed().sectioned()
     1 => (try bytes.try_decode<IndexedFooter>(encoded)).sectioned()
-    run.footer_format => bytes.try_decode<SectionedFooter>(encoded)
-    else => none
+    run.footer_format => try bytes.try_decode<SectionedFooter>(encoded)
+    else => return none
   }
+
+  (footer, trailer[7])
 }
 
 pub fn Run.id(self) -> Size { @entries.id }
@@ -231,7 +236,8 @@ fn build_filter(
 
   key_count = entries.sections[section].key_count
   var slices = filter.empty_for(key_count), added = 0
-  for batch in entries.range_of(section).cut_at(cuts).chunks(ranges_per_batch) {
+  ranges = entries.range_of(section).cut_at(cuts)
+  for batch in sorted_file.in_batches(ranges, range => entries.size_of(range), ranges_per_batch) {
     groups = hashes_of_batch(entries, batch)
     filter.add_keys(edit slices, groups)
     added += groups.sum(hashes => hashes.size)

@@ -136,7 +136,7 @@ test "a run under another's name is refused" {
 
 test "a run with no keys, or with slices of different sizes, is refused" {
   (folder, _) = write_even_keys(6, section_size: 2)
-  var footer = read_footer(folder.open(file_name(7))) else panic("the run is whole")
+  var footer = read_footer(folder.open(file_name(7)))?.0 else panic("the run is whole")
   match each(0, 1, 2) {
     0 => for edit section in footer.sections { section.key_count = 0 }
     1 => footer.filters[each(0, 1)].slices[15].extent.size += 1
@@ -161,4 +161,31 @@ test "a large value shares its block with no other" {
   expect run.entries.index.blocks_between("a", "az".bytes) == blocks[..1]
   expect run.entries.index.blocks_between("b\u{0}", none) == blocks[2..]
   expect look_up(run.entries, "b") == :value(large)
+}
+
+test "a range has the keys that share a huge block of the first format's" {
+  huge_key = List.filled(300_000, u8('k'))
+  var block = List<u8>()
+  Entry { key: "a", value: none }.append_to(edit block)
+  Entry { key: huge_key, value: none }.append_to(edit block)
+  extent = Extent { offset: 0, size: block.size, checksum: checked.checksum(block) }
+  slice = StoredSlice {
+    pass_rate: 1.0,
+    extent: Extent { offset: block.size, size: 1, checksum: 0 },
+  }
+
+  footer = checked.seal(bytes.encode(Footer {
+    id: 7,
+    key_count: 2,
+    first_key: ['a'],
+    blocks: [Block { last_key: huge_key, extent }],
+    slices: List.filled(slices_per_filter, slice),
+  }))
+
+  folder = io.Folder.open_or_create("db")
+  io.save(path, concat([block, [255], footer, u64(footer.size).le_bytes()]))
+  var found = List<u8>()
+  run = open(folder, Label { id: 7, stamp: none })
+  span = run.entries.read_range(Range { low: ['b'], high: none }, edit found)
+  expect span.of(found) == block[3..]
 }

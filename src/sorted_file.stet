@@ -24,6 +24,10 @@ pub data SortedFile {
   index: BlockIndex,
   sections: List<Section>,
   reopened: List<io.File> = [],  // the same file, for other cores
+
+  // A huge block is one entry, and its fence is that entry's key. The first format didn't see to
+  // that.
+  isolates_huge: Bool = true,
 }
 
 pub fn file_name(id: Size) -> Text { "{id.zero_pad(6)}.run" }
@@ -163,11 +167,61 @@ pub fn SortedFile.fences_every(self, size: Size) -> List<List<u8>> {
   fences
 }
 
+// A block of this size is too costly to read just to see whether a range has any of its keys.
+const huge_size = part.part_size
+
+pub fn SortedFile.huge_fences(self) -> List<List<u8>> { @index.fences_of_blocks_from(huge_size) }
+
+// Returns the blocks that may have keys in a range, in order.
+fn SortedFile.blocks_in(self, range: Range) -> List<Extent> {
+  low = range.low[..]
+  high = if range.high is some(key) { key[..] } else { none }
+  if low > @last_key[..] { return [] }
+  var blocks = @index.blocks_between(low, high)
+  if blocks.last() is some(last) and last.size >= huge_size and high is some(key) {
+    if @index.fence_for(key) == key { _ = blocks.pop() }
+  }
+
+  if blocks.first() is some(first) and first.size >= huge_size and @isolates_huge {
+    if low > @first_key[..] and @index.fence_for(low) != low { _ = blocks.remove(0) }
+  }
+
+  blocks
+}
+
+// Returns how many bytes `read_range` reads.
+pub fn SortedFile.size_of(self, range: Range) -> Int { @blocks_in(range).sum(block => block.size) }
+
+// The cores share this much room for the ranges that they're working on, however many cores there
+// are.
+const max_batch_size = 16 << 20
+
+// Cuts ranges into batches that may be read at once. A range that needs more room is by itself.
+pub fn in_batches(
+  ranges: [Range],
+  size_of: fn(Range) -> Int,
+  max_count: Size = Size.largest(),
+) -> List<[Range]> {
+  var batches = List<[Range]>(), start: Size = 0, size = 0
+  for at, range in ranges {
+    more = size_of(range)
+    if at > start and (size + more > max_batch_size or at - start == max_count) {
+      batches.push(ranges[start..at])
+      (start, size) = (at, 0)
+    }
+
+    size += more
+  }
+
+  batches.push(ranges[start..])
+  batches
+}
+
 // Reads the entries in a range, and returns where they are. It adds their blocks to `entries`.
 pub fn SortedFile.read_range(self, range: Range, edit entries: List<u8>) -> Span {
   // Every block that's read has to match its checksum.
   claim if succeeds {
-    every BlockIndex.blocks_between returned blocks {
+    every SortedFile.blocks_in returned blocks {
       every block in blocks {
         from = old entries.size + block.offset - blocks[0].offset
         entries.slice(from, from + block.size) is some(contents)
@@ -176,11 +230,8 @@ pub fn SortedFile.read_range(self, range: Range, edit entries: List<u8>) -> Span
     }
   }
 
-  low = range.low[..]
-  high = if range.high is some(key) { key[..] } else { none }
   start = entries.size
-  if low > @last_key[..] { return Span { start, end: start } }
-  blocks = @index.blocks_between(low, high)
+  blocks = @blocks_in(range)
   first = blocks.first() else return Span { start, end: start }
   last = blocks[blocks.size - 1]
   entries.grow_by(last.end() - first.offset, 0)
@@ -189,8 +240,8 @@ pub fn SortedFile.read_range(self, range: Range, edit entries: List<u8>) -> Span
     @check(block, entries[start + block.offset - first.offset..][..block.size])
   }
 
-  from = @first_at_least(low, entries, start)
-  limit = high else return Span { start: from, end: entries.size }
+  from = @first_at_least(range.low, entries, start)
+  limit = range.high else return Span { start: from, end: entries.size }
   Span { start: from, end: @first_at_least(limit, entries, max(from, entries.size - last.size)) }
 }
 
