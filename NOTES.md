@@ -1,9 +1,7 @@
 # Notes
 
 ## Open questions about the spec
-- Is a `put-new` in `run` durable once it has answered `stored`? The ticket doesn't say. Rules 5 and 13
-  need that, or a crash could give one job to two workers, so it is. The price is a disk sync for each
-  `stored` if the caller waits for each answer. Lines that are piped in share their syncs.
+None.
 
 ## Rules that must always hold
 1. A filter never rules out a key that its section holds, however few slices are loaded.
@@ -96,9 +94,9 @@
   disk leaves it there, the next command first saves the log again, and needs room for that.
 - While a session gets only writes, its full buffers become durable in groups of up to 32. That
   happens sooner at any other command, or if the input pauses for 0.1 seconds.
-- A store from an earlier release opens with its counts and forecasts, and gets sections of 65,536
-  keys. Each of its files is one section until it's merged. Once it has a new file or a new allowance,
-  the earlier release can't read it.
+- A store from an earlier release opens with its counts and forecasts. One from before sections gets
+  sections of 65,536 keys, and each of its files is one section until it's merged. Once a store has a
+  new file or a new allowance, an earlier release can't read it.
 - A file of 1 MB or more is opened once for each core, up to four times.
 - A log with fewer good bytes than `log-size` says is damaged. To give up the writes that it has lost
   from its end, remove `log-size`. A copy of a store that was taken during a write may need that too.

@@ -43,9 +43,16 @@ their writes are kept.
 
 So just one of several workers gets a job that they all claim like this:
 
-    ./tiered db put-new job17 "$worker" && do_job 17
+    ./tiered db put-new job17 "$worker"
+    case $? in
+      0) do_job 17 ;;
+      1) ;;  # The job is taken.
+      2) echo "job 17 may still be free, so try again" >&2; exit 2 ;;
+      *) echo "job 17 may be ours, so check with get" >&2; exit 3 ;;
+    esac
 
-The exit code is 2 if a command is refused, and 3 if a file is damaged or can't be read or written.
+The exit code is 2 if a command is refused, as it is after waiting 5 seconds for a store that's in use.
+It's 3 if a file is damaged or can't be read or written.
 
 ### The store's names
 
@@ -77,7 +84,22 @@ With another store's `manifest`, the error names the first file that doesn't mat
 
 One other kind of damage can go unnoticed. The file `log-size`, which says how much of the log is durable,
 has no disk sync of its own. If a power cut loses its latest sizes, and the end of the log is also
-damaged before the next command, the writes there are dropped with no error.
+damaged before the next command, the writes there are dropped with no error, and a job that was
+claimed there can be claimed again.
+
+### Other limits
+
+REVIEWS.md has the commands that show these.
+- **Busy stores refuse workers.** An open session keeps every other command out, even one that's piped
+  into it, and with dozens of workers some may wait too long.
+- **A job can be claimed with nobody told,** if its `put-new` is killed or exits with 3.
+- **Stopping a session loses its unsynced writes,** even by Ctrl-C or SIGTERM, and even if it's idle. So
+  a `found` or an `exists` that was about one of them may not last.
+- **Deleting keys may free no disk space.** Only a merge does, and no command forces one.
+- **`flush` makes no merge if the write buffer is empty,** even one that failed before.
+- **A copy that's made with hard links shares its log,** so a write to either changes both.
+- **A wasted read just after a large value's key may read that whole value.**
+- **Whole files that take turns waste more reads** than the sections of one file would.
 
 ## Watching the memory move
 
@@ -243,8 +265,9 @@ a lookup gives the last value written (rule 4), that a stored write survives a c
   match their checksums. A sorted file is only opened if it has the stamp that's asked for (rule 16).
   That this is the manifest's stamp, and the check of the log's, are only tested.
 - **Parsing.** No bytes can crash or hang the parser of `run`'s lines, or crash the decoder of stored
-  entries. An entry decodes to the key and value that were encoded. That a line is understood
-  correctly, escapes included, is only tested.
+  entries. An entry decodes to the key and value that were encoded. If the last line has no line feed,
+  the parser reports a bad line (rule 15). That `run` then does just the lines above it, and that a
+  line is understood correctly, escapes included, are only tested.
 
 **Checked as it runs**
 - Every footer, manifest, log batch and file of counts has a checksum too. A file is refused as damaged
@@ -262,6 +285,12 @@ a lookup gives the last value written (rule 4), that a stored write survives a c
   no wrong answer, and two commands at once act as if they took turns.
 - Changing any one bit of a small store's manifest, run or log gives an error. Cutting any one of its
   files short, or zeroing its end, gives an error or changes no answer.
+- No command touches a file whose name isn't reserved, and the next command clears up whatever a kill or
+  a disk error has left (rule 14).
+- A sorted file or a log that another store made, even a copy, gives an error and no change (rule 16).
+- Ids with close hashes, with one hash, or that tie in a sort, don't stall a command (rule 17).
+- A session that merges large values takes under 80 MB plus ten times the size of one, on 1 or 32
+  cores, and 64 values of 50 MB take under 600 MB (rule 18).
 - A session that's killed, idle or busy, leaves the plain model's counts and forecasts up to some
   lookup, and lacks none that it answered two seconds before (rule 8).
 - Whatever its arguments, a `put`, `put-new`, `get` or `delete` is done, or else refused with no change
