@@ -61,7 +61,7 @@ remove whatever has them, as it does when it clears up after a crash:
 - `manifest`, `counts`, `recent-counts`, `log-size` and `syncing`.
 - A number that's padded to six digits, and then `.run` or `.log`, if it's under the number of the
   store's log plus 10,000. A new store's log is `000001.log`, so it has the numbers up to `010000`.
-- `.NAME.DIGITS.saving~`, where NAME is one of those.
+- `.NAME.DIGITS.saving~`, where NAME is one of those, and DIGITS are hexadecimal.
 
 A file with a higher number, such as `202701.run` or `20270107.log`, is yours. Once a command has
 started with it there, it stays yours for as long as you keep it, since the store skips that number.
@@ -262,7 +262,7 @@ a lookup gives the last value written (rule 4), that a stored write survives a c
 - **Moved stores (rule 5).** A command other than `init` opens a folder for editing only once. That it
   leaves alone a store that has taken the place of its own is only tested.
 - **Damage (rule 6).** The blocks that a lookup or a merge reads, and the slices that are loaded,
-  match their checksums. A sorted file is only opened if it has the stamp that's asked for (rule 16).
+  match their checksums. A saved sorted file only opens if it has the stamp that's asked for (rule 16).
   That this is the manifest's stamp, and the check of the log's, are only tested.
 - **Parsing.** No bytes can crash or hang the parser of `run`'s lines, or crash the decoder of stored
   entries. An entry decodes to the key and value that were encoded. If the last line has no line feed,
@@ -290,7 +290,8 @@ a lookup gives the last value written (rule 4), that a stored write survives a c
 - A sorted file or a log that another store made, even a copy, gives an error and no change (rule 16).
 - Ids with close hashes, with one hash, or that tie in a sort, don't stall a command (rule 17).
 - A session that merges large values takes under 80 MB plus ten times the size of one, on 1 or 32
-  cores, and 64 values of 50 MB take under 600 MB (rule 18).
+  cores, and 64 values of 50 MB take under 600 MB (rule 18). The gate tries 16, and
+  slow/merge_64_values.sh all 64.
 - A session that's killed, idle or busy, leaves the plain model's counts and forecasts up to some
   lookup, and lacks none that it answered two seconds before (rule 8).
 - Whatever its arguments, a `put`, `put-new`, `get` or `delete` is done, or else refused with no change

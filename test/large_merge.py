@@ -4,6 +4,7 @@ import os
 import random
 import shutil
 import subprocess
+import sys
 
 PROGRAM = os.environ["PROGRAM"]
 MB = 1_000_000
@@ -38,14 +39,14 @@ def check_values(keys, value):
         assert found.stdout[:-1] == value, f"the value of {key} is wrong"
 
 
-def check_64_values():
-    """The last put makes three merges, of which the last has all 3.2 GB."""
+def check_huge_values(count):
+    """With a power of four, the last put merges all of the values into one file."""
     fresh_store()
     value = b"x" * (50 * MB)
-    for keys in [range(1, 64), [64]]:
+    for keys in [range(1, count), [count]]:
         peak = peak_of_puts((key, value) for key in keys)
         assert peak < 600 * MB, f"the puts up to {keys[-1]} took {peak // MB} MB"
-    check_values([1, 37, 64], value)
+    check_values([1, count // 2, count], value)
 
 
 def check_any_shape(rng):
@@ -67,5 +68,5 @@ def check_any_shape(rng):
 
 
 check_any_shape(random.Random(1))
-check_64_values()
+check_huge_values(int(sys.argv[1]) if len(sys.argv) > 1 else 16)
 shutil.rmtree("db")
