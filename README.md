@@ -28,8 +28,10 @@ Build it with `stet build -o tiered`. Then:
 | `run` | Does the commands on standard input, and answers as it goes. |
 
 If a key or a value may begin with `-`, write `--` first, as in `put -- KEY VALUE`. Without that,
-`put`, `put-new`, `get` and `delete` refuse what looks like an option, even `-h` and `--help`. A
-negative number needs no `--`. For their help, write `tiered DIR help put`.
+`put`, `put-new`, `get` and `delete` refuse what looks like an option, even `-h` and `--help`. They
+then change nothing, and say on standard error to write `--` first. A negative number needs no `--`.
+Before the command, `-h` asks for help, which stores nothing and exits with 0. So does
+`tiered DIR help put`.
 
 `run` takes `put`, `put-new`, `get`, `delete`, `flush`, `stats`, `sections` and `sync`, one on each
 line. It answers a `get` with `found VALUE` or `missing`, and a `put-new` with `stored` or `exists`.
@@ -69,8 +71,8 @@ started with it there, it stays yours for as long as you keep it, since the stor
 ### Damage
 
 Each sorted file and log has a random stamp, which the manifest keeps too. So one that was made by
-another store, or by a copy of this one, is damage. Every command then names it, changes nothing and
-exits with 3, until the right file is back. A store can be moved or copied whole.
+another store, or by a copy of this one, is damage, even if it has the same keys and values. Every
+command then names it, changes nothing and exits with 3, until the right file is back. A store can be moved or copied whole.
 
 These swaps can't be noticed:
 - **Files from before stamps, for one another.** An earlier release's sorted file has none until it's
@@ -136,7 +138,8 @@ life. A prediction is made from earlier lookups, before those that it's compared
 
 A session saves its counts as it goes, so stopping it, even with SIGKILL, loses only those of the last
 two seconds. A merge, the flush of a very large buffer, or a stalled disk or reader can put that off,
-and a power cut may lose more.
+and a power cut may lose all that was counted since the last flush. The counts are made durable after
+each flush and when a command ends, unless it exits with 3.
 
 ### Within one file
 
@@ -164,7 +167,9 @@ end
 The fields are `FILE KEYS SLICES MEMORY MISSES PREDICTED OBSERVED FIRST-KEY`, with the key escaped as
 `run` reads it. `stats` has one row for the file, with its sections' sums and `12/48` slices.
 
-A store from before sections opens as it is, and each of its files is one section until it's merged.
+A store from an earlier release opens with its counts and forecasts. One from before sections gets
+sections of 65,536 keys, and each of its files is one section until it's merged. Once a store has a
+new file or a new allowance, an earlier release can't read it.
 
 ### Quiet sections
 
@@ -214,7 +219,7 @@ nothing can crash.
 Each proof covers one step. Passing its result to the next step, saving it in a file, reading it back
 and printing it are only tested. So three promises are proved only in part, and tested as a whole: that
 a lookup gives the last value written (rule 4), that a stored write survives a crash (rule 5), and that
-`put-new` never replaces a value (rule 12).
+`put-new` never replaces a value (rule 10).
 
 **Proved**
 - **Filters (rule 1).** A key that's added to a filter gets through it, however few slices are loaded
@@ -231,14 +236,14 @@ a lookup gives the last value written (rule 4), that a stored write survives a c
   slice is the one that's expected to save the most per byte, of those that fit, until no more fit. A
   tie goes to the older file, and then to the earlier section. Making and revising the forecasts, and
   measuring how much a slice rules out, are only tested.
-- **Quiet sections (rule 11).** When memory is handed out, a section that's forecast to miss less than
+- **Quiet sections (rule 9).** When memory is handed out, a section that's forecast to miss less than
   half of its fair share is expected to miss that half, and its slices' savings rise in proportion. The
   others go by their forecasts. Working out a section's part of its file's keys is only tested.
 - **Counts (rule 7).** A batch of lookups counts each miss and each fruitless read once, against the
   section that covers its key, and counts no other read. It also counts exactly how many slices each
   miss got past. That each batch is added to the totals just once, and the predicted waste, are only
   tested.
-- **`put-new` (rule 12).** By itself or in `run`, it asks the store once whether its key has a value,
+- **`put-new` (rule 10).** By itself or in `run`, it asks the store once whether its key has a value,
   and writes its own just if the answer is no. That this answer is right, and that the exit code or
   `stored` or `exists` matches what was done, are only tested.
 - **Flushes (rule 4).** Sorting the write buffer gives each key's last write, in order of key, and
@@ -250,7 +255,7 @@ a lookup gives the last value written (rule 4), that a stored write survives a c
   for each. The index leads a key to the last block whose dividing key is at most that key, and if the
   block has the key, it's found. A new block's dividing key is above the keys before it, and at most
   its own first. Cutting the blocks, and reading the first release's index, are only tested.
-- **Choosing merges (rule 9).** A size is put in the tier whose ends it lies between, and no file in a
+- **Choosing merges (rule 8).** A size is put in the tier whose ends it lies between, and no file in a
   merge is in a higher tier than the newest one. So a file of 16K or more is merged only if the newest
   file in that merge is over a quarter of its size. A large new file can still be rewritten along with
   three tiny older ones. That due merges are made, and keep the number of files down, is only tested.
@@ -262,11 +267,11 @@ a lookup gives the last value written (rule 4), that a stored write survives a c
 - **Moved stores (rule 5).** A command other than `init` opens a folder for editing only once. That it
   leaves alone a store that has taken the place of its own is only tested.
 - **Damage (rule 6).** The blocks that a lookup or a merge reads, and the slices that are loaded,
-  match their checksums. A saved sorted file only opens if it has the stamp that's asked for (rule 16).
+  match their checksums. A saved sorted file only opens if it has the stamp that's asked for.
   That this is the manifest's stamp, and the check of the log's, are only tested.
 - **Parsing.** No bytes can crash or hang the parser of `run`'s lines, or crash the decoder of stored
   entries. An entry decodes to the key and value that were encoded. If the last line has no line feed,
-  the parser reports a bad line (rule 15). That `run` then does just the lines above it, and that a
+  the parser reports a bad line (rule 12). That `run` then does just the lines above it, and that a
   line is understood correctly, escapes included, are only tested.
 
 **Checked as it runs**
@@ -286,18 +291,18 @@ a lookup gives the last value written (rule 4), that a stored write survives a c
 - Changing any one bit of a small store's manifest, run or log gives an error. Cutting any one of its
   files short, or zeroing its end, gives an error or changes no answer.
 - No command touches a file whose name isn't reserved, and the next command clears up whatever a kill or
-  a disk error has left (rule 14).
-- A sorted file or a log that another store made, even a copy, gives an error and no change (rule 16).
-- Ids with close hashes, with one hash, or that tie in a sort, don't stall a command (rule 17).
+  a disk error has left (rule 11).
+- A sorted file or a log that another store made, even a copy, gives an error and no change (rule 6).
+- Ids with close hashes, with one hash, or that tie in a sort, don't stall a command (rule 13).
 - A session that merges large values takes under 80 MB plus ten times the size of one, on 1 or 32
-  cores, and 64 values of 50 MB take under 600 MB (rule 18). The gate tries 16, and
+  cores, and 64 values of 50 MB take under 600 MB (rule 14). The gate tries 16, and
   slow/merge_64_values.sh all 64.
 - A session that's killed, idle or busy, leaves the plain model's counts and forecasts up to some
-  lookup, and lacks none that it answered two seconds before (rule 8).
+  lookup, and lacks none that it answered two seconds before (rule 7).
 - Whatever its arguments, a `put`, `put-new`, `get` or `delete` is done, or else refused with no change
-  (rule 10).
+  (rule 5).
 - Of `put-new` commands that race for a key, just one stores its value. A key that was answered as
-  `stored` can't be taken again after a kill, a power cut or a disk error (rules 5 and 13).
+  `stored` can't be taken again after a kill, a power cut or a disk error (rules 5 and 10).
 - A million `put-new` lines leave the same `stats` and `sections` as the gets and puts that they mean.
 - A batch of lookups holds at most two large answers at once, wherever their values are kept. Behind
   a `put-new` that's waiting for its sync, up to 1 MB of answers are held as well.
