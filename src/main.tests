@@ -1448,3 +1448,73 @@ test "a session doesn't add to a log that was swapped after it began" with scena
     expect bytes_of("db/000003.log") == bytes_of("other/000003.log")
   })
 }
+
+// Leaves three keys in a run, after ten lookups that were a period each.
+fn check_session_with_escapes() {
+  succeed(["init --memory 3 --period 1 --section 2"])
+  writes = "\u{feff}" + `put a\sb two\nlines` + "\r\n" + `put c back\\slash\r` + "\r\n"
+  input = writes
+    + script_of(`put e 5, flush, sync, get a\sb, get c, get b, get d, get d, get z`)
+    + script_of("get b, get d, get e, get d1, stats")
+  answers = script_of(`synced, found two\nlines, found back\\slash\r`)
+    + "missing\n".repeat(6)
+    + script_of("found 5, missing")
+  stats = """
+    filter memory: 3 of 3 bytes
+
+    file        keys  bytes  slices  memory  misses  predicted waste  observed waste
+    000002.run     3     32    3/32       3       6                1               0
+
+    period   lookups  predicted waste  observed waste
+    3              1                0               0
+    4              1                0               0
+    5              1                0               0
+    6              1                0               0
+    7              1                0               0
+    8              1                0               0
+    9              1                0               0
+    10             1                0               0
+    current        0                0               0
+    total         10                1               0
+
+    """
+  expect run_command("db run", input) == CommandResult { stdout: answers + stats }
+}
+
+test "a script's escapes stand for the bytes that a command sees, and an unknown one stops it"
+    with scenarios {
+  on_empty_machine(() => {
+    check_session_with_escapes()
+    expect run_command("db get 'a b'") == CommandResult { stdout: "two\nlines\n" }
+    succeed(["put n -5"])
+    refused = run_command("db run", script_of(`get n, delete e, put e a\tb, put e 6`))
+    expect refused.exit_code == 2 and refused.stdout == "found -5\n"
+    expect refused.stderr.contains("backslash")
+    expect run_command("db get e") == CommandResult { exit_code: 1 }
+  })
+}
+
+test "junk for the counts starts stats again, and junk for a run stops any lookup" with scenarios {
+  on_empty_machine(() => {
+    check_session_with_escapes()
+    succeed(["put n -5"])
+    write_file("db/counts", "junk\n")
+    restarted = run_command("db stats")
+    expect restarted.exit_code == 0 and restarted.stderr.contains("counts")
+    expect restarted.stdout == """
+      filter memory: 3 of 3 bytes
+
+      file        keys  bytes  slices  memory  misses  predicted waste  observed waste
+      000002.run     3     32    3/32       3       0                0               0
+
+      period   lookups  predicted waste  observed waste
+      current        0                0               0
+      total          0                0               0
+
+      """
+
+    write_file("db/000002.run", "junk\n")
+    expect run_command("db get n")
+      == CommandResult { exit_code: 3, stderr: "tiered: \"db/000002.run\" is damaged\n" }
+  })
+}
