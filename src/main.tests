@@ -24,6 +24,18 @@ fn with_small_store(scene: fn()) {
 
 const reads: List<Text> = ["db get a", "db get b", "db get c"]
 
+fn bytes_of(path: Str) -> List<u8> { read_file_bytes(path) else panic("the store has this file") }
+
+// Flips a bit of a file, and returns the bytes that it had. In a run whose first key is one letter,
+// that's a bit of the first value, so only a checksum can tell.
+fn damage(path: Str) -> List<u8> {
+  whole = bytes_of(path)
+  var damaged = copy whole
+  damaged[3] ^= 1
+  write_file(path, damaged)
+  whole
+}
+
 test "values are stored, replaced and deleted" with scenarios {
   with_small_store(() => {
     expect run_command("db get a") == CommandResult { stdout: "1\n" }
@@ -60,9 +72,7 @@ test "a section's size has to be a whole number of at least 1" with scenarios {
 test "a damaged file exits with 3" with scenarios {
   with_small_store(() => {
     path = each("db/manifest", "db/000002.run")
-    var contents = read_file_bytes(path) else panic("the store has this file")
-    contents[3] ^= 1
-    write_file(path, contents)
+    _ = damage(path)
     expect run_command("db get a")
       == CommandResult { exit_code: 3, stderr: "tiered: \"{path}\" is damaged\n" }
   })
@@ -197,7 +207,7 @@ test "whatever fails, the allowance is the old one or the new one" with scenario
 test "a damaged slice rules nothing out, and the store can be read without it" with scenarios {
   with_small_store(() => {
     // The run's one entry takes four bytes, and its first slice comes next.
-    var contents = read_file_bytes("db/000002.run") else panic("the store has this file")
+    var contents = bytes_of("db/000002.run")
     contents[4] = 0
     write_file("db/000002.run", contents)
     expect run_command("db get a").exit_code == 3
@@ -332,9 +342,7 @@ test "large answers come in order, and are counted once" with scenarios {
 
 test "a damaged block stops a script, after the answers above it" with scenarios {
   with_small_store(() => {
-    var contents = read_file_bytes("db/000002.run") else panic("the store has this file")
-    contents[3] ^= 1
-    write_file("db/000002.run", contents)
+    _ = damage("db/000002.run")
     expect run_command("db run", "get b\n".repeat(700) + "get c\nget a\nget b\n".repeat(300))
       == CommandResult {
         exit_code: 3,
@@ -365,9 +373,7 @@ test "a line that arrives in pieces is answered once it's whole" with scenarios 
 test "a merge that meets damage still keeps the flush before it" with scenarios {
   with_small_store(() => {
     succeed(["flush", "put c 3", "flush"])
-    var contents = read_file_bytes("db/000002.run") else panic("the store has this file")
-    contents[3] ^= 1
-    write_file("db/000002.run", contents)
+    _ = damage("db/000002.run")
     expect run_command("db run", "put d 4\nflush\nput e 5\n").exit_code == 3
     power_loss()
     expect run_command("db run", "get d\nget e\n") == CommandResult { stdout: "found 4\nmissing\n" }
@@ -423,8 +429,7 @@ test "a merge that failed is made later, behind a newer run" with scenarios {
   on_empty_machine(() => {
     // A long value makes a run of the second tier.
     succeed(["init --buffer 4", "put a longer", "put b longer", "put c longer"])
-    whole = read_file_bytes("db/000002.run") else panic("the store has this file")
-    write_file("db/000002.run", concat(["?", whole[1..]]))
+    whole = damage("db/000002.run")
     expect run_command("db put d longer").exit_code == 3
     expect run_command("db put b 2").exit_code == 3
 
@@ -440,11 +445,8 @@ test "a merge that failed is made later, behind a newer run" with scenarios {
 // run, deletions of every tenth key in another, one write in its log, and 70 counted lookups.
 const first_format = embed "samples/first_format/"
 
-fn with_first_format(scene: fn()) {
-  on_empty_machine(() => {
-    for (name, contents) in first_format { write_file("db/{name}", contents) }
-    scene()
-  })
+fn write_sample(folder: Str, sample: [(Str, [u8])]) {
+  for (name, contents) in sample { write_file("{folder}/{name}", contents) }
 }
 
 test "a store from the first release has the same answers and stats, merged or not" with scenarios {
@@ -457,7 +459,8 @@ test "a store from the first release has the same answers and stats, merged or n
 
   lookups = List.filled_by(1210, n => "get key{n.zero_pad(4)}\n").join("") + "stats\n"
   input = "stats\n{lookups}flush\nput key0003 {"new".repeat(3000)}\nflush\n{lookups}"
-  with_first_format(() => {
+  on_empty_machine(() => {
+    write_sample("db", first_format)
     expect without_padding(run_command("db run", input).stdout) == model.run(input)
     expect read_file_bytes("db/000002.run") is none
   })
@@ -467,9 +470,13 @@ test "a store from the first release has the same answers and stats, merged or n
 const second_format = embed "samples/second_format/"
 
 fn read_manifest() -> manifest.Manifest {
-  sealed = read_file_bytes("db/manifest") else panic("the store has this file")
+  sealed = bytes_of("db/manifest")
   contents = checked.unseal(sealed) else panic("the manifest is whole")
   bytes.try_decode<manifest.Manifest>(contents) else panic("the manifest can be read")
+}
+
+fn write_manifest(saved: manifest.Manifest) {
+  write_file("db/manifest", checked.seal(bytes.encode(saved)))
 }
 
 fn second_format_script() -> Text {
@@ -494,12 +501,12 @@ test "a store from before sections keeps its counts, and its files whole until t
   lookups = List.filled_by(310, n => "get key{n.zero_pad(3)}\n").join("") + "stats\nsections\n"
   input = "stats\n{lookups}flush\n{lookups}put key003 new\nflush\n{lookups}"
   on_empty_machine(() => {
-    for (name, contents) in second_format { write_file("db/{name}", contents) }
+    write_sample("db", second_format)
     var saved = read_manifest()
     expect saved.settings.section_size == 65_536
     if section_size != 65_536 {
       saved.settings.section_size = section_size
-      write_file("db/manifest", checked.seal(bytes.encode(saved)))
+      write_manifest(saved)
     }
 
     expect without_padding(run_command("db run", input).stdout) == model.run(input)
@@ -594,7 +601,7 @@ fn files_in(folder: Str) -> Map<Text, List<u8>> {
 
 test "a log that has lost its end is an error, and brings no old value back" with scenarios {
   with_small_store(() => {
-    before = read_file_bytes("db/000003.log") else panic("the store has this file")
+    before = bytes_of("db/000003.log")
     succeed(["put b 3"])
     write_file("db/000003.log", before)
     expect run_command("db get b")
@@ -1046,8 +1053,7 @@ test "whatever fails, put-new replaces nothing, and is durable if it exits with 
 
 test "put-new stores nothing if it can't tell whether the key has a value" with scenarios {
   with_small_store(() => {
-    whole = read_file_bytes("db/000002.run") else panic("the store has this file")
-    write_file("db/000002.run", concat(["?", whole[1..]]))
+    whole = damage("db/000002.run")
     expect run_command("db put-new a 2").exit_code == 3
     write_file("db/000002.run", whole)
     expect run_command("db get a").stdout == "1\n"
@@ -1150,8 +1156,7 @@ test "damage stops a script, after the put-new lines above it are answered and d
     with scenarios {
   with_small_store(() => {
     succeed(["flush", "put c 3", "flush"])
-    whole = read_file_bytes("db/000002.run") else panic("the store has this file")
-    write_file("db/000002.run", concat(["?", whole[1..]]))
+    whole = damage("db/000002.run")
 
     // The damage is met by a lookup, or by a merge.
     last = each("put-new a 2", "get a", "flush")
@@ -1277,11 +1282,7 @@ test "a store that reaches the numbers of my files skips them" with scenarios {
     succeed(["put a 1"])
 
     // This stands in for 100,000 flushes.
-    write_file("db/manifest", checked.seal(bytes.encode(manifest.Manifest {
-      ..read_manifest(),
-      next_id: 202_701,
-    })))
-
+    write_manifest(manifest.Manifest { ..read_manifest(), next_id: 202_701 })
     succeed(["put b 2", "put c 3"])
     expect run_command("db run", "get a\nget b\nget c\n").stdout == "found 1\nfound 2\nfound 3\n"
     expect read_manifest().runs == [2, 202_702, 202_705]
@@ -1335,8 +1336,6 @@ test "wherever a script is cut off, just its whole lines are done and counted" (
   })
 }
 
-fn bytes_of(path: Str) -> List<u8> { read_file_bytes(path) else panic("the store has this file") }
-
 // Puts these bytes in place of a file of db's. A command has to refuse them, and change nothing.
 fn check_swap_is_refused(path: Str, contents: [u8], command: Str) {
   right = bytes_of(path)
@@ -1348,12 +1347,16 @@ fn check_swap_is_refused(path: Str, contents: [u8], command: Str) {
   write_file(path, right)
 }
 
+// Makes a store whose files have the same names and sizes as the small store's.
+fn make_other_store() {
+  for command in ["init", "put a 8", "flush", "put c 9"] {
+    expect run_command("other {command}") == CommandResult {}
+  }
+}
+
 test "another store's sorted file or log is damage, until the right one is back" with scenarios {
   with_small_store(() => {
-    for command in ["init", "put a 8", "flush", "put c 9"] {
-      expect run_command("other {command}") == CommandResult {}
-    }
-
+    make_other_store()
     name = each("000002.run", "000003.log")
     check_swap_is_refused("db/{name}", bytes_of("other/{name}"), each("get a", "put-new b 3"))
     expect run_command("db run", "get a\nget b\nget c\n")
@@ -1425,7 +1428,7 @@ test "a sorted file or a log can't be swapped between this release's store and a
   name = each("000002.run", "000005.log")
   (earlier, later) = each(("db", "other"), ("other", "db"))
   on_empty_machine(() => {
-    for (file, contents) in old_files { write_file("{earlier}/{file}", contents) }
+    write_sample(earlier, old_files)
     expect run_command("{later} init") == CommandResult {}
     input = script_of("put a 1, flush, put b 2, flush") + each("", "put c 3\n")
     expect run_command("{later} run", input) == CommandResult {}
@@ -1435,10 +1438,7 @@ test "a sorted file or a log can't be swapped between this release's store and a
 
 test "a session doesn't add to a log that was swapped after it began" with scenarios {
   with_small_store(() => {
-    for command in ["init", "put a 8", "flush", "put c 9"] {
-      expect run_command("other {command}") == CommandResult {}
-    }
-
+    make_other_store()
     session = start_command("db run")
     scenarios.wait(1s)
     write_file("db/000003.log", bytes_of("other/000003.log"))
