@@ -1,40 +1,21 @@
 // These tests run the real main on a simulated machine.
-import server/scenarios {
-  CommandResult, becomes_true, power_loss, start_command, check_all_or_nothing, check_concurrent,
-  read_file_bytes, run_command, write_file,
-}
-import bytes
+import io
 import random
+import server/scenarios {
+  CommandResult, becomes_true, check_all_or_nothing, check_concurrent, power_loss, read_file_bytes,
+  run_command, start_command, write_file,
+}
 import ./plain { PlainStore, without_padding }
 import ./write_log
-
-fn on_empty_machine(scene: fn()) { scenarios.run(main, autostart: false, scene) }
-
-fn succeed(commands: [Str]) {
-  for command in commands { expect run_command("db {command}") == CommandResult {} }
+import ./commands/generated {
+  any_key, any_script, any_section_size, any_value, check_against_plain, init_with,
+}
+import ./commands/helpers {
+  bytes_of, check_session_with_escapes, damage, files_in, first_format, read_manifest, reads,
+  script_of, second_format, succeed, with_small_store, write_manifest, write_sample,
 }
 
-// Starts with a store that has a in a run, and b in its log.
-fn with_small_store(scene: fn()) {
-  on_empty_machine(() => {
-    succeed(["init", "put a 1", "flush", "put b 2"])
-    scene()
-  })
-}
-
-const reads: List<Text> = ["db get a", "db get b", "db get c"]
-
-fn bytes_of(path: Str) -> List<u8> { read_file_bytes(path) else panic("the store has this file") }
-
-// Flips a bit of a file, and returns the bytes that it had. In a run whose first key is one letter,
-// that's a bit of the first value, so only a checksum can tell.
-fn damage(path: Str) -> List<u8> {
-  whole = bytes_of(path)
-  var damaged = copy whole
-  damaged[3] ^= 1
-  write_file(path, damaged)
-  whole
-}
+pub fn on_empty_machine(scene: fn()) { scenarios.run(main, autostart: false, scene) }
 
 test "values are stored, replaced and deleted" with scenarios {
   with_small_store(() => {
@@ -236,110 +217,6 @@ test "whatever fails in a flush, a later write survives a power cut" with scenar
   })
 }
 
-// Keys share long and short prefixes, some are prefixes of others, and some need escapes.
-fn any_key(edit rng: random.Rng, spread: Int) -> Text {
-  prefixes: List<Text> = ["", "u:", "user:eu:", "user:eu:a-long-name-that-many-keys-share:", `a\s`]
-  number = rng.below(spread)
-  "{prefixes[number % prefixes.size]}{number / 10}{"\u{0}".repeat(number % 10 / 5)}"
-}
-
-fn any_value(edit rng: random.Rng) -> Text {
-  match rng.below(40) {
-    0 => "v".repeat(rng.below(5000))
-    1 => `two words\n\\\r`
-    else => "{rng.below(1000)}".repeat(rng.below(20))
-  }
-}
-
-fn any_script(edit rng: random.Rng, lines: Int, spread: Int) -> Text {
-  write_share = rng.below(100)
-  put_new_share = [0, 20, 90][rng.below(3)]
-  var input = ""
-  for _ in 0..lines {
-    key = any_key(edit rng, spread)
-    input.add(
-      if rng.below(50) == 0 {
-        ["sync", "flush", "stats", "sections", ""][rng.below(5)]
-      } else if rng.below(100) < put_new_share {
-        "put-new {key} {any_value(edit rng)}"
-      } else if rng.below(100) >= write_share {
-        "get {key}"
-      } else if rng.below(4) == 0 {
-        "delete {key}"
-      } else {
-        "put {key} {any_value(edit rng)}"
-      }
-    )
-
-    input.add(if rng.below(20) == 0 { "\r\n" } else { "\n" })
-  }
-
-  input + "sections\nstats\n"
-}
-
-fn init_with(settings: Settings) {
-  Settings { buffer_size, allowance, period, section_size } = settings
-  sizes = "--buffer {buffer_size} --memory {allowance} --section {section_size}"
-  succeed(["init {sizes} --period {period}"])
-}
-
-fn any_section_size(edit rng: random.Rng) -> SectionSize {
-  if rng.below(3) == 0 { default_section_size } else { 1 + rng.below(12) }
-}
-
-fn check_against_plain(settings: Settings, scripts: [Text]) {
-  var model = PlainStore.new(settings)
-  on_empty_machine(() => {
-    init_with(settings)
-    for input in scripts {
-      real = run_command("db run", input)
-      expect real.exit_code == 0 and real.stderr == ""
-      expect without_padding(real.stdout) == model.run(input)
-    }
-  })
-}
-
-test "generated sessions print what the plain model does, stats too" (seed: u32) with scenarios {
-  var rng = random.new(seed)
-  settings = Settings {
-    buffer_size: 1 + rng.below(600),
-    allowance: rng.below(60),
-    period: 1 + rng.below(60),
-    section_size: any_section_size(edit rng),
-  }
-
-  spread = 1 + rng.below(300)
-  check_against_plain(settings, List.filled_by(3, _ => any_script(edit rng, 80, spread)))
-}
-
-test "a long session, in several chunks, parts and shares, matches the plain model" with scenarios {
-  set_time_limit(120s)
-  var rng = random.new(1), input = ""
-  for line in 0..6000 {
-    key = any_key(edit rng, 3000)
-    input.add(
-      if rng.below(if line < 2000 { 2 } else { 12 }) == 0 {
-        "put {key} {"v".repeat(rng.below(600))}\n"
-      } else {
-        "get {key}\n"
-      }
-    )
-  }
-
-  section_size = each(default_section_size, 40)
-  settings = Settings { buffer_size: 100_000, allowance: 600, period: 1500, section_size }
-  check_against_plain(settings, [input + "sections\nstats\n"])
-}
-
-test "large answers come in order, and are counted once" with scenarios {
-  writes = "put a {"a".repeat(100_000)}\nput c {"c".repeat(100_000)}\nflush\n"
-  lookups = "get a\nget b\nget c\n".repeat(4) + "stats\n"
-  check_against_plain(Settings { buffer_size: 1 << 20, allowance: 0, period: 100 }, [
-    writes,
-    lookups,
-  ])
-}
-
 test "a damaged block stops a script, after the answers above it" with scenarios {
   with_small_store(() => {
     _ = damage("db/000002.run")
@@ -416,15 +293,6 @@ test "whatever fails, a stream of writes keeps a prefix, and the runs before it"
   })
 }
 
-test "a long stream of writes, to few keys or many, matches the plain model" with scenarios {
-  spread = each(1, 100)
-  writes = List.filled_by(43, n => "put k{(n % spread).zero_pad(2)} {n % 10}\n").join("")
-  check_against_plain(Settings { buffer_size: 6, allowance: 9, period: 2 }, [
-    writes,
-    "get k00\nget k01-\nget k42\nstats\n",
-  ])
-}
-
 test "a merge that failed is made later, behind a newer run" with scenarios {
   on_empty_machine(() => {
     // A long value makes a run of the second tier.
@@ -439,14 +307,6 @@ test "a merge that failed is made later, behind a newer run" with scenarios {
     expect run_command("db run", "get a\nget b\nget d\nget e\n").stdout
       == "found longer\nfound 2\nfound longer\nfound 1\n"
   })
-}
-
-// The first release wrote this store. It has the even keys below 1,200 and a large value in one
-// run, deletions of every tenth key in another, one write in its log, and 70 counted lookups.
-const first_format = embed "samples/first_format/"
-
-fn write_sample(folder: Str, sample: [(Str, [u8])]) {
-  for (name, contents) in sample { write_file("{folder}/{name}", contents) }
 }
 
 test "a store from the first release has the same answers and stats, merged or not" with scenarios {
@@ -464,19 +324,6 @@ test "a store from the first release has the same answers and stats, merged or n
     expect without_padding(run_command("db run", input).stdout) == model.run(input)
     expect read_file_bytes("db/000002.run") is none
   })
-}
-
-// The last release without sections wrote this store, from the script below.
-const second_format = embed "samples/second_format/"
-
-fn read_manifest() -> manifest.Manifest {
-  sealed = bytes_of("db/manifest")
-  contents = checked.unseal(sealed) else panic("the manifest is whole")
-  bytes.try_decode<manifest.Manifest>(contents) else panic("the manifest can be read")
-}
-
-fn write_manifest(saved: manifest.Manifest) {
-  write_file("db/manifest", checked.seal(bytes.encode(saved)))
 }
 
 fn second_format_script() -> Text {
@@ -590,13 +437,6 @@ test "no command changes the store that took the place of its own" with scenario
     expect waiting.wait_for_exit(1s) == 0
     expect files_in("db") == before
   })
-}
-
-fn files_in(folder: Str) -> Map<Text, List<u8>> {
-  var files = scenarios.main_host().edit_disk((edit disk) => copy disk.files)
-  files.retain((path, _) => path.starts_with("{folder}/"))
-  expect files.has("{folder}/manifest")
-  files
 }
 
 test "a log that has lost its end is an error, and brings no old value back" with scenarios {
@@ -849,9 +689,6 @@ test "whatever follows put, put-new, get or delete, it's done or else refused wi
     if verb == "delete" { expect stored == CommandResult { exit_code: 1 } }
   })
 }
-
-// Turns commands that are separated by commas into a script.
-fn script_of(commands: Str) -> Text { commands.replace(", ", "\n") + "\n" }
 
 // Starts with one file in three sections, no memory, and one period of lookups.
 fn with_three_sections(scene: fn()) {
@@ -1447,38 +1284,6 @@ test "a session doesn't add to a log that was swapped after it began" with scena
     expect session.wait_for_exit(1s) == 3 and session.stdout() == ""
     expect bytes_of("db/000003.log") == bytes_of("other/000003.log")
   })
-}
-
-// Leaves three keys in a run, after ten lookups that were a period each.
-fn check_session_with_escapes() {
-  succeed(["init --memory 3 --period 1 --section 2"])
-  writes = "\u{feff}" + `put a\sb two\nlines` + "\r\n" + `put c back\\slash\r` + "\r\n"
-  input = writes
-    + script_of(`put e 5, flush, sync, get a\sb, get c, get b, get d, get d, get z`)
-    + script_of("get b, get d, get e, get d1, stats")
-  answers = script_of(`synced, found two\nlines, found back\\slash\r`)
-    + "missing\n".repeat(6)
-    + script_of("found 5, missing")
-  stats = """
-    filter memory: 3 of 3 bytes
-
-    file        keys  bytes  slices  memory  misses  predicted waste  observed waste
-    000002.run     3     32    3/32       3       6                1               0
-
-    period   lookups  predicted waste  observed waste
-    3              1                0               0
-    4              1                0               0
-    5              1                0               0
-    6              1                0               0
-    7              1                0               0
-    8              1                0               0
-    9              1                0               0
-    10             1                0               0
-    current        0                0               0
-    total         10                1               0
-
-    """
-  expect run_command("db run", input) == CommandResult { stdout: answers + stats }
 }
 
 test "a script's escapes stand for the bytes that a command sees, and an unknown one stops it"
