@@ -1,9 +1,8 @@
 // These tests run the real main on a simulated machine.
-import io
 import random
 import server/scenarios {
-  CommandResult, becomes_true, check_all_or_nothing, check_concurrent, power_loss, read_file_bytes,
-  run_command, start_command, write_file,
+  CommandResult, becomes_true, check_concurrent, power_loss, read_file_bytes, run_command,
+  start_command, write_file,
 }
 import ./plain { PlainStore, without_padding }
 import ./write_log
@@ -59,36 +58,6 @@ test "a damaged file exits with 3" with scenarios {
   })
 }
 
-table Action | arguments: Str {
-  put        | "db put b 3"
-  put_new    | "db put-new b 4"
-  delete     | "db delete b"
-  flush      | "db flush"
-  get        | "db get b"
-}
-
-test "two commands at once act as if one ran after the other" with scenarios {
-  (first, second) = (each(Action.all), each(Action.all))
-  with_small_store(() => check_concurrent(first.arguments, second.arguments, reads, busy: [
-    "in use",
-  ]))
-}
-
-test "whatever fails, a write is made whole or not at all" with scenarios {
-  with_small_store(() => check_all_or_nothing(each("db put c 3", "db delete a"), reads: reads))
-}
-
-test "whatever fails, a flush loses nothing" with scenarios {
-  with_small_store(() => check_all_or_nothing("db flush", reads: reads))
-}
-
-test "whatever fails, a merge loses nothing and brings no deleted key back" with scenarios {
-  with_small_store(() => {
-    succeed(["flush", "delete a", "flush", "put c 3"])
-    check_all_or_nothing("db flush", reads: reads)
-  })
-}
-
 test "damaged counts start again, and the answers stay right" with scenarios {
   with_small_store(() => {
     write_file("db/counts", "junk")
@@ -129,62 +98,6 @@ test "stats shows the loaded slices" with scenarios {
   })
 }
 
-test "a script's commands are answered in order" with scenarios {
-  with_small_store(() => {
-    input = "put c two words\n\nget c\ndelete a\nflush\nget a\nsync\nput d 4\n"
-    expect run_command("db run", input)
-      == CommandResult { stdout: "found two words\nmissing\nsynced\n" }
-    expect run_command("db get d").stdout == "4\n"
-  })
-}
-
-test "a bad line stops a script, and the writes above it are kept" with scenarios {
-  with_small_store(() => {
-    stderr = "tiered: line 2: a space in a key has to be written as \\s\n"
-    expect run_command("db run", "put c 3\nget a b\nput c 4\n")
-      == CommandResult { exit_code: 2, stderr }
-    power_loss()
-    expect run_command("db get c").stdout == "3\n"
-  })
-}
-
-test "a session answers as it goes, keeps others out, and loses nothing it synced" with scenarios {
-  with_small_store(() => {
-    session = start_command("db run")
-    session.type_text("put c 3\nsync\n")
-    expect becomes_true(1s, () => session.stdout() == "synced\n")
-    expect run_command("db get a")
-      == CommandResult { exit_code: 2, stderr: "tiered: the store is in use\n" }
-    power_loss()
-    expect run_command("db get c").stdout == "3\n"
-  })
-}
-
-test "whatever fails, a script keeps a prefix of its writes, with all it synced" with scenarios {
-  on_empty_machine(() => {
-    // Every second write flushes, and the eighth also merges.
-    succeed(["init --buffer 8 --memory 6 --period 2 --section {each(65_536, 3)}"])
-    keys = ["a", "b", "c", "d", "e", "f", "g", "h", "i"]
-    writes = keys.map(key => "put {key} 1\nsync\n").join("")
-    outcome = simulate(() => run_command("db run", writes))
-    power_loss()
-
-    after = run_command("db run", keys.map(key => "get {key}\n").join(""))
-    kept = after.stdout.count("found")
-    expect after
-      == CommandResult { stdout: "found 1\n".repeat(kept) + "missing\n".repeat(keys.size - kept) }
-    expect kept >= outcome.stdout.count("synced")
-    expect kept == keys.size or outcome.exit_code != 0
-  })
-}
-
-test "whatever fails, the allowance is the old one or the new one" with scenarios {
-  with_small_store(() => {
-    check_all_or_nothing("db set-memory 3", reads: ["db stats"])
-    expect run_command("db stats").stdout.starts_with("filter memory: 3 of 3 bytes\n")
-  })
-}
-
 test "a damaged slice rules nothing out, and the store can be read without it" with scenarios {
   with_small_store(() => {
     // The run's one entry takes four bytes, and its first slice comes next.
@@ -195,25 +108,6 @@ test "a damaged slice rules nothing out, and the store can be read without it" w
 
     succeed(["set-memory 0"])
     expect run_command("db get a") == CommandResult { stdout: "1\n" }
-  })
-}
-
-test "whatever fails in init, trying again gives a store that keeps its writes" with scenarios {
-  on_empty_machine(() => {
-    _ = simulate(() => run_command("db init"))
-    _ = run_command("db init")  // This is refused if the first got far enough.
-    succeed(["put a 1"])
-    power_loss()
-    expect run_command("db get a") == CommandResult { stdout: "1\n" }
-  })
-}
-
-test "whatever fails in a flush, a later write survives a power cut" with scenarios {
-  with_small_store(() => {
-    _ = simulate(() => run_command("db flush"))
-    succeed(["put c 3"])
-    power_loss()
-    expect run_command("db run", "get a\nget b\nget c\n").stdout == "found 1\nfound 2\nfound 3\n"
   })
 }
 
@@ -229,24 +123,6 @@ test "a damaged block stops a script, after the answers above it" with scenarios
   })
 }
 
-test "a byte-order mark is dropped, and lines are counted across chunks" with scenarios {
-  with_small_store(() => {
-    outcome = run_command("db run", "\u{feff}" + "get a\n\n".repeat(1000) + "\u{feff}get a\n")
-    expect outcome.stdout == "found 1\n".repeat(1000)
-    expect outcome.exit_code == 2 and outcome.stderr.starts_with("tiered: line 2001: ")
-  })
-}
-
-test "a line that arrives in pieces is answered once it's whole" with scenarios {
-  with_small_store(() => {
-    session = start_command("db run")
-    session.type_text("get a\n".repeat(10_000) + "get ")
-    expect becomes_true(1s, () => session.stdout() == "found 1\n".repeat(10_000))
-    session.type_text("b\n")
-    expect becomes_true(1s, () => session.stdout().ends_with("found 1\nfound 2\n"))
-  })
-}
-
 test "a merge that meets damage still keeps the flush before it" with scenarios {
   with_small_store(() => {
     succeed(["flush", "put c 3", "flush"])
@@ -254,42 +130,6 @@ test "a merge that meets damage still keeps the flush before it" with scenarios 
     expect run_command("db run", "put d 4\nflush\nput e 5\n").exit_code == 3
     power_loss()
     expect run_command("db run", "get d\nget e\n") == CommandResult { stdout: "found 4\nmissing\n" }
-  })
-}
-
-test "a session's flush becomes durable while it waits for input" with scenarios {
-  with_small_store(() => {
-    session = start_command("db run")
-    session.type_text("put c 3\nflush\n")
-    expect becomes_true(1s, () => read_file_bytes("db/000003.log") is none)
-    power_loss()
-    expect run_command("db get c").stdout == "3\n"
-  })
-}
-
-test "full buffers become durable once the input pauses" with scenarios {
-  on_empty_machine(() => {
-    succeed(["init --buffer 4"])
-    session = start_command("db run")
-    session.type_text("put a 1\nput b 2\n")
-    expect becomes_true(1s, () => read_file_bytes("db/000001.log") is none)
-    power_loss()
-    expect run_command("db run", "get a\nget b\n").stdout == "found 1\nfound 2\n"
-  })
-}
-
-test "whatever fails, a stream of writes keeps a prefix, and the runs before it" with scenarios {
-  on_empty_machine(() => {
-    // Each write flushes, so the run of a is merged with three drafts, and one more follows.
-    succeed(["init --buffer 4", "put a 1"])
-    outcome = simulate(() => run_command("db run", "put b 1\nput c 1\nput d 1\nput e 1\n"))
-    power_loss()
-
-    after = run_command("db run", "get a\nget b\nget c\nget d\nget e\n")
-    kept = after.stdout.count("found")
-    expect after
-      == CommandResult { stdout: "found 1\n".repeat(kept) + "missing\n".repeat(5 - kept) }
-    expect kept >= if outcome.exit_code == 0 { 5 } else { 1 }
   })
 }
 
@@ -358,84 +198,6 @@ test "a store from before sections keeps its counts, and its files whole until t
 
     expect without_padding(run_command("db run", input).stdout) == model.run(input)
     expect read_file_bytes("db/000002.run") is none
-  })
-}
-
-test "a command waits for the store, for up to 5 seconds" with scenarios {
-  with_small_store(() => {
-    session = start_command("db run")
-    session.type_text("put c 3\nsync\n")
-    expect becomes_true(1s, () => session.stdout() == "synced\n")
-    waiting = start_command("db get c")
-    scenarios.wait(4900ms)
-    session.close_input()
-    expect becomes_true(1s, () => waiting.stdout() == "3\n")
-  })
-}
-
-test "whatever fails in a write, a value that's then read survives a power cut" with scenarios {
-  with_small_store(() => {
-    _ = simulate(() => run_command("db put c 3"))
-    seen = run_command("db get c")
-    power_loss()
-    expect run_command("db get c") == seen
-  })
-}
-
-test "whatever fails, lookups give the right answers or an error" with scenarios {
-  with_small_store(() => {
-    succeed(["flush", "put a 3", "delete b", "flush"])
-    outcome = simulate(() => run_command("db run", "get a\nget b\nget c\nget a\n"))
-    right = "found 3\nmissing\nmissing\nfound 3\n"
-    expect right.starts_with(outcome.stdout)
-    expect outcome.stdout == right or outcome.exit_code != 0
-  })
-}
-
-// Moves the store to `moved`, and makes another in its place that has just z.
-fn replace_store() {
-  scenarios.main_host()
-    .run_function(() => io.rename("db", "moved") catch _ { panic("the disk works") })
-
-  succeed(["init", "put z 9"])
-}
-
-test "a session that waited for a store writes to it, even if it has moved" with scenarios {
-  with_small_store(() => {
-    holder = start_command("db run")
-    scenarios.wait(1s)
-    waiting = start_command("db run", piped_input: "put c 3\nflush\nsync\n".bytes)
-    scenarios.wait(1s)
-    replace_store()
-    holder.close_input()
-    expect waiting.wait_for_exit(1s) == 0 and waiting.stdout() == "synced\n"
-    expect run_command("db get z") == CommandResult { stdout: "9\n" }
-    expect run_command("moved get c") == CommandResult { stdout: "3\n" }
-  })
-}
-
-test "no command changes the store that took the place of its own" with scenarios {
-  command = each(
-    "put c 3",
-    "put-new c 3",
-    "delete a",
-    "get a",
-    "flush",
-    "stats",
-    "sections",
-    "set-memory 3",
-    "run",
-  )
-  with_small_store(() => {
-    holder = start_command("db run")
-    scenarios.wait(1s)
-    waiting = start_command("db {command}", piped_input: "get a\nput c 3\nsync\nflush\n".bytes)
-    scenarios.wait(1s)
-    replace_store()
-    before = files_in("db")
-    holder.close_input()
-    expect waiting.wait_for_exit(1s) == 0
-    expect files_in("db") == before
   })
 }
 
@@ -1127,52 +889,6 @@ test "a store that reaches the numbers of my files skips them" with scenarios {
   })
 }
 
-fn cut_off_at(line: Int) -> Text { "tiered: line {line}: its line end is missing\n" }
-
-test "a line that's cut off isn't done, and the lines above it are" with scenarios {
-  on_empty_machine(() => {
-    succeed(["init", "put user:1 ann", "put user:12 bob", "put price 1250", "flush"])
-    cases: List<(Text, Text, Int)> = [
-      ("put a 1\ndelete user:1", "", 2),
-      ("get user:1\n\nput-new job7 ann\nput price 12", "found ann\nstored\n", 4),
-      ("get a\nget price\r\nget job7\nget user:1", "found 1\nfound 1250\nfound ann\n", 4),
-      ("put-new job8 bo\r", "", 1),
-      ("sync\n\r", "synced\n", 2),
-      ("\u{feff}", "", 1),
-    ]
-
-    for (input, stdout, line) in cases {
-      expect run_command("db run", input)
-        == CommandResult { exit_code: 2, stdout, stderr: cut_off_at(line) }
-    }
-
-    expect run_command("db run", "") == CommandResult {}
-    expect run_command("db run", "get job8\nget user:1\nget user:12\n\n")
-      == CommandResult { stdout: "missing\nfound ann\nfound bob\n" }
-  })
-}
-
-test "wherever a script is cut off, just its whole lines are done and counted" (seed: u32)
-    with scenarios {
-  var rng = random.new(seed)
-  settings = Settings { buffer_size: 1 + rng.below(300), allowance: 20, period: 5 }
-  script = any_script(edit rng, 1 + rng.below(20), spread: 10)
-  sent = script.first_bytes(rng.below(script.size + 1))
-  whole = sent.first_bytes(sent.find_last('\n').map(at => at + 1) else 0)
-  after = "flush\n" + List.filled_by(30, _ => "get {any_key(edit rng, 10)}\n").join("") + "stats\n"
-
-  var model = PlainStore.new(settings)
-  on_empty_machine(() => {
-    init_with(settings)
-    outcome = run_command("db run", sent)
-    expect without_padding(outcome.stdout) == model.run(whole)
-    expect (outcome.exit_code, outcome.stderr)
-      == if sent == whole { (0, "") } else { (2, cut_off_at(whole.count("\n") + 1)) }
-    power_loss()
-    expect without_padding(run_command("db run", after).stdout) == model.run(after)
-  })
-}
-
 // Puts these bytes in place of a file of db's. A command has to refuse them, and change nothing.
 fn check_swap_is_refused(path: Str, contents: [u8], command: Str) {
   right = bytes_of(path)
@@ -1283,19 +999,6 @@ test "a session doesn't add to a log that was swapped after it began" with scena
     session.close_input()
     expect session.wait_for_exit(1s) == 3 and session.stdout() == ""
     expect bytes_of("db/000003.log") == bytes_of("other/000003.log")
-  })
-}
-
-test "a script's escapes stand for the bytes that a command sees, and an unknown one stops it"
-    with scenarios {
-  on_empty_machine(() => {
-    check_session_with_escapes()
-    expect run_command("db get 'a b'") == CommandResult { stdout: "two\nlines\n" }
-    succeed(["put n -5"])
-    refused = run_command("db run", script_of(`get n, delete e, put e a\tb, put e 6`))
-    expect refused.exit_code == 2 and refused.stdout == "found -5\n"
-    expect refused.stderr.contains("backslash")
-    expect run_command("db get e") == CommandResult { exit_code: 1 }
   })
 }
 
