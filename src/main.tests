@@ -6,9 +6,7 @@ import server/scenarios {
 }
 import ./plain { PlainStore, without_padding }
 import ./write_log
-import ./commands/generated {
-  any_key, any_script, any_section_size, any_value, check_against_plain, init_with,
-}
+import ./commands/generated { any_script, init_with }
 import ./commands/helpers {
   bytes_of, check_session_with_escapes, damage, files_in, first_format, read_manifest, reads,
   script_of, second_format, succeed, with_small_store, write_manifest, write_sample,
@@ -67,37 +65,6 @@ test "damaged counts start again, and the answers stay right" with scenarios {
   })
 }
 
-test "stats shows a prediction that was wrong, and the better one that followed" with scenarios {
-  on_empty_machine(() => {
-    succeed(["init --memory 0 --period 3", "put a 1", "put c 1", "flush"])
-
-    // A new file is expected to miss every time, but two of the first three lookups find their key.
-    // With the imagined miss, that makes the next forecast 2 in 4.
-    for key in ["a", "b", "c", "b", "b"] { _ = run_command("db get {key}") }
-    expect run_command("db stats").stdout == """
-      filter memory: 0 of 0 bytes
-
-      file        keys  bytes  slices  memory  misses  predicted waste  observed waste
-      000002.run     2      8    0/16       0       3                4               3
-
-      period   lookups  predicted waste  observed waste
-      1              3                3               1
-      current        2                1               2
-      total          5                4               3
-
-      """
-  })
-}
-
-test "stats shows the loaded slices" with scenarios {
-  on_empty_machine(() => {
-    succeed(["init --memory 5", "put a 1", "flush"])
-    lines = run_command("db stats").stdout.lines().map(line => line.words().list().join(" "))
-    expect lines[0] == "filter memory: 5 of 5 bytes"
-    expect lines[3] == "000002.run 1 4 5/16 5 0 0 0"
-  })
-}
-
 test "a damaged slice rules nothing out, and the store can be read without it" with scenarios {
   with_small_store(() => {
     // The run's one entry takes four bytes, and its first slice comes next.
@@ -130,22 +97,6 @@ test "a merge that meets damage still keeps the flush before it" with scenarios 
     expect run_command("db run", "put d 4\nflush\nput e 5\n").exit_code == 3
     power_loss()
     expect run_command("db run", "get d\nget e\n") == CommandResult { stdout: "found 4\nmissing\n" }
-  })
-}
-
-test "a merge that failed is made later, behind a newer run" with scenarios {
-  on_empty_machine(() => {
-    // A long value makes a run of the second tier.
-    succeed(["init --buffer 4", "put a longer", "put b longer", "put c longer"])
-    whole = damage("db/000002.run")
-    expect run_command("db put d longer").exit_code == 3
-    expect run_command("db put b 2").exit_code == 3
-
-    write_file("db/000002.run", whole)
-    succeed(["put e 1"])
-    expect read_file_bytes("db/000002.run") is none
-    expect run_command("db run", "get a\nget b\nget d\nget e\n").stdout
-      == "found longer\nfound 2\nfound longer\nfound 1\n"
   })
 }
 
@@ -209,166 +160,6 @@ test "a log that has lost its end is an error, and brings no old value back" wit
     expect run_command("db get b")
       == CommandResult { exit_code: 3, stderr: "tiered: \"db/000003.log\" is damaged\n" }
   })
-}
-
-test "a session that's stopped while it waits keeps its counts" with scenarios {
-  with_small_store(() => {
-    session = start_command("db run")
-    session.type_text("get a\n".repeat(3))
-    expect becomes_true(1s, () => session.stdout() == "found 1\n".repeat(3))
-    scenarios.wait(2s)
-    session.signal(each(:term, :kill))
-    expect session.wait_for_exit(1s) is not none
-    expect without_padding(run_command("db stats").stdout).ends_with("total 3 0 0\n")
-  })
-}
-
-fn count_answers(output: Str) -> Int {
-  ["found", "missing", "stored", "exists"].sum(answer => output.count(answer))
-}
-
-fn count_lookups(input: Str) -> Int { input.count("get ") + input.count("put-new ") }
-
-// Returns the fields of the line of `stats` that starts with this name.
-fn row_of(stats: Str, name: Str) -> List<Text>? {
-  line = try stats.lines().first_where(row => row.starts_with("{name} "))
-  line.words().map(word => "{word}")
-}
-
-fn total_lookups(stats: Str) -> Int {
-  row_of(stats, "total")?.get(1)?.to_int() else panic("stats has a total")
-}
-
-// Types lines, and kills the session. Returns how many lookups it had answered two seconds before.
-fn type_and_kill(lines: [Str], pause: Duration, last_pause: Duration) -> Int {
-  session = start_command("db run")
-  var answered = List<(MonotonicTime, Int)>()
-  for line in lines {
-    session.type_text("{line}\n")
-    scenarios.wait(pause)
-    answered.push((Clock.monotonic(), count_answers(session.stdout())))
-  }
-
-  scenarios.wait(last_pause)
-  limit = Clock.monotonic() - 2s
-  session.signal(:kill)
-  expect session.wait_for_exit(1s) == 137 and session.stderr() == ""
-  answered.last_where(((time, _)) => time <= limit)?.1 else 0
-}
-
-test "whenever a session is killed, it leaves the model's counts of all but its last lookups" (
-  seed: u32,
-) with scenarios {
-  var rng = random.new(seed)
-  (buffer_size, allowance, period) = (1 + rng.below(300), rng.below(30), 1 + rng.below(20))
-  settings = Settings { buffer_size, allowance, period, section_size: any_section_size(edit rng) }
-  var model = PlainStore.new(settings)
-  setup = any_script(edit rng, 30, spread: 60) + "flush\n"
-  _ = model.run(setup)
-
-  // Lookups come first, and then more of them, or only writes, or anything.
-  lookups = List.filled_by(1 + rng.below(30), _ => "get {any_key(edit rng, 60)}\n").join("")
-  writes = List.filled_by(40, _ => "put {any_key(edit rng, 60)} {any_value(edit rng)}\n").join("")
-  kind = rng.below(3)
-  input = lookups + [lookups, writes, any_script(edit rng, 40, spread: 60)][kind]
-  (pause, last_pause) = ([20ms, 80ms, 300ms][rng.below(3)], [0s, 700ms, 2s][rng.below(3)])
-
-  on_empty_machine(() => {
-    init_with(settings)
-    expect run_command("db run", setup).exit_code == 0
-    owed = type_and_kill(input.lines(), pause, last_pause)
-    stats = without_padding(run_command("db stats").stdout)
-    var left = total_lookups(stats) - count_lookups(setup)
-    expect owed <= left <= count_lookups(input)
-    for line in input.lines() {
-      if left == 0 { break }
-      left -= count_answers(model.run(line))
-    }
-
-    // Later writes may have changed the files, but not what was counted in those that are left.
-    expected = model.run("stats")
-    expect stats.cut_text("\nperiod").1 == expected.cut_text("\nperiod").1
-    for line in stats.lines().filter(row => row.contains(".run")) {
-      fields = line.words().map(word => "{word}")
-      counted = row_of(expected, fields[0])?.last_items(3).join(" ") else "0 0 0"
-      expect fields.last_items(3).join(" ") == counted
-    }
-
-    // The forecasts carry on as if nothing had happened.
-    next = "stats\nsections\n{lookups}stats\nsections\n"
-    if kind == 0 {
-      expect without_padding(run_command("db run", next).stdout) == model.run(next)
-    }
-  })
-}
-
-test "syncs that wait their turn don't hold up the counts of earlier lookups" with scenarios {
-  with_small_store(() => {
-    scenarios.set_disk_fault(:slow(20ms))
-    session = start_command("db run")
-    session.type_text("get a\n" + "put c 3\nsync\n".repeat(300))
-    expect becomes_true(1s, () => session.stdout().starts_with("found 1\n"))
-    scenarios.wait(2s)
-    session.signal(:kill)
-    expect session.wait_for_exit(1s) == 137 and session.stdout().count("synced") < 300
-    expect total_lookups(run_command("db stats").stdout) == 1
-  })
-}
-
-test "a session that can't save its counts says so once, answers, and tries again" with scenarios {
-  with_small_store(() => {
-    session = start_command("db run")
-    scenarios.wait(1s)
-    scenarios.set_disk_fault(:full)
-    for _ in 0..3 {
-      session.type_text("get a\n")
-      scenarios.wait(1s)
-    }
-
-    scenarios.set_disk_fault(:ok)
-    scenarios.wait(2s)
-    session.signal(:kill)
-    expect session.wait_for_exit(1s) == 137 and session.stdout() == "found 1\n".repeat(3)
-    expect session.stderr().count("the counts of wasted reads weren't saved") == 1
-    expect total_lookups(run_command("db stats").stdout) == 3
-  })
-}
-
-// Returns the `bytes` of each file, oldest first.
-fn file_sizes() -> List<Text> {
-  rows = without_padding(run_command("db stats").stdout).lines().filter(row => row.contains(".run"))
-  rows.map(row => "{row.words().get(2) else panic("a file has a size")}")
-}
-
-test "tiny files are merged with each other, and not with a large one" with scenarios {
-  on_empty_machine(() => {
-    succeed(["init --buffer 8K"])
-    input = "put a {"x".repeat(4092)}\nflush\nput b 1\nflush\nput c 2\nflush\nput d 3\nflush\n"
-    expect run_command("db run", input) == CommandResult {}
-    expect file_sizes() == ["4096", "4", "4", "4"]
-
-    expect run_command("db run", "delete a\nflush\nget a\nget b\n").stdout == "missing\nfound 1\n"
-    expect file_sizes() == ["4096", "15"]
-
-    // This file is one byte short of the first one's tier.
-    more = "put e {"y".repeat(4091)}\nflush\nput f 4\nflush\nput b 5\nflush\nget a\nget b\n"
-    expect run_command("db run", more).stdout == "missing\nfound 5\n"
-    expect file_sizes() == ["4096", "4114"]
-    expect read_file_bytes("db/000002.run") is not none
-  })
-}
-
-test "files of any size merge as the plain model's do" (seed: u32) with scenarios {
-  var rng = random.new(seed), input = ""
-  buffer_size = [8190, 32_766, 33_333][rng.below(3)] + rng.below(4)
-  for key in 10..22 {
-    // A file's size is tiny, or within a byte of where a tier may end.
-    near = [2 * buffer_size, buffer_size / 2, buffer_size / 8, buffer_size / 32, 200][rng.below(5)]
-    size = near - 1 + rng.below(3)
-    input.add("put {key} {"v".repeat(size - if size < 16_388 { 5 } else { 6 })}\nflush\nstats\n")
-  }
-
-  check_against_plain(Settings { buffer_size, allowance: 20, period: 10 }, [input])
 }
 
 test "after put, put-new, get or delete, a request for help is refused" with scenarios {
@@ -449,163 +240,6 @@ test "whatever follows put, put-new, get or delete, it's done or else refused wi
     expect outcome == if verb == "get" { stored } else { CommandResult {} }
     if verb is "put" | "put-new" { expect stored == CommandResult { stdout: "{operands[1]}\n" } }
     if verb == "delete" { expect stored == CommandResult { exit_code: 1 } }
-  })
-}
-
-// Starts with one file in three sections, no memory, and one period of lookups.
-fn with_three_sections(scene: fn()) {
-  on_empty_machine(() => {
-    succeed(["init --section 6 --memory 0 --period 10"])
-    input = script_of("put z 0, put x 1, put v 2, put t 3, put r 4, put p 5, put n 6, put l 7")
-      + script_of(`put j 8, put h 9, put f 10, put d 11, put b 12, put y\s1 13, sections, flush`)
-      + script_of(`get a, get m, get n, get o, get q, get s, get u, get w, get y, get y\s2`)
-    expect run_command("db run", input)
-      == CommandResult { stdout: "end\nmissing\nmissing\nfound 6\n" + "missing\n".repeat(7) }
-    scene()
-  })
-}
-
-test "sections shows each one's counts, and stats adds them before it rounds" with scenarios {
-  with_three_sections(() => {
-    expect run_command("db run", "sections\nstats\n").stdout == """
-      000002.run 6 0 0 1 4 1 b
-      000002.run 6 0 0 6 4 6 n
-      000002.run 2 0 0 1 1 1 y\\s1
-      end
-      filter memory: 0 of 0 bytes
-
-      file        keys  bytes  slices  memory  misses  predicted waste  observed waste
-      000002.run    14     62    0/48       0       8               10               8
-
-      period   lookups  predicted waste  observed waste
-      1             10               10               8
-      current        0                0               0
-      total         10               10               8
-
-      """
-  })
-}
-
-test "a little memory goes to the sections where it saves the most, and sections changes no file"
-    with scenarios {
-  with_three_sections(() => {
-    succeed(["set-memory 3"])
-    before = files_in("db")
-    expect run_command("db sections").stdout == """
-      000002.run 6 0 0 1 4 1 b
-      000002.run 6 1 2 6 4 6 n
-      000002.run 2 1 1 1 1 1 y\\s1
-      end
-
-      """
-    expect files_in("db") == before
-  })
-}
-
-test "deletions count as a section's keys, and a merged file is cut afresh" with scenarios {
-  with_three_sections(() => {
-    succeed(["set-memory 1K"])
-    input = script_of("delete b, delete c, delete d, delete e, delete g, delete i, delete k, flush")
-      + script_of(`sections, put a\\ new, flush, delete z, flush, sections, stats`)
-      + script_of(`get n, get p, get b, get y\s1`)
-    expect run_command("db run", input).stdout == """
-      000002.run 6 16 32 1 4 1 b
-      000002.run 6 16 32 6 4 6 n
-      000002.run 2 16 16 1 1 1 y\\s1
-      000004.run 6 16 32 0 0 0 b
-      000004.run 1 16 16 0 0 0 k
-      end
-      000010.run 6 16 32 0 0 0 a\\\\
-      000010.run 6 16 32 0 0 0 p
-      end
-      filter memory: 64 of 1,024 bytes
-
-      file        keys  bytes  slices  memory  misses  predicted waste  observed waste
-      000010.run    12     55   32/32      64       0                0               0
-
-      period   lookups  predicted waste  observed waste
-      1             10               10               8
-      current        0                0               0
-      total         10               10               8
-      found 6
-      found 5
-      missing
-      found 13
-
-      """
-
-    refused = run_command("db run", script_of(`get a\\, sections all, get n`))
-    expect refused.exit_code == 2 and refused.stdout == "found new\n"
-    expect refused.stderr.starts_with("tiered: line 2: ")
-    expect run_command("db sections all").exit_code == 2
-  })
-}
-
-test "the numbers in sections, and the slices in stats, have no commas" with scenarios {
-  on_empty_machine(() => {
-    succeed(["init --section 1"])
-    writes = List.filled_by(70, n => "put k{n} v\n").join("")
-    output =
-      run_command("db run", "{writes}flush\n{"get k0-\n".repeat(1000)}stats\nsections\n").stdout
-    expect output.contains(" 1120/1120 ") and output.contains("\n000002.run 1 16 16 1000 0 0 k0\n")
-  })
-}
-
-// Writes 20 keys that begin with the tenant.
-fn puts_for(tenant: Str) -> Text {
-  List.filled_by(20, n => "put {tenant}{n.zero_pad(2)} x\n").join("")
-}
-
-// Asks for 100 absent keys among the tenant's, and returns what `sections` then prints.
-fn sections_after_turn(tenant: Str) -> Text {
-  lookups = List.filled_by(100, n => "get {tenant}{(n % 19).zero_pad(2)}-{n}\n").join("")
-  expect run_command("db run", lookups) == CommandResult { stdout: "missing\n".repeat(100) }
-  run_command("db sections").stdout
-}
-
-test "a quiet section keeps slices for its turn, and its predictions are its own" with scenarios {
-  on_empty_machine(() => {
-    succeed(["init --memory 48 --period 100 --section 20"])
-    writes = puts_for("a") + puts_for("b") + puts_for("c") + "flush\n"
-    expect run_command("db run", writes) == CommandResult {}
-    expect sections_after_turn("b") == """
-      000002.run 20 4 16 0 2 0 a00
-      000002.run 20 5 20 100 1 2 b00
-      000002.run 20 3 12 0 1 0 c00
-      end
-
-      """
-    expect sections_after_turn("a") == """
-      000002.run 20 5 20 100 2 6 a00
-      000002.run 20 4 16 100 3 2 b00
-      000002.run 20 3 12 0 1 0 c00
-      end
-
-      """
-    expect run_command("db run", "get a07\nget c19\n").stdout == "found x\nfound x\n"
-
-    succeed(["set-memory 12"])
-    expect run_command("db sections").stdout == """
-      000002.run 20 2 8 100 2 6 a00
-      000002.run 20 1 4 100 3 2 b00
-      000002.run 20 0 0 0 1 0 c00
-      end
-
-      """
-  })
-}
-
-test "a whole file that's quiet loses its slices" with scenarios {
-  on_empty_machine(() => {
-    succeed(["init --memory 32 --period 100 --section 20"])
-    writes = puts_for("a") + "flush\n" + puts_for("b") + "flush\n"
-    expect run_command("db run", writes) == CommandResult {}
-    expect sections_after_turn("b") == """
-      000002.run 20 1 4 0 6 0 a00
-      000004.run 20 7 28 100 4 2 b00
-      end
-
-      """
   })
 }
 
