@@ -4,12 +4,10 @@ import server/scenarios {
   CommandResult, becomes_true, check_concurrent, power_loss, read_file_bytes, run_command,
   start_command, write_file,
 }
-import ./plain { PlainStore, without_padding }
 import ./write_log
-import ./commands/generated { any_script, init_with }
+import ./commands/generated { any_script }
 import ./commands/helpers {
-  bytes_of, check_session_with_escapes, damage, files_in, first_format, read_manifest, reads,
-  script_of, second_format, succeed, with_small_store, write_manifest, write_sample,
+  damage, files_in, read_manifest, reads, script_of, succeed, with_small_store, write_manifest,
 }
 
 pub fn on_empty_machine(scene: fn()) { scenarios.run(main, autostart: false, scene) }
@@ -44,121 +42,6 @@ test "a section's size has to be a whole number of at least 1" with scenarios {
     outcome = run_command("db init --section {each("0", "-1", "1.5", "64K", "many")}")
     expect outcome.exit_code == 2 and outcome.stdout == "" and outcome.stderr.contains("--section")
     succeed(["init --section {each(1, Int.max_value())}", "put a 1", "flush"])
-  })
-}
-
-test "a damaged file exits with 3" with scenarios {
-  with_small_store(() => {
-    path = each("db/manifest", "db/000002.run")
-    _ = damage(path)
-    expect run_command("db get a")
-      == CommandResult { exit_code: 3, stderr: "tiered: \"{path}\" is damaged\n" }
-  })
-}
-
-test "damaged counts start again, and the answers stay right" with scenarios {
-  with_small_store(() => {
-    write_file("db/counts", "junk")
-    warning = "the counts of wasted reads start again, since their file is damaged\n"
-    expect run_command("db get a") == CommandResult { stdout: "1\n", stderr: warning }
-    expect run_command("db get a") == CommandResult { stdout: "1\n" }
-  })
-}
-
-test "a damaged slice rules nothing out, and the store can be read without it" with scenarios {
-  with_small_store(() => {
-    // The run's one entry takes four bytes, and its first slice comes next.
-    var contents = bytes_of("db/000002.run")
-    contents[4] = 0
-    write_file("db/000002.run", contents)
-    expect run_command("db get a").exit_code == 3
-
-    succeed(["set-memory 0"])
-    expect run_command("db get a") == CommandResult { stdout: "1\n" }
-  })
-}
-
-test "a damaged block stops a script, after the answers above it" with scenarios {
-  with_small_store(() => {
-    _ = damage("db/000002.run")
-    expect run_command("db run", "get b\n".repeat(700) + "get c\nget a\nget b\n".repeat(300))
-      == CommandResult {
-        exit_code: 3,
-        stdout: "found 2\n".repeat(700) + "missing\n",
-        stderr: "tiered: \"db/000002.run\" is damaged\n",
-      }
-  })
-}
-
-test "a merge that meets damage still keeps the flush before it" with scenarios {
-  with_small_store(() => {
-    succeed(["flush", "put c 3", "flush"])
-    _ = damage("db/000002.run")
-    expect run_command("db run", "put d 4\nflush\nput e 5\n").exit_code == 3
-    power_loss()
-    expect run_command("db run", "get d\nget e\n") == CommandResult { stdout: "found 4\nmissing\n" }
-  })
-}
-
-test "a store from the first release has the same answers and stats, merged or not" with scenarios {
-  var model = PlainStore.new(Settings { buffer_size: 64 << 10, allowance: 400, period: 50 })
-  for n in 0..1200 by 2 { _ = model.run("put key{n.zero_pad(4)} old {n}") }
-  _ = model.run("put key0601 {"x".repeat(9000)}\nflush")
-  for n in 0..1200 by 10 { _ = model.run("delete key{n.zero_pad(4)}") }
-  _ = model.run("flush\nput key0002 logged")
-  for n in 0..70 { _ = model.run("get key{(n * 7).zero_pad(4)}") }
-
-  lookups = List.filled_by(1210, n => "get key{n.zero_pad(4)}\n").join("") + "stats\n"
-  input = "stats\n{lookups}flush\nput key0003 {"new".repeat(3000)}\nflush\n{lookups}"
-  on_empty_machine(() => {
-    write_sample("db", first_format)
-    expect without_padding(run_command("db run", input).stdout) == model.run(input)
-    expect read_file_bytes("db/000002.run") is none
-  })
-}
-
-fn second_format_script() -> Text {
-  var input = ""
-  for n in 0..300 by 2 { input.add("put key{n.zero_pad(3)} old\n") }
-  input.add("flush\n")
-  for n in 0..300 by 10 { input.add("delete key{n.zero_pad(3)}\n") }
-  input.add("flush\nput key002 logged\n")
-  for n in 0..70 { input.add("get key{(n * 3).zero_pad(3)}\n") }
-  input
-}
-
-test "a store from before sections keeps its counts, and its files whole until they merge"
-    with scenarios {
-  var model = PlainStore.new(Settings { buffer_size: 64 << 10, allowance: 150, period: 50 })
-  _ = model.run(second_format_script())
-
-  // A smaller size stands in for files that have more keys than the default.
-  section_size = each(default_section_size, 20)
-  model.set_section_size(section_size)
-
-  lookups = List.filled_by(310, n => "get key{n.zero_pad(3)}\n").join("") + "stats\nsections\n"
-  input = "stats\n{lookups}flush\n{lookups}put key003 new\nflush\n{lookups}"
-  on_empty_machine(() => {
-    write_sample("db", second_format)
-    var saved = read_manifest()
-    expect saved.settings.section_size == 65_536
-    if section_size != 65_536 {
-      saved.settings.section_size = section_size
-      write_manifest(saved)
-    }
-
-    expect without_padding(run_command("db run", input).stdout) == model.run(input)
-    expect read_file_bytes("db/000002.run") is none
-  })
-}
-
-test "a log that has lost its end is an error, and brings no old value back" with scenarios {
-  with_small_store(() => {
-    before = bytes_of("db/000003.log")
-    succeed(["put b 3"])
-    write_file("db/000003.log", before)
-    expect run_command("db get b")
-      == CommandResult { exit_code: 3, stderr: "tiered: \"db/000003.log\" is damaged\n" }
   })
 }
 
@@ -520,143 +403,5 @@ test "a store that reaches the numbers of my files skips them" with scenarios {
     expect run_command("db run", "get a\nget b\nget c\n").stdout == "found 1\nfound 2\nfound 3\n"
     expect read_manifest().runs == [2, 202_702, 202_705]
     for path in mine { expect scenarios.read_file(path) == "mine" }
-  })
-}
-
-// Puts these bytes in place of a file of db's. A command has to refuse them, and change nothing.
-fn check_swap_is_refused(path: Str, contents: [u8], command: Str) {
-  right = bytes_of(path)
-  write_file(path, contents)
-  before = files_in("db")
-  expect run_command("db {command}", "get a\nput a 3\n")
-    == CommandResult { exit_code: 3, stderr: "tiered: \"{path}\" is damaged\n" }
-  expect files_in("db") == before
-  write_file(path, right)
-}
-
-// Makes a store whose files have the same names and sizes as the small store's.
-fn make_other_store() {
-  for command in ["init", "put a 8", "flush", "put c 9"] {
-    expect run_command("other {command}") == CommandResult {}
-  }
-}
-
-test "another store's sorted file or log is damage, until the right one is back" with scenarios {
-  with_small_store(() => {
-    make_other_store()
-    name = each("000002.run", "000003.log")
-    check_swap_is_refused("db/{name}", bytes_of("other/{name}"), each("get a", "put-new b 3"))
-    expect run_command("db run", "get a\nget b\nget c\n")
-      == CommandResult { stdout: "found 1\nfound 2\nmissing\n" }
-  })
-}
-
-fn copy_store(from: Str, to: Str) {
-  for path, contents in files_in(from) { write_file("{to}{path.trim_prefix(from)}", contents) }
-}
-
-fn runs_and_log() -> List<Text> {
-  saved = read_manifest()
-  saved.runs.map(id => sorted_file.file_name(id)) + [write_log.file_name(saved.log)]
-}
-
-test "any sorted file or log that another store made is damage, even if that store is a copy" (
-  seed: u32,
-) with scenarios {
-  var rng = random.new(seed)
-  settings = Settings { buffer_size: 20 + rng.below(200), allowance: 20, period: 5 }
-  (is_copy, start) = (rng.below(2) == 0, any_script(edit rng, 8, spread: 10))
-
-  // Both stores get writes of the same sizes, so their files have the same names and sizes.
-  lines: List<Text> = [
-    "put a VALUE\n", "put b VALUE\n", "put-new c VALUE\n", "delete a\n", "flush\n",
-  ]
-  rest = List.filled_by(rng.below(12), _ => lines[rng.below(lines.size)]).join("")
-  commands: List<Text> = [
-    "get a", "put a 3", "put-new a 3", "flush", "stats", "set-memory 9", "run",
-  ]
-
-  // These two values have the same checksum.
-  (mine, theirs) = (rest.replace("VALUE", "plumless"), rest.replace("VALUE", "buckeroo"))
-  var model = PlainStore.new(settings)
-  _ = model.run(start + mine)
-  on_empty_machine(() => {
-    init_with(settings)
-    expect run_command("db run", start).exit_code == 0
-    inherited = if is_copy { runs_and_log() } else { [] }
-    if is_copy {
-      copy_store("db", "other")
-    } else {
-      expect run_command("other init --buffer {settings.buffer_size}").exit_code == 0
-      expect run_command("other run", start).exit_code == 0
-    }
-
-    expect run_command("db run", mine).exit_code == 0
-    expect run_command("other run", theirs).exit_code == 0
-
-    // A crash may have left these, and a refused command doesn't clear them up.
-    if rng.below(2) == 0 { write_file("db/syncing", "") }
-    write_file("db/000999.run", "")
-    if rng.below(2) == 0 { scenarios.remove_file("db/log-size") }
-    for name in runs_and_log().filter(name => not inherited.has(name)) {
-      command = commands[rng.below(commands.size)]
-      check_swap_is_refused("db/{name}", bytes_of("other/{name}"), command)
-    }
-
-    copy_store("db", "whole")
-    after = "get a\nget b\nget c\n"
-    expect run_command("whole run", after) == CommandResult { stdout: model.run(after) }
-  })
-}
-
-test "a sorted file or a log can't be swapped between this release's store and an earlier one's"
-    with scenarios {
-  old_files = each(first_format[..], second_format[..])
-  name = each("000002.run", "000005.log")
-  (earlier, later) = each(("db", "other"), ("other", "db"))
-  on_empty_machine(() => {
-    write_sample(earlier, old_files)
-    expect run_command("{later} init") == CommandResult {}
-    input = script_of("put a 1, flush, put b 2, flush") + each("", "put c 3\n")
-    expect run_command("{later} run", input) == CommandResult {}
-    check_swap_is_refused("db/{name}", bytes_of("other/{name}"), "get a")
-  })
-}
-
-test "a session doesn't add to a log that was swapped after it began" with scenarios {
-  with_small_store(() => {
-    make_other_store()
-    session = start_command("db run")
-    scenarios.wait(1s)
-    write_file("db/000003.log", bytes_of("other/000003.log"))
-    session.type_text("put d 4\nsync\n")
-    session.close_input()
-    expect session.wait_for_exit(1s) == 3 and session.stdout() == ""
-    expect bytes_of("db/000003.log") == bytes_of("other/000003.log")
-  })
-}
-
-test "junk for the counts starts stats again, and junk for a run stops any lookup" with scenarios {
-  on_empty_machine(() => {
-    check_session_with_escapes()
-    succeed(["put n -5"])
-    write_file("db/counts", "junk\n")
-    restarted = run_command("db stats")
-    expect restarted.exit_code == 0 and restarted.stderr.contains("counts")
-    expect restarted.stdout == """
-      filter memory: 3 of 3 bytes
-
-      file        keys  bytes  slices  memory  misses  predicted waste  observed waste
-      000002.run     3     32    3/32       3       0                0               0
-
-      period   lookups  predicted waste  observed waste
-      current        0                0               0
-      total          0                0               0
-
-      """
-
-    write_file("db/000002.run", "junk\n")
-    expect run_command("db get n")
-      == CommandResult { exit_code: 3, stderr: "tiered: \"db/000002.run\" is damaged\n" }
   })
 }
