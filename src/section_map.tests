@@ -1,7 +1,4 @@
-// Keys of zeros and ones are often prefixes of each other, or differ only near their ends.
-fn key_for(pick: u8) -> List<u8> {
-  concat([List.filled(Int(pick / 8), u8(0)), List.filled(Int(pick % 8), pick % 2)])
-}
+import ./trie { key_for }
 
 data Picks { first_keys: List<u8>, last_key: u8 }
 

@@ -145,18 +145,22 @@ test "a merge of the oldest runs drops deleted keys for good" {
   })
 }
 
-// Makes a run of 400 keys for each prefix. A slice of such a run takes 73 bytes.
-fn create_with_runs(prefixes: [Str], allowance: Size, period: manifest.Positive) {
-  create("db", Settings { buffer_size: 1 << 20, allowance, period })
+// Makes a run for each word. For each letter, it has a section of 400 keys with that prefix. A
+// slice of such a section takes 73 bytes.
+fn create_with_runs(words: [Str], allowance: Size, period: manifest.Positive) {
+  create("db", Settings { buffer_size: 1 << 20, allowance, period, section_size: 400 })
   with_store("db", (edit db) => {
-    for prefix in prefixes {
-      for n in 0..400 { db.put("{prefix}{n.zero_pad(3)}", "v") }
+    for word in words {
+      for prefix in word.chars {
+        for n in 0..400 { db.put("{prefix}{n.zero_pad(3)}", "v") }
+      }
+
       db.flush()
     }
   })
 }
 
-// Asks for absent keys that only the run with this prefix spans.
+// Asks for absent keys that only the section with this prefix spans.
 fn Store.miss(edit self, prefix: Str, from: Int, to: Int) {
   for n in from..to { expect @get("{prefix}100-{n}") is none }
 }
@@ -180,20 +184,8 @@ test "memory moves to the file where reads are wasted, and moves again when that
   })
 }
 
-// Makes one run, with a section of 400 keys for each prefix.
-fn create_with_sections(prefixes: [Str], allowance: Size, period: manifest.Positive) {
-  create("db", Settings { buffer_size: 1 << 20, allowance, period, section_size: 400 })
-  with_store("db", (edit db) => {
-    for prefix in prefixes {
-      for n in 0..400 { db.put("{prefix}{n.zero_pad(3)}", "v") }
-    }
-
-    db.flush()
-  })
-}
-
 test "memory moves between the sections of one file, and is there after a restart" {
-  create_with_sections(["a", "b", "c"], allowance: 6 * 73, period: 200)
+  create_with_runs(["abc"], allowance: 6 * 73, period: 200)
   with_store("db", (edit db) => {
     expect db.runs.members.size == 1 and db.slice_counts() == [2, 2, 2]
     db.miss("b", 0, 200)
@@ -206,7 +198,7 @@ test "memory moves between the sections of one file, and is there after a restar
 
 test "with ample memory, a section that wastes no read for a while keeps its slices" {
   prefixes: [Str] = ["a", "b", "c", "d", "e", "f", "g", "h"]
-  create_with_sections(prefixes, allowance: 8 * 11 * 73, period: 800)
+  create_with_runs([prefixes.join("")], allowance: 8 * 11 * 73, period: 800)
   with_store(
     "db",
     (edit db) => for from in 0..1000 by 100 {
@@ -225,7 +217,11 @@ test "wherever the misses have been, no section is over two slices short of an e
 ) {
   prefixes: [Str] = ["a", "b", "c", "d", "e", "f", "g", "h"]
   even = 3 + Int(memory) % 6
-  create_with_sections(prefixes, allowance: prefixes.size * even * 73, period: 1 + Int(period))
+  create_with_runs(
+    [prefixes.join("")],
+    allowance: prefixes.size * even * 73,
+    period: 1 + Int(period),
+  )
   var asked = 0
   with_store(
     "db",
@@ -254,12 +250,12 @@ fn Store.check_popular_key(edit self) {
 }
 
 test "a popular absent key that gets past a section's filter soon stops wasting reads" {
-  create_with_sections(["a", "b"], allowance: 8 * 73, period: 400)
+  create_with_runs(["ab"], allowance: 8 * 73, period: 400)
   with_store("db", (edit db) => db.check_popular_key())
 }
 
 test "a miss between two sections is the lower one's, and one outside the file is nobody's" {
-  create_with_sections(["a", "b", "c"], allowance: 0, period: 1000)
+  create_with_runs(["abc"], allowance: 0, period: 1000)
   with_store("db", (edit db) => {
     reads_before = Disk.read_at.calls.size
     for key in ["a", "a399-", "b", "b000-", "c000-", "c398-", "c399-"] {

@@ -1,24 +1,17 @@
 #!/usr/bin/env python3
 """Kills sessions that never run out of lookups, and checks that they kept saving their counts."""
-import os
 import subprocess
 import threading
 import time
 
-PROGRAM = os.environ["PROGRAM"]
-
-
-def run(*arguments, script=""):
-    done = subprocess.run([PROGRAM, *arguments], input=script.encode(), capture_output=True)
-    assert done.returncode == 0 and not done.stderr, done
-    return done.stdout.decode()
+from program import PROGRAM, counted_lookups, tiered
 
 
 def check(store, period, key, pause=0):
     """Asks for one key again and again, and pauses after each read of the answers."""
-    run(store, "init", "--period", period, "--memory", "2K")
+    tiered(store, "init", "--period", period, "--memory", "2K")
     files = ("".join(f"put {n} {file}\n" for n in range(file, 999)) for file in range(3))
-    run(store, "run", script="flush\n".join([f"put large {'x' * 2_000_000}\n", *files, ""]))
+    tiered(store, "run", script="flush\n".join([f"put large {'x' * 2_000_000}\n", *files, ""]))
 
     asker = subprocess.Popen(["yes", f"get {key}"], stdout=subprocess.PIPE)
     session = subprocess.Popen([PROGRAM, store, "run"], stdin=asker.stdout, stdout=subprocess.PIPE)
@@ -40,7 +33,7 @@ def check(store, period, key, pause=0):
     reader.join()
     asker.wait()
 
-    counted = int(run(store, "stats").splitlines()[-1].split()[1].replace(",", ""))
+    counted = counted_lookups(store)
     assert 0 < owed <= counted, f"{store}: {owed} lookups were answered, and {counted} counted"
 
 

@@ -1,19 +1,12 @@
 #!/usr/bin/env python3
 """Tries put-new on the built program: a million lines, workers that race, and a killed session."""
-import os
 import random
 import subprocess
 import threading
 import time
 from concurrent.futures import ThreadPoolExecutor
 
-PROGRAM = os.environ["PROGRAM"]
-
-
-def run(*arguments, script=""):
-    done = subprocess.run([PROGRAM, *arguments], input=script.encode(), capture_output=True)
-    assert done.returncode == 0 and not done.stderr, done.stderr
-    return done.stdout.decode()
+from program import PROGRAM, counted_lookups, tiered
 
 
 def check_million_lines():
@@ -34,16 +27,16 @@ def check_million_lines():
 
     # There are over 2,000 sections, so it would take half a minute to visit each for every line.
     for store in ["ids", "spelled-out"]:
-        run(store, "init", "--buffer", "1M", "--section", "200")
+        tiered(store, "init", "--buffer", "1M", "--section", "200")
     start = time.monotonic()
-    output = run("ids", "run", script="".join(lines))
+    output = tiered("ids", "run", script="".join(lines))
     seconds = time.monotonic() - start
     assert output == "".join(answers), "an answer is wrong"
     assert seconds < 20, f"a million lines took {seconds:.0f} s"
 
-    run("spelled-out", "run", script="".join(spelled_out))
+    tiered("spelled-out", "run", script="".join(spelled_out))
     for command in ["stats", "sections"]:
-        assert run("ids", command) == run("spelled-out", command), f"{command} differs"
+        assert tiered("ids", command) == tiered("spelled-out", command), f"{command} differs"
 
 
 def claim_jobs(worker):
@@ -60,17 +53,17 @@ def claim_jobs(worker):
 
 
 def check_workers():
-    run("jobs", "init", "--buffer", "200")
+    tiered("jobs", "init", "--buffer", "200")
     with ThreadPoolExecutor(3) as pool:
         taken = sorted(sum(pool.map(claim_jobs, ["ann", "bob", "cy"]), []))
     assert [job for job, _ in taken] == list(range(200)), "a job was taken twice, or not at all"
-    owners = run("jobs", "run", script="".join(f"get job{job}\n" for job in range(200)))
+    owners = tiered("jobs", "run", script="".join(f"get job{job}\n" for job in range(200)))
     assert owners == "".join(f"found {worker}\n" for _, worker in taken)
 
 
 def check_killed_session():
     """It never runs out of lines, and still has to answer them and save its counts as it goes."""
-    run("killed", "init", "--period", "1", "--section", "1000")
+    tiered("killed", "init", "--period", "1", "--section", "1000")
     lines = ["seq", "-f", "put-new id%.0f x", "1000000000"]
     writer = subprocess.Popen(lines, stdout=subprocess.PIPE)
     session = subprocess.Popen([PROGRAM, "killed", "run"], stdin=writer.stdout, stdout=subprocess.PIPE)
@@ -86,12 +79,12 @@ def check_killed_session():
     session.wait()
     writer.wait()
 
-    counted = int(run("killed", "stats").splitlines()[-1].split()[1].replace(",", ""))
+    counted = counted_lookups("killed")
     assert owed <= counted, f"{owed} lines were answered, and {counted} counted"
     stored = answers.count(b"stored\n")
     assert stored > 0 and stored >= len(answers) - 1, "only the last answer may be cut short"
     last = range(max(stored - 5000, 0) + 1, stored + 1)
-    again = run("killed", "run", script="".join(f"put-new id{number} y\n" for number in last))
+    again = tiered("killed", "run", script="".join(f"put-new id{number} y\n" for number in last))
     assert again == "exists\n" * len(last), "a stored value was lost"
 
 

@@ -1,19 +1,12 @@
 #!/usr/bin/env python3
 """Fills one large file with 20 tenants' keys, and checks the reads that their misses waste."""
-import os
 import random
 import shutil
-import subprocess
 
-PROGRAM = os.environ["PROGRAM"]
+from program import tiered
+
 TENANTS = range(20)
 rng = random.Random(1)
-
-
-def run(*arguments, script=""):
-    done = subprocess.run([PROGRAM, "db", *arguments], input=script.encode(), capture_output=True)
-    assert done.returncode == 0 and not done.stderr, done.stderr
-    return done.stdout.decode()
 
 
 def any_key(tenant):
@@ -21,13 +14,13 @@ def any_key(tenant):
 
 
 def total_waste():
-    return [int(number) for number in run("stats").replace(",", "").split()[-2:]]
+    return [int(number) for number in tiered("db", "stats").replace(",", "").split()[-2:]]
 
 
 def fill(keys, *options):
     shutil.rmtree("db", ignore_errors=True)
-    run("init", *options)
-    run("run", script="".join(f"put {key} {'v' * 76}\n" for key in keys) + "flush\n")
+    tiered("db", "init", *options)
+    tiered("db", "run", script="".join(f"put {key} {'v' * 76}\n" for key in keys) + "flush\n")
 
 
 def misses(count, pick_tenant):
@@ -37,23 +30,23 @@ def misses(count, pick_tenant):
 def settled_waste(lines):
     """Makes the misses twice, and returns the second time's predicted and observed waste."""
     script = "".join(lines)
-    run("run", script=script)
+    tiered("db", "run", script=script)
     before = total_waste()
-    assert run("run", script=script) == "missing\n" * len(lines)
+    assert tiered("db", "run", script=script) == "missing\n" * len(lines)
     return [after - earlier for after, earlier in zip(total_waste(), before)]
 
 
 keys = [any_key(tenant) for tenant in TENANTS for _ in range(150_000)]
 fill(keys)
-sections = [line.split() for line in run("sections").splitlines()[:-1]]
+sections = [line.split() for line in tiered("db", "sections").splitlines()[:-1]]
 assert [fields[:2] for fields in sections[:45]] == [[sections[0][0], "65536"]] * 45, sections
 
 lopsided = misses(500_000, lambda _: rng.choice([3, 11] if rng.random() < 0.9 else TENANTS))
 _, observed = settled_waste(lopsided)
 assert observed < 50_000, f"two busy tenants wasted {observed} reads"
-assert run("run", script="".join(f"get {key}\n" for key in keys)).count("found") == len(keys)
+assert tiered("db", "run", script="".join(f"get {key}\n" for key in keys)).count("found") == len(keys)
 
-run("set-memory", "6M")
+tiered("db", "set-memory", "6M")
 predicted, observed = settled_waste(misses(500_000, lambda _: rng.choice(TENANTS)))
 assert observed < 300, f"an even load wasted {observed} reads"
 assert abs(predicted - observed) <= observed / 4, f"{predicted} predicted, {observed} observed"
