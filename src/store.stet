@@ -147,25 +147,22 @@ fn open(folder: io.Folder) -> Store {
 
 pub fn Store.get(edit self, key: [u8]) -> List<u8>? {
   var found: List<u8>? = none
-  batch = Batch { text: key, first_lookup: 0, keys: [Span { start: 0, end: key.size }], writes: [] }
-  var put_off = List<Chore>()
-  @look_up(
-    batch,
-    mark_if_found,
-    (take output) => if output.pop() is not none { found = output },
-    (take chore) => put_off.push(chore),
-  )
-
-  put_off.append(@chores.take())
-  @chores = put_off
+  @look_up_one(key, value => { found = copy value })
+  @count_lookups()
   found
 }
 
-// The mark tells an empty value from none.
-fn mark_if_found(edit output: List<u8>, found: [u8]?) {
-  value = found else return
-  output.extend(value)
-  output.push('.')
+// Looks up one key, and passes its value to `visit` if it has one. The caller chooses when to call
+// `count_lookups`.
+fn Store.look_up_one(edit self, key: [u8], visit: fn([u8])) {
+  @prepare_lookups()
+  batch = Batch { text: key, first_lookup: 0, keys: [Span { start: 0, end: key.size }], writes: [] }
+  outcome = search(batch, @buffer, @runs, :alone(0), (edit _, found) => {
+    if found is some(value) { visit(value) }
+  })
+
+  @accept(outcome)
+  @end_period_if_over()
 }
 
 // Does a batch's lookups and writes. `present` adds one answer to a list, on any core, and `emit`
@@ -271,17 +268,12 @@ fn Store.give<E>(
   if @is_holding() { @held.answers.append(answers) } else { emit(answers) }
 }
 
-// Makes one lookup, which is counted like any other.
+// Unlike `get`, this copies no value, and leaves its lookup to be counted with the next ones.
+// Counting visits every section, which is too slow to do for each `put-new` line.
 fn Store.has_value(edit self, key: [u8]) -> Bool {
-  @prepare_lookups()
-  batch = Batch { text: key, first_lookup: 0, keys: [Span { start: 0, end: key.size }], writes: [] }
-  outcome = search(batch, @buffer, @runs, :alone(0), (edit output, found) => {
-    if found is not none { output.push('.') }
-  })
-
-  @accept(outcome)
-  @end_period_if_over()
-  not outcome.output.is_empty()
+  var is_found = false
+  @look_up_one(key, _ => { is_found = true })
+  is_found
 }
 
 fn Store.prepare_lookups(edit self) {

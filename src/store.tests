@@ -374,7 +374,7 @@ test "a stream of writes to one key is committed after every 32 flushes" {
   with_store("db", (edit db) => {
     for flushes in 1..=65 {
       stream = Batch { text: "kv", first_lookup: 0, keys: [], writes: [write] }
-      db.serve(stream, mark_if_found, (take _) => {}, (take chore) => chores.push(chore))
+      db.serve(stream, (edit _, _) => {}, (take _) => {}, (take chore) => chores.push(chore))
       expect chores.count(chore => chore is :commit(_)) == flushes / 32
     }
 
