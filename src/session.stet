@@ -7,7 +7,7 @@ import ./backlog { Backlog }
 import ./chunk { Chunk }
 import ./input { Input }
 import ./script { Mistake }
-import ./store { Store }
+import ./store { Output, Store }
 
 pub data BadLine { number: Int, mistake: Mistake }
 
@@ -58,8 +58,8 @@ fn keep(folder: io.Folder) { io.with_stdout(print => backlog.work_through(folder
 // Whatever stops the script, what was decided before that is still done and printed.
 fn drive(edit db: Store) -> BadLine? {
   bad_line = serve_chunks(edit db) catch failure {
-    release_answers(edit db)
-    hand_over(edit db)
+    db.release_answers(send)
+    db.hand_over(send)
     backlog.finish()
     fail failure
   }
@@ -75,7 +75,7 @@ fn next_reading(edit db: Store) -> tasks.Next<Reading> {
   soon = tasks.limit_waits(idle_time, () => queue.pop(readings))
   if soon is not :not_yet or tasks.is_canceled() { return soon }
   db.begin_commit()
-  hand_over(edit db)
+  db.hand_over(send)
   queue.pop(readings)
 }
 
@@ -111,31 +111,22 @@ fn serve_chunks(edit db: Store) -> BadLine? {
 fn serve(edit db: Store, chunk: Chunk) {
   for number in 0..=chunk.pauses.size {
     batch = chunk.batch_before(number)
-    db.serve(
-      batch,
-      script.add_answer,
-      (take answers) => backlog.add(:print(answers)),
-      (take chore) => backlog.add(:chore(chore)),
-    )
+    db.serve(batch, script.add_answer, send)
 
-    pause = chunk.pauses.get(number) else return release_answers(edit db)
-    if pause.command is not :put_new(_, _) { release_answers(edit db) }
+    pause = chunk.pauses.get(number) else return db.release_answers(send)
+    if pause.command is not :put_new(_, _) { db.release_answers(send) }
     match pause.command {
-      :put_new(key, value) => db.serve_put_new(
-        key.of(batch.text),
-        value.of(batch.text),
-        script.add_put_new_answer,
-        (take answers) => backlog.add(:print(answers)),
-        (take chore) => backlog.add(:chore(chore)),
-      )
+      :put_new(key, value) => {
+        db.serve_put_new(key.of(batch.text), value.of(batch.text), script.add_put_new_answer, send)
+      }
       :sync => {
         db.begin_sync()
-        hand_over(edit db)
+        db.hand_over(send)
         backlog.add(:print(copy "synced\n".bytes))
       }
       :flush => {
         db.begin_flush()
-        hand_over(edit db)
+        db.hand_over(send)
       }
       :stats => {
         note_counts(edit db)
@@ -149,16 +140,14 @@ fn serve(edit db: Store, chunk: Chunk) {
   }
 }
 
-fn hand_over(edit db: Store) { db.hand_over((take chore) => backlog.add(:chore(chore))) }
-
-fn release_answers(edit db: Store) {
-  db.release_answers(
-    (take answers) => backlog.add(:print(answers)),
-    (take chore) => backlog.add(:chore(chore)),
-  )
+fn send(take output: Output) {
+  match take output {
+    :chore(chore) => backlog.add(:chore(chore))
+    :answers(answers) => backlog.add(:print(answers))
+  }
 }
 
 fn note_counts(edit db: Store) {
   db.begin_noting_counts()
-  hand_over(edit db)
+  db.hand_over(send)
 }

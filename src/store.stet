@@ -54,6 +54,9 @@ pub type Store {
 }
   claim @runs.pool.allowance == @settings.allowance
 
+// What the store sends to a session, which has to do or print each in order.
+pub type Output = chore(Chore) | answers(List<u8>)
+
 // What has happened since the last commit.
 type Changes {
   flushes: Size = 0,
@@ -165,16 +168,15 @@ fn Store.look_up_one(edit self, key: [u8], visit: fn([u8])) {
   @end_period_if_over()
 }
 
-// Does a batch's lookups and writes. `present` adds one answer to a list, on any core, and `emit`
-// gets those lists in order. If a lookup fails, the answers before it are emitted first. The chores
-// go to `take_over`, and one that has counts never comes before those lookups' answers. If answers
-// are being held, these may join them.
+// Does a batch's lookups and writes. `present` adds one answer to a list, on any core, and `send`
+// gets those lists and the chores. If a lookup fails, the answers before it are sent first. A chore
+// that has counts never comes before those lookups' answers. If answers are being held, these may
+// join them.
 pub fn Store.serve<E>(
   edit self,
   batch: Batch,
   present: concurrent fn(edit List<u8>, [u8]?),
-  emit: fn(take List<u8>) fails E,
-  take_over: fn(take Chore) fails E,
+  send: fn(take Output) fails E,
 ) {
   var answered: Size = 0, written: Size = 0
   while answered < batch.keys.size or written < batch.writes.size {
@@ -190,15 +192,15 @@ pub fn Store.serve<E>(
     if @is_full() and writes.last() is some(last) { end = last.lookups_before - batch.first_lookup }
 
     round = Batch { ..batch.narrowed(answered, end), writes }
-    if end > answered { @look_up(round, present, emit, take_over) }
+    if end > answered { @look_up(round, present, send) }
     answered = end
     if @is_full() {
-      @release_answers(emit, take_over)
+      @release_answers(send)
       @make_draft()
     }
 
-    @hand_over(take_over)
-    if @is_note_due() { @note_counts(emit, take_over) }
+    @hand_over(send)
+    if @is_note_due() { @note_counts(send) }
   }
 }
 
@@ -209,8 +211,7 @@ pub fn Store.serve_put_new<E>(
   key: [u8],
   value: [u8],
   present: fn(edit List<u8>, Bool),
-  emit: fn(take List<u8>) fails E,
-  take_over: fn(take Chore) fails E,
+  send: fn(take Output) fails E,
 ) {
   // It makes one lookup, and writes this value just if that found none.
   claim Store.has_value.calls.size == 1 and WriteBuffer.add.calls.size <= 1
@@ -228,7 +229,7 @@ pub fn Store.serve_put_new<E>(
   if is_new {
     @buffer.add(Entry { key, value })
     if @is_full() {
-      @release_answers(emit, take_over)
+      @release_answers(send)
       @begin_flush()
     }
 
@@ -236,36 +237,27 @@ pub fn Store.serve_put_new<E>(
   }
 
   present(edit @held.answers, is_new)
-  @hand_over(take_over)
-  if @is_note_due() { @note_counts(emit, take_over) }
+  @hand_over(send)
+  if @is_note_due() { @note_counts(send) }
 }
 
-// Emits the held answers, after the chore that makes their values durable. Later writes aren't
+// Sends the held answers, after the chore that makes their values durable. Later writes aren't
 // logged, since they may have filled the buffer, and a log never holds a full one.
-pub fn Store.release_answers<E>(
-  edit self,
-  emit: fn(take List<u8>) fails E,
-  take_over: fn(take Chore) fails E,
-) {
+pub fn Store.release_answers<E>(edit self, send: fn(take Output) fails E) {
   if not @is_holding() { return }
   @count_lookups()
   HeldBack { answers, log_size } = replace(edit @held, HeldBack {})
   if log_size > @logged { @begin_logging(log_size) }
-  @hand_over(take_over)
-  emit(answers)
+  @hand_over(send)
+  send(:answers(answers))
 }
 
 fn Store.is_holding(self) -> Bool { not @held.answers.is_empty() }
 
-// Emits answers, or adds them to those that are held.
-fn Store.give<E>(
-  edit self,
-  take answers: List<u8>,
-  emit: fn(take List<u8>) fails E,
-  take_over: fn(take Chore) fails E,
-) {
-  if @held.answers.size + answers.size > max_held { @release_answers(emit, take_over) }
-  if @is_holding() { @held.answers.append(answers) } else { emit(answers) }
+// Sends answers, or adds them to those that are held.
+fn Store.give<E>(edit self, take answers: List<u8>, send: fn(take Output) fails E) {
+  if @held.answers.size + answers.size > max_held { @release_answers(send) }
+  if @is_holding() { @held.answers.append(answers) } else { send(:answers(answers)) }
 }
 
 // Unlike `get`, this copies no value, and leaves its lookup to be counted with the next ones.
@@ -290,8 +282,7 @@ fn Store.look_up<E>(
   edit self,
   round: Batch,
   present: concurrent fn(edit List<u8>, [u8]?),
-  emit: fn(take List<u8>) fails E,
-  take_over: fn(take Chore) fails E,
+  send: fn(take Output) fails E,
 ) {
   @prepare_lookups()
   count = round.keys.size
@@ -309,9 +300,9 @@ fn Store.look_up<E>(
     var rest = shares[number]
     loop {
       // Large answers can make a round long.
-      if count > 1 and @is_note_due() { @note_counts(emit, take_over) }
+      if count > 1 and @is_note_due() { @note_counts(send) }
 
-      @give(outcome.output.take(), emit, take_over)
+      @give(outcome.output.take(), send)
       @accept(outcome)
       if outcome.answered == rest.keys.size { break }
       rest = rest.narrowed(outcome.answered, rest.keys.size)
@@ -365,14 +356,10 @@ fn Store.is_note_due(self) -> Bool {
   @unnoted_since is some(since) and Clock.monotonic() - since >= delay
 }
 
-fn Store.note_counts<E>(
-  edit self,
-  emit: fn(take List<u8>) fails E,
-  take_over: fn(take Chore) fails E,
-) {
-  @release_answers(emit, take_over)
+fn Store.note_counts<E>(edit self, send: fn(take Output) fails E) {
+  @release_answers(send)
   @begin_noting_counts()
-  @hand_over(take_over)
+  @hand_over(send)
 }
 
 // Once its chore is done, the counts so far will soon be saved. Call it before anything slow.
@@ -450,8 +437,8 @@ fn Store.is_full(self) -> Bool { @buffer.entries.size >= @settings.buffer_size }
 
 // Passes on the chores of the methods named `begin_`, for someone else to do in order. They have to
 // be done before any of the store's other methods writes.
-pub fn Store.hand_over<E>(edit self, take_over: fn(take Chore) fails E) {
-  for chore in take @chores.take() { take_over(chore) }
+pub fn Store.hand_over<E>(edit self, send: fn(take Output) fails E) {
+  for chore in take @chores.take() { send(:chore(chore)) }
 }
 
 fn Store.do_chores(edit self) {

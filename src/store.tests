@@ -374,7 +374,14 @@ test "a stream of writes to one key is committed after every 32 flushes" {
   with_store("db", (edit db) => {
     for flushes in 1..=65 {
       stream = Batch { text: "kv", first_lookup: 0, keys: [], writes: [write] }
-      db.serve(stream, (edit _, _) => {}, (take _) => {}, (take chore) => chores.push(chore))
+      db.serve(
+        stream,
+        (edit _, _) => {},
+        (take output) => {
+          if take output is :chore(chore) { chores.push(chore) }
+        },
+      )
+
       expect chores.count(chore => chore is :commit(_)) == flushes / 32
     }
 
@@ -488,10 +495,10 @@ fn Store.look_up_kinds(edit self, keys: [u8]) -> List<u8> {
     Batch { text: keys, first_lookup: 0, keys: spans, writes: [] },
     present_kind,
     (take output) => {
-      Held.change(-output.count(kind => kind == 'L'))
-      kinds.extend(output.filter(kind => kind != 0))
+      :answers(answers) = output else return
+      Held.change(-answers.count(kind => kind == 'L'))
+      kinds.extend(answers.filter(kind => kind != 0))
     },
-    (take _) => {},
   )
 
   kinds
@@ -512,7 +519,7 @@ test "large answers don't pile up behind a put-new" with Held = HeldAnswers {} {
   create_with_buffer(1 << 20)
   with_store("db", (edit db) => {
     db.put("a", List.filled(large_size, u8('x')))
-    db.serve_put_new("b", "", (edit output, _) => output.push('p'), (take _) => {}, (take _) => {})
+    db.serve_put_new("b", "", (edit output, _) => output.push('p'), (take _) => {})
     expect db.look_up_kinds("a".repeat(20)) == "p{"L".repeat(20)}".bytes
   })
 
