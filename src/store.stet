@@ -8,15 +8,13 @@ import file_trees
 import io
 import ./batch { Batch }
 import ./chores { Chore, Commit, Keeper }
-import ./counts { Counts }
 import ./entry { Entry, Span }
 import ./flush { flush }
 import ./label { Label }
+import ./ledger { Ledger }
 import ./leftovers
 import ./manifest { Manifest, Settings }
 import ./merge { merge }
-import ./misses { Misses }
-import ./periods { Periods }
 import ./report { list_sections, report }
 import ./run { Run }
 import ./run_set { RunSet }
@@ -45,11 +43,8 @@ pub type Store {
   // Files that are newer than every run, oldest first. They get their filters at the next commit.
   drafts: List<SortedFile> = [],
   changes: Changes = Changes {},
-  periods: Periods,
-  uncounted: Misses? = none,  // lookups that the meters and the periods haven't been told of
-  has_unsaved_counts: Bool = false,
-  unnoted_since: MonotonicTime? = none,  // when the first lookup was made that no chore has
-  chores: List<Chore> = [],              // those that haven't been done or handed over
+  ledger: Ledger,
+  chores: List<Chore> = [],  // those that haven't been done or handed over
   held: HeldBack = HeldBack {},
 }
   claim @runs.pool.allowance == @settings.allowance
@@ -110,7 +105,7 @@ pub fn with_store<E>(path: Path, work: fn(edit Store) fails E) {
   var store = open(folder)
   work(edit store)
   store.begin_sync()
-  if store.has_unsaved_counts { store.begin_saving_counts() }
+  if store.ledger.has_unsaved { store.chores.push(store.ledger.save(store.runs)) }
   store.do_chores()
 }
 
@@ -129,12 +124,6 @@ fn open(folder: io.Folder) -> Store {
     if leftovers.is_leftover(name, saved) { folder.remove(name, durable: false) }
   }
 
-  var periods = Periods.new()
-  if counts.load(folder) is some(counted) {
-    runs.restore_meters(counted.meters)
-    periods = counted.periods
-  }
-
   Store {
     folder,
     settings: saved.settings,
@@ -143,20 +132,20 @@ fn open(folder: io.Folder) -> Store {
     log,
     logged: buffer.entries.size,
     buffer,
+    ledger: ledger.open(folder, saved.settings.period, edit runs),
     runs,
-    periods,
   }
 }
 
 pub fn Store.get(edit self, key: [u8]) -> List<u8>? {
   var found: List<u8>? = none
   @look_up_one(key, value => { found = copy value })
-  @count_lookups()
+  @ledger.count(edit @runs)
   found
 }
 
-// Looks up one key, and passes its value to `visit` if it has one. The caller chooses when to call
-// `count_lookups`.
+// Looks up one key, and passes its value to `visit` if it has one. The caller chooses when the
+// lookup is counted.
 fn Store.look_up_one(edit self, key: [u8], visit: fn([u8])) {
   @prepare_lookups()
   batch = Batch { text: key, first_lookup: 0, keys: [Span { start: 0, end: key.size }], writes: [] }
@@ -165,7 +154,7 @@ fn Store.look_up_one(edit self, key: [u8], visit: fn([u8])) {
   })
 
   @accept(outcome)
-  @end_period_if_over()
+  @ledger.end_period_if_over(edit @runs)
 }
 
 // Does a batch's lookups and writes. `present` adds one answer to a list, on any core, and `send`
@@ -181,7 +170,7 @@ pub fn Store.serve<E>(
   var answered: Size = 0, written: Size = 0
   while answered < batch.keys.size or written < batch.writes.size {
     // A round ends with the period or at a flush, so its lookups all use the same runs and slices.
-    left_in_period = max(@settings.period - @lookups_in_period(), 1)
+    left_in_period = max(@ledger.left_in_period(), 1)
     var end = min(batch.keys.size, answered + min(left_in_period, max_round))
     waiting = batch.writes[written..]
     due = waiting[
@@ -245,7 +234,7 @@ pub fn Store.serve_put_new<E>(
 // logged, since they may have filled the buffer, and a log never holds a full one.
 pub fn Store.release_answers<E>(edit self, send: fn(take Output) fails E) {
   if not @is_holding() { return }
-  @count_lookups()
+  @ledger.count(edit @runs)
   HeldBack { answers, log_size } = replace(edit @held, HeldBack {})
   if log_size > @logged { @begin_logging(log_size) }
   @hand_over(send)
@@ -312,17 +301,8 @@ fn Store.look_up<E>(
   }
 
   // Counting visits every section, so the short rounds among `put-new` lines leave it for later.
-  if not @is_holding() { @count_lookups() }
-  @end_period_if_over()
-}
-
-fn Store.lookups_in_period(self) -> Int { @periods.current.lookups + (@uncounted?.lookups else 0) }
-
-fn Store.end_period_if_over(edit self) {
-  if @lookups_in_period() < @settings.period { return }
-  @count_lookups()
-  @periods.end_period()
-  @runs.end_period()
+  if not @is_holding() { @ledger.count(edit @runs) }
+  @ledger.end_period_if_over(edit @runs)
 }
 
 fn Store.accept(edit self, outcome: Outcome) {
@@ -332,17 +312,7 @@ fn Store.accept(edit self, outcome: Outcome) {
     some(:put_off(_)) | none => {}
   }
 
-  if @uncounted is none { @uncounted = @runs.no_misses() }
-  if edit @uncounted is some(uncounted) { outcome.count_into(edit uncounted) }
-  if @unnoted_since is none { @unnoted_since = Clock.monotonic() }
-}
-
-// This has to be done before the runs or their slices change, or the counts are read.
-fn Store.count_lookups(edit self) {
-  uncounted = @uncounted.take() else return
-  waste = @runs.count_lookups(uncounted)
-  @periods.count_lookups(uncounted.lookups, waste.predicted, waste.observed)
-  @has_unsaved_counts = true
+  @ledger.add(outcome, @runs)
 }
 
 // Copying the counts takes about as long as a lookup, so it isn't done for each.
@@ -352,8 +322,7 @@ const note_delay = 1ms
 const hold_time = 20ms
 
 fn Store.is_note_due(self) -> Bool {
-  delay = if @is_holding() { hold_time } else { note_delay }
-  @unnoted_since is some(since) and Clock.monotonic() - since >= delay
+  @ledger.is_note_due(if @is_holding() { hold_time } else { note_delay })
 }
 
 fn Store.note_counts<E>(edit self, send: fn(take Output) fails E) {
@@ -364,21 +333,14 @@ fn Store.note_counts<E>(edit self, send: fn(take Output) fails E) {
 
 // Once its chore is done, the counts so far will soon be saved. Call it before anything slow.
 pub fn Store.begin_noting_counts(edit self) {
-  @count_lookups()
-  if @unnoted_since.take() is not none { @chores.push(:note_counts(@counts())) }
-}
-
-fn Store.counts(self) -> Counts {
-  require @uncounted is none
-
-  Counts { meters: @runs.meters(), periods: @periods }
+  if @ledger.note(edit @runs) is some(chore) { @chores.push(chore) }
 }
 
 // Returns tables of where the memory is, and of predicted and observed wasted reads.
 pub fn Store.stats(edit self) -> Text {
   @begin_commit()
   @runs.assign_memory()
-  report(@runs, @periods)
+  report(@runs, @ledger.periods)
 }
 
 // Returns a line for each section of each run.
@@ -457,11 +419,6 @@ pub fn Store.begin_sync(edit self) {
 fn Store.begin_logging(edit self, end: Size) {
   @chores.push(:log(@log, copy @buffer.entries[@logged..end]))
   @logged = end
-}
-
-fn Store.begin_saving_counts(edit self) {
-  @chores.push(:save_counts(@counts()))
-  @has_unsaved_counts = false
 }
 
 // Writes the buffer to a new run, starts a new log, and makes any merges that are due.
@@ -589,5 +546,5 @@ pub fn Store.begin_commit(edit self) {
   obsolete = take changes.obsolete
   @chores.push(:commit(Commit { unsynced, is_log_new: true, manifest: @manifest(), obsolete }))
   @runs.revise_forecasts()
-  @begin_saving_counts()
+  @chores.push(@ledger.save(@runs))
 }

@@ -3,6 +3,7 @@ import random
 import system { FakeDisk, FakeLog }
 import ./batch { Write }
 import ./checked { Damaged }
+import ./counts { Counts }
 import ./filter
 import ./meter { Meter }
 
@@ -314,8 +315,8 @@ test "the counts match the reads that the disk saw" {
     expect wasted_in_a > 0 and wasted_in_b > 0
     expect db.meters().map(meter => meter.observed) == [wasted_in_a, wasted_in_b, 0]
     expect db.meters().map(meter => meter.misses) == [100, 50, 0]
-    expect db.periods.total.observed == wasted_in_a + wasted_in_b
-    expect db.periods.total.lookups == 154
+    expect db.ledger.periods.total.observed == wasted_in_a + wasted_in_b
+    expect db.ledger.periods.total.lookups == 154
   })
 }
 
@@ -327,7 +328,7 @@ test "under a steady load, the prediction is close to what's observed" {
       db.miss("b", n, n + 1)
     }
 
-    last = db.periods.recent[3]
+    last = db.ledger.periods.recent[3]
     expect last.observed > 200
     expect (F64(last.observed) - last.predicted).abs() < 4.0 * last.predicted.sqrt()
   })
