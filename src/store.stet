@@ -3,6 +3,8 @@
 // A write goes to the write buffer, and at a sync to the log. A full buffer becomes a draft, which
 // a commit makes into a run. A lookup tries the buffer and then the runs, newest first, and reads
 // only those that their filters don't rule out.
+part store_drafts
+
 import cores
 import file_trees
 import io
@@ -33,31 +35,20 @@ pub table Refusal | message: LogLine {
 pub type Store {
   pub readonly folder: read io.Folder,  // shared with whoever does the chores
   settings: Settings,
-  next_id: Size,
-  skipped_ids: Set<Size>,
-  log: Label,
   buffer: WriteBuffer,
+  log: Label,
   logged: Size,  // how many of the buffer's bytes the log has
   runs: RunSet,
-
-  // Files that are newer than every run, oldest first. They get their filters at the next commit.
-  drafts: List<SortedFile> = [],
-  changes: Changes = Changes {},
-  ledger: Ledger,
   chores: List<Chore> = [],  // those that haven't been done or handed over
+  ledger: Ledger,
   held: HeldBack = HeldBack {},
+  ids: Ids,
+  changes: Changes = Changes {},
 }
   claim @runs.pool.allowance == @settings.allowance
 
 // What the store sends to a session, which has to do or print each in order.
 pub type Output = chore(Chore) | answers(List<u8>)
-
-// What has happened since the last commit.
-type Changes {
-  flushes: Size = 0,
-  unsynced: Map<Size, io.File> = Map(),  // the new runs' files, by id
-  obsolete: List<Text> = [],             // the files that were replaced
-}
 
 // The answers from a `put-new` on, which wait so that many stored values can share one sync. They
 // may be given once the log has `log_size` of the buffer's bytes.
@@ -127,8 +118,7 @@ fn open(folder: io.Folder) -> Store {
   Store {
     folder,
     settings: saved.settings,
-    next_id: saved.next_id,
-    skipped_ids: leftovers.users_ids(names, saved),
+    ids: Ids { next: saved.next_id, skipped: leftovers.users_ids(names, saved) },
     log,
     logged: buffer.entries.size,
     buffer,
@@ -429,122 +419,4 @@ pub fn Store.flush(edit self) {
   }
 
   @do_chores()
-}
-
-pub fn Store.begin_flush(edit self) {
-  @make_draft()
-  @begin_commit()
-}
-
-// While only writes arrive, most files are merged again before anyone could read them or has been
-// told that they're stored. So a commit waits for a file of this tier, or for this many flushes.
-const lasting_tier = 2
-const max_flushes_per_commit = 32
-
-// Writes the buffer to a draft, and makes any merges that are due. If that fails, what came before
-// is still committed.
-fn Store.make_draft(edit self) {
-  require not @is_holding()
-
-  if @buffer.entries.is_empty() { return }
-
-  // A merge drops the meters of runs that a kill before the next commit would bring back.
-  @begin_noting_counts()
-  {
-    @empty_buffer()
-    while @next_merge() is some(first) { @merge_from(first) }
-  } catch failure {
-    @begin_commit()
-    fail failure
-  }
-
-  will_last = @drafts.any(draft => @tier_of(draft) >= lasting_tier)
-  if will_last or @changes.flushes >= max_flushes_per_commit { @begin_commit() }
-}
-
-fn Store.empty_buffer(edit self) {
-  id = @new_id()
-  @drafts.push(flush(@buffer, @writer(id)).finish())
-
-  // A log's file is only made by a commit.
-  if @changes.flushes == 0 { @changes.obsolete.push(write_log.file_name(@log.id)) }
-  @changes.flushes += 1
-  @log = Label.new(@new_id())
-  @buffer.clear()
-  @logged = 0
-}
-
-// Returns the runs' entries and then the drafts, oldest first.
-fn Store.files(self) -> List<read SortedFile> {
-  var files = List<read SortedFile>()
-  for member in @runs.members { files.push(member.run.entries) }
-  for draft in @drafts { files.push(draft) }
-  files
-}
-
-fn Store.tier_of(self, file: SortedFile) -> Int {
-  tiers.tier(file.data_size, @settings.buffer_size)
-}
-
-fn Store.next_merge(self) -> Size? { tiers.next_merge(@files().map(file => @tier_of(file))) }
-
-fn Store.merge_from(edit self, first: Size) {
-  id = @new_id()
-  end = first + runs_per_merge
-  merged = merge(@files()[first..end], keeps_deletions: first > 0, @writer(id)).finish()
-  if merged.key_count == 0 {
-    @discard(merged)
-  } else if end >= @runs.members.size {
-    @drafts.insert(end - @runs.members.size, merged)
-  } else {
-    // Only a merge that failed before can have newer runs, and a draft can't be older than those.
-    @add_run(end, merged)
-  }
-
-  for age in reverse first..end { @remove_file(age) }
-}
-
-fn Store.remove_file(edit self, age: Size) {
-  if age >= @runs.members.size { return @discard(@drafts.remove(age - @runs.members.size)) }
-  id = @runs.members[age].run.id()
-  _ = @changes.unsynced.swap_remove(id)
-  @changes.obsolete.push(sorted_file.file_name(id))
-  @runs.remove(age)
-}
-
-fn Store.discard(edit self, take draft: SortedFile) {
-  @chores.push(:discard(sorted_file.file_name(draft.id)))
-}
-
-fn Store.add_run(edit self, age: Size, take draft: SortedFile) {
-  run.Written { run: added, unsynced } = run.finish(@folder, draft)
-  @changes.unsynced[added.id()] = unsynced
-  @runs.insert(age, added)
-}
-
-fn Store.writer(self, id: Size) -> Writer { Writer.create(@folder, id, @settings.section_size) }
-
-fn Store.new_id(edit self) -> Size {
-  while @skipped_ids.has(@next_id) { @next_id += 1 }
-  @next_id += 1
-  @next_id - 1
-}
-
-fn Store.manifest(self) -> Manifest {
-  runs = @runs.members.map(member => member.run.label())
-  Manifest { ..Manifest.new(@settings, runs, @log, @next_id), skipped: @skipped_ids }
-}
-
-// Makes runs of the drafts. Once its chores are done, every flush so far is durable.
-pub fn Store.begin_commit(edit self) {
-  if @changes.flushes == 0 { return }
-
-  for draft in take @drafts.take() { @add_run(@runs.members.size, draft) }
-  changes = replace(edit @changes, Changes {})
-  var unsynced = List<io.File>()
-  for _, file in take changes.unsynced { unsynced.push(file) }
-  obsolete = take changes.obsolete
-  @chores.push(:commit(Commit { unsynced, is_log_new: true, manifest: @manifest(), obsolete }))
-  @runs.revise_forecasts()
-  @chores.push(@ledger.save(@runs))
 }
