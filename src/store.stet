@@ -3,7 +3,13 @@
 // A write goes to the write buffer, and at a sync to the log. A full buffer becomes a draft, which
 // a commit makes into a run. A lookup tries the buffer and then the runs, newest first, and reads
 // only those that their filters don't rule out.
-part store_drafts
+//
+// This file opens a store and does single commands. Its other jobs have a file each:
+// - store_batches.stet serves a session's batches of lookups and writes.
+// - store_held.stet serves a session's `put-new` lines, and holds answers until their sync.
+// - store_drafts.stet takes a full buffer through its merges to a commit.
+// - ledger.stet counts the lookups.
+part store_batches, store_held, store_drafts
 
 import cores
 import file_trees
@@ -49,12 +55,6 @@ pub type Store {
 
 // What the store sends to a session, which has to do or print each in order.
 pub type Output = chore(Chore) | answers(List<u8>)
-
-// The answers from a `put-new` on, which wait so that many stored values can share one sync. They
-// may be given once the log has `log_size` of the buffer's bytes.
-type HeldBack { answers: List<u8> = [], log_size: Size = 0 }
-
-const max_held = 1 << 20
 
 const first_log = 1
 
@@ -134,196 +134,37 @@ pub fn Store.get(edit self, key: [u8]) -> List<u8>? {
   found
 }
 
-// Looks up one key, and passes its value to `visit` if it has one. The caller chooses when the
-// lookup is counted.
-fn Store.look_up_one(edit self, key: [u8], visit: fn([u8])) {
-  @prepare_lookups()
-  batch = Batch { text: key, first_lookup: 0, keys: [Span { start: 0, end: key.size }], writes: [] }
-  outcome = search(batch, @buffer, @runs, :alone(0), (edit _, found) => {
-    if found is some(value) { visit(value) }
-  })
+pub fn Store.put(edit self, key: [u8], value: [u8]) { @write(Entry { key, value }) }
 
-  @accept(outcome)
-  @ledger.end_period_if_over(edit @runs)
-}
-
-// Does a batch's lookups and writes. `present` adds one answer to a list, on any core, and `send`
-// gets those lists and the chores. If a lookup fails, the answers before it are sent first. A chore
-// that has counts never comes before those lookups' answers. If answers are being held, these may
-// join them.
-pub fn Store.serve<E>(
-  edit self,
-  batch: Batch,
-  present: concurrent fn(edit List<u8>, [u8]?),
-  send: fn(take Output) fails E,
-) {
-  var answered: Size = 0, written: Size = 0
-  while answered < batch.keys.size or written < batch.writes.size {
-    // A round ends with the period or at a flush, so its lookups all use the same runs and slices.
-    left_in_period = max(@ledger.left_in_period(), 1)
-    var end = min(batch.keys.size, answered + min(left_in_period, max_round))
-    waiting = batch.writes[written..]
-    due = waiting[
-      ..waiting.partition_point(write => write.lookups_before <= batch.first_lookup + end)
-    ]
-    writes = due[..@buffer.add_until(@settings.buffer_size, due, batch.text)]
-    written += writes.size
-    if @is_full() and writes.last() is some(last) { end = last.lookups_before - batch.first_lookup }
-
-    round = Batch { ..batch.narrowed(answered, end), writes }
-    if end > answered { @look_up(round, present, send) }
-    answered = end
-    if @is_full() {
-      @release_answers(send)
-      @make_draft()
-    }
-
-    @hand_over(send)
-    if @is_note_due() { @note_counts(send) }
-  }
-}
-
-// Does a `put_new` as `serve` does a batch, and tells `present` whether the value was stored. The
-// answer is held. So call `release_answers` before any method but these two, and if either fails.
-pub fn Store.serve_put_new<E>(
-  edit self,
-  key: [u8],
-  value: [u8],
-  present: fn(edit List<u8>, Bool),
-  send: fn(take Output) fails E,
-) {
-  // It makes one lookup, and writes this value just if that found none.
-  claim Store.has_value.calls.size == 1 and WriteBuffer.add.calls.size <= 1
-  claim before WriteBuffer.add(_, added) {
-    added.key == key and added.value == value and Store.has_value(key: key) returned false
+// Stores the value if the key has none, and returns whether it did.
+pub fn Store.put_new(edit self, key: [u8], value: [u8]) -> Bool {
+  // It makes one lookup, writes this value just if that found none, and says which it was.
+  claim Store.get.calls.size == 1 and Store.put.calls.size <= 1
+  claim before Store.put(_, put_key, put_value) {
+    put_key == key and put_value == value and Store.get(key: key) returned none
   }
 
   claim if succeeds {
-    WriteBuffer.add called or Store.has_value(key: key) returned true
+    if result { Store.put returned _ } else { Store.get(key: key) returned some(_) }
   }
 
-  claim if Store.has_value returned true { @buffer.entries == old @buffer.entries }
+  claim never uses WriteBuffer.add except [Store.put]
 
-  is_new = not @has_value(key)
-  if is_new {
-    @buffer.add(Entry { key, value })
-    if @is_full() {
-      @release_answers(send)
-      @begin_flush()
-    }
+  if @get(key) is not none { return false }
+  @put(key, value)
+  true
+}
 
-    @held.log_size = @buffer.entries.size
+pub fn Store.delete(edit self, key: [u8]) { @write(Entry { key, value: none }) }
+
+// Writes the buffer to a new run, starts a new log, and makes any merges that are due.
+pub fn Store.flush(edit self) {
+  @begin_flush() catch failure {
+    @do_chores()
+    fail failure
   }
 
-  present(edit @held.answers, is_new)
-  @hand_over(send)
-  if @is_note_due() { @note_counts(send) }
-}
-
-// Sends the held answers, after the chore that makes their values durable. Later writes aren't
-// logged, since they may have filled the buffer, and a log never holds a full one.
-pub fn Store.release_answers<E>(edit self, send: fn(take Output) fails E) {
-  if not @is_holding() { return }
-  @ledger.count(edit @runs)
-  HeldBack { answers, log_size } = replace(edit @held, HeldBack {})
-  if log_size > @logged { @begin_logging(log_size) }
-  @hand_over(send)
-  send(:answers(answers))
-}
-
-fn Store.is_holding(self) -> Bool { not @held.answers.is_empty() }
-
-// Sends answers, or adds them to those that are held.
-fn Store.give<E>(edit self, take answers: List<u8>, send: fn(take Output) fails E) {
-  if @held.answers.size + answers.size > max_held { @release_answers(send) }
-  if @is_holding() { @held.answers.append(answers) } else { send(:answers(answers)) }
-}
-
-// Unlike `get`, this copies no value, and leaves its lookup to be counted with the next ones.
-// Counting visits every section, which is too slow to do for each `put-new` line.
-fn Store.has_value(edit self, key: [u8]) -> Bool {
-  var is_found = false
-  @look_up_one(key, _ => { is_found = true })
-  is_found
-}
-
-fn Store.prepare_lookups(edit self) {
-  @begin_commit()
-  @runs.assign_memory()
-  @buffer.index()
-}
-
-// These keep a round's answers small, and a core's share of it worth the cost of handing it over.
-const max_round = 1 << 14
-const lookups_per_search = 420
-
-fn Store.look_up<E>(
-  edit self,
-  round: Batch,
-  present: concurrent fn(edit List<u8>, [u8]?),
-  send: fn(take Output) fails E,
-) {
-  @prepare_lookups()
-  count = round.keys.size
-  shares = List.filled_by(count.ceil_div(lookups_per_search), number => {
-    round.narrowed(number * lookups_per_search, min((number + 1) * lookups_per_search, count))
-  })
-
-  var outcomes: List<Outcome> = if shares.size == 1 {
-    [search(round, @buffer, @runs, :alone(0), present)]
-  } else {
-    cores.map(shares, share => search(share, @buffer, @runs, :together, present))
-  }
-
-  for number, edit outcome in outcomes {
-    var rest = shares[number]
-    loop {
-      // Large answers can make a round long.
-      if count > 1 and @is_note_due() { @note_counts(send) }
-
-      @give(outcome.output.take(), send)
-      @accept(outcome)
-      if outcome.answered == rest.keys.size { break }
-      rest = rest.narrowed(outcome.answered, rest.keys.size)
-      missed_runs = if outcome.failure is some(:put_off(missed)) { missed } else { 0 }
-      outcome = search(rest, @buffer, @runs, :alone(missed_runs), present)
-    }
-  }
-
-  // Counting visits every section, so the short rounds among `put-new` lines leave it for later.
-  if not @is_holding() { @ledger.count(edit @runs) }
-  @ledger.end_period_if_over(edit @runs)
-}
-
-fn Store.accept(edit self, outcome: Outcome) {
-  match outcome.failure {
-    some(:damaged(damaged)) => fail damaged
-    some(:unreadable(e)) => fail e
-    some(:put_off(_)) | none => {}
-  }
-
-  @ledger.add(outcome, @runs)
-}
-
-// Copying the counts takes about as long as a lookup, so it isn't done for each.
-const note_delay = 1ms
-
-// Held answers have to go before their counts, which may take a sync.
-const hold_time = 20ms
-
-fn Store.is_note_due(self) -> Bool {
-  @ledger.is_note_due(if @is_holding() { hold_time } else { note_delay })
-}
-
-fn Store.note_counts<E>(edit self, send: fn(take Output) fails E) {
-  @release_answers(send)
-  @begin_noting_counts()
-  @hand_over(send)
-}
-
-// Once its chore is done, the counts so far will soon be saved. Call it before anything slow.
-pub fn Store.begin_noting_counts(edit self) {
-  if @ledger.note(edit @runs) is some(chore) { @chores.push(chore) }
+  @do_chores()
 }
 
 // Returns tables of where the memory is, and of predicted and observed wasted reads.
@@ -356,28 +197,34 @@ pub fn Store.set_allowance(edit self, allowance: Size) {
   @do_chores()
 }
 
-pub fn Store.put(edit self, key: [u8], value: [u8]) { @write(Entry { key, value }) }
+// Looks up one key, and passes its value to `visit` if it has one. The caller chooses when the
+// lookup is counted.
+fn Store.look_up_one(edit self, key: [u8], visit: fn([u8])) {
+  @prepare_lookups()
+  batch = Batch { text: key, first_lookup: 0, keys: [Span { start: 0, end: key.size }], writes: [] }
+  outcome = search(batch, @buffer, @runs, :alone(0), (edit _, found) => {
+    if found is some(value) { visit(value) }
+  })
 
-// Stores the value if the key has none, and returns whether it did.
-pub fn Store.put_new(edit self, key: [u8], value: [u8]) -> Bool {
-  // It makes one lookup, writes this value just if that found none, and says which it was.
-  claim Store.get.calls.size == 1 and Store.put.calls.size <= 1
-  claim before Store.put(_, put_key, put_value) {
-    put_key == key and put_value == value and Store.get(key: key) returned none
-  }
-
-  claim if succeeds {
-    if result { Store.put returned _ } else { Store.get(key: key) returned some(_) }
-  }
-
-  claim never uses WriteBuffer.add except [Store.put]
-
-  if @get(key) is not none { return false }
-  @put(key, value)
-  true
+  @accept(outcome)
+  @ledger.end_period_if_over(edit @runs)
 }
 
-pub fn Store.delete(edit self, key: [u8]) { @write(Entry { key, value: none }) }
+fn Store.prepare_lookups(edit self) {
+  @begin_commit()
+  @runs.assign_memory()
+  @buffer.index()
+}
+
+fn Store.accept(edit self, outcome: Outcome) {
+  match outcome.failure {
+    some(:damaged(damaged)) => fail damaged
+    some(:unreadable(e)) => fail e
+    some(:put_off(_)) | none => {}
+  }
+
+  @ledger.add(outcome, @runs)
+}
 
 fn Store.write(edit self, written: Entry) {
   @buffer.add(written)
@@ -398,6 +245,11 @@ fn Store.do_chores(edit self) {
   for chore in take @chores.take() { keeper.carry_out(@folder, chore) }
 }
 
+// Once its chore is done, the counts so far will soon be saved. Call it before anything slow.
+pub fn Store.begin_noting_counts(edit self) {
+  if @ledger.note(edit @runs) is some(chore) { @chores.push(chore) }
+}
+
 // Once its chores are done, every write so far is durable.
 pub fn Store.begin_sync(edit self) {
   @begin_commit()
@@ -409,14 +261,4 @@ pub fn Store.begin_sync(edit self) {
 fn Store.begin_logging(edit self, end: Size) {
   @chores.push(:log(@log, copy @buffer.entries[@logged..end]))
   @logged = end
-}
-
-// Writes the buffer to a new run, starts a new log, and makes any merges that are due.
-pub fn Store.flush(edit self) {
-  @begin_flush() catch failure {
-    @do_chores()
-    fail failure
-  }
-
-  @do_chores()
 }
