@@ -3,6 +3,8 @@
 // It holds blocks of entries, then each section's slices, then a sealed footer, and last a trailer.
 // The footer has the place and the checksum of every block and slice, so each can be read by
 // itself. The trailer has the footer's size in seven bytes, and its format in one.
+part run_old_formats
+
 import bytes { Bytes }
 import cores
 import io
@@ -33,53 +35,6 @@ data SectionedFooter is Bytes {
   filters: List<StoredFilter>,
   stamp: Stamp? = none,
 } where filters.size == sections.size
-
-// Format 1, which is still read. The whole file is one section.
-data IndexedFooter is Bytes {
-  id: Size,
-  key_count: Size,
-  last_key: List<u8>,
-  groups: List<u8>,
-  slices: List<StoredSlice>,
-} where slices.size == slices_per_filter
-
-fn IndexedFooter.sectioned(take self) -> SectionedFooter {
-  IndexedFooter { id, key_count, last_key, groups, slices } = take self
-  index = BlockIndex.of(groups)
-  whole = Section { first_key: copy index.first_fence(), key_count }
-  filters: List<StoredFilter> = [StoredFilter { slices }]
-  SectionedFooter { id, last_key, groups: index.into_groups(), sections: [whole], filters }
-}
-
-data Block { last_key: List<u8>, extent: Extent }
-
-// Format 0, which is still read. Its blocks end at 4,096 bytes.
-data Footer is Bytes {
-  id: Size,
-  key_count: Size,
-  first_key: List<u8>,
-  blocks: List<Block>,
-  slices: List<StoredSlice>,
-} where slices.size == slices_per_filter
-
-fn Footer.indexed(self) -> IndexedFooter {
-  var index = IndexBuilder.new(), fence = copy @first_key
-  for block in @blocks {
-    // Only a large value, which has its block to itself, can make a block this large.
-    is_one_entry = block.extent.size > block.last_key.size + 3 * 4096
-    index.add(if is_one_entry { block.last_key } else { fence }, block.extent)
-    fence = key_after(block.last_key)
-  }
-
-  last_key = copy @blocks.last()?.last_key else []
-  IndexedFooter {
-    id: @id,
-    key_count: @key_count,
-    last_key,
-    groups: index.finish(),
-    slices: @slices,
-  }
-}
 
 // `filters` has one for each section.
 pub type Run {
@@ -130,11 +85,10 @@ fn read_footer(file: io.File) -> (SectionedFooter, u8)? {
   if footer_size > footer_end { return none }
   sealed = try file.read_exact(footer_end - footer_size, footer_size)
   encoded = try checked.unseal(sealed)
-  footer = match trailer[7] {
-    0 => (try bytes.try_decode<Footer>(encoded)).indexed().sectioned()
-    1 => (try bytes.try_decode<IndexedFooter>(encoded)).sectioned()
-    run.footer_format => try bytes.try_decode<SectionedFooter>(encoded)
-    else => return none
+  footer = if trailer[7] == footer_format {
+    try bytes.try_decode<SectionedFooter>(encoded)
+  } else {
+    try decode_old_footer(trailer[7], encoded)
   }
 
   (footer, trailer[7])

@@ -163,7 +163,7 @@ test "a large value shares its block with no other" {
   expect look_up(run.entries, "b") == :value(large)
 }
 
-test "a range has the keys that share a huge block of the first format's" {
+test "a range has the keys that share a huge block of format 0" {
   huge_key = List.filled(300_000, u8('k'))
   var block = List<u8>()
   Entry { key: "a", value: none }.append_to(edit block)
@@ -174,11 +174,11 @@ test "a range has the keys that share a huge block of the first format's" {
     extent: Extent { offset: block.size, size: 1, checksum: 0 },
   }
 
-  footer = checked.seal(bytes.encode(Footer {
+  footer = checked.seal(bytes.encode(Format0Footer {
     id: 7,
     key_count: 2,
     first_key: ['a'],
-    blocks: [Block { last_key: huge_key, extent }],
+    blocks: [Format0Block { last_key: huge_key, extent }],
     slices: List.filled(slices_per_filter, slice),
   }))
 

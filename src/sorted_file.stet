@@ -25,8 +25,7 @@ pub data SortedFile {
   sections: List<Section>,
   reopened: List<io.File> = [],  // the same file, for other cores
 
-  // A huge block is one entry, and its fence is that entry's key. The first format didn't see to
-  // that.
+  // A huge block is one entry, and its fence is that entry's key. Format 0 didn't see to that.
   isolates_huge: Bool = true,
 }
 

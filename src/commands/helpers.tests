@@ -55,10 +55,10 @@ pub fn write_manifest(saved: manifest.Manifest) {
 
 // The first release wrote this store. It has the even keys below 1,200 and a large value in one
 // run, deletions of every tenth key in another, one write in its log, and 70 counted lookups.
-pub const first_format = embed "../samples/first_format/"
+pub const format_0 = embed "../samples/format_0/"
 
-// The last release without sections wrote this store, from the script below.
-pub const second_format = embed "../samples/second_format/"
+// The last release without sections wrote this store, from the script in old_stores.tests.
+pub const format_1 = embed "../samples/format_1/"
 
 pub fn write_sample(folder: Str, sample: [(Str, [u8])]) {
   for (name, contents) in sample { write_file("{folder}/{name}", contents) }

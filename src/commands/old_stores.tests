@@ -3,9 +3,9 @@ import server/scenarios { read_file_bytes, run_command }
 import ../main { on_empty_machine }
 import ../manifest { Settings, default_section_size }
 import ../plain { PlainStore, without_padding }
-import ./helpers { first_format, read_manifest, second_format, write_manifest, write_sample }
+import ./helpers { format_0, read_manifest, format_1, write_manifest, write_sample }
 
-fn second_format_script() -> Text {
+fn format_1_script() -> Text {
   var input = ""
   for n in 0..300 by 2 { input.add("put key{n.zero_pad(3)} old\n") }
   input.add("flush\n")
@@ -26,7 +26,7 @@ test "a store from the first release has the same answers and stats, merged or n
   lookups = List.filled_by(1210, n => "get key{n.zero_pad(4)}\n").join("") + "stats\n"
   input = "stats\n{lookups}flush\nput key0003 {"new".repeat(3000)}\nflush\n{lookups}"
   on_empty_machine(() => {
-    write_sample("db", first_format)
+    write_sample("db", format_0)
     expect without_padding(run_command("db run", input).stdout) == model.run(input)
     expect read_file_bytes("db/000002.run") is none
   })
@@ -35,7 +35,7 @@ test "a store from the first release has the same answers and stats, merged or n
 test "a store from before sections keeps its counts, and its files whole until they merge"
     with scenarios {
   var model = PlainStore.new(Settings { buffer_size: 64 << 10, allowance: 150, period: 50 })
-  _ = model.run(second_format_script())
+  _ = model.run(format_1_script())
 
   // A smaller size stands in for files that have more keys than the default.
   section_size = each(default_section_size, 20)
@@ -44,7 +44,7 @@ test "a store from before sections keeps its counts, and its files whole until t
   lookups = List.filled_by(310, n => "get key{n.zero_pad(3)}\n").join("") + "stats\nsections\n"
   input = "stats\n{lookups}flush\n{lookups}put key003 new\nflush\n{lookups}"
   on_empty_machine(() => {
-    write_sample("db", second_format)
+    write_sample("db", format_1)
     var saved = read_manifest()
     expect saved.settings.section_size == 65_536
     if section_size != 65_536 {

@@ -8,8 +8,7 @@ import ../sorted_file
 import ../write_log
 import ./generated { any_script, init_with }
 import ./helpers {
-  bytes_of, files_in, first_format, read_manifest, script_of, second_format, with_small_store,
-  write_sample,
+  bytes_of, files_in, format_0, read_manifest, script_of, format_1, with_small_store, write_sample,
 }
 
 // Puts these bytes in place of a file of db's. A command has to refuse them, and change nothing.
@@ -100,7 +99,7 @@ test "any sorted file or log that another store made is damage, even if that sto
 
 test "a sorted file or a log can't be swapped between this release's store and an earlier one's"
     with scenarios {
-  old_files = each(first_format[..], second_format[..])
+  old_files = each(format_0[..], format_1[..])
   name = each("000002.run", "000005.log")
   (earlier, later) = each(("db", "other"), ("other", "db"))
   on_empty_machine(() => {
