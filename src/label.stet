@@ -5,7 +5,9 @@
 
 pub type Stamp = u64
 
+pub fn new_stamp() -> Stamp { Random.bytes(8).load_le64(0) }
+
 // A file that an earlier release wrote has no stamp.
 pub data Label { id: Size, stamp: Stamp? }
 
-pub fn Label.new(id: Size) -> Label { Label { id, stamp: Random.bytes(8).load_le64(0) } }
+pub fn Label.new(id: Size) -> Label { Label { id, stamp: new_stamp() } }

@@ -12,7 +12,7 @@ import ./block_index { BlockIndex, Extent, IndexBuilder }
 import ./checked { Damaged }
 import ./entry { Span }
 import ./filter { Slice, SliceNumber, slices_per_filter }
-import ./label { Label, Stamp }
+import ./label { Label, Stamp, new_stamp }
 import ./part
 import ./section_map { Layout }
 import ./sorted_file { Range, Section, SortedFile, file_name, key_after }
@@ -27,7 +27,7 @@ pub type StoredFilter { slices: List<StoredSlice> } where slices.size == slices_
 
 StoredFilter is Bytes
 
-data SectionedFooter is Bytes {
+data Footer is Bytes {
   id: Size,
   last_key: List<u8>,
   groups: List<u8>,  // of the block index
@@ -51,19 +51,22 @@ pub fn open(folder: io.Folder, label: Label) -> Run {
   claim if succeeds { result.label() == label }
 
   file = folder.open(file_name(label.id))
-  (footer, format) = read_footer(file) else fail Damaged { file: file.name }
+  Ending { footer, isolates_huge } = read_ending(file) else fail Damaged { file: file.name }
   if footer.id != label.id or footer.stamp != label.stamp { fail Damaged { file: file.name } }
-  var run = Run.of(folder, file, footer)
-  run.entries.isolates_huge = format > 0
-  run
+  Run.of(folder, file, footer, isolates_huge)
 }
 
-fn Run.of(folder: io.Folder, take file: io.File, take footer: SectionedFooter) -> Run {
+fn Run.of(
+  folder: io.Folder,
+  take file: io.File,
+  take footer: Footer,
+  isolates_huge: Bool = true,
+) -> Run {
   claim if succeeds {
     result.entries.id == (old footer).id and result.stamp == (old footer).stamp
   }
 
-  SectionedFooter { id, last_key, groups, sections, filters, stamp } = take footer
+  Footer { id, last_key, groups, sections, filters, stamp } = take footer
   key_count = sections.sum(section => section.key_count)
   if key_count == 0 or not filters.all(stored => stored.is_even()) {
     fail Damaged { file: file.name }
@@ -72,26 +75,35 @@ fn Run.of(folder: io.Folder, take file: io.File, take footer: SectionedFooter) -
   index = BlockIndex.of(groups)
   data_size = filters[0].slices[0].extent.offset
   first_key = copy index.first_fence()
-  var entries = SortedFile { id, file, key_count, data_size, first_key, last_key, index, sections }
+  var entries = SortedFile {
+    id,
+    file,
+    key_count,
+    data_size,
+    first_key,
+    last_key,
+    index,
+    sections,
+    isolates_huge,
+  }
+
   entries.reopen_for_cores(folder)
   Run { entries, filters, stamp }
 }
 
-// Returns the footer, and the format that it was written in.
-fn read_footer(file: io.File) -> (SectionedFooter, u8)? {
+// What a file's footer and trailer say. `isolates_huge` is for its `SortedFile`.
+data Ending { footer: Footer, isolates_huge: Bool = true }
+
+fn read_ending(file: io.File) -> Ending? {
   footer_end = try Size.of(file.size() - trailer_size)
   trailer = try file.read_exact(footer_end, trailer_size)
   footer_size = Size(trailer[..7].load_le64_padded())
   if footer_size > footer_end { return none }
   sealed = try file.read_exact(footer_end - footer_size, footer_size)
   encoded = try checked.unseal(sealed)
-  footer = if trailer[7] == footer_format {
-    try bytes.try_decode<SectionedFooter>(encoded)
-  } else {
-    try decode_old_footer(trailer[7], encoded)
-  }
-
-  (footer, trailer[7])
+  format = trailer[7]
+  if format != footer_format { return decode_old_ending(format, encoded) }
+  Ending { footer: try bytes.try_decode<Footer>(encoded) }
 }
 
 pub fn Run.id(self) -> Size { @entries.id }
@@ -252,8 +264,8 @@ pub fn finish(folder: io.Folder, take entries: SortedFile) -> Written {
   }
 
   SortedFile { id, file, last_key, index, sections, .. } = take entries
-  stamp = Label.new(id).stamp
-  footer = SectionedFooter { id, last_key, groups: index.into_groups(), sections, filters, stamp }
+  stamp = new_stamp()
+  footer = Footer { id, last_key, groups: index.into_groups(), sections, filters, stamp }
   var ending = checked.seal(bytes.encode(footer))
   ending.put_le64(u64(ending.size) | (u64(footer_format) << 56))
   file.write_at(offset, ending)

@@ -136,7 +136,7 @@ test "a run under another's name is refused" {
 
 test "a run with no keys, or with slices of different sizes, is refused" {
   (folder, _) = write_even_keys(6, section_size: 2)
-  var footer = read_footer(folder.open(file_name(7)))?.0 else panic("the run is whole")
+  var footer = read_ending(folder.open(file_name(7)))?.footer else panic("the run is whole")
   match each(0, 1, 2) {
     0 => for edit section in footer.sections { section.key_count = 0 }
     1 => footer.filters[each(0, 1)].slices[15].extent.size += 1

@@ -2,10 +2,13 @@
 // its trailer, here and in samples/, which has a store of each.
 part of run
 
-fn decode_old_footer(format: u8, encoded: [u8]) -> SectionedFooter? {
+fn decode_old_ending(format: u8, encoded: [u8]) -> Ending? {
   match format {
-    0 => (try bytes.try_decode<Format0Footer>(encoded)).to_format_1().to_current()
-    1 => (try bytes.try_decode<Format1Footer>(encoded)).to_current()
+    0 => Ending {
+      footer: (try bytes.try_decode<Format0Footer>(encoded)).to_format_1().to_current(),
+      isolates_huge: false,  // An entry with a huge key could share its block.
+    }
+    1 => Ending { footer: (try bytes.try_decode<Format1Footer>(encoded)).to_current() }
     else => none
   }
 }
@@ -19,12 +22,12 @@ data Format1Footer is Bytes {
   slices: List<StoredSlice>,
 } where slices.size == slices_per_filter
 
-fn Format1Footer.to_current(take self) -> SectionedFooter {
+fn Format1Footer.to_current(take self) -> Footer {
   Format1Footer { id, key_count, last_key, groups, slices } = take self
   index = BlockIndex.of(groups)
   whole = Section { first_key: copy index.first_fence(), key_count }
   filters: List<StoredFilter> = [StoredFilter { slices }]
-  SectionedFooter { id, last_key, groups: index.into_groups(), sections: [whole], filters }
+  Footer { id, last_key, groups: index.into_groups(), sections: [whole], filters }
 }
 
 data Format0Block { last_key: List<u8>, extent: Extent }
