@@ -2,7 +2,7 @@ import io
 import random
 import system { FakeDisk }
 import ./checked { Damaged }
-import ./parts { Version, look_up, part_of }
+import ./parts { Version, huge_value_size, look_up, part_of }
 
 with Fs, Disk, FileInfo, FileControl = FakeDisk.new()
 
@@ -107,8 +107,6 @@ test "a merge refuses a damaged block" {
   expect merge_all(folder, runs, true, 2000) fails Damaged { file: "db/000002.run" }
 }
 
-const huge_size = 300_000
-
 test "a merge reads each huge value once, and a range has those of only one key" (seed: u32) {
   var rng = random.new(seed), newest: Entries = Map(), huge_count = 0
   folder = io.Folder.open_or_create("db")
@@ -116,11 +114,11 @@ test "a merge reads each huge value once, and a range has those of only one key"
     var entries: Entries = if rng.below(2) == 0 { any_entries(edit rng) } else { Map() }
     keys = entries.keys().first_items(2) + newest.keys().first_items(2) + [[], [u8(rng.below(3))]]
     for _ in 0..=rng.below(2) {
-      entries[keys[rng.below(keys.size)]] = :value(List.filled(huge_size, u8(id)))
+      entries[keys[rng.below(keys.size)]] = :value(List.filled(huge_value_size, u8(id)))
     }
 
     huge_count += entries.count(
-      (_, version) => version is :value(value) and value.size == huge_size
+      (_, version) => version is :value(value) and value.size == huge_value_size
     )
     for key, version in entries { newest[key] = version }
     write_run(folder, id, entries)
@@ -130,10 +128,10 @@ test "a merge reads each huge value once, and a range has those of only one key"
   for range in ranges_of(borrowed(runs), part_size: rng.below(10_000)) {
     reads_before = Disk.read_at.calls.size
     piece = merge_range(borrowed(runs), range, true).entries
-    expect piece.size < 2 * huge_size
+    expect piece.size < 2 * huge_value_size
     pieces.extend(piece)
     for call in Disk.read_at.calls[reads_before..] {
-      if call.result is :ok(size) { huge_reads += size / huge_size }
+      if call.result is :ok(size) { huge_reads += size / huge_value_size }
     }
   }
 

@@ -6,8 +6,16 @@ import ./entry { Place, Span }
 // need a larger index.
 pub const block_size = 1024
 
-// An entry of this size gets a block to itself, so that lookups of other keys needn't read it.
+// An entry is *large* from this size. It gets a block to itself, so that lookups of other keys
+// needn't read it.
 pub const large_entry_size = 4096
+
+// A block or a value is *huge* from about this size, which is too much for every core to hold or to
+// read for nothing. Searches take those one at a time, and a merge reads each just once.
+pub const huge_size = 256 << 10
+
+// A block of several entries is smaller than this sum, so a huge block is always one large entry.
+expect block_size + large_entry_size <= huge_size
 
 // A part is about this large, so that it stays in a core's cache.
 pub const part_size = 256 << 10

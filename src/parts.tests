@@ -3,6 +3,8 @@ import ./entry { Entry }
 import ./part { Part, PartBuilder }
 import ./sorted_file { SortedFile }
 
+pub const huge_value_size = 300_000
+
 // What a file has for a key.
 pub type Version = value(List<u8>) | deleted
 

@@ -11,20 +11,21 @@ import ./checked { Damaged }
 import ./entry { Place, Span }
 import ./filter { slices_per_filter }
 import ./misses { Misses }
+import ./part { huge_size }
 import ./run_set { RunSet }
 import ./sorted_file { SortedFile, TooLarge }
 import ./write_buffer { WriteBuffer }
 
-// A search stops early once its answers are this large, since values may be of any size.
-const max_output = 256 << 10
+// A search stops early once its answers add up to a huge one, since values may be of any size.
+const max_output = huge_size
 
-// Searches that are made together all hold their answers at once, so they stop short of a block or
-// a value that's larger than `max_output`. A search that's made alone then takes up that lookup,
-// which has already missed in the newest `missed_runs`.
+// Searches that are made together all hold their answers at once, so they stop short of a huge
+// block or value. A search that's made alone then takes up that lookup, which has already missed in
+// the newest `missed_runs`.
 pub type Turn = together | alone(missed_runs: Size)
 
 fn Turn.max_size(self) -> Size {
-  if self is :together { max_output } else { Size.largest() }
+  if self is :together { huge_size } else { Size.largest() }
 }
 
 fn Turn.has_missed(self, runs: RunSet, age: Size, index: Size) -> Bool {

@@ -6,7 +6,7 @@ import net { ThisCore }
 import ./block_index { Approach, BlockIndex, Extent, IndexBuilder }
 import ./checked { Damaged }
 import ./entry { Place, Span, entry_for, places_in }
-import ./part { Part }
+import ./part { Part, huge_size }
 
 // How many keys a section has, unless it's its file's last.
 pub type SectionSize = Int where it >= 1
@@ -166,24 +166,30 @@ pub fn SortedFile.fences_every(self, size: Size) -> List<List<u8>> {
   fences
 }
 
-// A block of this size is too costly to read just to see whether a range has any of its keys.
-const huge_size = part.part_size
-
 pub fn SortedFile.huge_fences(self) -> List<List<u8>> { @index.fences_of_blocks_from(huge_size) }
 
+fn is_huge(block: Extent?) -> Bool { block is some(extent) and extent.size >= huge_size }
+
+// A block's keys are all at least its fence. So one whose fence is `high` has no key below that.
+fn SortedFile.block_begins_at(self, high: [u8]) -> Bool { @index.fence_for(high) == high }
+
+// This is about a huge block that `low` falls in. Its fence is its only key, and is at most `low`.
+// So unless they're equal, that key is below `low`. A key below the first falls in no block.
+fn SortedFile.huge_block_ends_before(self, low: [u8]) -> Bool {
+  @isolates_huge and low > @first_key[..] and @index.fence_for(low) != low
+}
+
 // Returns the blocks that may have keys in a range, in order.
+//
+// The index also gives the blocks that the range's two ends fall in, which may have none of its
+// keys. That's only worth finding out for a huge block, since finding a fence takes another search.
 fn SortedFile.blocks_in(self, range: Range) -> List<Extent> {
   low = range.low[..]
   high = if range.high is some(key) { key[..] } else { none }
   if low > @last_key[..] { return [] }
   var blocks = @index.blocks_between(low, high)
-  if blocks.last() is some(last) and last.size >= huge_size and high is some(key) {
-    if @index.fence_for(key) == key { _ = blocks.pop() }
-  }
-
-  if blocks.first() is some(first) and first.size >= huge_size and @isolates_huge {
-    if low > @first_key[..] and @index.fence_for(low) != low { _ = blocks.remove(0) }
-  }
+  if is_huge(blocks.last()) and high is some(key) and @block_begins_at(key) { _ = blocks.pop() }
+  if is_huge(blocks.first()) and @huge_block_ends_before(low) { _ = blocks.remove(0) }
 
   blocks
 }

@@ -6,6 +6,7 @@ import ./checked { Damaged }
 import ./counts { Counts }
 import ./filter
 import ./meter { Meter }
+import ./parts { huge_value_size }
 
 with Fs, Disk, FileInfo, FileControl = FakeDisk.new()
 
@@ -466,9 +467,7 @@ test "a block that can't be read is an error, and not a miss" {
   })
 }
 
-const large_size = 300_000
-
-// Counts the large answers that have been made and not yet passed on.
+// Counts the huge answers that have been made and not yet passed on.
 locked port Held = HeldAnswers { change, most }
 
 type HeldAnswers { count: Int = 0, peak: Int = 0 }
@@ -480,12 +479,12 @@ fn HeldAnswers.change(edit self, amount: Int) {
 
 fn HeldAnswers.most(self) -> Int { @peak }
 
-// An answer is as large as its value, and ends with a letter that says what it was.
+// An answer is as huge as its value, and ends with a letter that says what it was.
 fn present_kind(edit output: List<u8>, found: [u8]?) {
   value = found else return output.push('m')
-  if value.size >= large_size { Held.change(1) }
+  if value.size >= huge_value_size { Held.change(1) }
   output.grow_by(value.size, 0)
-  output.push(if value.size >= large_size { 'L' } else { 's' })
+  output.push(if value.size >= huge_value_size { 'H' } else { 's' })
 }
 
 // Looks up keys of one byte in one batch, and returns the answers' letters.
@@ -497,7 +496,7 @@ fn Store.look_up_kinds(edit self, keys: [u8]) -> List<u8> {
     present_kind,
     (take output) => {
       :answers(answers) = output else return
-      Held.change(-answers.count(kind => kind == 'L'))
+      Held.change(-answers.count(kind => kind == 'H'))
       kinds.extend(answers.filter(kind => kind != 0))
     },
   )
@@ -505,23 +504,23 @@ fn Store.look_up_kinds(edit self, keys: [u8]) -> List<u8> {
   kinds
 }
 
-test "many lookups of a large value hold only a few answers at once" with Held = HeldAnswers {} {
+test "many lookups of a huge value hold only a few answers at once" with Held = HeldAnswers {} {
   create("db", Settings { buffer_size: 1000, allowance: 100, period: 10_000 })
   with_store("db", (edit db) => {
-    db.put("a", List.filled(large_size, u8('x')))
+    db.put("a", List.filled(huge_value_size, u8('x')))
     expect db.look_up_kinds("a{"b".repeat(399)}".repeat(10))
-      == "L{"m".repeat(399)}".repeat(10).bytes
+      == "H{"m".repeat(399)}".repeat(10).bytes
   })
 
   expect Held.most() <= 2
 }
 
-test "large answers don't pile up behind a put-new" with Held = HeldAnswers {} {
+test "huge answers don't pile up behind a put-new" with Held = HeldAnswers {} {
   create_with_buffer(1 << 20)
   with_store("db", (edit db) => {
-    db.put("a", List.filled(large_size, u8('x')))
+    db.put("a", List.filled(huge_value_size, u8('x')))
     db.serve_put_new("b", "", (edit output, _) => output.push('p'), (take _) => {})
-    expect db.look_up_kinds("a".repeat(20)) == "p{"L".repeat(20)}".bytes
+    expect db.look_up_kinds("a".repeat(20)) == "p{"H".repeat(20)}".bytes
   })
 
   expect Held.most() <= 4
@@ -531,7 +530,7 @@ fn Store.misses_and_waste(self) -> List<Int> {
   @meters().flat_map(meter => [meter.misses, meter.observed])
 }
 
-test "wherever large values are, few are held, and the reads and counts are those of single lookups" (
+test "wherever huge values are, few are held, and the reads and counts are those of single lookups" (
   seed: u32,
 ) with Held = HeldAnswers {} {
   var rng = random.new(seed), kinds = [u8('m'); 6]
@@ -541,9 +540,9 @@ test "wherever large values are, few are held, and the reads and counts are thos
     // Values may be in the buffer, behind runs that waste a read, or hidden by later writes.
     for _ in 0..12 {
       key = rng.below(5)
-      kinds[key] = "Lssm".bytes[rng.below(4)]
+      kinds[key] = "Hssm".bytes[rng.below(4)]
       match kinds[key] {
-        'L' => db.put([u8(key)], List.filled(large_size, u8('x')))
+        'H' => db.put([u8(key)], List.filled(huge_value_size, u8('x')))
         's' => db.put([u8(key)], "x")
         else => db.delete([u8(key)])
       }

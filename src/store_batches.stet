@@ -62,7 +62,7 @@ fn Store.look_up_round<E>(
   for number, edit outcome in outcomes {
     var rest = shares[number]
     loop {
-      // Large answers can make a round long.
+      // Huge answers can make a round long.
       if count > 1 and @is_note_due() { @note_counts(send) }
 
       @give(outcome.output.take(), send)
