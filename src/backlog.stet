@@ -13,6 +13,10 @@ const commit_weight = 64 << 10
 const meter_weight = 512
 const least_weight = 256
 
+// Each of these is ahead of the manifest on the disk, so `leftovers.max_lead` has to allow for
+// them.
+pub const max_waiting_commits = max_weight / commit_weight
+
 fn weight_of(item: Item) -> Int {
   least_weight + match item {
     :print(bytes) | :chore(:log(_, bytes)) => bytes.size

@@ -7,9 +7,9 @@ import ./manifest { Manifest }
 import ./sorted_file
 import ./write_log
 
-// A session's ids run ahead of the manifest on the disk, by up to 32 commits in its backlog. Each
-// has up to 32 flushes, and those take under three ids each. So no crash leaves an id this far past
-// the log's.
+// No crash leaves an id this far past the log's. A session's ids get ahead of the manifest on the
+// disk, but only by the commits in its backlog, times their flushes, times the ids of a flush.
+// leftovers.tests checks that product against this. Raising this would take names from the user.
 const max_lead = 10_000
 
 // Returns the id in a run's or a log's name.
@@ -44,18 +44,4 @@ pub fn is_leftover(name: Str, current: Manifest) -> Bool {
   id = id_in(name) else return false
   if is_users(id, current) { return false }
   if name == write_log.file_name(id) { id != current.log } else { not current.runs.has(id) }
-}
-
-test "only the store's own unnamed files are leftovers" {
-  settings = manifest.Settings { buffer_size: 1, allowance: 0, period: 1 }
-  current = Manifest { settings, runs: [2], log: 3, next_id: 4, skipped: Set.of([7]) }
-  for name in ["000001.log", "000003.run", "000004.run", "000004.log", "010002.run"] {
-    expect is_leftover(name, current)
-  }
-
-  for name in ["000002.run", "000003.log", "manifest", "4.run", "2027.txt", "000007.run"] {
-    expect not is_leftover(name, current)
-  }
-
-  expect users_ids(["000004.run", "000007.run", "010003.log"], current) == Set.of([7, 10_003])
 }

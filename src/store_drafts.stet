@@ -24,7 +24,11 @@ fn Ids.take_next(edit self) -> Size {
 // While only writes arrive, most files are merged again before anyone could read them or has been
 // told that they're stored. So a commit waits for a file of this tier, or for this many flushes.
 const lasting_tier = 2
-const max_flushes_per_commit = 32
+pub const max_flushes_per_commit = 32  // `leftovers.max_lead` has to allow for this many.
+
+// A flush takes an id for its draft and one for the new log. A merge takes one and leaves three
+// files fewer, so there are fewer merges than flushes. `leftovers.max_lead` relies on this too.
+pub const max_ids_per_flush = 3
 
 pub fn Store.begin_flush(edit self) {
   @make_draft()
