@@ -1,9 +1,13 @@
 // A Bloom filter that's built in slices.
 //
-// A slice is a bit array in which each of a file's keys sets one bit. Every slice has all of the
-// keys, so each is a whole filter by itself, and any number of them can be loaded. About half of a
-// slice's bits are set, so each one halves the share of absent keys that get through.
-part proofs/filter
+// Each section of a run has one. A slice is a bit array in which each of the section's keys sets
+// one bit. Every slice has all of those keys, so each is a whole filter by itself, and any number
+// of them can be loaded. About half of a slice's bits are set, so each one halves the share of
+// absent keys that get through.
+//
+// `held_key_is_kept`, in proofs/filter.stet, proves that this filter never rules out a key that was
+// added to it. filter_plain.stet is only a model for tests.
+part filter_plain, proofs/filter
 
 import splitmix
 import xxh
@@ -435,40 +439,4 @@ pub spec fn survivors(loaded: [Slice], hashes: [u64], candidates: [Size], count:
   candidates.filter(
     index => hashes.get(index) is some(key_hash) and slices_passed(loaded, key_hash) >= count
   )
-}
-
-// The rest is the plain filter, which takes one key at a time. Tests compare the two.
-
-// Given a filter's first few slices, returns the first of them that rules the key out. Returns none
-// if the file has to be read.
-pub fn ruled_out_by(loaded: [Slice], key_hash: u64) -> SliceNumber? {
-  require loaded.size <= slices_per_filter
-  claim (result is none) == every n in 0..loaded.size { passes(loaded[n], n, key_hash) }
-  claim if result is some(n) { n < loaded.size and not passes(loaded[n], n, key_hash) }
-  claim (result else loaded.size) == slices_passed(loaded, key_hash)
-
-  for number, slice in loaded {
-    if not passes(slice, number, key_hash) { return number }
-  }
-
-  none
-}
-
-// Builds one slice of the filter for the keys that have these hashes.
-pub fn build_slice(hashes: [u64], number: SliceNumber) -> Slice {
-  claim result.size == slice_size(hashes.size)
-  claim every key_hash in hashes { passes(result, number, key_hash) }
-
-  size = slice_size(hashes.size)
-  var bits = List.filled(size, u8(0))
-  for key_hash in hashes { set(edit bits, position(key_hash, number, size)) }
-
-  bits
-}
-
-// The plain filter never rules out a key that it was built from either.
-pub proof fn held_keys_pass(hashes: [u64], loaded: [Slice], key_hash: u64) {
-  require loaded.size <= slices_per_filter, hashes.has(key_hash)
-  require every n in 0..loaded.size { loaded[n] == build_slice(hashes, n) }
-  claim ruled_out_by(loaded, key_hash) is none
 }

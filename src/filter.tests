@@ -1,13 +1,13 @@
 fn first_slices(hashes: [u64], count: SliceCount) -> List<Slice> {
   var slices = List<Slice>()
-  for number in 0..count { slices.push(build_slice(hashes, number)) }
+  for number in 0..count { slices.push(plain_slice(hashes, number)) }
   slices
 }
 
 test "a key that's held passes any number of slices" (keys: List<List<u8>>, count: SliceCount) {
   hashes = keys.map(key => hash(key))
   slices = first_slices(hashes, count)
-  expect hashes.all(key_hash => ruled_out_by(slices, key_hash) is none)
+  expect hashes.all(key_hash => plain_ruled_out_by(slices, key_hash) is none)
 }
 
 test "each slice halves the absent keys that pass, as its pass rate says" {
@@ -15,7 +15,7 @@ test "each slice halves the absent keys that pass, as its pass rate says" {
   slices = first_slices(List.filled_by(2000, n => hash("held {n}")), count)
   var passed = 0, expected = 20_000.0
   for n in 0..20_000 {
-    passed += Int(ruled_out_by(slices, hash("absent {n}")) is none)
+    passed += Int(plain_ruled_out_by(slices, hash("absent {n}")) is none)
   }
 
   for slice in slices {
@@ -29,8 +29,8 @@ test "each slice halves the absent keys that pass, as its pass rate says" {
 
 test "slices are built as they were for the files that are already on disk" {
   hashes = ["a", "b", "c", "d", "e", "f"].map(key => hash(key))
-  expect build_slice(hashes, 0) == [0x25, 0x26]
-  expect build_slice(hashes, 15) == [0x0b, 0x06]
+  expect plain_slice(hashes, 0) == [0x25, 0x26]
+  expect plain_slice(hashes, 15) == [0x0b, 0x06]
 }
 
 test "keys that are hashed together get their own hashes" (sizes: List<u8>) {
@@ -44,10 +44,11 @@ test "sifting many keys agrees with trying each" (hashes: List<u64>, count: Slic
   even = List<Size>.filled_by((hashes.size + 1) / 2, n => 2 * n)
   var candidates = copy even, depths = List.filled(hashes.size, u8(0))
   kept = sift(slices, hashes, edit candidates, edit depths)
-  expect candidates[..kept] == even.filter(index => ruled_out_by(slices, hashes[index]) is none)[..]
+  expect candidates[..kept]
+    == even.filter(index => plain_ruled_out_by(slices, hashes[index]) is none)[..]
   for index, key_hash in hashes {
     expect depths[index]
-      == if index % 2 == 1 { 0 } else { (ruled_out_by(slices, key_hash) else count) + 1 }
+      == if index % 2 == 1 { 0 } else { (plain_ruled_out_by(slices, key_hash) else count) + 1 }
   }
 }
 
@@ -71,7 +72,11 @@ test "sifting keys through their own filters agrees with trying each" (
   for index, key_hash in hashes {
     loaded = filters[choices[index]]
     expect depths[index]
-      == if index % 2 == 1 { 0 } else { (ruled_out_by(loaded, key_hash) else loaded.size) + 1 }
+      == if index % 2 == 1 {
+        0
+      } else {
+        (plain_ruled_out_by(loaded, key_hash) else loaded.size) + 1
+      }
   }
 }
 

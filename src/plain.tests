@@ -40,7 +40,7 @@ fn File.new(id: Size, take entries: Entries, section_size: Int) -> File {
   all_keys = entries.keys().sorted()
   sections = all_keys.chunks(section_size).map(keys => {
     hashes = keys.map(key => filter.hash(key))
-    slices = List<Slice>.filled_by(slices_per_filter, number => filter.build_slice(hashes, number))
+    slices = List<Slice>.filled_by(slices_per_filter, number => filter.plain_slice(hashes, number))
     Section { keys: copy keys, share: F64(keys.size) / F64(all_keys.size), slices }
   })
 
@@ -89,7 +89,7 @@ fn File.miss(edit self, key: [u8]) -> Size {
 
 fn Section.miss(edit self, key: [u8]) -> Size {
   @life.lookups += 1
-  ruled_out = filter.ruled_out_by(@slices[..@loaded], filter.hash(key))
+  ruled_out = filter.plain_ruled_out_by(@slices[..@loaded], filter.hash(key))
   for count in 0..=(ruled_out else @loaded) { @would_waste[count] += 1.0 }
   if ruled_out is not none { return 0 }
 

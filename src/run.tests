@@ -50,7 +50,7 @@ test "the slices that are read back pass every key, deletions too" {
     expect filter.pass_rate(slice) == run.filters[0].pass_rate(number)
     loaded.push(slice)
     for n in 0..300 by 2 {
-      expect filter.ruled_out_by(loaded, filter.hash(key_of(n))) is none
+      expect filter.plain_ruled_out_by(loaded, filter.hash(key_of(n))) is none
     }
   }
 }
@@ -62,7 +62,7 @@ test "a filter that's built in several batches has every key" {
   cuts = cuts_for_hashing(run.entries)
   for section, hashes in List.filled_by(8000, n => filter.hash(key_of(2 * n))).chunks(size) {
     for number, slice in build_filter(run.entries, section, cuts, ranges_per_batch: 2) {
-      expect slice == filter.build_slice(hashes, number)
+      expect slice == filter.plain_slice(hashes, number)
     }
   }
 }
@@ -95,7 +95,7 @@ test "however the keys come in parts, each section has the next N, and a filter 
       == Section { first_key: copy held[0].bytes, key_count: held.size }
     hashes = held.map(key => filter.hash(key))
     for number in 0..slices_per_filter {
-      expect run.read_slice(section, number) == filter.build_slice(hashes, number)
+      expect run.read_slice(section, number) == filter.plain_slice(hashes, number)
     }
   }
 }

@@ -242,7 +242,10 @@ fn Store.check_popular_key(edit self) {
   })
 
   var popular = 0
-  while filter.ruled_out_by(slices, filter.hash("a100-{popular}")) is not none { popular += 1 }
+  while filter.plain_ruled_out_by(slices, filter.hash("a100-{popular}")) is not none {
+    popular += 1
+  }
+
   for n in 0..2000 {
     @miss("a", popular, popular + 1)
     @miss("b", n, n + 1)
@@ -479,7 +482,7 @@ fn HeldAnswers.change(edit self, amount: Int) {
 
 fn HeldAnswers.most(self) -> Int { @peak }
 
-// An answer is as huge as its value, and ends with a letter that says what it was.
+// An answer is as long as its value, and ends with a letter that says what it was.
 fn present_kind(edit output: List<u8>, found: [u8]?) {
   value = found else return output.push('m')
   if value.size >= huge_value_size { Held.change(1) }
