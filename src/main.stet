@@ -65,7 +65,7 @@ fn Init.settings(self) -> Settings {
 
 fn typed_bytes(argument: Str) -> List<u8> { system.raw_name_bytes(argument) }
 
-fn run(path: Path, command: Command) -> u8 {
+fn do_command(path: Path, command: Command) -> u8 {
   // The path may come to name another store, so it's only followed once, to the one that's locked.
   claim command is :init(_) or io.Folder.open_to_edit.calls.size <= 1
 
@@ -103,7 +103,7 @@ fn run(path: Path, command: Command) -> u8 {
     }
     :run => {
       var bad_line: BadLine? = none
-      store.with_store(path, (edit db) => { bad_line = session.run(edit db) })
+      store.with_store(path, (edit db) => { bad_line = session.serve_script(edit db) })
       if bad_line is some(bad) { fail bad }
     }
   }
@@ -125,7 +125,7 @@ fn main() -> u8 {
     return io.report(2, "tiered: for a key or a value such as -h or --help, write -- first")
   }
 
-  run(options.folder.path(), options.command) catch failure {
+  do_command(options.folder.path(), options.command) catch failure {
     match failure {
       Refusal(refusal) => io.report(2, "tiered: {refusal.message}")
       BadLine(bad) => io.report(2, "tiered: line {bad.number}: {bad.mistake.message}")

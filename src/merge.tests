@@ -2,7 +2,7 @@ import io
 import random
 import system { FakeDisk }
 import ./checked { Damaged }
-import ./parts { Version, huge_value_size, look_up, part_of }
+import ./file_helpers { Version, huge_value_size, look_up, part_of }
 
 with Fs, Disk, FileInfo, FileControl = FakeDisk.new()
 

@@ -1,9 +1,9 @@
 // A plain model of the store, for tests to compare the real one with. It keeps its files as maps,
 // and takes one request at a time.
 import ./budget { Offer, Saving }
+import ./file_helpers { Version }
 import ./filter { Slice, SliceCount, slices_per_filter }
 import ./manifest { Settings }
-import ./parts { Version }
 import ./periods { Tally }
 import ./script { Request }
 import ./sorted_file { SectionSize }
@@ -119,7 +119,7 @@ pub fn PlainStore.new(settings: Settings) -> PlainStore { PlainStore { settings 
 pub fn PlainStore.set_section_size(edit self, size: SectionSize) { @settings.section_size = size }
 
 // Returns what `run` prints for these lines, with one space between the columns of a table.
-pub fn PlainStore.run(edit self, input: Str) -> Text {
+pub fn PlainStore.serve_script(edit self, input: Str) -> Text {
   var output = ""
   for line in input.lines() {
     if not line.is_empty() { output.add(@serve(script.parse(line))) }

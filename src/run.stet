@@ -1,4 +1,5 @@
-// A run is a file of entries in order of key. It never changes once it's written.
+// A run is a file of entries in order of key, which users know as a sorted file. It never changes
+// once it's written. It has nothing to do with the command `run`, whose work is called a session.
 //
 // It holds blocks of entries, then each section's slices, then a sealed footer, and last a trailer.
 // The footer has the place and the checksum of every block and slice, so each can be read by

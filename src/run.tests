@@ -1,6 +1,6 @@
 import system { FakeDisk }
 import ./entry { Entry }
-import ./parts { Version, look_up, part_of }
+import ./file_helpers { Version, look_up, part_of }
 import ./sorted_file { SectionSize, Writer }
 
 with Fs, Disk, FileInfo, FileControl = FakeDisk.new()

@@ -1,5 +1,5 @@
-// Runs a script. Three tasks overlap: one reads and parses the input, one drives the store on all
-// cores, and one waits for the disk and prints.
+// A session is what the command `run` does with its script. Three tasks overlap: one reads and
+// parses the input, one drives the store on all cores, and one waits for the disk and prints.
 import io
 import queue
 import tasks
@@ -27,7 +27,7 @@ fn spares(take request: queue.Request<Chunk>) -> queue.Response<Chunk> { Spares.
 
 // Returns the line that stopped the script, if one did. It's not a failure yet, since the writes
 // above it still have to be made durable.
-pub fn run(edit db: Store) -> BadLine? {
+pub fn serve_script(edit db: Store) -> BadLine? {
   folder = db.folder
   with Backlog = backlog.Items.new(),
       Readings = queue.Queue<Reading>.new(1),

@@ -15,7 +15,7 @@ test "input that fails is an error, after the answers above it, and half a line 
   store.create("db", Settings { buffer_size: each(1, 100), allowance: 10, period: 10 })
   Stdin.after(2s, "0")
   expect store.with_store("db", (edit db) => {
-    _ = tasks.all(() => run(edit db), break_input)
+    _ = tasks.all(() => serve_script(edit db), break_input)
   }) fails io.Error { path: "standard input", reason: :other, .. }
 
   expect Stdout.out == "synced\nfound 1\n".bytes

@@ -1,5 +1,8 @@
 // Blocks of entries in order of key, with their index. That's all that a merge needs. With filters
 // and a footer after the blocks, it becomes a run.
+//
+// So a `SortedFile` is either a draft or the entries of a `Run`. What README.md and the help call a
+// sorted file is the whole `Run`.
 import cores
 import io
 import net { ThisCore }

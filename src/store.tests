@@ -4,9 +4,9 @@ import system { FakeDisk, FakeLog }
 import ./batch { Write }
 import ./checked { Damaged }
 import ./counts { Counts }
+import ./file_helpers { huge_value_size }
 import ./filter
 import ./meter { Meter }
-import ./parts { huge_value_size }
 
 with Fs, Disk, FileInfo, FileControl = FakeDisk.new()
 
@@ -78,7 +78,7 @@ test "lookups match a map, across flushes, merges and restarts" (
   }
 }
 
-test "a long run through several tiers matches a map" {
+test "a long history through several tiers matches a map" {
   section_size = each(65_536, 30)
   create("db", Settings { buffer_size: 400, allowance: 300, period: 5, section_size })
   var rng = random.new(1), model = Map<Int, List<u8>>()

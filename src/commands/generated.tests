@@ -65,7 +65,7 @@ pub fn check_against_plain(settings: Settings, scripts: [Text]) {
     for input in scripts {
       real = run_command("db run", input)
       expect real.exit_code == 0 and real.stderr == ""
-      expect without_padding(real.stdout) == model.run(input)
+      expect without_padding(real.stdout) == model.serve_script(input)
     }
   })
 }

@@ -17,17 +17,17 @@ fn format_1_script() -> Text {
 
 test "a store from the first release has the same answers and stats, merged or not" with scenarios {
   var model = PlainStore.new(Settings { buffer_size: 64 << 10, allowance: 400, period: 50 })
-  for n in 0..1200 by 2 { _ = model.run("put key{n.zero_pad(4)} old {n}") }
-  _ = model.run("put key0601 {"x".repeat(9000)}\nflush")
-  for n in 0..1200 by 10 { _ = model.run("delete key{n.zero_pad(4)}") }
-  _ = model.run("flush\nput key0002 logged")
-  for n in 0..70 { _ = model.run("get key{(n * 7).zero_pad(4)}") }
+  for n in 0..1200 by 2 { _ = model.serve_script("put key{n.zero_pad(4)} old {n}") }
+  _ = model.serve_script("put key0601 {"x".repeat(9000)}\nflush")
+  for n in 0..1200 by 10 { _ = model.serve_script("delete key{n.zero_pad(4)}") }
+  _ = model.serve_script("flush\nput key0002 logged")
+  for n in 0..70 { _ = model.serve_script("get key{(n * 7).zero_pad(4)}") }
 
   lookups = List.filled_by(1210, n => "get key{n.zero_pad(4)}\n").join("") + "stats\n"
   input = "stats\n{lookups}flush\nput key0003 {"new".repeat(3000)}\nflush\n{lookups}"
   on_empty_machine(() => {
     write_sample("db", format_0)
-    expect without_padding(run_command("db run", input).stdout) == model.run(input)
+    expect without_padding(run_command("db run", input).stdout) == model.serve_script(input)
     expect read_file_bytes("db/000002.run") is none
   })
 }
@@ -35,7 +35,7 @@ test "a store from the first release has the same answers and stats, merged or n
 test "a store from before sections keeps its counts, and its files whole until they merge"
     with scenarios {
   var model = PlainStore.new(Settings { buffer_size: 64 << 10, allowance: 150, period: 50 })
-  _ = model.run(format_1_script())
+  _ = model.serve_script(format_1_script())
 
   // A smaller size stands in for files that have more keys than the default.
   section_size = each(default_section_size, 20)
@@ -52,7 +52,7 @@ test "a store from before sections keeps its counts, and its files whole until t
       write_manifest(saved)
     }
 
-    expect without_padding(run_command("db run", input).stdout) == model.run(input)
+    expect without_padding(run_command("db run", input).stdout) == model.serve_script(input)
     expect read_file_bytes("db/000002.run") is none
   })
 }

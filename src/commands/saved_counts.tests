@@ -60,7 +60,7 @@ test "whenever a session is killed, it leaves the model's counts of all but its 
   settings = Settings { buffer_size, allowance, period, section_size: any_section_size(edit rng) }
   var model = PlainStore.new(settings)
   setup = any_script(edit rng, 30, spread: 60) + "flush\n"
-  _ = model.run(setup)
+  _ = model.serve_script(setup)
 
   // Lookups come first, and then more of them, or only writes, or anything.
   lookups = List.filled_by(1 + rng.below(30), _ => "get {any_key(edit rng, 60)}\n").join("")
@@ -78,11 +78,11 @@ test "whenever a session is killed, it leaves the model's counts of all but its 
     expect owed <= left <= count_lookups(input)
     for line in input.lines() {
       if left == 0 { break }
-      left -= count_answers(model.run(line))
+      left -= count_answers(model.serve_script(line))
     }
 
     // Later writes may have changed the files, but not what was counted in those that are left.
-    expected = model.run("stats")
+    expected = model.serve_script("stats")
     expect stats.cut_text("\nperiod").1 == expected.cut_text("\nperiod").1
     for line in stats.lines().filter(row => row.contains(".run")) {
       fields = line.words().map(word => "{word}")
@@ -93,7 +93,7 @@ test "whenever a session is killed, it leaves the model's counts of all but its 
     // The forecasts carry on as if nothing had happened.
     next = "stats\nsections\n{lookups}stats\nsections\n"
     if kind == 0 {
-      expect without_padding(run_command("db run", next).stdout) == model.run(next)
+      expect without_padding(run_command("db run", next).stdout) == model.serve_script(next)
     }
   })
 }

@@ -95,10 +95,10 @@ test "wherever a script is cut off, just its whole lines are done and counted" (
   on_empty_machine(() => {
     init_with(settings)
     outcome = run_command("db run", sent)
-    expect without_padding(outcome.stdout) == model.run(whole)
+    expect without_padding(outcome.stdout) == model.serve_script(whole)
     expect (outcome.exit_code, outcome.stderr)
       == if sent == whole { (0, "") } else { (2, cut_off_at(whole.count("\n") + 1)) }
     power_loss()
-    expect without_padding(run_command("db run", after).stdout) == model.run(after)
+    expect without_padding(run_command("db run", after).stdout) == model.serve_script(after)
   })
 }

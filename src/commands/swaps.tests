@@ -67,7 +67,7 @@ test "any sorted file or log that another store made is damage, even if that sto
   // These two values have the same checksum.
   (mine, theirs) = (rest.replace("VALUE", "plumless"), rest.replace("VALUE", "buckeroo"))
   var model = PlainStore.new(settings)
-  _ = model.run(start + mine)
+  _ = model.serve_script(start + mine)
   on_empty_machine(() => {
     init_with(settings)
     expect run_command("db run", start).exit_code == 0
@@ -93,7 +93,7 @@ test "any sorted file or log that another store made is damage, even if that sto
 
     copy_store("db", "whole")
     after = "get a\nget b\nget c\n"
-    expect run_command("whole run", after) == CommandResult { stdout: model.run(after) }
+    expect run_command("whole run", after) == CommandResult { stdout: model.serve_script(after) }
   })
 }
 

@@ -1,4 +1,4 @@
-// Helpers for tests that write and read runs.
+// Helpers for the tests that write and read sorted files. It has no tests of its own.
 import ./entry { Entry }
 import ./part { Part, PartBuilder }
 import ./sorted_file { SortedFile }
