@@ -2,7 +2,7 @@
 //
 // A write goes to the write buffer, and at a sync to the log. A full buffer becomes a draft, which
 // a commit makes into a run. A lookup tries the buffer and then the runs, newest first, and reads
-// only those that their filters don't rule out.
+// only those that their filters don't rule out. README.md explains these words, under "The code".
 //
 // This file opens a store and does single commands. Its other jobs have a file each:
 // - store_batches.stet serves a session's batches of lookups and writes.

@@ -33,7 +33,7 @@ expect_exit 2 "$PROGRAM" db run < script
 expect_text err 'line 300001: '
 [ "$(grep -c '^missing$' out)" = 300000 ]
 
-# README.md's demo of the memory moving within one file.
+# The memory moves within one file.
 "$PROGRAM" one init --memory 110K --section 50000
 { for region in a b c; do seq -f "put $region%05g x" 0 49999; done; echo flush; } | "$PROGRAM" one run
 "$PROGRAM" one sections > out

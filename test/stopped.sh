@@ -31,7 +31,7 @@ make_demo() {
 
 seq 0 39999 | awk '{ printf "get %s%05d?\n", $1 % 10 ? "b" : "c", $1 }' > lookups
 
-# README.md's demo, with an input that stays open.
+# README.md's first example, with an input that stays open.
 make_demo idle init --memory 110K
 mkfifo input
 : > answers
