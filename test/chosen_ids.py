@@ -24,7 +24,7 @@ def first_state(size):
 
 
 def digits_with_close_hashes():
-    """These are like the review's, which take minutes to find. They share an eighth of a table."""
+    """Their hashes fall in one eighth of a table. Closer ones would take minutes to find."""
     for number in range(10**7, 10**7 + 700_000):
         h = absorb(first_state(8), int.from_bytes(b"%d" % number, "little"))
         h = (h ^ h >> 33) * B % M
